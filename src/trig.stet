@@ -1,0 +1,53 @@
+// Sines and cosines from a table of integers, so that every machine traces the same curves.
+
+// Angles are counted in parts of a whole turn.
+pub const turn = 1 << 30
+pub const half_turn = turn / 2
+pub const quarter_turn = turn / 4
+
+// A sine of `one` stands for 1.
+const sine_bits = 24
+pub const one = 1 << sine_bits
+
+pub type Sine = Int where -one <= it <= one
+
+const table_steps = 4096
+const step = turn / table_steps
+
+// The last entry repeats the first, so that every step has an entry at each end.
+const sines: List<i32> = List.filled_by(table_steps + 1, i => table_entry(i))
+
+// Works out only the first quarter of a turn, so that the table is exactly symmetric.
+fn table_entry(index: Int) -> i32 {
+  half = table_steps / 2
+  in_half = index % half
+  size = taylor_sine(min(in_half, half - in_half))
+  i32(if index < half { size } else { -size })
+}
+
+// Sums the series x - x^3/3! + x^5/5! - …, with 30 bits after the point.
+fn taylor_sine(index: Int) -> Int {
+  two_pi = 6_746_518_852
+  x = two_pi * index / table_steps
+  var term = x, total = 0
+  for n in 2..=20 by 2 {
+    total += term
+    term = -((((term * x) >> 30) * x) >> 30) / (n * (n + 1))
+  }
+
+  dropped_bits = 30 - sine_bits
+  (total + (1 << (dropped_bits - 1))) >> dropped_bits
+}
+
+// Takes any angle, and interpolates between the two nearest entries.
+pub fn sin(angle: Int) -> Sine {
+  reduced = angle.floor_mod(turn)
+  low = Int(sines[reduced / step])
+  high = Int(sines[reduced / step + 1])
+  low + (high - low) * (reduced % step) / step
+}
+
+pub fn cos(angle: Int) -> Sine { sin(angle + quarter_turn) }
+
+// Multiplies a length by a sine, rounding down.
+pub fn scale(length: Int, sine: Int) -> Int { (length * sine) >> sine_bits }
