@@ -1,0 +1,26 @@
+// Shapes on the page. The origin is its top left corner, and y grows downward.
+
+// Points and lengths are counted in subpixels, and a pixel is this many of them wide.
+pub const pixel = 256
+
+pub data Point { x: Int, y: Int }
+
+// A rectangle of whole pixels. It stops just before the column `right` and the row `bottom`.
+pub data Rect { left: Int, top: Int, right: Int, bottom: Int }
+
+pub fn Rect.overlaps(self, other: Rect) -> Bool {
+  @left < other.right and other.left < @right and @top < other.bottom and other.top < @bottom
+}
+
+// What a round pen covers as it moves in a straight line.
+pub data Stroke { from: Point, to: Point, radius: Int }
+
+// Returns the smallest rectangle that holds the whole stroke.
+pub fn Stroke.bounds(self) -> Rect {
+  Rect {
+    left: (min(@from.x, @to.x) - @radius).floor_div(pixel),
+    top: (min(@from.y, @to.y) - @radius).floor_div(pixel),
+    right: (max(@from.x, @to.x) + @radius).ceil_div(pixel),
+    bottom: (max(@from.y, @to.y) + @radius).ceil_div(pixel),
+  }
+}
