@@ -3,6 +3,10 @@
 // Points and lengths are counted in subpixels, and a pixel is this many of them wide.
 pub const pixel = 256
 
+// The largest page is under 2^28 subpixels a side.
+pub const max_length = 1 << 28
+pub type Length = Int where -max_length <= it <= max_length
+
 pub data Point { x: Int, y: Int }
 
 // A rectangle of whole pixels. It stops just before the column `right` and the row `bottom`.

@@ -1,0 +1,91 @@
+// One ring of linework: strands that swing between two wavy edges as they go around a track.
+//
+// A strand is a chain of lobes. A lobe starts on the outer edge, reaches the inner edge at a phase
+// of half a turn, and is back after a whole one. The track is divided into equal slots, and one
+// lobe starts in each. It ends `strands` slots further on, exactly where that slot's lobe starts,
+// so every chain comes back to its first point.
+import ./geometry { Length, Point }
+import ./track { Track }
+import ./trig { Sine, turn }
+
+// An edge's radius has one wave for each petal, and two ripples.
+pub data Edge { radius: Length, wave: Length, ripple: Length }
+
+fn Edge.at(self, wave: Sine, ripple: Sine) -> Int {
+  @radius + trig.scale(@wave, wave) + trig.scale(@ripple, ripple)
+}
+
+// The largest border at the finest pitch has 40,000 slots.
+pub type Count = Int where 1 <= it <= 1 << 16
+
+pub data Band {
+  track: Track,
+  inner: Edge,
+  outer: Edge,
+  petals: Count,
+  slots: Count,
+  strands: Int where 1 <= it <= 64,  // how many run side by side
+
+  // How far a lobe lags and then runs ahead, where `turn` is one slot. If that's enough, the lobe
+  // doubles back in a loop: at the outer edge if it's positive, and otherwise at the inner one.
+  curl: Int where -16 * turn <= it <= 16 * turn,
+
+  step: Int where it > 0,  // the longest phase that may be traced as one straight stroke
+}
+
+// Returns how far around the track a lobe has come at this phase, where `turn` is one slot.
+pub fn Band.advance(self, phase: Int) -> Int {
+  @strands * phase - trig.scale(@curl, trig.sin(phase))
+}
+
+// A phase outside 0..turn goes on along the same strand.
+pub fn Band.point(self, slot: Int, phase: Int) -> Point {
+  require 0 <= slot < @slots, -2 * turn <= phase <= (@slots + 1) * turn
+  claim never panics
+
+  @point_at(@angle(slot, phase), trig.cos(phase))
+}
+
+fn Band.angle(self, slot: Int, phase: Int) -> Int {
+  (slot * turn + @advance(phase)).floor_div(@slots).floor_mod(turn)
+}
+
+// `swing` is 1 on the outer edge, and -1 on the inner one.
+fn Band.point_at(self, angle: Int, swing: Sine) -> Point {
+  (wave, ripple) = (trig.cos(@petals * angle), trig.cos(2 * @petals * angle))
+  (inner, outer) = (@inner.at(wave, ripple), @outer.at(wave, ripple))
+  @track.point(angle, (inner + outer + trig.scale(outer - inner, swing)) / 2)
+}
+
+// Each lobe runs on into the one that starts `strands` slots later, with no gap at all.
+pub proof fn lobes_join(band: Band, slot: Int, phase: Int) {
+  require 0 <= slot < band.slots, -turn <= phase <= turn
+  claim band.point(slot, phase + turn) == band.point((slot + band.strands) % band.slots, phase)
+
+  spec next = (slot + band.strands) % band.slots
+  spec laps = (slot + band.strands) / band.slots
+  prove trig.sin(phase + turn) == trig.sin(phase) and trig.cos(phase + turn) == trig.cos(phase)
+  prove band.advance(phase + turn) == band.advance(phase) + band.strands * turn
+  laps_change_nothing(next * turn + band.advance(phase), laps, band.slots)
+  prove band.angle(slot, phase + turn) == band.angle(next, phase)
+}
+
+// After `slots` lobes, a strand is exactly where it was, and so it goes on as it did before.
+pub proof fn loops_close(band: Band, slot: Int, phase: Int) {
+  require 0 <= slot < band.slots, -turn <= phase <= turn
+  claim band.point(slot, phase + band.slots * turn) == band.point(slot, phase)
+
+  spec later = phase + band.slots * turn
+  prove trig.sin(later) == trig.sin(phase) and trig.cos(later) == trig.cos(phase)
+  prove band.advance(later) == band.advance(phase) + band.strands * band.slots * turn
+  laps_change_nothing(slot * turn + band.advance(phase), band.strands, band.slots)
+  prove band.angle(slot, later) == band.angle(slot, phase)
+}
+
+proof fn laps_change_nothing(along: Int, laps: Int, slots: Int) {
+  require slots > 0
+  claim (along + laps * slots * turn).floor_div(slots).floor_mod(turn)
+    == along.floor_div(slots).floor_mod(turn)
+
+  prove (along + laps * slots * turn).floor_div(slots) == along.floor_div(slots) + laps * turn
+}
