@@ -7,7 +7,7 @@ fn complaint(members: Str) -> Text {
 
 test "a misspelled name is refused" {
   expect complaint("") == "accepted"
-  expect complaint(`, "texts": []`) == "line 1: the name at column 83 isn't allowed here"
+  expect complaint(`, "texts": []`) == "line 1: texts isn't allowed here. Did you mean text?"
 }
 
 test "the printer has to state its minimum line" {
@@ -18,4 +18,21 @@ test "a page's size is rounded to the nearest pixel" {
   printer = Printer { dpi: 300, min_line: 0.1 }
   expect (printer.pixels(297), printer.pixels(210), printer.pixels(25.4)) == (3508, 2480, 300)
   expect Printer { dpi: 12_800, min_line: 0.1 }.pixels(2000) < 1 << 20
+}
+
+test "a text area has to be on the page" {
+  expect complaint(`, "text": [{"x": 90, "y": 40, "width": 10, "height": 10}]`) == "accepted"
+  expect complaint(`, "text": [{"x": 90, "y": 40, "width": 10, "height": 10.001}]`)
+    .ends_with("a text area runs off the page")
+}
+
+test "a text area grows to whole pixels" {
+  printer = Printer { dpi: 254, min_line: 0.1 }
+  expect printer.pixels_of(Area { x: 1.099, y: 2, width: 3, height: 4.001 })
+    == Rect { left: 10, top: 20, right: 41, bottom: 61 }
+}
+
+test "a line that's too thin for the printer is widened" {
+  printer = Printer { dpi: 254, min_line: 0.2 }
+  expect (printer.pen_radius(0.05), printer.pen_radius(0.4)) == (pixel, 2 * pixel)
 }

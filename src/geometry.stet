@@ -9,11 +9,24 @@ pub type Length = Int where -max_length <= it <= max_length
 
 pub data Point { x: Int, y: Int }
 
+// Returns the point that's `part` of `parts` of the way to `other`.
+pub fn Point.toward(self, other: Point, part: Int, parts: Int) -> Point {
+  Point { x: between(@x, other.x, part, parts), y: between(@y, other.y, part, parts) }
+}
+
+pub fn between(from: Int, to: Int, part: Int, parts: Int) -> Int {
+  from + (to - from) * part / parts
+}
+
 // A rectangle of whole pixels. It stops just before the column `right` and the row `bottom`.
 pub data Rect { left: Int, top: Int, right: Int, bottom: Int }
 
 pub fn Rect.overlaps(self, other: Rect) -> Bool {
   @left < other.right and other.left < @right and @top < other.bottom and other.top < @bottom
+}
+
+pub fn Rect.holds(self, other: Rect) -> Bool {
+  @left <= other.left and other.right <= @right and @top <= other.top and other.bottom <= @bottom
 }
 
 // What a round pen covers as it moves in a straight line.
