@@ -8,6 +8,7 @@ pub type Millimeters = Decimal(3)
 pub type Position = Millimeters where 0 <= it <= 2000
 pub type Extent = Millimeters where 1 <= it <= 2000
 pub type LineWidth = Millimeters where 0.001 <= it <= 10
+pub type Pitch = Millimeters where 0.2 <= it <= 20
 pub type Dpi = Int where 72 <= it <= 12_800
 
 pub data Printer is Json { dpi: Dpi, min_line: LineWidth }
@@ -16,21 +17,87 @@ pub data Page is Json { width: Extent, height: Extent }
 // `x` and `y` are the top left corner.
 pub data Area is Json { x: Position, y: Position, width: Extent, height: Extent }
 
-pub data Lines is Json { hairline: LineWidth = 0.07 }
+pub data Lines is Json {
+  hairline: LineWidth = 0.07,
+  gap: Millimeters where 0 <= it <= 10 = 0.08,  // the clear space that's left beside a line
+  pitch: Pitch = 0.9,                           // about how far apart neighboring lines are
+}
+
+pub data Border is Json { margin: Position, width: Extent }
+
+// `x` and `y` are the center.
+pub data Rosette is Json { x: Position, y: Position, radius: Extent }
 
 pub data Design is Json {
   printer: Printer,
   page: Page,
   lines: Lines = Lines {},
+  border: Border? = none,
+  rosettes: List<Rosette> = [],
   text: List<Area> = [],
-} where text.all(area => page.holds(area)), "a text area runs off the page"
+}
+
+// Each rosette and text area is numbered from 1.
+pub type Flaw =
+  | lines_too_wide
+  | border_too_narrow
+  | border_too_wide
+  | rosette_too_small(Int)
+  | rosette_off_page(Int)
+  | text_off_page(Int)
+
+Flaw is Shown {
+  fn text(self) -> Text {
+    match self {
+      :lines_too_wide => "the widest line and a gap don't fit in the pitch"
+      :border_too_narrow => "the border is narrower than {min_pitches} pitches"
+      :border_too_wide => "the border doesn't fit on the page"
+      :rosette_too_small(n) => "the radius of rosette {n} is under {min_pitches} pitches"
+      :rosette_off_page(n) => "rosette {n} runs off the page"
+      :text_off_page(n) => "text area {n} runs off the page"
+    }
+  }
+}
+
+// An ornament needs this much room for its outlines and one band.
+const min_pitches = 7
+
+// A misspelled name is an error, since ignoring one could leave a text area unprotected.
+pub fn parse(source: [u8]) -> Design {
+  design = json.decode_strict<Design>(source)
+  if design.flaw() is some(flaw) { fail flaw }
+  design
+}
+
+pub fn Design.flaw(self) -> Flaw? {
+  if @line_room() > @lines.pitch.units { return :lines_too_wide }
+
+  min_size = @lines.pitch * min_pitches
+  if @border is some(border) {
+    if border.width < min_size { return :border_too_narrow }
+    if border.corner_inset() * 2 > min(@page.width, @page.height).units { return :border_too_wide }
+  }
+
+  for i, rosette in @rosettes {
+    if rosette.radius < min_size { return :rosette_too_small(i + 1) }
+    room = min(min(rosette.x, @page.width - rosette.x), min(rosette.y, @page.height - rosette.y))
+    if rosette.radius > room { return :rosette_off_page(i + 1) }
+  }
+
+  :text_off_page((try @text.find_where(area => not @page.holds(area))) + 1)
+}
+
+// Returns the microns that two lines need between their centers, to be sure of a gap.
+pub fn Design.line_room(self) -> Int {
+  max(@lines.hairline, @printer.min_line).units + @lines.gap.units
+}
+
+// Returns the microns from the page's edges to the center of a corner's arcs.
+pub fn Border.corner_inset(self) -> Int { @margin.units + @width.units * 7 / 4 }
 
 fn Page.holds(self, area: Area) -> Bool {
   area.x + area.width <= @width and area.y + area.height <= @height
 }
-
-// A misspelled name is an error, since ignoring one could leave a text area unprotected.
-pub fn parse(source: [u8]) -> Design { json.decode_strict<Design>(source) }
 
 pub const microns_per_inch = 25_400
 

@@ -23,7 +23,7 @@ test "a page's size is rounded to the nearest pixel" {
 test "a text area has to be on the page" {
   expect complaint(`, "text": [{"x": 90, "y": 40, "width": 10, "height": 10}]`) == "accepted"
   expect complaint(`, "text": [{"x": 90, "y": 40, "width": 10, "height": 10.001}]`)
-    .ends_with("a text area runs off the page")
+    == "text area 1 runs off the page"
 }
 
 test "a text area grows to whole pixels" {
@@ -35,4 +35,26 @@ test "a text area grows to whole pixels" {
 test "a line that's too thin for the printer is widened" {
   printer = Printer { dpi: 254, min_line: 0.2 }
   expect (printer.pen_radius(0.05), printer.pen_radius(0.4)) == (pixel, 2 * pixel)
+}
+
+test "a rosette has to be on the page, with room for a band" {
+  expect complaint(`, "rosettes": [{"x": 75, "y": 25, "radius": 25}]`) == "accepted"
+  expect complaint(`, "rosettes": [{"x": 75.001, "y": 25, "radius": 25}]`)
+    == "rosette 1 runs off the page"
+  expect complaint(`, "rosettes": [{"x": 9, "y": 9, "radius": 6.3}, {"x": 9, "y": 9, "radius": 6}]`)
+    == "the radius of rosette 2 is under 7 pitches"
+}
+
+test "a border has to fit, with room for a band" {
+  expect complaint(`, "border": {"margin": 4, "width": 12}`) == "accepted"
+  expect complaint(`, "border": {"margin": 4.1, "width": 12}`)
+    == "the border doesn't fit on the page"
+  expect complaint(`, "border": {"margin": 4, "width": 6}`)
+    == "the border is narrower than 7 pitches"
+}
+
+test "lines that would run together are refused, even if it's the printer that widens them" {
+  expect complaint(`, "lines": {"hairline": 0.01, "gap": 0.15, "pitch": 0.2}`) == "accepted"
+  expect complaint(`, "lines": {"hairline": 0.01, "gap": 0.151, "pitch": 0.2}`)
+    == "the widest line and a gap don't fit in the pitch"
 }
