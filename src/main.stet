@@ -5,16 +5,20 @@ import system
 import ./design { Design }
 import ./plate { Plate }
 
+type LicenseNumber = Text where not it.is_blank(), "can't be blank"
 type StripRows = Int where 1 <= it <= 4096
 
 // Draws a certificate's guilloche, as a one-bit picture at the printer's resolution.
 data Options {
+  number: LicenseNumber,        // the license number, exactly as it's written
   design: cli.File,             // the page's layout and the printer's limits, as JSON
   out: cli.File?,               // where to save the page, in place of standard output
   strip_rows: StripRows = 256,  // how many rows to make at a time, which never changes the page
 }
 
-Options is cli.Cli { design as "-d --design FILE", out as "-o --out FILE" }
+Options is cli.Cli {
+  number as "NUMBER", design as "-d --design FILE", out as "-o --out FILE"
+}
 
 // Each case holds the message for the user.
 type Failure = bad_input(Text) | write_failed(Text)
@@ -36,7 +40,7 @@ fn read_design(path: Path, out: Path?) -> Design {
 
 fn run(options: Options) {
   out = options.out?.path()
-  plate = Plate.new(read_design(options.design.path(), out))
+  plate = Plate.new(options.number, read_design(options.design.path(), out))
   io.save_or_print(out, add => {
     add("P4\n{plate.width} {plate.height}\n")
     plate.stream(options.strip_rows, add)

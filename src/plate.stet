@@ -1,21 +1,96 @@
 // A page that's ready to print, of which any strip can be made without the others.
 import parallel
+import ./band { Band }
 import ./design { Design }
+import ./geometry { Stroke }
+import ./pattern
+import ./pen { Pen }
 import ./strip { Strip }
+import ./trig { turn }
 
-pub type Plate { pub readonly width: Size, pub readonly height: Size }
+// A stretch of one lobe that's drawn without a break, and the rows that it reaches. A plate has
+// very many of these, so they're kept narrow, and their strokes are traced again when needed.
+type Piece { band: u32, slot: u32, start: i32, end: i32, top: i32, bottom: i32 }
 
-pub fn Plate.new(design: Design) -> Plate {
+pub type Plate {
+  pub readonly width: Size,
+  pub readonly height: Size,
+  pen: Pen,
+  bands: List<Band>,
+  pieces: List<Piece>,  // in order of their top rows
+  tallest: Int,         // the most rows that a piece reaches
+}
+
+pub fn Plate.new(number: Str, design: Design) -> Plate {
+  pen = Pen.new(design)
+  bands = pattern.bands(number, design)
+  var pieces = List<Piece>()
+  for index, band in bands {
+    for lobe in take parallel.filled_by(band.slots, slot => cut_lobe(pen, band, index, slot)) {
+      pieces.append(lobe)
+    }
+  }
+
+  pieces.sort_by_int(piece => piece.top)
+  var tallest = 0
+  for piece in pieces { tallest = max(tallest, piece.bottom - piece.top) }
   Plate {
     width: design.printer.pixels(design.page.width),
     height: design.printer.pixels(design.page.height),
+    pen,
+    bands,
+    pieces,
+    tallest,
   }
+}
+
+// Returns those of a lobe's pieces that leave any ink.
+fn cut_lobe(pen: Pen, band: Band, index: Int, slot: Int) -> List<Piece> {
+  var pieces = List<Piece>(), strokes = List<Stroke>()
+  (start, end) = (0, turn)
+  pen.trace(band, slot, start, end, edit strokes)
+  if rows_reached(strokes) is some((top, bottom)) {
+    pieces.push(Piece {
+      band: u32(index),
+      slot: u32(slot),
+      start: i32(start),
+      end: i32(end),
+      top: i32(top),
+      bottom: i32(bottom),
+    })
+  }
+
+  pieces
+}
+
+fn rows_reached(strokes: [Stroke]) -> (Int, Int)? {
+  first = (try strokes.first()).bounds()
+  var top = first.top, bottom = first.bottom
+  for stroke in strokes {
+    bounds = stroke.bounds()
+    (top, bottom) = (min(top, bounds.top), max(bottom, bounds.bottom))
+  }
+
+  (top, bottom)
+}
+
+fn Plate.pieces_reaching(self, top: Int, bottom: Int) -> List<Piece> {
+  first = @pieces.partition_point(piece => piece.top + @tallest <= top)
+  later = @pieces[first..]
+  later[..later.partition_point(piece => piece.top < bottom)].filter(piece => piece.bottom > top)
 }
 
 pub fn Plate.strip(self, top: Size, bottom: Size) -> Strip {
   require top <= bottom
 
-  Strip.new(@width, top, bottom)
+  var strip = Strip.new(@width, top, bottom), strokes = List<Stroke>()
+  for piece in @pieces_reaching(top, bottom) {
+    strokes.clear()
+    @pen.trace(@bands[piece.band], piece.slot, piece.start, piece.end, edit strokes)
+    for stroke in strokes { strip.draw(stroke) }
+  }
+
+  strip
 }
 
 // This many strips are made side by side, and they're all of the page that's ever in memory.

@@ -3,6 +3,6 @@
 set -eu
 
 echo '{"printer": {"dpi": 254, "min_line": 0.1}, "page": {"width": 80, "height": 60}}' > design.json
-"$PROGRAM" -d design.json -o page.pbm
-"$PROGRAM" -d design.json | cmp - page.pbm
+"$PROGRAM" A-1 -d design.json -o page.pbm
+"$PROGRAM" A-1 -d design.json | cmp - page.pbm
 [ "$(head -n 2 page.pbm | tr '\n' ' ')" = "P4 800 600 " ]

@@ -1,0 +1,128 @@
+import ./design { Area, Border, Lines, Page, Printer, Rosette }
+import ./strip { row_bytes }
+
+// At 254 dpi, a millimeter is ten pixels, and so the printer's minimum is three.
+fn small_design() -> Design {
+  Design {
+    printer: Printer { dpi: 254, min_line: 0.3 },
+    page: Page { width: 40.3, height: 40 },
+    lines: Lines { hairline: 0.01, gap: 0.2, pitch: 1.5 },
+    border: Border { margin: 0, width: 11 },
+    rosettes: [Rosette { x: 20, y: 20, radius: 12 }],
+  }
+}
+
+type Tenths = Int where 0 <= it <= 300
+data Label { x: Tenths, y: Tenths, width: u8, height: u8 }
+
+// Text areas needn't begin or end on a pixel's edge.
+fn with_labels(labels: [Label]) -> Design {
+  text = labels.first_items(4).map(label => Area {
+    x: design.Millimeters.units(label.x * 97),
+    y: design.Millimeters.units(label.y * 97),
+    width: design.Millimeters.units(1000 + Int(label.width) * 31),
+    height: design.Millimeters.units(1000 + Int(label.height) * 31),
+  })
+
+  Design { ..small_design(), text }
+}
+
+type Bitmap { width: Size, height: Size, bytes: List<u8> }
+
+fn Plate.printed(self, strip_rows: Size) -> Bitmap {
+  var bytes = List<u8>()
+  @stream(strip_rows, rows => bytes.extend(rows))
+  Bitmap { width: @width, height: @height, bytes }
+}
+
+fn Bitmap.has_ink(self, x: Int, y: Int) -> Bool {
+  0 <= x < @width
+    and 0 <= y < @height
+    and @bytes[y * row_bytes(@width) + x / 8] & (u8(0x80) >> (x % 8)) != 0
+}
+
+fn Plate.strokes_of(self, piece: Piece) -> List<Stroke> {
+  var strokes = List<Stroke>()
+  @pen.trace(@bands[piece.band], piece.slot, piece.start, piece.end, edit strokes)
+  strokes
+}
+
+type StripRows = Int where 1 <= it <= 500
+
+test "strips of any height give the page that drawing everything at once does" (
+  number: Text,
+  strip_rows: StripRows,
+) {
+  plate = Plate.new(number, small_design())
+  var whole = Strip.new(plate.width, 0, plate.height)
+  for piece in plate.pieces {
+    for stroke in plate.strokes_of(piece) { whole.draw(stroke) }
+  }
+
+  expect whole.rows().count(byte => byte != 0) > 4000
+  expect plate.printed(strip_rows).bytes == whole.rows()
+}
+
+test "a strip traces just the pieces that reach it" (number: Text, top: u8, rows: StripRows) {
+  plate = Plate.new(number, small_design())
+  bottom = top + rows
+  expect plate.pieces_reaching(top, bottom) == plate.pieces.filter(piece => {
+    bounds = plate.strokes_of(piece).map(stroke => stroke.bounds())
+    bounds.any(rect => rect.top < bottom) and bounds.any(rect => rect.bottom > top)
+  })
+}
+
+test "no pixel that has any part in a text area is inked" (number: Text, labels: List<Label>) {
+  design = with_labels(labels)
+  page = Plate.new(number, design).printed(64)
+  for area in design.text {
+    for y in area.y.units / 100..=(area.y + area.height).units.ceil_div(100) - 1 {
+      for x in area.x.units / 100..=(area.x + area.width).units.ceil_div(100) - 1 {
+        expect not page.has_ink(x, y)
+      }
+    }
+  }
+}
+
+// Calls `visit` with each pixel that a disc overlaps. Its center and radius are in quarter pixels.
+fn each_pixel_of_disc(x: Int, y: Int, radius: F64, visit: fn(Int, Int)) {
+  for row in y / 4 - 2..=y / 4 + 2 {
+    for column in x / 4 - 2..=x / 4 + 2 {
+      (dx, dy) = (x - x.clamp(4 * column, 4 * column + 4), y - y.clamp(4 * row, 4 * row + 4))
+      if F64(dx * dx + dy * dy) < radius * radius { visit(column, row) }
+    }
+  }
+}
+
+// Judges the bits alone. It counts the inked pixels that no solid disc three pixels wide can reach.
+// The discs' centers are tried a quarter pixel apart, and the radii allow for that.
+fn Bitmap.slivers(self) -> Int {
+  var is_reached = List.filled(@width * @height, false)
+  for y in 0..4 * @height {
+    for x in 0..4 * @width {
+      if not @has_ink(x / 4, y / 4) { continue }
+      var is_solid = true
+      each_pixel_of_disc(x, y, 6.0 - 0.71, (column, row) => is_solid &= @has_ink(column, row))
+      if not is_solid { continue }
+      each_pixel_of_disc(x, y, 6.0 + 0.78, (column, row) => {
+        if @has_ink(column, row) { is_reached[row * @width + column] = true }
+      })
+    }
+  }
+
+  @bytes.sum(byte => byte.count_ones()) - is_reached.count(reached => reached)
+}
+
+test "no ink is thinner than the printer's minimum, even where lines are cut" {
+  design = with_labels([
+    Label { x: 33, y: 20, width: 200, height: 90 },
+    Label { x: 150, y: 201, width: 0, height: 255 },
+  ])
+
+  expect Plate.new(each("A-1", "A-2", "A-3"), design).printed(64).slivers() == 0
+}
+
+test "that check does notice thinner lines" {
+  design = Design { ..small_design(), printer: Printer { dpi: 254, min_line: 0.15 } }
+  expect Plate.new("A-1", design).printed(64).slivers() > 1000
+}
