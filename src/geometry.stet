@@ -41,3 +41,18 @@ pub fn Stroke.bounds(self) -> Rect {
     bottom: (max(@from.y, @to.y) + @radius).ceil_div(pixel),
   }
 }
+
+// Returns true if any part of the stroke is nearer to the point than `distance`.
+pub fn Stroke.is_within(self, distance: Int, point: Point) -> Bool {
+  reach_squared = (@radius + distance) * (@radius + distance)
+  (dx, dy) = (@to.x - @from.x, @to.y - @from.y)
+  (px, py) = (point.x - @from.x, point.y - @from.y)
+  (along, length_squared) = (px * dx + py * dy, dx * dx + dy * dy)
+  if along <= 0 { return px * px + py * py < reach_squared }
+  if along >= length_squared {
+    return (px - dx) * (px - dx) + (py - dy) * (py - dy) < reach_squared
+  }
+
+  across = i128(px * dy - py * dx)
+  across * across < i128(reach_squared) * i128(length_squared)
+}

@@ -6,7 +6,7 @@ import ./band { Band }
 import ./design { Design }
 import ./geometry { Rect, Stroke, between, pixel }
 
-pub type Pen { radius: Int, page: Rect, reserved: List<Rect> }
+pub type Pen { pub readonly radius: Int, page: Rect, reserved: List<Rect> }
 
 pub fn Pen.new(design: Design) -> Pen {
   printer = design.printer

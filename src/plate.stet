@@ -6,7 +6,7 @@ import ./geometry { Stroke }
 import ./pattern
 import ./pen { Pen }
 import ./strip { Strip }
-import ./trig { turn }
+import ./weave { Span, Weave }
 
 // A stretch of one lobe that's drawn without a break, and the rows that it reaches. A plate has
 // very many of these, so they're kept narrow, and their strokes are traced again when needed.
@@ -26,9 +26,9 @@ pub fn Plate.new(number: Str, design: Design) -> Plate {
   bands = pattern.bands(number, design)
   var pieces = List<Piece>()
   for index, band in bands {
-    for lobe in take parallel.filled_by(band.slots, slot => cut_lobe(pen, band, index, slot)) {
-      pieces.append(lobe)
-    }
+    weave = Weave.new(band, design.printer.subpixels(design.lines.gap.units))
+    lobes = parallel.filled_by(band.slots, slot => cut_lobe(pen, weave, band, index, slot))
+    for lobe in take lobes { pieces.append(lobe) }
   }
 
   pieces.sort_by_int(piece => piece.top)
@@ -45,11 +45,13 @@ pub fn Plate.new(number: Str, design: Design) -> Plate {
 }
 
 // Returns those of a lobe's pieces that leave any ink.
-fn cut_lobe(pen: Pen, band: Band, index: Int, slot: Int) -> List<Piece> {
+fn cut_lobe(pen: Pen, weave: Weave, band: Band, index: Int, slot: Int) -> List<Piece> {
   var pieces = List<Piece>(), strokes = List<Stroke>()
-  (start, end) = (0, turn)
-  pen.trace(band, slot, start, end, edit strokes)
-  if rows_reached(strokes) is some((top, bottom)) {
+  for stretch in weave.stretches(pen, band, slot) {
+    Span { start, end } = stretch
+    strokes.clear()
+    pen.trace(band, slot, start, end, edit strokes)
+    (top, bottom) = rows_reached(strokes) else continue
     pieces.push(Piece {
       band: u32(index),
       slot: u32(slot),

@@ -126,3 +126,18 @@ test "that check does notice thinner lines" {
   design = Design { ..small_design(), printer: Printer { dpi: 254, min_line: 0.15 } }
   expect Plate.new("A-1", design).printed(64).slivers() > 1000
 }
+
+test "with no gap, every stroke is continued by another, so every loop is closed" (number: Text) {
+  design = Design {
+    ..small_design(),
+    lines: Lines { gap: 0, pitch: 1 },
+    border: Border { margin: 1, width: 7 },
+    rosettes: [Rosette { x: 20, y: 20, radius: 10 }],
+  }
+
+  plate = Plate.new(number, design)
+  strokes = plate.pieces.flat_map(piece => plate.strokes_of(piece))
+  expect strokes.size > 1000
+  expect strokes.map(stroke => (stroke.from.x, stroke.from.y)).sorted()
+    == strokes.map(stroke => (stroke.to.x, stroke.to.y)).sorted()
+}
