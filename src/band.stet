@@ -20,6 +20,7 @@ pub type Count = Int where 1 <= it <= 1 << 16
 
 pub data Band {
   track: Track,
+  layer: Size = 0,  // 0 in the border, and n in the nth rosette
   inner: Edge,
   outer: Edge,
   petals: Count,

@@ -1,6 +1,6 @@
 // The design file, which is JSON with every length in millimeters.
 import json { Json }
-import ./geometry { Rect, pixel }
+import ./geometry { Point, Rect, pixel }
 
 // The limits on size and resolution keep a page under 2^20 pixels a side, which the fixed-point
 // arithmetic relies on.
@@ -105,6 +105,9 @@ pub const microns_per_inch = 25_400
 pub fn Printer.subpixels(self, microns: Int) -> Int {
   (microns * @dpi * pixel).floor_div(microns_per_inch)
 }
+
+// Takes microns from the page's left and top edges.
+pub fn Printer.point(self, x: Int, y: Int) -> Point { Point { x: @subpixels(x), y: @subpixels(y) } }
 
 // Rounds to the nearest pixel.
 pub fn Printer.pixels(self, length: Extent) -> Size {

@@ -6,7 +6,7 @@ import random { Rng }
 import sha256
 import ./band { Band, Edge }
 import ./design { Border, Design, Printer, Rosette }
-import ./geometry { Point, between, pixel }
+import ./geometry { between, pixel }
 import ./track { Track }
 import ./trig { half_turn, turn }
 
@@ -23,14 +23,14 @@ pub fn bands(number: Str, design: Design) -> List<Band> {
 
   for i, rosette in design.rosettes {
     var rng = random.stream(seed, i + 1)
-    all.append(rosette_ground(rosette, design, edit rng).fill(design, edit rng))
+    all.append(rosette_ground(rosette, i + 1, design, edit rng).fill(design, edit rng))
   }
 
   all
 }
 
 // The ring that an ornament fills. Its lengths are in microns, as are those of its edges.
-type Ground { track: Track, half_straights: Int, inner: Int, outer: Int, petals: Int }
+type Ground { track: Track, layer: Size, half_straights: Int, inner: Int, outer: Int, petals: Int }
 
 fn Ground.perimeter(self, radius: Int) -> Int { track.perimeter(@half_straights, 0, radius) }
 
@@ -43,11 +43,12 @@ fn border_ground(border: Border, design: Design, edit rng: Rng) -> Ground {
   petal_length = width * rng.between(100, 190) / 100
   Ground {
     track: track.frame(
-      point(printer, page.width.units / 2, page.height.units / 2),
+      printer.point(page.width.units / 2, page.height.units / 2),
       printer.subpixels(half_top),
       printer.subpixels(half_side),
       printer.subpixels(middle),
     ),
+    layer: 0,
     half_straights: half_top + half_side,
     inner: outer - width,
     outer,
@@ -57,20 +58,17 @@ fn border_ground(border: Border, design: Design, edit rng: Rng) -> Ground {
   }
 }
 
-fn rosette_ground(rosette: Rosette, design: Design, edit rng: Rng) -> Ground {
+fn rosette_ground(rosette: Rosette, layer: Size, design: Design, edit rng: Rng) -> Ground {
   (radius, pitch) = (rosette.radius.units, design.lines.pitch.units)
   fewest_petals = 5 + (radius / pitch).isqrt() / 2
   Ground {
-    track: track.circle(point(design.printer, rosette.x.units, rosette.y.units)),
+    track: track.circle(design.printer.point(rosette.x.units, rosette.y.units)),
+    layer,
     half_straights: 0,
     inner: 2 * pitch,
     outer: radius,
     petals: rng.between(fewest_petals, 2 * fewest_petals),
   }
-}
-
-fn point(printer: Printer, x: Int, y: Int) -> Point {
-  Point { x: printer.subpixels(x), y: printer.subpixels(y) }
 }
 
 // Fills the ground with bands, between two outlines.
@@ -168,6 +166,7 @@ fn Ground.band(self, inner: Edge, outer: Edge, style: Style, design: Design) -> 
   along = (style.strands * turn + style.curl.abs() * 44 / 7) / slots * length / turn
   Band {
     track: @track,
+    layer: @layer,
     inner: to_subpixels(inner, printer),
     outer: to_subpixels(outer, printer),
     petals: @petals,

@@ -141,3 +141,27 @@ test "with no gap, every stroke is continued by another, so every loop is closed
   expect strokes.map(stroke => (stroke.from.x, stroke.from.y)).sorted()
     == strokes.map(stroke => (stroke.to.x, stroke.to.y)).sorted()
 }
+
+test "a rosette hides the ornaments before it, and nothing outside its disc" (number: Text) {
+  below = small_design()
+  var both = small_design()
+  both.rosettes.push(Rosette { x: 11, y: 12, radius: 11 })
+
+  // Moving the first rosette off to a corner of a larger page leaves the second by itself.
+  alone = Design {
+    ..both,
+    page: Page { width: 80, height: 80 },
+    border: none,
+    rosettes: [Rosette { x: 60, y: 60, radius: 12 }, both.rosettes[1]],
+  }
+
+  [page, inside, outside] =
+    [both, alone, below].map(design => Plate.new(number, design).printed(64)) else never
+  for y in 0..page.height {
+    for x in 0..page.width {
+      distance = ((x - 110).pow(2) + (y - 120).pow(2)).isqrt()
+      if distance < 110 { expect page.has_ink(x, y) == inside.has_ink(x, y) }
+      if distance > 122 { expect page.has_ink(x, y) == outside.has_ink(x, y) }
+    }
+  }
+}
