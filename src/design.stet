@@ -49,7 +49,7 @@ pub type Flaw =
 Flaw is Shown {
   fn text(self) -> Text {
     match self {
-      :lines_too_wide => "the widest line and a gap don't fit in the pitch"
+      :lines_too_wide => "the widest line and a gap don't fit in half the pitch"
       :border_too_narrow => "the border is narrower than {min_pitches} pitches"
       :border_too_wide => "the border doesn't fit on the page"
       :rosette_too_small(n) => "the radius of rosette {n} is under {min_pitches} pitches"
@@ -70,7 +70,8 @@ pub fn parse(source: [u8]) -> Design {
 }
 
 pub fn Design.flaw(self) -> Flaw? {
-  if @line_room() > @lines.pitch.units { return :lines_too_wide }
+  widest = max(@lines.hairline, @printer.min_line)
+  if (widest + @lines.gap).units > @lines.room() { return :lines_too_wide }
 
   min_size = @lines.pitch * min_pitches
   if @border is some(border) {
@@ -87,10 +88,9 @@ pub fn Design.flaw(self) -> Flaw? {
   :text_off_page((try @text.find_where(area => not @page.holds(area))) + 1)
 }
 
-// Returns the microns that two lines need between their centers, to be sure of a gap.
-pub fn Design.line_room(self) -> Int {
-  max(@lines.hairline, @printer.min_line).units + @lines.gap.units
-}
+// Returns the microns that are left between two bands, for a line's width and a gap. It depends on
+// nothing but the pitch, so that another printer or other line widths give the same curves.
+pub fn Lines.room(self) -> Int { @pitch.units / 2 }
 
 // Returns the microns from the page's edges to the center of a corner's arcs.
 pub fn Border.corner_inset(self) -> Int { @margin.units + @width.units * 7 / 4 }

@@ -54,7 +54,7 @@ test "a border has to fit, with room for a band" {
 }
 
 test "lines that would run together are refused, even if it's the printer that widens them" {
-  expect complaint(`, "lines": {"hairline": 0.01, "gap": 0.15, "pitch": 0.2}`) == "accepted"
-  expect complaint(`, "lines": {"hairline": 0.01, "gap": 0.151, "pitch": 0.2}`)
-    == "the widest line and a gap don't fit in the pitch"
+  expect complaint(`, "lines": {"hairline": 0.01, "gap": 0.15, "pitch": 0.4}`) == "accepted"
+  expect complaint(`, "lines": {"hairline": 0.01, "gap": 0.151, "pitch": 0.4}`)
+    == "the widest line and a gap don't fit in half the pitch"
 }

@@ -73,7 +73,7 @@ fn rosette_ground(rosette: Rosette, layer: Size, design: Design, edit rng: Rng) 
 
 // Fills the ground with bands, between two outlines.
 fn Ground.fill(self, design: Design, edit rng: Rng) -> List<Band> {
-  room = design.line_room()
+  room = design.lines.room()
   edges = @edges(design.lines.pitch.units, room, edit rng)
   (first, last) = (edges[0], edges[edges.size - 1])
   var made: List<Band> = [@outline(first, design)]

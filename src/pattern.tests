@@ -21,7 +21,8 @@ test "a thousand numbers in a row get a thousand patterns" {
 }
 
 test "a coarse proof has the same curves as the plate" (number: Text) {
-  expect figures(bands(number, certificate(150))) == figures(bands(number, certificate(4800)))
+  coarse = Design { ..certificate(150), printer: Printer { dpi: 150, min_line: 0.3 } }
+  expect figures(bands(number, coarse)) == figures(bands(number, certificate(4800)))
 }
 
 test "adding a rosette leaves the other ornaments alone" (number: Text) {
@@ -55,7 +56,7 @@ fn check_ornament(number: Str, pitch: Pitch, pitches: Pitches, is_border: Bool) 
   design = Design {
     printer: Printer { dpi: 2540, min_line: 0.001 },
     page: Page { width: 2000, height: 2000 },
-    lines: Lines { hairline: pitch.div(2, :down), gap: pitch.div(2, :down), pitch },
+    lines: Lines { hairline: pitch.div(4, :down), gap: pitch.div(4, :down), pitch },
     border: if is_border { Border { margin: 0, width: size } } else { none },
     rosettes: if is_border { [] } else { [Rosette { x: 1000, y: 1000, radius: size }] },
   }
