@@ -19,6 +19,7 @@ pub data Area is Json { x: Position, y: Position, width: Extent, height: Extent 
 
 pub data Lines is Json {
   hairline: LineWidth = 0.07,
+  swell: LineWidth = 0.36,                      // a line's width where the emblem is black
   gap: Millimeters where 0 <= it <= 10 = 0.08,  // the clear space that's left beside a line
   pitch: Pitch = 0.9,                           // about how far apart neighboring lines are
 }
@@ -34,12 +35,15 @@ pub data Design is Json {
   lines: Lines = Lines {},
   border: Border? = none,
   rosettes: List<Rosette> = [],
+  emblem: Area? = none,
   text: List<Area> = [],
 }
 
 // Each rosette and text area is numbered from 1.
 pub type Flaw =
   | lines_too_wide
+  | no_swell
+  | emblem_off_page
   | border_too_narrow
   | border_too_wide
   | rosette_too_small(Int)
@@ -50,6 +54,8 @@ Flaw is Shown {
   fn text(self) -> Text {
     match self {
       :lines_too_wide => "the widest line and a gap don't fit in half the pitch"
+      :no_swell => "the swell is no wider than the thinnest line, so the emblem wouldn't show"
+      :emblem_off_page => "the emblem runs off the page"
       :border_too_narrow => "the border is narrower than {min_pitches} pitches"
       :border_too_wide => "the border doesn't fit on the page"
       :rosette_too_small(n) => "the radius of rosette {n} is under {min_pitches} pitches"
@@ -70,7 +76,13 @@ pub fn parse(source: [u8]) -> Design {
 }
 
 pub fn Design.flaw(self) -> Flaw? {
-  widest = max(@lines.hairline, @printer.min_line)
+  thinnest = max(@lines.hairline, @printer.min_line)
+  if @emblem is some(area) {
+    if @lines.swell <= thinnest { return :no_swell }
+    if not @page.holds(area) { return :emblem_off_page }
+  }
+
+  widest = if @emblem is none { thinnest } else { @lines.swell }
   if (widest + @lines.gap).units > @lines.room() { return :lines_too_wide }
 
   min_size = @lines.pitch * min_pitches

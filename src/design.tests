@@ -58,3 +58,13 @@ test "lines that would run together are refused, even if it's the printer that w
   expect complaint(`, "lines": {"hairline": 0.01, "gap": 0.151, "pitch": 0.4}`)
     == "the widest line and a gap don't fit in half the pitch"
 }
+
+test "an emblem has to be on the page, with lines that can swell" {
+  emblem = `, "emblem": {"x": 60, "y": 10, "width": 40, "height": 40}`
+  expect complaint(emblem) == "accepted"
+  expect complaint(emblem.replace("60", "61")) == "the emblem runs off the page"
+  expect complaint(emblem + `, "lines": {"hairline": 0.01, "swell": 0.05}`)
+    == "the swell is no wider than the thinnest line, so the emblem wouldn't show"
+  expect complaint(emblem + `, "lines": {"swell": 0.371}`)
+    == "the widest line and a gap don't fit in half the pitch"
+}

@@ -3,6 +3,8 @@ import cli
 import io
 import system
 import ./design { Design }
+import ./emblem { Emblem }
+import ./pgm
 import ./plate { Plate }
 
 type LicenseNumber = Text where not it.is_blank(), "can't be blank"
@@ -12,12 +14,16 @@ type StripRows = Int where 1 <= it <= 4096
 data Options {
   number: LicenseNumber,        // the license number, exactly as it's written
   design: cli.File,             // the page's layout and the printer's limits, as JSON
+  emblem: cli.File?,            // a PGM picture, over whose dark parts the lines swell
   out: cli.File?,               // where to save the page, in place of standard output
   strip_rows: StripRows = 256,  // how many rows to make at a time, which never changes the page
 }
 
 Options is cli.Cli {
-  number as "NUMBER", design as "-d --design FILE", out as "-o --out FILE"
+  number as "NUMBER",
+  design as "-d --design FILE",
+  emblem as "-e --emblem FILE",
+  out as "-o --out FILE"
 }
 
 // Each case holds the message for the user.
@@ -38,9 +44,23 @@ fn read_design(path: Path, out: Path?) -> Design {
   design.parse(source) catch e { fail Failure.bad_input("{path}: {e}") }
 }
 
+// An emblem that was left out by mistake would be easy to miss, so both halves have to be there.
+fn read_emblem(path: Path?, design: Design, out: Path?) -> Emblem? {
+  file = path else {
+    if design.emblem is none { return none }
+    fail Failure.bad_input("the design has an emblem, so --emblem has to name its picture")
+  }
+
+  area = design.emblem else fail Failure.bad_input("the design has no area for an emblem")
+  source = read_input(file, out)
+  picture = pgm.parse(source) catch e { fail Failure.bad_input("{file}: {e}") }
+  Emblem.new(picture, area, design.printer)
+}
+
 fn run(options: Options) {
   out = options.out?.path()
-  plate = Plate.new(options.number, read_design(options.design.path(), out))
+  design = read_design(options.design.path(), out)
+  plate = Plate.new(options.number, design, read_emblem(options.emblem?.path(), design, out))
   io.save_or_print(out, add => {
     add("P4\n{plate.width} {plate.height}\n")
     plate.stream(options.strip_rows, add)

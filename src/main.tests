@@ -3,8 +3,25 @@ import server/scenarios { CommandResult, check_all_or_nothing, read_file_bytes, 
 
 const blank = `{"printer": {"dpi": 254, "min_line": 0.1}, "page": {"width": 1.2, "height": 2}}`
 
+const seal = """
+  \{"printer": \{"dpi": 254, "min_line": 0.1}, "page": \{"width": 20, "height": 20},
+   "rosettes": [\{"x": 10, "y": 10, "radius": 9}],
+   "emblem": \{"x": 5, "y": 5, "width": 10, "height": 10}}
+  """
+
 fn with_tool(scene: fn()) {
-  scenarios.run(main, autostart: false, files: [("blank.json", blank), ("bad.json", "[]")], scene)
+  scenarios.run(
+    main,
+    autostart: false,
+    files: [
+      ("blank.json", blank),
+      ("bad.json", "[]"),
+      ("seal.json", seal),
+      ("white.pgm", "P2 1 1 1 1"),
+      ("black.pgm", "P2 1 1 1 0"),
+    ],
+    scene,
+  )
 }
 
 fn refusal(message: Str) -> CommandResult {
@@ -40,4 +57,31 @@ test "a page that can't be saved has its own exit code" with scenarios {
 
 test "whatever fails, no partial page is left" with scenarios {
   with_tool(() => check_all_or_nothing("A-1 -d blank.json -o page"))
+}
+
+fn page_for(arguments: Str) -> List<u8> {
+  expect run_command("{arguments} -o page") == CommandResult {}
+  read_file_bytes("page") else panic("the page was saved")
+}
+
+test "the number and the emblem each change the page, and nothing else does" with scenarios {
+  with_tool(() => {
+    page = page_for("A-1 -d seal.json -e black.pgm")
+    expect page_for("A-1 -d seal.json -e black.pgm --strip-rows 7") == page
+    expect page_for("A-2 -d seal.json -e black.pgm") != page
+    expect page_for("A-1 -d seal.json -e white.pgm") != page
+  })
+}
+
+test "an emblem needs both a picture and an area" with scenarios {
+  with_tool(() => {
+    expect run_command("A-1 -d seal.json")
+      == refusal("the design has an emblem, so --emblem has to name its picture")
+    expect run_command("A-1 -d blank.json -e black.pgm")
+      == refusal("the design has no area for an emblem")
+    expect run_command("A-1 -d seal.json -e bad.json")
+      == refusal("bad.json: it isn't a PGM picture, which starts with P5 or P2")
+    expect run_command("A-1 -d seal.json -e black.pgm -o black.pgm")
+      == refusal("--out would overwrite the input black.pgm")
+  })
 }

@@ -4,18 +4,29 @@
 // leave slivers that are thinner than the printer's minimum.
 import ./band { Band }
 import ./design { Design }
+import ./emblem { Emblem, black }
 import ./geometry { Point, Rect, Stroke, between, pixel }
 
 // A rosette hides what's on the layers below it, as far as a gap outside its radius.
 type Cover { center: Point, radius: Int }
 
-pub type Pen { pub readonly radius: Int, page: Rect, reserved: List<Rect>, covers: List<Cover> }
+pub type Pen {
+  thin: Int,      // the radius of a hairline
+  swelling: Int,  // what's added to that where the emblem is black
+  emblem: Emblem?,
+  page: Rect,
+  reserved: List<Rect>,
+  covers: List<Cover>,
+}
 
-pub fn Pen.new(design: Design) -> Pen {
+pub fn Pen.new(design: Design, take emblem: Emblem? = none) -> Pen {
   printer = design.printer
   (width, height) = (printer.pixels(design.page.width), printer.pixels(design.page.height))
+  thin = printer.pen_radius(design.lines.hairline)
   Pen {
-    radius: printer.pen_radius(design.lines.hairline),
+    thin,
+    swelling: printer.pen_radius(max(design.lines.swell, design.lines.hairline)) - thin,
+    emblem,
     page: Rect { left: 0, top: 0, right: width, bottom: height },
     reserved: design.text.map(area => printer.pixels_of(area)),
     covers: design.rosettes.map(rosette => Cover {
@@ -25,14 +36,30 @@ pub fn Pen.new(design: Design) -> Pen {
   }
 }
 
+pub fn Pen.radius_at(self, point: Point) -> Int {
+  if @emblem is some(emblem) { @thin + @swelling * emblem.darkness(point) / black } else { @thin }
+}
+
+// A stroke has one width, so a line swells in steps. They add this much to its radius at the most.
+const swell_step = pixel / 2
+
 // Adds the strokes of one lobe between two phases.
 pub fn Pen.trace(self, band: Band, slot: Int, start: Int, end: Int, edit strokes: List<Stroke>) {
-  steps = (end - start).ceil_div(band.step)
   var from = band.point(slot, start)
-  for step in 1..=steps {
-    to = band.point(slot, between(start, end, step, steps))
-    @add_allowed(Stroke { from, to, radius: @radius }, band.layer, edit strokes)
-    from = to
+  var from_radius = @radius_at(from)
+
+  // Strokes end at fixed phases, so that moving one end of a stretch doesn't shift all the rest.
+  for step in start.floor_div(band.step) + 1..=end.ceil_div(band.step) {
+    to = band.point(slot, min(step * band.step, end))
+    to_radius = @radius_at(to)
+    parts = (to_radius - from_radius).abs() / swell_step + 1
+    for i in 0..parts {
+      radius = between(from_radius, to_radius, 2 * i + 1, 2 * parts)
+      stroke = Stroke { from: from.toward(to, i, parts), to: from.toward(to, i + 1, parts), radius }
+      @add_allowed(stroke, band.layer, edit strokes)
+    }
+
+    (from, from_radius) = (to, to_radius)
   }
 }
 

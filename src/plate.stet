@@ -2,6 +2,7 @@
 import parallel
 import ./band { Band }
 import ./design { Design }
+import ./emblem { Emblem }
 import ./geometry { Stroke }
 import ./pattern
 import ./pen { Pen }
@@ -21,8 +22,8 @@ pub type Plate {
   tallest: Int,         // the most rows that a piece reaches
 }
 
-pub fn Plate.new(number: Str, design: Design) -> Plate {
-  pen = Pen.new(design)
+pub fn Plate.new(number: Str, design: Design, take emblem: Emblem? = none) -> Plate {
+  pen = Pen.new(design, emblem)
   bands = pattern.bands(number, design)
   var pieces = List<Piece>()
   for index, band in bands {

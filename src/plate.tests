@@ -1,4 +1,5 @@
 import ./design { Area, Border, Lines, Page, Printer, Rosette }
+import ./pgm { Picture }
 import ./strip { row_bytes }
 
 // At 254 dpi, a millimeter is ten pixels, and so the printer's minimum is three.
@@ -6,10 +7,17 @@ fn small_design() -> Design {
   Design {
     printer: Printer { dpi: 254, min_line: 0.3 },
     page: Page { width: 40.3, height: 40 },
-    lines: Lines { hairline: 0.01, gap: 0.2, pitch: 1.5 },
+    lines: Lines { hairline: 0.01, swell: 0.55, gap: 0.2, pitch: 1.5 },
     border: Border { margin: 0, width: 11 },
     rosettes: [Rosette { x: 20, y: 20, radius: 12 }],
   }
+}
+
+// Covers the page with four by four squares, each black or white.
+fn checkered(squares: u16, design: Design) -> Emblem {
+  darkness = List.filled_by(16, i => if (squares >> i) & 1 == 1 { u8(255) } else { 0 })
+  area = Area { x: 0, y: 0, width: 40, height: 40 }
+  Emblem.new(Picture { width: 4, height: 4, darkness }, area, design.printer)
 }
 
 type Tenths = Int where 0 <= it <= 300
@@ -51,9 +59,10 @@ type StripRows = Int where 1 <= it <= 500
 
 test "strips of any height give the page that drawing everything at once does" (
   number: Text,
+  squares: u16,
   strip_rows: StripRows,
 ) {
-  plate = Plate.new(number, small_design())
+  plate = Plate.new(number, small_design(), checkered(squares, small_design()))
   var whole = Strip.new(plate.width, 0, plate.height)
   for piece in plate.pieces {
     for stroke in plate.strokes_of(piece) { whole.draw(stroke) }
@@ -72,9 +81,13 @@ test "a strip traces just the pieces that reach it" (number: Text, top: u8, rows
   })
 }
 
-test "no pixel that has any part in a text area is inked" (number: Text, labels: List<Label>) {
+test "no pixel that has any part in a text area is inked" (
+  number: Text,
+  squares: u16,
+  labels: List<Label>,
+) {
   design = with_labels(labels)
-  page = Plate.new(number, design).printed(64)
+  page = Plate.new(number, design, checkered(squares, design)).printed(64)
   for area in design.text {
     for y in area.y.units / 100..=(area.y + area.height).units.ceil_div(100) - 1 {
       for x in area.x.units / 100..=(area.x + area.width).units.ceil_div(100) - 1 {
@@ -119,7 +132,8 @@ test "no ink is thinner than the printer's minimum, even where lines are cut" {
     Label { x: 150, y: 201, width: 0, height: 255 },
   ])
 
-  expect Plate.new(each("A-1", "A-2", "A-3"), design).printed(64).slivers() == 0
+  emblem = checkered(each(0, 0x5A5A), design)
+  expect Plate.new(each("A-1", "A-2", "A-3"), design, emblem).printed(64).slivers() == 0
 }
 
 test "that check does notice thinner lines" {
@@ -164,4 +178,24 @@ test "a rosette hides the ornaments before it, and nothing outside its disc" (nu
       if distance > 122 { expect page.has_ink(x, y) == outside.has_ink(x, y) }
     }
   }
+}
+
+test "lines swell where the emblem is dark, and nowhere else" (number: Text) {
+  design = small_design()
+  plain = Plate.new(number, design).printed(64)
+
+  // The left half is black. It fades to white between x = 150 and x = 250.
+  swollen = Plate.new(number, design, checkered(0x3333, design)).printed(64)
+  var plain_ink = 0, swollen_ink = 0
+  for y in 0..plain.height {
+    for x in 0..150 {
+      plain_ink += Int(plain.has_ink(x, y))
+      swollen_ink += Int(swollen.has_ink(x, y))
+    }
+
+    // A break's length depends on the upper strand's width a little way off.
+    for x in 290..plain.width { expect swollen.has_ink(x, y) == plain.has_ink(x, y) }
+  }
+
+  expect swollen_ink > plain_ink * 5 / 4
 }

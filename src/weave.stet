@@ -81,7 +81,7 @@ fn Weave.break_at(self, pen: Pen, band: Band, slot: Int, index: Int) -> Span {
   for i, edit stroke in upper {
     neighbor = if upper_ends[i] < 0 { before } else { after }
     to = band.point(upper_slot, -between(phase, neighbor, upper_ends[i].abs(), 16))
-    stroke = Stroke { from, to, radius: pen.radius + @gap }
+    stroke = Stroke { from, to, radius: max(pen.radius_at(from), pen.radius_at(to)) + @gap }
     from = to
   }
 
@@ -92,7 +92,8 @@ fn Weave.break_at(self, pen: Pen, band: Band, slot: Int, index: Int) -> Span {
 }
 
 fn is_clear(pen: Pen, point: Point, upper: [Stroke]) -> Bool {
-  not upper.any(stroke => stroke.is_within(pen.radius, point))
+  radius = pen.radius_at(point)
+  not upper.any(stroke => stroke.is_within(radius, point))
 }
 
 // Returns the first clear phase on the way from a crossing to its neighbor. It stops a quarter

@@ -104,7 +104,8 @@ test "a break leaves about the design's gap on each side of the upper strand" {
     for index in 0..weave.crossings.size by 2 {
       lifted = weave.break_at(pen, band, 1, index)
       for phase in [lifted.start, lifted.end] {
-        clear = distance_to_upper(weave, band, 1, index, band.point(1, phase)) - 2 * pen.radius
+        end = band.point(1, phase)
+        clear = distance_to_upper(weave, band, 1, index, end) - 2 * pen.radius_at(end)
         expect gap * 3 / 4 < clear < gap * 5 / 4
       }
     }
