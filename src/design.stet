@@ -19,7 +19,7 @@ pub data Area is Json { x: Position, y: Position, width: Extent, height: Extent 
 
 pub data Lines is Json {
   hairline: LineWidth = 0.07,
-  swell: LineWidth = 0.36,                      // a line's width where the emblem is black
+  swell: LineWidth = 0.26,                      // a line's width where the emblem is black
   gap: Millimeters where 0 <= it <= 10 = 0.08,  // the clear space that's left beside a line
   pitch: Pitch = 0.9,                           // about how far apart neighboring lines are
 }

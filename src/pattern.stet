@@ -15,14 +15,15 @@ pub fn bands(number: Str, design: Design) -> List<Band> {
   seed = sha256.sha256(number).load_le64(0)
   var all = List<Band>()
 
-  // Each ornament has its own generator, so that adding one leaves the others as they were.
+  // Each ornament has its own generator, so that adding one leaves the others as they were. A
+  // rosette's goes by its radius, so that the four in a page's corners match.
   if design.border is some(border) {
     var rng = random.stream(seed, 0)
     all.append(border_ground(border, design, edit rng).fill(design, edit rng))
   }
 
   for i, rosette in design.rosettes {
-    var rng = random.stream(seed, i + 1)
+    var rng = random.stream(seed, rosette.radius.units)
     all.append(rosette_ground(rosette, i + 1, design, edit rng).fill(design, edit rng))
   }
 
@@ -40,7 +41,7 @@ fn border_ground(border: Border, design: Design, edit rng: Rng) -> Ground {
   half_side = page.height.units / 2 - border.corner_inset()
   outer = border.corner_inset() - border.margin.units
   middle = outer - width / 2
-  petal_length = width * rng.between(100, 190) / 100
+  petal_length = width * rng.between(75, 140) / 100
   Ground {
     track: track.frame(
       printer.point(page.width.units / 2, page.height.units / 2),
@@ -73,14 +74,25 @@ fn rosette_ground(rosette: Rosette, layer: Size, design: Design, edit rng: Rng) 
 
 // Fills the ground with bands, between two outlines.
 fn Ground.fill(self, design: Design, edit rng: Rng) -> List<Band> {
-  room = design.lines.room()
-  edges = @edges(design.lines.pitch.units, room, edit rng)
+  (pitch, room) = (design.lines.pitch.units, design.lines.room())
+  edges = @edges(pitch, room, edit rng)
   (first, last) = (edges[0], edges[edges.size - 1])
   var made: List<Band> = [@outline(first, design)]
+  var is_looped = false
   for i in 1..edges.size {
     inner = shifted(edges[i - 1], if i == 1 { room } else { room / 2 })
     outer = shifted(edges[i], if i == edges.size - 1 { -room } else { -room / 2 })
-    made.push(@mesh(inner, outer, design, edit rng))
+    pitches_high = (outer.radius - inner.radius) / pitch
+
+    // Loops need some height, and stand out best between two meshes.
+    is_looped = not is_looped and pitches_high >= 4 and rng.below(3) > 0
+    style = if is_looped {
+      loops(pitches_high, pitch, edit rng)
+    } else {
+      mesh(pitches_high, pitch, edit rng)
+    }
+
+    made.push(@band(inner, outer, style, design))
   }
 
   made.push(@outline(last, design))
@@ -100,8 +112,10 @@ fn Ground.edges(self, pitch: Int, room: Int, edit rng: Rng) -> List<Edge> {
 
   // Part of each wave grows from the inside out, and gives the whole ornament its petals.
   flare = min(spare * rng.between(3, 8) / 100, @perimeter(high) / @petals / 16)
-  var edges = List<Edge>(), sign = if rng.below(2) == 0 { 1 } else { -1 }
-  for i in 0..=rings {
+
+  // The rest mostly alternates. It adds to the flare on the outside, where cancelling would show.
+  var edges = List<Edge>(), sign = 1
+  for i in reverse 0..rings + 1 {
     radius = between(low, high, i, rings)
 
     // A wave that's too steep would crowd the lines that follow it.
@@ -110,6 +124,8 @@ fn Ground.edges(self, pitch: Int, room: Int, edit rng: Rng) -> List<Edge> {
     edges.push(Edge { radius, wave, ripple: limit * rng.between(-25, 25) / 100 })
     if rng.below(4) > 0 { sign = -sign }
   }
+
+  edges.reverse()
 
   // Draw the edges together, to make room for the waves on the first and last.
   (bottom, top) = (low + swing(edges[0]), high - swing(edges[rings]))
@@ -126,29 +142,30 @@ fn Ground.outline(self, edge: Edge, design: Design) -> Band {
   @band(edge, edge, Style { strands: 1, spacing: 4 * design.lines.pitch.units, curl: 0 }, design)
 }
 
-fn Ground.mesh(self, inner: Edge, outer: Edge, design: Design, edit rng: Rng) -> Band {
-  pitch = design.lines.pitch.units
-  pitches_high = max((outer.radius - inner.radius) / pitch, 2)
+// Strands that cross like a net. The curl is slight, and only makes one edge's tips rounder.
+fn mesh(pitches_high: Int, pitch: Int, edit rng: Rng) -> Style {
+  strands = max(pitches_high + rng.between(-1, 0), 2)
   spacing = pitch * rng.between(135, 165) / 100
-  side = if rng.below(2) == 0 { 1 } else { -1 }
-  style = if rng.below(5) < 2 and pitches_high >= 4 {
-    // Loops that end halfway between two strands never just graze one.
-    reach = (pitches_high / 3) * turn + turn * rng.between(45, 65) / 100
-    strands = rng.between(1, 2)
-    Style { strands, spacing: spacing * 5 / 4, curl: side * looping_curl(strands, reach) }
-  } else {
-    strands = pitches_high + rng.between(0, 1)
-    Style { strands, spacing, curl: side * strands * turn * rng.between(0, 70) / 1000 }
-  }
+  Style { strands, spacing, curl: strands * turn * rng.between(-60, 60) / 1000 }
+}
 
-  @band(inner, outer, style, design)
+// One strand that loops like a chain. Loops that end halfway across a slot never just graze
+// another.
+fn loops(pitches_high: Int, pitch: Int, edit rng: Rng) -> Style {
+  reach = (pitches_high / 3) * turn + turn * rng.between(50, 70) / 100
+  side = if rng.below(2) == 0 { 1 } else { -1 }
+  Style {
+    strands: 1,
+    spacing: pitch * rng.between(165, 195) / 100,
+    curl: side * looping_curl(reach),
+  }
 }
 
 // Returns the curl whose loops are `reach` wide, where `turn` is one slot.
-fn looping_curl(strands: Int, reach: Int) -> Int {
+fn looping_curl(reach: Int) -> Int {
   var least = Int.max_value()
   for phase in turn / 128..half_turn by turn / 128 {
-    least = min(least, (strands * phase + reach / 2) * trig.one / trig.sin(phase))
+    least = min(least, (phase + reach / 2) * trig.one / trig.sin(phase))
   }
 
   least

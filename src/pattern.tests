@@ -80,3 +80,9 @@ test "nor in the smallest ornaments" {
   check_ornament("bc", 0.2, 7, true)
   for n in 0..300 { check_ornament("{n}", 0.2, 7 + n % 12, n % 5 < 2) }
 }
+
+test "rosettes of one size match" (number: Text) {
+  one = Design { ..certificate(600), border: none }
+  two = Design { ..one, rosettes: one.rosettes + [Rosette { x: 50, y: 60, radius: 45 }] }
+  expect figures(bands(number, two)) == figures(bands(number, one)).repeat(2)
+}
