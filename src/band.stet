@@ -15,7 +15,7 @@ fn Edge.at(self, wave: Sine, ripple: Sine) -> Int {
   @radius + trig.scale(@wave, wave) + trig.scale(@ripple, ripple)
 }
 
-// The largest border at the finest pitch has 40,000 slots.
+// The largest border at the finest pitch has under 40,000 slots.
 pub type Count = Int where 1 <= it <= 1 << 16
 
 pub data Band {

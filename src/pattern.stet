@@ -190,13 +190,15 @@ fn Ground.band(self, inner: Edge, outer: Edge, style: Style, design: Design) -> 
     slots,
     strands: style.strands,
     curl: style.curl,
-    step: min(turn * stroke_length(printer) / printer.subpixels(max(across, along)), turn / 16),
+    step: min(turn * stroke_length(design) / printer.subpixels(max(across, along)), turn / 16),
   }
 }
 
-// A straight stroke strays from its curve by the square of its length. This length keeps that to
-// the same small part of a pixel at every resolution.
-fn stroke_length(printer: Printer) -> Int { (printer.dpi * pixel * pixel / 16).isqrt() }
+// A straight stroke strays from its curve by its length squared, over the size of the bend. This
+// length keeps that to the same small part of a pixel at every pitch and resolution.
+fn stroke_length(design: Design) -> Int {
+  (design.printer.subpixels(design.lines.pitch.units) * pixel * 7 / 4).isqrt()
+}
 
 fn to_subpixels(edge: Edge, printer: Printer) -> Edge {
   Edge {

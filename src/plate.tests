@@ -199,3 +199,40 @@ test "lines swell where the emblem is dark, and nowhere else" (number: Text) {
 
   expect swollen_ink > plain_ink * 5 / 4
 }
+
+// Whole pages this large are too slow to test, but each band's lobes are much alike.
+test "the arithmetic fits at the limits of size, pitch and resolution" {
+  pitch: design.Pitch = each(0.2, 20)
+  (is_large, is_thick) = (each(false, true), each(false, true))
+  swell = if is_thick { pitch.div(2, :down) - 0.001 } else { 0.002 }
+  limits = Design {
+    printer: Printer { dpi: each(72, 12_800), min_line: 0.001 },
+    page: Page { width: 2000, height: 2000 },
+    lines: Lines { hairline: 0.001, swell, gap: pitch.div(2, :down) - swell, pitch },
+    border: Border { margin: 0, width: if is_large { 571 } else { pitch * 7 } },
+    rosettes: [Rosette { x: 1000, y: 1000, radius: if is_large { 1000 } else { pitch * 7 } }],
+    emblem: Area { x: 0, y: 0, width: 2000, height: 2000 },
+  }
+
+  expect limits.flaw() is none
+  gray = Picture { width: 2, height: 1, darkness: [255, 100] }
+  pen = Pen.new(limits, Emblem.new(gray, limits.emblem else never, limits.printer))
+  bands = pattern.bands("A-1", limits)
+  var strokes = List<Stroke>()
+  for band in bands.first_items(3) + bands.last_items(3) {
+    weave = Weave.new(band, limits.printer.subpixels(limits.lines.gap.units))
+    for slot in [band.slots / 8, band.slots - 1] {
+      for piece in cut_lobe(pen, weave, band, 0, slot) {
+        pen.trace(band, slot, piece.start, piece.end, edit strokes)
+      }
+    }
+  }
+
+  expect not strokes.is_empty()
+  for i in 0..strokes.size by 16 {
+    row = strokes[i].from.y / geometry.pixel
+    var strip = Strip.new(strokes[i].bounds().right, row, row + 1)
+    strip.draw(strokes[i])
+    expect strip.rows()[strokes[i].from.x / geometry.pixel / 8] != 0
+  }
+}
