@@ -126,13 +126,30 @@ pub fn Printer.pixels(self, length: Extent) -> Size {
   (@subpixels(length.units) + pixel / 2) / pixel
 }
 
+// Whether a pen of this radius is at least as wide as the minimum line, with no rounding.
+pub spec fn Printer.can_print(self, radius: Int) -> Bool {
+  2 * radius * 25_400 >= @min_line.units * @dpi * pixel
+}
+
+// Whether any part of the pixel in column x and row y is inside the area, with no rounding.
+pub spec fn Printer.is_in_area(self, area: Area, x: Int, y: Int) -> Bool {
+  area.x.units * @dpi < (x + 1) * 25_400
+    and x * 25_400 < (area.x.units + area.width.units) * @dpi
+    and area.y.units * @dpi < (y + 1) * 25_400
+    and y * 25_400 < (area.y.units + area.height.units) * @dpi
+}
+
 // Returns the radius of a pen for lines of this width, or of the printer's minimum if that's more.
 pub fn Printer.pen_radius(self, width: LineWidth) -> Int {
+  claim @can_print(result)
+
   (max(width, @min_line).units * @dpi * pixel).ceil_div(2 * microns_per_inch)
 }
 
 // Returns every pixel that has any part inside the area.
 pub fn Printer.pixels_of(self, area: Area) -> Rect {
+  claim every x: Int, y: Int { result.has(x, y) == @is_in_area(area, x, y) }
+
   Rect {
     left: area.x.units * @dpi / microns_per_inch,
     top: area.y.units * @dpi / microns_per_inch,

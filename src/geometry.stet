@@ -15,11 +15,15 @@ pub fn Point.toward(self, other: Point, part: Int, parts: Int) -> Point {
 }
 
 pub fn between(from: Int, to: Int, part: Int, parts: Int) -> Int {
+  claim if 0 <= part <= parts { min(from, to) <= result <= max(from, to) }
+
   from + (to - from) * part / parts
 }
 
 // A rectangle of whole pixels. It stops just before the column `right` and the row `bottom`.
 pub data Rect { left: Int, top: Int, right: Int, bottom: Int }
+
+pub spec fn Rect.has(self, x: Int, y: Int) -> Bool { @left <= x < @right and @top <= y < @bottom }
 
 pub fn Rect.overlaps(self, other: Rect) -> Bool {
   @left < other.right and other.left < @right and @top < other.bottom and other.top < @bottom

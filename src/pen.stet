@@ -11,15 +11,31 @@ import ./geometry { Point, Rect, Stroke, between, pixel }
 type Cover { center: Point, radius: Int }
 
 pub type Pen {
-  thin: Int,      // the radius of a hairline
-  swelling: Int,  // what's added to that where the emblem is black
+  pub readonly thin: Int,  // the radius of a hairline
+  swelling: Size,          // what's added to that where the emblem is black
   emblem: Emblem?,
   page: Rect,
-  reserved: List<Rect>,
+  pub readonly reserved: List<Rect>,
   covers: List<Cover>,
 }
 
+pub spec fn Pen.reserves(self, x: Int, y: Int) -> Bool {
+  any area in @reserved { area.has(x, y) }
+}
+
+// Whether the stroke is at least a hairline, and stays out of the text areas.
+pub spec fn Pen.is_safe(self, stroke: Stroke) -> Bool {
+  stroke.radius >= @thin and every area in @reserved { not area.overlaps(stroke.bounds()) }
+}
+
 pub fn Pen.new(design: Design, take emblem: Emblem? = none) -> Pen {
+  claim design.printer.can_print(result.thin)
+  claim every area in design.text {
+    every x: Int, y: Int {
+      if design.printer.is_in_area(area, x, y) { result.reserves(x, y) }
+    }
+  }
+
   printer = design.printer
   (width, height) = (printer.pixels(design.page.width), printer.pixels(design.page.height))
   thin = printer.pen_radius(design.lines.hairline)
@@ -37,6 +53,8 @@ pub fn Pen.new(design: Design, take emblem: Emblem? = none) -> Pen {
 }
 
 pub fn Pen.radius_at(self, point: Point) -> Int {
+  claim @thin <= result <= @thin + @swelling
+
   if @emblem is some(emblem) { @thin + @swelling * emblem.darkness(point) / black } else { @thin }
 }
 
@@ -45,6 +63,10 @@ const swell_step = pixel / 2
 
 // Adds the strokes of one lobe between two phases.
 pub fn Pen.trace(self, band: Band, slot: Int, start: Int, end: Int, edit strokes: List<Stroke>) {
+  claim if every s in old strokes { @is_safe(s) } {
+    every s in strokes { @is_safe(s) }
+  }
+
   var from = band.point(slot, start)
   var from_radius = @radius_at(from)
 
@@ -65,6 +87,11 @@ pub fn Pen.trace(self, band: Band, slot: Int, start: Int, end: Int, edit strokes
 
 // A stroke that isn't allowed whole is tried a pixel at a time, so that lines stop in a neat row.
 fn Pen.add_allowed(self, stroke: Stroke, layer: Size, edit strokes: List<Stroke>) {
+  proved require stroke.radius >= @thin
+  claim if every s in old strokes { @is_safe(s) } {
+    every s in strokes { @is_safe(s) }
+  }
+
   if @allows(stroke, layer) { return strokes.push(stroke) }
 
   Stroke { from, to, radius } = stroke
