@@ -23,6 +23,13 @@ pub type Plate {
 }
 
 pub fn Plate.new(number: Str, design: Design, take emblem: Emblem? = none) -> Plate {
+  claim design.printer.can_print(result.pen.thin)
+  claim every area in design.text {
+    every x: Int, y: Int {
+      if design.printer.is_in_area(area, x, y) { result.pen.reserves(x, y) }
+    }
+  }
+
   pen = Pen.new(design, emblem)
   bands = pattern.bands(number, design)
   var pieces = List<Piece>()
@@ -85,6 +92,11 @@ fn Plate.pieces_reaching(self, top: Int, bottom: Int) -> List<Piece> {
 
 pub fn Plate.strip(self, top: Size, bottom: Size) -> Strip {
   require top <= bottom
+  claim every x: Int, y: Int {
+    if @pen.reserves(x, y) { not result.is_inked(x, y) }
+  }
+
+  claim before Strip.draw(_, stroke) { stroke.radius >= @pen.thin }
 
   var strip = Strip.new(@width, top, bottom), strokes = List<Stroke>()
   for piece in @pieces_reaching(top, bottom) {

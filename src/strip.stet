@@ -16,11 +16,22 @@ pub type Strip {
   pub readonly bottom: Size,  // the first row below the strip
   bytes: List<u8>,
 }
+  claim @top <= @bottom and @bytes.size == (@bottom - @top) * row_bytes(@width) + word_bytes
 
 pub fn row_bytes(width: Size) -> Size { width.ceil_div(8) }
 
+// Whether a pixel of the page is one of this strip's, and has ink.
+pub spec fn Strip.is_inked(self, x: Int, y: Int) -> Bool {
+  0 <= x < @width and @top <= y < @bottom and is_set(@bytes, (y - @top) * row_bytes(@width) * 8 + x)
+}
+
+spec fn is_set(bytes: [u8], bit: Int) -> Bool {
+  0 <= bit < 8 * bytes.size and (bytes[bit / 8] >> (7 - bit % 8)) & 1 == 1
+}
+
 pub fn Strip.new(width: Size, top: Size, bottom: Size) -> Strip {
   require top <= bottom
+  claim every x: Int, y: Int { not result.is_inked(x, y) }
 
   bytes = List.filled((bottom - top) * row_bytes(width) + word_bytes, u8(0))
   Strip { width, top, bottom, bytes }
@@ -32,6 +43,15 @@ pub fn Strip.rows(self) -> [u8] { @bytes[..@bytes.size - word_bytes] }
 // Inks the part of the stroke that lies in this strip's rows.
 pub fn Strip.draw(edit self, stroke: Stroke) {
   require stroke.radius > 0, stroke.bounds().left >= 0, stroke.bounds().right <= @width
+
+  // No ink is ever removed, and none is added outside the stroke's bounds.
+  claim every x: Int, y: Int {
+    if (old self).is_inked(x, y) {
+      @is_inked(x, y)
+    } else if @is_inked(x, y) {
+      stroke.bounds().has(x, y)
+    }
+  }
 
   bounds = stroke.bounds()
   if bounds.bottom <= @top or bounds.top >= @bottom { return }
@@ -54,12 +74,53 @@ pub fn Strip.draw(edit self, stroke: Stroke) {
 }
 
 fn set_bits(edit bytes: [u8], start: Int, end: Int) {
+  claim every bit: Int {
+    is_set(bytes, bit) == (is_set(old bytes, bit) or start <= bit < end)
+  }
+
   var at = start
   while at < end {
+    invariant start <= at <= max(start, end)
+    invariant every bit: Int {
+      is_set(bytes, bit) == (is_set(old bytes, bit) or start <= bit < at)
+    }
+
     count = min(end - at, word_pixels)
-    mask = ~(u64.max_value() >> count) >> (at % 8)
-    bytes.store_be64(at / 8, bytes.load_be64(at / 8) | mask)
+    set_in_word(edit bytes, at, count)
     at += count
+  }
+}
+
+inline fn set_in_word(edit bytes: [u8], start: Int, count: Int) {
+  require 0 <= start, 0 < count <= word_pixels
+  claim every bit: Int {
+    is_set(bytes, bit) == (is_set(old bytes, bit) or start <= bit < start + count)
+  }
+
+  at = start / 8
+  word = bytes.load_be64(at)
+  filled = with_ones(word, start % 8, count)
+  proof bits_of_word(bytes, at)
+  bytes.store_be64(at, filled)
+  proof bits_of_word(bytes, at)
+}
+
+// Bits are counted from the highest.
+spec fn word_has(word: u64, bit: Int) -> Bool { 0 <= bit < 64 and (word >> (63 - bit)) & 1 == 1 }
+
+inline fn with_ones(word: u64, start: Int, count: Int) -> u64 {
+  require 0 <= start < 8, 0 < count <= word_pixels
+  claim every bit in 0..64 {
+    word_has(result, bit) == (word_has(word, bit) or start <= bit < start + count)
+  } by bits
+
+  word | (~(u64.max_value() >> count) >> start)
+}
+
+proof fn bits_of_word(bytes: [u8], at: Int) {
+  require 0 <= at, at + 8 <= bytes.size
+  claim every bit in 8 * at..8 * at + 64 {
+    is_set(bytes, bit) == word_has(bytes.load_be64(at), bit - 8 * at)
   }
 }
 
