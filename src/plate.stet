@@ -21,6 +21,10 @@ pub type Plate {
   pieces: List<Piece>,  // in order of their top rows
   tallest: Int,         // the most rows that a piece reaches
 }
+  claim every i in 0..@pieces.size {
+    every j in i..@pieces.size { @pieces[i].top <= @pieces[j].top }
+  }
+  claim every piece in @pieces { piece.bottom - piece.top <= @tallest }
 
 pub fn Plate.new(number: Str, design: Design, take emblem: Emblem? = none) -> Plate {
   claim design.printer.can_print(result.pen.thin)
@@ -85,6 +89,11 @@ fn rows_reached(strokes: [Stroke]) -> (Int, Int)? {
 }
 
 fn Plate.pieces_reaching(self, top: Int, bottom: Int) -> List<Piece> {
+  claim every piece in result { piece.top < bottom and piece.bottom > top }
+  claim every piece in @pieces {
+    if piece.top < bottom and piece.bottom > top { result.has(piece) }
+  }
+
   first = @pieces.partition_point(piece => piece.top + @tallest <= top)
   later = @pieces[first..]
   later[..later.partition_point(piece => piece.top < bottom)].filter(piece => piece.bottom > top)
