@@ -146,6 +146,12 @@ pub fn Printer.pen_radius(self, width: LineWidth) -> Int {
   (max(width, @min_line).units * @dpi * pixel).ceil_div(2 * microns_per_inch)
 }
 
+// Returns the space to leave between two strokes, for a gap of this width. Rounding widens each by
+// half a pixel on average, and strokes that are three pixels apart can't touch.
+pub fn Printer.clearance(self, gap: Millimeters) -> Int {
+  if gap == 0 { 0 } else { max(@subpixels(gap.units) + pixel, 3 * pixel) }
+}
+
 // Returns every pixel that has any part inside the area.
 pub fn Printer.pixels_of(self, area: Area) -> Rect {
   claim every x: Int, y: Int { result.has(x, y) == @is_in_area(area, x, y) }

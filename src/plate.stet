@@ -38,7 +38,7 @@ pub fn Plate.new(number: Str, design: Design, take emblem: Emblem? = none) -> Pl
   bands = pattern.bands(number, design)
   var pieces = List<Piece>()
   for index, band in bands {
-    weave = Weave.new(band, design.printer.subpixels(design.lines.gap.units))
+    weave = Weave.new(band, design.printer.clearance(design.lines.gap))
     lobes = parallel.filled_by(band.slots, slot => cut_lobe(pen, weave, band, index, slot))
     for lobe in take lobes { pieces.append(lobe) }
   }

@@ -1,3 +1,4 @@
+import ./trig
 import ./design { Area, Border, Lines, Page, Printer, Rosette }
 import ./pgm { Picture }
 import ./strip { row_bytes }
@@ -220,7 +221,7 @@ test "the arithmetic fits at the limits of size, pitch and resolution" {
   bands = pattern.bands("A-1", limits)
   var strokes = List<Stroke>()
   for band in bands.first_items(3) + bands.last_items(3) {
-    weave = Weave.new(band, limits.printer.subpixels(limits.lines.gap.units))
+    weave = Weave.new(band, limits.printer.clearance(limits.lines.gap))
     for slot in [band.slots / 8, band.slots - 1] {
       for piece in cut_lobe(pen, weave, band, 0, slot) {
         pen.trace(band, slot, piece.start, piece.end, edit strokes)
@@ -235,4 +236,35 @@ test "the arithmetic fits at the limits of size, pitch and resolution" {
     strip.draw(strokes[i])
     expect strip.rows()[strokes[i].from.x / geometry.pixel / 8] != 0
   }
+}
+
+// Counts the separate patches of ink. Pixels that touch at a corner are in the same patch.
+fn Bitmap.patches(self) -> Int {
+  var is_seen = List.filled(@width * @height, false), patches = 0
+  for start in 0..@width * @height {
+    if is_seen[start] or not @has_ink(start % @width, start / @width) { continue }
+    patches += 1
+    var waiting: List<(Int, Int)> = [(start % @width, start / @width)]
+    while waiting.pop() is some((x, y)) {
+      if not @has_ink(x, y) or is_seen[y * @width + x] { continue }
+      is_seen[y * @width + x] = true
+      for i in 0..9 { waiting.push((x + i % 3 - 1, y + i / 3 - 1)) }
+    }
+  }
+
+  patches
+}
+
+test "the breaks show in the printed bits, even if the gap is only a pixel or two" {
+  woven = Design {
+    printer: Printer { dpi: each(600, 1200), min_line: 0.05 },
+    page: Page { width: 30, height: 30 },
+    lines: Lines { gap: each(0.03, 0.08) },
+    border: Border { margin: 1, width: 8 },
+  }
+
+  // Each stretch between two breaks is a patch of its own, and so is each of the two outlines.
+  plate = Plate.new("A-{each(0..4)}", woven)
+  stretches = plate.pieces.count(piece => piece.end - piece.start < trig.turn)
+  expect plate.printed(64).patches() == stretches + 2
 }

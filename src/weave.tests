@@ -10,7 +10,7 @@ fn sample_design(is_border: Bool) -> Design {
   }
 }
 
-fn gap_of(design: Design) -> Int { design.printer.subpixels(design.lines.gap.units) }
+fn gap_of(design: Design) -> Int { design.printer.clearance(design.lines.gap) }
 
 fn distance(a: Point, b: Point) -> Int { ((a.x - b.x).pow(2) + (a.y - b.y).pow(2)).isqrt() }
 
