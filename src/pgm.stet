@@ -50,6 +50,8 @@ fn Reader.number(edit self) -> Int? {
 }
 
 pub fn parse(file: [u8]) -> Picture fails Damage {
+  claim never panics
+
   is_binary = file.starts_with("P5")
   if not is_binary and not file.starts_with("P2") { fail :not_pgm }
 

@@ -1,8 +1,23 @@
 #!/bin/sh
-# Tries the built program, $PROGRAM, in an empty folder.
+# Prints the example certificate with the built program, $PROGRAM, in an empty folder.
 set -eu
+examples=$(dirname "$0")/../examples
 
-echo '{"printer": {"dpi": 254, "min_line": 0.1}, "page": {"width": 80, "height": 60}}' > design.json
-"$PROGRAM" A-1 -d design.json -o page.pbm
-"$PROGRAM" A-1 -d design.json | cmp - page.pbm
-[ "$(head -n 2 page.pbm | tr '\n' ' ')" = "P4 800 600 " ]
+certificate() {
+  "$PROGRAM" LIC-2027-0042 -d "$examples/certificate.json" -e "$examples/shield.pgm" "$@"
+}
+
+# A certificate that has been issued must print the same way for good. If this sum changes, so has
+# every certificate's linework.
+certificate -o page.pbm
+echo "b21812c491662f7258fc7d1acd5723441db279a00af48fac9b1fb91ec9019e92  page.pbm" | sha256sum -c --quiet
+[ "$(head -n 2 page.pbm | tr '\n' ' ')" = "P4 28063 19843 " ]
+
+for rows in 7 256 4096; do
+  certificate --strip-rows "$rows" | cmp - page.pbm
+done
+
+code=0
+certificate > /dev/full 2> err || code=$?
+[ "$code" = 3 ]
+grep -q "the page wasn't written" err
