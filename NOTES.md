@@ -2,9 +2,11 @@
 
 ## Open questions
 - The spec names no file formats. The design is JSON, the emblem is a PGM picture, and the page is
-  a PBM picture. Does the office's printer need something else?
+  a PBM picture. Does the office's printer need something else, such as TIFF?
 - The license number is taken exactly as it's typed, so `ab-1`, `AB-1` and `AB-01` get different
   linework. Should some spellings count as the same number?
+- The pattern uses no secret, so anyone with this program and the design can print any number's
+  linework. Should it depend on a key that only the office has?
 
 ## Rules that must always hold
 1. The same number and design always give the same bits, however the page is cut into strips.
@@ -13,4 +15,22 @@
 4. Ink never enters an area that's reserved for text.
 5. Along a line, crossings go over and under in turn, and only the line that goes under is broken.
 6. Lines swell where the emblem is dark, and nowhere else.
-7. The whole page is never held in memory, and a strip traces only the pieces that reach it.
+7. Only a few strips are in memory at once, and a strip traces only the pieces that reach it.
+
+## Other rules
+- The curves depend on the number, the page, the ornaments and the pitch. Another printer, emblem,
+  text area or line width leaves them as they were, so a coarse proof matches the plate.
+- Rosettes of the same radius have the same pattern. Adding one doesn't change the others' curves.
+- Every pixel that the pen touches is inked, so lines print about a pixel wider than asked.
+- A break allows for that, and is at least three pixels wide on each side of the upper line.
+- Where lines are too crowded for a full gap, the break stops three quarters of the way to the next
+  crossing, and the lines may touch.
+- A line stops with a round end at a text area. It may come right up to it, so any margin around
+  the text belongs in the area.
+- The emblem keeps its proportions, in the middle of its area, and grays swell lines in proportion.
+- A design with an emblem area needs a picture, and a picture needs an area. The swell then has to
+  be wider than both the hairline and the printer's minimum.
+- A border's corners are round, so its margin and 1.75 times its width have to fit in half of the
+  page's shorter side.
+- The page's size is rounded to the nearest pixel.
+- A blank number, an unknown name in the design, and an output that's also an input are refused.
