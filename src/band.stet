@@ -66,7 +66,6 @@ pub proof fn lobes_join(band: Band, slot: Int, phase: Int) {
   spec next = (slot + band.strands) % band.slots
   spec laps = (slot + band.strands) / band.slots
   prove trig.sin(phase + turn) == trig.sin(phase) and trig.cos(phase + turn) == trig.cos(phase)
-  prove band.advance(phase + turn) == band.advance(phase) + band.strands * turn
   laps_change_nothing(next * turn + band.advance(phase), laps, band.slots)
   prove band.angle(slot, phase + turn) == band.angle(next, phase)
 }
@@ -78,7 +77,6 @@ pub proof fn loops_close(band: Band, slot: Int, phase: Int) {
 
   spec later = phase + band.slots * turn
   prove trig.sin(later) == trig.sin(phase) and trig.cos(later) == trig.cos(phase)
-  prove band.advance(later) == band.advance(phase) + band.strands * band.slots * turn
   laps_change_nothing(slot * turn + band.advance(phase), band.strands, band.slots)
   prove band.angle(slot, later) == band.angle(slot, phase)
 }

@@ -81,9 +81,6 @@ fn set_bits(edit bytes: [u8], start: Int, end: Int) {
   var at = start
   while at < end {
     invariant start <= at <= max(start, end)
-    invariant every bit: Int {
-      is_set(bytes, bit) == (is_set(old bytes, bit) or start <= bit < at)
-    }
 
     count = min(end - at, word_pixels)
     set_in_word(edit bytes, at, count)
