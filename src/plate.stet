@@ -1,12 +1,13 @@
 // A page that's ready to print, of which any strip can be made without the others.
 import parallel
 import ./band { Band }
+import ./chain { Chain }
 import ./design { Design }
 import ./emblem { Emblem }
 import ./geometry { Stroke }
 import ./pattern
 import ./pen { Pen }
-import ./strip { Strip }
+import ./strip { Strip, Tray }
 import ./weave { Span, Weave }
 
 // A stretch of one lobe that's drawn without a break, and the rows that it reaches. A plate has
@@ -101,19 +102,28 @@ fn Plate.pieces_reaching(self, top: Int, bottom: Int) -> List<Piece> {
 
 pub fn Plate.strip(self, top: Size, bottom: Size) -> Strip {
   require top <= bottom
-  claim every x: Int, y: Int {
-    if @pen.reserves(x, y) { not result.is_inked(x, y) }
+  tested claim every area in @pen.reserved {
+    every y in max(area.top, top)..min(area.bottom, bottom) {
+      every x in area.left..area.right { not result.is_inked(x, y) }
+    }
   }
 
-  claim before Strip.draw(_, stroke) { stroke.radius >= @pen.thin }
-
   var strip = Strip.new(@width, top, bottom), strokes = List<Stroke>()
+  var chain = Chain {}, tray = Tray.new()
   for piece in @pieces_reaching(top, bottom) {
     strokes.clear()
     @pen.trace(@bands[piece.band], piece.slot, piece.start, piece.end, edit strokes)
-    for stroke in strokes { strip.draw(stroke) }
+    for stroke in strokes {
+      if chain.is_full() {
+        strip.draw(chain, edit tray)
+        chain.size = 0
+      }
+
+      chain.push(stroke)
+    }
   }
 
+  strip.draw(chain, edit tray)
   strip
 }
 
@@ -131,6 +141,6 @@ pub fn Plate.stream<E>(self, strip_rows: Size, add: fn([u8]) fails E) {
       @strip(top, min(top + strip_rows, @height))
     })
 
-    for strip in strips { add(strip.rows()) }
+    for strip in strips { strip.print(add) }
   }
 }

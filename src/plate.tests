@@ -1,5 +1,6 @@
 import ./trig
 import ./design { Area, Border, Lines, Page, Printer, Rosette }
+import ./plain
 import ./pgm { Picture }
 import ./strip { row_bytes }
 
@@ -64,13 +65,10 @@ test "strips of any height give the page that drawing everything at once does" (
   strip_rows: StripRows,
 ) {
   plate = Plate.new(number, small_design(), checkered(squares, small_design()))
-  var whole = Strip.new(plate.width, 0, plate.height)
-  for piece in plate.pieces {
-    for stroke in plate.strokes_of(piece) { whole.draw(stroke) }
-  }
-
-  expect whole.rows().count(byte => byte != 0) > 4000
-  expect plate.printed(strip_rows).bytes == whole.rows()
+  strokes = plate.pieces.flat_map(piece => plate.strokes_of(piece))
+  whole = plain.drawn(strokes, plate.width, 0, plate.height)
+  expect whole.count(byte => byte != 0) > 4000
+  expect plate.printed(strip_rows).bytes == whole
 }
 
 test "a strip traces just the pieces that reach it" (number: Text, top: u8, rows: StripRows) {
@@ -230,11 +228,16 @@ test "the arithmetic fits at the limits of size, pitch and resolution" {
   }
 
   expect not strokes.is_empty()
+  var tray = Tray.new()
   for i in 0..strokes.size by 16 {
     row = strokes[i].from.y / geometry.pixel
-    var strip = Strip.new(strokes[i].bounds().right, row, row + 1)
-    strip.draw(strokes[i])
-    expect strip.rows()[strokes[i].from.x / geometry.pixel / 8] != 0
+    var strip = Strip.new(strokes[i].bounds().right, row, row + 1), chain = Chain {}
+    chain.push(strokes[i])
+    strip.draw(chain, edit tray)
+    strip.print(bytes => {
+      expect bytes[strokes[i].from.x / geometry.pixel / 8] != 0
+      expect bytes == plain.drawn([strokes[i]], strip.width, row, row + 1)
+    })
   }
 }
 

@@ -1,175 +1,246 @@
-// A few rows of the one-bit page, and how a stroke becomes ink on them.
+// A few rows of the one-bit page, and how strokes become ink on them.
 //
 // Ink is only ever added, a whole stroke at a time, and every pixel that a stroke overlaps is
 // inked. So neither rounding nor a later stroke can make a line thinner.
-import ./geometry { Point, Stroke, pixel }
+import hint
+import cpu/simd512
+import ./chain { Chain, Count, lanes }
+import ./exact { greater, lesser }
+import ./geometry
+import ./outline { Outline }
 
-// Bits are set a word at a time, and the word at the end of the last row needs room too.
-const word_bytes = 8
+const pixel = F64(geometry.pixel)
+const word_pixels = 32
+const ones = u32.max_value()
 
-// A word that starts at any byte has room for this many pixels, wherever in that byte they start.
-const word_pixels = 56
+// The page is under 2^20 pixels a side.
+const max_pixels = (1 << 20) - 1
+pub type Pixels = Int where 0 <= it <= max_pixels
 
+// The pixels are kept in columns that are one word wide, so that a vector holds sixteen rows of a
+// stroke. A word's highest bit is its leftmost pixel, and 1 is ink.
 pub type Strip {
-  pub readonly width: Size,
-  pub readonly top: Size,
-  pub readonly bottom: Size,  // the first row below the strip
-  bytes: List<u8>,
+  pub readonly width: Pixels,
+  pub readonly top: Pixels,
+  pub readonly height: Pixels,
+  words: List<u32>,
 }
-  claim @top <= @bottom and @bytes.size == (@bottom - @top) * row_bytes(@width) + word_bytes
 
 pub fn row_bytes(width: Size) -> Size { width.ceil_div(8) }
 
 // Whether a pixel of the page is one of this strip's, and has ink.
 pub spec fn Strip.is_inked(self, x: Int, y: Int) -> Bool {
-  0 <= x < @width and @top <= y < @bottom and is_set(@bytes, (y - @top) * row_bytes(@width) * 8 + x)
+  0 <= x < @width
+    and @top <= y < @top + @height
+    and (@words[x / word_pixels * @height + y - @top] >> (word_pixels - 1 - x % word_pixels)) & 1
+      == 1
 }
 
-spec fn is_set(bytes: [u8], bit: Int) -> Bool {
-  0 <= bit < 8 * bytes.size and (bytes[bit / 8] >> (7 - bit % 8)) & 1 == 1
-}
-
-pub fn Strip.new(width: Size, top: Size, bottom: Size) -> Strip {
+pub fn Strip.new(width: Pixels, top: Pixels, bottom: Pixels) -> Strip {
   require top <= bottom
-  claim every x: Int, y: Int { not result.is_inked(x, y) }
 
-  bytes = List.filled((bottom - top) * row_bytes(width) + word_bytes, u8(0))
-  Strip { width, top, bottom, bytes }
+  // Vectors run past the last row and the last column, though they add no ink there.
+  columns = (width / word_pixels + 3).round_up(lanes)
+  words = List.filled(columns * (bottom - top) + lanes, u32(0))
+  Strip { width, top, height: bottom - top, words }
 }
 
-// Each row is padded to a whole byte. A byte's highest bit is its leftmost pixel, and 1 is ink.
-pub fn Strip.rows(self) -> [u8] { @bytes[..@bytes.size - word_bytes] }
+// Passes on the rows, a few at a time. Each is padded to a whole byte, and a byte's highest bit is
+// its leftmost pixel.
+pub fn Strip.print<E>(self, add: fn([u8]) fails E) {
+  size = row_bytes(@width)
+  var bytes = List.filled(lanes * size + 4 * lanes, u8(0))
+  for row in 0..@height by lanes {
+    columns_to_rows(@words[row..], @height, size, edit bytes)
+    add(bytes[..min(lanes, @height - row) * size])
+  }
+}
 
-// Inks the part of the stroke that lies in this strip's rows.
-pub fn Strip.draw(edit self, stroke: Stroke) {
-  require stroke.radius > 0, stroke.bounds().left >= 0, stroke.bounds().right <= @width
+// Turns the first sixteen words of each column into rows of `size` bytes.
+simd fn columns_to_rows(words: [u32], height: Pixels, size: Pixels, edit bytes: [u8]) {
+  simd512.enable()
 
-  // No ink is ever removed, and none is added outside the stroke's bounds.
-  claim every x: Int, y: Int {
-    if (old self).is_inked(x, y) {
-      @is_inked(x, y)
-    } else if @is_inked(x, y) {
-      stroke.bounds().has(x, y)
+  // The last square runs on into the next rows, so it has to come first.
+  for index in reverse 0..size.ceil_div(4 * lanes) {
+    var square = [[u32(0); lanes]; lanes]
+    for j in 0..lanes {
+      column = words[(index * lanes + j) * height..][..lanes]
+      for k in 0..lanes { square[j][k] = column[k] }
+    }
+
+    transpose(edit square)
+    for j in 0..lanes {
+      edit row = bytes[j * size + 4 * lanes * index..][..4 * lanes]
+      for k in 0..lanes { row.store_be32(4 * k, square[j][k]) }
+    }
+  }
+}
+
+type Square = [[u32; lanes]; lanes]
+
+// Four perfect shuffles do it.
+inline fn transpose(edit square: Square) {
+  for _ in 0..4 {
+    was = copy square
+    for j in 0..lanes {
+      for k in 0..lanes { square[j][k] = was[j / 2 + k % 2 * 8][k / 2 + j % 2 * 8] }
+    }
+  }
+}
+
+// The whole pixels that hold the part of a stroke that's in the strip, from the strip's corner.
+type Frame { left: F64, top: F64, width: F64, height: F64 }
+
+inline fn Strip.frame(self, chain: Chain, i: Int) -> Frame {
+  (x, y, next_x, next_y) = (chain.x[i], chain.y[i], chain.x[i + 1], chain.y[i + 1])
+  radius = chain.radius[i]
+  left = ((lesser(x, next_x) - radius) * (1.0 / pixel)).floor()
+  right = ((greater(x, next_x) + radius) * (1.0 / pixel)).ceil()
+  first = ((lesser(y, next_y) - radius) * (1.0 / pixel)).floor() - F64(@top)
+  last = ((greater(y, next_y) + radius) * (1.0 / pixel)).ceil() - F64(@top)
+  (top, bottom) = (lesser(greater(first, 0.0), F64(@height)), lesser(last, F64(@height)))
+  is_drawn = (radius > 0.0) & (i < chain.size)
+  Frame { left, top, width: right - left, height: if is_drawn { bottom - top } else { 0.0 } }
+}
+
+// Returns a stroke's outline from its frame's corner. The left side is measured backward, from one
+// word to the right of that.
+inline fn Strip.outline(self, chain: Chain, i: Int, frame: Frame) -> Outline<F64> {
+  (x, y) = (frame.left * pixel, (frame.top + F64(@top)) * pixel)
+  outline.of_stroke(
+    chain.x[i] - x,
+    chain.y[i] - y,
+    chain.x[i + 1] - x,
+    chain.y[i + 1] - y,
+    chain.radius[i],
+    F64(word_pixels) * pixel,
+  )
+}
+
+// The ink of sixteen rows of sixteen strokes, with the pixel at which each one starts.
+type Stamps { ink: Square, left: [u32; lanes], top: [u32; lanes] }
+
+const max_stamps = 16
+
+// Scratch space for `draw`.
+pub type Tray { size: Int where 0 <= it <= max_stamps, stamps: [Stamps; max_stamps] }
+
+pub fn Tray.new() -> Tray {
+  blank = Stamps { ink: [[0; lanes]; lanes], left: [0; lanes], top: [0; lanes] }
+  Tray { size: 0, stamps: [blank; max_stamps] }
+}
+
+// Inks the parts of the strokes that lie in this strip's rows. It takes sixteen at a time, one in
+// each lane. An F32 holds the outline exactly if the stroke is no wider than a word.
+pub simd fn Strip.draw(edit self, chain: Chain, edit tray: Tray) {
+  simd512.enable()
+  for at in 0..chain.size by lanes {
+    var shapes = [outline.blank; lanes], heights = [i32(0); lanes], inside = [u32(0); lanes]
+    var lefts = [i32(0); lanes], tops = [i32(0); lanes]
+    var tallest = i32(0), wide = u32(0), off_page = u32(0)
+    for k in 0..lanes {
+      frame = @frame(chain, at + k)
+      shapes[k] = outline.narrowed(@outline(chain, at + k, frame))
+      (left, width, height) = (whole(frame.left), whole(frame.width), whole(frame.height))
+      is_on_page = (frame.left >= 0.0) & (left + width <= i32(@width))
+      off_page |= if (height > 0) & (not is_on_page) { u32(1) << k } else { 0 }
+      wide |= if (height > 0) & (width > word_pixels) { u32(1) << k } else { 0 }
+      heights[k] = if width > word_pixels { 0 } else { height }
+      tallest = max(tallest, heights[k])
+      inside[k] = ones <<% (max(word_pixels - width, 0) % word_pixels)
+      lefts[k] = min(left, i32(@width))
+      tops[k] = whole(frame.top)
+    }
+
+    if off_page != 0 { panic("strokes stay on the page") }
+    for top in 0..Int(tallest) by lanes {
+      var ink = [[u32(0); lanes]; lanes]
+      for j in 0..min(lanes, Int(tallest) - top) {
+        y = F32((top + j) * geometry.pixel)
+        for k in 0..lanes {
+          (left, right) = shapes[k].reach(y, x => x.floor())
+          outside = ((ones - 1) <<% left.to_int_clamped(0, word_pixels - 1))
+            | ((ones >> 1) >> right.to_int_clamped(0, word_pixels - 1))
+          ink[j][k] = if i32(top + j) < heights[k] { inside[k] & ~outside } else { 0 }
+        }
+      }
+
+      if tray.size == max_stamps { press(edit tray, edit @words, @height) }
+      edit stamps = tray.stamps[tray.size]
+      var turned = copy ink
+      transpose(edit turned)
+      for j in 0..lanes {
+        for k in 0..lanes { stamps.ink[j][k] = turned[j][k] }
+      }
+
+      for k in 0..lanes {
+        stamps.left[k] = u32(lefts[k])
+        stamps.top[k] = u32(tops[k] + min(i32(top), heights[k]))
+      }
+
+      tray.size += 1
+    }
+
+    while wide != 0 {
+      @draw_wide(chain, at + wide.trailing_zeros())
+      wide &= wide - 1
     }
   }
 
-  bounds = stroke.bounds()
-  if bounds.bottom <= @top or bounds.top >= @bottom { return }
-
-  (upper, lower) = if stroke.from.y <= stroke.to.y {
-    (stroke.from, stroke.to)
-  } else {
-    (stroke.to, stroke.from)
-  }
-
-  right_side = Side.new(upper, lower, stroke.radius)
-  left_side = Side.new(mirrored(upper), mirrored(lower), stroke.radius)
-  for row in max(bounds.top, @top)..min(bounds.bottom, @bottom) {
-    // The sides round outward, which may take them just past the bounds.
-    left = max(-left_side.reach(row), bounds.left)
-    right = min(right_side.reach(row), bounds.right)
-    row_start = (row - @top) * row_bytes(@width) * 8
-    set_bits(edit @bytes, row_start + left, row_start + right)
-  }
+  press(edit tray, edit @words, @height)
 }
 
-fn set_bits(edit bytes: [u8], start: Int, end: Int) {
-  claim every bit: Int {
-    is_set(bytes, bit) == (is_set(old bytes, bit) or start <= bit < end)
+// Converts a whole number of pixels. Anything left of the page or above the strip counts as 0.
+inline fn whole(pixels: F64) -> i32 { i32(pixels.to_int_clamped(0, max_pixels)) }
+
+// Adds the tray's ink to the strip. Reading words that were just written at another offset is slow,
+// so it takes one stroke from each set in turn, and not neighbors.
+simd fn press(edit tray: Tray, edit words: [u32], height: Pixels) {
+  hint.no_inline()
+  simd512.enable()
+  for j in 0..lanes {
+    for stamps in tray.stamps[..tray.size] {
+      at = Int(stamps.left[j] / word_pixels) * height + stamps.top[j]
+      shift = stamps.left[j] % word_pixels
+      edit both = words[at..at + height + lanes]
+      for k in 0..lanes { both[k] |= stamps.ink[j][k] >> shift }
+      for k in 0..lanes {
+        both[height + k] |= (stamps.ink[j][k] <<% 1) <<% (31 - shift)
+      }
+    }
   }
 
-  var at = start
-  while at < end {
-    invariant start <= at <= max(start, end)
-
-    count = min(end - at, word_pixels)
-    set_in_word(edit bytes, at, count)
-    at += count
-  }
+  tray.size = 0
 }
 
-inline fn set_in_word(edit bytes: [u8], start: Int, count: Int) {
-  require 0 <= start, 0 < count <= word_pixels
-  claim every bit: Int {
-    is_set(bytes, bit) == (is_set(old bytes, bit) or start <= bit < start + count)
-  }
+// Inks one stroke of any width, with one row in each lane.
+simd fn Strip.draw_wide(edit self, chain: Chain, i: Count) {
+  hint.no_inline()
+  simd512.enable()
+  frame = @frame(chain, i)
+  shape = @outline(chain, i, frame)
+  (start, end) = (Int(whole(frame.left)), Int(whole(frame.left + frame.width)))
+  (first_row, height) = (Int(whole(frame.top)), Int(whole(frame.height)))
+  for top in 0..height by lanes {
+    var lefts = [i32(0); lanes], rights = [i32(0); lanes]
+    for k in 0..lanes {
+      (left, right) = shape.reach((F64(top) + F64(k)) * pixel, x => x.floor())
+      lefts[k] = whole(frame.left + greater(F64(word_pixels - 1) - left.floor(), 0.0))
+      last = whole(frame.left + lesser(right.floor() + 1.0, frame.width))
+      rights[k] = if top + k < height { last } else { 0 }
+    }
 
-  at = start / 8
-  word = bytes.load_be64(at)
-  filled = with_ones(word, start % 8, count)
-  proof bits_of_word(bytes, at)
-  bytes.store_be64(at, filled)
-  proof bits_of_word(bytes, at)
-}
-
-// Bits are counted from the highest.
-spec fn word_has(word: u64, bit: Int) -> Bool { 0 <= bit < 64 and (word >> (63 - bit)) & 1 == 1 }
-
-inline fn with_ones(word: u64, start: Int, count: Int) -> u64 {
-  require 0 <= start < 8, 0 < count <= word_pixels
-  claim every bit in 0..64 {
-    word_has(result, bit) == (word_has(word, bit) or start <= bit < start + count)
-  } by bits
-
-  word | (~(u64.max_value() >> count) >> start)
-}
-
-proof fn bits_of_word(bytes: [u8], at: Int) {
-  require 0 <= at, at + 8 <= bytes.size
-  claim every bit in 8 * at..8 * at + 64 {
-    is_set(bytes, bit) == word_has(bytes.load_be64(at), bit - 8 * at)
+    for column in start / word_pixels..end.ceil_div(word_pixels) {
+      x = i32(column * word_pixels)
+      edit words = @words[column * @height + first_row + top..][..lanes]
+      for k in 0..lanes {
+        words[k] |= pixels_from(lefts[k] - x) & ~pixels_from(rights[k] - x)
+      }
+    }
   }
 }
 
-fn mirrored(point: Point) -> Point { Point { x: -point.x, y: point.y } }
-
-// Slopes and lengths have this many extra bits, where whole subpixels would be too coarse.
-const fine_bits = 10
-
-// The right side of a stroke: an arc about its upper end, a straight edge, and an arc about its
-// lower end.
-type Side {
-  upper: Point,
-  lower: Point,
-  radius: Int,
-  edge_top: Int,  // the first y on the straight edge
-  edge_x: Int,    // the edge's x there, with fine bits
-  slope: Int,     // what that gains for each subpixel down
-}
-
-fn Side.new(upper: Point, lower: Point, radius: Int) -> Side {
-  (dx, dy) = (lower.x - upper.x, lower.y - upper.y)
-  length_squared = dx * dx + dy * dy
-
-  // The edge meets each arc `radius * dx / length` above its center.
-  rise_squared = (radius * radius).mul_div(dx * dx, max(length_squared, 1), :down)
-    else panic("the rise is at most the radius")
-  edge_start = if dx >= 0 { -rise_squared.isqrt() } else { rise_squared.isqrt() + 1 }
-  side = Side { upper, lower, radius, edge_top: upper.y + edge_start, edge_x: 0, slope: 0 }
-  if dy == 0 { return side }
-
-  length = (length_squared << (2 * fine_bits)).isqrt() + 1
-  offset = (((dx * edge_start) << fine_bits) + radius * length).ceil_div(dy)
-  Side { ..side, edge_x: (upper.x << fine_bits) + offset, slope: (dx << fine_bits).ceil_div(dy) }
-}
-
-// Returns the first column of this row that's wholly to the right of the stroke.
-fn Side.reach(self, row: Int) -> Int {
-  // The stroke is convex, so it reaches furthest at the y that's nearest to its rightmost point.
-  rightmost_y = if @lower.x > @upper.x { @lower.y } else { @upper.y }
-  y = rightmost_y.clamp(row * pixel, (row + 1) * pixel)
-  along_edge = y - @edge_top
-  x = if along_edge < 0 {
-    arc_x(@upper, @radius, y)
-  } else if along_edge >= @lower.y - @upper.y {
-    arc_x(@lower, @radius, y)
-  } else {
-    (@edge_x + @slope * along_edge) >> fine_bits
-  }
-
-  x.floor_div(pixel) + 1
-}
-
-fn arc_x(center: Point, radius: Int, y: Int) -> Int {
-  center.x + (radius * radius - (y - center.y) * (y - center.y)).isqrt()
+// Returns a word that has ink from this pixel on.
+inline fn pixels_from(start: i32) -> u32 {
+  if start < word_pixels { ones >> max(start, 0) } else { 0 }
 }

@@ -1,15 +1,20 @@
 import random
+import ./geometry { Point, Stroke }
+import ./plain
 
 const size = 96
 
-fn Strip.has_ink(self, column: Int, row: Int) -> Bool {
-  @rows()[(row - @top) * row_bytes(@width) + column / 8] & (u8(0x80) >> (column % 8)) != 0
-}
+fn drawn(strokes: [Stroke], width: Pixels, top: Pixels, bottom: Pixels) -> List<u8> {
+  var strip = Strip.new(width, top, bottom), chain = Chain {}, tray = Tray.new()
+  for stroke in strokes {
+    if chain.is_full() { strip.draw(replace(edit chain, Chain {}), edit tray) }
+    chain.push(stroke)
+  }
 
-fn drawn(stroke: Stroke, top: Size, bottom: Size) -> Strip {
-  var strip = Strip.new(size, top, bottom)
-  strip.draw(stroke)
-  strip
+  strip.draw(chain, edit tray)
+  var bytes = List<u8>()
+  strip.print(rows => bytes.extend(rows))
+  bytes
 }
 
 // The plain version, in floats: how far a pixel's square is from the stroke's center line. That's
@@ -31,38 +36,40 @@ fn distance_to_pixel(stroke: Stroke, column: Int, row: Int) -> F64 {
 fn distance_at(stroke: Stroke, share: F64, column: Int, row: Int) -> F64 {
   x = F64(stroke.from.x) + share * F64(stroke.to.x - stroke.from.x)
   y = F64(stroke.from.y) + share * F64(stroke.to.y - stroke.from.y)
-  dx = x - x.clamp(F64(column * pixel), F64((column + 1) * pixel))
-  dy = y - y.clamp(F64(row * pixel), F64((row + 1) * pixel))
+  dx = x - x.clamp(F64(column * geometry.pixel), F64((column + 1) * geometry.pixel))
+  dy = y - y.clamp(F64(row * geometry.pixel), F64((row + 1) * geometry.pixel))
   (dx * dx + dy * dy).sqrt()
 }
 
 fn check_against_plain_version(stroke: Stroke) {
-  strip = drawn(stroke, 0, size)
+  bytes = drawn([stroke], size, 0, size)
+  expect bytes == plain.drawn([stroke], size, 0, size)
   bounds = stroke.bounds()
   for row in bounds.top - 1..=bounds.bottom {
     for column in bounds.left - 1..=bounds.right {
       beyond = distance_to_pixel(stroke, column, row) - F64(stroke.radius)
-      if strip.has_ink(column, row) { expect beyond < 4.0 } else { expect beyond > -0.01 }
+      has_ink = bytes[row * row_bytes(size) + column / 8] & (u8(0x80) >> (column % 8)) != 0
+      if has_ink { expect beyond < 4.0 } else { expect beyond > -0.01 }
     }
   }
 }
 
 test "a stroke, worked by hand" {
-  var strip = Strip.new(12, 1, 5)
-  strip.draw(Stroke {
-    from: Point { x: 7 * pixel, y: 3 * pixel },
-    to: Point { x: 9 * pixel, y: 3 * pixel },
-    radius: pixel,
-  })
+  stroke = Stroke {
+    from: Point { x: 7 * geometry.pixel, y: 3 * geometry.pixel },
+    to: Point { x: 9 * geometry.pixel, y: 3 * geometry.pixel },
+    radius: geometry.pixel,
+  }
 
-  expect strip.rows() == [0, 0, 0b0000_0011, 0b1100_0000, 0b0000_0011, 0b1100_0000, 0, 0]
+  expect drawn([stroke], 12, 1, 5)
+    == [0, 0, 0b0000_0011, 0b1100_0000, 0b0000_0011, 0b1100_0000, 0, 0]
 }
 
 type Offset = Int where -2000 <= it <= 2000
 type Radius = Int where 1 <= it <= 1200
 
 fn stroke_near_center(x: u8, y: u8, dx: Int, dy: Int, radius: Int) -> Stroke {
-  from = Point { x: size / 2 * pixel + x, y: size / 2 * pixel + y }
+  from = Point { x: size / 2 * geometry.pixel + x, y: size / 2 * geometry.pixel + y }
   Stroke { from, to: Point { x: from.x + dx, y: from.y + dy }, radius }
 }
 
@@ -90,11 +97,60 @@ test "so does one that's level, upright, nearly so, or just a dot" {
 }
 
 test "so does one that's wider than a word" {
-  check_against_plain_version(stroke_near_center(3, 200, 900, -300, 40 * pixel))
+  check_against_plain_version(stroke_near_center(3, 200, 900, -300, 40 * geometry.pixel))
 }
 
 test "a stroke is the same when two strips share it" (dx: Offset, dy: Offset, radius: Radius) {
   stroke = stroke_near_center(0, 0, dx, dy, radius)
-  halves = concat([drawn(stroke, 0, size / 2).rows(), drawn(stroke, size / 2, size).rows()])
-  expect halves == drawn(stroke, 0, size).rows()
+  halves = drawn([stroke], size, 0, size / 2) + drawn([stroke], size, size / 2, size)
+  expect halves == drawn([stroke], size, 0, size)
+}
+
+// Returns a length up to the limit. It's often small, or at the very edge of a pixel.
+fn any_length(limit: Int, edit rng: random.Rng) -> Int {
+  length = rng.below((limit >> (3 * rng.below(3))) + 1)
+  if rng.below(4) == 0 { length - length % geometry.pixel } else { length }
+}
+
+test "strokes of any size get exactly the plain version's bits" (seed: u32) {
+  var rng = random.new(seed), strokes = List<Stroke>()
+  (reach, radius_limit) = rng.choice([(3000, 1500), (8300, 4200), (50_000, 9000)]) else never
+  side = 2 * (reach + radius_limit + 1).ceil_div(geometry.pixel) + 1 + rng.below(70)
+  middle = side * geometry.pixel / 2
+  var from = Point { x: middle, y: middle }
+  for _ in 0..1 + rng.below(3) {
+    [x, y] = [from.x, from.y].map(at => {
+      at + (if at < middle { 1 } else { -1 }) * any_length(reach, edit rng)
+    }) else never
+
+    strokes.push(Stroke {
+      from,
+      to: Point { x, y },
+      radius: 1 + any_length(radius_limit, edit rng),
+    })
+
+    from = Point { x, y }
+  }
+
+  top = rng.below(side / 2)
+  bottom = side - rng.below(side / 2)
+  expect drawn(strokes, side, top, bottom) == plain.drawn(strokes, side, top, bottom)
+}
+
+test "so do a great many at once, right up to the page's edges" (seed: u32) {
+  var rng = random.new(seed)
+  width = 500 + rng.below(600)
+  strokes = List.filled_by(600, _ => {
+    radius = 1 + any_length(2000, edit rng)
+    (dx, dy) = (any_length(3000, edit rng), any_length(6000, edit rng) - 3000)
+    room = width * geometry.pixel - 2 * radius - dx
+    from = Point {
+      x: radius + (rng.below(room + 9000) - 4500).clamp(0, room),
+      y: rng.below(60_000),
+    }
+
+    Stroke { from, to: Point { x: from.x + dx, y: from.y + dy }, radius }
+  })
+
+  expect drawn(strokes, width, 20, 201) == plain.drawn(strokes, width, 20, 201)
 }
