@@ -4,15 +4,24 @@
 // of half a turn, and is back after a whole one. The track is divided into equal slots, and one
 // lobe starts in each. It ends `strands` slots further on, exactly where that slot's lobe starts,
 // so every chain comes back to its first point.
+import hint
+import cpu/simd
+import cpu/simd512
+import ./exact
 import ./geometry { Length, Point }
+import ./points { Column, Places, Points, lanes }
 import ./track { Track }
-import ./trig { Sine, turn }
+import ./trig { Sine, float_cos, float_scale, float_sin, turn }
 
 // An edge's radius has one wave for each petal, and two ripples.
 pub data Edge { radius: Length, wave: Length, ripple: Length }
 
 fn Edge.at(self, wave: Sine, ripple: Sine) -> Int {
   @radius + trig.scale(@wave, wave) + trig.scale(@ripple, ripple)
+}
+
+inline fn Edge.float_at(self, wave: F64, ripple: F64) -> F64 {
+  F64(@radius) + float_scale(F64(@wave), wave) + float_scale(F64(@ripple), ripple)
 }
 
 // The largest border at the finest pitch has under 40,000 slots.
@@ -56,6 +65,45 @@ fn Band.point_at(self, angle: Int, swing: Sine) -> Point {
   (wave, ripple) = (trig.cos(@petals * angle), trig.cos(2 * @petals * angle))
   (inner, outer) = (@inner.at(wave, ripple), @outer.at(wave, ripple))
   @track.point(angle, (inner + outer + trig.scale(outer - inner, swing)) / 2)
+}
+
+// Finds the places at these phases of consecutive slots' lobes. No phase may be below -2 turns.
+pub simd fn Band.place(self, first_slot: Int, phases: Column, edit places: Places) {
+  simd512.enable()
+  simd.enable_gathers()
+  (curl, one) = (F64(@curl), F64(trig.one))
+  for at in 0..places.size by lanes {
+    start = F64(first_slot + at)
+    for k in 0..lanes {
+      phase = phases[at + k]
+      angle = phase + F64(2 * turn)
+      advance = F64(@strands) * phase - exact.mul_div(float_sin(angle), curl, one, curl / one)
+      places.along[at + k] = (start + F64(k)) * F64(turn) + advance
+      places.swing[at + k] = float_cos(angle)
+    }
+  }
+}
+
+// Finds exactly the points that `point` would, and leaves their radii as they were.
+pub simd fn Band.locate(self, places: Places, edit points: Points) {
+  hint.no_inline()
+  simd512.enable()
+  simd.enable_gathers()
+  points.size = places.size
+  (per_slot, petals) = (1.0 / F64(@slots), F64(@petals))
+  for at in 0..places.size by lanes {
+    for k in 0..lanes {
+      around = exact.floor_div(places.along[at + k], per_slot)
+      angle = (around * (1.0 / F64(turn))).floor().mul_add(-F64(turn), around)
+      (wave, ripple) = (float_cos(petals * angle), float_cos(2.0 * petals * angle))
+      (inner, outer) = (@inner.float_at(wave, ripple), @outer.float_at(wave, ripple))
+      twice_radius = inner + outer + float_scale(outer - inner, places.swing[at + k])
+      points.x[at + k] = angle
+      points.y[at + k] = (twice_radius * 0.5).trunc()
+    }
+  }
+
+  @track.locate(edit points)
 }
 
 // Each lobe runs on into the one that starts `strands` slots later, with no gap at all.

@@ -1,13 +1,6 @@
 // A batch of strokes, laid out for vector code. Stroke i goes from point i to point i + 1.
 import ./geometry { Point, Stroke }
-
-// Vector code takes this many items at a time, and may run that far past the last one.
-pub const lanes = 16
-
-pub const max_points = 256
-pub const room = max_points + lanes
-pub type Column = [F64; room]
-pub type Count = Int where 0 <= it <= max_points
+import ./points { Column, Count, max_points, room }
 
 // A radius of 0 means that the pen is lifted, as it is after the last point.
 pub data Chain {

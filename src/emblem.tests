@@ -1,3 +1,4 @@
+import random
 import ./geometry { pixel }
 
 // At 254 dpi, a millimeter is ten pixels.
@@ -27,4 +28,34 @@ test "a picture may be too thin to see" {
   line = Picture { width: 100_000, height: 1, darkness: List.filled(100_000, u8(255)) }
   emblem = Emblem.new(line, area, Printer { dpi: 72, min_line: 0.1 })
   expect emblem.darkness(at(40, 40)) == 0
+}
+
+test "a batch swells exactly as its points do one at a time" (seed: u32) {
+  var rng = random.new(seed)
+  [width, height] = [9, 17].map(bits => rng.between(1, 1 << rng.below(bits))) else never
+  darkness = List.filled_by(width * min(height, 100_000 / width), _ => u8(rng.below(256)))
+  size = design.Millimeters.units(rng.between(1000, 1000 << rng.below(11)))
+  emblem = Emblem.new(
+    Picture { width, height: darkness.size / width, darkness },
+    Area { x: 3, y: 4, width: size, height: size },
+    Printer { dpi: rng.between(72, 12_800), min_line: 0.1 },
+  )
+
+  spots = List.filled_by(points.max_points, _ => {
+    [x, y] = [emblem.across, emblem.down].map(axis => {
+      axis.start
+        + (rng.choice([-1, 0, axis.size - 1, axis.size]) else never)
+        + rng.below(2) * rng.between(-axis.size, axis.size)
+    }) else never
+
+    Point { x, y }
+  })
+
+  var batch = Points { size: spots.size }
+  for i, spot in spots { (batch.x[i], batch.y[i]) = (F64(spot.x), F64(spot.y)) }
+  swelling = rng.below(1 << 20)
+  emblem.swell(swelling, edit batch)
+  for i, spot in spots {
+    expect batch.radius[i] == F64(swelling * emblem.darkness(spot) / black)
+  }
 }

@@ -23,3 +23,9 @@ pub inline fn lesser(a: F64, b: F64) -> F64 {
 pub inline fn greater(a: F64, b: F64) -> F64 {
   if a > b { a } else { b }
 }
+
+// Returns `a * b / divisor` rounded down, given `b / divisor`. The result has to be under 2^50.
+pub inline fn mul_div(a: F64, b: F64, divisor: F64, ratio: F64) -> F64 {
+  near = (a * ratio).round_half_even()
+  if is_product_less(a, b, near, divisor) { near - 1.0 } else { near }
+}

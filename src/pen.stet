@@ -2,10 +2,12 @@
 //
 // Where ink isn't allowed, the pen is lifted. Cutting the ink off at the boundary instead would
 // leave slivers that are thinner than the printer's minimum.
+import cpu/simd512
 import ./band { Band }
 import ./design { Design }
 import ./emblem { Emblem, black }
 import ./geometry { Point, Rect, Stroke, between, pixel }
+import ./points { Places, Points, lanes }
 
 // A rosette hides what's on the layers below it, as far as a gap outside its radius.
 type Cover { center: Point, radius: Int }
@@ -56,6 +58,17 @@ pub fn Pen.radius_at(self, point: Point) -> Int {
   claim @thin <= result <= @thin + @swelling
 
   if @emblem is some(emblem) { @thin + @swelling * emblem.darkness(point) / black } else { @thin }
+}
+
+// Finds the points at these places, with the pen's radius at each.
+pub simd fn Pen.locate(self, band: Band, places: Places, edit points: Points) {
+  simd512.enable()
+  band.locate(places, edit points)
+  for at in 0..places.size by lanes {
+    for k in 0..lanes { points.radius[at + k] = F64(@thin) }
+  }
+
+  if @emblem is some(emblem) { emblem.swell(@swelling, edit points) }
 }
 
 // A stroke has one width, so a line swells in steps. They add this much to its radius at the most.

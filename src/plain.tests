@@ -1,6 +1,10 @@
 // The plain version, which works on one point and one stroke at a time, in integers. The program
 // has to give exactly its bits.
-import ./geometry { Point, Stroke, pixel }
+import ./band { Band }
+import ./geometry { Point, Stroke, between, pixel }
+import ./pen { Pen }
+import ./trig { turn }
+import ./weave { Crossing, Span, Weave }
 
 // Returns some rows of a page that has these strokes on it, as a PBM file holds them.
 pub fn drawn(strokes: [Stroke], width: Size, top: Size, bottom: Size) -> List<u8> {
@@ -79,4 +83,67 @@ fn Side.reach(self, row: Int) -> Int {
 
 fn arc_x(center: Point, radius: Int, y: Int) -> Int {
   center.x + (radius * radius - (y - center.y) * (y - center.y)).isqrt()
+}
+
+// Returns the unbroken stretches that begin in this lobe. The last runs on into the next lobe.
+pub fn stretches(weave: Weave, pen: Pen, band: Band, slot: Int) -> List<Span> {
+  if weave.crossings.is_empty() { return [Span { start: 0, end: turn }] }
+
+  var found = List<Span>(), previous = break_at(weave, pen, band, slot, 0)
+  for index in 2..=weave.crossings.size by 2 {
+    next = break_at(weave, pen, band, slot, index)
+    found.push(Span { start: previous.end, end: next.start })
+    previous = next
+  }
+
+  found
+}
+
+// The strand on top is followed in straight strokes, which end at these sixteenths of the way to
+// its neighboring crossings. They're shortest in the middle, where the gap is measured.
+const upper_ends = [-8, -3, -1, 1, 3, 8, 16]
+
+// Returns the phases for which the pen is lifted, to pass under the other strand.
+fn break_at(weave: Weave, pen: Pen, band: Band, slot: Int, index: Int) -> Span {
+  Crossing { phase, ahead } = weave.crossing(band, index)
+  (before, after) = (weave.crossing(band, index - 1).phase, weave.crossing(band, index + 1).phase)
+  upper_slot = (slot + ahead).floor_mod(band.slots)
+
+  // These strokes cover the upper strand and the gap on each side of it.
+  var from = band.point(upper_slot, -before)
+  var upper = [Stroke { from, to: from, radius: 0 }; upper_ends.size]
+  for i, edit stroke in upper {
+    neighbor = if upper_ends[i] < 0 { before } else { after }
+    to = band.point(upper_slot, -between(phase, neighbor, upper_ends[i].abs(), 16))
+    stroke = Stroke { from, to, radius: max(pen.radius_at(from), pen.radius_at(to)) + weave.gap }
+    from = to
+  }
+
+  Span {
+    start: first_clear(phase, before, at => is_clear(pen, band.point(slot, at), upper)),
+    end: first_clear(phase, after, at => is_clear(pen, band.point(slot, at), upper)),
+  }
+}
+
+fn is_clear(pen: Pen, point: Point, upper: [Stroke]) -> Bool {
+  radius = pen.radius_at(point)
+  not upper.any(stroke => stroke.is_within(radius, point))
+}
+
+// Returns the first clear phase on the way from a crossing to its neighbor. It stops a quarter
+// short even if none is clear, since this strand has to be seen going over there.
+fn first_clear(crossing: Int, neighbor: Int, is_clear_at: fn(Int) -> Bool) -> Int {
+  // Strands that part may come together again, so take strides before narrowing it down.
+  (stride, parts) = (32, 256)
+  for reached in stride..=parts * 3 / 4 by stride {
+    if not is_clear_at(between(crossing, neighbor, reached, parts)) { continue }
+    first = reached - stride + 1
+    blocked = (stride - 1).partition_point(i => {
+      not is_clear_at(between(crossing, neighbor, first + i, parts))
+    })
+
+    return between(crossing, neighbor, first + blocked, parts)
+  }
+
+  between(crossing, neighbor, 3, 4)
 }

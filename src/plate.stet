@@ -40,8 +40,13 @@ pub fn Plate.new(number: Str, design: Design, take emblem: Emblem? = none) -> Pl
   var pieces = List<Piece>()
   for index, band in bands {
     weave = Weave.new(band, design.printer.clearance(design.lines.gap))
-    lobes = parallel.filled_by(band.slots, slot => cut_lobe(pen, weave, band, index, slot))
-    for lobe in take lobes { pieces.append(lobe) }
+    lobes = weave.stretches(pen, band, 0, band.slots)
+    per_lobe = lobes.size / band.slots
+    cut = parallel.filled_by(band.slots, slot => {
+      cut_lobe(pen, lobes.chunk(slot, per_lobe), band, index, slot)
+    })
+
+    for lobe in take cut { pieces.append(lobe) }
   }
 
   pieces.sort_by_int(piece => piece.top)
@@ -58,9 +63,9 @@ pub fn Plate.new(number: Str, design: Design, take emblem: Emblem? = none) -> Pl
 }
 
 // Returns those of a lobe's pieces that leave any ink.
-fn cut_lobe(pen: Pen, weave: Weave, band: Band, index: Int, slot: Int) -> List<Piece> {
+fn cut_lobe(pen: Pen, stretches: [Span], band: Band, index: Int, slot: Int) -> List<Piece> {
   var pieces = List<Piece>(), strokes = List<Stroke>()
-  for stretch in weave.stretches(pen, band, slot) {
+  for stretch in stretches {
     Span { start, end } = stretch
     strokes.clear()
     pen.trace(band, slot, start, end, edit strokes)

@@ -221,7 +221,9 @@ test "the arithmetic fits at the limits of size, pitch and resolution" {
   for band in bands.first_items(3) + bands.last_items(3) {
     weave = Weave.new(band, limits.printer.clearance(limits.lines.gap))
     for slot in [band.slots / 8, band.slots - 1] {
-      for piece in cut_lobe(pen, weave, band, 0, slot) {
+      stretches = weave.stretches(pen, band, slot, 1)
+      expect stretches == plain.stretches(weave, pen, band, slot)
+      for piece in cut_lobe(pen, stretches, band, 0, slot) {
         pen.trace(band, slot, piece.start, piece.end, edit strokes)
       }
     }

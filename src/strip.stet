@@ -4,10 +4,11 @@
 // inked. So neither rounding nor a later stroke can make a line thinner.
 import hint
 import cpu/simd512
-import ./chain { Chain, Count, lanes }
+import ./chain { Chain }
 import ./exact { greater, lesser }
 import ./geometry
 import ./outline { Outline }
+import ./points { Count, lanes }
 
 const pixel = F64(geometry.pixel)
 const word_pixels = 32

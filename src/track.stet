@@ -1,7 +1,12 @@
 // The closed path that linework runs around: a rectangle with round corners. A rosette's track has
 // no straight sides, and so is a circle.
+import hint
+import cpu/simd
+import cpu/simd512
+import ./exact { greater, lesser, mul_div }
 import ./geometry { Length, Point, max_length }
-import ./trig { half_turn, quarter_turn, turn }
+import ./points { Points, lanes }
+import ./trig { float_cos, float_scale, float_sin, half_turn, quarter_turn, turn }
 
 // A place on the track is an angle, clockwise from the middle of the top. The first quarter turn
 // is shared among half of the top, a corner and half of a side, and the others mirror it.
@@ -59,4 +64,57 @@ fn Track.in_first_quarter(self, angle: Int, radius: Int) -> (Int, Int) {
 
   bend = (angle - @corner_start) * quarter_turn / (@corner_end - @corner_start)
   (@half_top + trig.scale(radius, trig.sin(bend)), @half_side + trig.scale(radius, trig.cos(bend)))
+}
+
+// Does what `point` does for a whole batch, which comes with its angles in x and its radii in y.
+pub simd fn Track.locate(self, edit points: Points) {
+  hint.no_inline()
+  simd512.enable()
+  simd.enable_gathers()
+  (whole, half, quarter) = (F64(turn), F64(half_turn), F64(quarter_turn))
+  (half_top, half_side) = (F64(@half_top), F64(@half_side))
+  (start, end) = (F64(@corner_start), F64(@corner_end))
+  (top_span, side_span) = (greater(start, 1.0), greater(quarter - end, 1.0))
+  (top_ratio, side_ratio) = (half_top / top_span, half_side / side_span)
+  corner_ratio = quarter / (end - start)
+  for at in 0..points.size by lanes {
+    var folded = [0.0; lanes], right = [0.0; lanes], up = [0.0; lanes], straights = u32(0)
+    for k in 0..lanes {
+      from_top = lesser(points.x[at + k], whole - points.x[at + k])
+      folded[k] = lesser(from_top, half - from_top)
+      straights |= if (folded[k] < start) | (folded[k] > end) { u32(1) << k } else { 0 }
+    }
+
+    if straights.count_ones() < lanes {
+      var bend = copy folded
+      if end - start < quarter {
+        for k in 0..lanes {
+          bend[k] = mul_div(folded[k] - start, quarter, end - start, corner_ratio)
+        }
+      }
+
+      for k in 0..lanes {
+        right[k] = half_top + float_scale(points.y[at + k], float_sin(bend[k]))
+        up[k] = half_side + float_scale(points.y[at + k], float_cos(bend[k]))
+      }
+    }
+
+    if straights != 0 {
+      for k in 0..lanes {
+        (is_top, is_side) = (folded[k] < start, folded[k] > end)
+        along_top = mul_div(folded[k], half_top, top_span, top_ratio)
+        along_side = mul_div(quarter - folded[k], half_side, side_span, side_ratio)
+        radius = points.y[at + k]
+        right[k] = if is_top { along_top } else if is_side { half_top + radius } else { right[k] }
+        up[k] = if is_top { half_side + radius } else if is_side { along_side } else { up[k] }
+      }
+    }
+
+    for k in 0..lanes {
+      angle = points.x[at + k]
+      is_above = lesser(angle, whole - angle) < quarter
+      points.x[at + k] = F64(@center.x) + (if angle < half { right[k] } else { -right[k] })
+      points.y[at + k] = F64(@center.y) + (if is_above { -up[k] } else { up[k] })
+    }
+  }
 }

@@ -1,4 +1,5 @@
 // Sines and cosines from a table of integers, so that every machine traces the same curves.
+import arrays
 
 // Angles are counted in parts of a whole turn.
 pub const turn = 1 << 30
@@ -51,3 +52,27 @@ pub fn cos(angle: Int) -> Sine { sin(angle + quarter_turn) }
 
 // Multiplies a length by a sine, rounding down.
 pub fn scale(length: Int, sine: Int) -> Int { (length * sine) >> sine_bits }
+
+// The same table for vector code, which pays for each lookup. So one float holds an entry as its
+// nearest integer, and the rise to the next entry as its fraction.
+const rise_scale = 65_536.0
+
+const packed_sines: [F64; table_steps] =
+  arrays.filled_by(i => F64(sines[i]) + F64(sines[i + 1] - sines[i]) / rise_scale)
+
+// Returns exactly `sin(angle + quarters * quarter_turn)`, for an angle from 0 to 2^48.
+pub inline fn float_sin(angle: F64, quarters: Int = 0) -> F64 {
+  steps = (angle * (1.0 / F64(step))).floor()
+  share = steps.mul_add(-rise_scale, angle * (rise_scale / F64(step)))
+  index = i32(steps.to_int_clamped(0, 1 << 30)) + i32(quarters * table_steps / 4)
+  entry = packed_sines[index & (table_steps - 1)]
+  low = entry.round_half_even()
+  low + ((entry - low) * share).trunc()
+}
+
+pub inline fn float_cos(angle: F64) -> F64 { float_sin(angle, quarters: 1) }
+
+// The same as `scale`, for a length under 2^29.
+pub inline fn float_scale(length: F64, sine: F64) -> F64 {
+  (length * (1.0 / F64(one)) * sine).floor()
+}

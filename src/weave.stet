@@ -3,17 +3,20 @@
 // No search of the page is needed. Two strands can only meet where they've swung equally far, which
 // is at opposite phases, and they do meet there if their lobes have then drawn level. That depends
 // on neither the slot nor the band's shape, so one short list of crossings serves every lobe.
+import cpu/simd512
 import ./band { Band }
-import ./geometry { Point, Stroke, between }
+import ./exact { greater, is_product_less }
+import ./geometry { between }
 import ./pen { Pen }
+import ./points { Column, Count, Places, Points, lanes, room }
 import ./trig { half_turn, turn }
 
 // At `phase`, a lobe meets the one that starts `ahead` slots on, which is at `-phase`.
-type Crossing { phase: Int, ahead: Int }
+pub data Crossing { phase: Int, ahead: Int }
 
 // A lobe's crossings, in order. It goes under at the first, over at the second, and so on. The list
 // is its own mirror image and its size is even, so the other strand always does the opposite.
-pub type Weave { crossings: List<Crossing>, gap: Int }
+pub type Weave { pub readonly crossings: List<Crossing>, pub readonly gap: Int }
 
 // Crossings are much further apart than this in any band that has room to show them.
 const scan_step = turn / 4096
@@ -42,7 +45,7 @@ pub fn Weave.new(band: Band, gap: Int) -> Weave {
 fn slots_passed(band: Band, phase: Int) -> Int { (2 * band.advance(phase)).floor_div(turn) }
 
 // An index outside the list is a crossing of the lobe before or after.
-fn Weave.crossing(self, band: Band, index: Int) -> Crossing {
+pub fn Weave.crossing(self, band: Band, index: Int) -> Crossing {
   lobes = index.floor_div(@crossings.size)
   Crossing { phase, ahead } = @crossings[index.floor_mod(@crossings.size)]
   Crossing { phase: phase + lobes * turn, ahead: ahead + lobes * 2 * band.strands }
@@ -51,65 +54,162 @@ fn Weave.crossing(self, band: Band, index: Int) -> Crossing {
 // A range of phases.
 pub data Span { start: Int, end: Int }
 
-// Returns the unbroken stretches that begin in this lobe. The last runs on into the next lobe.
-pub fn Weave.stretches(self, pen: Pen, band: Band, slot: Int) -> List<Span> {
-  if @crossings.is_empty() { return [Span { start: 0, end: turn }] }
+// Returns the unbroken stretches that begin in the lobes of some consecutive slots, a lobe at a
+// time. Each lobe has equally many, and its last runs on into the next lobe.
+pub fn Weave.stretches(self, pen: Pen, band: Band, first_slot: Int, slots: Size) -> List<Span> {
+  if @crossings.is_empty() { return List.filled(slots, Span { start: 0, end: turn }) }
 
-  var stretches = List<Span>(), previous = @break_at(pen, band, slot, 0)
-  for index in 2..=@crossings.size by 2 {
-    next = @break_at(pen, band, slot, index)
-    stretches.push(Span { start: previous.end, end: next.start })
-    previous = next
+  // The next lobe starts `strands` slots on, and its first break ends this lobe's last stretch.
+  per_lobe = @crossings.size / 2
+  var search = Search {}
+  breaks = List.filled_by(per_lobe, i => {
+    count = if i == 0 { slots + band.strands } else { slots }
+    var found = List<Span>()
+    for done in 0..count by slots_at_once {
+      search.places.size = min(slots_at_once, count - done)
+      @add_breaks(pen, band, first_slot + done, 2 * i, edit search, edit found)
+    }
+
+    found
+  })
+
+  var stretches = List<Span>()
+  for slot in 0..slots {
+    for i in 0..per_lobe {
+      end = if i + 1 < per_lobe {
+        breaks[i + 1][slot].start
+      } else {
+        breaks[0][slot + band.strands].start + turn
+      }
+
+      stretches.push(Span { start: breaks[i][slot].end, end })
+    }
   }
 
   stretches
 }
 
+// The same crossing is searched in this many slots' lobes, one in each lane.
+const slots_at_once = 64
+
 // The strand on top is followed in straight strokes, which end at these sixteenths of the way to
 // its neighboring crossings. They're shortest in the middle, where the gap is measured.
-const upper_ends = [-8, -3, -1, 1, 3, 8, 16]
+const upper_marks = [-16, -8, -3, -1, 1, 3, 8, 16]
 
-// Returns the phases for which the pen is lifted, to pass under the other strand.
-fn Weave.break_at(self, pen: Pen, band: Band, slot: Int, index: Int) -> Span {
+type Search {
+  phases: Column = [0.0; room],
+  places: Places = Places {},
+  upper: [Points; upper_marks.size] = [Points {}; upper_marks.size],
+  lower: Points = Points {},
+}
+
+// Adds the phases for which the pen is lifted in each slot, to pass under the other strand.
+fn Weave.add_breaks(
+  self,
+  pen: Pen,
+  band: Band,
+  first_slot: Int,
+  index: Int,
+  edit search: Search,
+  edit breaks: List<Span>,
+) {
   Crossing { phase, ahead } = @crossing(band, index)
   (before, after) = (@crossing(band, index - 1).phase, @crossing(band, index + 1).phase)
-  upper_slot = (slot + ahead).floor_mod(band.slots)
+  for i, mark in upper_marks {
+    upper_phase = -between(phase, if mark < 0 { before } else { after }, mark.abs(), 16)
+    (advance, swing) = (band.advance(upper_phase), F64(trig.cos(upper_phase)))
+    for k in 0..search.places.size {
+      search.places.along[k] = F64((first_slot + k + ahead) * turn + advance)
+      search.places.swing[k] = swing
+    }
 
-  // These strokes cover the upper strand and the gap on each side of it.
-  var from = band.point(upper_slot, -before)
-  var upper = [Stroke { from, to: from, radius: 0 }; upper_ends.size]
-  for i, edit stroke in upper {
-    neighbor = if upper_ends[i] < 0 { before } else { after }
-    to = band.point(upper_slot, -between(phase, neighbor, upper_ends[i].abs(), 16))
-    stroke = Stroke { from, to, radius: max(pen.radius_at(from), pen.radius_at(to)) + @gap }
-    from = to
+    pen.locate(band, search.places, edit search.upper[i])
   }
 
-  Span {
-    start: first_clear(phase, before, at => is_clear(pen, band.point(slot, at), upper)),
-    end: first_clear(phase, after, at => is_clear(pen, band.point(slot, at), upper)),
-  }
-}
-
-fn is_clear(pen: Pen, point: Point, upper: [Stroke]) -> Bool {
-  radius = pen.radius_at(point)
-  not upper.any(stroke => stroke.is_within(radius, point))
-}
-
-// Returns the first clear phase on the way from a crossing to its neighbor. It stops a quarter
-// short even if none is clear, since this strand has to be seen going over there.
-fn first_clear(crossing: Int, neighbor: Int, is_clear_at: fn(Int) -> Bool) -> Int {
-  // Strands that part may come together again, so take strides before narrowing it down.
-  (stride, parts) = (32, 256)
-  for reached in stride..=parts * 3 / 4 by stride {
-    if not is_clear_at(between(crossing, neighbor, reached, parts)) { continue }
-    first = reached - stride + 1
-    blocked = (stride - 1).partition_point(i => {
-      not is_clear_at(between(crossing, neighbor, first + i, parts))
+  starts = @first_clear(pen, band, first_slot, phase, before, edit search)
+  ends = @first_clear(pen, band, first_slot, phase, after, edit search)
+  for k in 0..search.places.size {
+    breaks.push(Span {
+      start: between(phase, before, starts[k], parts),
+      end: between(phase, after, ends[k], parts),
     })
+  }
+}
 
-    return between(crossing, neighbor, first + blocked, parts)
+// The way from a crossing to its neighbor is divided into parts.
+const parts = 256
+const stride = 32
+const last_part = parts * 3 / 4
+
+// Returns each slot's first clear part on the way from a crossing to its neighbor. It stops a
+// quarter short even if none is clear, since this strand has to be seen going over there.
+//
+// Strands that part may come together again, so it takes strides until one ends in the clear, and
+// then halves that stride.
+simd fn Weave.first_clear(
+  self,
+  pen: Pen,
+  band: Band,
+  first_slot: Int,
+  crossing: Int,
+  neighbor: Int,
+  edit search: Search,
+) -> [u8; slots_at_once] {
+  simd512.enable()
+  size = min(search.places.size, slots_at_once)
+
+  // Each slot is blocked at `low`, and next tries `step` parts past that.
+  var low = [0.0; slots_at_once], step = [F64(stride); slots_at_once]
+  var is_halving = [0.0; slots_at_once]
+  per_part = F64(neighbor - crossing) / F64(parts)
+  while step[..size].any(parts_on => parts_on >= 1.0) {
+    for k in 0..slots_at_once {
+      search.phases[k] = F64(crossing) + (per_part * (low[k] + step[k])).trunc()
+    }
+
+    band.place(first_slot, search.phases, edit search.places)
+    pen.locate(band, search.places, edit search.lower)
+    for at in 0..size by lanes {
+      blocked = search.blocked(at, F64(@gap))
+      for k in 0..lanes {
+        i = at + k
+        is_blocked = blocked & (u32(1) << k) != 0
+        low[i] += if is_blocked { step[i] } else { 0.0 }
+        is_halving[i] = if is_blocked { is_halving[i] } else { 1.0 }
+        next = if is_halving[i] > 0.0 { (step[i] * 0.5).floor() } else { step[i] }
+        step[i] = if low[i] < F64(last_part) { next } else { 0.0 }
+      }
+    }
   }
 
-  between(crossing, neighbor, 3, 4)
+  var first = [u8(0); slots_at_once]
+  for k in 0..slots_at_once { first[k] = u8((low[k] + 1.0).to_int_clamped(0, last_part)) }
+  first
+}
+
+// Returns a bit for each lane in which the pen would come within a gap of the upper strand.
+inline fn Search.blocked(self, at: Count, gap: F64) -> u32 {
+  var blocked = u32(0)
+  for j in 1..upper_marks.size {
+    (from, to) = (@upper[j - 1], @upper[j])
+    for k in 0..lanes {
+      i = at + k
+      reach = greater(from.radius[i], to.radius[i]) + gap + @lower.radius[i]
+      (dx, dy) = (to.x[i] - from.x[i], to.y[i] - from.y[i])
+      (px, py) = (@lower.x[i] - from.x[i], @lower.y[i] - from.y[i])
+      blocked |= if is_near_line(px, py, dx, dy, reach) { u32(1) << k } else { 0 }
+    }
+  }
+
+  blocked
+}
+
+// The same as `Stroke.is_within`, for a stroke from the origin.
+inline fn is_near_line(px: F64, py: F64, dx: F64, dy: F64, reach: F64) -> Bool {
+  (along, length_squared) = (px.mul_add(dx, py * dy), dx.mul_add(dx, dy * dy))
+  (end_x, end_y) = if along > 0.0 { (px - dx, py - dy) } else { (px, py) }
+  across = px.mul_add(dy, -(py * dx))
+  is_beside = (along > 0.0) & (along < length_squared)
+  (end_x.mul_add(end_x, end_y * end_y) < reach * reach)
+    | (is_beside & is_product_less(across, across, reach * reach, length_squared))
 }

@@ -1,5 +1,10 @@
-import ./design { Border, Design, Lines, Page, Printer, Rosette }
+import random
+import ./design { Area, Border, Design, Lines, Page, Printer, Rosette }
+import ./emblem { Emblem }
+import ./geometry { Point }
 import ./pattern
+import ./pgm { Picture }
+import ./plain
 
 fn sample_design(is_border: Bool) -> Design {
   Design {
@@ -77,7 +82,7 @@ test "each stretch runs from one break to the next, over one crossing" (
   for band in pattern.bands(number, design) {
     weave = Weave.new(band, gap_of(design))
     if weave.crossings.is_empty() { continue }
-    stretches = weave.stretches(Pen.new(design), band, slot % band.slots)
+    stretches = weave.stretches(Pen.new(design), band, slot % band.slots, 1)
     expect stretches.size * 2 == weave.crossings.size
     for i, stretch in stretches {
       [under, over, next] = [0, 1, 2].map(n => weave.crossing(band, 2 * i + n).phase) else never
@@ -101,13 +106,35 @@ test "a break leaves about the design's gap on each side of the upper strand" {
   (pen, gap) = (Pen.new(design), gap_of(design))
   for band in pattern.bands("A-{each(0..10)}", design) {
     weave = Weave.new(band, gap)
+    var search = Search { places: Places { size: 1 } }, breaks = List<Span>()
     for index in 0..weave.crossings.size by 2 {
-      lifted = weave.break_at(pen, band, 1, index)
+      weave.add_breaks(pen, band, 1, index, edit search, edit breaks)
+      lifted = breaks[index / 2]
       for phase in [lifted.start, lifted.end] {
         end = band.point(1, phase)
         clear = distance_to_upper(weave, band, 1, index, end) - 2 * pen.radius_at(end)
         expect gap * 3 / 4 < clear < gap * 5 / 4
       }
     }
+  }
+}
+
+test "the breaks are exactly the plain version's, over any emblem" (
+  number: Text,
+  is_border: Bool,
+  seed: u32,
+) {
+  var rng = random.new(seed), design = sample_design(is_border)
+  design.printer.dpi = 72 + rng.below(12_800 - 72)
+  darkness = List.filled_by(30 * 20, _ => u8(rng.below(256)))
+  area = Area { x: 3, y: 2, width: 30, height: 30 }
+  pen = Pen.new(
+    design,
+    Emblem.new(Picture { width: 30, height: 20, darkness }, area, design.printer),
+  )
+  for band in pattern.bands(number, design) {
+    weave = Weave.new(band, gap_of(design))
+    expected = List.filled_by(band.slots, slot => plain.stretches(weave, pen, band, slot))
+    expect weave.stretches(pen, band, 0, band.slots) == expected.flatten()
   }
 }

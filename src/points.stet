@@ -1,0 +1,23 @@
+// A batch of points, laid out for vector code. The floats hold integers (see exact.stet).
+
+// Vector code takes this many items at a time, and may run that far past the last one.
+pub const lanes = 16
+
+pub const max_points = 256
+pub const room = max_points + lanes
+pub type Column = [F64; room]
+pub type Count = Int where 0 <= it <= max_points
+
+pub data Points {
+  size: Count = 0,
+  x: Column = [0.0; room],
+  y: Column = [0.0; room],
+  radius: Column = [0.0; room],  // the pen's
+}
+
+// Places on a band's strands, which `Band.locate` turns into points.
+pub data Places {
+  size: Count = 0,
+  along: Column = [0.0; room],  // how far around the track, where `turn` is one slot
+  swing: Column = [0.0; room],  // the cosine of the phase
+}
