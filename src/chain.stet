@@ -1,30 +1,26 @@
-// A batch of strokes, laid out for vector code. Stroke i goes from point i to point i + 1.
+// A batch of strokes, laid out for vector code.
 import ./geometry { Point, Stroke }
-import ./points { Column, Count, max_points, room }
+import ./points { Points, max_points }
 
-// A radius of 0 means that the pen is lifted, as it is after the last point.
-pub data Chain {
-  size: Count = 0,
-  x: Column = [0.0; room],
-  y: Column = [0.0; room],
-  radius: Column = [0.0; room],
-}
+// Stroke i goes from point i to the next, with point i's radius. That's 0 where the pen is lifted.
+pub data Chain { points: Points = Points {} }
 
-pub fn Chain.is_full(self) -> Bool { @size > max_points - 2 }
-
-pub fn Chain.push(edit self, stroke: Stroke) {
-  require not @is_full()
-
-  last = @size - 1
-  if last < 0 or @x[last] != F64(stroke.from.x) or @y[last] != F64(stroke.from.y) {
-    @move_to(stroke.from)
+// Fills the chain with these strokes as often as it takes, and passes it on each time.
+pub fn Chain.draw_all(edit self, strokes: [Stroke], draw: fn(Chain)) {
+  @points.size = 0
+  for i, stroke in strokes {
+    if @points.size == 0 or strokes[i - 1].to != stroke.from { @move_to(stroke.from) }
+    @points.radius[@points.size - 1] = F64(stroke.radius)
+    @move_to(stroke.to)
+    if @points.size > max_points - 2 or i + 1 == strokes.size {
+      draw(self)
+      @points.size = 0
+    }
   }
-
-  @radius[@size - 1] = F64(stroke.radius)
-  @move_to(stroke.to)
 }
 
 fn Chain.move_to(edit self, point: Point) {
-  (@x[@size], @y[@size], @radius[@size]) = (F64(point.x), F64(point.y), 0.0)
-  @size += 1
+  i = @points.size
+  (@points.x[i], @points.y[i], @points.radius[i]) = (F64(point.x), F64(point.y), 0.0)
+  @points.size += 1
 }

@@ -5,18 +5,21 @@ import system
 import ./design { Design }
 import ./emblem { Emblem }
 import ./pgm
-import ./plate { Plate }
+import ./plate { Plate, StripRows }
 
 type LicenseNumber = Text where not it.is_blank(), "can't be blank"
-type StripRows = Int where 1 <= it <= 4096
+
+// Pieces are cut to fit the strips, so strips that were thinner than this would take more memory.
+const min_strip_rows = 32
 
 // Draws a certificate's guilloche, as a one-bit picture at the printer's resolution.
 data Options {
-  number: LicenseNumber,        // the license number, exactly as it's written
-  design: cli.File,             // the page's layout and the printer's limits, as JSON
-  emblem: cli.File?,            // a PGM picture, over whose dark parts the lines swell
-  out: cli.File?,               // where to save the page, in place of standard output
-  strip_rows: StripRows = 256,  // how many rows to make at a time, which never changes the page
+  number: LicenseNumber,  // the license number, exactly as it's written
+  design: cli.File,       // the page's layout and the printer's limits, as JSON
+  emblem: cli.File?,      // a PGM picture, over whose dark parts the lines swell
+  out: cli.File?,         // where to save the page, in place of standard output
+  // about how many rows to make at a time, which never changes the page
+  strip_rows: StripRows = 64,
 }
 
 Options is cli.Cli {
@@ -60,10 +63,11 @@ fn read_emblem(path: Path?, design: Design, out: Path?) -> Emblem? {
 fn run(options: Options) {
   out = options.out?.path()
   design = read_design(options.design.path(), out)
-  plate = Plate.new(options.number, design, read_emblem(options.emblem?.path(), design, out))
+  emblem = read_emblem(options.emblem?.path(), design, out)
+  plate = Plate.new(options.number, design, max(options.strip_rows, min_strip_rows), emblem)
   io.save_or_print(out, add => {
     add("P4\n{plate.width} {plate.height}\n")
-    plate.stream(options.strip_rows, add)
+    plate.stream(add)
   }) catch e {
     fail Failure.write_failed("the page wasn't written: {e}")
   }

@@ -2,12 +2,14 @@
 //
 // Where ink isn't allowed, the pen is lifted. Cutting the ink off at the boundary instead would
 // leave slivers that are thinner than the printer's minimum.
+import hint
 import cpu/simd512
 import ./band { Band }
 import ./design { Design }
 import ./emblem { Emblem, black }
+import ./exact { greater, lesser }
 import ./geometry { Point, Rect, Stroke, between, pixel }
-import ./points { Places, Points, lanes }
+import ./points { Places, Points, lanes, room }
 
 // A rosette hides what's on the layers below it, as far as a gap outside its radius.
 type Cover { center: Point, radius: Int }
@@ -72,7 +74,23 @@ pub simd fn Pen.locate(self, band: Band, places: Places, edit points: Points) {
 }
 
 // A stroke has one width, so a line swells in steps. They add this much to its radius at the most.
-const swell_step = pixel / 2
+pub const swell_step = pixel / 2
+
+// Cuts a straight line into as many strokes as it takes to swell from one radius to the other.
+pub inline fn Pen.each_part(
+  self,
+  from: Point,
+  to: Point,
+  from_radius: Int,
+  to_radius: Int,
+  visit: fn(Stroke),
+) {
+  parts = (to_radius - from_radius).abs() / swell_step + 1
+  for i in 0..parts {
+    radius = between(from_radius, to_radius, 2 * i + 1, 2 * parts)
+    visit(Stroke { from: from.toward(to, i, parts), to: from.toward(to, i + 1, parts), radius })
+  }
+}
 
 // Adds the strokes of one lobe between two phases.
 pub fn Pen.trace(self, band: Band, slot: Int, start: Int, end: Int, edit strokes: List<Stroke>) {
@@ -87,12 +105,9 @@ pub fn Pen.trace(self, band: Band, slot: Int, start: Int, end: Int, edit strokes
   for step in start.floor_div(band.step) + 1..=end.ceil_div(band.step) {
     to = band.point(slot, min(step * band.step, end))
     to_radius = @radius_at(to)
-    parts = (to_radius - from_radius).abs() / swell_step + 1
-    for i in 0..parts {
-      radius = between(from_radius, to_radius, 2 * i + 1, 2 * parts)
-      stroke = Stroke { from: from.toward(to, i, parts), to: from.toward(to, i + 1, parts), radius }
-      @add_allowed(stroke, band.layer, edit strokes)
-    }
+    @each_part(from, to, from_radius, to_radius, part => {
+      @add_allowed(part, band.layer, edit strokes)
+    })
 
     (from, from_radius) = (to, to_radius)
   }
@@ -120,4 +135,134 @@ fn Pen.allows(self, stroke: Stroke, layer: Size) -> Bool {
   @page.holds(bounds)
     and not @reserved.any(area => area.overlaps(bounds))
     and not @covers[layer..].any(cover => stroke.is_within(cover.radius, cover.center))
+}
+
+// What `allows` would say of the parts of the stroke from each point to the next.
+pub data Verdicts { ranks: [u8; room] = [0; room] }
+
+// Either all the parts are allowed, or none is, or they have to be tried. The highest rank counts.
+const allowed: u8 = 0
+const doubtful: u8 = 1
+const forbidden: u8 = 2
+
+pub inline fn Verdicts.is_allowed(self, i: Int) -> Bool { @ranks[i] == allowed }
+pub inline fn Verdicts.is_doubtful(self, i: Int) -> Bool { @ranks[i] == doubtful }
+
+inline fn Verdicts.raise(edit self, i: Int, is_doubtful: Bool, is_forbidden: Bool) {
+  rank = if is_forbidden { forbidden } else if is_doubtful { doubtful } else { allowed }
+  @ranks[i] = max(@ranks[i], rank)
+}
+
+// A rectangle in subpixels.
+type Extent { left: F64, top: F64, right: F64, bottom: F64 }
+
+inline fn extent_of(rect: Rect) -> Extent {
+  Extent {
+    left: F64(rect.left * pixel),
+    top: F64(rect.top * pixel),
+    right: F64(rect.right * pixel),
+    bottom: F64(rect.bottom * pixel),
+  }
+}
+
+inline fn Extent.grown(self, by: F64) -> Extent {
+  Extent { left: @left - by, top: @top - by, right: @right + by, bottom: @bottom + by }
+}
+
+inline fn Extent.overlaps(self, other: Extent) -> Bool {
+  (@left < other.right) & (other.left < @right) & (@top < other.bottom) & (other.top < @bottom)
+}
+
+inline fn Extent.holds(self, other: Extent) -> Bool {
+  (@left <= other.left) & (other.right <= @right) & (@top <= other.top) & (other.bottom <= @bottom)
+}
+
+// Every part of the stroke from point i has its ends in this, and no more than this radius.
+inline fn stroke_at(points: Points, i: Int) -> (Extent, F64) {
+  ends = Extent {
+    left: lesser(points.x[i], points.x[i + 1]),
+    top: lesser(points.y[i], points.y[i + 1]),
+    right: greater(points.x[i], points.x[i + 1]),
+    bottom: greater(points.y[i], points.y[i + 1]),
+  }
+
+  (ends, greater(points.radius[i], points.radius[i + 1]))
+}
+
+inline fn extent_of_all(points: Points) -> Extent {
+  (x, y) = (points.x[0], points.y[0])
+  var rows = [Extent { left: x, top: y, right: x, bottom: y }; lanes]
+  for at in 0..points.size by lanes {
+    for k in 0..lanes {
+      (next_x, next_y) = (points.x[at + k], points.y[at + k])
+      is_point = at + k < points.size
+      (some_x, some_y) = (if is_point { next_x } else { x }, if is_point { next_y } else { y })
+      rows[k] = Extent {
+        left: lesser(rows[k].left, some_x),
+        top: lesser(rows[k].top, some_y),
+        right: greater(rows[k].right, some_x),
+        bottom: greater(rows[k].bottom, some_y),
+      }
+    }
+  }
+
+  var all = rows[0]
+  for k in 1..lanes {
+    all = Extent {
+      left: lesser(all.left, rows[k].left),
+      top: lesser(all.top, rows[k].top),
+      right: greater(all.right, rows[k].right),
+      bottom: greater(all.bottom, rows[k].bottom),
+    }
+  }
+
+  all
+}
+
+// Judges a batch of strokes. It only looks closely at the boundaries that the batch comes near.
+pub simd fn Pen.judge(self, points: Points, layer: Size, edit verdicts: Verdicts) {
+  hint.no_inline()
+  simd512.enable()
+  verdicts.ranks.fill(allowed)
+  (all, page) = (extent_of_all(points).grown(F64(@thin + @swelling)), extent_of(@page))
+  if not page.holds(all) {
+    for at in 0..points.size by lanes {
+      for k in 0..lanes {
+        (ends, radius) = stroke_at(points, at + k)
+        verdicts.raise(at + k, not page.holds(ends.grown(radius)), false)
+      }
+    }
+  }
+
+  for rect in @reserved {
+    area = extent_of(rect)
+    if not area.overlaps(all) { continue }
+
+    // Even a hairline touches the area from anywhere in this.
+    too_near = area.grown(F64(@thin - 1))
+    for at in 0..points.size by lanes {
+      for k in 0..lanes {
+        (ends, radius) = stroke_at(points, at + k)
+        verdicts.raise(at + k, area.overlaps(ends.grown(radius)), too_near.holds(ends))
+      }
+    }
+  }
+
+  for cover in @covers[layer..] {
+    (x, y, reach) = (F64(cover.center.x), F64(cover.center.y), F64(cover.radius))
+    away_x = greater(greater(all.left - x, x - all.right), 0.0)
+    away_y = greater(greater(all.top - y, y - all.bottom), 0.0)
+
+    // Distances are rounded here, so each test has a subpixel to spare.
+    if away_x.mul_add(away_x, away_y * away_y).sqrt() > reach + 1.0 { continue }
+    for at in 0..points.size by lanes {
+      for k in 0..lanes {
+        (ends, radius) = stroke_at(points, at + k)
+        (dx, dy) = (ends.left - x, ends.top - y)
+        outside = dx.mul_add(dx, dy * dy).sqrt() - reach
+        slack = (ends.right - ends.left) + (ends.bottom - ends.top) + 1.0
+        verdicts.raise(at + k, outside - slack < radius, outside + slack < F64(@thin))
+      }
+    }
+  }
 }

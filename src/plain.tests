@@ -1,16 +1,33 @@
 // The plain version, which works on one point and one stroke at a time, in integers. The program
 // has to give exactly its bits.
 import ./band { Band }
+import ./design { Design }
 import ./geometry { Point, Stroke, between, pixel }
+import ./pattern
 import ./pen { Pen }
 import ./trig { turn }
-import ./weave { Crossing, Span, Weave }
+import ./weave { Crossing, Span, Stretches, Weave }
+
+// Returns every stroke of a certificate.
+pub fn strokes(number: Str, design: Design, pen: Pen) -> List<Stroke> {
+  var all = List<Stroke>()
+  for band in pattern.bands(number, design) {
+    weave = Weave.new(band, design.printer.clearance(design.lines.gap))
+    for slot in 0..band.slots {
+      for span in stretches(weave, pen, band, slot) {
+        pen.trace(band, slot, span.start, span.end, edit all)
+      }
+    }
+  }
+
+  all
+}
 
 // Returns some rows of a page that has these strokes on it, as a PBM file holds them.
-pub fn drawn(strokes: [Stroke], width: Size, top: Size, bottom: Size) -> List<u8> {
+pub fn drawn(all: [Stroke], width: Size, top: Size, bottom: Size) -> List<u8> {
   row_bytes = width.ceil_div(8)
   var bytes = List.filled((bottom - top) * row_bytes, u8(0))
-  for stroke in strokes {
+  for stroke in all {
     bounds = stroke.bounds()
     if bounds.bottom <= top or bounds.top >= bottom { continue }
     (upper, lower) = if stroke.from.y <= stroke.to.y {
@@ -83,6 +100,12 @@ fn Side.reach(self, row: Int) -> Int {
 
 fn arc_x(center: Point, radius: Int, y: Int) -> Int {
   center.x + (radius * radius - (y - center.y) * (y - center.y)).isqrt()
+}
+
+pub fn spelled_out(packed: Stretches) -> List<Span> {
+  List.filled_by(packed.lobes * packed.per_lobe, i => {
+    packed.get(i / packed.per_lobe, i % packed.per_lobe)
+  })
 }
 
 // Returns the unbroken stretches that begin in this lobe. The last runs on into the next lobe.

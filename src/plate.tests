@@ -1,8 +1,13 @@
+import random
+import ./band { Band }
+import ./chain { Chain }
+import ./course { Piece }
+import ./geometry { Stroke }
 import ./trig
 import ./design { Area, Border, Lines, Page, Printer, Rosette }
 import ./plain
 import ./pgm { Picture }
-import ./strip { row_bytes }
+import ./strip { Tray, row_bytes }
 
 // At 254 dpi, a millimeter is ten pixels, and so the printer's minimum is three.
 fn small_design() -> Design {
@@ -39,9 +44,9 @@ fn with_labels(labels: [Label]) -> Design {
 
 type Bitmap { width: Size, height: Size, bytes: List<u8> }
 
-fn Plate.printed(self, strip_rows: Size) -> Bitmap {
+fn Plate.printed(self) -> Bitmap {
   var bytes = List<u8>()
-  @stream(strip_rows, rows => bytes.extend(rows))
+  @stream(rows => bytes.extend(rows))
   Bitmap { width: @width, height: @height, bytes }
 }
 
@@ -51,33 +56,105 @@ fn Bitmap.has_ink(self, x: Int, y: Int) -> Bool {
     and @bytes[y * row_bytes(@width) + x / 8] & (u8(0x80) >> (x % 8)) != 0
 }
 
-fn Plate.strokes_of(self, piece: Piece) -> List<Stroke> {
-  var strokes = List<Stroke>()
-  @pen.trace(@bands[piece.band], piece.slot, piece.start, piece.end, edit strokes)
-  strokes
+// Traces each of a strip's pieces in the plain way.
+fn Plate.traced(self, strip: Int) -> List<List<Stroke>> {
+  var all = List<List<Stroke>>()
+  for (course, filing) in @bands {
+    for piece in filing.pieces_in(strip) {
+      var strokes = List<Stroke>()
+      phases = course.phases(Piece { ..piece, steps: max(piece.steps, 1) })
+      @pen.trace(course.band, piece.slot, phases.start, phases.end, edit strokes)
+      all.push(strokes)
+    }
+  }
+
+  all
 }
 
-type StripRows = Int where 1 <= it <= 500
+type FewRows = Int where 1 <= it <= 500
 
 test "strips of any height give the page that drawing everything at once does" (
   number: Text,
   squares: u16,
-  strip_rows: StripRows,
+  strip_rows: FewRows,
 ) {
-  plate = Plate.new(number, small_design(), checkered(squares, small_design()))
-  strokes = plate.pieces.flat_map(piece => plate.strokes_of(piece))
-  whole = plain.drawn(strokes, plate.width, 0, plate.height)
+  plate = Plate.new(number, small_design(), strip_rows, checkered(squares, small_design()))
+  whole =
+    plain.drawn(plain.strokes(number, small_design(), plate.pen), plate.width, 0, plate.height)
   expect whole.count(byte => byte != 0) > 4000
-  expect plate.printed(strip_rows).bytes == whole
+  expect plate.printed().bytes == whole
 }
 
-test "a strip traces just the pieces that reach it" (number: Text, top: u8, rows: StripRows) {
-  plate = Plate.new(number, small_design())
-  bottom = top + rows
-  expect plate.pieces_reaching(top, bottom) == plate.pieces.filter(piece => {
-    bounds = plate.strokes_of(piece).map(stroke => stroke.bounds())
-    bounds.any(rect => rect.top < bottom) and bounds.any(rect => rect.bottom > top)
+// Returns a design that's a few hundred pixels a side, whose ornaments and text run into each
+// other.
+fn any_design(edit rng: random.Rng) -> Design {
+  pitch = rng.between(200, 200 << rng.below(7))
+  [width, height] = [0, 0].map(_ => pitch * rng.between(25, 40)) else never
+  dpi = (rng.between(2, 30) * design.microns_per_inch / pitch).clamp(72, 12_800)
+  swell = rng.between(2, pitch / 2)
+  text = List.filled_by(rng.below(4), _ => any_area(width, height, edit rng))
+  rosettes = List.filled_by(rng.below(4), _ => {
+    radius = rng.between(7 * pitch, 12 * pitch)
+    [x, y] =
+      [width, height].map(side => rng.between(0, side).clamp(radius, side - radius)) else never
+    Rosette { x: mm(x), y: mm(y), radius: mm(radius) }
   })
+
+  Design {
+    printer: Printer { dpi, min_line: 0.001 },
+    page: Page { width: mm(width), height: mm(height) },
+    lines: Lines {
+      hairline: mm(rng.between(1, swell - 1)),
+      swell: mm(swell),
+      gap: mm(rng.between(0, pitch / 2 - swell) * min(rng.below(5), 1)),
+      pitch: mm(pitch),
+    },
+    border: Border { margin: mm(rng.below(2) * pitch / 8), width: mm(7 * pitch) },
+    rosettes,
+    emblem: any_area(width, height, edit rng),
+    text,
+  }
+}
+
+fn mm(microns: Int) -> design.Millimeters { design.Millimeters.units(microns) }
+
+fn any_area(page_width: Int, page_height: Int, edit rng: random.Rng) -> Area {
+  (width, height) = (rng.between(1000, page_width), rng.between(1000, page_height / 2))
+  (x, y) = (rng.between(0, page_width - width), rng.between(0, page_height - height))
+  Area { x: mm(x), y: mm(y), width: mm(width), height: mm(height) }
+}
+
+test "any design gets exactly the plain version's bits" (number: Text, seed: u32, rows: FewRows) {
+  var rng = random.new(seed)
+  design = any_design(edit rng)
+  expect design.flaw() is none
+  side = rng.between(1, 60)
+  noise = Picture {
+    width: side,
+    height: side,
+    darkness: List.filled_by(side * side, _ => u8(rng.below(256))),
+  }
+
+  plate =
+    Plate.new(number, design, rows, Emblem.new(noise, design.emblem else never, design.printer))
+  expect plate.printed().bytes
+    == plain.drawn(plain.strokes(number, design, plate.pen), plate.width, 0, plate.height)
+}
+
+fn in_order(strokes: [Stroke]) -> List<(Int, Int, Int, Int)> {
+  strokes.map(stroke => (stroke.from.x, stroke.from.y, stroke.to.x, stroke.to.y)).sorted()
+}
+
+test "a strip traces just the pieces that reach it" (number: Text, row: u8, rows: FewRows) {
+  plate = Plate.new(number, small_design(), rows)
+  top = row / rows * rows
+  strip = geometry.Rect { left: 0, top, right: plate.width, bottom: top + rows }
+  pieces = plate.traced(row / rows)
+  expect pieces.all(strokes => strokes.any(stroke => stroke.bounds().overlaps(strip)))
+  [given, needed] = [pieces.flatten(), plain.strokes(number, small_design(), plate.pen)].map(
+    strokes => in_order(strokes.filter(stroke => stroke.bounds().overlaps(strip)))
+  ) else never
+  expect given == needed
 }
 
 test "no pixel that has any part in a text area is inked" (
@@ -86,7 +163,7 @@ test "no pixel that has any part in a text area is inked" (
   labels: List<Label>,
 ) {
   design = with_labels(labels)
-  page = Plate.new(number, design, checkered(squares, design)).printed(64)
+  page = Plate.new(number, design, 64, checkered(squares, design)).printed()
   for area in design.text {
     for y in area.y.units / 100..=(area.y + area.height).units.ceil_div(100) - 1 {
       for x in area.x.units / 100..=(area.x + area.width).units.ceil_div(100) - 1 {
@@ -132,12 +209,12 @@ test "no ink is thinner than the printer's minimum, even where lines are cut" {
   ])
 
   emblem = checkered(each(0, 0x5A5A), design)
-  expect Plate.new(each("A-1", "A-2", "A-3"), design, emblem).printed(64).slivers() == 0
+  expect Plate.new(each("A-1", "A-2", "A-3"), design, 64, emblem).printed().slivers() == 0
 }
 
 test "that check does notice thinner lines" {
   design = Design { ..small_design(), printer: Printer { dpi: 254, min_line: 0.15 } }
-  expect Plate.new("A-1", design).printed(64).slivers() > 1000
+  expect Plate.new("A-1", design, 64).printed().slivers() > 1000
 }
 
 test "with no gap, every stroke is continued by another, so every loop is closed" (number: Text) {
@@ -148,8 +225,7 @@ test "with no gap, every stroke is continued by another, so every loop is closed
     rosettes: [Rosette { x: 20, y: 20, radius: 10 }],
   }
 
-  plate = Plate.new(number, design)
-  strokes = plate.pieces.flat_map(piece => plate.strokes_of(piece))
+  strokes = Plate.new(number, design, 4096).traced(0).flatten()
   expect strokes.size > 1000
   expect strokes.map(stroke => (stroke.from.x, stroke.from.y)).sorted()
     == strokes.map(stroke => (stroke.to.x, stroke.to.y)).sorted()
@@ -169,7 +245,7 @@ test "a rosette hides the ornaments before it, and nothing outside its disc" (nu
   }
 
   [page, inside, outside] =
-    [both, alone, below].map(design => Plate.new(number, design).printed(64)) else never
+    [both, alone, below].map(design => Plate.new(number, design, 64).printed()) else never
   for y in 0..page.height {
     for x in 0..page.width {
       distance = ((x - 110).pow(2) + (y - 120).pow(2)).isqrt()
@@ -181,26 +257,45 @@ test "a rosette hides the ornaments before it, and nothing outside its disc" (nu
 
 test "lines swell where the emblem is dark, and nowhere else" (number: Text) {
   design = small_design()
-  plain = Plate.new(number, design).printed(64)
+  even = Plate.new(number, design, 64).printed()
 
   // The left half is black. It fades to white between x = 150 and x = 250.
-  swollen = Plate.new(number, design, checkered(0x3333, design)).printed(64)
-  var plain_ink = 0, swollen_ink = 0
-  for y in 0..plain.height {
+  swollen = Plate.new(number, design, 64, checkered(0x3333, design)).printed()
+  var even_ink = 0, swollen_ink = 0
+  for y in 0..even.height {
     for x in 0..150 {
-      plain_ink += Int(plain.has_ink(x, y))
+      even_ink += Int(even.has_ink(x, y))
       swollen_ink += Int(swollen.has_ink(x, y))
     }
 
     // A break's length depends on the upper strand's width a little way off.
-    for x in 290..plain.width { expect swollen.has_ink(x, y) == plain.has_ink(x, y) }
+    for x in 290..even.width { expect swollen.has_ink(x, y) == even.has_ink(x, y) }
   }
 
-  expect swollen_ink > plain_ink * 5 / 4
+  expect swollen_ink > even_ink * 5 / 4
+}
+
+// Cuts a lobe into pieces, and compares a few of its strips with the plain version's.
+fn check_first_lobe(pen: Pen, weave: Weave, band: Band, width: Size) {
+  course = Course.new(band, weave.stretches(pen, band, 0, 1))
+  expect course.stretches.last_phase() / band.step < 20_000
+  filing = Filing.new(pen, course, 2)
+  var strokes = List<Stroke>(), tracer = Tracer.new()
+  for span in plain.stretches(weave, pen, band, 0) {
+    pen.trace(band, 0, span.start, span.end, edit strokes)
+  }
+
+  for stroke in strokes.first_items(1) + strokes.last_items(1) {
+    top = stroke.bounds().top / 2 * 2
+    var strip = Strip.new(width, top, top + 2)
+    tracer.draw(pen, course, filing.pieces_in(top / 2), edit strip)
+    strip.print(bytes => { expect bytes == plain.drawn(strokes, width, top, top + 2) })
+  }
 }
 
 // Whole pages this large are too slow to test, but each band's lobes are much alike.
 test "the arithmetic fits at the limits of size, pitch and resolution" {
+  set_time_limit(120s)
   pitch: design.Pitch = each(0.2, 20)
   (is_large, is_thick) = (each(false, true), each(false, true))
   swell = if is_thick { pitch.div(2, :down) - 0.001 } else { 0.002 }
@@ -221,12 +316,12 @@ test "the arithmetic fits at the limits of size, pitch and resolution" {
   for band in bands.first_items(3) + bands.last_items(3) {
     weave = Weave.new(band, limits.printer.clearance(limits.lines.gap))
     for slot in [band.slots / 8, band.slots - 1] {
-      stretches = weave.stretches(pen, band, slot, 1)
-      expect stretches == plain.stretches(weave, pen, band, slot)
-      for piece in cut_lobe(pen, stretches, band, 0, slot) {
-        pen.trace(band, slot, piece.start, piece.end, edit strokes)
-      }
+      stretches = plain.stretches(weave, pen, band, slot)
+      expect plain.spelled_out(weave.stretches(pen, band, slot, 1)) == stretches
+      for span in stretches { pen.trace(band, slot, span.start, span.end, edit strokes) }
     }
+
+    check_first_lobe(pen, weave, band, limits.printer.pixels(limits.page.width))
   }
 
   expect not strokes.is_empty()
@@ -234,8 +329,7 @@ test "the arithmetic fits at the limits of size, pitch and resolution" {
   for i in 0..strokes.size by 16 {
     row = strokes[i].from.y / geometry.pixel
     var strip = Strip.new(strokes[i].bounds().right, row, row + 1), chain = Chain {}
-    chain.push(strokes[i])
-    strip.draw(chain, edit tray)
+    chain.draw_all([strokes[i]], one => strip.draw(one, edit tray))
     strip.print(bytes => {
       expect bytes[strokes[i].from.x / geometry.pixel / 8] != 0
       expect bytes == plain.drawn([strokes[i]], strip.width, row, row + 1)
@@ -269,7 +363,10 @@ test "the breaks show in the printed bits, even if the gap is only a pixel or tw
   }
 
   // Each stretch between two breaks is a patch of its own, and so is each of the two outlines.
-  plate = Plate.new("A-{each(0..4)}", woven)
-  stretches = plate.pieces.count(piece => piece.end - piece.start < trig.turn)
-  expect plate.printed(64).patches() == stretches + 2
+  plate = Plate.new("A-{each(0..4)}", woven, 64)
+  stretches = plate.bands.sum(((course, _)) => {
+    plain.spelled_out(course.stretches).count(span => span.end - span.start < trig.turn)
+  })
+
+  expect plate.printed().patches() == stretches + 2
 }

@@ -1,4 +1,5 @@
 // A batch of points, laid out for vector code. The floats hold integers (see exact.stet).
+import ./geometry { Point }
 
 // Vector code takes this many items at a time, and may run that far past the last one.
 pub const lanes = 16
@@ -14,6 +15,11 @@ pub data Points {
   y: Column = [0.0; room],
   radius: Column = [0.0; room],  // the pen's
 }
+
+pub fn Points.point(self, i: Count) -> Point { Point { x: whole(@x[i]), y: whole(@y[i]) } }
+pub fn Points.radius_at(self, i: Count) -> Int { whole(@radius[i]) }
+
+fn whole(n: F64) -> Int { n.to_int() else panic("a point is near the page") }
 
 // Places on a band's strands, which `Band.locate` turns into points.
 pub data Places {

@@ -8,7 +8,7 @@ import ./chain { Chain }
 import ./exact { greater, lesser }
 import ./geometry
 import ./outline { Outline }
-import ./points { Count, lanes }
+import ./points { Count, Points, lanes }
 
 const pixel = F64(geometry.pixel)
 const word_pixels = 32
@@ -92,28 +92,28 @@ inline fn transpose(edit square: Square) {
 // The whole pixels that hold the part of a stroke that's in the strip, from the strip's corner.
 type Frame { left: F64, top: F64, width: F64, height: F64 }
 
-inline fn Strip.frame(self, chain: Chain, i: Int) -> Frame {
-  (x, y, next_x, next_y) = (chain.x[i], chain.y[i], chain.x[i + 1], chain.y[i + 1])
-  radius = chain.radius[i]
+inline fn Strip.frame(self, points: Points, i: Int) -> Frame {
+  (x, y, next_x, next_y) = (points.x[i], points.y[i], points.x[i + 1], points.y[i + 1])
+  radius = points.radius[i]
   left = ((lesser(x, next_x) - radius) * (1.0 / pixel)).floor()
   right = ((greater(x, next_x) + radius) * (1.0 / pixel)).ceil()
   first = ((lesser(y, next_y) - radius) * (1.0 / pixel)).floor() - F64(@top)
   last = ((greater(y, next_y) + radius) * (1.0 / pixel)).ceil() - F64(@top)
   (top, bottom) = (lesser(greater(first, 0.0), F64(@height)), lesser(last, F64(@height)))
-  is_drawn = (radius > 0.0) & (i < chain.size)
+  is_drawn = (radius > 0.0) & (i < points.size)
   Frame { left, top, width: right - left, height: if is_drawn { bottom - top } else { 0.0 } }
 }
 
 // Returns a stroke's outline from its frame's corner. The left side is measured backward, from one
 // word to the right of that.
-inline fn Strip.outline(self, chain: Chain, i: Int, frame: Frame) -> Outline<F64> {
+inline fn Strip.outline(self, points: Points, i: Int, frame: Frame) -> Outline<F64> {
   (x, y) = (frame.left * pixel, (frame.top + F64(@top)) * pixel)
   outline.of_stroke(
-    chain.x[i] - x,
-    chain.y[i] - y,
-    chain.x[i + 1] - x,
-    chain.y[i + 1] - y,
-    chain.radius[i],
+    points.x[i] - x,
+    points.y[i] - y,
+    points.x[i + 1] - x,
+    points.y[i + 1] - y,
+    points.radius[i],
     F64(word_pixels) * pixel,
   )
 }
@@ -134,14 +134,16 @@ pub fn Tray.new() -> Tray {
 // Inks the parts of the strokes that lie in this strip's rows. It takes sixteen at a time, one in
 // each lane. An F32 holds the outline exactly if the stroke is no wider than a word.
 pub simd fn Strip.draw(edit self, chain: Chain, edit tray: Tray) {
+  hint.no_inline()
   simd512.enable()
-  for at in 0..chain.size by lanes {
+  points = chain.points
+  for at in 0..points.size by lanes {
     var shapes = [outline.blank; lanes], heights = [i32(0); lanes], inside = [u32(0); lanes]
     var lefts = [i32(0); lanes], tops = [i32(0); lanes]
     var tallest = i32(0), wide = u32(0), off_page = u32(0)
     for k in 0..lanes {
-      frame = @frame(chain, at + k)
-      shapes[k] = outline.narrowed(@outline(chain, at + k, frame))
+      frame = @frame(points, at + k)
+      shapes[k] = outline.narrowed(@outline(points, at + k, frame))
       (left, width, height) = (whole(frame.left), whole(frame.width), whole(frame.height))
       is_on_page = (frame.left >= 0.0) & (left + width <= i32(@width))
       off_page |= if (height > 0) & (not is_on_page) { u32(1) << k } else { 0 }
@@ -183,7 +185,7 @@ pub simd fn Strip.draw(edit self, chain: Chain, edit tray: Tray) {
     }
 
     while wide != 0 {
-      @draw_wide(chain, at + wide.trailing_zeros())
+      @draw_wide(points, at + wide.trailing_zeros())
       wide &= wide - 1
     }
   }
@@ -215,11 +217,11 @@ simd fn press(edit tray: Tray, edit words: [u32], height: Pixels) {
 }
 
 // Inks one stroke of any width, with one row in each lane.
-simd fn Strip.draw_wide(edit self, chain: Chain, i: Count) {
+simd fn Strip.draw_wide(edit self, points: Points, i: Count) {
   hint.no_inline()
   simd512.enable()
-  frame = @frame(chain, i)
-  shape = @outline(chain, i, frame)
+  frame = @frame(points, i)
+  shape = @outline(points, i, frame)
   (start, end) = (Int(whole(frame.left)), Int(whole(frame.left + frame.width)))
   (first_row, height) = (Int(whole(frame.top)), Int(whole(frame.height)))
   for top in 0..height by lanes {

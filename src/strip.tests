@@ -6,12 +6,7 @@ const size = 96
 
 fn drawn(strokes: [Stroke], width: Pixels, top: Pixels, bottom: Pixels) -> List<u8> {
   var strip = Strip.new(width, top, bottom), chain = Chain {}, tray = Tray.new()
-  for stroke in strokes {
-    if chain.is_full() { strip.draw(replace(edit chain, Chain {}), edit tray) }
-    chain.push(stroke)
-  }
-
-  strip.draw(chain, edit tray)
+  chain.draw_all(strokes, full => strip.draw(full, edit tray))
   var bytes = List<u8>()
   strip.print(rows => bytes.extend(rows))
   bytes

@@ -54,17 +54,39 @@ pub fn Weave.crossing(self, band: Band, index: Int) -> Crossing {
 // A range of phases.
 pub data Span { start: Int, end: Int }
 
-// Returns the unbroken stretches that begin in the lobes of some consecutive slots, a lobe at a
-// time. Each lobe has equally many, and its last runs on into the next lobe.
-pub fn Weave.stretches(self, pen: Pen, band: Band, first_slot: Int, slots: Size) -> List<Span> {
-  if @crossings.is_empty() { return List.filled(slots, Span { start: 0, end: turn }) }
+// The unbroken stretches that begin in some consecutive lobes. Each lobe has equally many, and its
+// last runs on into the next lobe.
+pub type Stretches {
+  pub readonly lobes: Size,
+  pub readonly per_lobe: Size,
+  phases: List<Int>,  // of the crossings, and then of the next lobe's first
+  ends: List<Ends>,   // a lobe at a time
+}
+
+// A stretch passes over one crossing. This is how many parts of the way to that one its two ends
+// are, from the crossings before and after it. A break's ends are measured in the same way.
+type Ends { start: u8, end: u8 }
+
+pub fn Stretches.get(self, lobe: Int, index: Int) -> Span {
+  Ends { start, end } = @ends[lobe * @per_lobe + index]
+  [before, over, after] = @phases[2 * index..][..3] else never
+  Span { start: between(before, over, start, parts), end: between(after, over, end, parts) }
+}
+
+pub fn Stretches.last_phase(self) -> Int { @phases[@phases.size - 1] }
+
+pub fn Weave.stretches(self, pen: Pen, band: Band, first_slot: Int, lobes: Size) -> Stretches {
+  if @crossings.is_empty() {
+    whole = List.filled(lobes, Ends { start: 0, end: 0 })
+    return Stretches { lobes, per_lobe: 1, phases: [0, half_turn, turn], ends: whole }
+  }
 
   // The next lobe starts `strands` slots on, and its first break ends this lobe's last stretch.
   per_lobe = @crossings.size / 2
   var search = Search {}
   breaks = List.filled_by(per_lobe, i => {
-    count = if i == 0 { slots + band.strands } else { slots }
-    var found = List<Span>()
+    count = if i == 0 { lobes + band.strands } else { lobes }
+    var found = List<Ends>()
     for done in 0..count by slots_at_once {
       search.places.size = min(slots_at_once, count - done)
       @add_breaks(pen, band, first_slot + done, 2 * i, edit search, edit found)
@@ -73,20 +95,17 @@ pub fn Weave.stretches(self, pen: Pen, band: Band, first_slot: Int, slots: Size)
     found
   })
 
-  var stretches = List<Span>()
-  for slot in 0..slots {
+  var ends = List<Ends>()
+  ends.reserve(lobes * per_lobe)
+  for lobe in 0..lobes {
     for i in 0..per_lobe {
-      end = if i + 1 < per_lobe {
-        breaks[i + 1][slot].start
-      } else {
-        breaks[0][slot + band.strands].start + turn
-      }
-
-      stretches.push(Span { start: breaks[i][slot].end, end })
+      next = if i + 1 < per_lobe { breaks[i + 1][lobe] } else { breaks[0][lobe + band.strands] }
+      ends.push(Ends { start: breaks[i][lobe].end, end: next.start })
     }
   }
 
-  stretches
+  phases = List.filled_by(@crossings.size + 1, i => @crossing(band, i).phase)
+  Stretches { lobes, per_lobe, phases, ends }
 }
 
 // The same crossing is searched in this many slots' lobes, one in each lane.
@@ -103,7 +122,7 @@ type Search {
   lower: Points = Points {},
 }
 
-// Adds the phases for which the pen is lifted in each slot, to pass under the other strand.
+// Adds where the pen is lifted in each slot, to pass under the other strand.
 fn Weave.add_breaks(
   self,
   pen: Pen,
@@ -111,7 +130,7 @@ fn Weave.add_breaks(
   first_slot: Int,
   index: Int,
   edit search: Search,
-  edit breaks: List<Span>,
+  edit breaks: List<Ends>,
 ) {
   Crossing { phase, ahead } = @crossing(band, index)
   (before, after) = (@crossing(band, index - 1).phase, @crossing(band, index + 1).phase)
@@ -128,12 +147,7 @@ fn Weave.add_breaks(
 
   starts = @first_clear(pen, band, first_slot, phase, before, edit search)
   ends = @first_clear(pen, band, first_slot, phase, after, edit search)
-  for k in 0..search.places.size {
-    breaks.push(Span {
-      start: between(phase, before, starts[k], parts),
-      end: between(phase, after, ends[k], parts),
-    })
-  }
+  for k in 0..search.places.size { breaks.push(Ends { start: starts[k], end: ends[k] }) }
 }
 
 // The way from a crossing to its neighbor is divided into parts.

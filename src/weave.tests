@@ -82,7 +82,7 @@ test "each stretch runs from one break to the next, over one crossing" (
   for band in pattern.bands(number, design) {
     weave = Weave.new(band, gap_of(design))
     if weave.crossings.is_empty() { continue }
-    stretches = weave.stretches(Pen.new(design), band, slot % band.slots, 1)
+    stretches = plain.spelled_out(weave.stretches(Pen.new(design), band, slot % band.slots, 1))
     expect stretches.size * 2 == weave.crossings.size
     for i, stretch in stretches {
       [under, over, next] = [0, 1, 2].map(n => weave.crossing(band, 2 * i + n).phase) else never
@@ -106,11 +106,15 @@ test "a break leaves about the design's gap on each side of the upper strand" {
   (pen, gap) = (Pen.new(design), gap_of(design))
   for band in pattern.bands("A-{each(0..10)}", design) {
     weave = Weave.new(band, gap)
-    var search = Search { places: Places { size: 1 } }, breaks = List<Span>()
+    var search = Search { places: Places { size: 1 } }, breaks = List<Ends>()
     for index in 0..weave.crossings.size by 2 {
       weave.add_breaks(pen, band, 1, index, edit search, edit breaks)
+      [before, at, after] = [-1, 0, 1].map(n => weave.crossing(band, index + n).phase) else never
       lifted = breaks[index / 2]
-      for phase in [lifted.start, lifted.end] {
+      for phase in [
+        between(at, before, lifted.start, parts),
+        between(at, after, lifted.end, parts),
+      ] {
         end = band.point(1, phase)
         clear = distance_to_upper(weave, band, 1, index, end) - 2 * pen.radius_at(end)
         expect gap * 3 / 4 < clear < gap * 5 / 4
@@ -135,6 +139,6 @@ test "the breaks are exactly the plain version's, over any emblem" (
   for band in pattern.bands(number, design) {
     weave = Weave.new(band, gap_of(design))
     expected = List.filled_by(band.slots, slot => plain.stretches(weave, pen, band, slot))
-    expect weave.stretches(pen, band, 0, band.slots) == expected.flatten()
+    expect plain.spelled_out(weave.stretches(pen, band, 0, band.slots)) == expected.flatten()
   }
 }

@@ -13,7 +13,7 @@ certificate -o page.pbm
 echo "b21812c491662f7258fc7d1acd5723441db279a00af48fac9b1fb91ec9019e92  page.pbm" | sha256sum -c --quiet
 [ "$(head -n 2 page.pbm | tr '\n' ' ')" = "P4 28063 19843 " ]
 
-for rows in 7 256 4096; do
+for rows in 7 37 256 4096; do
   certificate --strip-rows "$rows" | cmp - page.pbm
 done
 
