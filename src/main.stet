@@ -1,11 +1,13 @@
 // The command line, the files and the exit codes. Everything else works on plain values.
 import cli
+import cores
 import io
 import system
 import ./design { Design }
 import ./emblem { Emblem }
 import ./pgm
 import ./plate { Plate, StripRows }
+import ./spool
 
 type LicenseNumber = Text where not it.is_blank(), "can't be blank"
 
@@ -65,10 +67,7 @@ fn run(options: Options) {
   design = read_design(options.design.path(), out)
   emblem = read_emblem(options.emblem?.path(), design, out)
   plate = Plate.new(options.number, design, max(options.strip_rows, min_strip_rows), emblem)
-  io.save_or_print(out, add => {
-    add("P4\n{plate.width} {plate.height}\n")
-    plate.stream(add)
-  }) catch e {
+  spool.write(plate, out, cores.count()) catch e {
     fail Failure.write_failed("the page wasn't written: {e}")
   }
 }

@@ -53,31 +53,18 @@ pub fn Plate.new(
 pub fn Plate.strip_count(self) -> Size { @height.ceil_div(@strip_rows) }
 
 // Strips are numbered from the top.
-pub fn Plate.strip(self, index: Size) -> Strip {
+pub fn Plate.draw(self, index: Size, edit strip: Strip, edit tracer: Tracer) {
   require index < @strip_count()
   tested claim every area in @pen.reserved {
-    every y in max(area.top, result.top)..min(area.bottom, result.top + result.height) {
-      every x in area.left..area.right { not result.is_inked(x, y) }
+    every y in max(area.top, strip.top)..min(area.bottom, strip.top + strip.height) {
+      every x in area.left..area.right { not strip.is_inked(x, y) }
     }
   }
 
   top = index * @strip_rows
-  var strip = Strip.new(@width, top, min(top + @strip_rows, @height)), tracer = Tracer.new()
+  strip.move_to(top, min(top + @strip_rows, @height))
   for (course, filing) in @bands {
     pieces = filing.pieces_in(index)
     if not pieces.is_empty() { tracer.draw(@pen, course, pieces, edit strip) }
-  }
-
-  strip
-}
-
-// This many strips are made side by side, and they're all of the page that's ever in memory.
-const strips_at_once = 8
-
-// Passes on the page's rows from the top down, a few at a time.
-pub fn Plate.stream<E>(self, add: fn([u8]) fails E) {
-  for first in 0..@strip_count() by strips_at_once {
-    strips = parallel.filled_by(min(strips_at_once, @strip_count() - first), i => @strip(first + i))
-    for strip in strips { strip.print(add) }
   }
 }

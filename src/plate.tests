@@ -45,8 +45,13 @@ fn with_labels(labels: [Label]) -> Design {
 type Bitmap { width: Size, height: Size, bytes: List<u8> }
 
 fn Plate.printed(self) -> Bitmap {
-  var bytes = List<u8>()
-  @stream(rows => bytes.extend(rows))
+  var strip = Strip.new(@width, 0, 0), tracer = Tracer.new()
+  var bytes = List<u8>(), scratch = List<u8>()
+  for index in 0..@strip_count() {
+    @draw(index, edit strip, edit tracer)
+    strip.print(edit scratch, rows => bytes.extend(rows))
+  }
+
   Bitmap { width: @width, height: @height, bytes }
 }
 
@@ -280,7 +285,7 @@ fn check_first_lobe(pen: Pen, weave: Weave, band: Band, width: Size) {
   course = Course.new(band, weave.stretches(pen, band, 0, 1))
   expect course.stretches.last_phase() / band.step < 20_000
   filing = Filing.new(pen, course, 2)
-  var strokes = List<Stroke>(), tracer = Tracer.new()
+  var strokes = List<Stroke>(), tracer = Tracer.new(), scratch = List<u8>()
   for span in plain.stretches(weave, pen, band, 0) {
     pen.trace(band, 0, span.start, span.end, edit strokes)
   }
@@ -289,7 +294,9 @@ fn check_first_lobe(pen: Pen, weave: Weave, band: Band, width: Size) {
     top = stroke.bounds().top / 2 * 2
     var strip = Strip.new(width, top, top + 2)
     tracer.draw(pen, course, filing.pieces_in(top / 2), edit strip)
-    strip.print(bytes => { expect bytes == plain.drawn(strokes, width, top, top + 2) })
+    strip.print(edit scratch, bytes => {
+      expect bytes == plain.drawn(strokes, width, top, top + 2)
+    })
   }
 }
 
@@ -325,12 +332,12 @@ test "the arithmetic fits at the limits of size, pitch and resolution" {
   }
 
   expect not strokes.is_empty()
-  var tray = Tray.new()
+  var tray = Tray.new(), scratch = List<u8>()
   for i in 0..strokes.size by 16 {
     row = strokes[i].from.y / geometry.pixel
     var strip = Strip.new(strokes[i].bounds().right, row, row + 1), chain = Chain {}
     chain.draw_all([strokes[i]], one => strip.draw(one, edit tray))
-    strip.print(bytes => {
+    strip.print(edit scratch, bytes => {
       expect bytes[strokes[i].from.x / geometry.pixel / 8] != 0
       expect bytes == plain.drawn([strokes[i]], strip.width, row, row + 1)
     })

@@ -40,17 +40,27 @@ pub spec fn Strip.is_inked(self, x: Int, y: Int) -> Bool {
 pub fn Strip.new(width: Pixels, top: Pixels, bottom: Pixels) -> Strip {
   require top <= bottom
 
+  var strip = Strip { width, top: 0, height: 0, words: [] }
+  strip.move_to(top, bottom)
+  strip
+}
+
+// Makes this a blank strip of other rows, in the same memory.
+pub fn Strip.move_to(edit self, top: Pixels, bottom: Pixels) {
+  require top <= bottom
+
   // Vectors run past the last row and the last column, though they add no ink there.
-  columns = (width / word_pixels + 3).round_up(lanes)
-  words = List.filled(columns * (bottom - top) + lanes, u32(0))
-  Strip { width, top, height: bottom - top, words }
+  columns = (@width / word_pixels + 3).round_up(lanes)
+  (@top, @height) = (top, bottom - top)
+  @words.clear()
+  @words.grow_to(columns * @height + lanes, 0)
 }
 
 // Passes on the rows, a few at a time. Each is padded to a whole byte, and a byte's highest bit is
-// its leftmost pixel.
-pub fn Strip.print<E>(self, add: fn([u8]) fails E) {
+// its leftmost pixel. `bytes` is scratch space.
+pub fn Strip.print<E>(self, edit bytes: List<u8>, add: fn([u8]) fails E) {
   size = row_bytes(@width)
-  var bytes = List.filled(lanes * size + 4 * lanes, u8(0))
+  bytes.grow_to(lanes * size + 4 * lanes, 0)
   for row in 0..@height by lanes {
     columns_to_rows(@words[row..], @height, size, edit bytes)
     add(bytes[..min(lanes, @height - row) * size])

@@ -7,8 +7,8 @@ const size = 96
 fn drawn(strokes: [Stroke], width: Pixels, top: Pixels, bottom: Pixels) -> List<u8> {
   var strip = Strip.new(width, top, bottom), chain = Chain {}, tray = Tray.new()
   chain.draw_all(strokes, full => strip.draw(full, edit tray))
-  var bytes = List<u8>()
-  strip.print(rows => bytes.extend(rows))
+  var bytes = List<u8>(), scratch = List<u8>()
+  strip.print(edit scratch, rows => bytes.extend(rows))
   bytes
 }
 

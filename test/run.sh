@@ -21,3 +21,7 @@ code=0
 certificate > /dev/full 2> err || code=$?
 [ "$code" = 3 ]
 grep -q "the page wasn't written" err
+
+# A reader that leaves early ends the command quietly, as it does other tools.
+{ certificate 2> err || echo $? > code; } | head -c 100 > /dev/null
+[ "$(cat code)" = 141 ] && [ ! -s err ]
