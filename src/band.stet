@@ -9,7 +9,7 @@ import cpu/simd
 import cpu/simd512
 import ./exact
 import ./geometry { Length, Point }
-import ./points { Column, Places, Points, lanes }
+import ./points { Column, Places, Points, each_lane, lanes, room }
 import ./track { Track }
 import ./trig { Sine, float_cos, float_scale, float_sin, turn }
 
@@ -91,17 +91,23 @@ pub simd fn Band.locate(self, places: Places, edit points: Points) {
   simd.enable_gathers()
   points.size = places.size
   (per_slot, petals) = (1.0 / F64(@slots), F64(@petals))
-  for at in 0..places.size by lanes {
-    for k in 0..lanes {
-      around = exact.floor_div(places.along[at + k], per_slot)
-      angle = (around * (1.0 / F64(turn))).floor().mul_add(-F64(turn), around)
-      (wave, ripple) = (float_cos(petals * angle), float_cos(2.0 * petals * angle))
-      (inner, outer) = (@inner.float_at(wave, ripple), @outer.float_at(wave, ripple))
-      twice_radius = inner + outer + float_scale(outer - inner, places.swing[at + k])
-      points.x[at + k] = angle
-      points.y[at + k] = (twice_radius * 0.5).trunc()
-    }
-  }
+
+  // Short loops let the processor overlap many points, where one long loop would keep it waiting.
+  var waves: Column = [0.0; room], ripples: Column = [0.0; room]
+  each_lane(places.size, i => {
+    around = exact.floor_div(places.along[i], per_slot)
+    points.x[i] = (around * (1.0 / F64(turn))).floor().mul_add(-F64(turn), around)
+  })
+
+  each_lane(places.size, i => {
+    waves[i] = float_cos(petals * points.x[i])
+    ripples[i] = float_cos(2.0 * petals * points.x[i])
+  })
+
+  each_lane(places.size, i => {
+    (inner, outer) = (@inner.float_at(waves[i], ripples[i]), @outer.float_at(waves[i], ripples[i]))
+    points.y[i] = ((inner + outer + float_scale(outer - inner, places.swing[i])) * 0.5).trunc()
+  })
 
   @track.locate(edit points)
 }

@@ -77,8 +77,12 @@ pub simd fn Batch.add(edit self, course: Course, piece: Piece) {
 
   // At a break, the piece ends between two steps.
   Span { start, end } = course.phases(piece)
-  @set(first, course.band, lobe_start, start)
-  @set(last, course.band, lobe_start, end)
+  first_phase = Int(piece.first_step) * course.band.step
+  if start != first_phase { @set(first, course.band, lobe_start, start) }
+  if end != first_phase + Int(piece.steps) * course.band.step {
+    @set(last, course.band, lobe_start, end)
+  }
+
   @is_joined[last] = false
   @places.size = last + 1
 }

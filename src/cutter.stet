@@ -93,10 +93,9 @@ simd fn Cutter.cut(edit self, pen: Pen, course: Course) {
 
   // These are the strips that each allowed stroke reaches. Any other stroke is given none.
   var firsts = [i32.max_value(); max_points], lasts = [i32(-1); max_points]
-  var highest = i32.max_value(), lowest = i32(-1)
+  var doubts = [false; max_points]
   per_strip = 1.0 / F64(@strip_rows * pixel)
   for at in 0..@points.size by lanes {
-    var doubtful = u32(0)
     for k in 0..lanes {
       i = at + k
       radius = greater(@points.radius[i], @points.radius[i + 1])
@@ -104,16 +103,23 @@ simd fn Cutter.cut(edit self, pen: Pen, course: Course) {
       bottom = floor_div(greater(@points.y[i], @points.y[i + 1]) + radius - 1.0, per_strip)
       is_stroke = @batch.is_joined[i] & (i < @points.size)
       is_allowed = is_stroke & @verdicts.is_allowed(i)
-      doubtful |= if is_stroke & @verdicts.is_doubtful(i) { u32(1) << k } else { 0 }
+      doubts[i] = is_stroke & @verdicts.is_doubtful(i)
       firsts[i] = if is_allowed { i32(top.to_int_clamped(0, 1 << 20)) } else { i32.max_value() }
       lasts[i] = if is_allowed { i32(bottom.to_int_clamped(0, 1 << 20)) } else { -1 }
-      (highest, lowest) = (min(highest, firsts[i]), max(lowest, lasts[i]))
     }
+  }
 
+  for at in 0..max_points by 64 {
+    var doubtful = masks.bitmask_x64(k => doubts[at + k])
     while doubtful != 0 {
-      @add_doubtful(pen, course, at + doubtful.trailing_zeros())
-      doubtful &= doubtful - 1
+      @add_doubtful(pen, course, at + masks.first_set_bit(doubtful))
+      doubtful = masks.clear_first_set_bit(doubtful)
     }
+  }
+
+  var highest = i32.max_value(), lowest = i32(-1)
+  for i in 0..max_points {
+    (highest, lowest) = (min(highest, firsts[i]), max(lowest, lasts[i]))
   }
 
   // A piece starts or ends wherever a stroke is in the strip and the one before isn't, or the

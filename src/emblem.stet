@@ -1,11 +1,12 @@
 // A picture that's laid over part of the page, to say how much the lines there should swell.
 import hint
+import masks
 import cpu/simd512
 import ./design { Area, Printer }
 import ./exact { greater, lesser }
 import ./geometry { Point }
 import ./pgm { Picture }
-import ./points { Points, lanes }
+import ./points { Points, each_lane, lanes, room }
 
 // A darkness of `black` gives the widest line.
 pub const black = 255 * 256 * 256
@@ -38,7 +39,7 @@ fn Axis.neighbors(self, position: Int) -> (Int, Int, Int)? {
   (max(first, 0), min(first + 1, @samples - 1), place.floor_mod(256))
 }
 
-pub type Emblem { picture: Picture, across: Axis, down: Axis }
+pub type Emblem { darkness: List<u8>, across: Axis, down: Axis }
 
 // Makes the picture as large as fits in the middle of the area, without stretching it.
 pub fn Emblem.new(take picture: Picture, area: Area, printer: Printer) -> Emblem {
@@ -47,7 +48,11 @@ pub fn Emblem.new(take picture: Picture, area: Area, printer: Printer) -> Emblem
   height = min(area_height, (area_width * picture.height).ceil_div(picture.width))
   across = Axis.new(printer, area.x.units + (area_width - width) / 2, width, picture.width)
   down = Axis.new(printer, area.y.units + (area_height - height) / 2, height, picture.height)
-  Emblem { picture, across, down }
+
+  // `swell` reads two samples each way, even in a picture that's a single row or column.
+  var darkness = take picture.darkness
+  darkness.grow_to(max(across.samples, 2) * max(down.samples, 2), 0)
+  Emblem { darkness, across, down }
 }
 
 // Blends the four nearest samples. It's white outside the picture.
@@ -61,9 +66,7 @@ pub fn Emblem.darkness(self, point: Point) -> Darkness {
   )
 }
 
-fn Emblem.sample(self, column: Int, row: Int) -> Int {
-  @picture.darkness[row * @picture.width + column]
-}
+fn Emblem.sample(self, column: Int, row: Int) -> Int { @darkness[row * @across.samples + column] }
 
 fn blend(first: Int, second: Int, share: Int) -> Int { first * (256 - share) + second * share }
 
@@ -71,69 +74,70 @@ inline fn Axis.holds(self, position: F64) -> Bool {
   (position >= F64(@start)) & (position < F64(@start + @size))
 }
 
-// The same as `neighbors`, but for the nearest position that it holds. The scale is split, to keep
-// the products exact.
-inline fn Axis.float_neighbors(self, position: F64) -> (F64, F64, F64) {
+// Like `neighbors`, but the second sample is always the one after the first, and may get all 256.
+inline fn Axis.first_and_share(self, position: F64) -> (F64, F64) {
+  // The scale is split, to keep the products exact.
   unit = 1 << (scale_bits - 8)
   (whole, part) = (@samples_per_subpixel / unit, @samples_per_subpixel % unit)
-  offset = lesser(greater(position - F64(@start), 0.0), F64(@size - 1))
-  place = offset.mul_add(F64(whole), (offset * (F64(part) / F64(unit))).floor() - 128.0)
-  first = (place * (1.0 / 256.0)).floor()
-  (greater(first, 0.0), lesser(first + 1.0, F64(@samples - 1)), first.mul_add(-256.0, place))
+  offset = position - F64(@start)
+  unbounded = offset.mul_add(F64(whole), (offset * (F64(part) / F64(unit))).floor() - 128.0)
+  place = lesser(greater(unbounded, 0.0), F64((@samples - 1) * 256))
+  first = lesser((place * (1.0 / 256.0)).floor(), F64(max(@samples - 2, 0)))
+  (first, first.mul_add(-256.0, place))
 }
 
 // Adds to each point's radius, in proportion to its `darkness`. It adds `swelling` over black.
 pub simd fn Emblem.swell(self, swelling: Int, edit points: Points) {
   hint.no_inline()
   simd512.enable()
-  darkness = @picture.darkness[..]
+  var inside = [0.0; lanes]
   for at in 0..points.size by lanes {
-    var inside = u32(0)
     for k in 0..lanes {
-      is_inside = @across.holds(points.x[at + k]) & @down.holds(points.y[at + k])
-      inside |= if is_inside { u32(1) << k } else { 0 }
-    }
-
-    if inside == 0 { continue }
-    var corner = [0; lanes], to_right = [0; lanes], to_below = [0; lanes]
-    var right_share = [0.0; lanes], below_share = [0.0; lanes]
-    for k in 0..lanes {
-      (x, y) = (points.x[at + k], points.y[at + k])
-      (left, right, across) = @across.float_neighbors(x)
-      (above, below, down) = @down.float_neighbors(y)
-      corner[k] = as_index(above.mul_add(F64(@picture.width), left))
-      to_right[k] = as_index(right - left)
-      to_below[k] = as_index((below - above) * F64(@picture.width))
-      right_share[k] = across
-      below_share[k] = down
-    }
-
-    // Each lane's four samples are packed in one word.
-    var samples = [u32(0); lanes]
-    for k in 0..lanes {
-      (above, below) = (corner[k], corner[k] + to_below[k])
-      samples[k] = u32(darkness[above])
-        | (u32(darkness[above + to_right[k]]) << 8)
-        | (u32(darkness[below]) << 16)
-        | (u32(darkness[below + to_right[k]]) << 24)
-    }
-
-    for k in 0..lanes {
-      four = samples[k]
-      blended = float_blend(
-        float_blend(F64(four & 255), F64((four >> 8) & 255), right_share[k]),
-        float_blend(F64((four >> 16) & 255), F64(four >> 24), right_share[k]),
-        below_share[k],
-      )
-
-      added = exact.floor_div(F64(swelling) * blended, 1.0 / F64(black))
-      points.radius[at + k] += if inside & (u32(1) << k) != 0 { added } else { 0.0 }
+      inside[k] = if @holds(points, at + k) { 1.0 } else { inside[k] }
     }
   }
+
+  if masks.bitmask_x16(k => inside[k] > 0.0) == 0 { return }
+  var corners = [0; room]
+  var right_shares: [Share; room] = [0; room]
+  var below_shares: [Share; room] = [0; room]
+  each_lane(points.size, i => {
+    (left, right_share) = @across.first_and_share(points.x[i])
+    (above, below_share) = @down.first_and_share(points.y[i])
+    corners[i] = above.mul_add(F64(@across.samples), left).to_int_clamped(0, 1 << 52)
+    right_shares[i] = u16(right_share.to_int_clamped(0, 256))
+    below_shares[i] = u16(below_share.to_int_clamped(0, 256))
+  })
+
+  var upper_pairs = [u16(0); room], lower_pairs = [u16(0); room]
+  (upper_rows, lower_rows) = (@darkness[..], @darkness[@across.samples..])
+  for i in 0..points.size {
+    upper_pairs[i] = upper_rows.load_le16(corners[i])
+    lower_pairs[i] = lower_rows.load_le16(corners[i])
+  }
+
+  var darkness = [i32(0); room]
+  each_lane(points.size, i => {
+    (upper, lower) = (upper_pairs[i], lower_pairs[i])
+    darkness[i] = narrow_blend(
+      narrow_blend(upper & 255, upper >> 8, right_shares[i]),
+      narrow_blend(lower & 255, lower >> 8, right_shares[i]),
+      below_shares[i],
+    )
+  })
+
+  each_lane(points.size, i => {
+    added = exact.floor_div(F64(swelling) * F64(darkness[i]), 1.0 / F64(black))
+    points.radius[i] += if @holds(points, i) { added } else { 0.0 }
+  })
 }
 
-inline fn as_index(n: F64) -> Int { n.to_int_clamped(0, 1 << 52) }
+inline fn Emblem.holds(self, points: Points, i: Int) -> Bool {
+  @across.holds(points.x[i]) & @down.holds(points.y[i])
+}
 
-inline fn float_blend(first: F64, second: F64, share: F64) -> F64 {
-  (second - first).mul_add(share, first * 256.0)
+type Share = u16 where it <= 256
+
+inline fn narrow_blend(first: i32, second: i32, share: Share) -> i32 {
+  first * (256 - i32(share)) + second * i32(share)
 }

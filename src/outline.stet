@@ -4,6 +4,7 @@
 // Every pixel that the stroke overlaps is between the sides, which round outward.
 import ./exact { ceil_div, greater, is_product_less }
 import ./geometry
+import ./points { lanes }
 
 const pixel = F64(geometry.pixel)
 
@@ -22,23 +23,31 @@ pub data Side<T> {
 // Each y is in subpixels.
 pub data Outline<T> { upper_y: T, drop: T, radius_squared: T, left: Side<T>, right: Side<T> }
 
-const blank_side = Side<F32> { upper_x: 0.0, lower_x: 0.0, edge_top: 0.0, edge_x: 0.0, slope: 0.0 }
+// Returns a stroke's length in fine units, rounded up, and how far above or below each arc's center
+// the edges meet it. Its arguments are in subpixels.
+pub inline fn length_and_rise(dx: F64, dy: F64, radius: F64) -> (F64, F64) {
+  // A root that's rounded to the nearest integer is either the one below it or the one above.
+  length_squared = dx.mul_add(dx, dy * dy)
+  root = length_squared.sqrt()
+  near = (root * fine).round_half_even()
+  length = if near.mul_add(near, length_squared * -(fine * fine)) > 0.0 { near } else { near + 1.0 }
 
-pub const blank = Outline<F32> {
-  upper_y: 0.0,
-  drop: 0.0,
-  radius_squared: 0.0,
-  left: blank_side,
-  right: blank_side,
+  // The rise is `radius * dx / length`, rounded down.
+  guess = (radius * dx.abs() / greater(root, 1.0)).round_half_even()
+  is_over = is_product_less(radius * radius, dx * dx, guess * guess, length_squared)
+  (length, if is_over { guess - 1.0 } else { guess })
 }
 
-// Takes a stroke's ends and radius in subpixels. Its left side is mirrored about x = `mirror / 2`.
+// Takes a stroke's ends and radius in subpixels, and its `length_and_rise`. The left side is
+// measured backward from x = `mirror`.
 pub inline fn of_stroke(
   from_x: F64,
   from_y: F64,
   to_x: F64,
   to_y: F64,
   radius: F64,
+  length: F64,
+  rise: F64,
   mirror: F64,
 ) -> Outline<F64> {
   is_downward = from_y <= to_y
@@ -46,18 +55,6 @@ pub inline fn of_stroke(
   upper_y = if is_downward { from_y } else { to_y }
   dx = if is_downward { to_x - from_x } else { from_x - to_x }
   dy = (to_y - from_y).abs()
-
-  // A root that's rounded to the nearest integer is either the one below it or the one above.
-  length_squared = dx.mul_add(dx, dy * dy)
-  root = length_squared.sqrt()
-  near = (root * fine).round_half_even()
-  length = if near.mul_add(near, length_squared * -(fine * fine)) > 0.0 { near } else { near + 1.0 }
-
-  // The edge meets each arc `radius * dx / length` above its center.
-  guess = (radius * dx.abs() / greater(root, 1.0)).round_half_even()
-  is_over = is_product_less(radius * radius, dx * dx, guess * guess, length_squared)
-  rise = if is_over { guess - 1.0 } else { guess }
-
   (area, per_drop) = (radius * length, 1.0 / greater(dy, 1.0))
   Outline {
     upper_y,
@@ -83,15 +80,18 @@ inline fn side(x: F64, y: F64, dx: F64, rise: F64, area: F64, per_drop: F64) -> 
   }
 }
 
+// Returns how many subpixels the pen reaches sideways about each end, in the row whose top is at y.
+// They haven't been rounded down yet, and are NaN if that end's arc isn't in the row.
+pub inline fn Outline.half_widths<T: Float + Ordered>(self, y: T, bottom: T) -> (T, T) {
+  (@half_width(@upper_y, y, bottom), @half_width(@upper_y + @drop, y, bottom))
+}
+
 // Returns how far each side reaches in the row whose top is at y, if the stroke is in that row.
-pub inline fn Outline.reach<T: Float + Ordered>(self, y: T, floor: fn(T) -> T) -> (T, T) {
-  (upper, lower) = (floor(@half_width(@upper_y, y)), floor(@half_width(@upper_y + @drop, y)))
+pub inline fn Outline.reach<T: Float + Ordered>(self, y: T, upper: T, lower: T) -> (T, T) {
   (@left.reach(y, @drop, upper, lower), @right.reach(y, @drop, upper, lower))
 }
 
-// Returns how many subpixels the pen reaches sideways in the row whose top is at y.
-inline fn Outline.half_width<T: Float + Ordered>(self, center_y: T, y: T) -> T {
-  bottom = y + 256.0
+inline fn Outline.half_width<T: Float + Ordered>(self, center_y: T, y: T, bottom: T) -> T {
   below_top = if center_y > y { center_y } else { y }
   away = center_y - (if below_top < bottom { below_top } else { bottom })
   (-away).mul_add(away, @radius_squared).sqrt()
@@ -108,22 +108,59 @@ inline fn Side.reach<T: Float + Ordered>(self, y: T, drop: T, upper: T, lower: T
   }
 }
 
-pub inline fn narrowed(wide: Outline<F64>) -> Outline<F32> {
+// Sixteen outlines, one in each lane. An F32 is exact if the stroke is at most 32 pixels wide.
+pub type Row = [F32; lanes]
+
+const zeros: Row = [0.0; lanes]
+
+const no_sides = Side {
+  upper_x: zeros,
+  lower_x: zeros,
+  edge_top: zeros,
+  edge_x: zeros,
+  slope: zeros,
+}
+
+pub const blank = Outline {
+  upper_y: zeros,
+  drop: zeros,
+  radius_squared: zeros,
+  left: no_sides,
+  right: no_sides,
+}
+
+pub inline fn put(edit all: Outline<Row>, k: Int, one: Outline<F64>) {
+  all.upper_y[k] = F32(one.upper_y)
+  all.drop[k] = F32(one.drop)
+  all.radius_squared[k] = F32(one.radius_squared)
+  put_side(edit all.left, k, one.left)
+  put_side(edit all.right, k, one.right)
+}
+
+inline fn put_side(edit all: Side<Row>, k: Int, one: Side<F64>) {
+  all.upper_x[k] = F32(one.upper_x)
+  all.lower_x[k] = F32(one.lower_x)
+  all.edge_top[k] = F32(one.edge_top)
+  all.edge_x[k] = F32(one.edge_x)
+  all.slope[k] = F32(one.slope)
+}
+
+pub inline fn get(all: Outline<Row>, k: Int) -> Outline<F32> {
   Outline {
-    upper_y: F32(wide.upper_y),
-    drop: F32(wide.drop),
-    radius_squared: F32(wide.radius_squared),
-    left: narrowed_side(wide.left),
-    right: narrowed_side(wide.right),
+    upper_y: all.upper_y[k],
+    drop: all.drop[k],
+    radius_squared: all.radius_squared[k],
+    left: get_side(all.left, k),
+    right: get_side(all.right, k),
   }
 }
 
-inline fn narrowed_side(wide: Side<F64>) -> Side<F32> {
+inline fn get_side(all: Side<Row>, k: Int) -> Side<F32> {
   Side {
-    upper_x: F32(wide.upper_x),
-    lower_x: F32(wide.lower_x),
-    edge_top: F32(wide.edge_top),
-    edge_x: F32(wide.edge_x),
-    slope: F32(wide.slope),
+    upper_x: all.upper_x[k],
+    lower_x: all.lower_x[k],
+    edge_top: all.edge_top[k],
+    edge_x: all.edge_x[k],
+    slope: all.slope[k],
   }
 }

@@ -55,11 +55,6 @@ pub fn Plate.strip_count(self) -> Size { @height.ceil_div(@strip_rows) }
 // Strips are numbered from the top.
 pub fn Plate.draw(self, index: Size, edit strip: Strip, edit tracer: Tracer) {
   require index < @strip_count()
-  tested claim every area in @pen.reserved {
-    every y in max(area.top, strip.top)..min(area.bottom, strip.top + strip.height) {
-      every x in area.left..area.right { not strip.is_inked(x, y) }
-    }
-  }
 
   top = index * @strip_rows
   strip.move_to(top, min(top + @strip_rows, @height))

@@ -129,7 +129,11 @@ fn any_area(page_width: Int, page_height: Int, edit rng: random.Rng) -> Area {
   Area { x: mm(x), y: mm(y), width: mm(width), height: mm(height) }
 }
 
-test "any design gets exactly the plain version's bits" (number: Text, seed: u32, rows: FewRows) {
+test "any design gets the plain version's bits, and none in its text" (
+  number: Text,
+  seed: u32,
+  rows: FewRows,
+) {
   var rng = random.new(seed)
   design = any_design(edit rng)
   expect design.flaw() is none
@@ -142,8 +146,14 @@ test "any design gets exactly the plain version's bits" (number: Text, seed: u32
 
   plate =
     Plate.new(number, design, rows, Emblem.new(noise, design.emblem else never, design.printer))
-  expect plate.printed().bytes
+  page = plate.printed()
+  expect page.bytes
     == plain.drawn(plain.strokes(number, design, plate.pen), plate.width, 0, plate.height)
+  for area in design.text.map(area => design.printer.pixels_of(area)) {
+    for y in area.top..area.bottom {
+      for x in area.left..area.right { expect not page.has_ink(x, y) }
+    }
+  }
 }
 
 fn in_order(strokes: [Stroke]) -> List<(Int, Int, Int, Int)> {

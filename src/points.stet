@@ -8,6 +8,15 @@ pub const max_points = 256
 pub const room = max_points + lanes
 pub type Column = [F64; room]
 pub type Count = Int where 0 <= it <= max_points
+pub type Lane = Int where 0 <= it < room - 1
+
+// Calls `visit` for the first `size` items and perhaps a few more, in a loop that can be
+// vectorized.
+pub inline fn each_lane(size: Count, visit: fn(Lane)) {
+  for at in 0..size by lanes {
+    for k in 0..lanes { visit(at + k) }
+  }
+}
 
 pub data Points {
   size: Count = 0,

@@ -138,9 +138,9 @@ test "so do a great many at once, right up to the page's edges" (seed: u32) {
   strokes = List.filled_by(600, _ => {
     radius = 1 + any_length(2000, edit rng)
     (dx, dy) = (any_length(3000, edit rng), any_length(6000, edit rng) - 3000)
-    room = width * geometry.pixel - 2 * radius - dx
+    slack = width * geometry.pixel - 2 * radius - dx
     from = Point {
-      x: radius + (rng.below(room + 9000) - 4500).clamp(0, room),
+      x: radius + (rng.below(slack + 9000) - 4500).clamp(0, slack),
       y: rng.below(60_000),
     }
 
