@@ -21,7 +21,7 @@ data Options {
   emblem: cli.File?,      // a PGM picture, over whose dark parts the lines swell
   out: cli.File?,         // where to save the page, in place of standard output
   // about how many rows to make at a time, which never changes the page
-  strip_rows: StripRows = 64,
+  strip_rows: StripRows = 96,
 }
 
 Options is cli.Cli {

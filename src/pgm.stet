@@ -49,7 +49,7 @@ fn Reader.number(edit self) -> Int? {
   digits.to_int()
 }
 
-pub fn parse(file: [u8]) -> Picture fails Damage {
+pub fn parse(take file: List<u8>) -> Picture fails Damage {
   claim never panics
 
   is_binary = file.starts_with("P5")
@@ -67,9 +67,18 @@ pub fn parse(file: [u8]) -> Picture fails Damage {
 
   // Each pixel takes at least a byte, so a small file can't ask for much memory.
   if width * height > samples.size { fail :truncated }
+  if is_binary and white <= 255 {
+    if samples.size > width * height { fail :trailing_bytes }
+    header_size = file.size - samples.size
+    var darkness = file
+    darkness.remove_range(0, header_size)
+    darken(edit darkness, white)
+    return Picture { width, height, darkness }
+  }
+
   var darkness = List.filled(width * height, u8(0))
   if is_binary {
-    read_binary(samples, white, edit darkness)
+    read_wide(samples, white, edit darkness)
   } else {
     read_plain(samples, white, edit darkness)
   }
@@ -77,14 +86,19 @@ pub fn parse(file: [u8]) -> Picture fails Damage {
   Picture { width, height, darkness }
 }
 
-fn read_binary(samples: [u8], white: White, edit darkness: [u8]) fails Damage {
-  is_wide = white > 255
-  size = if is_wide { 2 * darkness.size } else { darkness.size }
-  if samples.size < size { fail :truncated }
-  if samples.size > size { fail :trailing_bytes }
-  for i, edit pixel in darkness {
-    pixel = darkness_of(if is_wide { Int(samples.load_be16(2 * i)) } else { samples[i] }, white)
+// The usual picture has a byte for each pixel, and so can stay in the file's own memory.
+fn darken(edit pixels: [u8], white: White) fails Damage {
+  if white == 255 {
+    for edit pixel in pixels { pixel = 255 - pixel }
+  } else {
+    for edit pixel in pixels { pixel = darkness_of(pixel, white) }
   }
+}
+
+fn read_wide(samples: [u8], white: White, edit darkness: [u8]) fails Damage {
+  if samples.size < 2 * darkness.size { fail :truncated }
+  if samples.size > 2 * darkness.size { fail :trailing_bytes }
+  for i, edit pixel in darkness { pixel = darkness_of(samples.load_be16(2 * i), white) }
 }
 
 fn read_plain(samples: [u8], white: White, edit darkness: [u8]) fails Damage {

@@ -11,7 +11,7 @@ import ./tracer { Tracer }
 
 // More cores than this would only wait for the one that writes.
 const max_cores = 8
-const strips_per_core = 2
+const strips_per_core = 3
 
 // Strips are numbered from the top.
 data Job { index: Size, strip: Strip }
