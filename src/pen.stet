@@ -77,8 +77,7 @@ pub simd fn Pen.locate(self, band: Band, places: Places, edit points: Points) {
 pub const swell_step = pixel / 2
 
 // Cuts a straight line into as many strokes as it takes to swell from one radius to the other.
-pub inline fn Pen.each_part(
-  self,
+pub inline fn each_part(
   from: Point,
   to: Point,
   from_radius: Int,
@@ -105,7 +104,7 @@ pub fn Pen.trace(self, band: Band, slot: Int, start: Int, end: Int, edit strokes
   for step in start.floor_div(band.step) + 1..=end.ceil_div(band.step) {
     to = band.point(slot, min(step * band.step, end))
     to_radius = @radius_at(to)
-    @each_part(from, to, from_radius, to_radius, part => {
+    each_part(from, to, from_radius, to_radius, part => {
       @add_allowed(part, band.layer, edit strokes)
     })
 

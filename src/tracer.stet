@@ -3,7 +3,7 @@ import cpu/simd512
 import ./chain { Chain }
 import ./course { Batch, Course, Piece }
 import ./geometry { Point, Stroke }
-import ./pen { Pen, swell_step }
+import ./pen { Pen, each_part, swell_step }
 import ./points { lanes }
 import ./strip { Strip, Tray }
 
@@ -50,7 +50,7 @@ simd fn Tracer.draw_batch(edit self, pen: Pen, course: Course, edit strip: Strip
     while uneven != 0 {
       i = at + uneven.trailing_zeros()
       (from, to) = (points.point(i), points.point(i + 1))
-      pen.each_part(from, to, points.radius_at(i), points.radius_at(i + 1), part => @odd.push(part))
+      each_part(from, to, points.radius_at(i), points.radius_at(i + 1), part => @odd.push(part))
       uneven &= uneven - 1
     }
 

@@ -152,7 +152,8 @@ fn Weave.add_breaks(
 
 // The way from a crossing to its neighbor is divided into parts.
 const parts = 256
-const stride = 32
+const halvings = 5
+const stride = 1 << halvings
 const last_part = parts * 3 / 4
 
 // Returns each slot's first clear part on the way from a crossing to its neighbor. It stops a
@@ -176,7 +177,8 @@ simd fn Weave.first_clear(
   var low = [0.0; slots_at_once], step = [F64(stride); slots_at_once]
   var is_halving = [0.0; slots_at_once]
   per_part = F64(neighbor - crossing) / F64(parts)
-  while step[..size].any(parts_on => parts_on >= 1.0) {
+  for _ in 0..last_part / stride + halvings {
+    if step[..size].all(parts_on => parts_on == 0.0) { break }
     for k in 0..slots_at_once {
       search.phases[k] = F64(crossing) + (per_part * (low[k] + step[k])).trunc()
     }
