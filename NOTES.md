@@ -15,7 +15,7 @@
 4. Ink never enters an area that's reserved for text.
 5. Along a line, crossings go over and under in turn, and only the line that goes under is broken.
 6. Lines swell where the emblem is dark, and nowhere else.
-7. Only a few strips are in memory at once, and a strip traces only the pieces that reach it.
+7. Only a few strips for each core are in memory at once, and a strip traces only the pieces that reach it.
 
 ## Other rules
 - The curves depend on the number, the page, the ornaments and the pitch. Another printer, emblem,
@@ -32,5 +32,6 @@
   be wider than both the hairline and the printer's minimum.
 - A border's corners are round, so its margin and 1.75 times its width have to fit in half of the
   page's shorter side.
+- `--strip-rows` below 32 counts as 32.
 - The page's size is rounded to the nearest pixel.
 - A blank number, an unknown name in the design, and an output that's also an input are refused.

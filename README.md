@@ -26,32 +26,49 @@ millimeters, to three places, from the page's top left corner. Only `printer` an
 
 ## How it works
 src/pattern.stet turns the number into rings of strands, which src/band.stet traces with an integer
-sine table. src/weave.stet cuts them into pieces at their crossings, and src/plate.stet notes which
-rows each piece reaches. A strip then traces only its own pieces, and eight are made at a time.
+sine table. src/weave.stet breaks them at their crossings, and src/cutter.stet cuts them into pieces
+at the edges of the strips. A strip then traces only its own pieces (src/tracer.stet), and inks them
+(src/stamps.stet). src/spool.stet has up to eight cores draw strips while the first also writes.
 
-On four cores, the example (A4 at 2,400 dpi, 70 MB) takes 0.2 s and 13 MB of memory. At 12,800 dpi
-(2 GB) it takes 1.1 s and 40 MB. Memory goes by the page's width and the number of crossings: a
-rosette 2 m across at the finest pitch took 1.4 GB and two minutes, at 600 dpi.
+The busy loops take sixteen points or strokes at a time, with AVX-512 or AVX2 where there is one.
+They keep their integers in floats, in ways that lose nothing (src/exact.stet), so every machine
+prints the same bits. Only a stroke that's next to a text area, a rosette above it or the page's
+edge is checked by itself, in `Pen.trace`. src/plain.tests has the plain version of the rest.
+
+These are for four cores with AVX-512, streaming to a pipe:
+
+| Design | Page | Time | Memory |
+|-|-|-|-|
+| examples/certificate.json, A4 at 2,400 dpi | 70 MB | 0.04 s | 8 MB |
+| The same at 12,800 dpi | 2 GB | 0.4 s | 26 MB |
+| examples/a3.json, A3 at 4,800 dpi with fine lines and a 4 MB emblem | 557 MB | 0.19 s | 25 MB |
+| A rosette 2 m across at the finest pitch, at 600 dpi | 279 MB | 7 s | 310 MB |
+
+Memory goes by the page's width, the emblem's size and the length of the linework.
 
 ## What's proved
-- In every strip, no pixel that has any part inside a text area is inked. Joining the strips into a
-  file is only tested.
-- Every stroke that's drawn has a pen at least as wide as the printer's minimum, and drawing never
-  removes ink. That a stroke inks every pixel under the pen is only tested.
+- The pen is at least as wide as the printer's minimum, and the pixels that it's told to keep out of
+  include every one that has any part inside a text area.
+- A stroke that's checked by itself is at least that wide, and clear of those pixels. Most strokes
+  aren't checked that way, so what these two rules mean for the printed page is only tested.
 - Each lobe of a curve ends exactly where the next begins, and every curve returns exactly to its
-  start. That the pen follows it all the way around is only tested.
-- A strip is given exactly the pieces whose recorded rows overlap its own. Recording those rows is
-  only tested.
+  start, when its points are found one at a time. That batches have the same points, and that the
+  pen follows a curve all the way around, are only tested.
 - No emblem file can crash the PGM reader.
 
 ## What's only tested
-- The same number and design give the same bits, with strips of any height. The example's checksum
-  is pinned.
-- The printed bits have no sliver thinner than the minimum, even where lines are cut short.
+- No pixel that has any part inside a text area is inked.
+- Generated designs, strokes and emblems get exactly the plain version's bits, with strips of any
+  height. The checksums of the two examples are pinned.
+- A stroke inks every pixel under the pen, and the printed bits have no sliver thinner than the
+  minimum, even where lines are cut short.
+- A strip is given just the pieces that reach it.
 - The crossings are those that a plain search finds, they go over and under in turn, and the breaks
   show in the printed bits.
 - Lines swell over the dark parts of the emblem, and not away from them.
 - Different numbers give different patterns, and bands stay apart and inside their ornament.
-- A failure or a power cut leaves no partial file.
+- However the cores take turns, the strips are written in order. A failure or a power cut leaves no
+  partial file.
 
-The drawing's arithmetic is checked for overflow as it runs, and tested at the design's limits.
+Integer arithmetic is checked for overflow as it runs. That the floats stay exact isn't, and is
+tested against the plain version at the design's limits.
