@@ -4,7 +4,6 @@
 // of half a turn, and is back after a whole one. The track is divided into equal slots, and one
 // lobe starts in each. It ends `strands` slots further on, exactly where that slot's lobe starts,
 // so every chain comes back to its first point.
-import hint
 import cpu/simd
 import cpu/simd512
 import ./exact
@@ -86,7 +85,6 @@ pub simd fn Band.place(self, first_slot: Int, phases: Column, edit places: Place
 
 // Finds exactly the points that `point` would, and leaves their radii as they were.
 pub simd fn Band.locate(self, places: Places, edit points: Points) {
-  hint.no_inline()
   simd512.enable()
   simd.enable_gathers()
   points.size = places.size

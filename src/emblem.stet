@@ -1,5 +1,4 @@
 // A picture that's laid over part of the page, to say how much the lines there should swell.
-import hint
 import masks
 import cpu/simd512
 import ./design { Area, Printer }
@@ -88,7 +87,6 @@ inline fn Axis.first_and_share(self, position: F64) -> (F64, F64) {
 
 // Adds to each point's radius, in proportion to its `darkness`. It adds `swelling` over black.
 pub simd fn Emblem.swell(self, swelling: Int, edit points: Points) {
-  hint.no_inline()
   simd512.enable()
   var inside = [0.0; lanes]
   for at in 0..points.size by lanes {

@@ -2,7 +2,6 @@
 //
 // Where ink isn't allowed, the pen is lifted. Cutting the ink off at the boundary instead would
 // leave slivers that are thinner than the printer's minimum.
-import hint
 import cpu/simd512
 import ./band { Band }
 import ./design { Design }
@@ -220,7 +219,6 @@ inline fn extent_of_all(points: Points) -> Extent {
 
 // Judges a batch of strokes. It only looks closely at the boundaries that the batch comes near.
 pub simd fn Pen.judge(self, points: Points, layer: Size, edit verdicts: Verdicts) {
-  hint.no_inline()
   simd512.enable()
   verdicts.ranks.fill(allowed)
   (all, page) = (extent_of_all(points).grown(F64(@thin + @swelling)), extent_of(@page))

@@ -94,7 +94,6 @@ pub fn Strip.draw(edit self, chain: Chain, edit tray: Tray) {
 
 // Strokes that are wider than a word are drawn at once, and left out of their groups.
 simd fn Strip.find_frames(edit self, points: Points, edit tray: Tray) {
-  hint.no_inline()
   simd512.enable()
   for index in 0..points.size.ceil_div(lanes) {
     edit group = tray.groups[index]
@@ -120,7 +119,6 @@ simd fn Strip.find_frames(edit self, points: Points, edit tray: Tray) {
 }
 
 simd fn Strip.find_outlines(self, points: Points, edit tray: Tray) {
-  hint.no_inline()
   simd512.enable()
   each_lane(points.size, i => {
     (length, rise) = length_and_rise(points, i)
@@ -143,7 +141,6 @@ simd fn Strip.find_outlines(self, points: Points, edit tray: Tray) {
 }
 
 simd fn Strip.make_stamps(edit self, size: Count, edit tray: Tray) {
-  hint.no_inline()
   simd512.enable()
   var tallest = [i32(0); max_groups]
   for index in 0..size.ceil_div(lanes) {
@@ -207,7 +204,6 @@ inline fn whole(pixels: F64) -> i32 { i32(pixels.to_int_clamped(0, max_pixels)) 
 // Adds the tray's ink to the strip. Reading words that were just written at another offset is slow,
 // so it takes one stroke from each set in turn, and not neighbors.
 simd fn Strip.press(edit self, edit tray: Tray) {
-  hint.no_inline()
   simd512.enable()
   for edit stamps in tray.stamps[..tray.size] {
     var square = [[u32(0); lanes]; lanes]
@@ -252,7 +248,6 @@ simd fn Strip.press(edit self, edit tray: Tray) {
 
 // Inks one stroke of any width, with one row in each lane.
 simd fn Strip.draw_wide(edit self, points: Points, i: Count) {
-  hint.no_inline()
   simd512.enable()
   frame = @frame(points, i)
   (length, rise) = length_and_rise(points, i)

@@ -1,7 +1,6 @@
 // A few rows of the one-bit page. src/stamps.stet draws on them.
 part stamps
 
-import hint
 import cpu/simd512
 import ./chain { Chain }
 import ./exact { greater, lesser }

@@ -1,6 +1,5 @@
 // The closed path that linework runs around: a rectangle with round corners. A rosette's track has
 // no straight sides, and so is a circle.
-import hint
 import cpu/simd
 import cpu/simd512
 import ./exact { greater, lesser, mul_div }
@@ -68,7 +67,6 @@ fn Track.in_first_quarter(self, angle: Int, radius: Int) -> (Int, Int) {
 
 // Does what `point` does for a whole batch, which comes with its angles in x and its radii in y.
 pub simd fn Track.locate(self, edit points: Points) {
-  hint.no_inline()
   simd512.enable()
   simd.enable_gathers()
   (whole, half, quarter) = (F64(turn), F64(half_turn), F64(quarter_turn))

@@ -1,5 +1,4 @@
 // Sines and cosines from a table of integers, so that every machine traces the same curves.
-import arrays
 
 // Angles are counted in parts of a whole turn.
 pub const turn = 1 << 30
@@ -57,8 +56,8 @@ pub fn scale(length: Int, sine: Int) -> Int { (length * sine) >> sine_bits }
 // nearest integer, and the rise to the next entry as its fraction.
 const rise_scale = 65_536.0
 
-const packed_sines: [F64; table_steps] =
-  arrays.filled_by(i => F64(sines[i]) + F64(sines[i + 1] - sines[i]) / rise_scale)
+const packed_sines: List<F64> =
+  List.filled_by(table_steps, i => F64(sines[i]) + F64(sines[i + 1] - sines[i]) / rise_scale)
 
 // Returns exactly `sin(angle + quarters * quarter_turn)`, for an angle from 0 to 2^48.
 pub inline fn float_sin(angle: F64, quarters: Int = 0) -> F64 {
