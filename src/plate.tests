@@ -2,12 +2,13 @@ import random
 import ./band { Band }
 import ./chain { Chain }
 import ./course { Piece }
-import ./geometry { Stroke }
+import ./geometry { Point, Rect, Stroke }
 import ./trig
 import ./design { Area, Border, Lines, Page, Printer, Rosette }
 import ./plain
 import ./pgm { Picture }
 import ./strip { Tray, row_bytes }
+import ./weave { Span }
 
 // At 254 dpi, a millimeter is ten pixels, and so the printer's minimum is three.
 fn small_design() -> Design {
@@ -61,6 +62,17 @@ fn Bitmap.has_ink(self, x: Int, y: Int) -> Bool {
     and @bytes[y * row_bytes(@width) + x / 8] & (u8(0x80) >> (x % 8)) != 0
 }
 
+fn Bitmap.ink_in(self, window: Rect) -> Set<(Int, Int)> {
+  var inked = Set<(Int, Int)>()
+  for y in window.top..window.bottom {
+    for x in window.left..window.right {
+      if @has_ink(x, y) { inked.add((x, y)) }
+    }
+  }
+
+  inked
+}
+
 // Traces each of a strip's pieces in the plain way.
 fn Plate.traced(self, strip: Int) -> List<List<Stroke>> {
   var all = List<List<Stroke>>()
@@ -91,7 +103,7 @@ test "strips of any height give the page that drawing everything at once does" (
 }
 
 // Returns a design that's a few hundred pixels a side, whose ornaments and text run into each
-// other.
+// other. Its printer often has to widen the hairline.
 fn any_design(edit rng: random.Rng) -> Design {
   pitch = rng.between(200, 200 << rng.below(7))
   [width, height] = [0, 0].map(_ => pitch * rng.between(25, 40)) else never
@@ -106,7 +118,10 @@ fn any_design(edit rng: random.Rng) -> Design {
   })
 
   Design {
-    printer: Printer { dpi, min_line: 0.001 },
+    printer: Printer {
+      dpi,
+      min_line: mm(if rng.below(4) == 0 { 1 } else { rng.between(1, swell - 1) }),
+    },
     page: Page { width: mm(width), height: mm(height) },
     lines: Lines {
       hairline: mm(rng.between(1, swell - 1)),
@@ -129,6 +144,16 @@ fn any_area(page_width: Int, page_height: Int, edit rng: random.Rng) -> Area {
   Area { x: mm(x), y: mm(y), width: mm(width), height: mm(height) }
 }
 
+fn any_emblem(design: Design, edit rng: random.Rng) -> Emblem {
+  side = rng.between(1, 60)
+  darkness = List.filled_by(side * side, _ => u8(rng.below(256)))
+  Emblem.new(
+    Picture { width: side, height: side, darkness },
+    design.emblem else never,
+    design.printer,
+  )
+}
+
 test "any design gets the plain version's bits, and none in its text" (
   number: Text,
   seed: u32,
@@ -137,15 +162,7 @@ test "any design gets the plain version's bits, and none in its text" (
   var rng = random.new(seed)
   design = any_design(edit rng)
   expect design.flaw() is none
-  side = rng.between(1, 60)
-  noise = Picture {
-    width: side,
-    height: side,
-    darkness: List.filled_by(side * side, _ => u8(rng.below(256))),
-  }
-
-  plate =
-    Plate.new(number, design, rows, Emblem.new(noise, design.emblem else never, design.printer))
+  plate = Plate.new(number, design, rows, any_emblem(design, edit rng))
   page = plate.printed()
   expect page.bytes
     == plain.drawn(plain.strokes(number, design, plate.pen), plate.width, 0, plate.height)
@@ -163,7 +180,7 @@ fn in_order(strokes: [Stroke]) -> List<(Int, Int, Int, Int)> {
 test "a strip traces just the pieces that reach it" (number: Text, row: u8, rows: FewRows) {
   plate = Plate.new(number, small_design(), rows)
   top = row / rows * rows
-  strip = geometry.Rect { left: 0, top, right: plate.width, bottom: top + rows }
+  strip = Rect { left: 0, top, right: plate.width, bottom: top + rows }
   pieces = plate.traced(row / rows)
   expect pieces.all(strokes => strokes.any(stroke => stroke.bounds().overlaps(strip)))
   [given, needed] = [pieces.flatten(), plain.strokes(number, small_design(), plate.pen)].map(
@@ -188,33 +205,46 @@ test "no pixel that has any part in a text area is inked" (
   }
 }
 
-// Calls `visit` with each pixel that a disc overlaps. Its center and radius are in quarter pixels.
-fn each_pixel_of_disc(x: Int, y: Int, radius: F64, visit: fn(Int, Int)) {
-  for row in y / 4 - 2..=y / 4 + 2 {
-    for column in x / 4 - 2..=x / 4 + 2 {
+// Calls `visit` with each pixel that a disc overlaps, for as long as it returns true. The disc's
+// center and radius are in quarter pixels.
+fn all_of_disc(x: Int, y: Int, radius: F64, visit: fn(Int, Int) -> Bool) -> Bool {
+  reach = radius.to_int_clamped(0, 1000) / 4 + 1
+  for row in y / 4 - reach..=y / 4 + reach {
+    for column in x / 4 - reach..=x / 4 + reach {
       (dx, dy) = (x - x.clamp(4 * column, 4 * column + 4), y - y.clamp(4 * row, 4 * row + 4))
-      if F64(dx * dx + dy * dy) < radius * radius { visit(column, row) }
+      if F64(dx * dx + dy * dy) < radius * radius and not visit(column, row) { return false }
     }
   }
+
+  true
 }
 
-// Judges the bits alone. It counts the inked pixels that no solid disc three pixels wide can reach.
-// The discs' centers are tried a quarter pixel apart, and the radii allow for that.
-fn Bitmap.slivers(self) -> Int {
-  var is_reached = List.filled(@width * @height, false)
-  for y in 0..4 * @height {
-    for x in 0..4 * @width {
+// Judges the bits alone. It counts the inked pixels of a window that no solid disc can reach, of
+// this width in pixels. The discs' centers are tried a quarter pixel apart, and the radii allow for
+// that.
+fn Bitmap.slivers_in(self, window: Rect, width: F64) -> Int {
+  var unreached = @ink_in(window)
+  margin = width.to_int_clamped(0, 1000) / 2 + 2
+  for y in 4 * max(window.top - margin, 0)..4 * (window.bottom + margin) {
+    for x in 4 * max(window.left - margin, 0)..4 * (window.right + margin) {
       if not @has_ink(x / 4, y / 4) { continue }
-      var is_solid = true
-      each_pixel_of_disc(x, y, 6.0 - 0.71, (column, row) => is_solid &= @has_ink(column, row))
-      if not is_solid { continue }
-      each_pixel_of_disc(x, y, 6.0 + 0.78, (column, row) => {
-        if @has_ink(column, row) { is_reached[row * @width + column] = true }
+      if not all_of_disc(x, y, 2.0 * width - 0.71, (column, row) => @has_ink(column, row)) {
+        continue
+      }
+
+      _ = all_of_disc(x, y, 2.0 * width + 0.78, (column, row) => {
+        _ = unreached.swap_remove((column, row))
+        true
       })
     }
   }
 
-  @bytes.sum(byte => byte.count_ones()) - is_reached.count(reached => reached)
+  unreached.size
+}
+
+// Counts them over a whole page of `small_design`, whose minimum is three pixels.
+fn Bitmap.slivers(self) -> Int {
+  @slivers_in(Rect { left: 0, top: 0, right: @width, bottom: @height }, 3.0)
 }
 
 test "no ink is thinner than the printer's minimum, even where lines are cut" {
@@ -227,9 +257,59 @@ test "no ink is thinner than the printer's minimum, even where lines are cut" {
   expect Plate.new(each("A-1", "A-2", "A-3"), design, 64, emblem).printed().slivers() == 0
 }
 
+// Returns small windows on a few strokes, and on places where a line ends, with one that's next to
+// each text area.
+fn windows(design: Design, strokes: [Stroke], edit rng: random.Rng) -> List<Rect> {
+  starts = Set.of(strokes.map(stroke => (stroke.from.x, stroke.from.y)))
+  ends = strokes.filter(stroke => not starts.has((stroke.to.x, stroke.to.y)))
+  var chosen =
+    [strokes, strokes, ends[..], ends[..]].filter_map(some_strokes => rng.choice(some_strokes))
+  for area in design.text.map(area => design.printer.pixels_of(area)) {
+    if rng.choice(ends.filter(end => grown(end.bounds(), 2).overlaps(area))) is some(end) {
+      chosen.push(end)
+    }
+  }
+
+  chosen.map(stroke => grown(Stroke { ..stroke, from: stroke.to }.bounds(), 12))
+}
+
+fn grown(rect: Rect, by: Int) -> Rect {
+  Rect {
+    left: rect.left - by,
+    top: rect.top - by,
+    right: rect.right + by,
+    bottom: rect.bottom + by,
+  }
+}
+
+test "nor in any design, at any resolution, when it's the printer that widens the lines" (
+  number: Text,
+  seed: u32,
+  rows: FewRows,
+) {
+  var rng = random.new(seed), design = any_design(edit rng)
+  design.lines.hairline = 0.001
+  design.printer.min_line =
+    mm(rng.between(design.lines.swell.units / 2, design.lines.swell.units - 1))
+  expect design.flaw() is none
+  plate = Plate.new(number, design, rows, any_emblem(design, edit rng))
+  page = plate.printed()
+  width = F64(design.printer.min_line) / 25.4 * F64(design.printer.dpi)
+  for window in windows(design, plain.strokes(number, design, plate.pen), edit rng) {
+    expect not page.ink_in(window).is_empty()
+    expect page.slivers_in(window, width) == 0
+  }
+}
+
 test "that check does notice thinner lines" {
   design = Design { ..small_design(), printer: Printer { dpi: 254, min_line: 0.15 } }
   expect Plate.new("A-1", design, 64).printed().slivers() > 1000
+
+  // At twelve pixels, it notices a pen that's a sixth too thin.
+  fine = Design { ..small_design(), printer: Printer { dpi: 1016, min_line: 0.25 } }
+  page = Plate.new("A-1", fine, 64).printed()
+  window = Rect { left: 100, top: 760, right: 180, bottom: 840 }
+  expect page.slivers_in(window, 10.0) == 0 and page.slivers_in(window, 12.0) > 20
 }
 
 test "with no gap, every stroke is continued by another, so every loop is closed" (number: Text) {
@@ -244,6 +324,62 @@ test "with no gap, every stroke is continued by another, so every loop is closed
   expect strokes.size > 1000
   expect strokes.map(stroke => (stroke.from.x, stroke.from.y)).sorted()
     == strokes.map(stroke => (stroke.to.x, stroke.to.y)).sorted()
+}
+
+// Checks that a lobe has ink at the end of every stroke, except around the crossings at which it
+// goes under. A break reaches three quarters of the way to the next crossing at the most.
+fn check_lobe_is_printed(page: Bitmap, course: Course, weave: Weave, slot: Int) {
+  band = course.band
+  spans = List.filled_by(course.stretches.per_lobe, i => course.stretches.get(slot, i))
+  for span in spans {
+    for phase in span.start.round_up(band.step)..span.end by band.step {
+      expect page.has_ink_at(band.point(slot, phase))
+    }
+
+    expect page.has_ink_at(band.point(slot, span.start))
+    expect page.has_ink_at(band.point(slot, span.end))
+  }
+
+  if weave.crossings.is_empty() {
+    expect spans == [Span { start: 0, end: trig.turn }]
+    return
+  }
+
+  expect 2 * spans.size == weave.crossings.size
+  for i, span in spans {
+    [under, over, next] = [0, 1, 2].map(n => weave.crossing(band, 2 * i + n).phase) else never
+    expect under < span.start <= geometry.between(under, over, 3, 4)
+    expect geometry.between(next, over, 3, 4) <= span.end < next
+  }
+}
+
+fn Bitmap.has_ink_at(self, point: Point) -> Bool {
+  @has_ink(point.x / geometry.pixel, point.y / geometry.pixel)
+}
+
+test "with a gap and an emblem, the pen goes all the way around, and only lifts to go under" (
+  number: Text,
+  seed: u32,
+  rows: FewRows,
+  is_border: Bool,
+) {
+  // With one ornament and no text, nothing else breaks a line.
+  var rng = random.new(seed), design = any_design(edit rng)
+  (page, pitch) = (design.page, design.lines.pitch)
+  design.text = []
+  design.border = if is_border { Border { margin: pitch, width: pitch * 7 } } else { none }
+  middle = Rosette { x: page.width.div(2, :down), y: page.height.div(2, :down), radius: pitch * 11 }
+  design.rosettes = if is_border { [] } else { [middle] }
+  design.page = Page { width: page.width + pitch * 2, height: page.height + pitch * 2 }
+  expect design.flaw() is none
+
+  plate = Plate.new(number, design, rows, any_emblem(design, edit rng))
+  printed = plate.printed()
+  expect plate.bands.size >= 3
+  for (course, _) in plate.bands {
+    weave = Weave.new(course.band, design.printer.clearance(design.lines.gap))
+    for slot in 0..course.band.slots { check_lobe_is_printed(printed, course, weave, slot) }
+  }
 }
 
 test "a rosette hides the ornaments before it, and nothing outside its disc" (number: Text) {
@@ -310,9 +446,9 @@ fn check_first_lobe(pen: Pen, weave: Weave, band: Band, width: Size) {
   }
 }
 
-// Whole pages this large are too slow to test, but each band's lobes are much alike.
-test "the arithmetic fits at the limits of size, pitch and resolution" {
-  set_time_limit(120s)
+// Chooses each design that's at the limits of size, pitch, line width and resolution. Whole pages
+// this large are too slow to test, but each band's lobes are much alike.
+fn each_limit() -> Design {
   pitch: design.Pitch = each(0.2, 20)
   (is_large, is_thick) = (each(false, true), each(false, true))
   swell = if is_thick { pitch.div(2, :down) - 0.001 } else { 0.002 }
@@ -326,8 +462,18 @@ test "the arithmetic fits at the limits of size, pitch and resolution" {
   }
 
   expect limits.flaw() is none
+  limits
+}
+
+fn gray_pen(design: Design) -> Pen {
   gray = Picture { width: 2, height: 1, darkness: [255, 100] }
-  pen = Pen.new(limits, Emblem.new(gray, limits.emblem else never, limits.printer))
+  Pen.new(design, Emblem.new(gray, design.emblem else never, design.printer))
+}
+
+test "the arithmetic fits at the limits of size, pitch and resolution" {
+  set_time_limit(120s)
+  limits = each_limit()
+  pen = gray_pen(limits)
   bands = pattern.bands("A-1", limits)
   var strokes = List<Stroke>()
   for band in bands.first_items(3) + bands.last_items(3) {
@@ -351,6 +497,46 @@ test "the arithmetic fits at the limits of size, pitch and resolution" {
       expect bytes[strokes[i].from.x / geometry.pixel / 8] != 0
       expect bytes == plain.drawn([strokes[i]], strip.width, row, row + 1)
     })
+  }
+}
+
+// Draws one row of a band's first lobe, and checks it against the plain version's.
+fn row_of_first_lobe(design: Design, band: Band, row: Size) -> Bitmap {
+  (pen, width) = (gray_pen(design), design.printer.pixels(design.page.width))
+  weave = Weave.new(band, design.printer.clearance(design.lines.gap))
+  course = Course.new(band, weave.stretches(pen, band, 0, 1))
+  var strip = Strip.new(width, row, row + 1), tracer = Tracer.new()
+  tracer.draw(pen, course, Filing.new(pen, course, 1).pieces_in(row), edit strip)
+  var bytes = List<u8>(), scratch = List<u8>(), strokes = List<Stroke>()
+  strip.print(edit scratch, rows => bytes.extend(rows))
+  for span in plain.stretches(weave, pen, band, 0) {
+    pen.trace(band, 0, span.start, span.end, edit strokes)
+  }
+
+  expect bytes == plain.drawn(strokes, width, row, row + 1)
+  Bitmap { width, height: 1, bytes }
+}
+
+test "at those limits, a text area that's put on a line gets none of its ink" {
+  set_time_limit(120s)
+  limits = each_limit()
+  printer = limits.printer
+  bands = pattern.bands("A-1", limits)
+  for band in bands.last_items(4).first_items(3) {
+    // The line goes over at its second crossing, so it has ink there until the text comes.
+    crossing = Weave.new(band, 1).crossings.get(1)
+    point = band.point(0, crossing?.phase else trig.half_turn)
+    [x, y] = [point.x, point.y].map(at => {
+      mm(max(at * design.microns_per_inch / (printer.dpi * geometry.pixel) - 500, 0))
+    }) else never
+
+    labeled = Design { ..limits, text: [Area { x, y, width: 1, height: 1 }] }
+    area = printer.pixels_of(labeled.text[0])
+    columns = Rect { ..area, top: 0, bottom: 1 }
+    expect not row_of_first_lobe(limits, band, point.y / geometry.pixel).ink_in(columns).is_empty()
+    for row in [area.top, point.y / geometry.pixel, area.bottom - 1] {
+      expect row_of_first_lobe(labeled, band, row).ink_in(columns).is_empty()
+    }
   }
 }
 

@@ -149,3 +149,30 @@ test "so do a great many at once, right up to the page's edges" (seed: u32) {
 
   expect drawn(strokes, width, 20, 201) == plain.drawn(strokes, width, 20, 201)
 }
+
+test "a strip that's used again has no ink from before, whatever its height was" (seed: u32) {
+  var rng = random.new(seed), chain = Chain {}, tray = Tray.new(), scratch = List<u8>()
+  width = 100 + rng.below(1500)
+  var strip = Strip.new(width, 0, 0)
+  for _ in 0..6 {
+    (top, height) = (rng.below(40), rng.below(70))
+
+    // A few dots leave most panels unused, and some run on into the next panel.
+    dots = List.filled_by(rng.below(4), _ => {
+      radius = 1 + any_length(24 * geometry.pixel, edit rng)
+      x = if rng.below(2) == 0 { rng.below(width) } else { panel_pixels * rng.below(4) }
+      center = Point {
+        x: (x * geometry.pixel).clamp(radius, width * geometry.pixel - radius),
+        y: (top + rng.below(height + 1)) * geometry.pixel,
+      }
+
+      Stroke { from: center, to: center, radius }
+    })
+
+    strip.move_to(top, top + height)
+    chain.draw_all(dots, full => strip.draw(full, edit tray))
+    var bytes = List<u8>()
+    strip.print(edit scratch, rows => bytes.extend(rows))
+    expect bytes == plain.drawn(dots, width, top, top + height)
+  }
+}
