@@ -2,10 +2,10 @@
 import masks
 import cpu/simd512
 import ./course { Batch, Course, Piece }
-import ./exact { floor_div, greater, lesser }
-import ./geometry { Stroke, pixel }
+import ./dots { Dots }
+import ./geometry { Stroke }
 import ./pen { Pen, Verdicts }
-import ./points { Points, lanes, max_points }
+import ./points { Points, each_bit, each_lane, max_points, room }
 
 // A band's pieces, in order of their strips. A stroke that reaches two strips is filed under both.
 //
@@ -63,11 +63,12 @@ type Cutter {
   strip_rows: Size,
   batch: Batch,
   points: Points = Points {},
+  dots: Dots = Dots {},
   verdicts: Verdicts = Verdicts {},
 
   // The batch's pieces, each with the index of its first point, and the one that owns each point.
   sources: List<(Piece, Int)> = [],
-  owners: [u8; points.room] = [0; points.room],
+  owners: [u8; room] = [0; room],
 
   found: List<Cut> = [],
 }
@@ -89,46 +90,37 @@ fn Cutter.piece(self, start: Int, end: Int) -> Piece {
 simd fn Cutter.cut(edit self, pen: Pen, course: Course) {
   simd512.enable()
   pen.locate(course.band, @batch.places, edit @points)
-  pen.judge(@points, course.band.layer, edit @verdicts)
+  @dots.take_from(@points)
+  pen.judge(@dots, course.band.layer, edit @verdicts)
 
-  // These are the strips that each allowed stroke reaches. Any other stroke is given none.
-  var firsts = [i32.max_value(); max_points], lasts = [i32(-1); max_points]
-  var doubts = [false; max_points]
-  per_strip = 1.0 / F64(@strip_rows * pixel)
-  for at in 0..@points.size by lanes {
-    for k in 0..lanes {
-      i = at + k
-      radius = greater(@points.radius[i], @points.radius[i + 1])
-      top = floor_div(lesser(@points.y[i], @points.y[i + 1]) - radius, per_strip)
-      bottom = floor_div(greater(@points.y[i], @points.y[i + 1]) + radius - 1.0, per_strip)
-      is_stroke = @batch.is_joined[i] & (i < @points.size)
-      is_allowed = is_stroke & @verdicts.is_allowed(i)
-      doubts[i] = is_stroke & @verdicts.is_doubtful(i)
-      firsts[i] = if is_allowed { i32(top.to_int_clamped(0, 1 << 20)) } else { i32.max_value() }
-      lasts[i] = if is_allowed { i32(bottom.to_int_clamped(0, 1 << 20)) } else { -1 }
-    }
-  }
+  // These are the rows that each allowed stroke reaches. Any other stroke is given none.
+  var tops = [i32.max_value(); room], bottoms = [i32(0); room], doubts = [false; room]
+  each_lane(@dots.size, i => {
+    frame = @dots.widest_link(i).frame()
+    is_stroke = @batch.is_joined[i] & (i < @dots.size)
+    is_allowed = is_stroke & @verdicts.is_allowed(i)
+    doubts[i] = is_stroke & @verdicts.is_doubtful(i)
+    tops[i] = if is_allowed { frame.top } else { i32.max_value() }
+    bottoms[i] = if is_allowed { frame.bottom } else { 0 }
+  })
 
   for at in 0..max_points by 64 {
-    var doubtful = masks.bitmask_x64(k => doubts[at + k])
-    while doubtful != 0 {
-      @add_doubtful(pen, course, at + masks.first_set_bit(doubtful))
-      doubtful = masks.clear_first_set_bit(doubtful)
-    }
+    each_bit(masks.bitmask_x64(k => doubts[at + k]), k => @add_doubtful(pen, course, at + k))
   }
 
-  var highest = i32.max_value(), lowest = i32(-1)
+  var highest = i32.max_value(), lowest = i32(0)
   for i in 0..max_points {
-    (highest, lowest) = (min(highest, firsts[i]), max(lowest, lasts[i]))
+    (highest, lowest) = (min(highest, tops[i]), max(lowest, bottoms[i]))
   }
 
   // A piece starts or ends wherever a stroke is in the strip and the one before isn't, or the
   // reverse. The last point has no stroke, so each piece does end.
   var edges = [u8(0); max_points]
-  for strip in highest..=lowest {
+  for strip in highest / @strip_rows..Int(lowest).ceil_div(@strip_rows) {
+    (top, bottom) = (i32(strip * @strip_rows), i32((strip + 1) * @strip_rows))
     var count = 0, carry = u64(0)
     for at in 0..max_points by 64 {
-      inside = masks.bitmask_x64(k => (firsts[at + k] <= strip) & (strip <= lasts[at + k]))
+      inside = masks.bitmask_x64(k => (tops[at + k] < bottom) & (top < bottoms[at + k]))
       var changes = inside ^ ((inside <<% 1) | carry)
       carry = inside >> 63
       while changes != 0 {

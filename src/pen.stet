@@ -5,10 +5,11 @@
 import cpu/simd512
 import ./band { Band }
 import ./design { Design }
+import ./dots { Dots, Link }
 import ./emblem { Emblem, black }
-import ./exact { greater, lesser }
+import ./exact { greater }
 import ./geometry { Point, Rect, Stroke, between, pixel }
-import ./points { Places, Points, lanes, room }
+import ./points { Places, Points, each_lane, lanes, room }
 
 // A rosette hides what's on the layers below it, as far as a gap outside its radius.
 type Cover { center: Point, radius: Int }
@@ -152,18 +153,18 @@ inline fn Verdicts.raise(edit self, i: Int, is_doubtful: Bool, is_forbidden: Boo
 }
 
 // A rectangle in subpixels.
-type Extent { left: F64, top: F64, right: F64, bottom: F64 }
+type Extent { left: i32, top: i32, right: i32, bottom: i32 }
 
 inline fn extent_of(rect: Rect) -> Extent {
   Extent {
-    left: F64(rect.left * pixel),
-    top: F64(rect.top * pixel),
-    right: F64(rect.right * pixel),
-    bottom: F64(rect.bottom * pixel),
+    left: i32(rect.left * pixel),
+    top: i32(rect.top * pixel),
+    right: i32(rect.right * pixel),
+    bottom: i32(rect.bottom * pixel),
   }
 }
 
-inline fn Extent.grown(self, by: F64) -> Extent {
+inline fn Extent.grown(self, by: i32) -> Extent {
   Extent { left: @left - by, top: @top - by, right: @right + by, bottom: @bottom + by }
 }
 
@@ -175,60 +176,38 @@ inline fn Extent.holds(self, other: Extent) -> Bool {
   (@left <= other.left) & (other.right <= @right) & (@top <= other.top) & (other.bottom <= @bottom)
 }
 
-// Every part of the stroke from point i has its ends in this, and no more than this radius.
-inline fn stroke_at(points: Points, i: Int) -> (Extent, F64) {
-  ends = Extent {
-    left: lesser(points.x[i], points.x[i + 1]),
-    top: lesser(points.y[i], points.y[i + 1]),
-    right: greater(points.x[i], points.x[i + 1]),
-    bottom: greater(points.y[i], points.y[i + 1]),
+inline fn ends_of(link: Link) -> Extent {
+  Extent {
+    left: min(link.x, link.next_x),
+    top: min(link.y, link.next_y),
+    right: max(link.x, link.next_x),
+    bottom: max(link.y, link.next_y),
   }
-
-  (ends, greater(points.radius[i], points.radius[i + 1]))
 }
 
-inline fn extent_of_all(points: Points) -> Extent {
-  (x, y) = (points.x[0], points.y[0])
-  var rows = [Extent { left: x, top: y, right: x, bottom: y }; lanes]
-  for at in 0..points.size by lanes {
-    for k in 0..lanes {
-      (next_x, next_y) = (points.x[at + k], points.y[at + k])
-      is_point = at + k < points.size
-      (some_x, some_y) = (if is_point { next_x } else { x }, if is_point { next_y } else { y })
-      rows[k] = Extent {
-        left: lesser(rows[k].left, some_x),
-        top: lesser(rows[k].top, some_y),
-        right: greater(rows[k].right, some_x),
-        bottom: greater(rows[k].bottom, some_y),
-      }
-    }
+// Returns a rectangle that holds every stroke between two of these dots.
+inline fn extent_of_all(dots: Dots) -> Extent {
+  var left = dots.x[0], top = dots.y[0], right = dots.x[0], bottom = dots.y[0]
+  var radius = dots.radius[0]
+  for i in 0..dots.size {
+    (left, right) = (min(left, dots.x[i]), max(right, dots.x[i]))
+    (top, bottom) = (min(top, dots.y[i]), max(bottom, dots.y[i]))
+    radius = max(radius, dots.radius[i])
   }
 
-  var all = rows[0]
-  for k in 1..lanes {
-    all = Extent {
-      left: lesser(all.left, rows[k].left),
-      top: lesser(all.top, rows[k].top),
-      right: greater(all.right, rows[k].right),
-      bottom: greater(all.bottom, rows[k].bottom),
-    }
-  }
-
-  all
+  Extent { left, top, right, bottom }.grown(radius)
 }
 
 // Judges a batch of strokes. It only looks closely at the boundaries that the batch comes near.
-pub simd fn Pen.judge(self, points: Points, layer: Size, edit verdicts: Verdicts) {
+pub simd fn Pen.judge(self, dots: Dots, layer: Size, edit verdicts: Verdicts) {
   simd512.enable()
   verdicts.ranks.fill(allowed)
-  (all, page) = (extent_of_all(points).grown(F64(@thin + @swelling)), extent_of(@page))
+  (all, page) = (extent_of_all(dots), extent_of(@page))
   if not page.holds(all) {
-    for at in 0..points.size by lanes {
-      for k in 0..lanes {
-        (ends, radius) = stroke_at(points, at + k)
-        verdicts.raise(at + k, not page.holds(ends.grown(radius)), false)
-      }
-    }
+    each_lane(dots.size, i => {
+      link = dots.widest_link(i)
+      verdicts.raise(i, not page.holds(ends_of(link).grown(link.radius)), false)
+    })
   }
 
   for rect in @reserved {
@@ -236,30 +215,28 @@ pub simd fn Pen.judge(self, points: Points, layer: Size, edit verdicts: Verdicts
     if not area.overlaps(all) { continue }
 
     // Even a hairline touches the area from anywhere in this.
-    too_near = area.grown(F64(@thin - 1))
-    for at in 0..points.size by lanes {
-      for k in 0..lanes {
-        (ends, radius) = stroke_at(points, at + k)
-        verdicts.raise(at + k, area.overlaps(ends.grown(radius)), too_near.holds(ends))
-      }
-    }
+    too_near = area.grown(i32(@thin - 1))
+    each_lane(dots.size, i => {
+      link = dots.widest_link(i)
+      ends = ends_of(link)
+      verdicts.raise(i, area.overlaps(ends.grown(link.radius)), too_near.holds(ends))
+    })
   }
 
   for cover in @covers[layer..] {
     (x, y, reach) = (F64(cover.center.x), F64(cover.center.y), F64(cover.radius))
-    away_x = greater(greater(all.left - x, x - all.right), 0.0)
-    away_y = greater(greater(all.top - y, y - all.bottom), 0.0)
+    away_x = greater(greater(F64(all.left) - x, x - F64(all.right)), 0.0)
+    away_y = greater(greater(F64(all.top) - y, y - F64(all.bottom)), 0.0)
 
     // Distances are rounded here, so each test has a subpixel to spare.
     if away_x.mul_add(away_x, away_y * away_y).sqrt() > reach + 1.0 { continue }
-    for at in 0..points.size by lanes {
-      for k in 0..lanes {
-        (ends, radius) = stroke_at(points, at + k)
-        (dx, dy) = (ends.left - x, ends.top - y)
-        outside = dx.mul_add(dx, dy * dy).sqrt() - reach
-        slack = (ends.right - ends.left) + (ends.bottom - ends.top) + 1.0
-        verdicts.raise(at + k, outside - slack < radius, outside + slack < F64(@thin))
-      }
-    }
+    each_lane(dots.size, i => {
+      link = dots.widest_link(i)
+      ends = ends_of(link)
+      (dx, dy) = (F64(ends.left) - x, F64(ends.top) - y)
+      outside = dx.mul_add(dx, dy * dy).sqrt() - reach
+      slack = F64(ends.right - ends.left) + F64(ends.bottom - ends.top) + 1.0
+      verdicts.raise(i, outside - slack < F64(link.radius), outside + slack < F64(@thin))
+    })
   }
 }

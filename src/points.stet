@@ -1,5 +1,5 @@
 // A batch of points, laid out for vector code. The floats hold integers (see exact.stet).
-import ./geometry { Point }
+import masks
 
 // Vector code takes this many items at a time, and may run that far past the last one.
 pub const lanes = 16
@@ -18,17 +18,21 @@ pub inline fn each_lane(size: Count, visit: fn(Lane)) {
   }
 }
 
+// Calls `visit` with the position of each bit that's set, from the lowest.
+pub inline fn each_bit(mask: u64, visit: fn(masks.Lane64)) {
+  var left = mask
+  while left != 0 {
+    visit(masks.first_set_bit(left))
+    left = masks.clear_first_set_bit(left)
+  }
+}
+
 pub data Points {
   size: Count = 0,
   x: Column = [0.0; room],
   y: Column = [0.0; room],
   radius: Column = [0.0; room],  // the pen's
 }
-
-pub fn Points.point(self, i: Count) -> Point { Point { x: whole(@x[i]), y: whole(@y[i]) } }
-pub fn Points.radius_at(self, i: Count) -> Int { whole(@radius[i]) }
-
-fn whole(n: F64) -> Int { n.to_int() else panic("a point is near the page") }
 
 // Places on a band's strands, which `Band.locate` turns into points.
 pub data Places {

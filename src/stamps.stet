@@ -7,44 +7,34 @@ part of strip
 const pixel = F64(geometry.pixel)
 const ones = u32.max_value()
 
-// The whole pixels that hold the part of a stroke that's in the strip, from the strip's corner.
-type Frame { left: F64, top: F64, width: F64, height: F64 }
+// The rows of a stroke that are in the strip. They start `top` rows into it, and `skipped` rows
+// into the stroke's frame.
+type Rows { top: NarrowPixels, skipped: Skipped, height: NarrowPixels }
 
-inline fn Strip.frame(self, points: Points, i: Int) -> Frame {
-  (x, y, next_x, next_y) = (points.x[i], points.y[i], points.x[i + 1], points.y[i + 1])
-  radius = points.radius[i]
-  left = ((lesser(x, next_x) - radius) * (1.0 / pixel)).floor()
-  right = ((greater(x, next_x) + radius) * (1.0 / pixel)).ceil()
-  first = ((lesser(y, next_y) - radius) * (1.0 / pixel)).floor() - F64(@top)
-  last = ((greater(y, next_y) + radius) * (1.0 / pixel)).ceil() - F64(@top)
-  (top, bottom) = (lesser(greater(first, 0.0), F64(@height)), lesser(last, F64(@height)))
-  is_drawn = (radius > 0.0) & (i < points.size)
-  Frame { left, top, width: right - left, height: if is_drawn { bottom - top } else { 0.0 } }
+type NarrowPixels = i32 where 0 <= it <= max_pixels
+type Skipped = i32 where 0 <= it <= 5 << 20
+
+inline fn Strip.rows_of(self, frame: Frame) -> Rows {
+  (top, height) = (i32(@top), i32(@height))
+  (first, last) = (min(max(frame.top - top, 0), height), min(frame.bottom - top, height))
+  Rows { top: first, skipped: max(top - frame.top, 0), height: max(last - first, 0) }
 }
 
-inline fn length_and_rise(points: Points, i: Int) -> (F64, F64) {
-  (dx, dy) = (points.x[i + 1] - points.x[i], points.y[i + 1] - points.y[i])
-  outline.length_and_rise(dx, dy, points.radius[i])
+inline fn length_and_rise(link: Link) -> (F64, F64) {
+  outline.length_and_rise(F64(link.next_x - link.x), F64(link.next_y - link.y), F64(link.radius))
 }
 
-// Returns a stroke's outline from its frame's corner. The left side is measured backward, from one
-// word to the right of that.
-inline fn Strip.outline(
-  self,
-  points: Points,
-  i: Int,
-  left: F64,
-  top: F64,
-  length: F64,
-  rise: F64,
-) -> Outline<F64> {
-  (x, y) = (left * pixel, (top + F64(@top)) * pixel)
+// Returns a stroke's outline from its frame's corner, so it's the same on every strip. The left
+// side is measured backward, from one word to the right of that.
+inline fn outline_of(link: Link, length: F64, rise: F64) -> Outline<F64> {
+  frame = link.frame()
+  (x, y) = (frame.left * geometry.pixel, frame.top * geometry.pixel)
   outline.of_stroke(
-    points.x[i] - x,
-    points.y[i] - y,
-    points.x[i + 1] - x,
-    points.y[i + 1] - y,
-    points.radius[i],
+    F64(link.x - x),
+    F64(link.y - y),
+    F64(link.next_x - x),
+    F64(link.next_y - y),
+    F64(link.radius),
     length,
     rise,
     F64(word_pixels) * pixel,
@@ -53,9 +43,10 @@ inline fn Strip.outline(
 
 // Sixteen strokes, one in each lane. Any that isn't drawn with the others has no height.
 type Group {
-  left: [i32; lanes] = [0; lanes],
-  top: [i32; lanes] = [0; lanes],
-  height: [i32; lanes] = [0; lanes],
+  left: [NarrowPixels; lanes] = [0; lanes],
+  top: [NarrowPixels; lanes] = [0; lanes],
+  skipped: [Skipped; lanes] = [0; lanes],
+  height: [NarrowPixels; lanes] = [0; lanes],
   inside: [u32; lanes] = [0; lanes],  // a bit for each of the frame's columns
   outlines: Outline<Row> = outline.blank,
 }
@@ -86,56 +77,50 @@ pub fn Tray.new() -> Tray { Tray {} }
 //
 // Each stage is a short loop over all the strokes, so that the processor can overlap many of them.
 pub fn Strip.draw(edit self, chain: Chain, edit tray: Tray) {
-  @find_frames(chain.points, edit tray)
-  @find_outlines(chain.points, edit tray)
-  @make_stamps(chain.points.size, edit tray)
+  @find_frames(chain, edit tray)
+  find_outlines(chain, edit tray)
+  @make_stamps(chain.dots.size, edit tray)
   @press(edit tray)
 }
 
 // Strokes that are wider than a word are drawn at once, and left out of their groups.
-simd fn Strip.find_frames(edit self, points: Points, edit tray: Tray) {
+simd fn Strip.find_frames(edit self, chain: Chain, edit tray: Tray) {
   simd512.enable()
-  for index in 0..points.size.ceil_div(lanes) {
+  for index in 0..chain.dots.size.ceil_div(lanes) {
     edit group = tray.groups[index]
     var wide = u32(0), off_page = u32(0)
     for k in 0..lanes {
-      frame = @frame(points, index * lanes + k)
-      (left, width, height) = (whole(frame.left), whole(frame.width), whole(frame.height))
-      is_on_page = (frame.left >= 0.0) & (left + width <= i32(@width))
-      off_page |= if (height > 0) & (not is_on_page) { u32(1) << k } else { 0 }
-      wide |= if (height > 0) & (width > word_pixels) { u32(1) << k } else { 0 }
-      group.left[k] = min(left, i32(@width))
-      group.top[k] = whole(frame.top)
-      group.height[k] = if width > word_pixels { 0 } else { height }
+      frame = chain.link(index * lanes + k).frame()
+      (rows, width) = (@rows_of(frame), frame.right - frame.left)
+      is_drawn = chain.draws(index * lanes + k) & (rows.height > 0)
+      is_on_page = (frame.left >= 0) & (frame.right <= i32(@width))
+      off_page |= if is_drawn & (not is_on_page) { u32(1) << k } else { 0 }
+      wide |= if is_drawn & (width > word_pixels) { u32(1) << k } else { 0 }
+      group.left[k] = min(max(frame.left, 0), i32(@width))
+      group.top[k] = rows.top
+      group.skipped[k] = rows.skipped
+      group.height[k] = if is_drawn & (width <= word_pixels) { rows.height } else { 0 }
       group.inside[k] = ones <<% (max(word_pixels - width, 0) % word_pixels)
     }
 
     if off_page != 0 { panic("strokes stay on the page") }
-    while wide != 0 {
-      @draw_wide(points, index * lanes + wide.trailing_zeros())
-      wide &= wide - 1
-    }
+    each_bit(wide, k => @draw_wide(chain.link(index * lanes + k)))
   }
 }
 
-simd fn Strip.find_outlines(self, points: Points, edit tray: Tray) {
+simd fn find_outlines(chain: Chain, edit tray: Tray) {
   simd512.enable()
-  each_lane(points.size, i => {
-    (length, rise) = length_and_rise(points, i)
+  each_lane(chain.dots.size, i => {
+    (length, rise) = length_and_rise(chain.link(i))
     tray.lengths[i] = length
     tray.rises[i] = rise
   })
 
-  for index in 0..points.size.ceil_div(lanes) {
+  for index in 0..chain.dots.size.ceil_div(lanes) {
     edit group = tray.groups[index]
     for k in 0..lanes {
       i = index * lanes + k
-      (left, top) = (F64(group.left[k]), F64(group.top[k]))
-      outline.put(
-        edit group.outlines,
-        k,
-        @outline(points, i, left, top, tray.lengths[i], tray.rises[i]),
-      )
+      outline.put(edit group.outlines, k, outline_of(chain.link(i), tray.lengths[i], tray.rises[i]))
     }
   }
 }
@@ -175,20 +160,19 @@ inline fn Stamps.fill(edit self, group: Group, top: Pixels, rows: Int) {
   }
 
   // Roots are slow to arrive, so each pass takes those of the next row.
-  var y = [F32(top * geometry.pixel); lanes], below = [F32((top + 1) * geometry.pixel); lanes]
   var uppers = [F32(0); lanes], lowers = [F32(0); lanes]
   for k in 0..lanes {
-    (upper, lower) = outline.get(group.outlines, k).half_widths(y[k], below[k])
+    row = group.skipped[k] + i32(top)
+    (upper, lower) = outline.get(group.outlines, k).half_widths(top_of(row), top_of(row + 1))
     (uppers[k], lowers[k]) = (upper, lower)
   }
 
   for j in 0..rows {
     for k in 0..lanes {
-      shape = outline.get(group.outlines, k)
-      next = below[k] + F32(pixel)
-      (upper, lower) = shape.half_widths(below[k], next)
-      (left, right) = shape.reach(y[k], uppers[k].floor(), lowers[k].floor())
-      (y[k], below[k], uppers[k], lowers[k]) = (below[k], next, upper, lower)
+      (shape, row) = (outline.get(group.outlines, k), group.skipped[k] + i32(top + j))
+      (upper, lower) = shape.half_widths(top_of(row + 1), top_of(row + 2))
+      (left, right) = shape.reach(top_of(row), uppers[k].floor(), lowers[k].floor())
+      (uppers[k], lowers[k]) = (upper, lower)
 
       // The masks are meant to lose the bits that are shifted out, and a side may round past them.
       outside = ((ones - 1) <<% left.to_int_clamped(0, word_pixels - 1))
@@ -198,7 +182,9 @@ inline fn Stamps.fill(edit self, group: Group, top: Pixels, rows: Int) {
   }
 }
 
-// Converts a whole number of pixels. Anything left of the page or above the strip counts as 0.
+inline fn top_of(row: i32) -> F32 { F32(row * geometry.pixel) }
+
+// Converts a whole number of pixels. Anything left of the frame counts as 0.
 inline fn whole(pixels: F64) -> i32 { i32(pixels.to_int_clamped(0, max_pixels)) }
 
 // Adds the tray's ink to the strip. Reading words that were just written at another offset is slow,
@@ -247,22 +233,22 @@ simd fn Strip.press(edit self, edit tray: Tray) {
 }
 
 // Inks one stroke of any width, with one row in each lane.
-simd fn Strip.draw_wide(edit self, points: Points, i: Count) {
+simd fn Strip.draw_wide(edit self, link: Link) {
   simd512.enable()
-  frame = @frame(points, i)
-  (length, rise) = length_and_rise(points, i)
-  shape = @outline(points, i, frame.left, frame.top, length, rise)
-  (start, end) = (Int(whole(frame.left)), Int(whole(frame.left + frame.width)))
-  (first_row, height) = (Int(whole(frame.top)), Int(whole(frame.height)))
+  frame = link.frame()
+  (length, rise) = length_and_rise(link)
+  (shape, rows) = (outline_of(link, length, rise), @rows_of(frame))
+  (start, end) = (Int(frame.left), Int(frame.right))
+  (first_row, height) = (Int(rows.top), Int(rows.height))
   @is_used[start / panel_pixels..end.ceil_div(panel_pixels)].fill(true)
   for top in 0..height by lanes {
     var lefts = [i32(0); lanes], rights = [i32(0); lanes]
     for k in 0..lanes {
-      y = (F64(top) + F64(k)) * pixel
+      y = F64(rows.skipped + i32(top + k)) * pixel
       (upper, lower) = shape.half_widths(y, y + pixel)
       (left, right) = shape.reach(y, upper.floor(), lower.floor())
-      lefts[k] = whole(frame.left + greater(F64(word_pixels - 1) - left.floor(), 0.0))
-      last = whole(frame.left + lesser(right.floor() + 1.0, frame.width))
+      lefts[k] = frame.left + whole(F64(word_pixels - 1) - left.floor())
+      last = min(frame.left + whole(right.floor() + 1.0), frame.right)
       rights[k] = if top + k < height { last } else { 0 }
     }
 

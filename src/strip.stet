@@ -3,10 +3,10 @@ part stamps
 
 import cpu/simd512
 import ./chain { Chain }
-import ./exact { greater, lesser }
+import ./dots { Frame, Link }
 import ./geometry
 import ./outline { Outline, Row }
-import ./points { Column, Count, Points, each_lane, lanes, max_points, room }
+import ./points { Column, Count, Lane, each_bit, each_lane, lanes, max_points, room }
 
 const word_pixels = 32
 const panel_pixels = word_pixels * lanes

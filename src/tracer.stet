@@ -1,15 +1,17 @@
 // Traces pieces in batches, and draws their strokes on a strip.
+import masks
 import cpu/simd512
 import ./chain { Chain }
 import ./course { Batch, Course, Piece }
-import ./geometry { Point, Stroke }
-import ./pen { Pen, each_part, swell_step }
-import ./points { lanes }
+import ./geometry { Stroke }
+import ./pen { Pen, each_part }
+import ./points { Points, each_bit, lanes }
 import ./strip { Strip, Tray }
 
 // Scratch space, which is empty between calls.
 pub type Tracer {
   batch: Batch,
+  points: Points = Points {},
   chain: Chain = Chain {},
   odd: List<Stroke> = [],  // strokes that had to be worked out one at a time
   tray: Tray,
@@ -35,26 +37,22 @@ pub fn Tracer.draw(edit self, pen: Pen, course: Course, pieces: [Piece], edit st
 
 simd fn Tracer.draw_batch(edit self, pen: Pen, course: Course, edit strip: Strip) {
   simd512.enable()
-  edit points = @chain.points
-  pen.locate(course.band, @batch.places, edit points)
-  for at in 0..points.size by lanes {
-    var radii = [0.0; lanes], uneven = u32(0)
-    for k in 0..lanes {
-      (from, to) = (points.radius[at + k], points.radius[at + k + 1])
-      is_stroke = @batch.is_joined[at + k] & (at + k < points.size)
-      is_even = (to - from).abs() < F64(swell_step)
-      radii[k] = if is_stroke & is_even { from + ((to - from) * 0.5).trunc() } else { 0.0 }
-      uneven |= if is_stroke & (not is_even) { u32(1) << k } else { 0 }
-    }
-
-    while uneven != 0 {
-      i = at + uneven.trailing_zeros()
-      (from, to) = (points.point(i), points.point(i + 1))
-      each_part(from, to, points.radius_at(i), points.radius_at(i + 1), part => @odd.push(part))
-      uneven &= uneven - 1
-    }
-
-    for k in 0..lanes { points.radius[at + k] = radii[k] }
+  pen.locate(course.band, @batch.places, edit @points)
+  @chain.dots.take_from(@points)
+  @chain.join_even(@batch.is_joined)
+  for at in 0..@chain.dots.size by lanes {
+    left_out = masks.bitmask_x16(k => @batch.is_joined[at + k] & @chain.is_lifted(at + k))
+    each_bit(left_out, k => {
+      dots = @chain.dots
+      i = at + k
+      each_part(
+        dots.point(i),
+        dots.point(i + 1),
+        dots.radius[i],
+        dots.radius[i + 1],
+        part => @odd.push(part),
+      )
+    })
   }
 
   strip.draw(@chain, edit @tray)
