@@ -28,7 +28,7 @@ millimeters, to three places, from the page's top left corner. Only `printer` an
 src/pattern.stet turns the number into rings of strands, which src/band.stet traces with an integer
 sine table. src/weave.stet breaks them at their crossings, and src/cutter.stet cuts them into pieces
 at the edges of the strips. A strip then traces only its own pieces (src/tracer.stet), and inks them
-(src/stamps.stet). src/spool.stet has up to eight cores draw strips while the first also writes.
+(src/groups.stet). src/spool.stet has up to eight cores draw strips while the first also writes.
 
 The busy loops take sixteen points or strokes at a time, with AVX-512 or AVX2 where there is one.
 They keep their integers in floats, in ways that lose nothing (src/exact.stet), so every machine

@@ -50,6 +50,8 @@ pub inline fn Dots.widest_link(self, i: Lane) -> Link { @link(i, max(@radius[i],
 // A `Rect` that fits in a vector's lanes.
 pub data Frame { left: i32, top: i32, right: i32, bottom: i32 }
 
+pub spec fn Frame.has(self, x: Int, y: Int) -> Bool { @left <= x < @right and @top <= y < @bottom }
+
 const pixel_bits = 8
 
 // The same as `Stroke.bounds`.

@@ -129,20 +129,45 @@ pub const blank = Outline {
   right: no_sides,
 }
 
-pub inline fn put(edit all: Outline<Row>, k: Int, one: Outline<F64>) {
-  all.upper_y[k] = F32(one.upper_y)
-  all.drop[k] = F32(one.drop)
-  all.radius_squared[k] = F32(one.radius_squared)
+pub inline fn narrowed(one: Outline<F64>) -> Outline<F32> {
+  Outline {
+    upper_y: F32(one.upper_y),
+    drop: F32(one.drop),
+    radius_squared: F32(one.radius_squared),
+    left: narrowed_side(one.left),
+    right: narrowed_side(one.right),
+  }
+}
+
+inline fn narrowed_side(one: Side<F64>) -> Side<F32> {
+  Side {
+    upper_x: F32(one.upper_x),
+    lower_x: F32(one.lower_x),
+    edge_top: F32(one.edge_top),
+    edge_x: F32(one.edge_x),
+    slope: F32(one.slope),
+  }
+}
+
+pub inline fn put(edit all: Outline<Row>, k: Int, one: Outline<F32>) {
+  require 0 <= k < lanes
+  claim every lane in 0..lanes {
+    identical(get(all, lane), if lane == k { one } else { get(old all, lane) })
+  }
+
+  all.upper_y[k] = one.upper_y
+  all.drop[k] = one.drop
+  all.radius_squared[k] = one.radius_squared
   put_side(edit all.left, k, one.left)
   put_side(edit all.right, k, one.right)
 }
 
-inline fn put_side(edit all: Side<Row>, k: Int, one: Side<F64>) {
-  all.upper_x[k] = F32(one.upper_x)
-  all.lower_x[k] = F32(one.lower_x)
-  all.edge_top[k] = F32(one.edge_top)
-  all.edge_x[k] = F32(one.edge_x)
-  all.slope[k] = F32(one.slope)
+inline fn put_side(edit all: Side<Row>, k: Int, one: Side<F32>) {
+  all.upper_x[k] = one.upper_x
+  all.lower_x[k] = one.lower_x
+  all.edge_top[k] = one.edge_top
+  all.edge_x[k] = one.edge_x
+  all.slope[k] = one.slope
 }
 
 pub inline fn get(all: Outline<Row>, k: Int) -> Outline<F32> {

@@ -1,0 +1,136 @@
+// Draws the strokes that are wider than a word, one at a time.
+part of strip
+
+simd fn Strip.draw_each_wide(edit self, chain: Chain, index: GroupIndex, wide: u16) {
+  claim @has_shape_of(old self)
+  claim every x: Int, y: Int {
+    @is_inked(x, y)
+      == ((old self).is_inked(x, y)
+        or (@has_row(y) and any i in index * lanes..index * lanes + lanes {
+          is_drawn_wide(chain, i) and inks(chain.link(i), x, y)
+        }))
+  }
+
+  proved require every k in 0..lanes { has_bit(wide, k) == is_drawn_wide(chain, index * lanes + k) }
+
+  simd512.enable()
+  for i in index * lanes..index * lanes + lanes {
+    invariant @has_shape_of(old self)
+    invariant every x: Int, y: Int {
+      @is_inked(x, y)
+        == ((old self).is_inked(x, y)
+          or (@has_row(y) and any done in index * lanes..i {
+            is_drawn_wide(chain, done) and inks(chain.link(done), x, y)
+          }))
+    }
+
+    if (wide >> (i % lanes)) & 1 == 1 { @draw_wide(chain.link(i)) }
+  }
+}
+
+// Inks one stroke of any width, with one row in each lane.
+simd fn Strip.draw_wide(edit self, link: Link) {
+  proved require is_wide(link.frame())
+  claim @has_shape_of(old self)
+  claim every x: Int, y: Int {
+    @is_inked(x, y) == ((old self).is_inked(x, y) or (@has_row(y) and inks(link, x, y)))
+  }
+
+  simd512.enable()
+  frame = link.frame()
+  (length, rise) = length_and_rise(link)
+  (shape, rows) = (outline_of(link, length, rise), @rows_of(frame))
+  height = @height
+  edit words = @words[..]
+  edit is_used = @is_used[..]
+  spec before = words
+  spec strip_top = old @top
+  prove identical(shape, shape_of(link))
+  for part in 0..Int(rows.height).ceil_div(lanes) {
+    invariant is_tidy(words, is_used, height)
+    invariant every x: Int, row: Int {
+      is_set(words, height, x, row)
+        == (is_set(before, height, x, row)
+          or (0 <= row < min(height, rows.top + part * lanes) and inks(link, x, strip_top + row)))
+    }
+
+    top = part * lanes
+    var starts = [i32(0); lanes], ends = [i32(0); lanes]
+    for k in 0..lanes {
+      invariant every done in 0..k {
+        is_run(link, strip_top, height, rows.top + top + done, starts[done], ends[done])
+      }
+
+      (start, end) = wide_row(frame, shape, rows.skipped + i32(top + k))
+      (starts[k], ends[k]) = (start, if top + k < rows.height { end } else { frame.left })
+    }
+
+    add_runs(edit words, edit is_used, height, frame, rows.top + top, starts, ends)
+  }
+}
+
+// Whether the stroke's ink in this row of a strip runs from `start` to `end`.
+spec fn is_run(link: Link, top: Int, height: Int, row: Int, start: Int, end: Int) -> Bool {
+  link.frame().left <= start
+    and end <= link.frame().right
+    and (row < height or end <= start)
+    and every x: Int {
+      (start <= x < end) == (row < height and inks(link, x, top + row))
+    }
+}
+
+// Inks a run of pixels in each of sixteen rows, all inside the frame.
+inline fn add_runs(
+  edit words: [u32],
+  edit is_used: [Bool],
+  height: Pixels,
+  frame: Frame,
+  top: Pixels,
+  starts: [i32; lanes],
+  ends: [i32; lanes],
+) {
+  proved require is_tidy(words, is_used, height)
+  proved require every k in 0..lanes {
+    frame.left <= starts[k]
+      and ends[k] <= frame.right
+      and (top + k < height or ends[k] <= starts[k])
+  }
+
+  claim is_tidy(words, is_used, height)
+  claim every x: Int, row: Int {
+    is_set(words, height, x, row)
+      == (is_set(old words, height, x, row)
+        or (top <= row < top + lanes and starts[row - top] <= x < ends[row - top]))
+  }
+
+  for column in Pixels(frame.left) / word_pixels..Int(frame.right).ceil_div(word_pixels) {
+    invariant is_tidy(words, is_used, height)
+    invariant every x: Int, row: Int {
+      is_set(words, height, x, row)
+        == (is_set(old words, height, x, row)
+          or (top <= row < top + lanes
+            and starts[row - top] <= x < ends[row - top]
+            and x < column * word_pixels))
+    }
+
+    left = i32(column * word_pixels)
+    var ink = [u32(0); lanes]
+    for k in 0..lanes { ink[k] = pixels_between(starts[k], ends[k], left) }
+    add_ink(edit words, edit is_used, height, column, top, ink)
+  }
+}
+
+// Returns the word that starts at `left`, of a row that has ink from `start` to `end`.
+inline fn pixels_between(start: i32, end: i32, left: i32) -> u32 {
+  claim every x in 0..word_pixels { has_pixel(result, x) == (start <= left + x < end) }
+  claim start < end or result == 0
+
+  pixels_before(end - left) & ~pixels_before(start - left)
+}
+
+// Returns a word that has ink up to this pixel.
+inline fn pixels_before(end: i32) -> u32 {
+  claim every x in 0..word_pixels { has_pixel(result, x) == (x < end) }
+
+  if end < word_pixels { ~(ones >> max(end, 0)) } else { ones }
+}
