@@ -85,6 +85,8 @@ pub simd fn Band.place(self, first_slot: Int, phases: Column, edit places: Place
 
 // Finds exactly the points that `point` would, and leaves their radii as they were.
 pub simd fn Band.locate(self, places: Places, edit points: Points) {
+  claim points.size == places.size
+
   simd512.enable()
   simd.enable_gathers()
   points.size = places.size

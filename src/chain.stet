@@ -2,7 +2,7 @@
 import cpu/simd512
 import ./dots { Dots, Link, Radius }
 import ./geometry { Point, Stroke }
-import ./pen { swell_step }
+import ./pen { Pen, Verdicts, swell_step }
 import ./points { Lane, max_points, room }
 
 // Stroke i goes from dot i to the next, with one radius all the way. That's 0 where the pen is
@@ -14,28 +14,68 @@ pub inline fn Chain.link(self, i: Lane) -> Link { @dots.link(i, @radii[i]) }
 pub inline fn Chain.draws(self, i: Lane) -> Bool { (i + 1 < @dots.size) & (@radii[i] > 0) }
 pub inline fn Chain.is_lifted(self, i: Lane) -> Bool { (i + 1 < @dots.size) & (@radii[i] == 0) }
 
-// Joins each dot that's marked to the next, unless the line swells too fast for a single stroke.
-pub simd fn Chain.join_even(edit self, is_joined: [Bool; room]) {
+// Whether every stroke is at least the pen's hairline, and stays out of its text areas.
+pub spec fn Chain.is_safe_for(self, pen: Pen) -> Bool {
+  every i in 0..max_points {
+    if @draws(i) { pen.is_safe(@link(i).stroke()) }
+  }
+}
+
+// Joins each dot that's marked to the next, if that stroke is allowed, and unless the line swells
+// too fast for a single stroke.
+pub simd fn Chain.join_even(edit self, is_joined: [Bool; room], verdicts: Verdicts) {
+  claim identical(@dots, old @dots)
+  claim every i in 0..@dots.size {
+    (from, to) = (@dots.radius[i], @dots.radius[i + 1])
+    @radii[i] == 0 or (verdicts.is_allowed(i) and min(from, to) <= @radii[i] <= max(from, to))
+  }
+
   simd512.enable()
   for i in 0..@dots.size {
     (from, to) = (@dots.radius[i], @dots.radius[i + 1])
     is_even = (to - from).abs() < swell_step
-    @radii[i] = if is_joined[i] & is_even { from + (to - from) / 2 } else { 0 }
+    @radii[i] = if is_joined[i] & verdicts.is_allowed(i) & is_even {
+      from + (to - from) / 2
+    } else {
+      0
+    }
   }
 }
 
 // Fills the chain with these strokes as often as it takes, and passes it on each time.
-pub fn Chain.draw_all(edit self, strokes: [Stroke], draw: fn(Chain)) {
+pub inline fn Chain.draw_all(edit self, strokes: [Stroke], draw: fn(Chain)) {
+  var done: Size = 0
+  while done < strokes.size {
+    done = @load(strokes, done)
+    draw(self)
+  }
+}
+
+// Fills the chain with the strokes from `start` on, and returns the first that didn't fit.
+fn Chain.load(edit self, strokes: [Stroke], start: Size) -> Size {
+  require start < strokes.size
+  claim start < result <= strokes.size
+  claim every i in 0..max_points {
+    if @draws(i) { strokes.has(@link(i).stroke()) }
+  }
+
   @dots.size = 0
-  for i, stroke in strokes {
-    if @dots.size == 0 or strokes[i - 1].to != stroke.from { @move_to(stroke.from) }
+  @move_to(strokes[start].from)
+  for at in start..strokes.size {
+    invariant 0 < @dots.size and @radii[@dots.size - 1] == 0
+    invariant every i in 0..max_points {
+      if @draws(i) { strokes.has(@link(i).stroke()) }
+    }
+
+    if at > start and @dots.size > max_points - 2 { return at }
+    stroke = strokes[at]
+    if @dots.point(@dots.size - 1) != stroke.from { @move_to(stroke.from) }
     @radii[@dots.size - 1] = i32(stroke.radius)
     @move_to(stroke.to)
-    if @dots.size > max_points - 2 or i + 1 == strokes.size {
-      draw(self)
-      @dots.size = 0
-    }
+    prove @link(@dots.size - 2).stroke() == strokes[at]
   }
+
+  strokes.size
 }
 
 fn Chain.move_to(edit self, point: Point) {

@@ -89,8 +89,7 @@ fn Cutter.piece(self, start: Int, end: Int) -> Piece {
 // Traces the batch, adds its pieces to those that have been found, and empties it.
 simd fn Cutter.cut(edit self, pen: Pen, course: Course) {
   simd512.enable()
-  pen.locate(course.band, @batch.places, edit @points)
-  @dots.take_from(@points)
+  pen.follow(course.band, @batch.places, edit @points, edit @dots)
   pen.judge(@dots, course.band.layer, edit @verdicts)
 
   // These are the rows that each allowed stroke reaches. Any other stroke is given none.

@@ -20,6 +20,9 @@ pub data Dots {
 
 // Converts a batch, whose floats hold integers in these ranges.
 pub simd fn Dots.take_from(edit self, points: Points) {
+  claim @size == points.size
+  claim every i in 0..@size { @radius[i] == points.radius[i].to_int_clamped(0, max_radius) }
+
   simd512.enable()
   @size = points.size
   each_lane(points.size, i => {
@@ -40,6 +43,10 @@ pub data Link {
   radius: Radius,
 }
 
+pub spec fn Link.stroke(self) -> Stroke {
+  Stroke { from: Point { x: @x, y: @y }, to: Point { x: @next_x, y: @next_y }, radius: @radius }
+}
+
 pub inline fn Dots.link(self, i: Lane, radius: Radius) -> Link {
   Link { x: @x[i], y: @y[i], next_x: @x[i + 1], next_y: @y[i + 1], radius }
 }
@@ -48,7 +55,9 @@ pub inline fn Dots.link(self, i: Lane, radius: Radius) -> Link {
 pub inline fn Dots.widest_link(self, i: Lane) -> Link { @link(i, max(@radius[i], @radius[i + 1])) }
 
 // A `Rect` that fits in a vector's lanes.
-pub data Frame { left: i32, top: i32, right: i32, bottom: i32 }
+pub data Frame { left: Side, top: Side, right: Side, bottom: Side }
+
+pub type Side = i32 where -(1 << 22) <= it <= 1 << 22
 
 pub spec fn Frame.has(self, x: Int, y: Int) -> Bool { @left <= x < @right and @top <= y < @bottom }
 
@@ -56,6 +65,8 @@ const pixel_bits = 8
 
 // The same as `Stroke.bounds`.
 pub inline fn Link.frame(self) -> Frame {
+  claim every x: Int, y: Int { result.has(x, y) == @stroke().bounds_have(x, y) }
+
   Frame {
     left: (min(@x, @next_x) - @radius) >> pixel_bits,
     top: (min(@y, @next_y) - @radius) >> pixel_bits,

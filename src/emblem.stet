@@ -2,6 +2,7 @@
 import masks
 import cpu/simd512
 import ./design { Area, Printer }
+import ./dots { max_radius }
 import ./exact { greater, lesser }
 import ./geometry { Point }
 import ./pgm { Picture }
@@ -85,8 +86,17 @@ inline fn Axis.first_and_share(self, position: F64) -> (F64, F64) {
   (first, first.mul_add(-256.0, place))
 }
 
+type Swelling = Int where 0 <= it <= max_radius
+
 // Adds to each point's radius, in proportion to its `darkness`. It adds `swelling` over black.
-pub simd fn Emblem.swell(self, swelling: Int, edit points: Points) {
+pub simd fn Emblem.swell(self, swelling: Swelling, edit points: Points) {
+  claim points.size == old points.size
+  claim every i in 0..points.size {
+    if 0.0 <= (old points).radius[i] <= F64(max_radius) {
+      points.radius[i] >= (old points).radius[i]
+    }
+  }
+
   simd512.enable()
   var inside = [0.0; lanes]
   for at in 0..points.size by lanes {
@@ -114,7 +124,7 @@ pub simd fn Emblem.swell(self, swelling: Int, edit points: Points) {
     lower_pairs[i] = lower_rows.load_le16(corners[i])
   }
 
-  var darkness = [i32(0); room]
+  var darkness: [NarrowDarkness; room] = [0; room]
   each_lane(points.size, i => {
     (upper, lower) = (upper_pairs[i], lower_pairs[i])
     darkness[i] = narrow_blend(
@@ -134,6 +144,7 @@ inline fn Emblem.holds(self, points: Points, i: Int) -> Bool {
   @across.holds(points.x[i]) & @down.holds(points.y[i])
 }
 
+type NarrowDarkness = i32 where 0 <= it <= black
 type Share = u16 where it <= 256
 
 inline fn narrow_blend(first: i32, second: i32, share: Share) -> i32 {

@@ -36,8 +36,26 @@ pub fn Rect.holds(self, other: Rect) -> Bool {
 // What a round pen covers as it moves in a straight line.
 pub data Stroke { from: Point, to: Point, radius: Int }
 
+// Whether any part of the area is between the stroke's furthest points, with no rounding.
+pub spec fn Stroke.touches(self, area: Rect) -> Bool {
+  min(@from.x, @to.x) - @radius < area.right * pixel
+    and min(@from.y, @to.y) - @radius < area.bottom * pixel
+    and area.left * pixel < max(@from.x, @to.x) + @radius
+    and area.top * pixel < max(@from.y, @to.y) + @radius
+}
+
+// The same for one pixel.
+pub spec fn Stroke.bounds_have(self, x: Int, y: Int) -> Bool {
+  min(@from.x, @to.x) - @radius < (x + 1) * pixel
+    and min(@from.y, @to.y) - @radius < (y + 1) * pixel
+    and x * pixel < max(@from.x, @to.x) + @radius
+    and y * pixel < max(@from.y, @to.y) + @radius
+}
+
 // Returns the smallest rectangle that holds the whole stroke.
 pub fn Stroke.bounds(self) -> Rect {
+  claim every area: Rect { area.overlaps(result) == @touches(area) }
+
   Rect {
     left: (min(@from.x, @to.x) - @radius).floor_div(pixel),
     top: (min(@from.y, @to.y) - @radius).floor_div(pixel),

@@ -108,6 +108,22 @@ pub fn Strip.draw(edit self, chain: Chain, edit tray: Tray) {
     group_inks_its_strokes(self, chain, i, tray.groups[i / lanes])
   }
 
+  prove every index in 0..count {
+    every k in 0..lanes {
+      every x: Int, y: Int {
+        if tray.groups[index].inks(k, x, y - @top) { @has_row(y) and chain_inks(chain, x, y) }
+      }
+    }
+  } by {
+    prove if tray.groups[(index * lanes + k) / lanes].inks(
+      (index * lanes + k) % lanes,
+      x,
+      y - @top,
+    ) {
+      inks(chain.link(index * lanes + k), x, y)
+    }
+  }
+
   prove every index in 0..count { tray.groups[index].fits(@height) } by {
     prove every k in 0..lanes { @is_framed(chain, index * lanes + k, tray.groups[index]) }
   }

@@ -6,6 +6,8 @@ const ones = u32.max_value()
 
 // Whether a stroke inks this pixel of the page. That doesn't depend on any strip.
 pub spec fn inks(link: Link, x: Int, y: Int) -> Bool {
+  claim if result { link.stroke().bounds_have(x, y) }
+
   frame = link.frame()
   if not frame.has(x, y) { return false }
   if is_wide(frame) {

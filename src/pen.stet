@@ -5,11 +5,11 @@
 import cpu/simd512
 import ./band { Band }
 import ./design { Design }
-import ./dots { Dots, Link }
+import ./dots { Dots, Link, max_radius }
 import ./emblem { Emblem, black }
 import ./exact { greater }
 import ./geometry { Point, Rect, Stroke, between, pixel }
-import ./points { Places, Points, each_lane, lanes, room }
+import ./points { Places, Points, each_lane, room }
 
 // A rosette hides what's on the layers below it, as far as a gap outside its radius.
 type Cover { center: Point, radius: Int }
@@ -22,6 +22,7 @@ pub type Pen {
   pub readonly reserved: List<Rect>,
   covers: List<Cover>,
 }
+  claim 0 < @thin and @thin + @swelling <= max_radius
 
 pub spec fn Pen.reserves(self, x: Int, y: Int) -> Bool {
   any area in @reserved { area.has(x, y) }
@@ -29,7 +30,11 @@ pub spec fn Pen.reserves(self, x: Int, y: Int) -> Bool {
 
 // Whether the stroke is at least a hairline, and stays out of the text areas.
 pub spec fn Pen.is_safe(self, stroke: Stroke) -> Bool {
-  stroke.radius >= @thin and every area in @reserved { not area.overlaps(stroke.bounds()) }
+  stroke.radius >= @thin and @is_clear(stroke)
+}
+
+pub spec fn Pen.is_clear(self, stroke: Stroke) -> Bool {
+  every area in @reserved { not stroke.touches(area) }
 }
 
 pub fn Pen.new(design: Design, take emblem: Emblem? = none) -> Pen {
@@ -64,32 +69,27 @@ pub fn Pen.radius_at(self, point: Point) -> Int {
 
 // Finds the points at these places, with the pen's radius at each.
 pub simd fn Pen.locate(self, band: Band, places: Places, edit points: Points) {
+  claim points.size == places.size
+  claim every i in 0..points.size { points.radius[i] >= F64(@thin) }
+
   simd512.enable()
   band.locate(places, edit points)
-  for at in 0..places.size by lanes {
-    for k in 0..lanes { points.radius[at + k] = F64(@thin) }
-  }
+  points.radius.fill(F64(@thin))
 
   if @emblem is some(emblem) { emblem.swell(@swelling, edit points) }
 }
 
+// The same in integers. `points` is scratch space.
+pub fn Pen.follow(self, band: Band, places: Places, edit points: Points, edit dots: Dots) {
+  claim dots.size == places.size
+  claim every i in 0..dots.size { dots.radius[i] >= @thin }
+
+  @locate(band, places, edit points)
+  dots.take_from(points)
+}
+
 // A stroke has one width, so a line swells in steps. They add this much to its radius at the most.
 pub const swell_step = pixel / 2
-
-// Cuts a straight line into as many strokes as it takes to swell from one radius to the other.
-pub inline fn each_part(
-  from: Point,
-  to: Point,
-  from_radius: Int,
-  to_radius: Int,
-  visit: fn(Stroke),
-) {
-  parts = (to_radius - from_radius).abs() / swell_step + 1
-  for i in 0..parts {
-    radius = between(from_radius, to_radius, 2 * i + 1, 2 * parts)
-    visit(Stroke { from: from.toward(to, i, parts), to: from.toward(to, i + 1, parts), radius })
-  }
-}
 
 // Adds the strokes of one lobe between two phases.
 pub fn Pen.trace(self, band: Band, slot: Int, start: Int, end: Int, edit strokes: List<Stroke>) {
@@ -104,11 +104,31 @@ pub fn Pen.trace(self, band: Band, slot: Int, start: Int, end: Int, edit strokes
   for step in start.floor_div(band.step) + 1..=end.ceil_div(band.step) {
     to = band.point(slot, min(step * band.step, end))
     to_radius = @radius_at(to)
-    each_part(from, to, from_radius, to_radius, part => {
-      @add_allowed(part, band.layer, edit strokes)
-    })
-
+    @add_line(from, to, from_radius, to_radius, band.layer, edit strokes)
     (from, from_radius) = (to, to_radius)
+  }
+}
+
+// Cuts a straight line into as many strokes as it takes to swell from one radius to the other.
+pub fn Pen.add_line(
+  self,
+  from: Point,
+  to: Point,
+  from_radius: Int,
+  to_radius: Int,
+  layer: Size,
+  edit strokes: List<Stroke>,
+) {
+  proved require from_radius >= @thin and to_radius >= @thin
+  claim if every s in old strokes { @is_safe(s) } {
+    every s in strokes { @is_safe(s) }
+  }
+
+  parts = (to_radius - from_radius).abs() / swell_step + 1
+  for i in 0..parts {
+    radius = between(from_radius, to_radius, 2 * i + 1, 2 * parts)
+    part = Stroke { from: from.toward(to, i, parts), to: from.toward(to, i + 1, parts), radius }
+    @add_allowed(part, layer, edit strokes)
   }
 }
 
@@ -148,6 +168,10 @@ pub inline fn Verdicts.is_allowed(self, i: Int) -> Bool { @ranks[i] == allowed }
 pub inline fn Verdicts.is_doubtful(self, i: Int) -> Bool { @ranks[i] == doubtful }
 
 inline fn Verdicts.raise(edit self, i: Int, is_doubtful: Bool, is_forbidden: Bool) {
+  claim every j in 0..room {
+    @is_allowed(j) == ((old self).is_allowed(j) and (j != i or not (is_doubtful or is_forbidden)))
+  }
+
   rank = if is_forbidden { forbidden } else if is_doubtful { doubtful } else { allowed }
   @ranks[i] = max(@ranks[i], rank)
 }
@@ -185,11 +209,21 @@ inline fn ends_of(link: Link) -> Extent {
   }
 }
 
+inline fn extent_of_link(link: Link) -> Extent { ends_of(link).grown(link.radius) }
+
 // Returns a rectangle that holds every stroke between two of these dots.
 inline fn extent_of_all(dots: Dots) -> Extent {
+  claim every i in 0..dots.size - 1 { result.holds(extent_of_link(dots.widest_link(i))) }
+
   var left = dots.x[0], top = dots.y[0], right = dots.x[0], bottom = dots.y[0]
   var radius = dots.radius[0]
   for i in 0..dots.size {
+    invariant every done in 0..i {
+      left <= dots.x[done] <= right
+        and top <= dots.y[done] <= bottom
+        and dots.radius[done] <= radius
+    }
+
     (left, right) = (min(left, dots.x[i]), max(right, dots.x[i]))
     (top, bottom) = (min(top, dots.y[i]), max(bottom, dots.y[i]))
     radius = max(radius, dots.radius[i])
@@ -198,28 +232,58 @@ inline fn extent_of_all(dots: Dots) -> Extent {
   Extent { left, top, right, bottom }.grown(radius)
 }
 
-// Judges a batch of strokes. It only looks closely at the boundaries that the batch comes near.
-pub simd fn Pen.judge(self, dots: Dots, layer: Size, edit verdicts: Verdicts) {
+// Whether no stroke that's allowed touches a text area, even at the larger of its two radii.
+pub spec fn Pen.is_text_spared(self, dots: Dots, verdicts: Verdicts) -> Bool {
+  every i in 0..dots.size - 1 {
+    if verdicts.is_allowed(i) { @is_clear(dots.widest_link(i).stroke()) }
+  }
+}
+
+// Judges a batch of strokes by the text areas alone. It only looks closely at those that the batch
+// comes near.
+pub simd fn Pen.judge_by_text(self, dots: Dots, edit verdicts: Verdicts) {
+  claim @is_text_spared(dots, verdicts)
+
   simd512.enable()
   verdicts.ranks.fill(allowed)
+  all = extent_of_all(dots)
+  for at, rect in @reserved {
+    invariant every i in 0..dots.size - 1 {
+      every done in 0..at {
+        not (verdicts.is_allowed(i) and dots.widest_link(i).stroke().touches(@reserved[done]))
+      }
+    }
+
+    area = extent_of(rect)
+    if area.overlaps(all) { verdicts.keep_out(dots, area, i32(@thin)) }
+  }
+}
+
+inline fn Verdicts.keep_out(edit self, dots: Dots, area: Extent, thin: i32) {
+  claim every i in 0..dots.size {
+    if @is_allowed(i) {
+      (old self).is_allowed(i) and not area.overlaps(extent_of_link(dots.widest_link(i)))
+    }
+  }
+
+  // Even a hairline touches the area from anywhere in this.
+  too_near = area.grown(thin - 1)
+  each_lane(dots.size, i => {
+    link = dots.widest_link(i)
+    @raise(i, area.overlaps(extent_of_link(link)), too_near.holds(ends_of(link)))
+  })
+}
+
+// Judges them by the page's edges and the rosettes above them too.
+pub simd fn Pen.judge(self, dots: Dots, layer: Size, edit verdicts: Verdicts) {
+  claim @is_text_spared(dots, verdicts)
+
+  simd512.enable()
+  @judge_by_text(dots, edit verdicts)
   (all, page) = (extent_of_all(dots), extent_of(@page))
   if not page.holds(all) {
     each_lane(dots.size, i => {
-      link = dots.widest_link(i)
-      verdicts.raise(i, not page.holds(ends_of(link).grown(link.radius)), false)
-    })
-  }
-
-  for rect in @reserved {
-    area = extent_of(rect)
-    if not area.overlaps(all) { continue }
-
-    // Even a hairline touches the area from anywhere in this.
-    too_near = area.grown(i32(@thin - 1))
-    each_lane(dots.size, i => {
-      link = dots.widest_link(i)
-      ends = ends_of(link)
-      verdicts.raise(i, area.overlaps(ends.grown(link.radius)), too_near.holds(ends))
+      verdicts.raise(i, not page.holds(extent_of_link(dots.widest_link(i))), false)
     })
   }
 

@@ -56,6 +56,14 @@ pub fn Plate.strip_count(self) -> Size { @height.ceil_div(@strip_rows) }
 pub fn Plate.draw(self, index: Size, edit strip: Strip, edit tracer: Tracer) {
   require index < @strip_count()
 
+  // Whatever the strip and the tracer held before, no pixel of a text area has ink.
+  claim every x: Int, y: Int {
+    if @pen.reserves(x, y) { not strip.is_inked(x, y) }
+  }
+
+  // Every stroke that's drawn is at least a hairline, and is clear of the text areas.
+  claim before Strip.draw(_, chain, _) { chain.is_safe_for(@pen) }
+
   top = index * @strip_rows
   strip.move_to(top, min(top + @strip_rows, @height))
   for (course, filing) in @bands {

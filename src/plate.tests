@@ -205,6 +205,30 @@ test "no pixel that has any part in a text area is inked" (
   }
 }
 
+test "a tracer keeps out of the text even if its pieces were never judged" (
+  number: Text,
+  squares: u16,
+  labels: List<Label>,
+) {
+  design = Design { ..with_labels(labels), border: none }
+  plate = Plate.new(number, design, 64, checkered(squares, design))
+  var strip = Strip.new(plate.width, 0, plate.height), tracer = Tracer.new()
+  for (course, _) in plate.bands {
+    var pieces = List<Piece>()
+    for slot in 0..course.stretches.lobes {
+      for stretch in 0..course.stretches.per_lobe {
+        course.each_piece(slot, stretch, piece => pieces.push(piece))
+      }
+    }
+
+    tracer.draw(plate.pen, course, pieces, edit strip)
+  }
+
+  var bytes = List<u8>(), scratch = List<u8>()
+  strip.print(edit scratch, rows => bytes.extend(rows))
+  expect bytes == plate.printed().bytes
+}
+
 // Calls `visit` with each pixel that a disc overlaps, for as long as it returns true. The disc's
 // center and radius are in quarter pixels.
 fn all_of_disc(x: Int, y: Int, radius: F64, visit: fn(Int, Int) -> Bool) -> Bool {
