@@ -56,6 +56,10 @@ pub fn Plate.strip_count(self) -> Size { @height.ceil_div(@strip_rows) }
 pub fn Plate.draw(self, index: Size, edit strip: Strip, edit tracer: Tracer) {
   require index < @strip_count()
 
+  // Each row of the page is in just one strip.
+  claim strip.width == old strip.width and strip.top == index * @strip_rows
+  claim strip.top + strip.height == min((index + 1) * @strip_rows, @height)
+
   // Whatever the strip and the tracer held before, no pixel of a text area has ink.
   claim every x: Int, y: Int {
     if @pen.reserves(x, y) { not strip.is_inked(x, y) }

@@ -1,5 +1,5 @@
 // A few rows of the one-bit page. src/groups.stet draws on them.
-part ink, groups, stamps, wide, proofs/strip
+part ink, groups, stamps, wide, printing, proofs/strip
 
 import masks
 import cpu/simd512
@@ -124,46 +124,6 @@ inline fn add_ink(
 // Whether a pixel has ink in these words, which are one above another from this corner.
 spec fn is_stamped(ink: [u32; lanes], left: Int, top: Int, x: Int, row: Int) -> Bool {
   top <= row < top + lanes and has_pixel(ink[row - top], x - left)
-}
-
-// This many rows stay in a core's cache on their way to a pipe, and about fill it.
-const print_rows = 32
-
-// Passes on the rows, a few at a time. Each is padded to a whole byte, and a byte's highest bit is
-// its leftmost pixel. `bytes` is scratch space.
-pub fn Strip.print<E>(self, edit bytes: List<u8>, add: fn([u8]) fails E) {
-  size = row_bytes(@width)
-  bytes.grow_to(print_rows * size + 4 * lanes, 0)
-  for row in 0..@height by print_rows {
-    rows = min(print_rows, @height - row)
-    @turn_into_rows(row, rows, size, edit bytes)
-    add(bytes[..rows * size])
-  }
-}
-
-// Turns some rows of each column into rows of `size` bytes.
-simd fn Strip.turn_into_rows(self, first: Pixels, rows: Pixels, size: Pixels, edit bytes: [u8]) {
-  simd512.enable()
-
-  // The last panel runs on into the next rows, so it has to come first.
-  for panel in reverse 0..size.ceil_div(4 * lanes) {
-    for row in 0..rows by lanes {
-      var square = [[u32(0); lanes]; lanes]
-      if @is_used[panel] {
-        for j in 0..lanes {
-          column = @words[(panel * lanes + j) * @height + first + row..][..lanes]
-          for k in 0..lanes { square[j][k] = column[k] }
-        }
-
-        transpose(edit square)
-      }
-
-      for j in 0..lanes {
-        edit line = bytes[(row + j) * size + 4 * lanes * panel..][..4 * lanes]
-        for k in 0..lanes { line.store_be32(4 * k, square[j][k]) }
-      }
-    }
-  }
 }
 
 type Square = [[u32; lanes]; lanes]

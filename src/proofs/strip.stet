@@ -89,3 +89,60 @@ proof fn group_inks_its_strokes(strip: Strip, chain: Chain, i: Lane, group: Grou
 proof fn pixels_of_both(a: u32, b: u32, x: Int) {
   claim has_pixel(a & b, x) == (has_pixel(a, x) and has_pixel(b, x))
 }
+
+// Words that run on past a row's end only spoil bytes that haven't been written yet.
+proof fn one_more_row(
+  strip: Strip,
+  before: [u8],
+  bytes: [u8],
+  first: Pixels,
+  rows: Pixels,
+  size: Pixels,
+  panel: Pixels,
+  done: Size,
+  words: [u32; lanes],
+) {
+  require strip.has_bytes(before, first, rows, size, panel, done)
+  require done * size + panel_bytes * panel + panel_bytes <= bytes.size
+  require is_stored(before, bytes, done * size + panel_bytes * panel, words, lanes)
+  require done >= rows
+    or every k in 0..lanes { words[k] == strip.word(panel * lanes + k, first + done) }
+  claim strip.has_bytes(bytes, first, rows, size, panel, done + 1)
+
+  prove every row in 0..rows {
+    every at in 0..size {
+      if at / panel_bytes > panel or (at / panel_bytes == panel and row <= done) {
+        strip.has_byte(bytes, first, size, row, at)
+      }
+    }
+  } by {
+    prove if row < done { row * size + size <= done * size } else { row * size >= done * size }
+  }
+}
+
+proof fn bytes_show_the_ink(strip: Strip, bytes: [u8], first: Pixels, rows: Pixels) {
+  require first + rows <= strip.height and bytes.size == rows * strip.width.ceil_div(8)
+  require every row in 0..rows {
+    every at in 0..strip.width.ceil_div(8) {
+      strip.has_byte(bytes, first, strip.width.ceil_div(8), row, at)
+    }
+  }
+
+  claim strip.is_shown_by(bytes, first, rows)
+
+  spec size = strip.width.ceil_div(8)
+  prove every row in 0..rows {
+    every x in 0..8 * size {
+      bytes.get(row * size + x / 8) is some(byte)
+        and ((byte >> (7 - x % 8)) & 1 == 1) == strip.is_inked(x, strip.top + first + row)
+    }
+  } by {
+    prove strip.has_byte(bytes, first, size, row, x / 8)
+    pixel_of_byte(strip.word(x / word_pixels, first + row), x % word_pixels)
+  }
+}
+
+proof fn pixel_of_byte(word: u32, x: Int) {
+  require 0 <= x < word_pixels
+  claim ((byte_of(word, x / 8) >> (7 - x % 8)) & 1 == 1) == has_pixel(word, x) by { cases x }
+}
