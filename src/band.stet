@@ -6,16 +6,20 @@
 // so every chain comes back to its first point.
 import cpu/simd
 import cpu/simd512
-import ./exact
-import ./geometry { Length, Point }
+import ./dots { max_coordinate }
+import ./exact { max_dividend }
+import ./geometry { Length, Point, max_length }
 import ./points { Column, Places, Points, each_lane, lanes, room }
 import ./track { Track }
 import ./trig { Sine, float_cos, float_scale, float_sin, turn }
 
 // An edge's radius has one wave for each petal, and two ripples.
 pub data Edge { radius: Length, wave: Length, ripple: Length }
+  where radius.abs() + wave.abs() + ripple.abs() <= max_length
 
 fn Edge.at(self, wave: Sine, ripple: Sine) -> Int {
+  claim -max_length <= result <= max_length
+
   @radius + trig.scale(@wave, wave) + trig.scale(@ripple, ripple)
 }
 
@@ -55,19 +59,41 @@ pub fn Band.point(self, slot: Int, phase: Int) -> Point {
   @point_at(@angle(slot, phase), trig.cos(phase))
 }
 
+// Returns how far around the track a lobe is, from the start of the first slot.
+pub fn Band.along(self, slot: Int, phase: Int) -> Int {
+  // It's small enough to divide in floats, even a few slots past the last.
+  claim if slot.abs() <= max_slot and phase.abs() <= 2 * turn { result.abs() <= max_dividend }
+
+  slot * turn + @advance(phase)
+}
+
+// A batch's slots may run past the last one, and stand for those at the start.
+pub const max_slot = 3 << 15
+
 fn Band.angle(self, slot: Int, phase: Int) -> Int {
-  (slot * turn + @advance(phase)).floor_div(@slots).floor_mod(turn)
+  @along(slot, phase).floor_div(@slots).floor_mod(turn)
 }
 
 // `swing` is 1 on the outer edge, and -1 on the inner one.
 fn Band.point_at(self, angle: Int, swing: Sine) -> Point {
+  require 0 <= angle < turn
+
+  // Whatever the band, `locate` can do the same sums in floats, and a `Dots` can hold the point.
+  claim before trig.scale(length, _) { -trig.max_scaled <= length <= trig.max_scaled }
+  claim before trig.sin(of) { 0 <= of <= trig.max_float_angle }
+  claim result.x.abs() <= max_coordinate and result.y.abs() <= max_coordinate
+
   (wave, ripple) = (trig.cos(@petals * angle), trig.cos(2 * @petals * angle))
   (inner, outer) = (@inner.at(wave, ripple), @outer.at(wave, ripple))
-  @track.point(angle, (inner + outer + trig.scale(outer - inner, swing)) / 2)
+  radius = (inner + outer + trig.scale(outer - inner, swing)) / 2
+  prove -max_length <= radius <= max_length
+  @track.point(angle, radius)
 }
 
 // Finds the places at these phases of consecutive slots' lobes. No phase may be below -2 turns.
 pub simd fn Band.place(self, first_slot: Int, phases: Column, edit places: Places) {
+  require 0 <= first_slot <= max_slot - points.room
+
   simd512.enable()
   simd.enable_gathers()
   (curl, one) = (F64(@curl), F64(trig.one))

@@ -4,7 +4,7 @@ import cpu/simd512
 import ./design { Area, Printer }
 import ./dots { max_radius }
 import ./exact { greater, lesser }
-import ./geometry { Point }
+import ./geometry { Point, max_length }
 import ./pgm { Picture }
 import ./points { Points, each_lane, lanes, room }
 
@@ -14,6 +14,11 @@ pub type Darkness = Int where 0 <= it <= black
 
 // Where the picture lies in one direction: `size` subpixels from `start`.
 type Axis { start: Int, size: Int, samples: Int, samples_per_subpixel: Int }
+  // These keep the products in `first_and_share` under 2^53.
+  where 0 <= start <= 2 * max_length,
+    0 < size <= max_length,
+    0 < samples < 1 << 31,
+    samples_per_subpixel == (samples << scale_bits).ceil_div(size)
 
 const scale_bits = 32
 

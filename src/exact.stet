@@ -1,11 +1,42 @@
 // Integer arithmetic on floats, which vector units can divide and take roots of.
 //
 // An F64 holds every integer under 2^53. These functions take such integers, and give exactly what
-// integer arithmetic would, so every machine still prints the same bits.
+// integer arithmetic would, within the bounds that each states. Those bounds are kept by the types
+// of Band, Track, Pen and Emblem, and by checks in `Strip.find_frames` and `Weave.add_breaks`.
+part proofs/exact
+
+pub const max_dividend = 1 << 47
+pub type Dividend = Int where -max_dividend <= it <= max_dividend
+type Divisor = Int where 1 <= it <= 1 << 30
 
 // Returns `n / divisor`, rounded down, given `1 / divisor`. The half keeps the quotient further
 // from an integer than rounding can move it, as long as n is within 2^50 of zero.
 pub inline fn floor_div(n: F64, reciprocal: F64) -> F64 { ((n + 0.5) * reciprocal).floor() }
+
+pub proof fn floor_div_is_exact(n: Dividend, divisor: Divisor) {
+  claim floor_div(F64(n), 1.0 / F64(divisor)) == F64(n.floor_div(divisor))
+
+  spec whole = n.floor_div(divisor)
+  spec quotient = (F64(n) + 0.5) * (1.0 / F64(divisor))
+  spec (low, high) = (whole * divisor, whole * divisor + divisor)
+  prove low <= n < high
+
+  // Multiplied by the divisor, the quotient is strictly between those two.
+  quotient_is_near(n, divisor)
+  product_is_near(whole, divisor, low)
+  product_is_near(whole + 1, divisor, high)
+  half_is_between(
+    n,
+    low,
+    high,
+    F64(whole) * F64(divisor),
+    quotient * F64(divisor),
+    F64(whole + 1) * F64(divisor),
+  )
+  products_keep_order(quotient, F64(whole), F64(divisor))
+  products_keep_order(F64(whole + 1), quotient, F64(divisor))
+  floor_is(quotient, whole)
+}
 
 pub inline fn ceil_div(n: F64, reciprocal: F64) -> F64 { ((n - 0.5) * reciprocal).ceil() }
 

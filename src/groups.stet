@@ -158,13 +158,18 @@ simd fn Strip.find_frames(self, chain: Chain, index: GroupIndex, edit group: Gro
   }
 
   simd512.enable()
-  var off_page = u32(0)
+  var off_page = u32(0), too_long = u32(0)
   for k in 0..lanes {
-    frame = chain.link(index * lanes + k).frame()
+    link = chain.link(index * lanes + k)
+    frame = link.frame()
     rows = @rows_of(frame)
     is_drawn = chain.draws(index * lanes + k) & (rows.height > 0)
     is_on_page = (frame.left >= 0) & (frame.right <= i32(@width))
     off_page |= u32(is_drawn & (not is_on_page))
+    too_long |= u32(
+      is_drawn
+        & (max((link.next_x - link.x).abs(), (link.next_y - link.y).abs()) > outline.max_stroke)
+    )
     group.left[k] = min(max(frame.left, 0), i32(@width))
     group.top[k] = rows.top
     group.skipped[k] = rows.skipped
@@ -173,6 +178,7 @@ simd fn Strip.find_frames(self, chain: Chain, index: GroupIndex, edit group: Gro
   }
 
   if off_page != 0 { panic("strokes stay on the page") }
+  if too_long != 0 { panic("strokes are short enough for floats") }
   masks.bitmask_x16(
     k => chain.draws(index * lanes + k) & is_wide(chain.link(index * lanes + k).frame())
   )

@@ -2,6 +2,7 @@
 //
 // A side is an arc about the stroke's upper end, a straight edge, and an arc about its lower end.
 // Every pixel that the stroke overlaps is between the sides, which round outward.
+import ./dots
 import ./exact { ceil_div, greater, is_product_less }
 import ./geometry
 import ./points { lanes }
@@ -10,6 +11,13 @@ const pixel = F64(geometry.pixel)
 
 // Slopes and lengths are this much finer than subpixels, where those would be too coarse.
 const fine = 1024.0
+
+// An outline is exact for a stroke that's up to this long each way, with any `dots.Radius`.
+pub const max_stroke = 1 << 19
+
+// No dividend below is much more than the radius times the length in fine units, and `ceil_div` has
+// room for 2^50.
+expect F64(dots.max_radius) * F64(max_stroke) * 2.0.sqrt() * fine < 0.75 * F64(1 << 50)
 
 // A right side. A left side is the right side of the stroke's mirror image. Each x is in pixels.
 pub data Side<T> {

@@ -5,6 +5,7 @@ import ./course { Piece }
 import ./geometry { Point, Rect, Stroke }
 import ./trig
 import ./design { Area, Border, Lines, Page, Printer, Rosette }
+import ./outline
 import ./plain
 import ./pgm { Picture }
 import ./strip { Tray, row_bytes }
@@ -522,6 +523,38 @@ test "the arithmetic fits at the limits of size, pitch and resolution" {
       expect bytes == plain.drawn([strokes[i]], strip.width, row, row + 1)
     })
   }
+}
+
+// The checks that keep the floats exact must never stop a valid design. The longest strokes come
+// with the widest pitch, so this tries all kinds of bands there.
+test "no stroke comes near the limits that are checked as it runs" (number: Text, seed: u32) {
+  var rng = random.new(seed)
+  design = Design {
+    printer: Printer { dpi: 12_800, min_line: 0.01 },
+    page: Page { width: 2000, height: 2000 },
+    lines: Lines { pitch: 20 },
+    border: Border { margin: 0, width: mm(rng.between(140_000, 571_000)) },
+    rosettes: [Rosette { x: 1000, y: 1000, radius: mm(rng.between(140_000, 1_000_000)) }],
+  }
+
+  for band in pattern.bands(number, design) {
+    (slot, crossings) = (rng.below(band.slots), Weave.new(band, 1))
+    for phase in 0..trig.turn by band.step {
+      expect apart(band, slot, phase, phase + band.step) < outline.max_stroke / 4
+    }
+
+    for i in 0..crossings.crossings.size {
+      (phase, next) = (crossings.crossing(band, i).phase, crossings.crossing(band, i + 1).phase)
+      middle = (phase + next) / 2
+      expect max(apart(band, slot, phase, middle), apart(band, slot, middle, next))
+        < weave.max_upper_stroke / 2
+    }
+  }
+}
+
+fn apart(band: Band, slot: Int, phase: Int, other: Int) -> Int {
+  (a, b) = (band.point(slot, phase), band.point(slot, other))
+  max((a.x - b.x).abs(), (a.y - b.y).abs())
 }
 
 // Draws one row of a band's first lobe, and checks it against the plain version's.

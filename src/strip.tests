@@ -158,7 +158,7 @@ test "a strip that's used again has no ink from before, whatever its height was"
     (top, height) = (rng.below(40), rng.below(70))
 
     // A few dots leave most panels unused, and some run on into the next panel.
-    dots = List.filled_by(rng.below(4), _ => {
+    spots = List.filled_by(rng.below(4), _ => {
       radius = 1 + any_length(24 * geometry.pixel, edit rng)
       x = if rng.below(2) == 0 { rng.below(width) } else { panel_pixels * rng.below(4) }
       center = Point {
@@ -170,9 +170,38 @@ test "a strip that's used again has no ink from before, whatever its height was"
     })
 
     strip.move_to(top, top + height)
-    chain.draw_all(dots, full => strip.draw(full, edit tray))
+    chain.draw_all(spots, full => strip.draw(full, edit tray))
     var bytes = List<u8>()
     strip.print(edit scratch, rows => bytes.extend(rows))
-    expect bytes == plain.drawn(dots, width, top, top + height)
+    expect bytes == plain.drawn(spots, width, top, top + height)
+  }
+}
+
+test "so do the longest and widest strokes that floats are trusted with" (seed: u32) {
+  var rng = random.new(seed)
+  [dx, dy] = [0, 0].map(_ => {
+    (outline.max_stroke - rng.below(3)) >> (rng.below(2) * rng.below(21))
+  }) else never
+
+  radius = max((dots.max_radius - rng.below(3)) >> (rng.below(2) * rng.below(21)), 1)
+  corner = radius + rng.below(1000)
+  (from, to) = (Point { x: corner, y: corner }, Point { x: corner + dx, y: corner + dy })
+  stroke = if rng.below(2) == 0 {
+    Stroke { from, to, radius }
+  } else {
+    Stroke { from: Point { x: to.x, y: from.y }, to: Point { x: from.x, y: to.y }, radius }
+  }
+
+  bounds = stroke.bounds()
+  for top in [bounds.top, rng.between(bounds.top, bounds.bottom), max(bounds.bottom - 20, 0)] {
+    expect drawn([stroke], bounds.right, top, top + 20)
+      == plain.drawn([stroke], bounds.right, top, top + 20)
+  }
+}
+
+test "an F32's root rounds down to the integer's, for any stroke that fits in a word" {
+  for root in 1..=word_pixels * geometry.pixel / 2 {
+    expect F32(root * root).sqrt().floor() == F32(root)
+    expect F32(root * root - 1).sqrt().floor() == F32(root - 1)
   }
 }

@@ -42,6 +42,8 @@ pub fn perimeter(half_top: Int, half_side: Int, radius: Int) -> Int {
 // Returns the point that's `radius` out from the rectangle whose corners are the arcs' centers.
 pub fn Track.point(self, angle: Int, radius: Int) -> Point {
   require 0 <= angle < turn
+  claim result.x.abs() <= 2 * max_length + radius.abs()
+    and result.y.abs() <= 2 * max_length + radius.abs()
 
   from_top = min(angle, turn - angle)
   (right, up) = @in_first_quarter(min(from_top, half_turn - from_top), radius)
@@ -52,6 +54,9 @@ pub fn Track.point(self, angle: Int, radius: Int) -> Point {
 }
 
 fn Track.in_first_quarter(self, angle: Int, radius: Int) -> (Int, Int) {
+  proved require 0 <= angle <= quarter_turn
+  claim result.0.abs() <= max_length + radius.abs() and result.1.abs() <= max_length + radius.abs()
+
   if angle < @corner_start {
     return (@half_top * angle / @corner_start, @half_side + radius)
   }

@@ -50,7 +50,11 @@ pub fn sin(angle: Int) -> Sine {
 pub fn cos(angle: Int) -> Sine { sin(angle + quarter_turn) }
 
 // Multiplies a length by a sine, rounding down.
-pub fn scale(length: Int, sine: Int) -> Int { (length * sine) >> sine_bits }
+pub fn scale(length: Int, sine: Int) -> Int {
+  claim if -one <= sine <= one { -length.abs() <= result <= length.abs() }
+
+  (length * sine) >> sine_bits
+}
 
 // The same table for vector code, which pays for each lookup. So one float holds an entry as its
 // nearest integer, and the rise to the next entry as its fraction.
@@ -59,7 +63,9 @@ const rise_scale = 65_536.0
 const packed_sines: List<F64> =
   List.filled_by(table_steps, i => F64(sines[i]) + F64(sines[i + 1] - sines[i]) / rise_scale)
 
-// Returns exactly `sin(angle + quarters * quarter_turn)`, for an angle from 0 to 2^48.
+pub const max_float_angle = 1 << 48
+
+// Returns exactly `sin(angle + quarters * quarter_turn)`, for an angle from 0 to `max_float_angle`.
 pub inline fn float_sin(angle: F64, quarters: Int = 0) -> F64 {
   steps = (angle * (1.0 / F64(step))).floor()
   share = steps.mul_add(-rise_scale, angle * (rise_scale / F64(step)))
@@ -71,7 +77,10 @@ pub inline fn float_sin(angle: F64, quarters: Int = 0) -> F64 {
 
 pub inline fn float_cos(angle: F64) -> F64 { float_sin(angle, quarters: 1) }
 
-// The same as `scale`, for a length under 2^29.
+// A length up to this times a sine has at most 53 bits.
+pub const max_scaled = 1 << 29
+
+// The same as `scale`, for a length up to `max_scaled`.
 pub inline fn float_scale(length: F64, sine: F64) -> F64 {
   (length * (1.0 / F64(one)) * sine).floor()
 }

@@ -15,3 +15,21 @@ test "the sine is within half a millionth of the true one, on and between the en
 test "whole turns change nothing" (angle: i32, turns: i16) {
   expect sin(Int(angle) + Int(turns) * turn) == sin(angle)
 }
+
+test "the floats give the same sine, around every entry and up to the largest angle" {
+  for index in 0..table_steps {
+    for angle in [0, 1, step / 3, step - 1].map(past => index * step + past) {
+      for far in [angle, max_float_angle - turn + angle] {
+        expect float_sin(F64(far)) == F64(sin(far)) and float_cos(F64(far)) == F64(cos(far))
+      }
+    }
+  }
+}
+
+test "they scale exactly, up to the longest length" (below: u16, angle: u32) {
+  for length in [max_scaled - Int(below), Int(below) - max_scaled] {
+    for sine in [sin(Int(angle) * 7919), one - 1, 1 - one] {
+      expect float_scale(F64(length), F64(sine)) == F64(scale(length, sine))
+    }
+  }
+}

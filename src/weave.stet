@@ -16,7 +16,10 @@ pub data Crossing { phase: Int, ahead: Int }
 
 // A lobe's crossings, in order. It goes under at the first, over at the second, and so on. The list
 // is its own mirror image and its size is even, so the other strand always does the opposite.
-pub type Weave { pub readonly crossings: List<Crossing>, pub readonly gap: Int }
+pub type Weave { pub readonly crossings: List<Crossing>, pub readonly gap: Gap }
+
+// The widest gap at the highest resolution is 1,290,330 subpixels.
+type Gap = Int where 0 <= it <= 1 << 21
 
 // Crossings are much further apart than this in any band that has room to show them.
 const scan_step = turn / 4096
@@ -136,18 +139,39 @@ fn Weave.add_breaks(
   (before, after) = (@crossing(band, index - 1).phase, @crossing(band, index + 1).phase)
   for i, mark in upper_marks {
     upper_phase = -between(phase, if mark < 0 { before } else { after }, mark.abs(), 16)
-    (advance, swing) = (band.advance(upper_phase), F64(trig.cos(upper_phase)))
+    (along, swing) = (band.along(first_slot + ahead, upper_phase), F64(trig.cos(upper_phase)))
     for k in 0..search.places.size {
-      search.places.along[k] = F64((first_slot + k + ahead) * turn + advance)
+      search.places.along[k] = F64(along + k * turn)
       search.places.swing[k] = swing
     }
 
     pen.locate(band, search.places, edit search.upper[i])
   }
 
+  if not search.is_upper_short() {
+    panic("the upper strand's strokes are short enough for floats")
+  }
+
   starts = @first_clear(pen, band, first_slot, phase, before, edit search)
   ends = @first_clear(pen, band, first_slot, phase, after, edit search)
   for k in 0..search.places.size { breaks.push(Ends { start: starts[k], end: ends[k] }) }
+}
+
+// `is_near_line` is exact for a stroke that's up to this long each way. A point that's near it then
+// gives products of at most 53 bits, and one that's further off is too far for rounding to matter.
+pub const max_upper_stroke = 1 << 25
+
+simd fn Search.is_upper_short(self) -> Bool {
+  var is_long = u32(0)
+  for j in 1..upper_marks.size {
+    (from, to) = (@upper[j - 1], @upper[j])
+    for i in 0..@places.size {
+      length = greater((to.x[i] - from.x[i]).abs(), (to.y[i] - from.y[i]).abs())
+      is_long |= u32(length > F64(max_upper_stroke))
+    }
+  }
+
+  is_long == 0
 }
 
 // The way from a crossing to its neighbor is divided into parts.
@@ -170,6 +194,9 @@ simd fn Weave.first_clear(
   neighbor: Int,
   edit search: Search,
 ) -> [u8; slots_at_once] {
+  // `Band.place` needs its phases to be in this range.
+  require crossing.abs() <= 2 * turn, neighbor.abs() <= 2 * turn
+
   simd512.enable()
   size = min(search.places.size, slots_at_once)
 
