@@ -7,7 +7,7 @@
 import cpu/simd
 import cpu/simd512
 import ./dots { max_coordinate }
-import ./exact { max_dividend }
+import ./exact { Dividend, max_dividend }
 import ./geometry { Length, Point, max_length }
 import ./points { Column, Places, Points, each_lane, lanes, room }
 import ./track { Track }
@@ -109,33 +109,91 @@ pub simd fn Band.place(self, first_slot: Int, phases: Column, edit places: Place
   }
 }
 
-// Finds exactly the points that `point` would, and leaves their radii as they were.
+// The same as `angle`, given `along`.
+inline fn float_angle(along: F64, per_slot: F64) -> F64 {
+  around = exact.floor_div(along, per_slot)
+  laps = exact.floor_div(around, 1.0 / F64(turn))
+  F64(i32(laps.mul_add(-F64(turn), around + 0.5).to_int_clamped(0, turn)))
+}
+
+inline fn Band.wave_and_ripple(self, angle: F64) -> (F64, F64) {
+  (float_cos(F64(@petals) * angle), float_cos(2.0 * F64(@petals) * angle))
+}
+
+inline fn Band.float_radius(self, wave: F64, ripple: F64, swing: F64) -> F64 {
+  (inner, outer) = (@inner.float_at(wave, ripple), @outer.float_at(wave, ripple))
+  ((inner + outer + float_scale(outer - inner, swing)) * 0.5).trunc()
+}
+
+// What `locate` makes of one place.
+pub spec fn Band.float_point(self, along: F64, swing: F64) -> (F64, F64) {
+  opaque
+
+  angle = float_angle(along, 1.0 / F64(@slots))
+  (wave, ripple) = @wave_and_ripple(angle)
+  @track.float_point(angle, @float_radius(wave, ripple, swing))
+}
+
+// Finds exactly the points that `point` would. It uses their radii as scratch space.
 pub simd fn Band.locate(self, places: Places, edit points: Points) {
+  // A point doesn't depend on the others in its batch.
   claim points.size == places.size
+  claim every i in 0..places.size {
+    identical((points.x[i], points.y[i]), @float_point(places.along[i], places.swing[i]))
+  }
 
   simd512.enable()
   simd.enable_gathers()
   points.size = places.size
-  (per_slot, petals) = (1.0 / F64(@slots), F64(@petals))
 
   // Short loops let the processor overlap many points, where one long loop would keep it waiting.
-  var waves: Column = [0.0; room], ripples: Column = [0.0; room]
-  each_lane(places.size, i => {
-    around = exact.floor_div(places.along[i], per_slot)
-    points.x[i] = (around * (1.0 / F64(turn))).floor().mul_add(-F64(turn), around)
-  })
-
-  each_lane(places.size, i => {
-    waves[i] = float_cos(petals * points.x[i])
-    ripples[i] = float_cos(2.0 * petals * points.x[i])
-  })
-
-  each_lane(places.size, i => {
-    (inner, outer) = (@inner.float_at(waves[i], ripples[i]), @outer.float_at(waves[i], ripples[i]))
-    points.y[i] = ((inner + outer + float_scale(outer - inner, places.swing[i])) * 0.5).trunc()
-  })
-
+  @find_angles(places.size, places.along, edit points.x)
+  @find_waves(places.size, points.x, edit points.y, edit points.radius)
+  @find_radii(places.size, edit points.y, points.radius, places.swing)
   @track.locate(edit points)
+}
+
+inline fn Band.find_angles(self, size: points.Count, along: Column, edit angles: Column) {
+  claim every i in 0..size {
+    identical(angles[i], float_angle(along[i], 1.0 / F64(@slots)))
+  }
+
+  per_slot = 1.0 / F64(@slots)
+  each_lane(size, i => angles[i] = float_angle(along[i], per_slot))
+}
+
+inline fn Band.find_waves(
+  self,
+  size: points.Count,
+  angles: Column,
+  edit waves: Column,
+  edit ripples: Column,
+) {
+  claim every i in 0..size {
+    identical((waves[i], ripples[i]), @wave_and_ripple(angles[i]))
+  }
+
+  each_lane(size, i => (waves[i], ripples[i]) = @wave_and_ripple(angles[i]))
+}
+
+// Replaces each wave with the radius there.
+inline fn Band.find_radii(
+  self,
+  size: points.Count,
+  edit waves: Column,
+  ripples: Column,
+  swings: Column,
+) {
+  claim every i in 0..size {
+    identical(waves[i], @float_radius((old waves)[i], ripples[i], swings[i]))
+  }
+
+  each_lane(size, i => waves[i] = @float_radius(waves[i], ripples[i], swings[i]))
+}
+
+// The point that a batch gives for this phase of a lobe.
+pub spec fn Band.batch_point(self, slot: Int, phase: Int) -> (F64, F64) {
+  @float_point(F64(@along(slot, phase)), F64(trig.cos(phase)))
 }
 
 // Each lobe runs on into the one that starts `strands` slots later, with no gap at all.
@@ -143,11 +201,23 @@ pub proof fn lobes_join(band: Band, slot: Int, phase: Int) {
   require 0 <= slot < band.slots, -turn <= phase <= turn
   claim band.point(slot, phase + turn) == band.point((slot + band.strands) % band.slots, phase)
 
+  // So it does when its points are found in batches.
+  claim identical(
+    band.batch_point(slot, phase + turn),
+    band.batch_point((slot + band.strands) % band.slots, phase),
+  )
+
   spec next = (slot + band.strands) % band.slots
   spec laps = (slot + band.strands) / band.slots
   prove trig.sin(phase + turn) == trig.sin(phase) and trig.cos(phase + turn) == trig.cos(phase)
   laps_change_nothing(next * turn + band.advance(phase), laps, band.slots)
   prove band.angle(slot, phase + turn) == band.angle(next, phase)
+  same_angle_same_point(
+    band,
+    band.along(slot, phase + turn),
+    band.along(next, phase),
+    F64(trig.cos(phase)),
+  )
 }
 
 // After `slots` lobes, a strand is exactly where it was, and so it goes on as it did before.
@@ -167,4 +237,31 @@ proof fn laps_change_nothing(along: Int, laps: Int, slots: Int) {
     == along.floor_div(slots).floor_mod(turn)
 
   prove (along + laps * slots * turn).floor_div(slots) == along.floor_div(slots) + laps * turn
+}
+
+proof fn same_angle_same_point(band: Band, a: Dividend, b: Dividend, swing: F64) {
+  require a.floor_div(band.slots).floor_mod(turn) == b.floor_div(band.slots).floor_mod(turn)
+  claim identical(band.float_point(F64(a), swing), band.float_point(F64(b), swing))
+
+  angle_is_exact(a, band.slots)
+  angle_is_exact(b, band.slots)
+}
+
+proof fn angle_is_exact(along: Dividend, slots: Count) {
+  claim identical(
+    float_angle(F64(along), 1.0 / F64(slots)),
+    F64(along.floor_div(slots).floor_mod(turn)),
+  )
+
+  spec around = along.floor_div(slots)
+  exact.floor_div_is_exact(along, slots)
+  exact.floor_div_is_exact(around, turn)
+  prove identical(exact.floor_div(F64(along), 1.0 / F64(slots)) + 0.5, F64(around) + 0.5)
+  rest_is_exact(around, exact.floor_div(F64(around), 1.0 / F64(turn)))
+}
+
+proof fn rest_is_exact(around: Dividend, laps: F64) {
+  require laps == F64(around.floor_div(turn))
+  claim laps.mul_add(-F64(turn), F64(around) + 0.5).to_int_clamped(0, turn)
+    == around.floor_mod(turn)
 }
