@@ -43,7 +43,7 @@ pub data Band {
   // doubles back in a loop: at the outer edge if it's positive, and otherwise at the inner one.
   curl: Int where -16 * turn <= it <= 16 * turn,
 
-  step: Int where it > 0,  // the longest phase that may be traced as one straight stroke
+  step: Int where 0 < it <= turn,  // the longest phase that may be traced as one straight stroke
 }
 
 // Returns how far around the track a lobe has come at this phase, where `turn` is one slot.

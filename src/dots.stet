@@ -11,6 +11,17 @@ pub type Coordinate = i32 where -max_coordinate <= it <= max_coordinate
 pub const max_radius = 1 << 20
 pub type Radius = i32 where 0 <= it <= max_radius
 
+pub data Dot { x: Coordinate, y: Coordinate, radius: Radius }
+
+// The floats hold integers in these ranges, so nothing is clamped.
+pub inline fn dot_of(x: F64, y: F64, radius: F64) -> Dot {
+  Dot {
+    x: i32(x.to_int_clamped(-max_coordinate, max_coordinate)),
+    y: i32(y.to_int_clamped(-max_coordinate, max_coordinate)),
+    radius: i32(radius.to_int_clamped(0, max_radius)),
+  }
+}
+
 pub data Dots {
   size: Count = 0,
   x: [Coordinate; room] = [0; room],
@@ -18,17 +29,19 @@ pub data Dots {
   radius: [Radius; room] = [0; room],  // the pen's
 }
 
-// Converts a batch, whose floats hold integers in these ranges.
+pub spec fn Dots.get(self, i: Count) -> Dot { Dot { x: @x[i], y: @y[i], radius: @radius[i] } }
+
 pub simd fn Dots.take_from(edit self, points: Points) {
   claim @size == points.size
-  claim every i in 0..@size { @radius[i] == points.radius[i].to_int_clamped(0, max_radius) }
+  claim every i in 0..@size {
+    @get(i) == dot_of(points.x[i], points.y[i], points.radius[i])
+  }
 
   simd512.enable()
   @size = points.size
   each_lane(points.size, i => {
-    @x[i] = i32(points.x[i].to_int_clamped(-max_coordinate, max_coordinate))
-    @y[i] = i32(points.y[i].to_int_clamped(-max_coordinate, max_coordinate))
-    @radius[i] = i32(points.radius[i].to_int_clamped(0, max_radius))
+    dot = dot_of(points.x[i], points.y[i], points.radius[i])
+    (@x[i], @y[i], @radius[i]) = (dot.x, dot.y, dot.radius)
   })
 }
 

@@ -91,63 +91,140 @@ inline fn Axis.first_and_share(self, position: F64) -> (F64, F64) {
   (first, first.mul_add(-256.0, place))
 }
 
-type Swelling = Int where 0 <= it <= max_radius
+pub type Swelling = Int where 0 <= it <= max_radius
+
+// Returns the index of the first of a point's four samples, and the shares of the later ones.
+inline fn Emblem.spot(self, x: F64, y: F64) -> (Int, Share, Share) {
+  (left, right_share) = @across.first_and_share(x)
+  (above, below_share) = @down.first_and_share(y)
+  (
+    above.mul_add(F64(@across.samples), left).to_int_clamped(0, 1 << 52),
+    u16(right_share.to_int_clamped(0, 256)),
+    u16(below_share.to_int_clamped(0, 256)),
+  )
+}
+
+inline fn blend_pairs(
+  upper: u16,
+  lower: u16,
+  right_share: Share,
+  below_share: Share,
+) -> NarrowDarkness {
+  narrow_blend(
+    narrow_blend(upper & 255, upper >> 8, right_share),
+    narrow_blend(lower & 255, lower >> 8, right_share),
+    below_share,
+  )
+}
+
+inline fn swollen(radius: F64, swelling: Swelling, darkness: NarrowDarkness) -> F64 {
+  radius + exact.floor_div(F64(swelling) * F64(darkness), 1.0 / F64(black))
+}
+
+spec fn Emblem.float_darkness(self, x: F64, y: F64) -> NarrowDarkness {
+  opaque
+
+  (corner, right_share, below_share) = @spot(x, y)
+  (upper, lower) = (@pair(corner), @pair(corner + @across.samples))
+  blend_pairs(upper, lower, right_share, below_share)
+}
+
+spec fn Emblem.pair(self, at: Int) -> u16 {
+  if 0 <= at <= @darkness.size - 2 { @darkness.load_le16(at) } else { 0 }
+}
+
+// What `swell` makes of one point's radius.
+pub spec fn Emblem.float_radius(self, swelling: Swelling, x: F64, y: F64, radius: F64) -> F64 {
+  claim if 0.0 <= radius <= F64(max_radius) { result >= radius }
+
+  if @holds(x, y) { swollen(radius, swelling, @float_darkness(x, y)) } else { radius }
+}
 
 // Adds to each point's radius, in proportion to its `darkness`. It adds `swelling` over black.
 pub simd fn Emblem.swell(self, swelling: Swelling, edit points: Points) {
-  claim points.size == old points.size
+  claim identical(points, Points { ..old points, radius: points.radius })
   claim every i in 0..points.size {
-    if 0.0 <= (old points).radius[i] <= F64(max_radius) {
-      points.radius[i] >= (old points).radius[i]
-    }
+    identical(
+      points.radius[i],
+      @float_radius(swelling, points.x[i], points.y[i], (old points).radius[i]),
+    )
   }
 
   simd512.enable()
-  var inside = [0.0; lanes]
-  for at in 0..points.size by lanes {
-    for k in 0..lanes {
-      inside[k] = if @holds(points, at + k) { 1.0 } else { inside[k] }
-    }
+  if not @holds_any(points) { return }
+  darkness = @darkness_of(points)
+  each_lane(points.size, i => {
+    wider = swollen(points.radius[i], swelling, darkness[i])
+    points.radius[i] = if @holds(points.x[i], points.y[i]) { wider } else { points.radius[i] }
+  })
+}
+
+// It may also count a few points past the last.
+inline fn Emblem.holds_any(self, points: Points) -> Bool {
+  claim result or every i in 0..points.size { not @holds(points.x[i], points.y[i]) }
+
+  for group in 0..points.size.ceil_div(lanes) {
+    invariant every i in 0..group * lanes { not @holds(points.x[i], points.y[i]) }
+
+    at = group * lanes
+    if masks.bitmask_x16(k => @holds(points.x[at + k], points.y[at + k])) != 0 { return true }
   }
 
-  if masks.bitmask_x16(k => inside[k] > 0.0) == 0 { return }
+  false
+}
+
+inline fn Emblem.darkness_of(self, points: Points) -> [NarrowDarkness; room] {
+  claim @has_darkness(points, result, points.size)
+
   var corners = [0; room]
   var right_shares: [Share; room] = [0; room]
   var below_shares: [Share; room] = [0; room]
-  each_lane(points.size, i => {
-    (left, right_share) = @across.first_and_share(points.x[i])
-    (above, below_share) = @down.first_and_share(points.y[i])
-    corners[i] = above.mul_add(F64(@across.samples), left).to_int_clamped(0, 1 << 52)
-    right_shares[i] = u16(right_share.to_int_clamped(0, 256))
-    below_shares[i] = u16(below_share.to_int_clamped(0, 256))
-  })
+  each_lane(
+    points.size,
+    i => (corners[i], right_shares[i], below_shares[i]) = @spot(points.x[i], points.y[i]),
+  )
+  prove every i in 0..points.size {
+    (corners[i], right_shares[i], below_shares[i]) == @spot(points.x[i], points.y[i])
+  }
 
   var upper_pairs = [u16(0); room], lower_pairs = [u16(0); room]
   (upper_rows, lower_rows) = (@darkness[..], @darkness[@across.samples..])
   for i in 0..points.size {
+    invariant every done in 0..i {
+      upper_pairs[done] == @pair(corners[done])
+        and lower_pairs[done] == @pair(corners[done] + @across.samples)
+    }
+
     upper_pairs[i] = upper_rows.load_le16(corners[i])
     lower_pairs[i] = lower_rows.load_le16(corners[i])
   }
 
   var darkness: [NarrowDarkness; room] = [0; room]
-  each_lane(points.size, i => {
-    (upper, lower) = (upper_pairs[i], lower_pairs[i])
-    darkness[i] = narrow_blend(
-      narrow_blend(upper & 255, upper >> 8, right_shares[i]),
-      narrow_blend(lower & 255, lower >> 8, right_shares[i]),
-      below_shares[i],
-    )
-  })
+  for group in 0..points.size.ceil_div(lanes) {
+    invariant @has_darkness(points, darkness, group * lanes)
 
-  each_lane(points.size, i => {
-    added = exact.floor_div(F64(swelling) * F64(darkness[i]), 1.0 / F64(black))
-    points.radius[i] += if @holds(points, i) { added } else { 0.0 }
-  })
+    for k in 0..lanes {
+      invariant @has_darkness(points, darkness, group * lanes + k)
+
+      i = group * lanes + k
+      darkness[i] = blend_pairs(upper_pairs[i], lower_pairs[i], right_shares[i], below_shares[i])
+      prove i >= points.size or darkness[i] == @float_darkness(points.x[i], points.y[i])
+    }
+  }
+
+  darkness
 }
 
-inline fn Emblem.holds(self, points: Points, i: Int) -> Bool {
-  @across.holds(points.x[i]) & @down.holds(points.y[i])
+spec fn Emblem.has_darkness(
+  self,
+  points: Points,
+  darkness: [NarrowDarkness; room],
+  done: Int,
+) -> Bool {
+  every i in 0..min(done, points.size) { darkness[i] == @float_darkness(points.x[i], points.y[i]) }
 }
+
+inline fn Emblem.holds(self, x: F64, y: F64) -> Bool { @across.holds(x) & @down.holds(y) }
 
 type NarrowDarkness = i32 where 0 <= it <= black
 type Share = u16 where it <= 256

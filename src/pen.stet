@@ -5,7 +5,7 @@
 import cpu/simd512
 import ./band { Band }
 import ./design { Design }
-import ./dots { Dots, Link, max_radius }
+import ./dots { Dot, Dots, Link, dot_of, max_radius }
 import ./emblem { Emblem, black }
 import ./exact { greater }
 import ./geometry { Point, Rect, Stroke, between, pixel }
@@ -67,10 +67,31 @@ pub fn Pen.radius_at(self, point: Point) -> Int {
   if @emblem is some(emblem) { @thin + @swelling * emblem.darkness(point) / black } else { @thin }
 }
 
+spec fn Pen.float_radius(self, x: F64, y: F64) -> F64 {
+  if @emblem is some(emblem) {
+    emblem.float_radius(@swelling, x, y, F64(@thin))
+  } else {
+    F64(@thin)
+  }
+}
+
+// What `follow` makes of one place, in any batch.
+pub spec fn Pen.dot(self, band: Band, along: F64, swing: F64) -> Dot {
+  opaque
+
+  claim result.radius >= @thin
+
+  (x, y) = band.float_point(along, swing)
+  dot_of(x, y, @float_radius(x, y))
+}
+
 // Finds the points at these places, with the pen's radius at each.
 pub simd fn Pen.locate(self, band: Band, places: Places, edit points: Points) {
   claim points.size == places.size
-  claim every i in 0..points.size { points.radius[i] >= F64(@thin) }
+  claim every i in 0..points.size {
+    (x, y) = band.float_point(places.along[i], places.swing[i])
+    identical((points.x[i], points.y[i], points.radius[i]), (x, y, @float_radius(x, y)))
+  }
 
   simd512.enable()
   band.locate(places, edit points)
@@ -82,7 +103,7 @@ pub simd fn Pen.locate(self, band: Band, places: Places, edit points: Points) {
 // The same in integers. `points` is scratch space.
 pub fn Pen.follow(self, band: Band, places: Places, edit points: Points, edit dots: Dots) {
   claim dots.size == places.size
-  claim every i in 0..dots.size { dots.radius[i] >= @thin }
+  claim every i in 0..dots.size { dots.get(i) == @dot(band, places.along[i], places.swing[i]) }
 
   @locate(band, places, edit points)
   dots.take_from(points)

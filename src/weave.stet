@@ -62,21 +62,27 @@ pub data Span { start: Int, end: Int }
 pub type Stretches {
   pub readonly lobes: Size,
   pub readonly per_lobe: Size,
-  phases: List<Int>,  // of the crossings, and then of the next lobe's first
-  ends: List<Ends>,   // a lobe at a time
-}
+  phases: List<Phase>,  // of the crossings, and then of the next lobe's first
+  ends: List<Ends>,     // a lobe at a time
+} where phases.size == 2 * per_lobe + 1, ends.size == lobes * per_lobe
+
+pub type Phase = Int where 0 <= it <= 2 * turn
 
 // A stretch passes over one crossing. This is how many parts of the way to that one its two ends
 // are, from the crossings before and after it. A break's ends are measured in the same way.
 type Ends { start: u8, end: u8 }
 
 pub fn Stretches.get(self, lobe: Int, index: Int) -> Span {
+  require 0 <= lobe < @lobes, 0 <= index < @per_lobe
+  claim never panics
+  claim 0 <= result.start <= 2 * turn and 0 <= result.end <= 2 * turn
+
   Ends { start, end } = @ends[lobe * @per_lobe + index]
   [before, over, after] = @phases[2 * index..][..3] else never
   Span { start: between(before, over, start, parts), end: between(after, over, end, parts) }
 }
 
-pub fn Stretches.last_phase(self) -> Int { @phases[@phases.size - 1] }
+pub fn Stretches.last_phase(self) -> Phase { @phases[@phases.size - 1] }
 
 pub fn Weave.stretches(self, pen: Pen, band: Band, first_slot: Int, lobes: Size) -> Stretches {
   if @crossings.is_empty() {
@@ -107,7 +113,7 @@ pub fn Weave.stretches(self, pen: Pen, band: Band, first_slot: Int, lobes: Size)
     }
   }
 
-  phases = List.filled_by(@crossings.size + 1, i => @crossing(band, i).phase)
+  phases = List.filled_by(@crossings.size + 1, i => Phase(@crossing(band, i).phase))
   Stretches { lobes, per_lobe, phases, ends }
 }
 
