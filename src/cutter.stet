@@ -3,26 +3,16 @@ import masks
 import cpu/simd512
 import ./course { Batch, Course, Piece }
 import ./dots { Dots }
+import ./filing { Cut, Filing }
 import ./geometry { Stroke }
 import ./pen { Pen, Verdicts }
 import ./points { Points, each_bit, each_lane, max_points, room }
 
-// A band's pieces, in order of their strips. A stroke that reaches two strips is filed under both.
+// A stroke that reaches two strips is filed under both.
 //
-// A piece's strokes are all allowed, and so needn't be checked again. But a piece of no steps
-// stands for one stroke that's so near a boundary that it has to be checked a pixel at a time.
-pub type Filing {
-  first_strip: Int,
-  starts: List<Size>,  // where each strip's pieces start, and then where the last one's end
-  pieces: List<Piece>,
-}
-
-pub fn Filing.pieces_in(self, strip: Int) -> [Piece] {
-  i = strip - @first_strip
-  if 0 <= i < @starts.size - 1 { @pieces[@starts[i]..@starts[i + 1]] } else { @pieces[..0] }
-}
-
-pub fn Filing.new(pen: Pen, course: Course, strip_rows: Size) -> Filing {
+// A piece's strokes are all allowed. But a piece of no steps stands for one stroke that's so near a
+// boundary that it has to be checked a pixel at a time.
+pub fn file(pen: Pen, course: Course, strip_rows: Size) -> Filing {
   var cutter = Cutter { strip_rows, batch: Batch.new() }
   for slot in 0..course.stretches.lobes {
     for stretch in 0..course.stretches.per_lobe {
@@ -34,29 +24,7 @@ pub fn Filing.new(pen: Pen, course: Course, strip_rows: Size) -> Filing {
   }
 
   cutter.cut(pen, course)
-  sorted_by_strip(cutter.found)
-}
-
-type Cut { strip: u32, piece: Piece }
-
-fn sorted_by_strip(cuts: [Cut]) -> Filing {
-  [one, ..] = cuts else return Filing { first_strip: 0, starts: [], pieces: [] }
-  var first = one.strip, last = one.strip
-  for cut in cuts {
-    (first, last) = (min(first, cut.strip), max(last, cut.strip))
-  }
-
-  // Each strip is filled from its end, which leaves that mark at its start.
-  var starts = List<Size>.filled(last - first + 2, 0), pieces = List.filled(cuts.size, one.piece)
-  for cut in cuts { starts[cut.strip - first] += 1 }
-  for i in 1..starts.size { starts[i] += starts[i - 1] }
-  for cut in reverse cuts {
-    edit start = starts[cut.strip - first]
-    start -= 1
-    pieces[start] = cut.piece
-  }
-
-  Filing { first_strip: first, starts, pieces }
+  Filing.new(cutter.found)
 }
 
 type Cutter {

@@ -1,9 +1,10 @@
 // A page that's ready to print, of which any strip can be made without the others.
 import parallel
 import ./course { Course }
-import ./cutter { Filing }
+import ./cutter
 import ./design { Design }
 import ./emblem { Emblem }
+import ./filing { Filing }
 import ./pattern
 import ./pen { Pen }
 import ./strip { Strip }
@@ -37,7 +38,7 @@ pub fn Plate.new(
   bands = parallel.map(pattern.bands(number, design), band => {
     weave = Weave.new(band, design.printer.clearance(design.lines.gap))
     course = Course.new(band, weave.stretches(pen, band, 0, band.slots))
-    filing = Filing.new(pen, course, strip_rows)
+    filing = cutter.file(pen, course, strip_rows)
     (course, filing)
   })
 

@@ -455,7 +455,7 @@ test "lines swell where the emblem is dark, and nowhere else" (number: Text) {
 fn check_first_lobe(pen: Pen, weave: Weave, band: Band, width: Size) {
   course = Course.new(band, weave.stretches(pen, band, 0, 1))
   expect course.stretches.last_phase() / band.step < 20_000
-  filing = Filing.new(pen, course, 2)
+  filing = cutter.file(pen, course, 2)
   var strokes = List<Stroke>(), tracer = Tracer.new(), scratch = List<u8>()
   for span in plain.stretches(weave, pen, band, 0) {
     pen.trace(band, 0, span.start, span.end, edit strokes)
@@ -563,7 +563,7 @@ fn row_of_first_lobe(design: Design, band: Band, row: Size) -> Bitmap {
   weave = Weave.new(band, design.printer.clearance(design.lines.gap))
   course = Course.new(band, weave.stretches(pen, band, 0, 1))
   var strip = Strip.new(width, row, row + 1), tracer = Tracer.new()
-  tracer.draw(pen, course, Filing.new(pen, course, 1).pieces_in(row), edit strip)
+  tracer.draw(pen, course, cutter.file(pen, course, 1).pieces_in(row), edit strip)
   var bytes = List<u8>(), scratch = List<u8>(), strokes = List<Stroke>()
   strip.print(edit scratch, rows => bytes.extend(rows))
   for span in plain.stretches(weave, pen, band, 0) {
