@@ -49,7 +49,8 @@ pub spec fn Course.span(self, slot: Int, stretch: Int) -> Span {
 // Whether any part of the step is in its stretch.
 pub spec fn Course.has(self, step: Step) -> Bool {
   span = @span(step.slot, step.stretch)
-  0 <= step.slot < 1 << 16
+  0 <= step.slot < @stretches.lobes
+    and 0 <= step.stretch < @stretches.per_lobe
     and 0 <= step.number
     and span.start < (step.number + 1) * @band.step
     and step.number * @band.step < span.end
@@ -85,14 +86,20 @@ pub spec fn Course.has_piece(self, piece: Piece) -> Bool {
   piece.steps > 0 and @has(piece.step(0)) and @has(piece.step(piece.steps - 1))
 }
 
-// Calls `visit` with the pieces that make up a stretch, each of which fits in a batch.
-pub fn Course.each_piece(self, slot: Int, stretch: Int, visit: fn(Piece)) {
-  Span { start, end } = @stretches.get(slot, stretch)
-  last = end.ceil_div(@band.step)
-  for first in start / @band.step..last by max_points - 1 {
-    steps = u8(min(last - first, max_points - 1))
-    visit(Piece { slot: u16(slot), first_step: u16(first), steps, stretch: u8(stretch) })
+pub spec fn Piece.has(self, step: Step) -> Bool {
+  step.slot == @slot and step.stretch == @stretch and 0 <= step.number - @first_step < @steps
+}
+
+// Returns the number of a stretch's first step, and of the one after its last.
+pub fn Course.steps(self, slot: Size, stretch: Size) -> (Int, Int) {
+  claim every step: Step {
+    if step.slot == slot and step.stretch == stretch {
+      @has(step) == (result.0 <= step.number < result.1)
+    }
   }
+
+  Span { start, end } = @stretches.get(slot, stretch)
+  (start / @band.step, end.ceil_div(@band.step))
 }
 
 pub fn Course.phases(self, piece: Piece) -> Span {

@@ -1,120 +1,420 @@
 // Cuts a band's strands into pieces at the edges of the strips, and files each under its strip.
+part proofs/cutter
+
 import masks
 import cpu/simd512
-import ./course { Batch, Course, Piece }
-import ./dots { Dots }
-import ./filing { Cut, Filing }
-import ./geometry { Stroke }
+import ./course { Batch, Course, Piece, Step }
+import ./dots { Dots, Link }
+import ./filing { Cut, Filing, pieces_for }
+import ./geometry { Rect, Stroke }
 import ./pen { Pen, Verdicts }
-import ./points { Points, each_bit, each_lane, max_points, room }
+import ./points { Count, Points, each_bit, max_points, room }
+import ./runs { Marks, is_marked }
+
+pub type StripRows = Int where 1 <= it <= 4096
+
+// A step's stroke, at the larger of its two radii.
+pub spec fn stroke_of(pen: Pen, course: Course, step: Step) -> Link {
+  opaque
+
+  (start, end) = (course.start_of(step), course.end_of(step))
+  (from, to) = (pen.dot(course.band, start.0, start.1), pen.dot(course.band, end.0, end.1))
+  Link { x: from.x, y: from.y, next_x: to.x, next_y: to.y, radius: max(from.radius, to.radius) }
+}
+
+pub spec fn reaches(link: Link, strip: Int, strip_rows: Int) -> Bool {
+  link.frame().top < (strip + 1) * strip_rows and strip * strip_rows < link.frame().bottom
+}
+
+// Whether these are just the pieces that reach a strip. That leaves out the strokes that are next
+// to a boundary, which `cuts_for_parts` files.
+pub spec fn are_pieces_of(
+  pen: Pen,
+  course: Course,
+  pieces: [Piece],
+  strip: Int,
+  strip_rows: Int,
+) -> Bool {
+  (every piece in pieces { all_reach(pen, course, piece, strip, strip_rows) })
+    and every step: Step {
+      if is_needed(pen, course, step, strip, strip_rows) {
+        any piece in pieces { piece.has(step) }
+      }
+    }
+}
+
+pub spec fn all_reach(pen: Pen, course: Course, piece: Piece, strip: Int, strip_rows: Int) -> Bool {
+  every n in 0..Int(piece.steps) {
+    course.has(piece.step(n)) and reaches(stroke_of(pen, course, piece.step(n)), strip, strip_rows)
+  }
+}
+
+pub spec fn is_needed(pen: Pen, course: Course, step: Step, strip: Int, strip_rows: Int) -> Bool {
+  link = stroke_of(pen, course, step)
+  course.has(step)
+    and pen.is_in_the_open(link, course.band.layer)
+    and reaches(link, strip, strip_rows)
+}
 
 // A stroke that reaches two strips is filed under both.
 //
 // A piece's strokes are all allowed. But a piece of no steps stands for one stroke that's so near a
 // boundary that it has to be checked a pixel at a time.
-pub fn file(pen: Pen, course: Course, strip_rows: Size) -> Filing {
-  var cutter = Cutter { strip_rows, batch: Batch.new() }
+pub fn file(pen: Pen, course: Course, strip_rows: StripRows) -> Filing {
+  claim every strip: Size {
+    are_pieces_of(pen, course, result.pieces_in(strip), strip, strip_rows)
+  }
+
+  var cutter = Cutter { strip_rows, lot: Lot { batch: Batch.new() } }
   for slot in 0..course.stretches.lobes {
+    invariant cutter.strip_rows == strip_rows and cutter.is_sound(pen, course)
+    invariant every step: Step {
+      if course.has(step) and step.slot < slot { cutter.has_taken(pen, course, step) }
+    }
+
     for stretch in 0..course.stretches.per_lobe {
-      course.each_piece(slot, stretch, piece => {
-        if not cutter.batch.has_room_for(piece) { cutter.cut(pen, course) }
-        cutter.add(course, piece)
-      })
+      invariant cutter.strip_rows == strip_rows and cutter.is_sound(pen, course)
+      invariant every step: Step {
+        if course.has(step) and step.slot < slot + Int(step.stretch < stretch) {
+          cutter.has_taken(pen, course, step)
+        }
+      }
+
+      cutter.add_stretch(pen, course, slot, stretch)
     }
   }
 
   cutter.cut(pen, course)
+  prove every strip: Size {
+    are_pieces_of(pen, course, pieces_for(cutter.found, strip), strip, strip_rows)
+  } by {
+    cuts_make_pieces(pen, course, cutter.found, strip, strip_rows)
+  }
+
   Filing.new(cutter.found)
 }
 
-type Cutter {
-  strip_rows: Size,
+// A batch that knows which piece each of its points came from.
+type Lot {
   batch: Batch,
-  points: Points = Points {},
-  dots: Dots = Dots {},
-  verdicts: Verdicts = Verdicts {},
-
-  // The batch's pieces, each with the index of its first point, and the one that owns each point.
-  sources: List<(Piece, Int)> = [],
-  owners: [u8; room] = [0; room],
-
-  found: List<Cut> = [],
+  sources: List<(Piece, Int)> = [],  // each piece, with the index of its first point
+  owners: [u8; room] = [0; room],    // each point's source
 }
 
-fn Cutter.add(edit self, course: Course, piece: Piece) {
+fn Lot.add(edit self, course: Course, piece: Piece) {
+  proved require @is_sound(course) and course.has_piece(piece)
+  claim @is_sound(course)
+  claim every step: Step {
+    if (old self).has(step) or piece.has(step) { @has(step) }
+  }
+
   first = @batch.places.size
   @batch.add(course, piece)
   @owners[first..@batch.places.size].fill(u8(@sources.size))
   @sources.push((piece, first))
+  prove every i in 0..first {
+    if (old self).batch.joins(i) { @step(i) == (old self).step(i) }
+  }
+
+  prove every i in first..@batch.places.size { @step(i) == piece.step(i - first) }
+  prove every i in first..@batch.places.size - 1 {
+    @batch.is_step(i, course, piece.step(i - first))
+  }
+
+  prove every step: Step {
+    if piece.has(step) { @has(step) }
+  } by {
+    prove @batch.joins(first + step.number - piece.first_step)
+      and @step(first + step.number - piece.first_step) == step
+  }
 }
 
 // Returns the piece that has these strokes of the batch.
-fn Cutter.piece(self, start: Int, end: Int) -> Piece {
+fn Lot.piece(self, start: Count, end: Int) -> Piece {
+  claim result.steps == end - start and result.step(0) == @step(start)
+
   (source, first) = @sources[@owners[start]]
   Piece { ..source, first_step: u16(source.first_step + start - first), steps: u8(end - start) }
 }
 
-// Traces the batch, adds its pieces to those that have been found, and empties it.
-simd fn Cutter.cut(edit self, pen: Pen, course: Course) {
-  simd512.enable()
-  pen.follow(course.band, @batch.places, edit @points, edit @dots)
-  pen.judge(@dots, course.band.layer, edit @verdicts)
+type Cutter {
+  strip_rows: StripRows,
+  lot: Lot,
+  points: Points = Points {},
+  dots: Dots = Dots {},
+  verdicts: Verdicts = Verdicts {},
+  found: List<Cut> = [],
+}
 
-  // These are the rows that each allowed stroke reaches. Any other stroke is given none.
-  var tops = [i32.max_value(); room], bottoms = [i32(0); room], doubts = [false; room]
-  each_lane(@dots.size, i => {
-    frame = @dots.widest_link(i).frame()
-    is_stroke = @batch.is_joined[i] & (i < @dots.size)
-    is_allowed = is_stroke & @verdicts.is_allowed(i)
-    doubts[i] = is_stroke & @verdicts.is_doubtful(i)
-    tops[i] = if is_allowed { frame.top } else { i32.max_value() }
-    bottoms[i] = if is_allowed { frame.bottom } else { 0 }
-  })
-
-  for at in 0..max_points by 64 {
-    each_bit(masks.bitmask_x64(k => doubts[at + k]), k => @add_doubtful(pen, course, at + k))
+fn Cutter.add_stretch(edit self, pen: Pen, course: Course, slot: Size, stretch: Size) {
+  proved require @is_sound(pen, course)
+  claim @strip_rows == old @strip_rows and @is_sound(pen, course)
+  claim every step: Step {
+    if (old self).has_taken(pen, course, step)
+        or (course.has(step) and step.slot == slot and step.stretch == stretch) {
+      @has_taken(pen, course, step)
+    }
   }
 
-  var highest = i32.max_value(), lowest = i32(0)
-  for i in 0..max_points {
-    (highest, lowest) = (min(highest, tops[i]), max(lowest, bottoms[i]))
-  }
-
-  // A piece starts or ends wherever a stroke is in the strip and the one before isn't, or the
-  // reverse. The last point has no stroke, so each piece does end.
-  var edges = [u8(0); max_points]
-  for strip in highest / @strip_rows..Int(lowest).ceil_div(@strip_rows) {
-    (top, bottom) = (i32(strip * @strip_rows), i32((strip + 1) * @strip_rows))
-    var count = 0, carry = u64(0)
-    for at in 0..max_points by 64 {
-      inside = masks.bitmask_x64(k => (tops[at + k] < bottom) & (top < bottoms[at + k]))
-      var changes = inside ^ ((inside <<% 1) | carry)
-      carry = inside >> 63
-      while changes != 0 {
-        edges[count] = u8(at + masks.first_set_bit(changes))
-        count += 1
-        changes = masks.clear_first_set_bit(changes)
+  (start, end) = course.steps(slot, stretch)
+  var first = start
+  while first < end {
+    invariant start <= first and @strip_rows == old @strip_rows and @is_sound(pen, course)
+    invariant every step: Step {
+      if (old self).has_taken(pen, course, step)
+          or (step.slot == slot and step.stretch == stretch and start <= step.number < first) {
+        @has_taken(pen, course, step)
       }
     }
 
-    for i in 0..count by 2 {
-      @found.push(Cut { strip: u32(strip), piece: @piece(edges[i], edges[i + 1]) })
+    steps = min(end - first, max_points - 1)
+    piece = Piece {
+      slot: u16(slot),
+      first_step: u16(first),
+      steps: u8(steps),
+      stretch: u8(stretch),
+    }
+
+    if not @lot.batch.has_room_for(piece) { @cut(pen, course) }
+    @lot.add(course, piece)
+    first += steps
+  }
+}
+
+// Traces the batch, adds its pieces to those that have been found, and empties it.
+simd fn Cutter.cut(edit self, pen: Pen, course: Course) {
+  proved require @is_sound(pen, course)
+  claim @strip_rows == old @strip_rows and @is_sound(pen, course)
+  claim every step: Step {
+    if (old self).has_taken(pen, course, step) { is_found(pen, course, @found, @strip_rows, step) }
+  }
+
+  simd512.enable()
+  pen.follow(course.band, @lot.batch.places, edit @points, edit @dots)
+  pen.judge(@dots, course.band.layer, edit @verdicts)
+  prove every i in 0..max_points {
+    if @lot.batch.joins(i) { @dots.widest_link(i) == stroke_of(pen, course, @lot.step(i)) }
+  } by {
+    prove @dots.get(i) == pen.dot(course.band, @lot.batch.place(i).0, @lot.batch.place(i).1)
+    prove @dots.get(i + 1)
+      == pen.dot(course.band, @lot.batch.place(i + 1).0, @lot.batch.place(i + 1).1)
+  }
+
+  cut_doubtful(pen, course, @lot, @verdicts, @strip_rows, edit @found)
+  cut_allowed(pen, course, @lot, reach_of(@lot.batch, @dots, @verdicts), @strip_rows, edit @found)
+  @lot.batch.clear()
+  @lot.sources.clear()
+}
+
+// The rows that each of a batch's allowed strokes reaches. Any other stroke is given none.
+type Reach { tops: [i32; room] = [i32.max_value(); room], bottoms: [i32; room] = [0; room] }
+
+inline fn reach_of(batch: Batch, dots: Dots, verdicts: Verdicts) -> Reach {
+  claim every i in 0..max_points {
+    result.is_right(i, batch.joins(i) and verdicts.is_allowed(i), dots.widest_link(i))
+  }
+
+  var reach = Reach {}
+  for i in 0..batch.places.size {
+    invariant every j in 0..max_points {
+      reach.is_right(j, j < i and batch.joins(j) and verdicts.is_allowed(j), dots.widest_link(j))
+    }
+
+    frame = dots.widest_link(i).frame()
+    is_allowed = batch.is_joined[i] & verdicts.is_allowed(i)
+    reach.tops[i] = if is_allowed { frame.top } else { i32.max_value() }
+    reach.bottoms[i] = if is_allowed { frame.bottom } else { 0 }
+  }
+
+  reach
+}
+
+// Adds a cut for each run of strokes that reach the same strip.
+inline fn cut_allowed(
+  pen: Pen,
+  course: Course,
+  lot: Lot,
+  reach: Reach,
+  strip_rows: StripRows,
+  edit found: List<Cut>,
+) {
+  proved require lot.is_sound(course)
+    and reach.is_of(pen, course, lot)
+    and are_needed(pen, course, found, strip_rows)
+  claim are_needed(pen, course, found, strip_rows) and (old found).is_prefix_of(found)
+  claim every i in 0..max_points {
+    if lot.batch.joins(i) { is_found(pen, course, found, strip_rows, lot.step(i)) }
+  }
+
+  var highest = i32.max_value(), lowest = i32(0)
+  for at in 0..max_points {
+    invariant lowest >= 0
+      and every i in 0..at { highest <= reach.tops[i] and reach.bottoms[i] <= lowest }
+
+    (highest, lowest) = (min(highest, reach.tops[at]), max(lowest, reach.bottoms[at]))
+  }
+
+  var edges = [u8(0); max_points]
+  (first, end) = (Int(highest) / strip_rows, Int(lowest).ceil_div(strip_rows))
+  for strip in first..end {
+    invariant are_needed(pen, course, found, strip_rows) and (old found).is_prefix_of(found)
+    invariant every done in first..strip {
+      every i in 0..max_points {
+        if reach.has(i, done, strip_rows) { has_cut(found, done, lot.step(i)) }
+      }
+    }
+
+    spec before = found
+    marks = reach.marks(u32(strip), strip_rows)
+    count = runs.find_edges(marks, edit edges)
+    add_runs(
+      pen,
+      course,
+      lot,
+      proof_only(marks),
+      edges[..count],
+      u32(strip),
+      strip_rows,
+      edit found,
+    )
+    proof cuts_stay(before, found)
+  }
+
+  prove every i in 0..max_points {
+    every strip: Size {
+      if reach.has(i, strip, strip_rows) { first <= strip < end }
+    }
+  }
+}
+
+inline fn Reach.marks(self, strip: u32, strip_rows: StripRows) -> Marks {
+  claim every i in 0..max_points { is_marked(result, i) == @has(i, strip, strip_rows) }
+
+  (top, bottom) = (i32(Int(strip) * strip_rows), i32((Int(strip) + 1) * strip_rows))
+  var marks: Marks = [0; max_points / 64]
+  for word in 0..max_points / 64 {
+    invariant every i in 0..word * 64 { is_marked(marks, i) == @has(i, strip, strip_rows) }
+
+    at = word * 64
+    marks[word] = masks.bitmask_x64(k => (@tops[at + k] < bottom) & (top < @bottoms[at + k]))
+  }
+
+  marks
+}
+
+inline fn add_runs(
+  pen: Pen,
+  course: Course,
+  lot: Lot,
+  marks: ProofOnly<Marks>,
+  edges: [u8],
+  strip: u32,
+  strip_rows: StripRows,
+  edit found: List<Cut>,
+) {
+  proved require lot.is_sound(course) and runs.are_edges(marks, edges, max_points)
+  proved require are_needed(pen, course, found, strip_rows)
+  proved require every i in 0..max_points {
+    if is_marked(marks, i) {
+      lot.batch.joins(i) and reaches(stroke_of(pen, course, lot.step(i)), strip, strip_rows)
     }
   }
 
-  @batch.clear()
-  @sources.clear()
+  claim are_needed(pen, course, found, strip_rows) and (old found).is_prefix_of(found)
+  claim every i in 0..max_points {
+    if is_marked(marks, i) { has_cut(found, strip, lot.step(i)) }
+  }
+
+  // The last point has no stroke, so each run does end.
+  prove not is_marked(marks, max_points - 1) and edges.size % 2 == 0
+  for run in 0..edges.size / 2 {
+    invariant are_needed(pen, course, found, strip_rows) and (old found).is_prefix_of(found)
+    invariant every j in 0..2 * run {
+      every i in Int(edges[j])..runs.end_of(edges, j, max_points) {
+        if j % 2 == 0 { has_cut(found, strip, lot.step(i)) }
+      }
+    }
+
+    spec before = found
+    (start, end) = (Int(edges[2 * run]), Int(edges[2 * run + 1]))
+    piece = lot.piece(start, end)
+    prove every i in start..end { is_marked(marks, i) }
+    proof run_is_a_piece(lot, course, start, end, piece)
+    prove all_reach(pen, course, piece, strip, strip_rows) by {
+      prove every n in 0..end - start {
+        is_marked(marks, start + n) and lot.step(start + n) == piece.step(n)
+      }
+    }
+
+    found.push(Cut { strip, piece })
+    proof cuts_stay(before, found)
+    prove every i in start..end { found[before.size].piece.has(lot.step(i)) }
+  }
 }
 
-// Files a stroke under the strips that the allowed parts of it reach.
-fn Cutter.add_doubtful(edit self, pen: Pen, course: Course, i: Int) {
-  piece = @piece(i, i + 1)
-  var allowed = List<Stroke>()
-  phases = course.phases(piece)
-  pen.trace(course.band, piece.slot, phases.start, phases.end, edit allowed)
-  top = allowed.map(stroke => stroke.bounds().top).min() else return
-  bottom = allowed.map(stroke => stroke.bounds().bottom).max() else return
-  for strip in top / @strip_rows..bottom.ceil_div(@strip_rows) {
-    @found.push(Cut { strip: u32(strip), piece: Piece { ..piece, steps: 0 } })
+// Adds the cuts for each stroke that has to be checked a pixel at a time.
+inline fn cut_doubtful(
+  pen: Pen,
+  course: Course,
+  lot: Lot,
+  verdicts: Verdicts,
+  strip_rows: StripRows,
+  edit found: List<Cut>,
+) {
+  claim (old found).is_prefix_of(found)
+  claim every i in old found.size..found.size { found[i].piece.steps == 0 }
+
+  for at in 0..max_points by 64 {
+    doubtful = masks.bitmask_x64(k => lot.batch.is_joined[at + k] & verdicts.is_doubtful(at + k))
+    each_bit(doubtful, k => {
+      if at + k < lot.batch.places.size {
+        piece = lot.piece(at + k, at + k + 1)
+        phases = course.phases(piece)
+        var parts = List<Stroke>()
+        pen.trace(course.band, piece.slot, phases.start, phases.end, edit parts)
+        found.append(
+          cuts_for_parts(Piece { ..piece, steps: 0 }, parts.map(part => part.bounds()), strip_rows)
+        )
+      }
+    })
   }
+}
+
+// Files a stroke under just the strips that the allowed parts of it reach, given their bounds.
+fn cuts_for_parts(piece: Piece, parts: [Rect], strip_rows: StripRows) -> List<Cut> {
+  claim every cut in result {
+    cut.piece == piece and any part in parts { is_in_strip(part, cut.strip, strip_rows) }
+  }
+
+  claim every strip: u32 {
+    if any part in parts { is_in_strip(part, strip, strip_rows) } {
+      any cut in result { cut.strip == strip }
+    }
+  }
+
+  top = parts.map(part => part.top).min() else return []
+  bottom = parts.map(part => part.bottom).max() else return []
+  prove every part in parts { top <= part.top and part.bottom <= bottom }
+  var cuts = List<Cut>()
+  for strip in top / strip_rows..bottom.ceil_div(strip_rows) {
+    invariant every cut in cuts {
+      cut.piece == piece and any part in parts { is_in_strip(part, cut.strip, strip_rows) }
+    }
+
+    invariant every done: u32 {
+      if done < strip and any part in parts { is_in_strip(part, done, strip_rows) } {
+        any cut in cuts { cut.strip == done }
+      }
+    }
+
+    if parts.any(part => is_in_strip(part, u32(strip), strip_rows)) {
+      cuts.push(Cut { strip: u32(strip), piece })
+    }
+  }
+
+  cuts
+}
+
+fn is_in_strip(part: Rect, strip: u32, strip_rows: StripRows) -> Bool {
+  part.top < (Int(strip) + 1) * strip_rows and Int(strip) * strip_rows < part.bottom
 }

@@ -44,7 +44,14 @@ pub spec fn Stroke.touches(self, area: Rect) -> Bool {
     and area.top * pixel < max(@from.y, @to.y) + @radius
 }
 
-// The same for one pixel.
+pub spec fn Stroke.is_inside(self, area: Rect) -> Bool {
+  area.left * pixel <= min(@from.x, @to.x) - @radius
+    and area.top * pixel <= min(@from.y, @to.y) - @radius
+    and max(@from.x, @to.x) + @radius <= area.right * pixel
+    and max(@from.y, @to.y) + @radius <= area.bottom * pixel
+}
+
+// The same as `touches`, for one pixel.
 pub spec fn Stroke.bounds_have(self, x: Int, y: Int) -> Bool {
   min(@from.x, @to.x) - @radius < (x + 1) * pixel
     and min(@from.y, @to.y) - @radius < (y + 1) * pixel

@@ -3,10 +3,11 @@ import cli
 import cores
 import io
 import system
+import ./cutter { StripRows }
 import ./design { Design }
 import ./emblem { Emblem }
 import ./pgm
-import ./plate { Plate, StripRows }
+import ./plate { Plate }
 import ./spool
 
 type LicenseNumber = Text where not it.is_blank(), "can't be blank"

@@ -9,7 +9,7 @@ import ./dots { Dot, Dots, Link, dot_of, max_radius }
 import ./emblem { Emblem, black }
 import ./exact { greater }
 import ./geometry { Point, Rect, Stroke, between, pixel }
-import ./points { Places, Points, each_lane, room }
+import ./points { Places, Points, each_lane, lanes, max_points, room }
 
 // A rosette hides what's on the layers below it, as far as a gap outside its radius.
 type Cover { center: Point, radius: Int }
@@ -264,6 +264,9 @@ pub spec fn Pen.is_text_spared(self, dots: Dots, verdicts: Verdicts) -> Bool {
 // comes near.
 pub simd fn Pen.judge_by_text(self, dots: Dots, edit verdicts: Verdicts) {
   claim @is_text_spared(dots, verdicts)
+  claim every i in 0..dots.size - 1 {
+    if @is_safe(dots.widest_link(i).stroke()) { verdicts.is_allowed(i) }
+  }
 
   simd512.enable()
   verdicts.ranks.fill(allowed)
@@ -273,6 +276,10 @@ pub simd fn Pen.judge_by_text(self, dots: Dots, edit verdicts: Verdicts) {
       every done in 0..at {
         not (verdicts.is_allowed(i) and dots.widest_link(i).stroke().touches(@reserved[done]))
       }
+    }
+
+    invariant every i in 0..dots.size - 1 {
+      if @is_safe(dots.widest_link(i).stroke()) { verdicts.is_allowed(i) }
     }
 
     area = extent_of(rect)
@@ -287,6 +294,15 @@ inline fn Verdicts.keep_out(edit self, dots: Dots, area: Extent, thin: i32) {
     }
   }
 
+  claim every i in 0..dots.size {
+    link = dots.widest_link(i)
+    if (old self).is_allowed(i)
+        and link.radius >= thin
+        and not area.overlaps(extent_of_link(link)) {
+      @is_allowed(i)
+    }
+  }
+
   // Even a hairline touches the area from anywhere in this.
   too_near = area.grown(thin - 1)
   each_lane(dots.size, i => {
@@ -295,33 +311,96 @@ inline fn Verdicts.keep_out(edit self, dots: Dots, area: Extent, thin: i32) {
   })
 }
 
+// Whether a stroke is on the page, and clear of the text and of the rosettes above its layer.
+pub spec fn Pen.is_in_the_open(self, link: Link, layer: Size) -> Bool {
+  opaque
+
+  link.radius >= @thin
+    and link.stroke().is_inside(@page)
+    and @is_clear(link.stroke())
+    and every at in layer..@covers.size { @covers[at].is_far_from(link, @thin) }
+}
+
+spec fn Cover.is_far_from(self, link: Link, thin: Int) -> Bool {
+  opaque
+
+  @nearness(link, F64(thin)) == (false, false)
+}
+
+// Returns whether a stroke may be too near, and whether all of it is. Distances are rounded here,
+// so each test has a subpixel to spare.
+inline fn Cover.nearness(self, link: Link, thin: F64) -> (Bool, Bool) {
+  ends = ends_of(link)
+  (dx, dy) = (F64(ends.left) - F64(@center.x), F64(ends.top) - F64(@center.y))
+  outside = dx.mul_add(dx, dy * dy).sqrt() - F64(@radius)
+  slack = F64(ends.right - ends.left) + F64(ends.bottom - ends.top) + 1.0
+  (outside - slack < F64(link.radius), outside + slack < thin)
+}
+
+inline fn Cover.misses(self, all: Extent) -> Bool {
+  (x, y) = (F64(@center.x), F64(@center.y))
+  away_x = greater(greater(F64(all.left) - x, x - F64(all.right)), 0.0)
+  away_y = greater(greater(F64(all.top) - y, y - F64(all.bottom)), 0.0)
+  away_x.mul_add(away_x, away_y * away_y).sqrt() > F64(@radius) + 1.0
+}
+
 // Judges them by the page's edges and the rosettes above them too.
 pub simd fn Pen.judge(self, dots: Dots, layer: Size, edit verdicts: Verdicts) {
   claim @is_text_spared(dots, verdicts)
+  claim @is_open_allowed(dots, layer, verdicts)
 
   simd512.enable()
   @judge_by_text(dots, edit verdicts)
   (all, page) = (extent_of_all(dots), extent_of(@page))
-  if not page.holds(all) {
-    each_lane(dots.size, i => {
-      verdicts.raise(i, not page.holds(extent_of_link(dots.widest_link(i))), false)
-    })
+  if not page.holds(all) { verdicts.keep_in(dots, page) }
+  for at in layer..@covers.size {
+    invariant @is_text_spared(dots, verdicts) and @is_open_allowed(dots, layer, verdicts)
+
+    if not @covers[at].misses(all) { verdicts.keep_away(dots, @covers[at], @thin) }
+  }
+}
+
+// Whether every stroke that's in the open is allowed.
+pub spec fn Pen.is_open_allowed(self, dots: Dots, layer: Size, verdicts: Verdicts) -> Bool {
+  every i in 0..dots.size - 1 {
+    if @is_in_the_open(dots.widest_link(i), layer) { verdicts.is_allowed(i) }
+  }
+}
+
+inline fn Verdicts.keep_in(edit self, dots: Dots, page: Extent) {
+  claim every i in 0..dots.size {
+    @is_allowed(i) == ((old self).is_allowed(i) and page.holds(extent_of_link(dots.widest_link(i))))
   }
 
-  for cover in @covers[layer..] {
-    (x, y, reach) = (F64(cover.center.x), F64(cover.center.y), F64(cover.radius))
-    away_x = greater(greater(F64(all.left) - x, x - F64(all.right)), 0.0)
-    away_y = greater(greater(F64(all.top) - y, y - F64(all.bottom)), 0.0)
+  each_lane(dots.size, i => @raise(i, not page.holds(extent_of_link(dots.widest_link(i))), false))
+}
 
-    // Distances are rounded here, so each test has a subpixel to spare.
-    if away_x.mul_add(away_x, away_y * away_y).sqrt() > reach + 1.0 { continue }
-    each_lane(dots.size, i => {
-      link = dots.widest_link(i)
-      ends = ends_of(link)
-      (dx, dy) = (F64(ends.left) - x, F64(ends.top) - y)
-      outside = dx.mul_add(dx, dy * dy).sqrt() - reach
-      slack = F64(ends.right - ends.left) + F64(ends.bottom - ends.top) + 1.0
-      verdicts.raise(i, outside - slack < F64(link.radius), outside + slack < F64(@thin))
-    })
+inline fn Verdicts.keep_away(edit self, dots: Dots, cover: Cover, thin: Int) {
+  claim @is_kept_away(old self, dots, cover, thin, dots.size.ceil_div(lanes) * lanes)
+
+  for group in 0..dots.size.ceil_div(lanes) {
+    invariant @is_kept_away(old self, dots, cover, thin, group * lanes)
+
+    for k in 0..lanes {
+      invariant @is_kept_away(old self, dots, cover, thin, group * lanes + k)
+
+      i = group * lanes + k
+      (is_doubtful, is_forbidden) = cover.nearness(dots.widest_link(i), F64(thin))
+      @raise(i, is_doubtful, is_forbidden)
+    }
+  }
+}
+
+spec fn Verdicts.is_kept_away(
+  self,
+  before: Verdicts,
+  dots: Dots,
+  cover: Cover,
+  thin: Int,
+  done: Int,
+) -> Bool {
+  every i in 0..max_points {
+    @is_allowed(i)
+      == (before.is_allowed(i) and (i >= done or cover.is_far_from(dots.widest_link(i), thin)))
   }
 }

@@ -1,7 +1,7 @@
 // A page that's ready to print, of which any strip can be made without the others.
 import parallel
 import ./course { Course }
-import ./cutter
+import ./cutter { StripRows }
 import ./design { Design }
 import ./emblem { Emblem }
 import ./filing { Filing }
@@ -11,8 +11,6 @@ import ./strip { Strip }
 import ./tracer { Tracer }
 import ./weave { Weave }
 
-pub type StripRows = Int where 1 <= it <= 4096
-
 pub type Plate {
   pub readonly width: Size,
   pub readonly height: Size,
@@ -20,6 +18,11 @@ pub type Plate {
   pen: Pen,
   bands: List<(Course, Filing)>,
 }
+  claim every (course, filing) in @bands {
+    every strip: Size {
+      cutter.are_pieces_of(@pen, course, filing.pieces_in(strip), strip, @strip_rows)
+    }
+  }
 
 pub fn Plate.new(
   number: Str,
@@ -68,6 +71,11 @@ pub fn Plate.draw(self, index: Size, edit strip: Strip, edit tracer: Tracer) {
 
   // Every stroke that's drawn is at least a hairline, and is clear of the text areas.
   claim before Strip.draw(_, chain, _) { chain.is_safe_for(@pen) }
+
+  // It traces just the pieces that reach it.
+  claim before Tracer.draw(_, _, course, pieces, _) {
+    cutter.are_pieces_of(@pen, course, pieces, index, @strip_rows)
+  }
 
   top = index * @strip_rows
   strip.move_to(top, min(top + @strip_rows, @height))

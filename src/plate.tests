@@ -218,7 +218,15 @@ test "a tracer keeps out of the text even if its pieces were never judged" (
     var pieces = List<Piece>()
     for slot in 0..course.stretches.lobes {
       for stretch in 0..course.stretches.per_lobe {
-        course.each_piece(slot, stretch, piece => pieces.push(piece))
+        (first, end) = course.steps(slot, stretch)
+        for step in first..end {
+          pieces.push(Piece {
+            slot: u16(slot),
+            first_step: u16(step),
+            steps: 1,
+            stretch: u8(stretch),
+          })
+        }
       }
     }
 

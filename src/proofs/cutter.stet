@@ -1,0 +1,102 @@
+// What the cutter keeps true as it works.
+part of cutter
+
+// The step that the lot's stroke i is.
+spec fn Lot.step(self, i: Int) -> Step {
+  (source, first) = @sources.get(@owners.get(i) else 0)
+    else return Step { slot: 0, stretch: 0, number: 0 }
+  source.step(i - first)
+}
+
+spec fn Lot.has(self, step: Step) -> Bool {
+  any i in 0..max_points { @batch.joins(i) and @step(i) == step }
+}
+
+// Whether each stroke is the step that its source says, and runs on from the one before.
+spec fn Lot.is_sound(self, course: Course) -> Bool {
+  every i in 0..max_points {
+    if @batch.joins(i) {
+      @owners[i] < @sources.size
+        and @owners[i + 1] == @owners[i]
+        and @batch.is_step(i, course, @step(i))
+    }
+  }
+}
+
+spec fn Cutter.is_sound(self, pen: Pen, course: Course) -> Bool {
+  @lot.is_sound(course) and are_needed(pen, course, @found, @strip_rows)
+}
+
+// Whether the step has been filed, or is waiting in the lot.
+spec fn Cutter.has_taken(self, pen: Pen, course: Course, step: Step) -> Bool {
+  @lot.has(step) or is_found(pen, course, @found, @strip_rows, step)
+}
+
+spec fn are_needed(pen: Pen, course: Course, cuts: [Cut], strip_rows: Int) -> Bool {
+  every cut in cuts { all_reach(pen, course, cut.piece, cut.strip, strip_rows) }
+}
+
+spec fn has_cut(cuts: [Cut], strip: Int, step: Step) -> Bool {
+  any at in 0..cuts.size { cuts[at].strip == strip and cuts[at].piece.has(step) }
+}
+
+// Whether the step is filed under every strip that needs it.
+spec fn is_found(pen: Pen, course: Course, cuts: [Cut], strip_rows: Int, step: Step) -> Bool {
+  every strip: Size {
+    if is_needed(pen, course, step, strip, strip_rows) { has_cut(cuts, strip, step) }
+  }
+}
+
+spec fn Reach.has(self, i: Count, strip: Int, strip_rows: Int) -> Bool {
+  @tops[i] < (strip + 1) * strip_rows and strip * strip_rows < @bottoms[i]
+}
+
+spec fn Reach.is_right(self, i: Count, is_allowed: Bool, link: Link) -> Bool {
+  if is_allowed {
+    @tops[i] == link.frame().top and @bottoms[i] == link.frame().bottom
+  } else {
+    @bottoms[i] == 0
+  }
+}
+
+// Whether it has the rows of all the lot's strokes that are in the open, and of no stroke that
+// isn't in the lot.
+spec fn Reach.is_of(self, pen: Pen, course: Course, lot: Lot) -> Bool {
+  every i in 0..max_points {
+    link = stroke_of(pen, course, lot.step(i))
+    is_open = lot.batch.joins(i) and pen.is_in_the_open(link, course.band.layer)
+    (lot.batch.joins(i) and @is_right(i, true, link)) or (not is_open and @is_right(i, false, link))
+  }
+}
+
+proof fn cuts_stay(before: [Cut], after: [Cut]) {
+  require before.is_prefix_of(after)
+  claim every strip: Int, step: Step {
+    if has_cut(before, strip, step) { has_cut(after, strip, step) }
+  }
+}
+
+proof fn run_is_a_piece(lot: Lot, course: Course, start: Count, end: Count, piece: Piece) {
+  require lot.is_sound(course), piece.step(0) == lot.step(start)
+  require every i in start..end { lot.batch.joins(i) }
+  claim every i in start..end { lot.step(i) == piece.step(i - start) }
+
+  prove every i in start..end { lot.owners[i] == lot.owners[start] }
+}
+
+proof fn cuts_make_pieces(pen: Pen, course: Course, cuts: [Cut], strip: Size, strip_rows: Int) {
+  require are_needed(pen, course, cuts, strip_rows)
+  require every step: Step {
+    if course.has(step) { is_found(pen, course, cuts, strip_rows, step) }
+  }
+
+  claim are_pieces_of(pen, course, pieces_for(cuts, strip), strip, strip_rows)
+
+  prove every cut in cuts {
+    if cut.strip == strip { pieces_for(cuts, strip).has(cut.piece) }
+  }
+
+  prove every piece in pieces_for(cuts, strip) {
+    any cut in cuts { cut.strip == strip and cut.piece == piece }
+  }
+}
