@@ -26,20 +26,26 @@ pub spec fn Chain.is_safe_for(self, pen: Pen) -> Bool {
 pub simd fn Chain.join_even(edit self, is_joined: [Bool; room], verdicts: Verdicts) {
   claim identical(@dots, old @dots)
   claim every i in 0..@dots.size {
-    (from, to) = (@dots.radius[i], @dots.radius[i + 1])
-    @radii[i] == 0 or (verdicts.is_allowed(i) and min(from, to) <= @radii[i] <= max(from, to))
+    @radii[i]
+      == if is_joined[i] and verdicts.is_allowed(i) {
+        even_radius(@dots.radius[i], @dots.radius[i + 1])
+      } else {
+        0
+      }
   }
 
   simd512.enable()
   for i in 0..@dots.size {
-    (from, to) = (@dots.radius[i], @dots.radius[i + 1])
-    is_even = (to - from).abs() < swell_step
-    @radii[i] = if is_joined[i] & verdicts.is_allowed(i) & is_even {
-      from + (to - from) / 2
-    } else {
-      0
-    }
+    radius = even_radius(@dots.radius[i], @dots.radius[i + 1])
+    @radii[i] = if is_joined[i] & verdicts.is_allowed(i) { radius } else { 0 }
   }
+}
+
+// Returns the radius of a single stroke between two dots, or 0 if they differ too much for one.
+pub inline fn even_radius(from: Radius, to: Radius) -> Radius {
+  claim result == 0 or min(from, to) <= result <= max(from, to)
+
+  if (to - from).abs() < swell_step { from + (to - from) / 2 } else { 0 }
 }
 
 // Fills the chain with these strokes as often as it takes, and passes it on each time.

@@ -4,7 +4,9 @@
 // the rest. What depends on those phases alone is worked out once, for all the lobes.
 import cpu/simd512
 import ./band { Band }
+import ./dots { Dot, Link }
 import ./exact { Dividend }
+import ./pen { Pen }
 import ./points { Count, Places, lanes, max_points, room }
 import ./trig
 import ./weave { Span, Stretches }
@@ -63,6 +65,28 @@ pub spec fn Course.start_of(self, step: Step) -> Place {
 
 pub spec fn Course.end_of(self, step: Step) -> Place {
   @place(step.slot, min(@span(step.slot, step.stretch).end, (step.number + 1) * @band.step))
+}
+
+// The pen at those two places.
+pub spec fn Course.dots(self, pen: Pen, step: Step) -> (Dot, Dot) {
+  (start, end) = (@start_of(step), @end_of(step))
+  (pen.dot(@band, start.0, start.1), pen.dot(@band, end.0, end.1))
+}
+
+// A step's stroke, at the larger of its two radii.
+pub spec fn Course.stroke(self, pen: Pen, step: Step) -> Link {
+  opaque
+
+  (from, to) = @dots(pen, step)
+  Link { x: from.x, y: from.y, next_x: to.x, next_y: to.y, radius: max(from.radius, to.radius) }
+}
+
+// Along a stretch, each stroke starts exactly where the one before it ends.
+pub proof fn steps_join(course: Course, pen: Pen, step: Step) {
+  spec next = Step { ..step, number: step.number + 1 }
+  claim if course.has(step) and course.has(next) {
+    course.dots(pen, step).1 == course.dots(pen, next).0
+  }
 }
 
 pub type Place = (F64, F64)
@@ -141,6 +165,10 @@ pub spec fn Batch.is_step(self, i: Int, course: Course, step: Step) -> Bool {
     and identical(@place(i + 1), course.end_of(step))
 }
 
+pub spec fn Batch.has(self, course: Course, step: Step) -> Bool {
+  any i in 0..max_points { @is_step(i, course, step) }
+}
+
 pub simd fn Batch.add(edit self, course: Course, piece: Piece) {
   require @has_room_for(piece)
   claim @places.size == old @places.size + piece.steps + 1 and not @joins(@places.size - 1)
@@ -151,6 +179,12 @@ pub simd fn Batch.add(edit self, course: Course, piece: Piece) {
   // The pen goes through each of the piece's steps in turn.
   claim if course.has_piece(piece) {
     every n in 0..Int(piece.steps) { @is_step(old @places.size + n, course, piece.step(n)) }
+  }
+
+  claim every step: Step {
+    if (old self).has(course, step) or (course.has_piece(piece) and piece.has(step)) {
+      @has(course, step)
+    }
   }
 
   simd512.enable()
@@ -186,6 +220,20 @@ pub simd fn Batch.add(edit self, course: Course, piece: Piece) {
     if course.has_piece(piece) { @is_step(first + n, course, piece.step(n)) }
   } by {
     steps_are_inside(course, piece, n)
+  }
+
+  prove every i in 0..first {
+    every step: Step {
+      if (old self).is_step(i, course, step) { @is_step(i, course, step) }
+    }
+  }
+
+  prove every step: Step {
+    if course.has_piece(piece) and piece.has(step) {
+      @is_step(first + step.number - piece.first_step, course, step)
+    }
+  } by {
+    prove not piece.has(step) or piece.step(step.number - piece.first_step) == step
   }
 }
 

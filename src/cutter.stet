@@ -13,15 +13,6 @@ import ./runs { Marks, is_marked }
 
 pub type StripRows = Int where 1 <= it <= 4096
 
-// A step's stroke, at the larger of its two radii.
-pub spec fn stroke_of(pen: Pen, course: Course, step: Step) -> Link {
-  opaque
-
-  (start, end) = (course.start_of(step), course.end_of(step))
-  (from, to) = (pen.dot(course.band, start.0, start.1), pen.dot(course.band, end.0, end.1))
-  Link { x: from.x, y: from.y, next_x: to.x, next_y: to.y, radius: max(from.radius, to.radius) }
-}
-
 pub spec fn reaches(link: Link, strip: Int, strip_rows: Int) -> Bool {
   link.frame().top < (strip + 1) * strip_rows and strip * strip_rows < link.frame().bottom
 }
@@ -45,12 +36,12 @@ pub spec fn are_pieces_of(
 
 pub spec fn all_reach(pen: Pen, course: Course, piece: Piece, strip: Int, strip_rows: Int) -> Bool {
   every n in 0..Int(piece.steps) {
-    course.has(piece.step(n)) and reaches(stroke_of(pen, course, piece.step(n)), strip, strip_rows)
+    course.has(piece.step(n)) and reaches(course.stroke(pen, piece.step(n)), strip, strip_rows)
   }
 }
 
 pub spec fn is_needed(pen: Pen, course: Course, step: Step, strip: Int, strip_rows: Int) -> Bool {
-  link = stroke_of(pen, course, step)
+  link = course.stroke(pen, step)
   course.has(step)
     and pen.is_in_the_open(link, course.band.layer)
     and reaches(link, strip, strip_rows)
@@ -193,7 +184,7 @@ simd fn Cutter.cut(edit self, pen: Pen, course: Course) {
   pen.follow(course.band, @lot.batch.places, edit @points, edit @dots)
   pen.judge(@dots, course.band.layer, edit @verdicts)
   prove every i in 0..max_points {
-    if @lot.batch.joins(i) { @dots.widest_link(i) == stroke_of(pen, course, @lot.step(i)) }
+    if @lot.batch.joins(i) { @dots.widest_link(i) == course.stroke(pen, @lot.step(i)) }
   } by {
     prove @dots.get(i) == pen.dot(course.band, @lot.batch.place(i).0, @lot.batch.place(i).1)
     prove @dots.get(i + 1)
@@ -316,7 +307,7 @@ inline fn add_runs(
   proved require are_needed(pen, course, found, strip_rows)
   proved require every i in 0..max_points {
     if is_marked(marks, i) {
-      lot.batch.joins(i) and reaches(stroke_of(pen, course, lot.step(i)), strip, strip_rows)
+      lot.batch.joins(i) and reaches(course.stroke(pen, lot.step(i)), strip, strip_rows)
     }
   }
 

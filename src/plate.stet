@@ -1,6 +1,6 @@
 // A page that's ready to print, of which any strip can be made without the others.
 import parallel
-import ./course { Course }
+import ./course { Course, Piece, Step }
 import ./cutter { StripRows }
 import ./design { Design }
 import ./emblem { Emblem }
@@ -8,7 +8,7 @@ import ./filing { Filing }
 import ./pattern
 import ./pen { Pen }
 import ./strip { Strip }
-import ./tracer { Tracer }
+import ./tracer { Tracer, is_done, is_printed }
 import ./weave { Weave }
 
 pub type Plate {
@@ -77,10 +77,52 @@ pub fn Plate.draw(self, index: Size, edit strip: Strip, edit tracer: Tracer) {
     cutter.are_pieces_of(@pen, course, pieces, index, @strip_rows)
   }
 
+  // Wherever the strips' edges fall, no ink is lost from a stroke that's in the open.
+  claim every (course, _) in @bands { @has_printed(course, strip) }
+
   top = index * @strip_rows
   strip.move_to(top, min(top + @strip_rows, @height))
-  for (course, filing) in @bands {
+  for at, (course, filing) in @bands {
+    invariant every done in 0..at { @has_printed(@bands[done].0, strip) }
+
     pieces = filing.pieces_in(index)
     if not pieces.is_empty() { tracer.draw(@pen, course, pieces, edit strip) }
+    proof pieces_print_the_band(self, course, pieces, index, strip)
+  }
+}
+
+spec fn Plate.has_printed(self, course: Course, strip: Strip) -> Bool {
+  every step: Step {
+    if course.has(step) and @pen.is_in_the_open(course.stroke(@pen, step), course.band.layer) {
+      is_printed(strip, @pen, course, step)
+    }
+  }
+}
+
+proof fn pieces_print_the_band(
+  plate: Plate,
+  course: Course,
+  pieces: [Piece],
+  index: Size,
+  strip: Strip,
+) {
+  require strip.top == index * plate.strip_rows and strip.height <= plate.strip_rows
+  require cutter.are_pieces_of(plate.pen, course, pieces, index, plate.strip_rows)
+  require every piece in pieces {
+    every step: Step {
+      if course.has_piece(piece) and piece.has(step) { is_done(strip, plate.pen, course, step) }
+    }
+  }
+
+  claim plate.has_printed(course, strip)
+
+  prove every piece in pieces { piece.steps == 0 or course.has_piece(piece) }
+  prove every step: Step {
+    if course.has(step)
+        and plate.pen.is_in_the_open(course.stroke(plate.pen, step), course.band.layer) {
+      is_printed(strip, plate.pen, course, step)
+    }
+  } by {
+    cases cutter.is_needed(plate.pen, course, step, index, plate.strip_rows)
   }
 }

@@ -1,7 +1,6 @@
 import random
 import ./band { Band }
 import ./chain { Chain }
-import ./course { Piece }
 import ./geometry { Point, Rect, Stroke }
 import ./trig
 import ./design { Area, Border, Lines, Page, Printer, Rosette }

@@ -1,12 +1,13 @@
 // Traces pieces in batches, and draws their strokes on a strip.
 import masks
 import cpu/simd512
-import ./chain { Chain }
-import ./course { Batch, Course, Piece }
+import ./chain { Chain, even_radius }
+import ./course { Batch, Course, Piece, Step }
+import ./dots { Link }
 import ./geometry { Stroke }
 import ./pen { Pen, Verdicts }
-import ./points { Points, lanes, room }
-import ./strip { Strip, Tray }
+import ./points { Points, lanes, max_points, room }
+import ./strip { Strip, Tray, inks }
 
 // Scratch space.
 pub type Tracer {
@@ -34,13 +35,42 @@ pub spec fn is_drawn_on(before: Strip, after: Strip, pen: Pen) -> Bool {
     }
 }
 
-// Takes pieces from a Filing. The claims hold for any pieces, so no slip there can reach the text.
+// Whether the strip has all the ink that a step has in its rows, which is the same on any strip.
+// This leaves out a step that swells too fast for one stroke.
+pub spec fn is_printed(strip: Strip, pen: Pen, course: Course, step: Step) -> Bool {
+  (from, to) = course.dots(pen, step)
+  link = Link { ..course.stroke(pen, step), radius: even_radius(from.radius, to.radius) }
+  link.radius == 0 or every x: Int, y: Int {
+    if strip.top <= y < strip.top + strip.height and inks(link, x, y) { strip.is_inked(x, y) }
+  }
+}
+
+// The same, unless the step touches a text area.
+pub spec fn is_done(strip: Strip, pen: Pen, course: Course, step: Step) -> Bool {
+  not pen.is_safe(course.stroke(pen, step).stroke()) or is_printed(strip, pen, course, step)
+}
+
+// Takes pieces from a Filing. The first claim holds for any pieces, so no slip there can reach the
+// text.
 pub fn Tracer.draw(edit self, pen: Pen, course: Course, pieces: [Piece], edit strip: Strip) {
   claim is_drawn_on(old strip, strip, pen)
+  claim every piece in pieces {
+    every step: Step {
+      if course.has_piece(piece) and piece.has(step) { is_done(strip, pen, course, step) }
+    }
+  }
 
   @batch.clear()
   @odd.clear()
-  for piece in pieces {
+  for at, piece in pieces {
+    invariant every done in 0..at {
+      every step: Step {
+        if course.has_piece(pieces[done]) and pieces[done].has(step) {
+          @batch.has(course, step) or is_done(strip, pen, course, step)
+        }
+      }
+    }
+
     invariant is_drawn_on(old strip, strip, pen)
     invariant every stroke in @odd { pen.is_safe(stroke) }
 
@@ -61,15 +91,31 @@ fn Tracer.draw_batch(edit self, pen: Pen, course: Course, edit strip: Strip) {
   proved require every stroke in @odd { pen.is_safe(stroke) }
   claim is_drawn_on(old strip, strip, pen)
   claim @odd.is_empty()
+  claim every step: Step {
+    if (old self).batch.has(course, step) or is_done(old strip, pen, course, step) {
+      is_done(strip, pen, course, step)
+    }
+  }
 
   pen.follow(course.band, @batch.places, edit @points, edit @chain.dots)
   pen.judge_by_text(@chain.dots, edit @verdicts)
   @chain.join_even(@batch.is_joined, @verdicts)
   draw_chain(pen, @chain, edit strip, edit @tray)
+  spec drawn = strip
+  prove every i in 0..max_points {
+    every step: Step {
+      if @batch.is_step(i, course, step) { is_done(strip, pen, course, step) }
+    }
+  } by {
+    if @batch.is_step(i, course, step) {
+      prove (@chain.dots.get(i), @chain.dots.get(i + 1)) == course.dots(pen, step)
+      prove @chain.dots.widest_link(i) == course.stroke(pen, step)
+    }
+  }
 
   add_left_out(pen, course.band.layer, @chain, @batch.is_joined, edit @odd)
   @chain.draw_all(@odd, chain => {
-    invariant is_drawn_on(old strip, strip, pen)
+    invariant is_drawn_on(drawn, strip, pen)
 
     draw_chain(pen, chain, edit strip, edit @tray)
   })
@@ -110,6 +156,15 @@ simd fn add_left_out(
 fn draw_chain(pen: Pen, chain: Chain, edit strip: Strip, edit tray: Tray) {
   proved require chain.is_safe_for(pen)
   claim is_drawn_on(old strip, strip, pen)
+  claim every i in 0..max_points {
+    every x: Int, y: Int {
+      if chain.draws(i)
+          and strip.top <= y < strip.top + strip.height
+          and inks(chain.link(i), x, y) {
+        strip.is_inked(x, y)
+      }
+    }
+  }
 
   strip.draw(chain, edit tray)
 }

@@ -63,7 +63,7 @@ spec fn Reach.is_right(self, i: Count, is_allowed: Bool, link: Link) -> Bool {
 // isn't in the lot.
 spec fn Reach.is_of(self, pen: Pen, course: Course, lot: Lot) -> Bool {
   every i in 0..max_points {
-    link = stroke_of(pen, course, lot.step(i))
+    link = course.stroke(pen, lot.step(i))
     is_open = lot.batch.joins(i) and pen.is_in_the_open(link, course.band.layer)
     (lot.batch.joins(i) and @is_right(i, true, link)) or (not is_open and @is_right(i, false, link))
   }
