@@ -33,8 +33,8 @@ spec fn shape_of(link: Link) -> Outline<F64> {
 spec fn row_ink(shape: Outline<F32>, row: FrameRow) -> u32 {
   opaque
 
-  (upper, lower) = half_widths(shape, row)
-  narrow_row(shape, row, upper, lower)
+  (upper, lower) = shape.half_widths(top_of(row), top_of(row + 1))
+  narrow_row(shape, top_of(row), upper, lower)
 }
 
 inline fn is_wide(frame: Frame) -> Bool { frame.right - frame.left > word_pixels }
@@ -44,13 +44,10 @@ type FrameRow = i32 where 0 <= it <= 7 << 20
 
 inline fn top_of(row: i32) -> F32 { F32(row * geometry.pixel) }
 
-inline fn half_widths(shape: Outline<F32>, row: FrameRow) -> (F32, F32) {
-  shape.half_widths(top_of(row), top_of(row + 1))
-}
-
-// Returns the ink of one row of a stroke that fits in a word, given its `half_widths`.
-inline fn narrow_row(shape: Outline<F32>, row: FrameRow, upper: F32, lower: F32) -> u32 {
-  (left, right) = shape.reach(top_of(row), upper.floor(), lower.floor())
+// Returns the ink of a stroke that fits in a word, in the row whose top is at y, given its
+// `half_widths` there.
+inline fn narrow_row(shape: Outline<F32>, y: F32, upper: F32, lower: F32) -> u32 {
+  (left, right) = shape.reach(y, upper.floor(), lower.floor())
 
   // The masks are meant to lose the bits that are shifted out, and a side may round past them.
   ~(((ones - 1) <<% left.to_int_clamped(0, word_pixels - 1))

@@ -70,9 +70,28 @@ inline fn Stamps.fill(edit self, group: Group, top: Pixels, rows: Int, height: P
   }
 }
 
-spec fn Group.has_widths(self, k: masks.Lane16, down: Int, upper: F32, lower: F32) -> Bool {
+// A row's top and bottom in each lane, and the stroke's `half_widths` there.
+type Scan {
+  tops: Row = [0.0; lanes],
+  bottoms: Row = [0.0; lanes],
+  uppers: Row = [0.0; lanes],
+  lowers: Row = [0.0; lanes],
+}
+
+// Whether lane k is at this many rows below the group's `top`.
+spec fn Scan.is_at(self, group: Group, k: masks.Lane16, down: Int) -> Bool {
+  row = group.skipped[k] + down
   0 <= down <= max_pixels + lanes
-    and identical((upper, lower), half_widths(outline.get(@outlines, k), i32(@skipped[k] + down)))
+    and identical((@tops[k], @bottoms[k]), (top_of(i32(row)), top_of(i32(row + 1))))
+    and identical(
+      (@uppers[k], @lowers[k]),
+      outline.get(group.outlines, k).half_widths(@tops[k], @bottoms[k]),
+    )
+}
+
+inline fn Scan.move(edit self, k: masks.Lane16, shape: Outline<F32>, top: F32, bottom: F32) {
+  (@tops[k], @bottoms[k]) = (top, bottom)
+  (@uppers[k], @lowers[k]) = shape.half_widths(top, bottom)
 }
 
 inline fn fill_rows(edit ink: Square, group: Group, top: Pixels, rows: Int) {
@@ -88,16 +107,16 @@ inline fn fill_rows(edit ink: Square, group: Group, top: Pixels, rows: Int) {
   }
 
   // Roots are slow to arrive, so each pass takes those of the next row.
-  var uppers = [F32(0); lanes], lowers = [F32(0); lanes]
+  var scan = Scan {}
   for k in 0..lanes {
-    invariant every done in 0..k { group.has_widths(done, top, uppers[done], lowers[done]) }
+    invariant every done in 0..k { scan.is_at(group, done, top) }
 
-    (upper, lower) = half_widths(outline.get(group.outlines, k), group.skipped[k] + i32(top))
-    (uppers[k], lowers[k]) = (upper, lower)
+    row = group.skipped[k] + i32(top)
+    scan.move(k, outline.get(group.outlines, k), top_of(row), top_of(row + 1))
   }
 
   for j in 0..rows {
-    invariant every k in 0..lanes { group.has_widths(k, top + j, uppers[k], lowers[k]) }
+    invariant every k in 0..lanes { scan.is_at(group, k, top + j) }
     invariant every row in 0..lanes {
       every k in 0..lanes {
         ink[row][k] == if row < j { group.word(k, top + row) } else { 0 }
@@ -105,9 +124,7 @@ inline fn fill_rows(edit ink: Square, group: Group, top: Pixels, rows: Int) {
     }
 
     for k in 0..lanes {
-      invariant every lane in 0..lanes {
-        group.has_widths(lane, top + j + Int(lane < k), uppers[lane], lowers[lane])
-      }
+      invariant every lane in 0..lanes { scan.is_at(group, lane, top + j + Int(lane < k)) }
 
       invariant every row in 0..lanes {
         every lane in 0..lanes {
@@ -116,10 +133,10 @@ inline fn fill_rows(edit ink: Square, group: Group, top: Pixels, rows: Int) {
       }
 
       (shape, row) = (outline.get(group.outlines, k), group.skipped[k] + i32(top + j))
-      (upper, lower) = half_widths(shape, row + 1)
-      word = group.inside[k] & narrow_row(shape, row, uppers[k], lowers[k])
-      prove narrow_row(shape, row, uppers[k], lowers[k]) == row_ink(shape, row)
-      (uppers[k], lowers[k]) = (upper, lower)
+      (y, upper, lower) = (scan.tops[k], scan.uppers[k], scan.lowers[k])
+      scan.move(k, shape, scan.bottoms[k], top_of(row + 2))
+      word = group.inside[k] & narrow_row(shape, y, upper, lower)
+      prove narrow_row(shape, y, upper, lower) == row_ink(shape, row)
       ink[j][k] = if i32(top + j) < group.height[k] { word } else { 0 }
     }
   }
