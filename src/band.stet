@@ -211,6 +211,8 @@ pub proof fn lobes_join(band: Band, slot: Int, phase: Int) {
   spec laps = (slot + band.strands) / band.slots
   prove trig.sin(phase + turn) == trig.sin(phase) and trig.cos(phase + turn) == trig.cos(phase)
   laps_change_nothing(next * turn + band.advance(phase), laps, band.slots)
+
+  // The two differ by whole laps of the track.
   prove band.angle(slot, phase + turn) == band.angle(next, phase)
   same_angle_same_point(
     band,
@@ -228,6 +230,8 @@ pub proof fn loops_close(band: Band, slot: Int, phase: Int) {
   spec later = phase + band.slots * turn
   prove trig.sin(later) == trig.sin(phase) and trig.cos(later) == trig.cos(phase)
   laps_change_nothing(slot * turn + band.advance(phase), band.strands, band.slots)
+
+  // It has made one lap for each strand.
   prove band.angle(slot, later) == band.angle(slot, phase)
 }
 
@@ -256,7 +260,6 @@ proof fn angle_is_exact(along: Dividend, slots: Count) {
   spec around = along.floor_div(slots)
   exact.floor_div_is_exact(along, slots)
   exact.floor_div_is_exact(around, turn)
-  prove identical(exact.floor_div(F64(along), 1.0 / F64(slots)) + 0.5, F64(around) + 0.5)
   rest_is_exact(around, exact.floor_div(F64(around), 1.0 / F64(turn)))
 }
 

@@ -69,16 +69,12 @@ fn Chain.load(edit self, strokes: [Stroke], start: Size) -> Size {
   @move_to(strokes[start].from)
   for at in start..strokes.size {
     invariant 0 < @dots.size and @radii[@dots.size - 1] == 0
-    invariant every i in 0..max_points {
-      if @draws(i) { strokes.has(@link(i).stroke()) }
-    }
 
     if at > start and @dots.size > max_points - 2 { return at }
     stroke = strokes[at]
     if @dots.point(@dots.size - 1) != stroke.from { @move_to(stroke.from) }
     @radii[@dots.size - 1] = i32(stroke.radius)
     @move_to(stroke.to)
-    prove @link(@dots.size - 2).stroke() == strokes[at]
   }
 
   strokes.size

@@ -222,18 +222,10 @@ pub simd fn Batch.add(edit self, course: Course, piece: Piece) {
     steps_are_inside(course, piece, n)
   }
 
-  prove every i in 0..first {
-    every step: Step {
-      if (old self).is_step(i, course, step) { @is_step(i, course, step) }
-    }
-  }
-
   prove every step: Step {
     if course.has_piece(piece) and piece.has(step) {
       @is_step(first + step.number - piece.first_step, course, step)
     }
-  } by {
-    prove not piece.has(step) or piece.step(step.number - piece.first_step) == step
   }
 }
 
@@ -266,11 +258,7 @@ proof fn table_has_place(course: Course, slot: u16, number: Size) {
     )
 
   spec phase = number * course.band.step
-  prove is_step(course.band, number, course.advances[number], course.swings[number])
-  if phase <= 2 * trig.turn {
-    sum_is_exact(slot * trig.turn, course.band.advance(phase))
-    prove course.band.along(slot, phase) == slot * trig.turn + course.band.advance(phase)
-  }
+  if phase <= 2 * trig.turn { sum_is_exact(slot * trig.turn, course.band.advance(phase)) }
 }
 
 proof fn sum_is_exact(a: Dividend, b: Dividend) { claim identical(F64(a) + F64(b), F64(a + b)) }

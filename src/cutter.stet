@@ -58,13 +58,11 @@ pub fn file(pen: Pen, course: Course, strip_rows: StripRows) -> Filing {
 
   var cutter = Cutter { strip_rows, lot: Lot { batch: Batch.new() } }
   for slot in 0..course.stretches.lobes {
-    invariant cutter.strip_rows == strip_rows and cutter.is_sound(pen, course)
     invariant every step: Step {
       if course.has(step) and step.slot < slot { cutter.has_taken(pen, course, step) }
     }
 
     for stretch in 0..course.stretches.per_lobe {
-      invariant cutter.strip_rows == strip_rows and cutter.is_sound(pen, course)
       invariant every step: Step {
         if course.has(step) and step.slot < slot + Int(step.stretch < stretch) {
           cutter.has_taken(pen, course, step)
@@ -76,11 +74,6 @@ pub fn file(pen: Pen, course: Course, strip_rows: StripRows) -> Filing {
   }
 
   cutter.cut(pen, course)
-  prove every strip: Size {
-    are_pieces_of(pen, course, pieces_for(cutter.found, strip), strip, strip_rows)
-  } by {
-    cuts_make_pieces(pen, course, cutter.found, strip, strip_rows)
-  }
 
   Filing.new(cutter.found)
 }
@@ -103,14 +96,6 @@ fn Lot.add(edit self, course: Course, piece: Piece) {
   @batch.add(course, piece)
   @owners[first..@batch.places.size].fill(u8(@sources.size))
   @sources.push((piece, first))
-  prove every i in 0..first {
-    if (old self).batch.joins(i) { @step(i) == (old self).step(i) }
-  }
-
-  prove every i in first..@batch.places.size { @step(i) == piece.step(i - first) }
-  prove every i in first..@batch.places.size - 1 {
-    @batch.is_step(i, course, piece.step(i - first))
-  }
 
   prove every step: Step {
     if piece.has(step) { @has(step) }
@@ -185,10 +170,6 @@ simd fn Cutter.cut(edit self, pen: Pen, course: Course) {
   pen.judge(@dots, course.band.layer, edit @verdicts)
   prove every i in 0..max_points {
     if @lot.batch.joins(i) { @dots.widest_link(i) == course.stroke(pen, @lot.step(i)) }
-  } by {
-    prove @dots.get(i) == pen.dot(course.band, @lot.batch.place(i).0, @lot.batch.place(i).1)
-    prove @dots.get(i + 1)
-      == pen.dot(course.band, @lot.batch.place(i + 1).0, @lot.batch.place(i + 1).1)
   }
 
   cut_doubtful(pen, course, @lot, @verdicts, @strip_rows, edit @found)
@@ -207,10 +188,6 @@ inline fn reach_of(batch: Batch, dots: Dots, verdicts: Verdicts) -> Reach {
 
   var reach = Reach {}
   for i in 0..batch.places.size {
-    invariant every j in 0..max_points {
-      reach.is_right(j, j < i and batch.joins(j) and verdicts.is_allowed(j), dots.widest_link(j))
-    }
-
     frame = dots.widest_link(i).frame()
     is_allowed = batch.is_joined[i] & verdicts.is_allowed(i)
     reach.tops[i] = if is_allowed { frame.top } else { i32.max_value() }
@@ -248,14 +225,12 @@ inline fn cut_allowed(
   var edges = [u8(0); max_points]
   (first, end) = (Int(highest) / strip_rows, Int(lowest).ceil_div(strip_rows))
   for strip in first..end {
-    invariant are_needed(pen, course, found, strip_rows) and (old found).is_prefix_of(found)
     invariant every done in first..strip {
       every i in 0..max_points {
         if reach.has(i, done, strip_rows) { has_cut(found, done, lot.step(i)) }
       }
     }
 
-    spec before = found
     marks = reach.marks(u32(strip), strip_rows)
     count = runs.find_edges(marks, edit edges)
     add_runs(
@@ -268,13 +243,6 @@ inline fn cut_allowed(
       strip_rows,
       edit found,
     )
-    proof cuts_stay(before, found)
-  }
-
-  prove every i in 0..max_points {
-    every strip: Size {
-      if reach.has(i, strip, strip_rows) { first <= strip < end }
-    }
   }
 }
 
@@ -319,7 +287,6 @@ inline fn add_runs(
   // The last point has no stroke, so each run does end.
   prove not is_marked(marks, max_points - 1) and edges.size % 2 == 0
   for run in 0..edges.size / 2 {
-    invariant are_needed(pen, course, found, strip_rows) and (old found).is_prefix_of(found)
     invariant every j in 0..2 * run {
       every i in Int(edges[j])..runs.end_of(edges, j, max_points) {
         if j % 2 == 0 { has_cut(found, strip, lot.step(i)) }
@@ -329,16 +296,10 @@ inline fn add_runs(
     spec before = found
     (start, end) = (Int(edges[2 * run]), Int(edges[2 * run + 1]))
     piece = lot.piece(start, end)
-    prove every i in start..end { is_marked(marks, i) }
     proof run_is_a_piece(lot, course, start, end, piece)
-    prove all_reach(pen, course, piece, strip, strip_rows) by {
-      prove every n in 0..end - start {
-        is_marked(marks, start + n) and lot.step(start + n) == piece.step(n)
-      }
-    }
+    prove all_reach(pen, course, piece, strip, strip_rows)
 
     found.push(Cut { strip, piece })
-    proof cuts_stay(before, found)
     prove every i in start..end { found[before.size].piece.has(lot.step(i)) }
   }
 }
@@ -385,13 +346,8 @@ fn cuts_for_parts(piece: Piece, parts: [Rect], strip_rows: StripRows) -> List<Cu
 
   top = parts.map(part => part.top).min() else return []
   bottom = parts.map(part => part.bottom).max() else return []
-  prove every part in parts { top <= part.top and part.bottom <= bottom }
   var cuts = List<Cut>()
   for strip in top / strip_rows..bottom.ceil_div(strip_rows) {
-    invariant every cut in cuts {
-      cut.piece == piece and any part in parts { is_in_strip(part, cut.strip, strip_rows) }
-    }
-
     invariant every done: u32 {
       if done < strip and any part in parts { is_in_strip(part, done, strip_rows) } {
         any cut in cuts { cut.strip == done }

@@ -201,8 +201,6 @@ inline fn Emblem.darkness_of(self, points: Points) -> [NarrowDarkness; room] {
 
   var darkness: [NarrowDarkness; room] = [0; room]
   for group in 0..points.size.ceil_div(lanes) {
-    invariant @has_darkness(points, darkness, group * lanes)
-
     for k in 0..lanes {
       invariant @has_darkness(points, darkness, group * lanes + k)
 

@@ -19,7 +19,6 @@ pub proof fn floor_div_is_exact(n: Dividend, divisor: Divisor) {
   spec whole = n.floor_div(divisor)
   spec quotient = (F64(n) + 0.5) * (1.0 / F64(divisor))
   spec (low, high) = (whole * divisor, whole * divisor + divisor)
-  prove low <= n < high
 
   // Multiplied by the divisor, the quotient is strictly between those two.
   quotient_is_near(n, divisor)

@@ -38,7 +38,6 @@ pub fn Filing.new(cuts: [Cut]) -> Filing {
   var starts = find_ends(cuts, first, Int(last - first) + 2)
   var pieces = List.filled(cuts.size, one.piece)
   for at, cut in reverse cuts {
-    invariant starts.size == last - first + 2 and pieces.size == cuts.size
     invariant every i in 0..starts.size { is_filed(cuts, at, first + i, starts[i], pieces) }
 
     spec (starts_before, pieces_before) = (starts, pieces)
@@ -57,15 +56,6 @@ pub fn Filing.new(cuts: [Cut]) -> Filing {
     }
   }
 
-  prove every i in 1..starts.size {
-    starts[i - 1] <= starts[i] <= pieces.size
-      and pieces[starts[i - 1]..starts[i]] == pieces_for(cuts, first + i - 1)
-  } by {
-    prove is_filed(cuts, 0, first + i - 1, starts[i - 1], pieces)
-    prove is_filed(cuts, 0, first + i, starts[i], pieces)
-  }
-
-  prove every strip: Size { first <= strip <= last or pieces_for(cuts, strip).size == 0 }
   Filing { first_strip: first, starts, pieces }
 }
 
@@ -82,22 +72,9 @@ fn find_ends(cuts: [Cut], first: u32, strips: Size) -> List<Size> {
   }
 
   var ends = List<Size>.filled(strips, 0)
-  for at, cut in cuts {
-    invariant ends.size == strips
-    invariant every i in 0..strips { ends[i] == count_in(cuts[..at], first + i) }
-
-    ends[cut.strip - first] += 1
-  }
-
-  prove count_above(cuts, first) == 0
-  prove every i in 0..strips {
-    count_above(cuts, first + i + 1) == count_above(cuts, first + i) + count_in(cuts, first + i)
-  } by {
-    counts_add_up(cuts, first + i)
-  }
+  for cut in cuts { ends[cut.strip - first] += 1 }
 
   for at in 1..strips {
-    invariant ends.size == strips
     invariant every i in 0..strips {
       ends[i] == if i < at { count_above(cuts, first + i + 1) } else { count_in(cuts, first + i) }
     }
@@ -115,14 +92,6 @@ spec fn is_filed(cuts: [Cut], at: Int, strip: Int, start: Int, pieces: [Piece]) 
     and 0 <= start <= end <= pieces.size
     and start == count_above(cuts, strip) + count_in(cuts[..at], strip)
     and pieces[start..end] == pieces_for(cuts[at..], strip)
-}
-
-proof fn counts_add_up(cuts: [Cut], strip: Int) {
-  claim count_above(cuts, strip + 1) == count_above(cuts, strip) + count_in(cuts, strip)
-}
-
-proof fn counts_grow(cuts: [Cut], strip: Int, later: Int) {
-  claim if strip <= later { count_above(cuts, strip) <= count_above(cuts, later) }
 }
 
 proof fn one_more_is_filed(
@@ -143,16 +112,4 @@ proof fn one_more_is_filed(
     start - Int(strip == cuts[at].strip),
     pieces.with_item_at(taken - 1, cuts[at].piece),
   )
-
-  spec own = cuts[at].strip
-  counts_grow(cuts, strip + 1, own)
-  counts_grow(cuts, own + 1, strip)
-  prove count_in(cuts[..at + 1], own) == count_in(cuts[..at], own) + 1
-  prove count_in(cuts[..at + 1], strip) == count_in(cuts[..at], strip) + Int(strip == own)
-  prove pieces_for(cuts[at..], strip)
-    == if strip == own {
-      [cuts[at].piece] + pieces_for(cuts[at + 1..], strip)
-    } else {
-      pieces_for(cuts[at + 1..], strip)
-    }
 }

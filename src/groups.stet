@@ -124,10 +124,6 @@ pub fn Strip.draw(edit self, chain: Chain, edit tray: Tray) {
     }
   }
 
-  prove every index in 0..count { tray.groups[index].fits(@height) } by {
-    prove every k in 0..lanes { @is_framed(chain, index * lanes + k, tray.groups[index]) }
-  }
-
   @draw_groups(tray.groups[..count], edit tray.stamps)
 }
 
@@ -202,10 +198,6 @@ simd fn find_outlines(chain: Chain, edit tray: Tray) {
     }
 
     for k in 0..lanes {
-      invariant every done in 0..index * lanes + k {
-        identical((tray.lengths[done], tray.rises[done]), length_and_rise(chain.link(done)))
-      }
-
       i = index * lanes + k
       (length, rise) = length_and_rise(chain.link(i))
       (tray.lengths[i], tray.rises[i]) = (length, rise)
@@ -213,8 +205,6 @@ simd fn find_outlines(chain: Chain, edit tray: Tray) {
   }
 
   for index in 0..count {
-    invariant every i in 0..index * lanes { is_outlined(chain, i, tray.groups[i / lanes].outlines) }
-
     outline_group(chain, index, tray.lengths, tray.rises, edit tray.groups[index].outlines)
   }
 }
@@ -271,8 +261,6 @@ simd fn Strip.draw_groups(edit self, groups: [Group], edit stamps: [Stamps; max_
 
   var waiting: StampCount = 0
   for index, group in groups {
-    invariant @has_shape_of(old self)
-    invariant every i in 0..waiting { stamps[i].fits(@height) }
     invariant every x: Int, y: Int {
       (@is_inked(x, y) or any_inks(stamps[..waiting], x, y - @top))
         == ((old self).is_inked(x, y) or any done in 0..index {
@@ -281,8 +269,6 @@ simd fn Strip.draw_groups(edit self, groups: [Group], edit stamps: [Stamps; max_
     }
 
     for part in 0..Int(tallest[index]).ceil_div(lanes) {
-      invariant @has_shape_of(old self)
-      invariant every i in 0..waiting { stamps[i].fits(@height) }
       invariant every x: Int, y: Int {
         (@is_inked(x, y) or any_inks(stamps[..waiting], x, y - @top))
           == ((old self).is_inked(x, y)

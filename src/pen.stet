@@ -271,17 +271,7 @@ pub simd fn Pen.judge_by_text(self, dots: Dots, edit verdicts: Verdicts) {
   simd512.enable()
   verdicts.ranks.fill(allowed)
   all = extent_of_all(dots)
-  for at, rect in @reserved {
-    invariant every i in 0..dots.size - 1 {
-      every done in 0..at {
-        not (verdicts.is_allowed(i) and dots.widest_link(i).stroke().touches(@reserved[done]))
-      }
-    }
-
-    invariant every i in 0..dots.size - 1 {
-      if @is_safe(dots.widest_link(i).stroke()) { verdicts.is_allowed(i) }
-    }
-
+  for rect in @reserved {
     area = extent_of(rect)
     if area.overlaps(all) { verdicts.keep_out(dots, area, i32(@thin)) }
   }
@@ -354,8 +344,6 @@ pub simd fn Pen.judge(self, dots: Dots, layer: Size, edit verdicts: Verdicts) {
   (all, page) = (extent_of_all(dots), extent_of(@page))
   if not page.holds(all) { verdicts.keep_in(dots, page) }
   for at in layer..@covers.size {
-    invariant @is_text_spared(dots, verdicts) and @is_open_allowed(dots, layer, verdicts)
-
     if not @covers[at].misses(all) { verdicts.keep_away(dots, @covers[at], @thin) }
   }
 }
@@ -379,8 +367,6 @@ inline fn Verdicts.keep_away(edit self, dots: Dots, cover: Cover, thin: Int) {
   claim @is_kept_away(old self, dots, cover, thin, dots.size.ceil_div(lanes) * lanes)
 
   for group in 0..dots.size.ceil_div(lanes) {
-    invariant @is_kept_away(old self, dots, cover, thin, group * lanes)
-
     for k in 0..lanes {
       invariant @is_kept_away(old self, dots, cover, thin, group * lanes + k)
 

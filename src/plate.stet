@@ -82,9 +82,7 @@ pub fn Plate.draw(self, index: Size, edit strip: Strip, edit tracer: Tracer) {
 
   top = index * @strip_rows
   strip.move_to(top, min(top + @strip_rows, @height))
-  for at, (course, filing) in @bands {
-    invariant every done in 0..at { @has_printed(@bands[done].0, strip) }
-
+  for (course, filing) in @bands {
     pieces = filing.pieces_in(index)
     if not pieces.is_empty() { tracer.draw(@pen, course, pieces, edit strip) }
     proof pieces_print_the_band(self, course, pieces, index, strip)
@@ -117,12 +115,4 @@ proof fn pieces_print_the_band(
   claim plate.has_printed(course, strip)
 
   prove every piece in pieces { piece.steps == 0 or course.has_piece(piece) }
-  prove every step: Step {
-    if course.has(step)
-        and plate.pen.is_in_the_open(course.stroke(plate.pen, step), course.band.layer) {
-      is_printed(strip, plate.pen, course, step)
-    }
-  } by {
-    cases cutter.is_needed(plate.pen, course, step, index, plate.strip_rows)
-  }
 }

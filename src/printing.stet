@@ -65,11 +65,7 @@ simd fn Strip.turn_into_rows(self, first: Pixels, rows: Pixels, size: Pixels, ed
 
   // The last panel runs on into the next rows, so it has to come first.
   for panel in reverse 0..size.ceil_div(panel_bytes) {
-    invariant @has_bytes(bytes, first, rows, size, panel, rows)
-
     for part in 0..rows.ceil_div(lanes) {
-      invariant @has_bytes(bytes, first, rows, size, panel, part * lanes)
-
       square = @rows_of_panel(panel, first + part * lanes)
       for j in 0..lanes {
         invariant @has_bytes(bytes, first, rows, size, panel, part * lanes + j)
@@ -123,21 +119,11 @@ inline fn Strip.rows_of_panel(self, panel: Pixels, top: Pixels) -> Square {
   var square = [[u32(0); lanes]; lanes]
   if @is_used[panel] {
     for j in 0..lanes {
-      invariant every done in 0..j {
-        every k in 0..lanes { square[done][k] == @word(panel * lanes + done, top + k) }
-      }
-
       column = @words[(panel * lanes + j) * @height + top..][..lanes]
       for k in 0..lanes { square[j][k] = column[k] }
     }
 
     transpose(edit square)
-  } else {
-    prove every j in 0..lanes {
-      every k in 0..lanes { top + j >= @height or @word(panel * lanes + k, top + j) == 0 }
-    } by {
-      if top + j < @height { column_of_word(panel * lanes + k, top + j, @height) }
-    }
   }
 
   square
@@ -158,10 +144,5 @@ inline fn store_words(edit bytes: [u8], start: Size, words: [u32; lanes]) {
   claim start + panel_bytes <= bytes.size and is_stored(old bytes, bytes, start, words, lanes)
 
   edit line = bytes[start..][..panel_bytes]
-  spec was = line
-  for k in 0..lanes {
-    invariant is_stored(was, line, 0, words, k)
-
-    line.store_be32(4 * k, words[k])
-  }
+  for k in 0..lanes { line.store_be32(4 * k, words[k]) }
 }

@@ -52,19 +52,13 @@ pub inline fn find_edges(marks: Marks, edit edges: [u8; max_points]) -> Size {
       k = masks.first_set_bit(changes)
       proof no_edge_between(marks, edges[..count], at + from, at + k)
       proof one_more_edge(marks, edges[..count], u8(at + k))
-      spec before = edges[..count]
       edges[count] = u8(at + k)
       count += 1
-      prove edges[..count] == before + [u8(at + k)]
       changes = masks.clear_first_set_bit(changes)
       spec from = k + 1
     }
 
-    prove every i in at + from..at + 64 { not is_edge(marks, i) } by {
-      prove not has_bit(changes, i - at)
-    }
-
-    proof no_edge_between(marks, edges[..count], at + from, at + 64)
+    prove every i in at + from..at + 64 { not is_edge(marks, i) }
   }
 
   count
@@ -88,25 +82,9 @@ proof fn no_edge_between(marks: Marks, edges: [u8], from: Int, to: Int) {
   claim are_edges(marks, edges, to)
 
   prove every i in from - 1..to { is_marked(marks, i) == is_marked(marks, from - 1) }
-  prove every i in 0..to {
-    if is_marked(marks, i) {
-      any j in 0..edges.size { edges[j] <= i < end_of(edges, j, to) }
-    }
-  } by {
-    if i >= from {
-      prove edges.size > 0 and edges[edges.size - 1] <= i < end_of(edges, edges.size - 1, to)
-    }
-  }
 }
 
 proof fn one_more_edge(marks: Marks, edges: [u8], at: u8) {
   require are_edges(marks, edges, at), is_edge(marks, at)
   claim are_edges(marks, edges + [at], at + 1)
-
-  spec more = edges + [at]
-  prove every j in 0..edges.size {
-    more[j] == edges[j] and end_of(more, j, at + 1) == end_of(edges, j, at)
-  }
-
-  prove more[edges.size] == at and end_of(more, edges.size, at + 1) == at + 1
 }

@@ -109,20 +109,11 @@ inline fn fill_rows(edit ink: Square, group: Group, top: Pixels, rows: Int) {
   // Roots are slow to arrive, so each pass takes those of the next row.
   var scan = Scan {}
   for k in 0..lanes {
-    invariant every done in 0..k { scan.is_at(group, done, top) }
-
     row = group.skipped[k] + i32(top)
     scan.move(k, outline.get(group.outlines, k), top_of(row), top_of(row + 1))
   }
 
   for j in 0..rows {
-    invariant every k in 0..lanes { scan.is_at(group, k, top + j) }
-    invariant every row in 0..lanes {
-      every k in 0..lanes {
-        ink[row][k] == if row < j { group.word(k, top + row) } else { 0 }
-      }
-    }
-
     for k in 0..lanes {
       invariant every lane in 0..lanes { scan.is_at(group, lane, top + j + Int(lane < k)) }
 
@@ -214,14 +205,8 @@ inline fn press_starts(
     }
 
     invariant every n in 0..count { is_spill(waiting, spills[n]) }
-    invariant every spill: u8 {
-      if is_spill(waiting, spill) and spill % lanes < j {
-        any n in 0..count { spills[n] == spill }
-      }
-    }
 
     for at, stamps in waiting {
-      invariant is_tidy(words, is_used, height) and count <= j * max_stamps + at
       invariant every x: Int, row: Int {
         is_set(words, height, x, row)
           == (is_set(old words, height, x, row)

@@ -84,10 +84,6 @@ fn wipe(edit words: [u32], edit is_used: [Bool], height: Pixels) {
   claim every word in words { word == 0 }
 
   for panel in 0..is_used.size {
-    invariant is_tidy(words, is_used, height)
-    invariant every done in 0..panel { not is_used[done] }
-
-    proof panel_is_a_chunk(panel, height)
     if replace(edit is_used[panel], false) { words.chunk(panel, lanes * height).fill(0) }
   }
 }
@@ -111,12 +107,8 @@ inline fn add_ink(
 
   is_used[column / lanes] = true
   spec before = words
-  spec start = column * height + top
   edit rows = words[column * height + top..][..lanes]
   for k in 0..lanes { rows[k] |= ink[k] }
-  prove every at in 0..words.size {
-    words[at] == if start <= at < start + lanes { before[at] | ink[at - start] } else { before[at] }
-  }
 
   proof ink_stays_in_column(before, words, is_used, height, column, top, ink)
 }

@@ -71,9 +71,6 @@ pub fn Tracer.draw(edit self, pen: Pen, course: Course, pieces: [Piece], edit st
       }
     }
 
-    invariant is_drawn_on(old strip, strip, pen)
-    invariant every stroke in @odd { pen.is_safe(stroke) }
-
     if piece.steps == 0 {
       phases = course.phases(Piece { ..piece, steps: 1 })
       pen.trace(course.band, piece.slot, phases.start, phases.end, edit @odd)
@@ -101,24 +98,18 @@ fn Tracer.draw_batch(edit self, pen: Pen, course: Course, edit strip: Strip) {
   pen.judge_by_text(@chain.dots, edit @verdicts)
   @chain.join_even(@batch.is_joined, @verdicts)
   draw_chain(pen, @chain, edit strip, edit @tray)
-  spec drawn = strip
   prove every i in 0..max_points {
     every step: Step {
       if @batch.is_step(i, course, step) { is_done(strip, pen, course, step) }
     }
   } by {
     if @batch.is_step(i, course, step) {
-      prove (@chain.dots.get(i), @chain.dots.get(i + 1)) == course.dots(pen, step)
       prove @chain.dots.widest_link(i) == course.stroke(pen, step)
     }
   }
 
   add_left_out(pen, course.band.layer, @chain, @batch.is_joined, edit @odd)
-  @chain.draw_all(@odd, chain => {
-    invariant is_drawn_on(drawn, strip, pen)
-
-    draw_chain(pen, chain, edit strip, edit @tray)
-  })
+  @chain.draw_all(@odd, chain => draw_chain(pen, chain, edit strip, edit @tray))
 
   @batch.clear()
   @odd.clear()
@@ -143,8 +134,6 @@ simd fn add_left_out(
 
     if masks.bitmask_x16(k => is_joined[at + k] & chain.is_lifted(at + k)) == 0 { continue }
     for i in at..at + lanes {
-      invariant every stroke in odd { pen.is_safe(stroke) }
-
       if not (is_joined[i] and chain.is_lifted(i)) { continue }
       (from, to) = (dots.point(i), dots.point(i + 1))
       pen.add_line(from, to, dots.radius[i], dots.radius[i + 1], layer, edit odd)

@@ -171,9 +171,6 @@ pub simd fn Track.locate(self, edit points: Points) {
   simd.enable_gathers()
   gauge = @gauge()
   for group in 0..points.size.ceil_div(lanes) {
-    invariant points.size == old points.size
-    invariant @has_located(old points, points, group * lanes)
-
     at = group * lanes
     var folded = [0.0; lanes], radii = [0.0; lanes]
     for k in 0..lanes {
@@ -182,11 +179,9 @@ pub simd fn Track.locate(self, edit points: Points) {
 
     (right, up) = gauge.in_first_quarters(folded, radii)
     for k in 0..lanes {
-      invariant points.size == old points.size
       invariant @has_located(old points, points, at + k)
 
       (x, y) = @unfold(points.x[at + k], right[k], up[k])
-      prove identical((x, y), @float_point((old points).x[at + k], (old points).y[at + k]))
       (points.x[at + k], points.y[at + k]) = (x, y)
     }
   }

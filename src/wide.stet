@@ -15,7 +15,6 @@ simd fn Strip.draw_each_wide(edit self, chain: Chain, index: GroupIndex, wide: u
 
   simd512.enable()
   for i in index * lanes..index * lanes + lanes {
-    invariant @has_shape_of(old self)
     invariant every x: Int, y: Int {
       @is_inked(x, y)
         == ((old self).is_inked(x, y)
@@ -47,7 +46,6 @@ simd fn Strip.draw_wide(edit self, link: Link) {
   spec strip_top = old @top
   prove identical(shape, shape_of(link))
   for part in 0..Int(rows.height).ceil_div(lanes) {
-    invariant is_tidy(words, is_used, height)
     invariant every x: Int, row: Int {
       is_set(words, height, x, row)
         == (is_set(before, height, x, row)
@@ -57,26 +55,12 @@ simd fn Strip.draw_wide(edit self, link: Link) {
     top = part * lanes
     var starts = [i32(0); lanes], ends = [i32(0); lanes]
     for k in 0..lanes {
-      invariant every done in 0..k {
-        is_run(link, strip_top, height, rows.top + top + done, starts[done], ends[done])
-      }
-
       (start, end) = wide_row(frame, shape, rows.skipped + i32(top + k))
       (starts[k], ends[k]) = (start, if top + k < rows.height { end } else { frame.left })
     }
 
     add_runs(edit words, edit is_used, height, frame, rows.top + top, starts, ends)
   }
-}
-
-// Whether the stroke's ink in this row of a strip runs from `start` to `end`.
-spec fn is_run(link: Link, top: Int, height: Int, row: Int, start: Int, end: Int) -> Bool {
-  link.frame().left <= start
-    and end <= link.frame().right
-    and (row < height or end <= start)
-    and every x: Int {
-      (start <= x < end) == (row < height and inks(link, x, top + row))
-    }
 }
 
 // Inks a run of pixels in each of sixteen rows, all inside the frame.
@@ -104,7 +88,6 @@ inline fn add_runs(
   }
 
   for column in Pixels(frame.left) / word_pixels..Int(frame.right).ceil_div(word_pixels) {
-    invariant is_tidy(words, is_used, height)
     invariant every x: Int, row: Int {
       is_set(words, height, x, row)
         == (is_set(old words, height, x, row)

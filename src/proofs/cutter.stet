@@ -69,34 +69,8 @@ spec fn Reach.is_of(self, pen: Pen, course: Course, lot: Lot) -> Bool {
   }
 }
 
-proof fn cuts_stay(before: [Cut], after: [Cut]) {
-  require before.is_prefix_of(after)
-  claim every strip: Int, step: Step {
-    if has_cut(before, strip, step) { has_cut(after, strip, step) }
-  }
-}
-
 proof fn run_is_a_piece(lot: Lot, course: Course, start: Count, end: Count, piece: Piece) {
   require lot.is_sound(course), piece.step(0) == lot.step(start)
   require every i in start..end { lot.batch.joins(i) }
   claim every i in start..end { lot.step(i) == piece.step(i - start) }
-
-  prove every i in start..end { lot.owners[i] == lot.owners[start] }
-}
-
-proof fn cuts_make_pieces(pen: Pen, course: Course, cuts: [Cut], strip: Size, strip_rows: Int) {
-  require are_needed(pen, course, cuts, strip_rows)
-  require every step: Step {
-    if course.has(step) { is_found(pen, course, cuts, strip_rows, step) }
-  }
-
-  claim are_pieces_of(pen, course, pieces_for(cuts, strip), strip, strip_rows)
-
-  prove every cut in cuts {
-    if cut.strip == strip { pieces_for(cuts, strip).has(cut.piece) }
-  }
-
-  prove every piece in pieces_for(cuts, strip) {
-    any cut in cuts { cut.strip == strip and cut.piece == piece }
-  }
 }

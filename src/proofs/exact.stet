@@ -8,11 +8,8 @@ proof fn floor_is(x: F64, whole: Whole) {
   claim x.floor() == F64(whole)
 
   spec n = x.floor().to_int_clamped(-(1 << 50), 1 << 50)
-  prove -1e15 <= x <= 1e15
   prove x.floor() == F64(n)
   prove F64(n) <= x <= F64(n) + 1.0
-  prove n <= whole
-  prove n >= whole
 }
 
 proof fn product_is_near(a: Whole, b: Divisor, product: Whole) {

@@ -1,20 +1,6 @@
 // Lemmas about where a strip keeps its pixels.
 part of strip
 
-proof fn panel_is_a_chunk(panel: Int, height: Int) {
-  require panel >= 0
-  claim every at: Size {
-    if height > 0 and at / height / lanes == panel {
-      panel * (lanes * height) <= at < panel * (lanes * height) + lanes * height
-    }
-  }
-}
-
-proof fn column_of_word(column: Int, row: Int, height: Int) {
-  require column >= 0, 0 <= row < height
-  claim (column * height + row) / height == column
-}
-
 proof fn pixels_of_union(a: u32, b: u32, x: Int) {
   claim has_pixel(a | b, x) == (has_pixel(a, x) or has_pixel(b, x))
 }
@@ -43,19 +29,12 @@ proof fn ink_stays_in_column(
       == (is_set(before, height, x, row) or is_stamped(ink, column * word_pixels, top, x, row))
   }
 
-  prove every at in 0..words.size {
-    words[at] == before[at] or (height > 0 and at / height == column)
-  } by {
-    if 0 <= at - column * height < height { column_of_word(column, at - column * height, height) }
-  }
-
   prove every x: Int, row: Int {
     is_set(words, height, x, row)
       == (is_set(before, height, x, row) or is_stamped(ink, column * word_pixels, top, x, row))
   } by {
     spec at = x / word_pixels * height + row
     if x >= 0 and 0 <= row < height and at < words.size {
-      column_of_word(x / word_pixels, row, height)
       if x / word_pixels == column and top <= row < top + lanes {
         pixels_of_union(before[at], ink[row - top], x % word_pixels)
       }
@@ -76,7 +55,6 @@ proof fn group_inks_its_strokes(strip: Strip, chain: Chain, i: Lane, group: Grou
     spec frame = chain.link(i).frame()
     spec down = y - strip.top - group.top[i % lanes]
     if 0 <= down < group.height[i % lanes] {
-      prove group.skipped[i % lanes] + down == y - frame.top
       pixels_of_both(
         group.inside[i % lanes],
         row_ink(outline.get(group.outlines, i % lanes), i32(y - frame.top)),
@@ -108,16 +86,6 @@ proof fn one_more_row(
   require done >= rows
     or every k in 0..lanes { words[k] == strip.word(panel * lanes + k, first + done) }
   claim strip.has_bytes(bytes, first, rows, size, panel, done + 1)
-
-  prove every row in 0..rows {
-    every at in 0..size {
-      if at / panel_bytes > panel or (at / panel_bytes == panel and row <= done) {
-        strip.has_byte(bytes, first, size, row, at)
-      }
-    }
-  } by {
-    prove if row < done { row * size + size <= done * size } else { row * size >= done * size }
-  }
 }
 
 proof fn bytes_show_the_ink(strip: Strip, bytes: [u8], first: Pixels, rows: Pixels) {
@@ -137,12 +105,11 @@ proof fn bytes_show_the_ink(strip: Strip, bytes: [u8], first: Pixels, rows: Pixe
         and ((byte >> (7 - x % 8)) & 1 == 1) == strip.is_inked(x, strip.top + first + row)
     }
   } by {
-    prove strip.has_byte(bytes, first, size, row, x / 8)
     pixel_of_byte(strip.word(x / word_pixels, first + row), x % word_pixels)
   }
 }
 
 proof fn pixel_of_byte(word: u32, x: Int) {
   require 0 <= x < word_pixels
-  claim ((byte_of(word, x / 8) >> (7 - x % 8)) & 1 == 1) == has_pixel(word, x) by { cases x }
+  claim ((byte_of(word, x / 8) >> (7 - x % 8)) & 1 == 1) == has_pixel(word, x)
 }
