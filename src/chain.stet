@@ -43,6 +43,7 @@ pub simd fn Chain.join_even(edit self, is_joined: [Bool; room], verdicts: Verdic
 
 // Returns the radius of a single stroke between two dots, or 0 if they differ too much for one.
 pub inline fn even_radius(from: Radius, to: Radius) -> Radius {
+  claim if from > 0 and to > 0 { (result == 0) == ((to - from).abs() >= swell_step) }
   claim result == 0 or min(from, to) <= result <= max(from, to)
 
   if (to - from).abs() < swell_step { from + (to - from) / 2 } else { 0 }

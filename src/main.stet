@@ -9,6 +9,10 @@ import ./emblem { Emblem }
 import ./pgm
 import ./plate { Plate }
 import ./spool
+import ./strip
+
+// All ink is drawn by `Plate.draw`, so its claims cover every stroke.
+claim never uses strip.Strip.draw except [Plate.draw]
 
 type LicenseNumber = Text where not it.is_blank(), "can't be blank"
 

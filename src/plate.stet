@@ -54,7 +54,11 @@ pub fn Plate.new(
   }
 }
 
-pub fn Plate.strip_count(self) -> Size { @height.ceil_div(@strip_rows) }
+pub fn Plate.strip_count(self) -> Size {
+  claim (result - 1) * @strip_rows < @height <= result * @strip_rows
+
+  @height.ceil_div(@strip_rows)
+}
 
 // Strips are numbered from the top.
 pub fn Plate.draw(self, index: Size, edit strip: Strip, edit tracer: Tracer) {

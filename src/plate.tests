@@ -189,6 +189,34 @@ test "a strip traces just the pieces that reach it" (number: Text, row: u8, rows
   expect given == needed
 }
 
+test "so it does next to text and over an emblem, where strokes are filed in other ways" (
+  number: Text,
+  seed: u32,
+  rows: FewRows,
+) {
+  var rng = random.new(seed)
+  design = any_design(edit rng)
+  plate = Plate.new(number, design, rows, any_emblem(design, edit rng))
+  all = plain.strokes(number, design, plate.pen)
+  edges = design.text.map(area => design.printer.pixels_of(area).top) + [rng.below(plate.height)]
+  for index in edges.map(row => row / rows) {
+    strip = Rect { left: 0, top: index * rows, right: plate.width, bottom: (index + 1) * rows }
+    pieces = plate.traced(index)
+    [given, needed] = [pieces.flatten(), all].map(strokes => {
+      in_order(strokes.filter(stroke => stroke.bounds().overlaps(strip)))
+    }) else never
+
+    expect given == needed
+
+    // A stroke is filed by the larger of its two radii, which only one of its ends has.
+    near = grown(
+      strip,
+      (design.printer.pen_radius(design.lines.swell) - plate.pen.thin).ceil_div(geometry.pixel),
+    )
+    expect pieces.all(strokes => strokes.any(stroke => stroke.bounds().overlaps(near)))
+  }
+}
+
 test "no pixel that has any part in a text area is inked" (
   number: Text,
   squares: u16,

@@ -1,4 +1,6 @@
 import random
+import sim
+import tasks
 import ./geometry { Point, Stroke }
 import ./plain
 
@@ -204,4 +206,14 @@ test "an F32's root rounds down to the integer's, for any stroke that fits in a 
     expect F32(root * root).sqrt().floor() == F32(root)
     expect F32(root * root - 1).sqrt().floor() == F32(root - 1)
   }
+}
+
+test "a stroke that's any longer, or off the page, stops the program" {
+  sim.allow_panics(2)
+  from = Point { x: 5000, y: 5000 }
+  long = Stroke { from, to: Point { x: 5000, y: 5001 + outline.max_stroke }, radius: 300 }
+  expect tasks.isolated(() => drawn([long], size, 0, size)) fails _
+  expect tasks.isolated(
+    () => drawn([Stroke { from, to: from, radius: 5001 }], size, 0, size)
+  ) fails _
 }
