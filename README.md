@@ -31,9 +31,10 @@ at the edges of the strips. A strip then traces only its own pieces (src/tracer.
 (src/groups.stet). src/spool.stet has up to eight cores draw strips while the first also writes.
 
 The busy loops take sixteen points or strokes at a time, with AVX-512 or AVX2 where there is one.
-They keep their integers in floats, in ways that lose nothing (src/exact.stet), so every machine
-prints the same bits. Only a stroke that's next to a text area, a rosette above it or the page's
-edge is checked by itself, in `Pen.trace`. src/plain.tests has the plain version of the rest.
+Points and outlines keep their integers in floats, in ways that lose nothing (src/exact.stet). Where
+a stroke's ink may go is worked out in integers (src/dots.stet). A stroke is *in the open* unless
+it's next to a text area, a rosette above it or the page's edge. Those that aren't are checked a
+pixel at a time, in `Pen.trace`. src/plain.tests has the plain version of the rest.
 
 These are for four cores with AVX-512, streaming to a pipe:
 
@@ -47,28 +48,48 @@ These are for four cores with AVX-512, streaming to a pipe:
 Memory goes by the page's width, the emblem's size and the length of the linework.
 
 ## What's proved
-- The pen is at least as wide as the printer's minimum, and the pixels that it's told to keep out of
-  include every one that has any part inside a text area.
-- A stroke that's checked by itself is at least that wide, and clear of those pixels. Most strokes
-  aren't checked that way, so what these two rules mean for the printed page is only tested.
-- Each lobe of a curve ends exactly where the next begins, and every curve returns exactly to its
-  start, when its points are found one at a time. That batches have the same points, and that the
-  pen follows a curve all the way around, are only tested.
+These are about runs that don't stop on a failed check. Most are claims of `Plate.new`, `Plate.draw`,
+`Strip.draw` and `Strip.print`.
+- **Text.** On every strip, no pixel that has any part inside a text area is inked.
+- **Thin lines.** Every stroke that's drawn, in a batch or by itself, has a pen at least as wide as
+  the printer's minimum. That it inks every pixel under that pen is only tested.
+- **Ink.** A strip starts blank, even if it was used before. Drawing removes no ink, and adds just
+  the strokes' own, which is inside their bounds and is the same on any strip.
+- **Bytes.** A strip hands on each of its rows once and in order, with exactly its ink, and each row
+  of the page is in one strip. Putting the strips in order, after the header, is only tested.
+- **Pieces.** A strip is given every stroke in the open that reaches it, and no piece with a stroke
+  that doesn't, going by the wider end of a stroke that swells. This leaves out the strokes that are
+  checked a pixel at a time. Whether a stroke is next to a rosette is taken from the program's own
+  test of that, which is only tested.
+- **Seams.** Whatever the strips' height, a stroke in the open has all of its ink on each strip that
+  it reaches. This leaves out one that swells by a pixel or more from end to end, and so is drawn in
+  parts. So that the whole page is the same at every height is still only tested.
+- **Loops.** Each lobe of a curve ends exactly where the next begins, whether its points are found
+  one at a time or in batches. One at a time, every curve also returns exactly to its start. Between
+  two breaks, each stroke starts exactly where the one before it ends, and none is skipped, apart
+  from those that are left out above. Where the breaks fall is only tested.
+- **Floats.** A point and its pen's radius don't depend on the rest of their batch. A stroke's ends
+  are found at exactly the integer angles, and the lengths and angles that go into a point are within
+  the bounds that floats need. That the rest is then exact is only tested.
 - No emblem file can crash the PGM reader.
 
+## What's checked as it runs
+If one of these fails, the program stops. Tests show that valid designs pass them at the limits of
+size, pitch and resolution.
+- Integer arithmetic doesn't overflow, and no stroke runs off the side of the page.
+- Bands, tracks, emblems and gaps are within the bounds that floats need, and so is the length of
+  every stroke that's drawn, or that a break is measured from.
+
 ## What's only tested
-- No pixel that has any part inside a text area is inked.
 - Generated designs, strokes and emblems get exactly the plain version's bits, with strips of any
-  height. The checksums of the two examples are pinned.
+  height. So do lobes and strokes at the limits. The checksums of the two examples are pinned.
 - A stroke inks every pixel under the pen, and the printed bits have no sliver thinner than the
-  minimum, even where lines are cut short.
-- A strip is given just the pieces that reach it.
+  minimum, even where lines are cut short. That's tried on generated designs and printers too.
+- With any gap and emblem, the pen goes all the way around, and only lifts to go under.
+- A strip is given just the pieces that reach it, next to text, a rosette or the page's edge too.
 - The crossings are those that a plain search finds, they go over and under in turn, and the breaks
   show in the printed bits.
 - Lines swell over the dark parts of the emblem, and not away from them.
 - Different numbers give different patterns, and bands stay apart and inside their ornament.
 - However the cores take turns, the strips are written in order. A failure or a power cut leaves no
   partial file.
-
-Integer arithmetic is checked for overflow as it runs. That the floats stay exact isn't, and is
-tested against the plain version at the design's limits.
