@@ -140,7 +140,7 @@ spec fn Strip.is_framed(self, chain: Chain, i: Lane, group: Group) -> Bool {
       group.left[k] == frame.left
         and group.skipped[k] == rows.skipped
         and group.height[k] == rows.height
-        and group.inside[k] == pixels_before(frame.right - frame.left)
+        and group.inside[k] == ~pixels_from(frame.right - frame.left)
     } else {
       group.height[k] == 0
     }
@@ -156,6 +156,9 @@ simd fn Strip.find_frames(self, chain: Chain, index: GroupIndex, edit group: Gro
   simd512.enable()
   var off_page = u32(0), too_long = u32(0)
   for k in 0..lanes {
+    // A stroke that's off the page isn't framed, but then the program stops.
+    invariant off_page != 0 or every done in 0..k { @is_framed(chain, index * lanes + done, group) }
+
     link = chain.link(index * lanes + k)
     frame = link.frame()
     rows = @rows_of(frame)
@@ -170,7 +173,7 @@ simd fn Strip.find_frames(self, chain: Chain, index: GroupIndex, edit group: Gro
     group.top[k] = rows.top
     group.skipped[k] = rows.skipped
     group.height[k] = if is_drawn & (not is_wide(frame)) { rows.height } else { 0 }
-    group.inside[k] = pixels_before(frame.right - frame.left)
+    group.inside[k] = ~pixels_from(frame.right - frame.left)
   }
 
   if off_page != 0 { panic("strokes stay on the page") }

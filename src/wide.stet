@@ -108,12 +108,12 @@ inline fn pixels_between(start: i32, end: i32, left: i32) -> u32 {
   claim every x in 0..word_pixels { has_pixel(result, x) == (start <= left + x < end) }
   claim start < end or result == 0
 
-  pixels_before(end - left) & ~pixels_before(start - left)
+  pixels_from(start - left) & ~pixels_from(end - left)
 }
 
-// Returns a word that has ink up to this pixel.
-inline fn pixels_before(end: i32) -> u32 {
-  claim every x in 0..word_pixels { has_pixel(result, x) == (x < end) }
+// Returns a word that has ink from this pixel on.
+inline fn pixels_from(start: i32) -> u32 {
+  claim every x in 0..word_pixels { has_pixel(result, x) == (x >= start) }
 
-  if end < word_pixels { ~(ones >> max(end, 0)) } else { ones }
+  if start < word_pixels { ones >> max(start, 0) } else { 0 }
 }
