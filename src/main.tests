@@ -1,5 +1,10 @@
 // These tests run the real main on a simulated machine.
-import server/scenarios { CommandResult, check_all_or_nothing, read_file_bytes, run_command }
+import server/scenarios {
+  CommandResult, check_all_or_nothing, count_files_containing, read_file_bytes, run_command,
+  set_disk_fault, start_command,
+}
+import tasks
+import unix
 
 const blank = `{"printer": {"dpi": 254, "min_line": 0.1}, "page": {"width": 1.2, "height": 2}}`
 
@@ -57,6 +62,20 @@ test "a page that can't be saved has its own exit code" with scenarios {
 
 test "whatever fails, no partial page is left" with scenarios {
   with_tool(() => check_all_or_nothing("A-1 -d blank.json -o page"))
+}
+
+test "a run that's stopped while it saves leaves no file behind, even a hidden one" with scenarios {
+  with_tool(() => {
+    set_disk_fault(:slow(2s))
+    tool = start_command("A-1 -d seal.json -e black.pgm -o page")
+    _ = tasks.sleep(1s)
+    expect count_files_containing("P4\n") == 1 and read_file_bytes("page") is none
+
+    signal: unix.SignalKind = each(:int, :term, :hup)
+    tool.signal(signal)
+    expect tool.wait_for_exit(10s) == 128 + signal.number
+    expect count_files_containing("P4\n") == 0 and tool.stderr() == ""
+  })
 }
 
 fn page_for(arguments: Str) -> List<u8> {
