@@ -9,6 +9,8 @@ reserved for text. The page comes out as a one-bit PBM picture at the printer's 
 
 Without `-o`, the page streams to standard output. PBM doesn't record a resolution, so print it at
 the design's `dpi`, unscaled. The exit code is 2 for bad input, and 3 if the page wasn't written.
+After `kill -9` or a power cut, a hidden `.NAME.….saving~` file may be left beside the output. The
+next save to that name removes it.
 
 ## The design
 It's a JSON file like [examples/certificate.json](examples/certificate.json). Lengths are in
@@ -91,5 +93,5 @@ size, pitch and resolution.
   show in the printed bits.
 - Lines swell over the dark parts of the emblem, and not away from them.
 - Different numbers give different patterns, and bands stay apart and inside their ornament.
-- However the cores take turns, the strips are written in order. A failure or a power cut leaves no
-  partial file.
+- However the cores take turns, the strips are written in order. Whatever fails, the file that `-o`
+  names is never part of a page, and Ctrl-C, SIGTERM and SIGHUP leave no other file behind.

@@ -2,6 +2,7 @@
 import cli
 import cores
 import io
+import sockets
 import system
 import ./cutter { StripRows }
 import ./design { Design }
@@ -72,6 +73,27 @@ fn run(options: Options) {
   design = read_design(options.design.path(), out)
   emblem = read_emblem(options.emblem?.path(), design, out)
   plate = Plate.new(options.number, design, max(options.strip_rows, min_strip_rows), emblem)
+  if not is_save(out) { return write_page(plate, out) }
+
+  // A save starts as a hidden file, which may be gigabytes. So a signal first cancels the save,
+  // which removes that file, and then ends the program with no message.
+  (failure, received) = sockets.until_signal([:int, :term, :hup], 5s, () => {
+    write_page(plate, out) catch e { return some(e) }
+    none
+  })
+
+  if received is some(signal) { return Signals.exit_with_signal(signal) }
+  if failure is some(e) { fail e }
+}
+
+// A pipe or a device has nothing to clean up, and a write that's stuck on one can't be canceled.
+fn is_save(out: Path?) -> Bool {
+  path = out else return false
+  existing = io.stat(path) catch _ { return true }  // The save will say what's wrong.
+  existing is none or existing?.kind == :file
+}
+
+fn write_page(plate: Plate, out: Path?) {
   spool.write(plate, out, cores.count()) catch e {
     fail Failure.write_failed("the page wasn't written: {e}")
   }

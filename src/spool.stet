@@ -80,6 +80,12 @@ fn work(plate: Plate, is_writer: Bool, add: fn([u8]) fails io.Error) -> Bool {
   false
 }
 
+pub type Canceled {}
+
+Canceled is Shown {
+  fn text(self) -> Text { "it was canceled" }
+}
+
 // Saves the page as a PBM file, or prints it if there's no path.
 pub fn write(plate: Plate, out: Path?, core_count: Int) {
   count = plate.strip_count()
@@ -90,10 +96,10 @@ pub fn write(plate: Plate, out: Path?, core_count: Int) {
       if core == 0 {
         io.save_or_print(out, add => {
           add("P4\n{plate.width} {plate.height}\n")
-          if not work(plate, is_writer: true, add) { fail io.error("the page", :canceled) }
+          if not work(plate, is_writer: true, add) { fail Canceled {} }
         })
       } else {
-        // These are only canceled once the writer has failed.
+        // These are only canceled along with the writer, or once it has failed.
         _ = work(plate, is_writer: false, _ => {})
       }
     })

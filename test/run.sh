@@ -24,4 +24,17 @@ grep -q "the page wasn't written" err
 
 # A reader that leaves early ends the command quietly, as it does other tools.
 { certificate 2> err || echo $? > code; } | head -c 100 > /dev/null
-[ "$(cat code)" = 141 ] && [ ! -s err ]
+[ "$(cat code)" = 141 ]
+[ ! -s err ]
+
+# A signal ends it at once and quietly, even if it's stuck on a pipe that nobody reads.
+mkfifo stuck
+exec 3<> stuck
+"$PROGRAM" LIC-2027-0042 -d "$examples/certificate.json" -e "$examples/shield.pgm" -o stuck 2> err &
+head -c 100 <&3 > /dev/null
+sleep 0.2
+kill $!
+code=0
+wait $! || code=$?
+[ "$code" = 143 ]
+[ ! -s err ]
