@@ -386,6 +386,25 @@ test "with no gap, every stroke is continued by another, so every loop is closed
     == strokes.map(stroke => (stroke.to.x, stroke.to.y)).sorted()
 }
 
+// At 72 dpi, A4's width rounds down by more than the space that this border's outline has outside.
+test "a border at the page's edge is refused, or its outline is still a closed loop" {
+  design = Design {
+    printer: Printer { dpi: 72, min_line: 0.35 },
+    page: Page { width: 210, height: 297 },
+    border: Border { margin: 0, width: 20 },
+  }
+
+  if design.flaw() is not none { return }
+  outermost = pattern.bands("{each(0..3)}", design).last() else never
+  var strokes = List<Stroke>()
+  for slot in 0..outermost.slots {
+    Pen.new(design).trace(outermost, slot, 0, trig.turn, edit strokes)
+  }
+
+  starts = Set.of(strokes.map(stroke => (stroke.from.x, stroke.from.y)))
+  expect strokes.count(stroke => not starts.has((stroke.to.x, stroke.to.y))) == 0
+}
+
 // Checks that a lobe has ink at the end of every stroke, except around the crossings at which it
 // goes under. A break reaches three quarters of the way to the next crossing at the most.
 fn check_lobe_is_printed(page: Bitmap, course: Course, weave: Weave, slot: Int) {
