@@ -405,6 +405,66 @@ test "a border at the page's edge is refused, or its outline is still a closed l
   expect strokes.count(stroke => not starts.has((stroke.to.x, stroke.to.y))) == 0
 }
 
+// Returns a design whose one ornament is this many microns from an edge of the page, or from all
+// four, and whose lines are about as wide as its pitch allows.
+fn design_at_edge(dpi: design.Dpi, inset: Int, edit rng: random.Rng) -> Design {
+  pitch = rng.between(200, 200 << rng.below(7))
+  [width, height] = [0, 0].map(_ => pitch * rng.between(30, 40)) else never
+  radius = rng.between(7 * pitch, 10 * pitch)
+  [x, y] = [width, height].map(side => {
+    if rng.below(2) == 0 { radius + inset } else { side - radius - inset }
+  }) else never
+
+  widest = mm(max(pitch / 2 - rng.below(1 << rng.below(8)), 2))
+  (is_border, widener) = (rng.below(2) == 0, rng.below(3))
+  Design {
+    printer: Printer { dpi, min_line: if widener == 0 { widest } else { 0.001 } },
+    page: Page { width: mm(width), height: mm(height) },
+    lines: Lines {
+      hairline: if widener == 1 { widest } else { 0.001 },
+      swell: widest,
+      gap: 0,
+      pitch: mm(pitch),
+    },
+    border: if is_border { Border { margin: mm(inset), width: mm(7 * pitch) } } else { none },
+    rosettes: if is_border { [] } else { [Rosette { x: mm(x), y: mm(y), radius: mm(radius) }] },
+    emblem: if widener == 2 { Area { x: 0, y: 0, width: 1, height: 1 } } else { none },
+  }
+}
+
+test "in any design that's accepted, the widest pen is on the page all along every line" (
+  number: Text,
+  seed: u32,
+) {
+  var rng = random.new(seed)
+  dpi = min(rng.between(72, 72 << rng.below(9)), 12_800)
+  design = design_at_edge(dpi, rng.below(2) * rng.below(design.microns_per_inch / dpi), edit rng)
+  if design.flaw() is not none { return }
+
+  (printer, page) = (design.printer, design.page)
+  sheet = Rect {
+    left: 0,
+    top: 0,
+    right: printer.pixels(page.width),
+    bottom: printer.pixels(page.height),
+  }
+
+  radius = printer.pen_radius(design.lines.swell)
+  for band in pattern.bands(number, design) {
+    for slot in 0..band.slots {
+      for phase in 0..trig.turn by band.step {
+        point = band.point(slot, phase)
+        expect sheet.holds(Stroke { from: point, to: point, radius }.bounds())
+      }
+    }
+  }
+}
+
+test "an ornament that's a pixel from the edge is always accepted" (dpi: design.Dpi, seed: u32) {
+  var rng = random.new(seed)
+  expect design_at_edge(dpi, design.microns_per_inch.ceil_div(dpi), edit rng).flaw() is none
+}
+
 // Checks that a lobe has ink at the end of every stroke, except around the crossings at which it
 // goes under. A break reaches three quarters of the way to the next crossing at the most.
 fn check_lobe_is_printed(page: Bitmap, course: Course, weave: Weave, slot: Int) {
