@@ -33,5 +33,7 @@
 - A border's corners are round, so its margin and 1.75 times its width have to fit in half of the
   page's shorter side.
 - `--strip-rows` below 32 counts as 32.
-- The page's size is rounded to the nearest pixel.
+- The page's size is rounded to the nearest pixel. A design is refused if that edge could cut an
+  ornament's widest line, with any number. An ornament that's a pixel from the edge is never refused
+  for that.
 - A blank number, an unknown name in the design, and an output that's also an input are refused.

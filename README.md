@@ -88,6 +88,7 @@ size, pitch and resolution.
 - A stroke inks every pixel under the pen, and the printed bits have no sliver thinner than the
   minimum, even where lines are cut short. That's tried on generated designs and printers too.
 - With any gap and emblem, the pen goes all the way around, and only lifts to go under.
+- In a design that's accepted, no line reaches past the page's edge.
 - A strip is given just the pieces that reach it, next to text, a rosette or the page's edge too.
 - The crossings are those that a plain search finds, they go over and under in turn, and the breaks
   show in the printed bits.

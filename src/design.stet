@@ -49,6 +49,8 @@ pub type Flaw =
   | rosette_too_small(Int)
   | rosette_off_page(Int)
   | text_off_page(Int)
+  | border_at_edge
+  | rosette_at_edge(Int)
 
 Flaw is Shown {
   fn text(self) -> Text {
@@ -61,6 +63,8 @@ Flaw is Shown {
       :rosette_too_small(n) => "the radius of rosette {n} is under {min_pitches} pitches"
       :rosette_off_page(n) => "rosette {n} runs off the page"
       :text_off_page(n) => "text area {n} runs off the page"
+      :border_at_edge => "the page's edge could cut the border's lines, so move it a pixel in"
+      :rosette_at_edge(n) => "the page's edge could cut rosette {n}'s lines, so move it a pixel in"
     }
   }
 }
@@ -97,7 +101,45 @@ pub fn Design.flaw(self) -> Flaw? {
     if rosette.radius > room { return :rosette_off_page(i + 1) }
   }
 
-  :text_off_page((try @text.find_where(area => not @page.holds(area))) + 1)
+  if @text.find_where(area => not @page.holds(area)) is some(i) { return :text_off_page(i + 1) }
+
+  @edge_flaw(widest)
+}
+
+// The page is rounded to whole pixels, so an ornament that fits in millimeters may still have its
+// outline cut. Whether it does depends on the number, so this goes by the worst case.
+fn Design.edge_flaw(self, widest: LineWidth) -> Flaw? {
+  sides = [@page.width, @page.height]
+  if @border is some(border)
+      and not sides.all(side => @fits(border.margin, side - border.margin, side, widest)) {
+    return :border_at_edge
+  }
+
+  i = try @rosettes.find_where(rosette => {
+    Rosette { x, y, radius } = rosette
+    not (@fits(x - radius, x + radius, @page.width, widest)
+      and @fits(y - radius, y + radius, @page.height, widest))
+  })
+
+  :rosette_at_edge(i + 1)
+}
+
+// A point is a sum of lengths that are each rounded, which moves it this many subpixels at the
+// most.
+const max_rounding = 3
+
+// Whether an ornament that runs from `start` to `end`, along this side of the page, has its widest
+// line on the page's pixels. Its outline is at least half of `room` inside it.
+fn Design.fits(
+  self,
+  start: Millimeters,
+  end: Millimeters,
+  side: Extent,
+  widest: LineWidth,
+) -> Bool {
+  (inset, reach) = (@lines.room() / 2, @printer.pen_radius(widest) + max_rounding)
+  @printer.subpixels(start.units + inset) - reach >= 0
+    and @printer.subpixels(end.units - inset) + reach <= @printer.pixels(side) * pixel
 }
 
 // Returns the microns that are left between two bands, for a line's width and a gap. It depends on

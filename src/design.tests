@@ -53,6 +53,16 @@ test "a border has to fit, with room for a band" {
     == "the border is narrower than 7 pitches"
 }
 
+test "the widest lines need a little room at the page's edge" {
+  lines = `, "lines": {"hairline": 0.45, "gap": 0}`
+  expect complaint(`, "border": {"margin": 0, "width": 12}`) == "accepted"
+  expect complaint(lines + `, "border": {"margin": 0, "width": 12}`)
+    == "the page's edge could cut the border's lines, so move it a pixel in"
+  expect complaint(lines + `, "rosettes": [{"x": 50, "y": 20, "radius": 20}]`)
+    == "the page's edge could cut rosette 1's lines, so move it a pixel in"
+  expect complaint(lines + `, "rosettes": [{"x": 50, "y": 20.043, "radius": 20}]`) == "accepted"
+}
+
 test "lines that would run together are refused, even if it's the printer that widens them" {
   expect complaint(`, "lines": {"hairline": 0.01, "gap": 0.15, "pitch": 0.4}`) == "accepted"
   expect complaint(`, "lines": {"hairline": 0.01, "gap": 0.151, "pitch": 0.4}`)

@@ -136,6 +136,12 @@ fn any_design(edit rng: random.Rng) -> Design {
   }
 }
 
+// The command refuses an ornament that the page's edge could cut, which is the last flaw that it
+// looks for. These tests draw such designs too, since they try the pen at that edge.
+fn is_drawable(design: Design) -> Bool {
+  design.flaw() is none | some(:border_at_edge) | some(:rosette_at_edge(_))
+}
+
 fn mm(microns: Int) -> design.Millimeters { design.Millimeters.units(microns) }
 
 fn any_area(page_width: Int, page_height: Int, edit rng: random.Rng) -> Area {
@@ -161,7 +167,7 @@ test "any design gets the plain version's bits, and none in its text" (
 ) {
   var rng = random.new(seed)
   design = any_design(edit rng)
-  expect design.flaw() is none
+  expect is_drawable(design)
   plate = Plate.new(number, design, rows, any_emblem(design, edit rng))
   page = plate.printed()
   expect page.bytes
@@ -351,7 +357,7 @@ test "nor in any design, at any resolution, when it's the printer that widens th
   design.lines.hairline = 0.001
   design.printer.min_line =
     mm(rng.between(design.lines.swell.units / 2, design.lines.swell.units - 1))
-  expect design.flaw() is none
+  expect is_drawable(design)
   plate = Plate.new(number, design, rows, any_emblem(design, edit rng))
   page = plate.printed()
   width = F64(design.printer.min_line) / 25.4 * F64(design.printer.dpi)
@@ -387,14 +393,17 @@ test "with no gap, every stroke is continued by another, so every loop is closed
 }
 
 // At 72 dpi, A4's width rounds down by more than the space that this border's outline has outside.
-test "a border at the page's edge is refused, or its outline is still a closed loop" {
-  design = Design {
+test "a border at the page's edge is refused, and a pixel further in its outline is closed" {
+  var design = Design {
     printer: Printer { dpi: 72, min_line: 0.35 },
     page: Page { width: 210, height: 297 },
     border: Border { margin: 0, width: 20 },
   }
 
-  if design.flaw() is not none { return }
+  expect design.flaw() is some(:border_at_edge)
+
+  design.border = Border { margin: 0.353, width: 20 }
+  expect design.flaw() is none
   outermost = pattern.bands("{each(0..3)}", design).last() else never
   var strokes = List<Stroke>()
   for slot in 0..outermost.slots {
@@ -600,7 +609,7 @@ fn each_limit() -> Design {
     emblem: Area { x: 0, y: 0, width: 2000, height: 2000 },
   }
 
-  expect limits.flaw() is none
+  expect is_drawable(limits)
   limits
 }
 
