@@ -47,7 +47,8 @@ These are for four cores with AVX-512, streaming to a pipe:
 | examples/a3.json, A3 at 4,800 dpi with fine lines and a 4 MB emblem | 557 MB | 0.19 s | 25 MB |
 | A rosette 2 m across at the finest pitch, at 600 dpi | 279 MB | 7 s | 310 MB |
 
-Memory goes by the page's width, the emblem's size and the length of the linework.
+Memory goes by the page's width times `--strip-rows`, the emblem's size and the length of the
+linework.
 
 ## What's proved
 These are about runs that don't stop on a failed check. Most are claims of `Plate.new`, `Plate.draw`,
@@ -90,8 +91,9 @@ size, pitch and resolution.
 - With any gap and emblem, the pen goes all the way around, and only lifts to go under.
 - In a design that's accepted, no line reaches past the page's edge.
 - A strip is given just the pieces that reach it, next to text, a rosette or the page's edge too.
-- The crossings are those that a plain search finds, they go over and under in turn, and the breaks
-  show in the printed bits.
+- The crossings are those that a plain search finds, and they go over and under in turn.
+- The breaks show in the printed bits, with the default pitch and no emblem at 600 and 1,200 dpi. With
+  a very small gap, crowded lines or an emblem's sharp edges, some don't (see NOTES.md).
 - Lines swell over the dark parts of the emblem, and not away from them.
 - Different numbers give different patterns, and bands stay apart and inside their ornament.
 - However the cores take turns, the strips are written in order. Whatever fails, the file that `-o`
