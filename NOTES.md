@@ -12,12 +12,13 @@
 - Should a design be refused if it's too fine for its printer? Now it's drawn with no warning, which
   allows coarse proofs. The default lines start to run together below 300 dpi, and a pitch of 0.2 at
   72 dpi gives a solid blot.
-- The spec names no file formats. The design is JSON, the emblem is a PGM picture, and the page is
-  a PBM picture. Does the office's printer need something else, such as TIFF?
-- The license number is taken exactly as it's typed, so `ab-1`, `AB-1` and `AB-01` get different
-  linework. Should some spellings count as the same number?
-- The pattern uses no secret, so anyone with this program and the design can print any number's
-  linework. Should it depend on a key that only the office has?
+
+## The owner's answers
+- A number counts exactly as it's typed. `AB-1` and `AB-01` may be two licenses.
+- For now, the page is PBM and there's no key, so anyone with this program and the design can print
+  any number's linework.
+- Refusing a design that the page's edge could cut is right.
+- The largest pages may take minutes, if README.md says so.
 
 ## Rules that must always hold
 1. The same number and design always give the same bits, however the page is cut into strips.

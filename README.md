@@ -48,7 +48,8 @@ These are for four cores with AVX-512, streaming to a pipe:
 | A rosette 2 m across at the finest pitch, at 600 dpi | 279 MB | 7 s | 310 MB |
 
 Memory goes by the page's width times `--strip-rows`, the emblem's size and the length of the
-linework.
+linework. The largest pages take minutes. On a slower machine, a 2 m page with a 571 mm border at the
+finest pitch took two at 1,600 dpi, and five at 6,400.
 
 ## What's proved
 These are about runs that don't stop on a failed check. Most are claims of `Plate.new`, `Plate.draw`,
