@@ -11,6 +11,9 @@ pub type LineWidth = Millimeters where 0.001 <= it <= 10
 pub type Pitch = Millimeters where 0.2 <= it <= 20
 pub type Dpi = Int where 72 <= it <= 12_800
 
+// An issued certificate has to reprint exactly, so a design only gets new bits by asking for them.
+pub type Edition = Int where 1 <= it <= 2
+
 pub data Printer is Json { dpi: Dpi, min_line: LineWidth }
 pub data Page is Json { width: Extent, height: Extent }
 
@@ -30,6 +33,7 @@ pub data Border is Json { margin: Position, width: Extent }
 pub data Rosette is Json { x: Position, y: Position, radius: Extent }
 
 pub data Design is Json {
+  edition: Edition = 1,
   printer: Printer,
   page: Page,
   lines: Lines = Lines {},

@@ -10,6 +10,15 @@ test "a misspelled name is refused" {
   expect complaint(`, "texts": []`) == "line 1: texts isn't allowed here. Did you mean text?"
 }
 
+test "the edition is 1 or 2, and 1 if it's left out" {
+  start = `{"printer": {"dpi": 600, "min_line": 0.05}, "page": {"width": 100, "height": 50}`
+  expect parse(start + "}").edition == 1
+  expect parse(start + `, "edition": 1}`).edition == 1
+  expect parse(start + `, "edition": 2}`).edition == 2
+  other = each("0", "3", "-1", "1.5", "1e99", `"2"`, "null", "true", "[2]", "\{}")
+  expect complaint(`, "edition": ` + other).contains("edition")
+}
+
 test "the printer has to state its minimum line" {
   expect parse(`{"printer": {"dpi": 600}, "page": {"width": 100, "height": 50}}`) fails _
 }

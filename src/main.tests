@@ -21,6 +21,7 @@ fn with_tool(scene: fn()) {
     files: [
       ("blank.json", blank),
       ("bad.json", "[]"),
+      ("third.json", blank.replace(`{"printer"`, `{"edition": 3, "printer"`)),
       ("seal.json", seal),
       ("white.pgm", "P2 1 1 1 1"),
       ("black.pgm", "P2 1 1 1 0"),
@@ -47,6 +48,8 @@ test "bad input is refused before anything is written" with scenarios {
   with_tool(() => {
     expect run_command("A-1 -d x -o page") == refusal(`"x": no such file or folder`)
     expect run_command("A-1 -d bad.json -o page") == refusal("bad.json: must be an object")
+    expect run_command("A-1 -d third.json -o page")
+      == refusal(`third.json: "edition": must be 1 to 2`)
     expect run_command("A-1 -d blank.json -o page --strip-rows 0").exit_code == 2
     expect read_file_bytes("page") is none
     expect run_command("A-1 -d blank.json -o ./blank.json")
