@@ -4,6 +4,7 @@ import ./chain { Chain }
 import ./geometry { Point, Rect, Stroke }
 import ./trig
 import ./design { Area, Border, Lines, Page, Printer, Rosette }
+import ./loupe
 import ./outline
 import ./plain
 import ./pgm { Picture }
@@ -752,4 +753,58 @@ test "the breaks show in the printed bits, even if the gap is only a pixel or tw
   })
 
   expect plate.printed().patches() == stretches + 2
+}
+
+// Returns a second edition whose one ornament has nothing to cut it but its breaks. Its pitch is
+// from 2 to 256 pixels, and its gap is often tiny.
+fn woven_design(edit rng: random.Rng) -> Design {
+  var design = any_design(edit rng)
+  Lines { pitch, swell, .. } = design.lines
+  pixels = rng.between(2, 4 << rng.below(7))
+  design.edition = 2
+  design.printer.dpi = (pixels * 25_400 / pitch.units).clamp(72, 12_800)
+  design.lines.gap = mm(max((pitch.units / 2 - swell.units) >> rng.below(8), 1))
+  design.page = Page { width: pitch * 44, height: pitch * 44 }
+  design.emblem = Area { x: 0, y: 0, width: pitch * 44, height: pitch * 44 }
+  design.text = []
+  is_border = rng.below(2) == 0
+  design.border = if is_border { Border { margin: pitch, width: pitch * 11 } } else { none }
+  rosette = Rosette { x: pitch * 22, y: pitch * 22, radius: pitch * rng.between(7, 20) }
+  design.rosettes = if is_border { [] } else { [rosette] }
+  design
+}
+
+// Returns black and white squares, which may be smaller than a stroke is long.
+fn speckled(design: Design, edit rng: random.Rng) -> Emblem {
+  side = rng.between(1, 400)
+  darkness = List.filled_by(side * side, _ => u8(255 * rng.below(2)))
+  picture = Picture { width: side, height: side, darkness }
+  Emblem.new(picture, design.emblem else never, design.printer)
+}
+
+fn Plate.any_break(self, edit rng: random.Rng) -> loupe.View {
+  // The first and last bands are the ornament's outlines.
+  course = @bands[rng.between(1, @bands.size - 2)].0
+  (slot, stretch) = (rng.below(course.band.slots), rng.below(course.stretches.per_lobe))
+  loupe.look(@pen, course, slot, stretch, rng.below(2) == 0)
+    else panic("a line goes over wherever one goes under")
+}
+
+test "in edition 2, the lines at a crossing that has room for its gap never touch" (
+  number: Text,
+  seed: u32,
+  has_emblem: Bool,
+) {
+  var rng = random.new(seed)
+  design = woven_design(edit rng)
+  expect design.flaw() is none
+  plate =
+    Plate.new(number, design, 4096, if has_emblem { speckled(design, edit rng) } else { none })
+  gap = design.printer.clearance(design.lines.gap)
+  for _ in 0..60 {
+    view = plate.any_break(edit rng)
+    if view.has_room(gap) { expect not view.touches() }
+    view.check_gap(gap)
+    if not has_emblem { expect not view.is_too_wide(gap) }
+  }
 }

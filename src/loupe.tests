@@ -1,0 +1,126 @@
+// Looks closely at the ink around a break. It goes by the strokes that the pen draws, and knows
+// nothing of how the break was found.
+import ./band { Band }
+import ./course { Course }
+import ./geometry { Point, Rect, Stroke, between, pixel }
+import ./pen { Pen }
+import ./plain
+import ./weave { Span, Weave }
+
+// One side of a crossing.
+pub data View {
+  is_longest: Bool,          // whether the break stops three quarters of the way to the next one
+  tip: Stroke,               // the lower line's stroke at the break
+  lower: List<Stroke>,       // all of the lower line, from this break to its next
+  cut_back: List<Stroke>,    // what would be left of that if the break were its longest
+  upper: List<Stroke>,       // the line that goes over, between its own two breaks
+  upper_path: List<Stroke>,  // that line as if it had no breaks, between the same two crossings
+}
+
+// Looks at the start or the end of a stretch. It's none if the course lacks the upper line's lobe.
+pub fn look(pen: Pen, course: Course, slot: Int, stretch: Int, is_start: Bool) -> View? {
+  band = course.band
+  weave = Weave.new(band, 1)
+  under = weave.crossing(band, 2 * stretch + if is_start { 0 } else { 2 }).phase
+  longest = between(under, weave.crossings[2 * stretch + 1].phase, 3, 4)
+  span = course.stretches.get(slot, stretch)
+  lower = traced(pen, band, slot, span)
+  cut_back = if is_start { Span { ..span, start: longest } } else { Span { ..span, end: longest } }
+
+  (upper_slot, upper) = try stretch_over(course, weave, band.point(slot, under))
+  [start, end] = [0, 2].map(n => weave.crossing(band, 2 * upper + n).phase) else never
+  View {
+    is_longest: cut_back == span,
+    tip: lower[if is_start { 0 } else { lower.size - 1 }],
+    lower,
+    cut_back: traced(pen, band, slot, cut_back),
+    upper: traced(pen, band, upper_slot, course.stretches.get(upper_slot, upper)),
+    upper_path: traced(pen, band, upper_slot, Span { start, end }),
+  }
+}
+
+fn traced(pen: Pen, band: Band, slot: Int, span: Span) -> List<Stroke> {
+  var strokes = List<Stroke>()
+  pen.trace(band, slot, span.start, span.end, edit strokes)
+  strokes
+}
+
+// Searches for the stretch that goes over at this point, and returns its slot and its index.
+fn stretch_over(course: Course, weave: Weave, point: Point) -> (Int, Int)? {
+  for slot in 0..course.stretches.lobes {
+    for i in 0..course.stretches.per_lobe {
+      over = course.band.point(slot, weave.crossings[2 * i + 1].phase)
+      if (over.x - point.x).abs() + (over.y - point.y).abs() < 32 { return (slot, i) }
+    }
+  }
+
+  none
+}
+
+// Cutting a stroke into parts moves it by a few subpixels.
+const rounding = 8
+
+pub fn View.has_room(self, gap: Int) -> Bool { not come_within(gap - rounding, @cut_back, @upper) }
+
+// The whole gap is there if there's room for it, and a break only falls short at its longest.
+pub fn View.check_gap(self, gap: Int) {
+  if @has_room(gap) { expect not come_within(gap - rounding, @lower, @upper) }
+  expect @is_longest or not come_within(gap - rounding, [@tip], @upper)
+}
+
+// Whether the space is more than a pixel wider than the gap.
+pub fn View.is_too_wide(self, gap: Int) -> Bool {
+  not come_within(gap + pixel, @lower, @upper + @upper_path)
+}
+
+// Whether any pixel of the lower line is next to one of the upper, even at a corner.
+pub fn View.touches(self) -> Bool {
+  upper = Set.of(ink_near(@upper, @lower))
+  ink_near(@lower, @upper).any(((x, y)) => {
+    [-1, 0, 1].any(right => [-1, 0, 1].any(down => upper.has((x + right, y + down))))
+  })
+}
+
+fn ink_near(line: [Stroke], other_line: [Stroke]) -> List<(Int, Int)> {
+  line.filter(stroke => come_within(4 * pixel, [stroke], other_line)).flat_map(ink_of)
+}
+
+fn ink_of(stroke: Stroke) -> List<(Int, Int)> {
+  Rect { left, top, right, bottom } = stroke.bounds()
+  (bytes, row_bytes) = (plain.drawn([stroke], right, top, bottom), right.ceil_div(8))
+  var inked = List<(Int, Int)>()
+  for y in top..bottom {
+    for x in left..right {
+      if bytes[(y - top) * row_bytes + x / 8] & (u8(0x80) >> (x % 8)) != 0 { inked.push((x, y)) }
+    }
+  }
+
+  inked
+}
+
+pub fn come_within(distance: Int, line: [Stroke], other_line: [Stroke]) -> Bool {
+  frames = other_line.map(other => other.bounds())
+  line.any(one => {
+    around = Stroke { ..one, radius: one.radius + distance }.bounds()
+    for i, other in other_line {
+      if not around.overlaps(frames[i]) { continue }
+      if straddles(one, other) and straddles(other, one) { return true }
+      if ends_within(distance, one, other) or ends_within(distance, other, one) { return true }
+    }
+
+    false
+  })
+}
+
+fn ends_within(distance: Int, one: Stroke, other: Stroke) -> Bool {
+  [one.from, one.to].any(end => other.is_within(distance + one.radius, end))
+}
+
+fn straddles(one: Stroke, other: Stroke) -> Bool {
+  is_left_of(one.from, other) != is_left_of(one.to, other)
+}
+
+fn is_left_of(point: Point, stroke: Stroke) -> Bool {
+  Stroke { from, to, .. } = stroke
+  (to.x - from.x) * (point.y - from.y) > (to.y - from.y) * (point.x - from.x)
+}
