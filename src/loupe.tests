@@ -8,11 +8,14 @@ import ./plain
 import ./weave { Span, Weave }
 
 // One side of a crossing.
-pub data View {
+pub type View {
+  pen: read Pen,
+  band: Band,
+  slot: Int,
   is_longest: Bool,          // whether the break stops three quarters of the way to the next one
   tip: Stroke,               // the lower line's stroke at the break
   lower: List<Stroke>,       // all of the lower line, from this break to its next
-  cut_back: List<Stroke>,    // what would be left of that if the break were its longest
+  choices: List<Span>,       // what that would be with other breaks, up to the longest
   upper: List<Stroke>,       // the line that goes over, between its own two breaks
   upper_path: List<Stroke>,  // that line as if it had no breaks, between the same two crossings
 }
@@ -22,18 +25,24 @@ pub fn look(pen: Pen, course: Course, slot: Int, stretch: Int, is_start: Bool) -
   band = course.band
   weave = Weave.new(band, 1)
   under = weave.crossing(band, 2 * stretch + if is_start { 0 } else { 2 }).phase
-  longest = between(under, weave.crossings[2 * stretch + 1].phase, 3, 4)
+  over = weave.crossings[2 * stretch + 1].phase
   span = course.stretches.get(slot, stretch)
   lower = traced(pen, band, slot, span)
-  cut_back = if is_start { Span { ..span, start: longest } } else { Span { ..span, end: longest } }
+  choices = List.filled_by(24, i => {
+    phase = between(under, over, i + 1, 32)
+    if is_start { Span { ..span, start: phase } } else { Span { ..span, end: phase } }
+  })
 
   (upper_slot, upper) = try stretch_over(course, weave, band.point(slot, under))
   [start, end] = [0, 2].map(n => weave.crossing(band, 2 * upper + n).phase) else never
   View {
-    is_longest: cut_back == span,
+    pen,
+    band,
+    slot,
+    is_longest: choices.last() == span,
     tip: lower[if is_start { 0 } else { lower.size - 1 }],
     lower,
-    cut_back: traced(pen, band, slot, cut_back),
+    choices,
     upper: traced(pen, band, upper_slot, course.stretches.get(upper_slot, upper)),
     upper_path: traced(pen, band, upper_slot, Span { start, end }),
   }
@@ -60,13 +69,22 @@ fn stretch_over(course: Course, weave: Weave, point: Point) -> (Int, Int)? {
 // Cutting a stroke into parts moves it by a few subpixels.
 const rounding = 8
 
-pub fn View.has_room(self, gap: Int) -> Bool { not come_within(gap - rounding, @cut_back, @upper) }
-
-// The whole gap is there if there's room for it, and a break only falls short at its longest.
-pub fn View.check_gap(self, gap: Int) {
-  if @has_room(gap) { expect not come_within(gap - rounding, @lower, @upper) }
-  expect @is_longest or not come_within(gap - rounding, [@tip], @upper)
+// Whether the longest break would leave the gap, or a shorter one would with some to spare.
+fn View.has_room(self, gap: Int) -> Bool {
+  @choices.any(span => {
+    needed = if span == @choices.last() { gap - rounding } else { gap + 2 * pixel }
+    not come_within(needed, traced(@pen, @band, @slot, span), @upper)
+  })
 }
+
+// If there's room for the gap, it's all there, and no pixels touch. A break only falls short of the
+// gap at its longest.
+pub fn View.check(self, gap: Int) {
+  if @touches() or come_within(gap - rounding, @lower, @upper) { expect not @has_room(gap) }
+  if @is_short_of(gap) { expect @is_longest }
+}
+
+pub fn View.is_short_of(self, gap: Int) -> Bool { come_within(gap - rounding, [@tip], @upper) }
 
 // Whether the space is more than a pixel wider than the gap.
 pub fn View.is_too_wide(self, gap: Int) -> Bool {
@@ -74,7 +92,7 @@ pub fn View.is_too_wide(self, gap: Int) -> Bool {
 }
 
 // Whether any pixel of the lower line is next to one of the upper, even at a corner.
-pub fn View.touches(self) -> Bool {
+fn View.touches(self) -> Bool {
   upper = Set.of(ink_near(@upper, @lower))
   ink_near(@lower, @upper).any(((x, y)) => {
     [-1, 0, 1].any(right => [-1, 0, 1].any(down => upper.has((x + right, y + down))))

@@ -39,7 +39,7 @@ pub fn Plate.new(
 
   pen = Pen.new(design, emblem)
   bands = parallel.map(pattern.bands(number, design), band => {
-    weave = Weave.new(band, design.printer.clearance(design.lines.gap))
+    weave = Weave.new(band, design.printer.clearance(design.lines.gap), design.edition)
     course = Course.new(band, weave.stretches(pen, band, 0, band.slots))
     filing = cutter.file(pen, course, strip_rows)
     (course, filing)

@@ -759,6 +759,7 @@ test "the breaks show in the printed bits, even if the gap is only a pixel or tw
 // from 2 to 256 pixels, and its gap is often tiny.
 fn woven_design(edit rng: random.Rng) -> Design {
   var design = any_design(edit rng)
+  design.lines.pitch += 0.002  // This makes room for a gap beside the widest swell.
   Lines { pitch, swell, .. } = design.lines
   pixels = rng.between(2, 4 << rng.below(7))
   design.edition = 2
@@ -803,8 +804,7 @@ test "in edition 2, the lines at a crossing that has room for its gap never touc
   gap = design.printer.clearance(design.lines.gap)
   for _ in 0..60 {
     view = plate.any_break(edit rng)
-    if view.has_room(gap) { expect not view.touches() }
-    view.check_gap(gap)
+    view.check(gap)
     if not has_emblem { expect not view.is_too_wide(gap) }
   }
 }

@@ -5,10 +5,12 @@
 // on neither the slot nor the band's shape, so one short list of crossings serves every lobe.
 import cpu/simd512
 import ./band { Band }
+import ./design { Edition }
 import ./exact { greater, is_product_less }
 import ./geometry { between }
 import ./pen { Pen }
 import ./points { Column, Count, Places, Points, lanes, room }
+import ./spacing
 import ./trig { half_turn, turn }
 
 // At `phase`, a lobe meets the one that starts `ahead` slots on, which is at `-phase`.
@@ -16,7 +18,11 @@ pub data Crossing { phase: Int, ahead: Int }
 
 // A lobe's crossings, in order. It goes under at the first, over at the second, and so on. The list
 // is its own mirror image and its size is even, so the other strand always does the opposite.
-pub type Weave { pub readonly crossings: List<Crossing>, pub readonly gap: Gap }
+pub type Weave {
+  pub readonly crossings: List<Crossing>,
+  pub readonly gap: Gap,
+  pub readonly edition: Edition,
+}
 
 // The widest gap at the highest resolution is 1,290,330 subpixels.
 type Gap = Int where 0 <= it <= 1 << 21
@@ -25,8 +31,8 @@ type Gap = Int where 0 <= it <= 1 << 21
 const scan_step = turn / 4096
 
 // With a gap of 0, lines are left unbroken.
-pub fn Weave.new(band: Band, gap: Int) -> Weave {
-  if gap == 0 { return Weave { crossings: [], gap } }
+pub fn Weave.new(band: Band, gap: Int, edition: Edition = 1) -> Weave {
+  if gap == 0 { return Weave { crossings: [], gap, edition } }
 
   var inward = List<Crossing>()
   for phase in scan_step..half_turn - scan_step by scan_step {
@@ -41,7 +47,7 @@ pub fn Weave.new(band: Band, gap: Int) -> Weave {
     ahead: 2 * band.strands - crossing.ahead,
   })
 
-  Weave { crossings: inward + outward, gap }
+  Weave { crossings: inward + outward, gap, edition }
 }
 
 // A lobe gains on one that's traced backward at twice its own pace.
@@ -63,8 +69,18 @@ pub type Stretches {
   pub readonly lobes: Size,
   pub readonly per_lobe: Size,
   phases: List<Phase>,  // of the crossings, and then of the next lobe's first
-  ends: List<Ends>,     // a lobe at a time
-} where phases.size == 2 * per_lobe + 1, ends.size == lobes * per_lobe
+  ends: AllEnds,
+} where phases.size == 2 * per_lobe + 1, ends.size() == lobes * per_lobe
+
+// These go a lobe at a time. The second edition's can be at any phase, and take more memory.
+type AllEnds = in_parts(List<Ends>) | in_phases(List<Bounds>)
+
+fn AllEnds.size(self) -> Size {
+  match self {
+    :in_parts(ends) => ends.size
+    :in_phases(bounds) => bounds.size
+  }
+}
 
 pub type Phase = Int where 0 <= it <= 2 * turn
 
@@ -72,14 +88,26 @@ pub type Phase = Int where 0 <= it <= 2 * turn
 // are, from the crossings before and after it. A break's ends are measured in the same way.
 type Ends { start: u8, end: u8 }
 
+// A stretch's span, kept narrow.
+pub data Bounds { start: u32 where it <= 2 * turn, end: u32 where it <= 2 * turn }
+
+pub fn Bounds.new(span: Span) -> Bounds { Bounds { start: u32(span.start), end: u32(span.end) } }
+pub fn Bounds.span(self) -> Span { Span { start: @start, end: @end } }
+
 pub fn Stretches.get(self, lobe: Int, index: Int) -> Span {
   require 0 <= lobe < @lobes, 0 <= index < @per_lobe
   claim never panics
   claim 0 <= result.start <= 2 * turn and 0 <= result.end <= 2 * turn
 
-  Ends { start, end } = @ends[lobe * @per_lobe + index]
-  [before, over, after] = @phases[2 * index..][..3] else never
-  Span { start: between(before, over, start, parts), end: between(after, over, end, parts) }
+  at = lobe * @per_lobe + index
+  match @ends {
+    :in_parts(ends) => {
+      Ends { start, end } = ends[at]
+      [before, over, after] = @phases[2 * index..][..3] else never
+      Span { start: between(before, over, start, parts), end: between(after, over, end, parts) }
+    }
+    :in_phases(bounds) => bounds[at].span()
+  }
 }
 
 pub fn Stretches.last_phase(self) -> Phase { @phases[@phases.size - 1] }
@@ -87,9 +115,28 @@ pub fn Stretches.last_phase(self) -> Phase { @phases[@phases.size - 1] }
 pub fn Weave.stretches(self, pen: Pen, band: Band, first_slot: Int, lobes: Size) -> Stretches {
   if @crossings.is_empty() {
     whole = List.filled(lobes, Ends { start: 0, end: 0 })
-    return Stretches { lobes, per_lobe: 1, phases: [0, half_turn, turn], ends: whole }
+    return Stretches { lobes, per_lobe: 1, phases: [0, half_turn, turn], ends: :in_parts(whole) }
   }
 
+  ends: AllEnds = if @edition == 1 {
+    :in_parts(@first_edition_ends(pen, band, first_slot, lobes))
+  } else {
+    :in_phases(spacing.settle(self, pen, band, first_slot, lobes))
+  }
+
+  phases = List.filled_by(@crossings.size + 1, i => Phase(@crossing(band, i).phase))
+  Stretches { lobes, per_lobe: @crossings.size / 2, phases, ends }
+}
+
+// This measures a break from a rough outline of the upper strand, and only at the break's own ends,
+// so some lines touch. It has to stay as it is, for the certificates that have been issued.
+fn Weave.first_edition_ends(
+  self,
+  pen: Pen,
+  band: Band,
+  first_slot: Int,
+  lobes: Size,
+) -> List<Ends> {
   // The next lobe starts `strands` slots on, and its first break ends this lobe's last stretch.
   per_lobe = @crossings.size / 2
   var search = Search {}
@@ -113,8 +160,7 @@ pub fn Weave.stretches(self, pen: Pen, band: Band, first_slot: Int, lobes: Size)
     }
   }
 
-  phases = List.filled_by(@crossings.size + 1, i => Phase(@crossing(band, i).phase))
-  Stretches { lobes, per_lobe, phases, ends }
+  ends
 }
 
 // The same crossing is searched in this many slots' lobes, one in each lane.
