@@ -77,11 +77,16 @@ fn View.has_room(self, gap: Int) -> Bool {
   })
 }
 
-// If there's room for the gap, it's all there, and no pixels touch. A break only falls short of the
-// gap at its longest.
-pub fn View.check(self, gap: Int) {
-  if @touches() or come_within(gap - rounding, @lower, @upper) { expect not @has_room(gap) }
+// If there's room for the gap, it's all there. A break only falls short of it at its longest.
+pub fn View.check_gap(self, gap: Int) {
+  if come_within(gap - rounding, @lower, @upper) { expect not @has_room(gap) }
   if @is_short_of(gap) { expect @is_longest }
+}
+
+// This looks at the pixels too, which is slow if the lines are very wide.
+pub fn View.check(self, gap: Int) {
+  @check_gap(gap)
+  if @touches() { expect not @has_room(gap) }
 }
 
 pub fn View.is_short_of(self, gap: Int) -> Bool { come_within(gap - rounding, [@tip], @upper) }

@@ -1,5 +1,6 @@
 // The plain version, which works on one point and one stroke at a time, in integers. The program
-// has to give exactly its bits.
+// has to give exactly its bits. The editions differ only in where their breaks are, so it takes the
+// second's from the program, and loupe.tests judges those.
 import ./band { Band }
 import ./design { Design }
 import ./geometry { Point, Stroke, between, pixel }
@@ -12,11 +13,9 @@ import ./weave { Crossing, Span, Stretches, Weave }
 pub fn strokes(number: Str, design: Design, pen: Pen) -> List<Stroke> {
   var all = List<Stroke>()
   for band in pattern.bands(number, design) {
-    weave = Weave.new(band, design.printer.clearance(design.lines.gap))
-    for slot in 0..band.slots {
-      for span in stretches(weave, pen, band, slot) {
-        pen.trace(band, slot, span.start, span.end, edit all)
-      }
+    weave = Weave.new(band, design.printer.clearance(design.lines.gap), design.edition)
+    for slot, spans in lobes(weave, pen, band, 0, band.slots) {
+      for span in spans { pen.trace(band, slot, span.start, span.end, edit all) }
     }
   }
 
@@ -108,7 +107,18 @@ pub fn spelled_out(packed: Stretches) -> List<Span> {
   })
 }
 
-// Returns the unbroken stretches that begin in this lobe. The last runs on into the next lobe.
+// Returns the stretches of each of some consecutive lobes.
+pub fn lobes(weave: Weave, pen: Pen, band: Band, first_slot: Int, count: Size) -> List<List<Span>> {
+  if weave.edition == 1 or weave.crossings.is_empty() {
+    return List.filled_by(count, i => stretches(weave, pen, band, first_slot + i))
+  }
+
+  found = weave.stretches(pen, band, first_slot, count)
+  List.filled_by(count, lobe => List.filled_by(found.per_lobe, i => found.get(lobe, i)))
+}
+
+// Returns the first edition's unbroken stretches that begin in this lobe. The last runs on into the
+// next lobe.
 pub fn stretches(weave: Weave, pen: Pen, band: Band, slot: Int) -> List<Span> {
   if weave.crossings.is_empty() { return [Span { start: 0, end: turn }] }
 

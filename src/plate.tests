@@ -3,7 +3,7 @@ import ./band { Band }
 import ./chain { Chain }
 import ./geometry { Point, Rect, Stroke }
 import ./trig
-import ./design { Area, Border, Lines, Page, Printer, Rosette }
+import ./design { Area, Border, Edition, Lines, Page, Printer, Rosette }
 import ./loupe
 import ./outline
 import ./plain
@@ -12,8 +12,9 @@ import ./strip { Tray, row_bytes }
 import ./weave { Span }
 
 // At 254 dpi, a millimeter is ten pixels, and so the printer's minimum is three.
-fn small_design() -> Design {
+fn small_design(edition: Edition) -> Design {
   Design {
+    edition,
     printer: Printer { dpi: 254, min_line: 0.3 },
     page: Page { width: 40.3, height: 40 },
     lines: Lines { hairline: 0.01, swell: 0.55, gap: 0.2, pitch: 1.5 },
@@ -33,7 +34,7 @@ type Tenths = Int where 0 <= it <= 300
 data Label { x: Tenths, y: Tenths, width: u8, height: u8 }
 
 // Text areas needn't begin or end on a pixel's edge.
-fn with_labels(labels: [Label]) -> Design {
+fn with_labels(edition: Edition, labels: [Label]) -> Design {
   text = labels.first_items(4).map(label => Area {
     x: design.Millimeters.units(label.x * 97),
     y: design.Millimeters.units(label.y * 97),
@@ -41,7 +42,7 @@ fn with_labels(labels: [Label]) -> Design {
     height: design.Millimeters.units(1000 + Int(label.height) * 31),
   })
 
-  Design { ..small_design(), text }
+  Design { ..small_design(edition), text }
 }
 
 type Bitmap { width: Size, height: Size, bytes: List<u8> }
@@ -92,20 +93,26 @@ fn Plate.traced(self, strip: Int) -> List<List<Stroke>> {
 type FewRows = Int where 1 <= it <= 500
 
 test "strips of any height give the page that drawing everything at once does" (
+  edition: Edition,
   number: Text,
   squares: u16,
   strip_rows: FewRows,
 ) {
-  plate = Plate.new(number, small_design(), strip_rows, checkered(squares, small_design()))
-  whole =
-    plain.drawn(plain.strokes(number, small_design(), plate.pen), plate.width, 0, plate.height)
+  plate =
+    Plate.new(number, small_design(edition), strip_rows, checkered(squares, small_design(edition)))
+  whole = plain.drawn(
+    plain.strokes(number, small_design(edition), plate.pen),
+    plate.width,
+    0,
+    plate.height,
+  )
   expect whole.count(byte => byte != 0) > 4000
   expect plate.printed().bytes == whole
 }
 
 // Returns a design that's a few hundred pixels a side, whose ornaments and text run into each
 // other. Its printer often has to widen the hairline.
-fn any_design(edit rng: random.Rng) -> Design {
+fn any_design(edition: Edition, edit rng: random.Rng) -> Design {
   pitch = rng.between(200, 200 << rng.below(7))
   [width, height] = [0, 0].map(_ => pitch * rng.between(25, 40)) else never
   dpi = (rng.between(2, 30) * design.microns_per_inch / pitch).clamp(72, 12_800)
@@ -119,6 +126,7 @@ fn any_design(edit rng: random.Rng) -> Design {
   })
 
   Design {
+    edition,
     printer: Printer {
       dpi,
       min_line: mm(if rng.below(4) == 0 { 1 } else { rng.between(1, swell - 1) }),
@@ -162,12 +170,13 @@ fn any_emblem(design: Design, edit rng: random.Rng) -> Emblem {
 }
 
 test "any design gets the plain version's bits, and none in its text" (
+  edition: Edition,
   number: Text,
   seed: u32,
   rows: FewRows,
 ) {
   var rng = random.new(seed)
-  design = any_design(edit rng)
+  design = any_design(edition, edit rng)
   expect is_drawable(design)
   plate = Plate.new(number, design, rows, any_emblem(design, edit rng))
   page = plate.printed()
@@ -184,25 +193,31 @@ fn in_order(strokes: [Stroke]) -> List<(Int, Int, Int, Int)> {
   strokes.map(stroke => (stroke.from.x, stroke.from.y, stroke.to.x, stroke.to.y)).sorted()
 }
 
-test "a strip traces just the pieces that reach it" (number: Text, row: u8, rows: FewRows) {
-  plate = Plate.new(number, small_design(), rows)
+test "a strip traces just the pieces that reach it" (
+  edition: Edition,
+  number: Text,
+  row: u8,
+  rows: FewRows,
+) {
+  plate = Plate.new(number, small_design(edition), rows)
   top = row / rows * rows
   strip = Rect { left: 0, top, right: plate.width, bottom: top + rows }
   pieces = plate.traced(row / rows)
   expect pieces.all(strokes => strokes.any(stroke => stroke.bounds().overlaps(strip)))
-  [given, needed] = [pieces.flatten(), plain.strokes(number, small_design(), plate.pen)].map(
+  [given, needed] = [pieces.flatten(), plain.strokes(number, small_design(edition), plate.pen)].map(
     strokes => in_order(strokes.filter(stroke => stroke.bounds().overlaps(strip)))
   ) else never
   expect given == needed
 }
 
 test "so it does next to text and over an emblem, where strokes are filed in other ways" (
+  edition: Edition,
   number: Text,
   seed: u32,
   rows: FewRows,
 ) {
   var rng = random.new(seed)
-  design = any_design(edit rng)
+  design = any_design(edition, edit rng)
   plate = Plate.new(number, design, rows, any_emblem(design, edit rng))
   all = plain.strokes(number, design, plate.pen)
   edges = design.text.map(area => design.printer.pixels_of(area).top) + [rng.below(plate.height)]
@@ -225,11 +240,12 @@ test "so it does next to text and over an emblem, where strokes are filed in oth
 }
 
 test "no pixel that has any part in a text area is inked" (
+  edition: Edition,
   number: Text,
   squares: u16,
   labels: List<Label>,
 ) {
-  design = with_labels(labels)
+  design = with_labels(edition, labels)
   page = Plate.new(number, design, 64, checkered(squares, design)).printed()
   for area in design.text {
     for y in area.y.units / 100..=(area.y + area.height).units.ceil_div(100) - 1 {
@@ -241,11 +257,12 @@ test "no pixel that has any part in a text area is inked" (
 }
 
 test "a tracer keeps out of the text even if its pieces were never judged" (
+  edition: Edition,
   number: Text,
   squares: u16,
   labels: List<Label>,
 ) {
-  design = Design { ..with_labels(labels), border: none }
+  design = Design { ..with_labels(edition, labels), border: none }
   plate = Plate.new(number, design, 64, checkered(squares, design))
   var strip = Strip.new(plate.width, 0, plate.height), tracer = Tracer.new()
   for (course, _) in plate.bands {
@@ -315,7 +332,7 @@ fn Bitmap.slivers(self) -> Int {
 }
 
 test "no ink is thinner than the printer's minimum, even where lines are cut" {
-  design = with_labels([
+  design = with_labels(each(1, 2), [
     Label { x: 33, y: 20, width: 200, height: 90 },
     Label { x: 150, y: 201, width: 0, height: 255 },
   ])
@@ -350,11 +367,12 @@ fn grown(rect: Rect, by: Int) -> Rect {
 }
 
 test "nor in any design, at any resolution, when it's the printer that widens the lines" (
+  edition: Edition,
   number: Text,
   seed: u32,
   rows: FewRows,
 ) {
-  var rng = random.new(seed), design = any_design(edit rng)
+  var rng = random.new(seed), design = any_design(edition, edit rng)
   design.lines.hairline = 0.001
   design.printer.min_line =
     mm(rng.between(design.lines.swell.units / 2, design.lines.swell.units - 1))
@@ -369,19 +387,22 @@ test "nor in any design, at any resolution, when it's the printer that widens th
 }
 
 test "that check does notice thinner lines" {
-  design = Design { ..small_design(), printer: Printer { dpi: 254, min_line: 0.15 } }
+  design = Design { ..small_design(1), printer: Printer { dpi: 254, min_line: 0.15 } }
   expect Plate.new("A-1", design, 64).printed().slivers() > 1000
 
   // At twelve pixels, it notices a pen that's a sixth too thin.
-  fine = Design { ..small_design(), printer: Printer { dpi: 1016, min_line: 0.25 } }
+  fine = Design { ..small_design(1), printer: Printer { dpi: 1016, min_line: 0.25 } }
   page = Plate.new("A-1", fine, 64).printed()
   window = Rect { left: 100, top: 760, right: 180, bottom: 840 }
   expect page.slivers_in(window, 10.0) == 0 and page.slivers_in(window, 12.0) > 20
 }
 
-test "with no gap, every stroke is continued by another, so every loop is closed" (number: Text) {
+test "with no gap, every stroke is continued by another, so every loop is closed" (
+  edition: Edition,
+  number: Text,
+) {
   design = Design {
-    ..small_design(),
+    ..small_design(edition),
     lines: Lines { gap: 0, pitch: 1 },
     border: Border { margin: 1, width: 7 },
     rosettes: [Rosette { x: 20, y: 20, radius: 10 }],
@@ -507,13 +528,14 @@ fn Bitmap.has_ink_at(self, point: Point) -> Bool {
 }
 
 test "with a gap and an emblem, the pen goes all the way around, and only lifts to go under" (
+  edition: Edition,
   number: Text,
   seed: u32,
   rows: FewRows,
   is_border: Bool,
 ) {
   // With one ornament and no text, nothing else breaks a line.
-  var rng = random.new(seed), design = any_design(edit rng)
+  var rng = random.new(seed), design = any_design(edition, edit rng)
   (page, pitch) = (design.page, design.lines.pitch)
   design.text = []
   design.border = if is_border { Border { margin: pitch, width: pitch * 7 } } else { none }
@@ -526,14 +548,17 @@ test "with a gap and an emblem, the pen goes all the way around, and only lifts 
   printed = plate.printed()
   expect plate.bands.size >= 3
   for (course, _) in plate.bands {
-    weave = Weave.new(course.band, design.printer.clearance(design.lines.gap))
+    weave = Weave.new(course.band, design.printer.clearance(design.lines.gap), design.edition)
     for slot in 0..course.band.slots { check_lobe_is_printed(printed, course, weave, slot) }
   }
 }
 
-test "a rosette hides the ornaments before it, and nothing outside its disc" (number: Text) {
-  below = small_design()
-  var both = small_design()
+test "a rosette hides the ornaments before it, and nothing outside its disc" (
+  edition: Edition,
+  number: Text,
+) {
+  below = small_design(edition)
+  var both = small_design(edition)
   both.rosettes.push(Rosette { x: 11, y: 12, radius: 11 })
 
   // Moving the first rosette off to a corner of a larger page leaves the second by itself.
@@ -555,8 +580,8 @@ test "a rosette hides the ornaments before it, and nothing outside its disc" (nu
   }
 }
 
-test "lines swell where the emblem is dark, and nowhere else" (number: Text) {
-  design = small_design()
+test "lines swell where the emblem is dark, and nowhere else" (edition: Edition, number: Text) {
+  design = small_design(edition)
   even = Plate.new(number, design, 64).printed()
 
   // The left half is black. It fades to white between x = 150 and x = 250.
@@ -581,7 +606,7 @@ fn check_first_lobe(pen: Pen, weave: Weave, band: Band, width: Size) {
   expect course.stretches.last_phase() / band.step < 20_000
   filing = cutter.file(pen, course, 2)
   var strokes = List<Stroke>(), tracer = Tracer.new(), scratch = List<u8>()
-  for span in plain.stretches(weave, pen, band, 0) {
+  for span in plain.lobes(weave, pen, band, 0, 1)[0] {
     pen.trace(band, 0, span.start, span.end, edit strokes)
   }
 
@@ -597,11 +622,12 @@ fn check_first_lobe(pen: Pen, weave: Weave, band: Band, width: Size) {
 
 // Chooses each design that's at the limits of size, pitch, line width and resolution. Whole pages
 // this large are too slow to test, but each band's lobes are much alike.
-fn each_limit() -> Design {
+fn each_limit(edition: Edition) -> Design {
   pitch: design.Pitch = each(0.2, 20)
   (is_large, is_thick) = (each(false, true), each(false, true))
   swell = if is_thick { pitch.div(2, :down) - 0.001 } else { 0.002 }
   limits = Design {
+    edition,
     printer: Printer { dpi: each(72, 12_800), min_line: 0.001 },
     page: Page { width: 2000, height: 2000 },
     lines: Lines { hairline: 0.001, swell, gap: pitch.div(2, :down) - swell, pitch },
@@ -621,14 +647,14 @@ fn gray_pen(design: Design) -> Pen {
 
 test "the arithmetic fits at the limits of size, pitch and resolution" {
   set_time_limit(120s)
-  limits = each_limit()
+  limits = each_limit(each(1, 2))
   pen = gray_pen(limits)
   bands = pattern.bands("A-1", limits)
   var strokes = List<Stroke>()
   for band in bands.first_items(3) + bands.last_items(3) {
-    weave = Weave.new(band, limits.printer.clearance(limits.lines.gap))
+    weave = Weave.new(band, limits.printer.clearance(limits.lines.gap), limits.edition)
     for slot in [band.slots / 8, band.slots - 1] {
-      stretches = plain.stretches(weave, pen, band, slot)
+      stretches = plain.lobes(weave, pen, band, slot, 1)[0]
       expect plain.spelled_out(weave.stretches(pen, band, slot, 1)) == stretches
       for span in stretches { pen.trace(band, slot, span.start, span.end, edit strokes) }
     }
@@ -684,13 +710,13 @@ fn apart(band: Band, slot: Int, phase: Int, other: Int) -> Int {
 // Draws one row of a band's first lobe, and checks it against the plain version's.
 fn row_of_first_lobe(design: Design, band: Band, row: Size) -> Bitmap {
   (pen, width) = (gray_pen(design), design.printer.pixels(design.page.width))
-  weave = Weave.new(band, design.printer.clearance(design.lines.gap))
+  weave = Weave.new(band, design.printer.clearance(design.lines.gap), design.edition)
   course = Course.new(band, weave.stretches(pen, band, 0, 1))
   var strip = Strip.new(width, row, row + 1), tracer = Tracer.new()
   tracer.draw(pen, course, cutter.file(pen, course, 1).pieces_in(row), edit strip)
   var bytes = List<u8>(), scratch = List<u8>(), strokes = List<Stroke>()
   strip.print(edit scratch, rows => bytes.extend(rows))
-  for span in plain.stretches(weave, pen, band, 0) {
+  for span in plain.lobes(weave, pen, band, 0, 1)[0] {
     pen.trace(band, 0, span.start, span.end, edit strokes)
   }
 
@@ -700,7 +726,7 @@ fn row_of_first_lobe(design: Design, band: Band, row: Size) -> Bitmap {
 
 test "at those limits, a text area that's put on a line gets none of its ink" {
   set_time_limit(120s)
-  limits = each_limit()
+  limits = each_limit(each(1, 2))
   printer = limits.printer
   bands = pattern.bands("A-1", limits)
   for band in bands.last_items(4).first_items(3) {
@@ -740,6 +766,7 @@ fn Bitmap.patches(self) -> Int {
 
 test "the breaks show in the printed bits, even if the gap is only a pixel or two" {
   woven = Design {
+    edition: each(1, 2),
     printer: Printer { dpi: each(600, 1200), min_line: 0.05 },
     page: Page { width: 30, height: 30 },
     lines: Lines { gap: each(0.03, 0.08) },
@@ -758,11 +785,10 @@ test "the breaks show in the printed bits, even if the gap is only a pixel or tw
 // Returns a second edition whose one ornament has nothing to cut it but its breaks. Its pitch is
 // from 2 to 256 pixels, and its gap is often tiny.
 fn woven_design(edit rng: random.Rng) -> Design {
-  var design = any_design(edit rng)
+  var design = any_design(2, edit rng)
   design.lines.pitch += 0.002  // This makes room for a gap beside the widest swell.
   Lines { pitch, swell, .. } = design.lines
   pixels = rng.between(2, 4 << rng.below(7))
-  design.edition = 2
   design.printer.dpi = (pixels * 25_400 / pitch.units).clamp(72, 12_800)
   design.lines.gap = mm(max((pitch.units / 2 - swell.units) >> rng.below(8), 1))
   design.page = Page { width: pitch * 44, height: pitch * 44 }
@@ -806,5 +832,32 @@ test "in edition 2, the lines at a crossing that has room for its gap never touc
     view = plate.any_break(edit rng)
     view.check(gap)
     if not has_emblem { expect not view.is_too_wide(gap) }
+  }
+}
+
+test "with a gap of 0, the editions give the same bits" (number: Text, seed: u32) {
+  var rng = random.new(seed), design = any_design(1, edit rng)
+  design.lines.gap = 0
+  emblem = any_emblem(design, edit rng)
+  expect Plate.new(number, Design { ..design, edition: 2 }, 64, emblem).printed().bytes
+    == Plate.new(number, design, 64, emblem).printed().bytes
+}
+
+test "edition 2 leaves the gap at the limits of size, pitch and resolution too" {
+  set_time_limit(120s)
+
+  // A rosette would hide some of the border's lines.
+  var limits = each_limit(2)
+  if each(false, true) { limits.border = none } else { limits.rosettes = [] }
+  (pen, gap) = (gray_pen(limits), limits.printer.clearance(limits.lines.gap))
+  bands = pattern.bands("A-1", limits)
+  for band in [bands[1], bands[bands.size - 2]] {
+    // These are enough lobes to hold the lines that go over the middle one.
+    lobes = min(4 * band.strands + 9, band.slots)
+    course = Course.new(band, Weave.new(band, gap, 2).stretches(pen, band, 0, lobes))
+    for i in 0..2 * course.stretches.per_lobe {
+      view = loupe.look(pen, course, lobes / 2, i / 2, i % 2 == 0) else panic("there are enough")
+      view.check_gap(gap)
+    }
   }
 }

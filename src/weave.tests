@@ -1,5 +1,5 @@
 import random
-import ./design { Area, Border, Design, Lines, Page, Printer, Rosette }
+import ./design { Area, Border, Design, Edition, Lines, Page, Printer, Rosette }
 import ./emblem { Emblem }
 import ./geometry { Point }
 import ./pattern
@@ -74,13 +74,14 @@ test "where one strand goes under, the other is there and goes over" (
 }
 
 test "each stretch runs from one break to the next, over one crossing" (
+  edition: Edition,
   number: Text,
   is_border: Bool,
   slot: u16,
 ) {
   design = sample_design(is_border)
   for band in pattern.bands(number, design) {
-    weave = Weave.new(band, gap_of(design))
+    weave = Weave.new(band, gap_of(design), edition)
     if weave.crossings.is_empty() { continue }
     stretches = plain.spelled_out(weave.stretches(Pen.new(design), band, slot % band.slots, 1))
     expect stretches.size * 2 == weave.crossings.size
@@ -101,7 +102,7 @@ fn distance_to_upper(weave: Weave, band: Band, slot: Int, index: Int, point: Poi
     else panic("there are 200")
 }
 
-test "a break leaves about the design's gap on each side of the upper strand" {
+test "in edition 1, a break leaves about the design's gap on each side of the upper strand" {
   design = sample_design(true)
   (pen, gap) = (Pen.new(design), gap_of(design))
   for band in pattern.bands("A-{each(0..10)}", design) {
@@ -123,7 +124,7 @@ test "a break leaves about the design's gap on each side of the upper strand" {
   }
 }
 
-test "the breaks are exactly the plain version's, over any emblem" (
+test "edition 1's breaks are exactly the plain version's, over any emblem" (
   number: Text,
   is_border: Bool,
   seed: u32,

@@ -3,8 +3,11 @@
 set -eu
 examples=$(dirname "$0")/../examples
 
-sed 's/"dpi": 2400/"dpi": 12800/' "$examples/certificate.json" > design.json
-size=$("$PROGRAM" LIC-2027-0042 -d design.json -e "$examples/shield.pgm" | wc -c)
+for edition in 1 2; do
+  sed "s/\"dpi\": 2400/\"dpi\": 12800/; s/\"printer\"/\"edition\": $edition, &/" \
+    "$examples/certificate.json" > design.json
+  size=$("$PROGRAM" LIC-2027-0042 -d design.json -e "$examples/shield.pgm" | wc -c)
 
-# The page is 149,669 by 105,827 pixels, after a header of 17 bytes.
-[ "$size" -eq $((17 + (149669 + 7) / 8 * 105827)) ]
+  # The page is 149,669 by 105,827 pixels, after a header of 17 bytes.
+  [ "$size" -eq $((17 + (149669 + 7) / 8 * 105827)) ]
+done

@@ -17,6 +17,13 @@ for rows in 7 37 256 4096; do
   certificate --strip-rows "$rows" | cmp - page.pbm
 done
 
+# The same goes for one of the second edition.
+sed 's/"printer"/"edition": 2, &/' "$examples/certificate.json" > second.json
+for rows in 7 96 4096; do
+  sum=$("$PROGRAM" LIC-2027-0042 -d second.json -e "$examples/shield.pgm" --strip-rows "$rows" | sha256sum)
+  [ "$sum" = "6cac8fd3d7938465ba5737914b8d24ade1d63d4b5ea2751c4b5cc9d4e017698e  -" ]
+done
+
 code=0
 certificate > /dev/full 2> err || code=$?
 [ "$code" = 3 ]
