@@ -1,7 +1,7 @@
 // These tests run the real main on a simulated machine.
 import server/scenarios {
   CommandResult, check_all_or_nothing, count_files_containing, read_file_bytes, run_command,
-  set_disk_fault, start_command,
+  set_disk_fault, start_command, write_file,
 }
 import tasks
 import unix
@@ -105,5 +105,27 @@ test "an emblem needs both a picture and an area" with scenarios {
       == refusal("bad.json: it isn't a PGM picture, which starts with P5 or P2")
     expect run_command("A-1 -d seal.json -e black.pgm -o black.pgm")
       == refusal("--out would overwrite the input black.pgm")
+  })
+}
+
+fn warning(dpi: Int) -> Text {
+  "guilloche: warning: the pitch is too fine for this printer, so lines may run together below "
+    + "{dpi} dpi\n"
+}
+
+const blot = """
+  \{"printer": \{"dpi": 72, "min_line": 0.02}, "page": \{"width": 4, "height": 4},
+   "lines": \{"pitch": 0.2, "hairline": 0.02, "gap": 0.02},
+   "rosettes": [\{"x": 2, "y": 2, "radius": 1.4}],
+   "text": [\{"x": 0, "y": 0, "width": 4, "height": 4}]}
+  """
+
+test "a page that's too fine for its printer is drawn with a warning" with scenarios {
+  with_tool(() => {
+    write_file("blot.json", blot.replace(`{"printer"`, "\{\"edition\": {each(1, 2)}, \"printer\""))
+    page = "P4\n11 11\n" + "\0".repeat(2 * 11)
+    expect run_command("A -d blot.json") == CommandResult { stdout: page, stderr: warning(1270) }
+    expect run_command("A -d blot.json -o page") == CommandResult { stderr: warning(1270) }
+    expect read_file_bytes("page") == copy page.bytes
   })
 }
