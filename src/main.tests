@@ -1,4 +1,5 @@
 // These tests run the real main on a simulated machine.
+import json
 import server/scenarios {
   CommandResult, check_all_or_nothing, count_files_containing, read_file_bytes, run_command,
   set_disk_fault, start_command, write_file,
@@ -127,5 +128,58 @@ test "a page that's too fine for its printer is drawn with a warning" with scena
     expect run_command("A -d blot.json") == CommandResult { stdout: page, stderr: warning(1270) }
     expect run_command("A -d blot.json -o page") == CommandResult { stderr: warning(1270) }
     expect read_file_bytes("page") == copy page.bytes
+  })
+}
+
+type Ornament = nothing | border | rosette
+
+// Returns what's written to standard error for the smallest ornament that has this pitch.
+fn stderr_for(pitch: design.Pitch, dpi: design.Dpi, ornament: Ornament) -> Text {
+  (size, side) = (pitch * 7, pitch * 30)
+  write_file("fine.json", json.encode(Design {
+    printer: design.Printer { dpi, min_line: 0.001 },
+    page: design.Page { width: side, height: side },
+    lines: design.Lines { pitch, hairline: 0.001, gap: 0.001 },
+    border: if ornament is :border {
+      design.Border { margin: pitch * 2, width: size }
+    } else {
+      none
+    },
+    rosettes: if ornament is :rosette {
+      [design.Rosette { x: pitch * 14, y: pitch * 14, radius: size }]
+    } else {
+      []
+    },
+  }))
+
+  result = run_command("A -d fine.json -o page")
+  expect result.exit_code == 0 and read_file_bytes("page") is not none
+  result.stderr
+}
+
+test "the warning stops at exactly ten pixels to the pitch" with scenarios {
+  with_tool(() => {
+    expect stderr_for(0.9, 282, :rosette) == warning(283)
+    expect stderr_for(0.9, 283, :rosette) == ""
+    expect stderr_for(0.254, 999, :border) == warning(1000)
+    expect stderr_for(0.254, 1000, :border) == ""
+  })
+}
+
+// Any coarser pitch is ten pixels even at 72 dpi.
+type FinePitch = Int where 200 <= it <= 3600
+
+test "any ornament warns under ten pixels to the pitch, and names the lowest dpi that doesn't" (
+  microns: FinePitch,
+  below: u8,
+  ornament: Ornament,
+) with scenarios {
+  var enough = 72
+  while microns * enough < 10 * 25_400 { enough += 1 }
+  (pitch, dpi) = (design.Millimeters.units(microns), max(enough - 1 - below, 72))
+  with_tool(() => {
+    expect stderr_for(pitch, enough, ornament) == ""
+    expect stderr_for(pitch, dpi, ornament)
+      == if dpi < enough and ornament is not :nothing { warning(enough) } else { "" }
   })
 }
