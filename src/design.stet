@@ -146,6 +146,28 @@ fn Design.fits(
     and @printer.subpixels(end.units - inset) + reach <= @printer.pixels(side) * pixel
 }
 
+// With fewer pixels than this to the pitch, lines run together.
+const min_pitch_pixels = 10
+
+// Returns the lowest resolution that would do, if the linework is too fine for the printer's.
+pub fn Design.dpi_needed(self) -> Int? {
+  claim (result is none)
+    == ((@border is none and @rosettes.is_empty()) or @lines.is_resolved_at(@printer.dpi))
+  claim if result is some(needed) {
+    every dpi: Int { @lines.is_resolved_at(dpi) == (dpi >= needed) }
+  }
+
+  // A printer can be given it.
+  claim if result is some(needed) { 72 <= needed <= 12_800 }
+
+  has_lines = @border is not none or not @rosettes.is_empty()
+  needed = (min_pitch_pixels * microns_per_inch).ceil_div(@lines.pitch.units)
+  if has_lines and @printer.dpi < needed { needed } else { none }
+}
+
+// Whether the pitch is at least ten pixels, with no rounding.
+spec fn Lines.is_resolved_at(self, dpi: Int) -> Bool { @pitch.units * dpi >= 10 * 25_400 }
+
 // Returns the microns that are left between two bands, for a line's width and a gap. It depends on
 // nothing but the pitch, so that another printer or other line widths give the same curves.
 pub fn Lines.room(self) -> Int { @pitch.units / 2 }

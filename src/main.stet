@@ -72,6 +72,7 @@ fn run(options: Options) {
   out = options.out?.path()
   design = read_design(options.design.path(), out)
   emblem = read_emblem(options.emblem?.path(), design, out)
+  if design.dpi_needed() is some(dpi) { warn_of_blot(dpi) }
   plate = Plate.new(options.number, design, max(options.strip_rows, min_strip_rows), emblem)
   if not is_save(out) { return write_page(plate, out) }
 
@@ -84,6 +85,14 @@ fn run(options: Options) {
 
   if received is some(signal) { return Signals.exit_with_signal(signal) }
   if failure is some(e) { fail e }
+}
+
+// A coarse proof is still useful, so the page is drawn, even if this can't be written.
+fn warn_of_blot(dpi: Int) {
+  io.print_error(
+    "guilloche: warning: the pitch is too fine for this printer, so lines may run together below "
+      + "{dpi} dpi"
+  )
 }
 
 // A pipe or a device has nothing to clean up, and a write that's stuck on one can't be canceled.

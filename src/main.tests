@@ -9,6 +9,7 @@ import unix
 
 const blank = `{"printer": {"dpi": 254, "min_line": 0.1}, "page": {"width": 1.2, "height": 2}}`
 
+// Its pitch is nine pixels, so it's drawn with a warning.
 const seal = """
   \{"printer": \{"dpi": 254, "min_line": 0.1}, "page": \{"width": 20, "height": 20},
    "rosettes": [\{"x": 10, "y": 10, "radius": 9}],
@@ -78,12 +79,12 @@ test "a run that's stopped while it saves leaves no file behind, even a hidden o
     signal: unix.SignalKind = each(:int, :term, :hup)
     tool.signal(signal)
     expect tool.wait_for_exit(10s) == 128 + signal.number
-    expect count_files_containing("P4\n") == 0 and tool.stderr() == ""
+    expect count_files_containing("P4\n") == 0 and tool.stderr() == warning(283)
   })
 }
 
 fn page_for(arguments: Str) -> List<u8> {
-  expect run_command("{arguments} -o page") == CommandResult {}
+  expect run_command("{arguments} -o page") == CommandResult { stderr: warning(283) }
   read_file_bytes("page") else panic("the page was saved")
 }
 
