@@ -12,12 +12,17 @@ the design's `dpi`, unscaled. The exit code is 2 for bad input, and 3 if the pag
 After `kill -9` or a power cut, a hidden `.NAME.….saving~` file may be left beside the output. The
 next save to that name removes it.
 
+If the pitch of a border or a rosette is under 10 pixels, its lines may run together. The page is
+still drawn, after a line on standard error that says `too fine` and gives the lowest dpi that would
+do. For the default pitch, that's 283.
+
 ## The design
 It's a JSON file like [examples/certificate.json](examples/certificate.json). Lengths are in
 millimeters, to three places, from the page's top left corner. Only `printer` and `page` are needed.
 
 | Name | Members | |
 |-|-|-|
+| `edition` | | 1 (the default) or 2. Use 2 for new designs. |
 | `printer` | `dpi`, `min_line` | From 72 to 12,800 dpi. Thinner lines are widened to `min_line`. |
 | `page` | `width`, `height` | Up to 2,000 mm each. Everything else has to fit on it. |
 | `lines` | `hairline` (0.07), `swell` (0.26), `gap` (0.08), `pitch` (0.9) | A line's width over white and over black, the space beside the upper line at a crossing, and about how far apart lines run (0.2 to 20). The widest line and a gap have to fit in half the pitch. A gap of 0 turns weaving off. |
@@ -26,11 +31,24 @@ millimeters, to three places, from the page's top left corner. Only `printer` an
 | `emblem` | `x`, `y`, `width`, `height` | Where the `-e` picture goes, which is a gray PGM (P5 or P2). It only shows where there are lines, so put it over a rosette. |
 | `text` | a list of `x`, `y`, `width`, `height` | Areas that get no ink. |
 
+## Editions
+**Put `"edition": 2` in new designs,** and leave a design as it is once certificates have been issued
+from it. The editions differ only in where breaks begin and end, so with a gap of 0 they're the same.
+
+In edition 2, wherever a crossing has room for its gap, the line that goes under doesn't touch the one
+that goes over, even at a pixel's corner. Lines may still touch:
+- At a crossing that's too crowded for its gap, where the break stops three quarters of the way to the
+  next crossing. That takes wide lines, a wide gap or a pitch of few pixels.
+- Where wide lines pass close to each other without crossing, as where two bands meet.
+- In edition 1, also at some crossings that do have room. That happens if the gap is under about 4% of
+  the pitch, and at an emblem's sharp edges.
+
 ## How it works
 src/pattern.stet turns the number into rings of strands, which src/band.stet traces with an integer
-sine table. src/weave.stet breaks them at their crossings, and src/cutter.stet cuts them into pieces
-at the edges of the strips. A strip then traces only its own pieces (src/tracer.stet), and inks them
-(src/groups.stet). src/spool.stet has up to eight cores draw strips while the first also writes.
+sine table. src/weave.stet breaks them at their crossings, with src/spacing.stet for edition 2, and
+src/cutter.stet cuts them into pieces at the edges of the strips. A strip then traces only its own
+pieces (src/tracer.stet), and inks them (src/groups.stet). src/spool.stet has up to eight cores draw
+strips while the first also writes.
 
 The busy loops take sixteen points or strokes at a time, with AVX-512 or AVX2 where there is one.
 Points and outlines keep their integers in floats, in ways that lose nothing (src/exact.stet). Where
@@ -38,7 +56,7 @@ a stroke's ink may go is worked out in integers (src/dots.stet). A stroke is *in
 it's next to a text area, a rosette above it or the page's edge. Those that aren't are checked a
 pixel at a time, in `Pen.trace`. src/plain.tests has the plain version of the rest.
 
-These are for four cores with AVX-512, streaming to a pipe:
+These are for edition 1, on four cores with AVX-512, streaming to a pipe:
 
 | Design | Page | Time | Memory |
 |-|-|-|-|
@@ -49,11 +67,13 @@ These are for four cores with AVX-512, streaming to a pipe:
 
 Memory goes by the page's width times `--strip-rows`, the emblem's size and the length of the
 linework. The largest pages take minutes. On a slower machine, a 2 m page with a 571 mm border at the
-finest pitch took two at 1,600 dpi, and five at 6,400.
+finest pitch took two at 1,600 dpi, and five at 6,400. Edition 2 takes up to eight times as long on
+the table's designs. On that machine, the 2 m rosette took 17 s in edition 1, and 131 s and 490 MB in
+edition 2.
 
 ## What's proved
-These are about runs that don't stop on a failed check. Most are claims of `Plate.new`, `Plate.draw`,
-`Strip.draw` and `Strip.print`.
+These are about runs that don't stop on a failed check, in either edition. Most are claims of
+`Plate.new`, `Plate.draw`, `Strip.draw` and `Strip.print`.
 - **Text.** On every strip, no pixel that has any part inside a text area is inked.
 - **Thin lines.** Every stroke that's drawn, in a batch or by itself, has a pen at least as wide as
   the printer's minimum. That it inks every pixel under that pen is only tested.
@@ -75,6 +95,9 @@ These are about runs that don't stop on a failed check. Most are claims of `Plat
 - **Floats.** A point and its pen's radius don't depend on the rest of their batch. A stroke's ends
   are found at exactly the integer angles, and the lengths and angles that go into a point are within
   the bounds that floats need. That the rest is then exact is only tested.
+- **Blots.** A design is found too fine exactly when it has an ornament and its pitch is under 10
+  pixels, and the dpi that's worked out is the lowest that would do. Writing the warning is only
+  tested.
 - No emblem file can crash the PGM reader.
 
 ## What's checked as it runs
@@ -85,16 +108,21 @@ size, pitch and resolution.
   every stroke that's drawn, or that a break is measured from.
 
 ## What's only tested
+The tests of the linework try both editions.
 - Generated designs, strokes and emblems get exactly the plain version's bits, with strips of any
-  height. So do lobes and strokes at the limits. The checksums of the two examples are pinned.
+  height. So do lobes and strokes at the limits. The plain version takes edition 2's breaks from the
+  program. The checksums of the two examples are pinned, and that of the first in edition 2.
 - A stroke inks every pixel under the pen, and the printed bits have no sliver thinner than the
   minimum, even where lines are cut short. That's tried on generated designs and printers too.
 - With any gap and emblem, the pen goes all the way around, and only lifts to go under.
 - In a design that's accepted, no line reaches past the page's edge.
 - A strip is given just the pieces that reach it, next to text, a rosette or the page's edge too.
 - The crossings are those that a plain search finds, and they go over and under in turn.
-- The breaks show in the printed bits, with the default pitch and no emblem at 600 and 1,200 dpi. With
-  a very small gap, crowded lines or an emblem's sharp edges, some don't (see NOTES.md).
+- The breaks show in the printed bits, with the default pitch and no emblem at 600 and 1,200 dpi.
+- In edition 2, a crossing that has room gets its whole gap, and its lines' pixels don't touch. That's
+  tried on generated designs and emblems (src/loupe.tests). The space beside the upper line's path is
+  within a pixel of the gap if there's no emblem, and nearly always within two over sharp specks.
+- A warning that can't be written doesn't stop the page.
 - Lines swell over the dark parts of the emblem, and not away from them.
 - Different numbers give different patterns, and bands stay apart and inside their ornament.
 - However the cores take turns, the strips are written in order. Whatever fails, the file that `-o`

@@ -48,7 +48,8 @@ fn Upper.new(weave: Weave, band: Band, crossing: Int) -> Upper {
 // lighter. After this many rounds breaks only lengthen, so that the rounds are sure to end.
 const shortening_rounds = 8
 
-// Returns the stretches that begin in some consecutive lobes, a lobe at a time.
+// Returns the stretches that begin in some consecutive lobes, a lobe at a time. If that's not the
+// whole band, a break under a line from another lobe only goes by that line's middle.
 pub fn settle(weave: Weave, pen: Pen, band: Band, first_slot: Int, lobes: Size) -> List<Bounds> {
   per_lobe = weave.crossings.size / 2
   arches = List.filled_by(per_lobe, i => Arch(weave, band, i))
