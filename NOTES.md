@@ -1,12 +1,13 @@
 # Notes
 
 ## Open questions
-None.
+- Is a zero-width character white space in a register? For now U+200B to U+200D, U+2060 and U+FEFF
+  are, as they already were for a blank NUMBER. They can't be seen, and would give another pattern.
+  So two registers that are joined, with a byte order mark left between them, are refused.
 
 ## The owner's answers
 - A number counts exactly as it's typed. `AB-1` and `AB-01` may be two licenses.
-- For now, the page is PBM and there's no key, so anyone with this program and the design can print
-  any number's linework.
+- For now, there's no key, so anyone with this program and the design can print any number's linework.
 - Refusing a design that the page's edge could cut is right.
 - The largest pages may take minutes, if README.md says so.
 
@@ -21,6 +22,12 @@ None.
 7. Only a few strips for each core are in memory at once, and a strip traces only the pieces that reach it.
 8. In edition 2, the two lines at a crossing that has room for its gap never touch.
 9. The editions differ only in where breaks begin and end, and the other rules hold in both.
+10. Every page of a job, in either format, has exactly the pixels that its number alone gives, in the
+    register's order and under its own label.
+11. The file that `-o` names is the whole job or is left as it was, whatever fails or stops the run.
+12. Memory doesn't grow with the job, beyond the register and a small entry for each page.
+13. The same numbers, design and emblem give the same PDF, byte for byte, whatever the date, the files'
+    names, the cores or `--strip-rows`.
 
 ## Other rules
 - The curves depend on the number, the page, the ornaments and the pitch. Another printer, emblem,
@@ -46,6 +53,14 @@ None.
 - The page's size is rounded to the nearest pixel. A design is refused if that edge could cut an
   ornament's widest line, with any number. An ornament that's a pixel from the edge is never refused
   for that.
-- The warning of a pitch that's too fine only comes once the design and the emblem are accepted.
+- The warning of a pitch that's too fine only comes once the register, the design and the emblem are
+  accepted.
 - `"edition"` has to be written as a whole number, so `2.0` and `"2"` are refused.
 - A blank number, an unknown name in the design, and an output that's also an input are refused.
+- A register's line that has only white space is blank. A CR that no LF follows doesn't end a line, so
+  it's white space.
+- A line that isn't UTF-8, and the line of the 100,001st number, are bad lines like any other. So an
+  earlier bad line is reported in their place.
+- A PDF page's size is rounded down to a millionth of a point.
+- If NUMBER has bytes that aren't UTF-8, its label has U+FFFD for them. A label keeps control
+  characters, though a viewer may not show them, and takes U+001B to start a language code.
