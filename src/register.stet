@@ -1,0 +1,58 @@
+// A register, which is a text file with a license number on each line.
+must not panic
+
+const max_numbers = 100_000
+
+// Lines are numbered from 1, and blank ones count.
+pub type Flaw =
+  | no_numbers
+  | not_utf8(line: Int)
+  | space(line: Int)
+  | twice(first: Int, again: Int)
+  | too_many(line: Int)
+
+Flaw is Shown {
+  fn text(self) -> Text {
+    match self {
+      :no_numbers => "it has no numbers"
+      :not_utf8(line) => "line {line} isn't UTF-8"
+      :space(line) => "line {line} has white space at the start or end of its number"
+      :twice(first, again) => "a number comes twice, on line {first} and line {again}"
+      :too_many(line) => "line {line} takes it past {max_numbers.with_commas()} numbers"
+    }
+  }
+}
+
+// Returns the numbers in order, or fails at the first bad line.
+pub fn parse(source: [u8]) -> List<Text> fails Flaw {
+  var lines_by_number = Map<Text, Int>(), line = 0
+  var rest = source.strip_prefix("\u{feff}") else source
+  while not rest.is_empty() {
+    line += 1
+    (bytes, after) = first_line(rest)
+    rest = after
+
+    // Each line is decoded by itself, so that bad bytes don't hide an earlier line's flaw.
+    number = bytes.utf8() else fail :not_utf8(line)
+    if number.is_blank() { continue }
+    if is_padded(number) { fail :space(line) }
+    if lines_by_number.get(number) is some(first) { fail :twice(first, line) }
+    if lines_by_number.size == max_numbers { fail :too_many(line) }
+    lines_by_number[number] = line
+  }
+
+  if lines_by_number.is_empty() { fail :no_numbers }
+  lines_by_number.keys()
+}
+
+// Returns the first line without its ending, and what follows that.
+fn first_line(text: [u8]) -> ([u8], [u8]) {
+  (line, some(rest)) = text.cut('\n') else return (text, text[..0])
+  (line.strip_suffix("\r") else line, rest)
+}
+
+// White space is whatever a blank line may have, which includes the zero-width characters.
+fn is_padded(number: Str) -> Bool {
+  chars = number.char_list()
+  [chars.first(), chars.last()].any(end => end is some(char) and "{char}".is_blank())
+}
