@@ -44,7 +44,8 @@ fn Axis.neighbors(self, position: Int) -> (Int, Int, Int)? {
   (max(first, 0), min(first + 1, @samples - 1), place.floor_mod(256))
 }
 
-pub type Emblem { darkness: List<u8>, across: Axis, down: Axis }
+// Each page's plate has a copy, and they all share the samples.
+pub type Emblem { darkness: Frozen<List<u8>>, across: Axis, down: Axis }
 
 // Makes the picture as large as fits in the middle of the area, without stretching it.
 pub fn Emblem.new(take picture: Picture, area: Area, printer: Printer) -> Emblem {
@@ -57,7 +58,7 @@ pub fn Emblem.new(take picture: Picture, area: Area, printer: Printer) -> Emblem
   // `swell` reads two samples each way, even in a picture that's a single row or column.
   var darkness = take picture.darkness
   darkness.grow_to(max(across.samples, 2) * max(down.samples, 2), 0)
-  Emblem { darkness, across, down }
+  Emblem { darkness: Frozen.of(darkness), across, down }
 }
 
 // Blends the four nearest samples. It's white outside the picture.

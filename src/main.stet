@@ -9,7 +9,7 @@ import ./design { Design }
 import ./emblem { Emblem }
 import ./pgm
 import ./plate { Plate }
-import ./spool
+import ./spool { Spool }
 import ./strip
 
 // All ink is drawn by `Plate.draw`, so its claims cover every stroke.
@@ -73,13 +73,13 @@ fn run(options: Options) {
   design = read_design(options.design.path(), out)
   emblem = read_emblem(options.emblem?.path(), design, out)
   if design.dpi_needed() is some(dpi) { warn_of_blot(dpi) }
-  plate = Plate.new(options.number, design, max(options.strip_rows, min_strip_rows), emblem)
-  if not is_save(out) { return write_page(plate, out) }
+  var spool = Spool.new([options.number], design, max(options.strip_rows, min_strip_rows), emblem)
+  if not is_save(out) { return write_pages(edit spool, out) }
 
   // A save starts as a hidden file, which may be gigabytes. So a signal first cancels the save,
   // which removes that file, and then ends the program with no message.
   (failure, received) = sockets.until_signal([:int, :term, :hup], 5s, () => {
-    write_page(plate, out) catch e { return some(e) }
+    write_pages(edit spool, out) catch e { return some(e) }
     none
   })
 
@@ -102,8 +102,8 @@ fn is_save(out: Path?) -> Bool {
   existing is none or existing?.kind == :file
 }
 
-fn write_page(plate: Plate, out: Path?) {
-  spool.write(plate, out, cores.count()) catch e {
+fn write_pages(edit spool: Spool, out: Path?) {
+  spool.write(out, cores.count()) catch e {
     fail Failure.write_failed("the page wasn't written: {e}")
   }
 }

@@ -1,5 +1,5 @@
 import system { FakeDisk }
-import ./design { Design, Page, Printer, Rosette }
+import ./design { Page, Printer, Rosette }
 import ./plain
 import ./pen { Pen }
 
@@ -11,24 +11,33 @@ const seal = Design {
 
 with Fs, Disk, FileInfo, FileControl = FakeDisk.new()
 
-fn plain_page(plate: Plate) -> List<u8> {
-  strokes = plain.strokes("A-1", seal, Pen.new(seal))
-  concat(["P4\n55 59\n", plain.drawn(strokes, plate.width, 0, plate.height)])
+const numbers: List<Text> = ["A-1", "C-3", "B-2"]
+
+fn plain_page(number: Str) -> List<u8> {
+  concat(["P4\n55 59\n", plain.drawn(plain.strokes(number, seal, Pen.new(seal)), 55, 0, 59)])
 }
 
-test "however the cores take turns, the page is whole and in order, or isn't saved" {
-  plate = Plate.new("A-1", seal, 4)
+const plain_pages = numbers.map(plain_page)
+
+test "each of these numbers has its own page, so their order shows" {
+  expect Set.of(plain_pages).size == numbers.size
+}
+
+test "however the cores take turns, the pages are whole and in order, or aren't saved" {
+  count = each(1, 3)
+  var spool = Spool.new(copy numbers[..count], seal, 4)
   core_count = each(1, 2, 5)
   is_saved = simulate(() => {
-    write(plate, "page", core_count) catch _ { return false }
+    spool.write("page", core_count) catch _ { return false }
     true
   })
 
-  if is_saved or Fs.files.has("page") { expect io.read("page") == plain_page(plate) }
+  if is_saved or Fs.files.has("page") { expect io.read("page") == plain_pages[..count].flatten() }
 }
 
 test "with no faults it's always saved, even if there are more cores than strips" {
-  plate = Plate.new("A-1", seal, each(1, 30, 64))
-  write(plate, "page", each(1, 3, 20))
-  expect io.read("page") == plain_page(plate)
+  count = each(1, 3)
+  var spool = Spool.new(copy numbers[..count], seal, each(1, 30, 64))
+  spool.write("page", each(1, 3, 20))
+  expect io.read("page") == plain_pages[..count].flatten()
 }
