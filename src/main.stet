@@ -9,6 +9,7 @@ import ./design { Design }
 import ./emblem { Emblem }
 import ./pgm
 import ./plate { Plate }
+import ./register
 import ./spool { Spool }
 import ./strip
 
@@ -22,16 +23,18 @@ const min_strip_rows = 32
 
 // Draws a certificate's guilloche, as a one-bit picture at the printer's resolution.
 data Options {
-  number: LicenseNumber,  // the license number, exactly as it's written
-  design: cli.File,       // the page's layout and the printer's limits, as JSON
-  emblem: cli.File?,      // a PGM picture, over whose dark parts the lines swell
-  out: cli.File?,         // where to save the page, in place of standard output
+  number: LicenseNumber?,  // the license number, exactly as it's written
+  register: cli.File?,     // in place of NUMBER, a file with a number on each line, for a page each
+  design: cli.File,        // the page's layout and the printer's limits, as JSON
+  emblem: cli.File?,       // a PGM picture, over whose dark parts the lines swell
+  out: cli.File?,          // where to save the pages, in place of standard output
   // about how many rows to make at a time, which never changes the page
   strip_rows: StripRows = 96,
-}
+} where (number is none) != (register is none), "give either a NUMBER or --register"
 
 Options is cli.Cli {
   number as "NUMBER",
+  register as "--register FILE",
   design as "-d --design FILE",
   emblem as "-e --emblem FILE",
   out as "-o --out FILE"
@@ -48,6 +51,18 @@ fn read_input(path: Path, out: Path?) -> List<u8> {
   }
 
   io.read(path) catch e { fail Failure.bad_input("{e}") }
+}
+
+fn read_numbers(options: Options, out: Path?) -> List<Text> {
+  if options.number is some(number) { return [number] }
+
+  path = options.register?.path() else panic("the options have a number or a register")
+  source = read_input(path, out)
+  numbers = register.parse(source) catch e { fail Failure.bad_input("{path}: {e}") }
+
+  // A few private-use characters are escaped in an argument, and so in the seed of NUMBER's
+  // pattern. A register's numbers have to give the same patterns.
+  numbers.map(number => system.decode_file_name(number))
 }
 
 fn read_design(path: Path, out: Path?) -> Design {
@@ -70,10 +85,11 @@ fn read_emblem(path: Path?, design: Design, out: Path?) -> Emblem? {
 
 fn run(options: Options) {
   out = options.out?.path()
+  numbers = read_numbers(options, out)
   design = read_design(options.design.path(), out)
   emblem = read_emblem(options.emblem?.path(), design, out)
   if design.dpi_needed() is some(dpi) { warn_of_blot(dpi) }
-  var spool = Spool.new([options.number], design, max(options.strip_rows, min_strip_rows), emblem)
+  var spool = Spool.new(numbers, design, max(options.strip_rows, min_strip_rows), emblem)
   if not is_save(out) { return write_pages(edit spool, out) }
 
   // A save starts as a hidden file, which may be gigabytes. So a signal first cancels the save,

@@ -184,3 +184,59 @@ test "any ornament warns under ten pixels to the pitch, and names the lowest dpi
       == if dpi < enough and ornament is not :nothing { warning(enough) } else { "" }
   })
 }
+
+const small = `{"printer": {"dpi": 254, "min_line": 0.1}, "page": {"width": 1.2, "height": 1}}`
+
+test "a register gives a page for each of its numbers" with scenarios {
+  with_tool(() => {
+    write_file("d.json", small)
+    write_file("r.txt", "\u{feff}AB-1\r\n\r\nAB-01\n  \nab-1")
+    expect run_command("--register r.txt -d d.json")
+      == CommandResult { stdout: ("P4\n12 10\n" + "\0".repeat(2 * 10)).repeat(3) }
+  })
+}
+
+test "a register's pages are those of separate runs, with one warning" with scenarios {
+  with_tool(() => {
+    numbers = ["AB-1", "ab-1", "É", "AB-01"]
+    write_file("r.txt", numbers.join("\n"))
+    pages = numbers.map(number => page_for("{number} -d seal.json -e black.pgm"))
+    expect page_for("--register r.txt -d seal.json -e black.pgm") == pages.flatten()
+  })
+}
+
+test "a bad register is refused before anything is written, even the warning" with scenarios {
+  with_tool(() => {
+    (source, message) = each(
+      ("\u{feff}AB-1\r\nAB-2\n\nAB-1\n", "a number comes twice, on line 1 and line 4"),
+      ("AB-1\nAB-2 \nAB-1\n", "line 2 has white space at the start or end of its number"),
+      ("\n \r\n", "it has no numbers"),
+    )
+
+    write_file("r.txt", source)
+    command = "--register r.txt -d seal.json -e black.pgm{each("", " -o page")}"
+    expect run_command(command) == refusal("r.txt: {message}")
+    write_file("r.txt", concat(["A\n", [0xff]]))
+    expect run_command(command) == refusal("r.txt: line 2 isn't UTF-8")
+    expect read_file_bytes("page") is none
+  })
+}
+
+test "a run takes a number or a register, and doesn't overwrite the register" with scenarios {
+  with_tool(() => {
+    write_file("r.txt", "AB-2\n")
+    expect run_command("{each("AB-1 --register r.txt ", "")}-d blank.json")
+      == refusal("give either a NUMBER or --register (see --help)")
+    expect run_command("--register r.txt -d blank.json -o ./r.txt")
+      == refusal("--out would overwrite the input r.txt")
+    expect read_file_bytes("r.txt") == copy "AB-2\n".bytes
+  })
+}
+
+test "whatever fails, the output is the whole job or is left as it was" with scenarios {
+  with_tool(() => {
+    write_file("r.txt", "A\nB\nC\n")
+    write_file("page", "an earlier job")
+    check_all_or_nothing("--register r.txt -d blank.json -o page")
+  })
+}
