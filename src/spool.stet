@@ -2,7 +2,7 @@
 //
 // Every core draws. The first also writes, whenever the next strip is ready, so no core has to wait
 // for its turn. A few strips are used over and over, and they're all of the page that's in memory.
-// Once a page's last strip has been started, the second core makes the next page's plate.
+// The other cores stop at the end of each page, which frees them to make the next page's plate.
 import cores
 import io
 import tasks
@@ -17,16 +17,12 @@ import ./tracer { Tracer }
 const max_cores = 8
 const strips_per_core = 3
 
-// A plate can take minutes, so the writer never makes one. It has to be free to notice a signal.
-type Role = writer | plate_maker | helper
-
 // Strips are numbered from the top of the first page, and on through the other pages.
 data Job { index: Size, strip: Strip }
 
-type Turn = make_plate(page: Size) | draw(Job, Frozen<Plate>) | write(Job) | stop
+type Turn = draw(Job, Frozen<Plate>) | write(Job) | stop
 
 type Desk {
-  count: Size,
   strips_per_page: Size,
   plate: Frozen<Plate>?,  // the one for the next strip to be started, once it has been made
   started: Size = 0,
@@ -35,36 +31,32 @@ type Desk {
   finished: List<Job> = [],
 }
 
-const work_to_start = tasks.Notify.new()
+const strip_freed = tasks.Notify.new()
+const plate_used_up = tasks.Notify.new()
 const work_for_writer = tasks.Notify.new()
 
 // Returns none if there's nothing to do yet.
-fn Desk.next_turn(edit self, role: Role) -> Turn? {
-  if role is :writer and @finished.find_where(job => job.index == @written) is some(i) {
+fn Desk.next_turn(edit self, is_writer: Bool) -> Turn? {
+  if is_writer and @finished.find_where(job => job.index == @written) is some(i) {
     return :write(@finished.swap_remove(i))
   }
 
-  if @started == @count {
-    return if role is :writer { none } else { :stop }
-  }
-
-  plate = copy @plate else {
-    return if role is :plate_maker { :make_plate(@started / @strips_per_page) } else { none }
-  }
-
+  plate = copy @plate else return if is_writer { none } else { :stop }
   strip = try @spare.pop()
   @started += 1
   if @started % @strips_per_page == 0 {
     @plate = none
-    work_to_start.wake_all()
+    strip_freed.wake_all()
+    plate_used_up.wake_all()
   }
 
   :draw(Job { index: @started - 1, strip }, plate)
 }
 
+fn Desk.needs_plate(self) -> Bool { @plate is none }
+
 fn Desk.mount(edit self, take plate: Frozen<Plate>) {
   @plate = plate
-  work_to_start.wake_all()
   work_for_writer.wake_all()
 }
 
@@ -76,10 +68,10 @@ fn Desk.hand_in(edit self, take job: Job) {
 fn Desk.free(edit self, take strip: Strip) {
   @written += 1
   @spare.push(strip)
-  work_to_start.wake_one()
+  strip_freed.wake_one()
 }
 
-locked port Jobs = Desk { next_turn, mount, hand_in, free }
+locked port Jobs = Desk { next_turn, needs_plate, mount, hand_in, free }
 
 // The pages that are to be printed, one for each number.
 pub type Spool {
@@ -115,16 +107,13 @@ pub fn Spool.new(
   }
 }
 
-// The writer works until it has passed on a page's rows, and the others until nothing is left to
-// start. Returns false if it was canceled before then.
-fn Spool.work(self, role: Role, add: fn([u8]) fails io.Error) -> Bool {
+// The writer works until it has passed on a page's rows, and the others until all of its strips
+// have been started. Returns false if it was canceled before then.
+fn Spool.work(self, is_writer: Bool, add: fn([u8]) fails io.Error) -> Bool {
   var tracer = Tracer.new(), bytes = List<u8>()
-  change = if role is :writer { work_for_writer } else { work_to_start }
-  while change.wait_for_item(() => Jobs.next_turn(role)) is :ok(turn) {
+  change = if is_writer { work_for_writer } else { strip_freed }
+  while change.wait_for_item(() => Jobs.next_turn(is_writer)) is :ok(turn) {
     match take turn {
-      :make_plate(page) => {
-        Jobs.mount(Frozen.of(Plate.new(@numbers[page], @design, @strip_rows, @emblem)))
-      }
       :draw(given, plate) => {
         var job = given
         plate.draw(job.index % @strips_per_page, edit job.strip, edit tracer)
@@ -151,25 +140,42 @@ Canceled is Shown {
 fn Spool.write_pages(self, add: fn([u8]) fails io.Error) {
   for _ in @numbers {
     add("P4\n{@width} {@height}\n")
-    if not @work(:writer, add) { fail Canceled {} }
+    if not @work(is_writer: true, add) { fail Canceled {} }
+  }
+}
+
+// Makes each page's plate, and has the other cores help the writer to draw it. This is only
+// canceled along with the writer, or once that has failed.
+fn Spool.draw_pages(self, crew: Int) {
+  for page, number in @numbers {
+    // A plate can take minutes, so the writer's core is left free to notice a signal.
+    if page > 0 {
+      cores.each(2, core => {
+        if core == 1 {
+          Jobs.mount(Frozen.of(Plate.new(number, @design, @strip_rows, @emblem)))
+        }
+      })
+    }
+
+    cores.each(crew, core => if core > 0 {
+      _ = @work(is_writer: false, _ => {})
+    })
+
+    if not plate_used_up.wait_until(() => Jobs.needs_plate()) or tasks.is_canceled() { return }
   }
 }
 
 // Saves the pages as one PBM file, or prints them if there's no path.
 pub fn Spool.write(edit self, out: Path?, core_count: Int) {
-  plate = @first_plate.take()
-  count = @numbers.size * @strips_per_page
-  min_crew = if plate is none or @numbers.size > 1 { 2 } else { 1 }
-  crew = max(min(min(core_count, max_cores), @strips_per_page), min_crew)
+  crew = min(min(core_count, max_cores), @strips_per_page)
   spare = List.filled_by(crew * strips_per_core, _ => Strip.new(@width, 0, 0))
-  with Jobs = Desk { count, strips_per_page: @strips_per_page, plate, spare } {
-    cores.each(crew, core => {
-      if core == 0 {
+  with Jobs = Desk { strips_per_page: @strips_per_page, plate: @first_plate.take(), spare } {
+    _ = tasks.all(
+      () => @draw_pages(crew),
+      () => {
+        _ = tasks.sleep(0s)  // This lets the other cores be started first.
         io.save_or_print(out, add => @write_pages(add))
-      } else {
-        // These are only canceled along with the writer, or once it has failed.
-        _ = @work(if core == 1 { :plate_maker } else { :helper }, _ => {})
-      }
-    })
+      },
+    )
   }
 }
