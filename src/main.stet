@@ -10,7 +10,7 @@ import ./emblem { Emblem }
 import ./pgm
 import ./plate { Plate }
 import ./register
-import ./spool { Spool }
+import ./spool { Format, Spool }
 import ./strip
 
 // All ink is drawn by `Plate.draw`, so its claims cover every stroke.
@@ -28,6 +28,7 @@ data Options {
   design: cli.File,        // the page's layout and the printer's limits, as JSON
   emblem: cli.File?,       // a PGM picture, over whose dark parts the lines swell
   out: cli.File?,          // where to save the pages, in place of standard output
+  format: Format?,         // pdf by default if --out ends in .pdf, and otherwise pbm
   // about how many rows to make at a time, which never changes the page
   strip_rows: StripRows = 96,
 } where (number is none) != (register is none), "give either a NUMBER or --register"
@@ -37,7 +38,13 @@ Options is cli.Cli {
   register as "--register FILE",
   design as "-d --design FILE",
   emblem as "-e --emblem FILE",
-  out as "-o --out FILE"
+  out as "-o --out FILE",
+  format as "--format"
+}
+
+fn Options.chosen_format(self) -> Format {
+  is_pdf_name = @out is some(file) and file.text().lower_ascii().ends_with(".pdf")
+  @format else if is_pdf_name { :pdf } else { :pbm }
 }
 
 // Each case holds the message for the user.
@@ -90,12 +97,13 @@ fn run(options: Options) {
   emblem = read_emblem(options.emblem?.path(), design, out)
   if design.dpi_needed() is some(dpi) { warn_of_blot(dpi) }
   var spool = Spool.new(numbers, design, max(options.strip_rows, min_strip_rows), emblem)
-  if not is_save(out) { return write_pages(edit spool, out) }
+  format = options.chosen_format()
+  if not is_save(out) { return write_pages(edit spool, format, out) }
 
   // A save starts as a hidden file, which may be gigabytes. So a signal first cancels the save,
   // which removes that file, and then ends the program with no message.
   (failure, received) = sockets.until_signal([:int, :term, :hup], 5s, () => {
-    write_pages(edit spool, out) catch e { return some(e) }
+    write_pages(edit spool, format, out) catch e { return some(e) }
     none
   })
 
@@ -118,8 +126,8 @@ fn is_save(out: Path?) -> Bool {
   existing is none or existing?.kind == :file
 }
 
-fn write_pages(edit spool: Spool, out: Path?) {
-  spool.write(out, cores.count()) catch e {
+fn write_pages(edit spool: Spool, format: Format, out: Path?) {
+  spool.write(format, out, cores.count()) catch e {
     fail Failure.write_failed("the page wasn't written: {e}")
   }
 }

@@ -6,6 +6,7 @@ import server/scenarios {
 }
 import tasks
 import unix
+import ./pdf
 
 const blank = `{"printer": {"dpi": 254, "min_line": 0.1}, "page": {"width": 1.2, "height": 2}}`
 
@@ -214,7 +215,8 @@ test "a bad register is refused before anything is written, even the warning" wi
     )
 
     write_file("r.txt", source)
-    command = "--register r.txt -d seal.json -e black.pgm{each("", " -o page")}"
+    command =
+      "--register r.txt -d seal.json -e black.pgm --format {each("pbm", "pdf", "pdf -o page")}"
     expect run_command(command) == refusal("r.txt: {message}")
     write_file("r.txt", concat(["A\n", [0xff]]))
     expect run_command(command) == refusal("r.txt: line 2 isn't UTF-8")
@@ -227,7 +229,7 @@ test "a run takes a number or a register, and doesn't overwrite the register" wi
     write_file("r.txt", "AB-2\n")
     expect run_command("{each("AB-1 --register r.txt ", "")}-d blank.json")
       == refusal("give either a NUMBER or --register (see --help)")
-    expect run_command("--register r.txt -d blank.json -o ./r.txt")
+    expect run_command("--register r.txt -d blank.json --format {each("pbm", "pdf")} -o ./r.txt")
       == refusal("--out would overwrite the input r.txt")
     expect read_file_bytes("r.txt") == copy "AB-2\n".bytes
   })
@@ -237,6 +239,54 @@ test "whatever fails, the output is the whole job or is left as it was" with sce
   with_tool(() => {
     write_file("r.txt", "A\nB\nC\n")
     write_file("page", "an earlier job")
-    check_all_or_nothing("--register r.txt -d blank.json -o page")
+    check_all_or_nothing("--register r.txt -d blank.json -o page --format {each("pbm", "pdf")}")
+  })
+}
+
+test "the format is the one that's asked for, or else goes by the output's name" with scenarios {
+  with_tool(() => {
+    (name, option, start) = each(
+      ("job.pdf", "", "%PDF"),
+      ("job.PdF", "", "%PDF"),
+      (".pdf", "", "%PDF"),
+      ("job.pdf.pbm", "", "P4\n"),
+      ("pdf", "", "P4\n"),
+      ("job.pdf", " --format pbm", "P4\n"),
+      ("job.pbm", " --format pdf", "%PDF"),
+    )
+
+    expect run_command("A -d blank.json -o {name}{option}") == CommandResult {}
+    expect read_file_bytes(name)?.starts_with(start) == true
+  })
+}
+
+test "any other format is refused" with scenarios {
+  with_tool(() => {
+    expect run_command("A -d blank.json --format={each("png", "PDF", "")}")
+      == refusal("--format has to be one of pbm, pdf (see --help)")
+  })
+}
+
+test "a PDF has each number's own pixels under its label, in the register's order" with scenarios {
+  with_tool(() => {
+    numbers: List<Text> = ["LIC-3", "É(7)", "\u{1f600}", "LIC-1"]
+    write_file("r.txt", numbers.join("\r\n"))
+    found = pdf.read_pages(page_for("--register r.txt -d seal.json -e black.pgm --format pdf"))
+    expect found.map(page => page.label) == numbers
+    expect found.all(page => page.media_box == "0 0 56.692913 56.692913")
+    expect found.map(page => concat(["P4\n200 200\n", page.rows]))
+      == numbers.map(number => page_for("{number} -d seal.json -e black.pgm"))
+  })
+}
+
+test "a register of one number gives that number's PDF, on any day, with any strips"
+    with scenarios {
+  with_tool(() => {
+    file = page_for("É-1 -d seal.json -e black.pgm --format pdf")
+    _ = tasks.sleep(48h)
+    write_file("r.txt", "É-1\n")
+    write_file("other.json", seal)
+    expect page_for("--register r.txt -d other.json -e black.pgm --format pdf --strip-rows 37")
+      == file
   })
 }

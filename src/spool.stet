@@ -5,10 +5,12 @@
 // The other cores stop at the end of each page, which frees them to make the next page's plate.
 import cores
 import io
+import system
 import tasks
 import ./cutter { StripRows }
 import ./design { Design }
 import ./emblem { Emblem }
+import ./pdf
 import ./plate { Plate }
 import ./strip { Strip }
 import ./tracer { Tracer }
@@ -73,6 +75,8 @@ fn Desk.free(edit self, take strip: Strip) {
 
 locked port Jobs = Desk { next_turn, needs_plate, mount, hand_in, free }
 
+pub type Format = pbm | pdf
+
 // The pages that are to be printed, one for each number.
 pub type Spool {
   numbers: List<Text>,
@@ -109,7 +113,7 @@ pub fn Spool.new(
 
 // The writer works until it has passed on a page's rows, and the others until all of its strips
 // have been started. Returns false if it was canceled before then.
-fn Spool.work(self, is_writer: Bool, add: fn([u8]) fails io.Error) -> Bool {
+fn Spool.work<E>(self, is_writer: Bool, add: fn([u8]) fails E) -> Bool {
   var tracer = Tracer.new(), bytes = List<u8>()
   change = if is_writer { work_for_writer } else { strip_freed }
   while change.wait_for_item(() => Jobs.next_turn(is_writer)) is :ok(turn) {
@@ -137,12 +141,25 @@ Canceled is Shown {
   fn text(self) -> Text { "it was canceled" }
 }
 
-fn Spool.write_pages(self, add: fn([u8]) fails io.Error) {
-  for _ in @numbers {
-    add("P4\n{@width} {@height}\n")
-    if not @work(is_writer: true, add) { fail Canceled {} }
+fn Spool.write_pages(self, format: Format, add: fn([u8]) fails io.Error) {
+  match format {
+    :pbm => for _ in @numbers {
+      add("P4\n{@width} {@height}\n")
+      @write_rows(add)
+    }
+    :pdf => {
+      sheet = pdf.Sheet { width: @width, height: @height, dpi: @design.printer.dpi }
+      pdf.write(@numbers.map(label), sheet, add, add_rows => @write_rows(add_rows))
+    }
   }
 }
+
+fn Spool.write_rows<E>(self, add: fn([u8]) fails E) {
+  if not @work(is_writer: true, add) { fail Canceled {} }
+}
+
+// Numbers are kept as arguments are, with some characters escaped, and a label has them as typed.
+fn label(number: Str) -> Text { system.raw_name_bytes(number).utf8_lossy() }
 
 // Makes each page's plate, and has the other cores help the writer to draw it. This is only
 // canceled along with the writer, or once that has failed.
@@ -165,8 +182,8 @@ fn Spool.draw_pages(self, crew: Int) {
   }
 }
 
-// Saves the pages as one PBM file, or prints them if there's no path.
-pub fn Spool.write(edit self, out: Path?, core_count: Int) {
+// Saves the pages as one file, or prints them if there's no path.
+pub fn Spool.write(edit self, format: Format, out: Path?, core_count: Int) {
   crew = min(min(core_count, max_cores), @strips_per_page)
   spare = List.filled_by(crew * strips_per_core, _ => Strip.new(@width, 0, 0))
   with Jobs = Desk { strips_per_page: @strips_per_page, plate: @first_plate.take(), spare } {
@@ -174,7 +191,7 @@ pub fn Spool.write(edit self, out: Path?, core_count: Int) {
       () => @draw_pages(crew),
       () => {
         _ = tasks.sleep(0s)  // This lets the other cores be started first.
-        io.save_or_print(out, add => @write_pages(add))
+        io.save_or_print(out, add => @write_pages(format, add))
       },
     )
   }

@@ -23,21 +23,33 @@ test "each of these numbers has its own page, so their order shows" {
   expect Set.of(plain_pages).size == numbers.size
 }
 
+fn expect_pages(format: Format, count: Size) {
+  file = io.read("page")
+  match format {
+    :pbm => expect file == plain_pages[..count].flatten()
+    :pdf => {
+      found = pdf.read_pages(file)
+      expect found.map(page => page.label) == numbers[..count]
+      expect found.map(page => concat(["P4\n55 59\n", page.rows])) == plain_pages[..count]
+    }
+  }
+}
+
 test "however the cores take turns, the pages are whole and in order, or aren't saved" {
-  count = each(1, 3)
+  (format, count) = (each(Format.all), each(1, 3))
   var spool = Spool.new(copy numbers[..count], seal, 4)
   core_count = each(1, 2, 5)
   is_saved = simulate(() => {
-    spool.write("page", core_count) catch _ { return false }
+    spool.write(format, "page", core_count) catch _ { return false }
     true
   })
 
-  if is_saved or Fs.files.has("page") { expect io.read("page") == plain_pages[..count].flatten() }
+  if is_saved or Fs.files.has("page") { expect_pages(format, count) }
 }
 
 test "with no faults it's always saved, even if there are more cores than strips" {
-  count = each(1, 3)
+  (format, count) = (each(Format.all), each(1, 3))
   var spool = Spool.new(copy numbers[..count], seal, each(1, 30, 64))
-  spool.write("page", each(1, 3, 20))
-  expect io.read("page") == plain_pages[..count].flatten()
+  spool.write(format, "page", each(1, 3, 20))
+  expect_pages(format, count)
 }
