@@ -1,0 +1,63 @@
+#!/bin/sh
+# Prints registers with the built program, and reads the PDFs back with read_pdf.py.
+set -eu
+tests=$(dirname "$0")
+examples=$tests/../examples
+
+certificate() { "$PROGRAM" -d "$examples/certificate.json" -e "$examples/shield.pgm" "$@"; }
+job() { certificate --register "$examples/register.txt" "$@"; }
+
+# This is README.md's example. Each page is the one that its number gives alone.
+job -o job.pdf
+while read -r number; do certificate "$number"; done < "$examples/register.txt" > pages.pbm
+job | cmp - pages.pbm
+python3 "$tests/read_pdf.py" job.pdf 2400 > found.pbm
+cmp found.pbm pages.pbm
+cmp labels.txt "$examples/register.txt"
+rm found.pbm pages.pbm
+
+certificate LIC-2027-0042 -o one.pdf
+[ "$(wc -c < one.pdf)" -lt 8000000 ]
+echo LIC-2027-0042 | certificate --register /dev/stdin --format pdf | cmp - one.pdf
+
+for cores in 1 3 8; do STET_CORES=$cores job --format pdf | cmp - job.pdf; done
+for rows in 7 37 4096; do job --format pdf --strip-rows "$rows" | cmp - job.pdf; done
+
+# A label may have any character. The third number's is one that an argument has escaped.
+cat > seal.json <<'END'
+{"edition": 2, "printer": {"dpi": 1200, "min_line": 0.05}, "page": {"width": 60, "height": 60},
+ "rosettes": [{"x": 30, "y": 30, "radius": 28}]}
+END
+printf 'LIC-2027-0001\n\303\211 (7)\\2\nA\364\217\273\277\n\360\237\230\200\t>\n' > odd.txt
+"$PROGRAM" --register odd.txt -d seal.json -o odd.pdf
+python3 "$tests/read_pdf.py" odd.pdf 1200 > found.pbm
+while read -r number; do "$PROGRAM" "$number" -d seal.json; done < odd.txt | cmp - found.pbm
+cmp labels.txt odd.txt
+
+code=0
+job --format pdf > /dev/full 2> err || code=$?
+[ "$code" = 3 ]
+
+# A signal leaves the earlier file and no other, even if it comes while the second page's plate is
+# being made. The first page is 28 MB, so the loop waits until that has nearly all been written.
+cat > heavy.json <<'END'
+{"edition": 2, "printer": {"dpi": 1270, "min_line": 0.02}, "page": {"width": 300, "height": 300},
+ "lines": {"pitch": 0.2, "hairline": 0.02, "gap": 0.02},
+ "rosettes": [{"x": 150, "y": 150, "radius": 140}]}
+END
+mkdir stopped
+echo earlier > stopped/job.pbm
+seq 1000 > many.txt
+"$PROGRAM" --register many.txt -d heavy.json -o stopped/job.pbm 2> err &
+while [ "$(cat stopped/.job.pbm.* 2> /dev/null | wc -c)" -lt 27000000 ]; do
+  kill -0 $!
+  sleep 0.1
+done
+sleep 0.2
+kill $!
+code=0
+wait $! || code=$?
+[ "$code" = 143 ]
+[ ! -s err ]
+[ "$(ls -A stopped)" = job.pbm ]
+[ "$(cat stopped/job.pbm)" = earlier ]
