@@ -91,6 +91,11 @@ fn read_emblem(path: Path?, design: Design, out: Path?) -> Emblem? {
 }
 
 fn run(options: Options) {
+  // Nothing is written until all of the input has been accepted.
+  claim before Spool.write(_, _, _, _) {
+    read_numbers returned _ and read_design returned _ and read_emblem returned _
+  }
+
   out = options.out?.path()
   numbers = read_numbers(options, out)
   design = read_design(options.design.path(), out)

@@ -12,7 +12,12 @@ pub data Sheet { width: Pixels, height: Pixels, dpi: Dpi }
 type Points = Decimal(6)
 
 // Rounds down, so that a printer which rounds a page up to whole dots doesn't add one.
-fn points(pixels: Pixels, dpi: Dpi) -> Points { Points.units(pixels * 72_000_000 / dpi) }
+fn points(pixels: Pixels, dpi: Dpi) -> Points {
+  // It's within 0.0001 of pixels * 72 / dpi. A unit is a millionth.
+  claim 0 <= pixels * 72 * 1_000_000 - result.units * dpi <= 100 * dpi
+
+  Points.units(pixels * 72_000_000 / dpi)
+}
 
 // Objects are numbered in the order that they're written. These come first, and then each page has
 // three: the page, its image, and the image's length, which isn't known until it has been written.
@@ -151,6 +156,9 @@ fn Writer.put_index<E>(edit self, add: fn([u8]) fails E) {
 
 // Says that an object is in use, at this offset and in its first generation.
 fn index_entry(offset: Size) -> List<u8> {
+  // However large the file is, no offset is cut short.
+  claim result.size == 11 and result[0] == 1 and result.load_be64(1) == u64(offset)
+
   var entry: List<u8> = [1]
   entry.put_be64(u64(offset))
   entry.put_be16(0)

@@ -25,6 +25,19 @@ Flaw is Shown {
 
 // Returns the numbers in order, or fails at the first bad line.
 pub fn parse(source: [u8]) -> List<Text> fails Flaw {
+  claim if succeeds { 1 <= result.size <= 100_000 }
+
+  // No license gets two certificates, or one whose pattern comes from stray white space.
+  claim if succeeds {
+    every i in 0..result.size {
+      every j in 0..i { result[i] != result[j] }
+    }
+  }
+
+  claim if succeeds {
+    every number in result { is_trimmed(number) }
+  }
+
   var lines_by_number = Map<Text, Int>(), line = 0
   var rest = source.strip_prefix("\u{feff}") else source
   while not rest.is_empty() {
@@ -45,6 +58,11 @@ pub fn parse(source: [u8]) -> List<Text> fails Flaw {
   lines_by_number.keys()
 }
 
+spec fn is_trimmed(number: Str) -> Bool {
+  chars = utf8_chars(number.bytes)
+  chars.size > 0 and not is_blank_char(chars[0]) and not is_blank_char(chars[chars.size - 1])
+}
+
 // Returns the first line without its ending, and what follows that.
 fn first_line(text: [u8]) -> ([u8], [u8]) {
   (line, some(rest)) = text.cut('\n') else return (text, text[..0])
@@ -53,6 +71,8 @@ fn first_line(text: [u8]) -> ([u8], [u8]) {
 
 // White space is whatever a blank line may have, which includes the zero-width characters.
 fn is_padded(number: Str) -> Bool {
+  claim number.is_blank() or result == not is_trimmed(number)
+
   chars = number.char_list()
   [chars.first(), chars.last()].any(end => end is some(char) and "{char}".is_blank())
 }
