@@ -27,6 +27,11 @@ Flaw is Shown {
 pub fn parse(source: [u8]) -> List<Text> fails Flaw {
   claim if succeeds { 1 <= result.size <= 100_000 }
 
+  // No number is lost, changed or moved.
+  claim if succeeds {
+    are_listed(result, filled_lines(source.strip_prefix("\u{feff}") else source))
+  }
+
   // No license gets two certificates, or one whose pattern comes from stray white space.
   claim if succeeds {
     every i in 0..result.size {
@@ -40,7 +45,12 @@ pub fn parse(source: [u8]) -> List<Text> fails Flaw {
 
   var lines_by_number = Map<Text, Int>(), line = 0
   var rest = source.strip_prefix("\u{feff}") else source
+  spec listed = filled_lines(rest)
   while not rest.is_empty() {
+    invariant lines_by_number.size <= listed.size
+    invariant are_listed(lines_by_number.keys(), listed[..lines_by_number.size])
+    invariant filled_lines(rest) == listed[lines_by_number.size..]
+
     line += 1
     (bytes, after) = first_line(rest)
     rest = after
@@ -56,6 +66,19 @@ pub fn parse(source: [u8]) -> List<Text> fails Flaw {
 
   if lines_by_number.is_empty() { fail :no_numbers }
   lines_by_number.keys()
+}
+
+// The lines that aren't blank, without their endings.
+spec fn filled_lines(text: [u8]) -> [[u8]] {
+  if text.size == 0 { return [] }
+  end = text.find('\n') else text.size
+  line = if 0 < end < text.size and text[end - 1] == '\r' { text[..end - 1] } else { text[..end] }
+  later = filled_lines(text[min(end + 1, text.size)..])
+  if (every char in utf8_chars(line) { is_blank_char(char) }) { later } else { [line] + later }
+}
+
+spec fn are_listed(numbers: [Text], lines: [[u8]]) -> Bool {
+  numbers.size == lines.size and every i in 0..lines.size { numbers[i].bytes == lines[i] }
 }
 
 spec fn is_trimmed(number: Str) -> Bool {
