@@ -197,6 +197,16 @@ test "a register gives a page for each of its numbers" with scenarios {
   })
 }
 
+test "a register that's too fine for its printer is drawn with one warning" with scenarios {
+  with_tool(() => {
+    write_file("d.json", blot.replace(`{"printer"`, `{"edition": 2, "printer"`))
+    write_file("r.txt", "A\nB\n")
+    page = "P4\n11 11\n" + "\0".repeat(2 * 11)
+    expect run_command("--register r.txt -d d.json --format pbm")
+      == CommandResult { stdout: page + page, stderr: warning(1270) }
+  })
+}
+
 test "a register's pages are those of separate runs, with one warning" with scenarios {
   with_tool(() => {
     numbers = ["AB-1", "ab-1", "É", "AB-01"]
