@@ -2,19 +2,39 @@
 
 `guilloche` draws the fine, woven linework of a certificate: a border and rosettes that are derived
 from its license number. The lines swell over the dark parts of an emblem, and keep out of the areas
-reserved for text. The page comes out as a one-bit PBM picture at the printer's resolution.
+reserved for text. The page comes out as a one-bit picture at the printer's resolution, in PBM or PDF.
 
     stet build -o tmp/guilloche
     tmp/guilloche LIC-2027-0042 -d examples/certificate.json -e examples/shield.pgm -o tmp/page.pbm
 
 Without `-o`, the page streams to standard output. PBM doesn't record a resolution, so print it at
-the design's `dpi`, unscaled. The exit code is 2 for bad input, and 3 if the page wasn't written.
+the design's `dpi`, unscaled. The exit code is 2 for bad input, and 3 if the output wasn't written.
 After `kill -9` or a power cut, a hidden `.NAME.….saving~` file may be left beside the output. The
 next save to that name removes it.
 
 If the pitch of a border or a rosette is under 10 pixels, its lines may run together. The page is
 still drawn, after a line on standard error that says `too fine` and gives the lowest dpi that would
 do. For the default pitch, that's 283.
+
+## Printing a register
+    tmp/guilloche --register examples/register.txt -d examples/certificate.json -e examples/shield.pgm -o tmp/job.pdf
+
+That gives one file for the printer, with a page for each number in
+[examples/register.txt](examples/register.txt). `--register` takes the place of the number. A register
+is UTF-8 text with a number on each line, and up to 100,000 of them. Blank lines are skipped, and
+otherwise a number counts exactly as it's typed. One that comes twice, or has white space at either
+end, is refused before anything is written, and the message names the line.
+
+`--format` is `pbm` or `pdf`. Without it, an `-o` name that ends in `.pdf` means PDF, and all else
+means PBM. Both work with a number or a register, and go to a file or down a pipe.
+- In PBM, the pages follow one another, each with its header.
+- In PDF, a pixel is a dot of the design's printer, and the file asks to be printed without scaling.
+  The ink is black and the rest is clear, so a page can be laid over the certificate's wording. Each
+  page's label is its number. The same numbers, design and emblem give the same file.
+
+A page of the A4 example takes under 5 MB of PDF and about 0.15 s, and a job of 200 takes 16 MB of
+memory. Ctrl-C removes the unfinished file at once. With a design that takes many seconds a page, the
+command may then take five more to end, and print a report of where it was.
 
 ## The design
 It's a JSON file like [examples/certificate.json](examples/certificate.json). Lengths are in
@@ -48,7 +68,8 @@ src/pattern.stet turns the number into rings of strands, which src/band.stet tra
 sine table. src/weave.stet breaks them at their crossings, with src/spacing.stet for edition 2, and
 src/cutter.stet cuts them into pieces at the edges of the strips. A strip then traces only its own
 pieces (src/tracer.stet), and inks them (src/groups.stet). src/spool.stet has up to eight cores draw
-strips while the first also writes.
+strips while the first also writes, a page at a time. src/register.stet reads a register, and
+src/pdf.stet wraps and compresses the pages.
 
 The busy loops take sixteen points or strokes at a time, with AVX-512 or AVX2 where there is one.
 Points and outlines keep their integers in floats, in ways that lose nothing (src/exact.stet). Where
@@ -56,7 +77,7 @@ a stroke's ink may go is worked out in integers (src/dots.stet). A stroke is *in
 it's next to a text area, a rosette above it or the page's edge. Those that aren't are checked a
 pixel at a time, in `Pen.trace`. src/plain.tests has the plain version of the rest.
 
-These are for edition 1, on four cores with AVX-512, streaming to a pipe:
+These are for edition 1, on four cores with AVX-512, streaming PBM to a pipe:
 
 | Design | Page | Time | Memory |
 |-|-|-|-|
@@ -98,7 +119,14 @@ These are about runs that don't stop on a failed check, in either edition. Most 
 - **Blots.** A design is found too fine exactly when it has an ornament and its pitch is under 10
   pixels, and the dpi that's worked out is the lowest that would do. Writing the warning is only
   tested.
-- No emblem file can crash the PGM reader.
+- **Registers.** If a register is accepted, its numbers are just its lines that aren't blank, unchanged
+  and in order. There are from 1 to 100,000, no two are the same, and none has white space at an end.
+  No output is begun until the register, the design and the emblem have been accepted. That a good
+  register is accepted, and which line a refusal names, are only tested.
+- **PDF.** The length that's worked out for a side of the page is within 0.0001 of a point, and an
+  entry in the file's index holds its whole offset, however large. Writing them in the right places is
+  only tested.
+- No emblem file can crash the PGM reader, and no register can crash its reader.
 
 ## What's checked as it runs
 If one of these fails, the program stops. Tests show that valid designs pass them at the limits of
@@ -125,5 +153,10 @@ The tests of the linework try both editions.
 - A warning that can't be written doesn't stop the page.
 - Lines swell over the dark parts of the emblem, and not away from them.
 - Different numbers give different patterns, and bands stay apart and inside their ornament.
+- Each page of a job, in either format, has the pixels that its number gives alone, in the register's
+  order and under its own label.
+- A PDF is the same with any cores and strips. Two readers that were written for the tests follow its
+  references and unpack its pages, one of them with Python's zlib. That's tried on 100,000 pages, and
+  slow/past_10_gb.sh tries it past 10 GB. No PDF viewer or printer has been tried.
 - However the cores take turns, the strips are written in order. Whatever fails, the file that `-o`
-  names is never part of a page, and Ctrl-C, SIGTERM and SIGHUP leave no other file behind.
+  names is never part of a job, and Ctrl-C, SIGTERM and SIGHUP leave no other file behind.
