@@ -33,8 +33,7 @@ means PBM. Both work with a number or a register, and go to a file or down a pip
   page's label is its number. The same numbers, design and emblem give the same file.
 
 A page of the A4 example takes under 5 MB of PDF and about 0.15 s, and a job of 200 takes 16 MB of
-memory. Ctrl-C removes the unfinished file at once. With a design that takes many seconds a page, the
-command may then take five more to end, and print a report of where it was.
+memory.
 
 ## The design
 It's a JSON file like [examples/certificate.json](examples/certificate.json). Lengths are in

@@ -4,6 +4,8 @@ import cores
 import io
 import sockets
 import system
+import tasks
+import unix
 import ./cutter { StripRows }
 import ./design { Design }
 import ./emblem { Emblem }
@@ -20,6 +22,8 @@ type LicenseNumber = Text where not it.is_blank(), "can't be blank"
 
 // Pieces are cut to fit the strips, so strips that were thinner than this would take more memory.
 const min_strip_rows = 32
+
+const stop_signals: List<unix.SignalKind> = [:int, :term, :hup]
 
 // Draws a certificate's guilloche, as a one-bit picture at the printer's resolution.
 data Options {
@@ -92,7 +96,7 @@ fn read_emblem(path: Path?, design: Design, out: Path?) -> Emblem? {
 
 fn run(options: Options) {
   // Nothing is written until all of the input has been accepted.
-  claim before Spool.write(_, _, _, _) {
+  claim before Spool.write(_, _, _, _, _) {
     read_numbers returned _ and read_design returned _ and read_emblem returned _
   }
 
@@ -103,17 +107,37 @@ fn run(options: Options) {
   if design.dpi_needed() is some(dpi) { warn_of_blot(dpi) }
   var spool = Spool.new(numbers, design, max(options.strip_rows, min_strip_rows), emblem)
   format = options.chosen_format()
-  if not is_save(out) { return write_pages(edit spool, format, out) }
+  if not is_save(out) {
+    return write_pages(edit spool, format, out, () => {})
+  }
 
   // A save starts as a hidden file, which may be gigabytes. So a signal first cancels the save,
   // which removes that file, and then ends the program with no message.
-  (failure, received) = sockets.until_signal([:int, :term, :hup], 5s, () => {
-    write_pages(edit spool, format, out) catch e { return some(e) }
+  (failure, received) = sockets.until_signal(stop_signals, 5s, () => {
+    sockets.receive_signals(stop_signals, queue => {
+      write_pages(edit spool, format, out, () => quit_if_stopped(queue))
+    }) catch e {
+      return some(e)
+    }
+
     none
   })
 
   if received is some(signal) { return Signals.exit_with_signal(signal) }
   if failure is some(e) { fail e }
+}
+
+// Ends the program without waiting for the plate that's being made, which may take minutes. The
+// queue also has any signals that were ignored, so it's the last one that canceled the save.
+fn quit_if_stopped(queue: sockets.SignalQueue) {
+  if not tasks.is_canceled() { return }
+
+  var last: unix.SignalKind? = none
+  while tasks.uncanceled(1s, () => queue.next(wait: 0s)) is some(signal) { last = signal }
+  if last is some(signal) {
+    Signals.exit_with_signal(signal)
+    tasks.quit(signal.exit_code())
+  }
 }
 
 // A coarse proof is still useful, so the page is drawn, even if this can't be written.
@@ -131,8 +155,8 @@ fn is_save(out: Path?) -> Bool {
   existing is none or existing?.kind == :file
 }
 
-fn write_pages(edit spool: Spool, format: Format, out: Path?) {
-  spool.write(format, out, cores.count()) catch e {
+fn write_pages(edit spool: Spool, format: Format, out: Path?, gave_up: concurrent fn()) {
+  spool.write(format, out, cores.count(), gave_up) catch e {
     fail Failure.write_failed("the page wasn't written: {e}")
   }
 }

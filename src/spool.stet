@@ -182,8 +182,16 @@ fn Spool.draw_pages(self, crew: Int) {
   }
 }
 
-// Saves the pages as one file, or prints them if there's no path.
-pub fn Spool.write(edit self, format: Format, out: Path?, core_count: Int) {
+// Saves the pages as one file, or prints them if there's no path. If that fails, `gave_up` is
+// called as soon as the unfinished file is gone, since this can't return while a plate is being
+// made.
+pub fn Spool.write(
+  edit self,
+  format: Format,
+  out: Path?,
+  core_count: Int,
+  gave_up: concurrent fn(),
+) {
   crew = min(min(core_count, max_cores), @strips_per_page)
   spare = List.filled_by(crew * strips_per_core, _ => Strip.new(@width, 0, 0))
   with Jobs = Desk { strips_per_page: @strips_per_page, plate: @first_plate.take(), spare } {
@@ -191,7 +199,10 @@ pub fn Spool.write(edit self, format: Format, out: Path?, core_count: Int) {
       () => @draw_pages(crew),
       () => {
         _ = tasks.sleep(0s)  // This lets the other cores be started first.
-        io.save_or_print(out, add => @write_pages(format, add))
+        io.save_or_print(out, add => @write_pages(format, add)) catch e {
+          gave_up()
+          fail e
+        }
       },
     )
   }
