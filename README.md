@@ -32,7 +32,7 @@ means PBM. Both work with a number or a register, and go to a file or down a pip
   The ink is black and the rest is clear, so a page can be laid over the certificate's wording. Each
   page's label is its number. The same numbers, design and emblem give the same file.
 
-A page of the A4 example takes under 5 MB of PDF and about 0.15 s, and a job of 200 takes 16 MB of
+A page of the A4 example takes about 4 to 5 MB of PDF and 0.15 s, and a job of 200 takes 16 MB of
 memory.
 
 ## The design
