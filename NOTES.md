@@ -1,15 +1,20 @@
 # Notes
 
 ## Open questions
-- Is a zero-width character white space in a register? For now U+200B to U+200D, U+2060 and U+FEFF
-  are, as they already were for a blank NUMBER. They can't be seen, and would give another pattern.
-  So two registers that are joined, with a byte order mark left between them, are refused.
+- What should a frame do where it meets another text area? A solid band would break rule 4, so for
+  now it stops there, as other lines do, and any part that's left thinner than the printer's minimum
+  is left out too (rule 3). Such a design could be refused instead.
+- Should a `frame` that's under the printer's `min_line` be refused? Its own width could break rule 3,
+  so for now it's widened, as other lines are. Please settle both before certificates are issued from
+  such a design, since its bits then have to stay (rule 1).
 
 ## The owner's answers
 - A number counts exactly as it's typed. `AB-1` and `AB-01` may be two licenses.
 - For now, there's no key, so anyone with this program and the design can print any number's linework.
 - Refusing a design that the page's edge could cut is right.
 - The largest pages may take minutes, if README.md says so.
+- In a register, zero-width characters (U+200B to U+200D, and U+2060) and a stray byte order mark are
+  white space.
 
 ## Rules that must always hold
 1. The same number and design always give the same bits, however the page is cut into strips. Issued
@@ -28,6 +33,9 @@
 12. Memory doesn't grow with the job, beyond the register and a small entry for each page.
 13. The same numbers, design and emblem give the same PDF, byte for byte, whatever the date, the files'
     names, the cores or `--strip-rows`.
+14. A frame only adds ink. It never moves, breaks or removes any of the linework. Rules 5, 6 and 8 are
+    about that linework: a frame isn't woven, doesn't swell, and covers any break that it lies on.
+15. A frame is the same for every number, and at every strip height.
 
 ## Other rules
 - The curves depend on the number, the page, the ornaments and the pitch. Another printer, emblem,
@@ -42,6 +50,10 @@
   sharp edges, or where the upper line's own break comes close.
 - A line stops with a round end at a text area. It may come right up to it, so any margin around
   the text belongs in the area.
+- Where a frame meets another text area, it keeps each pixel that's in a square of the printer's
+  minimum, in whole dots, that fits in the frame and is clear of all text. Frames may overlap.
+- A frame has to fit on the page at the width that it's drawn, so after any widening.
+- `"frame": null` is refused, since it isn't a number.
 - The emblem keeps its proportions, in the middle of its area, and grays swell lines in proportion.
 - The emblem is read at points along each line, which with the default pitch are up to about 0.13 mm
   apart at 2,400 dpi, and 0.4 mm at 300. Finer details may be missed.
