@@ -5,7 +5,7 @@ import masks
 import cpu/simd512
 import ./chain { Chain }
 import ./dots { Frame, Link }
-import ./geometry
+import ./geometry { Rect }
 import ./outline { Outline, Row }
 import ./points { Column, Count, Lane, each_lane, lanes, max_points, room }
 

@@ -217,3 +217,28 @@ test "a stroke that's any longer, or off the page, stops the program" {
     () => drawn([Stroke { from, to: from, radius: 5001 }], size, 0, size)
   ) fails _
 }
+
+test "a rectangle adds just its own pixels, wherever the strip's edges fall" (seed: u32) {
+  var rng = random.new(seed), scratch = List<u8>()
+  width = 1 + rng.below(1100)
+  var strip = Strip.new(width, 0, 0)
+  for _ in 0..3 {
+    (top, height) = (rng.below(40), 1 + rng.below(50))
+    strip.move_to(top, top + height)
+    var expected = List.filled(height * row_bytes(width), u8(0)), bytes = List<u8>()
+    for _ in 0..rng.below(4) {
+      (left, upper) = (rng.below(width), rng.below(100))
+      right = min(left + 1 + rng.below(1 << rng.below(12)), width)
+      rect = Rect { left, top: upper, right, bottom: upper + 1 + rng.below(60) }
+      strip.fill(rect)
+      for y in max(rect.top, top)..min(rect.bottom, top + height) {
+        for x in left..right {
+          expected[(y - top) * row_bytes(width) + x / 8] |= u8(0x80) >> (x % 8)
+        }
+      }
+    }
+
+    strip.print(edit scratch, rows => bytes.extend(rows))
+    expect bytes == expected
+  }
+}

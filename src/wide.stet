@@ -1,4 +1,4 @@
-// Draws the strokes that are wider than a word, one at a time.
+// Draws the strokes that are wider than a word, one at a time, and solid rectangles.
 part of strip
 
 simd fn Strip.draw_each_wide(edit self, chain: Chain, index: GroupIndex, wide: u16) {
@@ -60,6 +60,45 @@ simd fn Strip.draw_wide(edit self, link: Link) {
     }
 
     add_runs(edit words, edit is_used, height, frame, rows.top + top, starts, ends)
+  }
+}
+
+// Inks the part of a rectangle that lies in this strip's rows.
+pub fn Strip.fill(edit self, rect: Rect) {
+  require 0 <= rect.left <= rect.right <= @width
+  claim @width == old @width and @top == old @top and @height == old @height
+
+  // No ink is removed, and what's added is just the rectangle.
+  claim every x: Int, y: Int {
+    @is_inked(x, y)
+      == ((old self).is_inked(x, y) or (@top <= y < @top + @height and rect.has(x, y)))
+  }
+
+  frame = Frame {
+    left: i32(rect.left),
+    top: i32(rect.top),
+    right: i32(rect.right),
+    bottom: i32(rect.bottom),
+  }
+
+  (rows, height) = (@rows_of(frame), @height)
+  edit words = @words[..]
+  edit is_used = @is_used[..]
+  spec before = words
+  for part in 0..Int(rows.height).ceil_div(lanes) {
+    invariant every x: Int, row: Int {
+      is_set(words, height, x, row)
+        == (is_set(before, height, x, row)
+          or (rect.left <= x < rect.right and 0 <= row - rows.top < min(rows.height, part * lanes)))
+    }
+
+    top = part * lanes
+    var ends = [i32(0); lanes]
+    for k in 0..lanes {
+      ends[k] = if top + k < rows.height { frame.right } else { frame.left }
+    }
+
+    add_runs(edit words, edit is_used, height, frame, rows.top + top, [frame.left; lanes], ends)
   }
 }
 
