@@ -53,7 +53,7 @@
 - Where a frame meets another text area, it keeps each pixel that's in a square of the printer's
   minimum, in whole dots, that fits in the frame and is clear of all text. Frames may overlap.
 - A frame has to fit on the page at the width that it's drawn, so after any widening.
-- `"frame": null` is refused, since it isn't a number.
+- A `frame` of `null` or `"0.25"` is refused, since it isn't a number. Other lengths may be in quotes.
 - The emblem keeps its proportions, in the middle of its area, and grays swell lines in proportion.
 - The emblem is read at points along each line, which with the default pitch are up to about 0.13 mm
   apart at 2,400 dpi, and 0.4 mm at 300. Finer details may be missed.

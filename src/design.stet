@@ -20,6 +20,24 @@ pub data Page is Json { width: Extent, height: Extent }
 // `x` and `y` are the top left corner.
 pub data Area is Json { x: Position, y: Position, width: Extent, height: Extent }
 
+pub data TextArea { x: Position, y: Position, width: Extent, height: Extent, frame: Ruling? = none }
+
+pub TextArea is Json { null_is_none = false }
+
+// The line that's ruled around a text area. In JSON it's just its width.
+pub data Ruling { width: LineWidth }
+
+// A Decimal by itself would also be read from a string, and a frame has to be a number.
+pub Ruling is StandIn {
+  fn stand_in(self) -> json.Number { json.Number.of(@width.text()) else panic("it's a number") }
+
+  rejection = "must be 0.001 to 10, with up to three decimal places"
+
+  fn from_stand_in(take number: json.Number) -> Ruling? {
+    Ruling { width: try json.try_decode<LineWidth>(number.source) }
+  }
+}
+
 pub data Lines is Json {
   hairline: LineWidth = 0.07,
   swell: LineWidth = 0.26,                      // a line's width where the emblem is black
@@ -40,7 +58,7 @@ pub data Design is Json {
   border: Border? = none,
   rosettes: List<Rosette> = [],
   emblem: Area? = none,
-  text: List<Area> = [],
+  text: List<TextArea> = [],
 }
 
 // Each rosette and text area is numbered from 1.
@@ -52,6 +70,7 @@ pub type Flaw =
   | border_too_wide
   | rosette_too_small(Int)
   | rosette_off_page(Int)
+  | frame_off_page(Int)
   | text_off_page(Int)
   | border_at_edge
   | rosette_at_edge(Int)
@@ -66,6 +85,7 @@ Flaw is Shown {
       :border_too_wide => "the border doesn't fit on the page"
       :rosette_too_small(n) => "the radius of rosette {n} is under {min_pitches} pitches"
       :rosette_off_page(n) => "rosette {n} runs off the page"
+      :frame_off_page(n) => "the frame of text area {n} runs off the page"
       :text_off_page(n) => "text area {n} runs off the page"
       :border_at_edge => "the page's edge could cut the border's lines, so move it a pixel in"
       :rosette_at_edge(n) => "the page's edge could cut rosette {n}'s lines, so move it a pixel in"
@@ -105,7 +125,13 @@ pub fn Design.flaw(self) -> Flaw? {
     if rosette.radius > room { return :rosette_off_page(i + 1) }
   }
 
-  if @text.find_where(area => not @page.holds(area)) is some(i) { return :text_off_page(i + 1) }
+  for i, area in @text {
+    if @printer.framed(area) is some(outer) and not @page_pixels().holds(outer) {
+      return :frame_off_page(i + 1)
+    }
+
+    if not @page.holds(area.place()) { return :text_off_page(i + 1) }
+  }
 
   @edge_flaw(widest)
 }
@@ -179,6 +205,17 @@ fn Page.holds(self, area: Area) -> Bool {
   area.x + area.width <= @width and area.y + area.height <= @height
 }
 
+fn TextArea.place(self) -> Area { Area { x: @x, y: @y, width: @width, height: @height } }
+
+pub fn Design.page_pixels(self) -> Rect {
+  Rect {
+    left: 0,
+    top: 0,
+    right: @printer.pixels(@page.width),
+    bottom: @printer.pixels(@page.height),
+  }
+}
+
 pub const microns_per_inch = 25_400
 
 // Rounds down.
@@ -200,7 +237,7 @@ pub spec fn Printer.can_print(self, radius: Int) -> Bool {
 }
 
 // Whether any part of the pixel in column x and row y is inside the area, with no rounding.
-pub spec fn Printer.is_in_area(self, area: Area, x: Int, y: Int) -> Bool {
+pub spec fn Printer.is_in_area(self, area: TextArea, x: Int, y: Int) -> Bool {
   area.x.units * @dpi < (x + 1) * 25_400
     and x * 25_400 < (area.x.units + area.width.units) * @dpi
     and area.y.units * @dpi < (y + 1) * 25_400
@@ -221,7 +258,7 @@ pub fn Printer.clearance(self, gap: Millimeters) -> Int {
 }
 
 // Returns every pixel that has any part inside the area.
-pub fn Printer.pixels_of(self, area: Area) -> Rect {
+pub fn Printer.pixels_of(self, area: TextArea) -> Rect {
   claim every x: Int, y: Int { result.has(x, y) == @is_in_area(area, x, y) }
 
   Rect {
@@ -230,4 +267,14 @@ pub fn Printer.pixels_of(self, area: Area) -> Rect {
     right: ((area.x.units + area.width.units) * @dpi).ceil_div(microns_per_inch),
     bottom: ((area.y.units + area.height.units) * @dpi).ceil_div(microns_per_inch),
   }
+}
+
+// Returns the dots across a ruled line of this width, or of the printer's minimum if that's more.
+pub fn Printer.dots(self, width: LineWidth) -> Int {
+  (max(width, @min_line).units * @dpi).ceil_div(microns_per_inch)
+}
+
+// Returns the area's pixels together with its frame's, if it has one.
+pub fn Printer.framed(self, area: TextArea) -> Rect? {
+  @pixels_of(area).grown(@dots(try area.frame?.width))
 }

@@ -37,7 +37,7 @@ test "a text area has to be on the page" {
 
 test "a text area grows to whole pixels" {
   printer = Printer { dpi: 254, min_line: 0.1 }
-  expect printer.pixels_of(Area { x: 1.099, y: 2, width: 3, height: 4.001 })
+  expect printer.pixels_of(TextArea { x: 1.099, y: 2, width: 3, height: 4.001 })
     == Rect { left: 10, top: 20, right: 41, bottom: 61 }
 }
 
@@ -86,4 +86,42 @@ test "an emblem has to be on the page, with lines that can swell" {
     == "the swell is no wider than the thinnest line, so the emblem wouldn't show"
   expect complaint(emblem + `, "lines": {"swell": 0.371}`)
     == "the widest line and a gap don't fit in half the pitch"
+}
+
+// The second text area has this frame.
+fn frame_complaint(frame: Str, x: Str = "20", y: Str = "20") -> Text {
+  first = `{"x": 1, "y": 1, "width": 1, "height": 1}`
+  second = "\{\"x\": {x}, \"y\": {y}, \"width\": 10, \"height\": 10, \"frame\": {frame}}"
+  complaint(", \"text\": [{first}, {second}]")
+}
+
+test "a frame is a number from 0.001 to 10" {
+  expect frame_complaint(each("0.001", "0.25", "10")) == "accepted"
+  other = each("0", "-1", "0.0009", "10.001", "1e99", `"0.25"`, "null", "true", "[1]", "\{}")
+  expect frame_complaint(other).contains("text[1].frame")
+}
+
+test "the emblem's area can't have a frame" {
+  emblem = `, "emblem": {"x": 20, "y": 20, "width": 10, "height": 10, "frame": `
+  expect complaint(emblem + each("0.2}", "null}"))
+    == `"emblem": line 1: the name at column 139 isn't allowed here`
+}
+
+test "a frame's width is rounded up to whole dots, and is at least the printer's minimum" {
+  expect Printer { dpi: 2400, min_line: 0.05 }.dots(0.25) == 24
+  printer = Printer { dpi: 254, min_line: 0.25 }
+  expect (printer.dots(0.4), printer.dots(0.401), printer.dots(0.001)) == (4, 5, 3)
+}
+
+// At 600 dpi, 0.254 mm is six dots, and the page's pixels end at 99.991 and 49.995 mm.
+test "a frame may reach the page's first and last pixels, and no further" {
+  off_page = "the frame of text area 2 runs off the page"
+  expect frame_complaint("0.254", "0.254", "0.254") == "accepted"
+  expect frame_complaint("0.254", "89.737", "39.741") == "accepted"
+  expect frame_complaint("0.254", x: each("0.253", "89.738", "95")) == off_page
+  expect frame_complaint("0.254", y: each("0.253", "39.742")) == off_page
+
+  // The printer's minimum widens this one from one dot to two.
+  expect frame_complaint("0.001", x: "0.085") == "accepted"
+  expect frame_complaint("0.001", x: "0.084") == off_page
 }

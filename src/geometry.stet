@@ -33,6 +33,10 @@ pub fn Rect.holds(self, other: Rect) -> Bool {
   @left <= other.left and other.right <= @right and @top <= other.top and other.bottom <= @bottom
 }
 
+pub fn Rect.grown(self, by: Int) -> Rect {
+  Rect { left: @left - by, top: @top - by, right: @right + by, bottom: @bottom + by }
+}
+
 // What a round pen covers as it moves in a straight line.
 pub data Stroke { from: Point, to: Point, radius: Int }
 

@@ -46,13 +46,12 @@ pub fn Pen.new(design: Design, take emblem: Emblem? = none) -> Pen {
   }
 
   printer = design.printer
-  (width, height) = (printer.pixels(design.page.width), printer.pixels(design.page.height))
   thin = printer.pen_radius(design.lines.hairline)
   Pen {
     thin,
     swelling: printer.pen_radius(max(design.lines.swell, design.lines.hairline)) - thin,
     emblem,
-    page: Rect { left: 0, top: 0, right: width, bottom: height },
+    page: design.page_pixels(),
     reserved: design.text.map(area => printer.pixels_of(area)),
     covers: design.rosettes.map(rosette => Cover {
       center: printer.point(rosette.x.units, rosette.y.units),

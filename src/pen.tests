@@ -1,5 +1,5 @@
 import ./band { Edge }
-import ./design { Area, Page, Printer }
+import ./design { Page, Printer, TextArea }
 import ./geometry { Point }
 import ./track
 import ./trig { turn }
@@ -7,7 +7,7 @@ import ./trig { turn }
 // At 254 dpi, a millimeter is ten pixels.
 const millimeter = 10 * pixel
 
-fn pen_for(text: [Area]) -> Pen {
+fn pen_for(text: [TextArea]) -> Pen {
   Pen.new(Design {
     printer: Printer { dpi: 254, min_line: 0.2 },
     page: Page { width: 20, height: 20 },
@@ -46,7 +46,7 @@ test "a loop in the open is one unbroken line" {
 }
 
 test "a line stops within a pixel of a text area, at its full width" {
-  strokes = circle(pen_for([Area { x: 9, y: 0, width: 2, height: 5 }]), 8 * millimeter)
+  strokes = circle(pen_for([TextArea { x: 9, y: 0, width: 2, height: 5 }]), 8 * millimeter)
   [last] = lifts(strokes) else panic("the line is broken once")
   expect 89 <= last.bounds().right <= 90 and last.radius == pixel
 }

@@ -3,7 +3,7 @@ import ./band { Band }
 import ./chain { Chain }
 import ./geometry { Point, Rect, Stroke }
 import ./trig
-import ./design { Area, Border, Edition, Lines, Page, Printer, Rosette }
+import ./design { Area, Border, Edition, Lines, Page, Printer, Rosette, TextArea }
 import ./loupe
 import ./outline
 import ./plain
@@ -35,7 +35,7 @@ data Label { x: Tenths, y: Tenths, width: u8, height: u8 }
 
 // Text areas needn't begin or end on a pixel's edge.
 fn with_labels(edition: Edition, labels: [Label]) -> Design {
-  text = labels.first_items(4).map(label => Area {
+  text = labels.first_items(4).map(label => TextArea {
     x: design.Millimeters.units(label.x * 97),
     y: design.Millimeters.units(label.y * 97),
     width: design.Millimeters.units(1000 + Int(label.width) * 31),
@@ -117,7 +117,11 @@ fn any_design(edition: Edition, edit rng: random.Rng) -> Design {
   [width, height] = [0, 0].map(_ => pitch * rng.between(25, 40)) else never
   dpi = (rng.between(2, 30) * design.microns_per_inch / pitch).clamp(72, 12_800)
   swell = rng.between(2, pitch / 2)
-  text = List.filled_by(rng.below(4), _ => any_area(width, height, edit rng))
+  text = List.filled_by(rng.below(4), _ => {
+    area = any_area(width, height, edit rng)
+    TextArea { x: area.x, y: area.y, width: area.width, height: area.height }
+  })
+
   rosettes = List.filled_by(rng.below(4), _ => {
     radius = rng.between(7 * pitch, 12 * pitch)
     [x, y] =
@@ -231,9 +235,8 @@ test "so it does next to text and over an emblem, where strokes are filed in oth
     expect given == needed
 
     // A stroke is filed by the larger of its two radii, which only one of its ends has.
-    near = grown(
-      strip,
-      (design.printer.pen_radius(design.lines.swell) - plate.pen.thin).ceil_div(geometry.pixel),
+    near = strip.grown(
+      (design.printer.pen_radius(design.lines.swell) - plate.pen.thin).ceil_div(geometry.pixel)
     )
     expect pieces.all(strokes => strokes.any(stroke => stroke.bounds().overlaps(near)))
   }
@@ -349,21 +352,12 @@ fn windows(design: Design, strokes: [Stroke], edit rng: random.Rng) -> List<Rect
   var chosen =
     [strokes, strokes, ends[..], ends[..]].filter_map(some_strokes => rng.choice(some_strokes))
   for area in design.text.map(area => design.printer.pixels_of(area)) {
-    if rng.choice(ends.filter(end => grown(end.bounds(), 2).overlaps(area))) is some(end) {
+    if rng.choice(ends.filter(end => end.bounds().grown(2).overlaps(area))) is some(end) {
       chosen.push(end)
     }
   }
 
-  chosen.map(stroke => grown(Stroke { ..stroke, from: stroke.to }.bounds(), 12))
-}
-
-fn grown(rect: Rect, by: Int) -> Rect {
-  Rect {
-    left: rect.left - by,
-    top: rect.top - by,
-    right: rect.right + by,
-    bottom: rect.bottom + by,
-  }
+  chosen.map(stroke => Stroke { ..stroke, from: stroke.to }.bounds().grown(12))
 }
 
 test "nor in any design, at any resolution, when it's the printer that widens the lines" (
@@ -737,7 +731,7 @@ test "at those limits, a text area that's put on a line gets none of its ink" {
       mm(max(at * design.microns_per_inch / (printer.dpi * geometry.pixel) - 500, 0))
     }) else never
 
-    labeled = Design { ..limits, text: [Area { x, y, width: 1, height: 1 }] }
+    labeled = Design { ..limits, text: [TextArea { x, y, width: 1, height: 1 }] }
     area = printer.pixels_of(labeled.text[0])
     columns = Rect { ..area, top: 0, bottom: 1 }
     expect not row_of_first_lobe(limits, band, point.y / geometry.pixel).ink_in(columns).is_empty()
