@@ -2,8 +2,8 @@
 // has to give exactly its bits. The editions differ only in where their breaks are, so it takes the
 // second's from the program, and loupe.tests judges those.
 import ./band { Band }
-import ./design { Design }
-import ./geometry { Point, Stroke, between, pixel }
+import ./design { Design, TextArea }
+import ./geometry { Point, Rect, Stroke, between, pixel }
 import ./pattern
 import ./pen { Pen }
 import ./trig { turn }
@@ -46,6 +46,36 @@ pub fn drawn(all: [Stroke], width: Size, top: Size, bottom: Size) -> List<u8> {
   }
 
   bytes
+}
+
+// Inks the design's frames on a whole page. A pixel of a frame is left out unless it's in a square
+// of the printer's minimum that's all in that frame, and has no text.
+pub fn add_frames(design: Design, width: Size, edit bytes: [u8]) {
+  dpi = design.printer.dpi
+  side = (design.printer.min_line.units * dpi).ceil_div(25_400)
+  holes = design.text.map(area => pixels_of(area, dpi))
+  for i, area in design.text {
+    frame = area.frame else continue
+    (hole, dots) = (holes[i], max((frame.width.units * dpi).ceil_div(25_400), side))
+    for top in hole.top - dots..=hole.bottom + dots - side {
+      for left in hole.left - dots..=hole.right + dots - side {
+        square = Rect { left, top, right: left + side, bottom: top + side }
+        if holes.any(other => other.overlaps(square)) { continue }
+        for y in top..top + side {
+          for x in left..left + side { bytes[y * width.ceil_div(8) + x / 8] |= u8(0x80) >> (x % 8) }
+        }
+      }
+    }
+  }
+}
+
+fn pixels_of(area: TextArea, dpi: Int) -> Rect {
+  Rect {
+    left: area.x.units * dpi / 25_400,
+    top: area.y.units * dpi / 25_400,
+    right: ((area.x + area.width).units * dpi - 1) / 25_400 + 1,
+    bottom: ((area.y + area.height).units * dpi - 1) / 25_400 + 1,
+  }
 }
 
 fn mirrored(point: Point) -> Point { Point { x: -point.x, y: point.y } }

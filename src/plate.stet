@@ -5,6 +5,8 @@ import ./cutter { StripRows }
 import ./design { Design }
 import ./emblem { Emblem }
 import ./filing { Filing }
+import ./framing
+import ./geometry { Rect }
 import ./pattern
 import ./pen { Pen }
 import ./strip { Strip }
@@ -17,6 +19,7 @@ pub type Plate {
   strip_rows: StripRows,
   pen: Pen,
   bands: List<(Course, Filing)>,
+  bars: List<Rect>,  // the frames around text
 }
   claim every (course, filing) in @bands {
     every strip: Size {
@@ -51,6 +54,7 @@ pub fn Plate.new(
     strip_rows,
     pen,
     bands,
+    bars: framing.bars(design),
   }
 }
 
@@ -86,6 +90,10 @@ pub fn Plate.draw(self, index: Size, edit strip: Strip, edit tracer: Tracer) {
 
   top = index * @strip_rows
   strip.move_to(top, min(top + @strip_rows, @height))
+  for bar in @bars {
+    if bar.top < top + strip.height and top < bar.bottom { strip.fill(bar) }
+  }
+
   for (course, filing) in @bands {
     pieces = filing.pieces_in(index)
     if not pieces.is_empty() { tracer.draw(@pen, course, pieces, edit strip) }

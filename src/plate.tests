@@ -1,9 +1,9 @@
 import random
 import ./band { Band }
 import ./chain { Chain }
-import ./geometry { Point, Rect, Stroke }
+import ./geometry { Point, Stroke }
 import ./trig
-import ./design { Area, Border, Edition, Lines, Page, Printer, Rosette, TextArea }
+import ./design { Area, Border, Edition, Lines, Page, Printer, Rosette, Ruling, TextArea }
 import ./loupe
 import ./outline
 import ./plain
@@ -191,6 +191,103 @@ test "any design gets the plain version's bits, and none in its text" (
       for x in area.left..area.right { expect not page.has_ink(x, y) }
     }
   }
+}
+
+// Returns text areas that are crowded together on `small_design`, most of them with a frame.
+fn crowded_text(edit rng: random.Rng) -> List<TextArea> {
+  (left, top) = (rng.between(2000, 25_000), rng.between(2000, 25_000))
+  List.filled_by(rng.between(1, 8), _ => TextArea {
+    x: mm(left + rng.below(8000)),
+    y: mm(top + rng.below(8000)),
+    width: mm(rng.between(1000, 5000)),
+    height: mm(rng.between(1000, 5000)),
+    frame: if rng.below(4) == 0 { none } else { Ruling { width: mm(rng.between(1, 2000)) } },
+  })
+}
+
+test "frames add the plain version's ink to the page without them, and none in its text" (
+  edition: Edition,
+  number: Text,
+  squares: u16,
+  seed: u32,
+  rows: FewRows,
+) {
+  var rng = random.new(seed), design = small_design(edition)
+  design.printer = Printer { dpi: rng.between(100, 300), min_line: mm(rng.between(1, 500)) }
+  design.text = crowded_text(edit rng)
+  expect is_drawable(design)
+  unframed = Design { ..design, text: design.text.map(area => TextArea { ..area, frame: none }) }
+  var expected = Plate.new(number, unframed, 64, checkered(squares, design)).printed()
+  plain.add_frames(design, expected.width, edit expected.bytes)
+
+  page = Plate.new(number, design, rows, checkered(squares, design)).printed()
+  expect page.bytes == expected.bytes
+  for area in design.text {
+    expect page.ink_in(design.printer.pixels_of(area)).is_empty()
+  }
+}
+
+// Draws text areas on a blank page of 16 by 10 pixels, where the printer's minimum is two.
+fn picture_of(text: List<TextArea>) -> Text {
+  design = Design {
+    printer: Printer { dpi: 127, min_line: 0.3 },
+    page: Page { width: 3.2, height: 2 },
+    text,
+  }
+
+  expect design.flaw() is none
+  page = Plate.new("A-1", design, 3).printed()
+  List
+    .filled_by(page.height, y => {
+      List.filled_by(page.width, x => if page.has_ink(x, y) { "#" } else { "." }).join("")
+    })
+    .join("\n")
+}
+
+test "a frame is widened to the printer's minimum, and stops at other text with no sliver" {
+  framed = TextArea { x: 0.4, y: 0.4, width: 1, height: 1, frame: Ruling { width: 0.001 } }
+  expect picture_of([framed, TextArea { x: 1.8, y: 0.8, width: 1, height: 1 }]) == """
+    #########.......
+    #########.......
+    ##.....##.......
+    ##.....##.......
+    ##.....##.......
+    ##.....##.......
+    ##.....##.......
+    #########.......
+    #########.......
+    ................
+    """
+
+  // A pixel closer, it would leave a line of one pixel beside it.
+  expect picture_of([framed, TextArea { x: 1.6, y: 0.8, width: 1, height: 1 }]) == """
+    #########.......
+    #########.......
+    ##.....##.......
+    ##.....##.......
+    ##..............
+    ##..............
+    ##..............
+    ########........
+    ########........
+    ................
+    """
+}
+
+test "framed areas that overlap get one frame around them both" {
+  first = TextArea { x: 0.4, y: 0.4, width: 1.4, height: 1, frame: Ruling { width: 0.4 } }
+  expect picture_of([first, TextArea { ..first, x: 1.4, y: 0.6 }]) == """
+    ###########.....
+    ################
+    ##.......#######
+    ##............##
+    ##............##
+    ##............##
+    ##............##
+    #######.......##
+    ################
+    .....###########
+    """
 }
 
 fn in_order(strokes: [Stroke]) -> List<(Int, Int, Int, Int)> {
