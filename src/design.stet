@@ -104,6 +104,13 @@ pub fn parse(source: [u8]) -> Design {
 }
 
 pub fn Design.flaw(self) -> Flaw? {
+  // The page's edge cuts no frame of a design that's accepted.
+  claim if result is none {
+    every area in @text {
+      if @printer.framed(area) is some(outer) { @page_pixels().holds(outer) }
+    }
+  }
+
   thinnest = max(@lines.hairline, @printer.min_line)
   if @emblem is some(area) {
     if @lines.swell <= thinnest { return :no_swell }
@@ -244,6 +251,11 @@ pub spec fn Printer.is_in_area(self, area: TextArea, x: Int, y: Int) -> Bool {
     and y * 25_400 < (area.y.units + area.height.units) * @dpi
 }
 
+// Whether a solid rectangle is at least as wide and as high as the minimum line, with no rounding.
+pub spec fn Printer.can_fill(self, rect: Rect) -> Bool {
+  min(rect.right - rect.left, rect.bottom - rect.top) * 25_400 >= @min_line.units * @dpi
+}
+
 // Returns the radius of a pen for lines of this width, or of the printer's minimum if that's more.
 pub fn Printer.pen_radius(self, width: LineWidth) -> Int {
   claim @can_print(result)
@@ -271,10 +283,21 @@ pub fn Printer.pixels_of(self, area: TextArea) -> Rect {
 
 // Returns the dots across a ruled line of this width, or of the printer's minimum if that's more.
 pub fn Printer.dots(self, width: LineWidth) -> Int {
+  claim (result - 1) * 25_400 < max(width, @min_line).units * @dpi <= result * 25_400
+
   (max(width, @min_line).units * @dpi).ceil_div(microns_per_inch)
 }
 
 // Returns the area's pixels together with its frame's, if it has one.
 pub fn Printer.framed(self, area: TextArea) -> Rect? {
+  claim (result is none) == (area.frame is none)
+  claim if result is some(outer) and area.frame is some(frame) {
+    (inner, dots) = (@pixels_of(area), @dots(frame.width))
+    inner.left - outer.left == dots
+      and inner.top - outer.top == dots
+      and outer.right - inner.right == dots
+      and outer.bottom - inner.bottom == dots
+  }
+
   @pixels_of(area).grown(@dots(try area.frame?.width))
 }

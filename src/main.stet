@@ -15,8 +15,9 @@ import ./register
 import ./spool { Format, Spool }
 import ./strip
 
-// All ink is drawn by `Plate.draw`, so its claims cover every stroke.
+// All ink is drawn by `Plate.draw`, so its claims cover every stroke and every frame.
 claim never uses strip.Strip.draw except [Plate.draw]
+claim never uses strip.Strip.fill except [Plate.draw]
 
 type LicenseNumber = Text where not it.is_blank(), "can't be blank"
 

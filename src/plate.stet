@@ -26,6 +26,9 @@ pub type Plate {
       cutter.are_pieces_of(@pen, course, filing.pieces_in(strip), strip, @strip_rows)
     }
   }
+  claim every bar in @bars {
+    every area in @pen.reserved { not bar.overlaps(area) }
+  }
 
 pub fn Plate.new(
   number: Str,
@@ -39,6 +42,9 @@ pub fn Plate.new(
       if design.printer.is_in_area(area, x, y) { result.pen.reserves(x, y) }
     }
   }
+
+  // The frames depend on the design alone.
+  claim result.bars == framing.bars(design)
 
   pen = Pen.new(design, emblem)
   bands = parallel.map(pattern.bands(number, design), band => {
@@ -79,6 +85,15 @@ pub fn Plate.draw(self, index: Size, edit strip: Strip, edit tracer: Tracer) {
 
   // Every stroke that's drawn is at least a hairline, and is clear of the text areas.
   claim before Strip.draw(_, chain, _) { chain.is_safe_for(@pen) }
+
+  // It has all of the frames' pixels that are in its rows, and fills nothing else.
+  claim every x: Int, y: Int {
+    if framing.covers(@bars, x, y) and strip.top <= y < strip.top + strip.height {
+      strip.is_inked(x, y)
+    }
+  }
+
+  claim before Strip.fill(_, bar) { @bars.has(bar) }
 
   // It traces just the pieces that reach it.
   claim before Tracer.draw(_, _, course, pieces, _) {
