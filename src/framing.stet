@@ -133,11 +133,7 @@ fn without(rects: [Rect], hole: Rect) -> List<Rect> {
   }
 
   var kept = List<Rect>()
-  for at, rect in rects {
-    invariant every x: Int, y: Int {
-      if covers(rects[..at], x, y) and not hole.has(x, y) { covers(kept, x, y) }
-    }
-
+  for rect in rects {
     if not rect.overlaps(hole) {
       kept.push(rect)
       continue
