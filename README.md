@@ -48,7 +48,21 @@ millimeters, to three places, from the page's top left corner. Only `printer` an
 | `border` | `margin`, `width` | At least 7 pitches wide. |
 | `rosettes` | a list of `x`, `y`, `radius` | A radius is at least 7 pitches. Each hides the border and earlier rosettes inside its circle. |
 | `emblem` | `x`, `y`, `width`, `height` | Where the `-e` picture goes, which is a gray PGM (P5 or P2). It only shows where there are lines, so put it over a rosette. |
-| `text` | a list of `x`, `y`, `width`, `height` | Areas that get no ink. |
+| `text` | a list of `x`, `y`, `width`, `height`, and optionally `frame` | Areas that get no ink. |
+
+## Framing a text area
+A text area's `frame` rules a line around it, from 0.001 to 10 mm wide. To frame the one at the foot
+of the A4 example, write it as:
+
+    {"x": 123.5, "y": 188, "width": 50, "height": 8, "frame": 0.25}
+
+The frame is a solid band with square corners, just outside the pixels that have any part in the
+area. Its width is rounded up to whole dots, so this one is 24 at 2,400 dpi. It's drawn over linework
+and blank paper alike, isn't woven and doesn't swell, and is the same for every number.
+- It may reach the page's last row or column. One that would run off the page is refused.
+- Like any line, it's widened to `min_line` if it's thinner.
+- It stops at any other text area that's in its way, and any part that this leaves thinner than
+  `min_line` is left out too. So framed areas that overlap get one outline around them both.
 
 ## Editions
 **Put `"edition": 2` in new designs,** and leave a design as it is once certificates have been issued
@@ -67,8 +81,8 @@ src/pattern.stet turns the number into rings of strands, which src/band.stet tra
 sine table. src/weave.stet breaks them at their crossings, with src/spacing.stet for edition 2, and
 src/cutter.stet cuts them into pieces at the edges of the strips. A strip then traces only its own
 pieces (src/tracer.stet), and inks them (src/groups.stet). src/spool.stet has up to eight cores draw
-strips while the first also writes, a page at a time. src/register.stet reads a register, and
-src/pdf.stet wraps and compresses the pages.
+strips while the first also writes, a page at a time. src/framing.stet turns frames into rectangles,
+src/register.stet reads a register, and src/pdf.stet wraps and compresses the pages.
 
 The busy loops take sixteen points or strokes at a time, with AVX-512 or AVX2 where there is one.
 Points and outlines keep their integers in floats, in ways that lose nothing (src/exact.stet). Where
@@ -98,7 +112,12 @@ These are about runs that don't stop on a failed check, in either edition. Most 
 - **Thin lines.** Every stroke that's drawn, in a batch or by itself, has a pen at least as wide as
   the printer's minimum. That it inks every pixel under that pen is only tested.
 - **Ink.** A strip starts blank, even if it was used before. Drawing removes no ink, and adds just
-  the strokes' own, which is inside their bounds and is the same on any strip.
+  the strokes' own, which is inside their bounds and is the same on any strip, and the frames'.
+- **Frames.** A frame that no other text area comes into has all of its pixels on every strip, at its
+  width rounded up to whole dots on all four sides. Any frame is made of rectangles that depend on the
+  design alone, are at least the printer's minimum each way, and lie in a frame's band. In a design
+  that's accepted, they're on the page. How much is left of a frame that meets other text is only
+  tested, and so is that the linework is the same with and without frames.
 - **Bytes.** A strip hands on each of its rows once and in order, with exactly its ink, and each row
   of the page is in one strip. Putting the strips in order, after the header, is only tested.
 - **Pieces.** A strip is given every stroke in the open that reaches it, and no piece with a stroke
@@ -130,7 +149,7 @@ These are about runs that don't stop on a failed check, in either edition. Most 
 ## What's checked as it runs
 If one of these fails, the program stops. Tests show that valid designs pass them at the limits of
 size, pitch and resolution.
-- Integer arithmetic doesn't overflow, and no stroke runs off the side of the page.
+- Integer arithmetic doesn't overflow, and no stroke or frame runs off the side of the page.
 - Bands, tracks, emblems and gaps are within the bounds that floats need, and so is the length of
   every stroke that's drawn, or that a break is measured from.
 
@@ -149,6 +168,8 @@ The tests of the linework try both editions.
 - In edition 2, a crossing that has room gets its whole gap, and its lines' pixels don't touch. That's
   tried on generated designs and emblems (src/loupe.tests). The space beside the upper line's path is
   within a pixel of the gap if there's no emblem, and nearly always within two over sharp specks.
+- A page with frames is exactly the page without them plus the plain version's frames, on generated
+  designs whose text areas crowd each other. The widest frame is tried across the widest page.
 - A warning that can't be written doesn't stop the page.
 - Lines swell over the dark parts of the emblem, and not away from them.
 - Different numbers give different patterns, and bands stay apart and inside their ornament.
