@@ -106,45 +106,49 @@ the table's designs. On that machine, the 2 m rosette took 17 s in edition 1, an
 edition 2.
 
 ## What's proved
-These are about runs that don't stop on a failed check, in either edition. Most are claims of
-`Plate.new`, `Plate.draw`, `Strip.draw` and `Strip.print`.
-- **Text.** On every strip, no pixel that has any part inside a text area is inked.
-- **Thin lines.** Every stroke that's drawn, in a batch or by itself, has a pen at least as wide as
-  the printer's minimum. That it inks every pixel under that pen is only tested.
-- **Ink.** A strip starts blank, even if it was used before. Drawing removes no ink, and adds just
-  the strokes' own, which is inside their bounds and is the same on any strip, and the frames'.
-- **Frames.** A frame that no other text area comes into has all of its pixels on every strip, at its
-  width rounded up to whole dots on all four sides. Any frame is made of rectangles that depend on the
-  design alone, are at least the printer's minimum each way, and lie in a frame's band. In a design
-  that's accepted, they're on the page. How much is left of a frame that meets other text is only
-  tested, and so is that the linework is the same with and without frames.
-- **Bytes.** A strip hands on each of its rows once and in order, with exactly its ink, and each row
-  of the page is in one strip. Putting the strips in order, after the header, is only tested.
-- **Pieces.** A strip is given every stroke in the open that reaches it, and no piece with a stroke
-  that doesn't, going by the wider end of a stroke that swells. This leaves out the strokes that are
-  checked a pixel at a time. Whether a stroke is next to a rosette is taken from the program's own
-  test of that, which is only tested.
-- **Seams.** Whatever the strips' height, a stroke in the open has all of its ink on each strip that
-  it reaches. This leaves out one that swells by a pixel or more from end to end, and so is drawn in
-  parts. So that the whole page is the same at every height is still only tested.
-- **Loops.** Each lobe of a curve ends exactly where the next begins, whether its points are found
-  one at a time or in batches. One at a time, every curve also returns exactly to its start. Between
-  two breaks, each stroke starts exactly where the one before it ends, and none is skipped, apart
-  from those that are left out above. Where the breaks fall is only tested.
-- **Floats.** A point and its pen's radius don't depend on the rest of their batch. A stroke's ends
-  are found at exactly the integer angles, and the lengths and angles that go into a point are within
-  the bounds that floats need. That the rest is then exact is only tested.
-- **Blots.** A design is found too fine exactly when it has an ornament and its pitch is under 10
-  pixels, and the dpi that's worked out is the lowest that would do. Writing the warning is only
+These hold in either edition, for runs that don't stop on a failed check. Most are claims of
+`Plate.new`, `Plate.draw`, `Strip.draw` and `Strip.print`. A line is drawn as short, straight *strokes*.
+- **Text.** No pixel that has any part inside a text area is inked.
+- **Thin lines.** Every stroke is drawn with a pen that's at least as wide as the printer's minimum.
+  That it inks every pixel under that pen is only tested.
+- **Ink.** A strip starts blank, even if it was used before. Drawing removes no ink, and adds only that
+  of strokes and frames. A stroke's ink stays inside its bounds, and is the same on any strip.
+- **Frames.** A frame that meets no other text area is whole. On all four sides, its width is `frame`
+  or `min_line`, whichever is more, rounded up to whole dots. Every frame depends on the design alone,
+  stays inside its band and on the page, and is nowhere thinner than the printer's minimum. How much
+  is left of one that meets other text is only tested. So is that frames don't change the linework.
+- **Bytes.** Each row of the page is in just one strip, which hands it on once, in order and with
+  exactly its ink.
+- **Pieces.** A strip is given every stroke that reaches it, and none that doesn't. A stroke that
+  swells is measured at its wider end.
+- **Seams.** Whatever the strips' height, a stroke has all of its ink on each strip that it reaches.
+- **Loops.** Every curve returns exactly to its start, and each of its lobes ends exactly where the
+  next begins. Between two breaks, each stroke starts exactly where the one before it ends, and none
+  is skipped. Where the breaks fall is only tested, and so is that a printed loop has no other gap.
+- **Floats.** Points are worked out many at a time, in floats. A point and the pen's width there don't
+  depend on the other points. Its angle is exact, and the lengths that go into it are small enough for
+  floats to hold. That the rest is then exact is only tested.
+- **Blots.** A design is found too fine exactly when it has a border or a rosette and its pitch is
+  under 10 pixels. The dpi that's worked out is the lowest that would do. Writing the warning is only
   tested.
 - **Registers.** If a register is accepted, its numbers are just its lines that aren't blank, unchanged
-  and in order. There are from 1 to 100,000, no two are the same, and none has white space at an end.
-  No output is begun until the register, the design and the emblem have been accepted. That a good
-  register is accepted, and which line a refusal names, are only tested.
-- **PDF.** The length that's worked out for a side of the page is within 0.0001 of a point, and an
-  entry in the file's index holds its whole offset, however large. Writing them in the right places is
+  and in order. There are from 1 to 100,000, and none has white space at an end. No two have the same
+  bytes, though two may look the same. No output is begun until the register, the design and the
+  emblem have been accepted. That a good register is accepted, and which line a refusal names, are
   only tested.
-- No emblem file can crash the PGM reader, and no register can crash its reader.
+- **PDF.** The page's size in points is worked out to within 0.0001, and the file's index can hold any
+  offset, however large. Writing them in the right places is only tested.
+- **Bad files.** No emblem or register can crash the code that reads it.
+
+Several of those rules share these limits:
+- **Pieces, Seams and Loops leave out some strokes.** They cover those that aren't next to a text area,
+  the page's edge or a rosette that hides them. Telling which are next to a rosette is only tested.
+  Seams and Loops also leave out a stroke that swells by a pixel or more from end to end.
+- **The rules about ink are proved for one strip at a time.** Reading the design's measurements, putting
+  the strips and pages in order under the right numbers, and compressing them for PDF are only tested.
+  So is that a number always gives the same bits, at any strip height.
+- **Nothing is proved about which curves a number gets,** or that none is left out. Two numbers
+  can get the same page if its only ornament is a small rosette, as [REVIEWS.md](REVIEWS.md) shows.
 
 ## What's checked as it runs
 If one of these fails, the program stops. Tests show that valid designs pass them at the limits of
