@@ -58,3 +58,58 @@ With this as seal.json, a 16 mm seal at the default pitch:
   the next save removed the hidden file.
 
 There was no PDF viewer to try, so PDFs were only read by test/read_pdf.py.
+
+## 2027-01-07, a second look, at 84a68fe
+
+The review above still stands, since the code hasn't changed. This one found one minor bug.
+
+### Bug: a signal can leave the unfinished file behind
+With this as wide.json:
+
+    {"printer": {"dpi": 12800, "min_line": 0.05}, "page": {"width": 1000, "height": 1000},
+     "lines": {"pitch": 20, "swell": 9.9}, "rosettes": [{"x": 500, "y": 500, "radius": 499}],
+     "emblem": {"x": 0, "y": 0, "width": 1000, "height": 1000}}
+
+    (echo P5 2000 2000 255; head -c 4000000 /dev/urandom) > noise.pgm
+    mkdir out; echo old > out/job.pdf
+    timeout 10 guilloche A -d wide.json -e noise.pgm --strip-rows 4096 -o out/job.pdf
+    ls -A out
+
+- **Right answer:** just job.pdf. README.md says that "Ctrl-C, SIGTERM and SIGHUP leave no other file
+  behind", and warns of a hidden file only after `kill -9` or a power cut.
+- **What it did:** it ran on for five seconds, printed `stopped: the grace period after a signal ran
+  out`, and left `.job.pdf.….saving~`. That was in 7 runs of 8, and with each of those three signals.
+- **Ordinary designs do it if Ctrl-C is pressed twice,** at 12,800 dpi with `--strip-rows 4096`. A
+  register of the A4 example left the file, of up to 46 MB, in 2 runs of 13 with the presses 0.25 s
+  apart. A 2 m page with just a 20 mm border left it in 3 of 4, with them 0.5 s apart.
+- **With the default strips,** I only saw it with two presses and 10 mm lines over a speckled emblem.
+  SIGQUIT (`Ctrl-\`) leaves the file on the A4 example as it is, which README.md doesn't mention.
+- **The harm is small.** job.pdf was always left as it was, and the next save removed the hidden file.
+
+### For the owner to decide
+1. **Should a second `--register` be refused?** `--register a.txt --register b.txt` prints only b.txt's
+   pages, with exit code 0 and no message, so a.txt's licenses get no certificates. Many commands do
+   take the last of a repeated option, so I don't count it as a bug.
+2. **Should a register that's a spreadsheet's export be refused?** A heading, a row of just `,,`, a
+   number in quotes, and a number with a tab and a name after it each get a page, for that whole line.
+   That follows from "exactly as it's typed", but the last two don't get their licenses' own patterns.
+3. **Should a rosette that's wholly hidden get a warning?** List one of radius 15 and then one of 45 at
+   the same center, and the page is exactly the one without the first. README.md does give the order.
+
+### What else I tried, and found right
+- **Reprints.** About 2,500 generated designs get the same bits as the builds at 94fb537, 9c558f7 and
+  6f9e52f gave, and in edition 2 as those at 1ed3f3c and 1c1af38. So they do in a release build, and in
+  one without AVX-512, on 1 to 8 cores. Those designs had no frames, and I had no ARM machine.
+- **Emblems.** On 2,200 designs with no gap, a black rectangle swelled the lines fully, in the right
+  place and nowhere else, to within a stroke and a half. A solid picture of 47,000 by 47,000 pixels
+  gave the same page as one of a single pixel.
+- **Rosettes.** On 3,100 designs, the top one hid all that was inside its circle, and changed nothing
+  that was more than a stroke and a half clear of it.
+- **Memory and time.** The A4 example took 15 MB for 6,000 pages. Wide borders at the finest pitch took
+  up to 7 s on A3 and 51 s on A1, in edition 2 at 12,800 dpi.
+- **Files and pipes.** Inputs that were emptied during a job, an output folder that was moved or
+  removed, a pipe that stalled for 70 s, non-blocking output, closed streams, a 255-byte name, and the
+  program piped into itself. Numbers such as `-5`, `help` and `null`, and `É-1` in three locales.
+- **Other signals.** `nohup`, a signal while suspended, and Ctrl-C once 7 GB had been written.
+
+There's still no PDF viewer to try. I read src/pdf.stet, and saw nothing that one should refuse.
