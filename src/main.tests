@@ -374,3 +374,24 @@ test "every page of a register has the frames, across strips and in both formats
     expect found.map(page => page.rows) == [copy rows.bytes, copy rows.bytes]
   })
 }
+
+fn size_warning(millimeters: Str) -> Text {
+  "guilloche: warning: the linework is too small, so two numbers may look alike unless the "
+    + "border's width or a rosette's radius is at least {millimeters} mm\n"
+}
+
+test "a seal that two licenses share is drawn as before, with a warning" with scenarios {
+  with_tool(() => {
+    write_file(
+      "d.json",
+      """
+        \{"edition": 2, "printer": \{"dpi": 2400, "min_line": 0.05},
+         "page": \{"width": 18, "height": 18}, "rosettes": [\{"x": 9, "y": 9, "radius": 8}]}
+        """,
+    )
+    warned = CommandResult { stderr: size_warning("18") }
+    expect run_command("LIC-2027-16404 -d d.json -o seal.pbm") == warned
+    expect run_command("LIC-2027-42784 -d d.json -o twin.pbm") == warned
+    expect read_file_bytes("seal.pbm") is some(page) and read_file_bytes("twin.pbm") == page
+  })
+}
