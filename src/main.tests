@@ -395,3 +395,44 @@ test "a seal that two licenses share is drawn as before, with a warning" with sc
     expect read_file_bytes("seal.pbm") is some(page) and read_file_bytes("twin.pbm") == page
   })
 }
+
+// An ornament's width or radius, on either side of twenty pitches.
+table Girth | pitches: Int | microns: Int | is_enough: Bool {
+  least     | 7            | 0            | false
+  nearly    | 20           | -1           | false
+  just      | 20           | 0            | true
+  more      | 21           | 0            | true
+}
+
+fn Girth.at(self, pitch: design.Pitch) -> design.Extent {
+  pitch * @pitches + design.Millimeters.units(@microns)
+}
+
+test "any design with lines warns once unless its border or a rosette reaches twenty pitches"
+    with scenarios {
+  (microns, length) = each((200, "4"), (1001, "20.02"))
+  pitch = design.Millimeters.units(microns)
+  border: Girth? = each(none, :nearly, :just, :more)
+  rosettes: List<Girth> = each([], [:nearly, :least], [:least, :just], [:more, :least])
+  layout = Design {
+    printer: design.Printer { dpi: 72, min_line: 0.001 },
+    page: design.Page { width: pitch * 80, height: pitch * 80 },
+    lines: design.Lines { pitch, hairline: 0.001, gap: 0 },
+    border: border.map(girth => design.Border { margin: pitch * 3, width: girth.at(pitch) }),
+    rosettes: rosettes.map(girth => {
+      design.Rosette { x: pitch * 40, y: pitch * 40, radius: girth.at(pitch) }
+    }),
+  }
+
+  var girths = copy rosettes
+  if border is some(girth) { girths.push(girth) }
+  is_too_small = not girths.is_empty() and not girths.any(girth => girth.is_enough)
+  expected = if is_too_small { size_warning(length) } else { "" }
+  with_tool(() => {
+    write_file("d.json", json.encode(layout))
+    write_file("r.txt", "A\nB\n")
+    expect run_command("--register r.txt -d d.json -o page")
+      == CommandResult { stderr: (layout.dpi_needed().map(warning) else "") + expected }
+    expect read_file_bytes("page") is not none
+  })
+}
