@@ -65,8 +65,8 @@
 - The page's size is rounded to the nearest pixel. A design is refused if that edge could cut an
   ornament's widest line, with any number. An ornament that's a pixel from the edge is never refused
   for that.
-- The warning of a pitch that's too fine only comes once the register, the design and the emblem are
-  accepted.
+- Warnings only come once the register, the design and the emblem are accepted.
+- An ornament of 20 pitches stops the `too small` warning even if text or other rosettes hide it.
 - `"edition"` has to be written as a whole number, so `2.0` and `"2"` are refused.
 - A blank number, an unknown name in the design, and an output that's also an input are refused.
 - A register's line that has only white space is blank. A CR that no LF follows doesn't end a line, so

@@ -12,9 +12,13 @@ the design's `dpi`, unscaled. The exit code is 2 for bad input, and 3 if the out
 After `kill -9` or a power cut, a hidden `.NAME.….saving~` file may be left beside the output. The
 next save to that name removes it.
 
-If the pitch of a border or a rosette is under 10 pixels, its lines may run together. The page is
-still drawn, after a line on standard error that says `too fine` and gives the lowest dpi that would
-do. For the default pitch, that's 283.
+## Warnings
+Each is one line on standard error, once for a job and in this order. The pages are still drawn.
+- `too fine`: the pitch of a border or a rosette is under 10 pixels, so its lines may run together.
+  It gives the lowest dpi that would do. For the default pitch, that's 283.
+- `too small`: there's a border or a rosette, but neither the border's width nor any rosette's radius
+  reaches 20 pitches, so two numbers may get pages that look alike, or the very same page. It gives
+  that length, which is 18 mm for the default pitch. Above it, look-alikes are rare but possible.
 
 ## Printing a register
     tmp/guilloche --register examples/register.txt -d examples/certificate.json -e examples/shield.pgm -o tmp/job.pdf
@@ -128,9 +132,9 @@ These hold in either edition, for runs that don't stop on a failed check. Most a
 - **Floats.** Points are worked out many at a time, in floats. A point and the pen's width there don't
   depend on the other points. Its angle is exact, and the lengths that go into it are small enough for
   floats to hold. That the rest is then exact is only tested.
-- **Blots.** A design is found too fine exactly when it has a border or a rosette and its pitch is
-  under 10 pixels. The dpi that's worked out is the lowest that would do. Writing the warning is only
-  tested.
+- **Warnings.** A design is found too fine exactly when it has a border or a rosette and its pitch is
+  under 10 pixels, and too small exactly when it has one but none that reaches 20 pitches. The dpi and
+  the length that are worked out are the lowest that would do. Writing the warnings is only tested.
 - **Registers.** If a register is accepted, its numbers are just its lines that aren't blank, unchanged
   and in order. There are from 1 to 100,000, and none has white space at an end. No two have the same
   bytes, though two may look the same. No output is begun until the register, the design and the
@@ -148,7 +152,7 @@ Several of those rules share these limits:
   the strips and pages in order under the right numbers, and compressing them for PDF are only tested.
   So is that a number always gives the same bits, at any strip height.
 - **Nothing is proved about which curves a number gets,** or that none is left out. Two numbers
-  can get the same page if its only ornament is a small rosette, as [REVIEWS.md](REVIEWS.md) shows.
+  can get the same page, above all in a design that's `too small`.
 
 ## What's checked as it runs
 If one of these fails, the program stops. Tests show that valid designs pass them at the limits of
@@ -176,7 +180,7 @@ The tests of the linework try both editions.
   designs whose text areas crowd each other. The widest frame is tried across the widest page.
 - A warning that can't be written doesn't stop the page.
 - Lines swell over the dark parts of the emblem, and not away from them.
-- Different numbers give different patterns, and bands stay apart and inside their ornament.
+- A thousand numbers give a thousand patterns on an A4 design. Bands stay apart and inside their ornament.
 - Each page of a job, in either format, has the pixels that its number gives alone, in the register's
   order and under its own label.
 - A PDF is the same with any cores and strips. Two readers that were written for the tests follow its

@@ -105,7 +105,7 @@ fn run(options: Options) {
   numbers = read_numbers(options, out)
   design = read_design(options.design.path(), out)
   emblem = read_emblem(options.emblem?.path(), design, out)
-  if design.dpi_needed() is some(dpi) { warn_of_blot(dpi) }
+  warn_about(design)
   var spool = Spool.new(numbers, design, max(options.strip_rows, min_strip_rows), emblem)
   format = options.chosen_format()
   if not is_save(out) {
@@ -141,13 +141,22 @@ fn quit_if_stopped(queue: sockets.SignalQueue) {
   }
 }
 
-// A coarse proof is still useful, so the page is drawn, even if this can't be written.
-fn warn_of_blot(dpi: Int) {
-  io.print_error(
-    "guilloche: warning: the pitch is too fine for this printer, so lines may run together below "
-      + "{dpi} dpi"
-  )
+// These designs aren't refused, since a coarse proof is useful and issued pages have to reprint.
+fn warn_about(design: Design) {
+  if design.dpi_needed() is some(dpi) {
+    warn("the pitch is too fine for this printer, so lines may run together below {dpi} dpi")
+  }
+
+  if design.size_needed() is some(size) {
+    warn(
+      "the linework is too small, so two numbers may look alike unless the border's width or a "
+        + "rosette's radius is at least {size.text().without_trailing_zeros()} mm"
+    )
+  }
 }
+
+// The pages are drawn even if this can't be written.
+fn warn(message: Str) { io.print_error("guilloche: warning: {message}") }
 
 // A pipe or a device has nothing to clean up, and a write that's stuck on one can't be canceled.
 fn is_save(out: Path?) -> Bool {

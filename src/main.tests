@@ -10,7 +10,7 @@ import ./pdf
 
 const blank = `{"printer": {"dpi": 254, "min_line": 0.1}, "page": {"width": 1.2, "height": 2}}`
 
-// Its pitch is nine pixels, so it's drawn with a warning.
+// Its pitch is nine pixels and its radius ten pitches, so it's drawn with two warnings.
 const seal = """
   \{"printer": \{"dpi": 254, "min_line": 0.1}, "page": \{"width": 20, "height": 20},
    "rosettes": [\{"x": 10, "y": 10, "radius": 9}],
@@ -80,12 +80,12 @@ test "a run that's stopped while it saves leaves no file behind, even a hidden o
     signal: unix.SignalKind = each(:int, :term, :hup)
     tool.signal(signal)
     expect tool.wait_for_exit(10s) == 128 + signal.number
-    expect count_files_containing("P4\n") == 0 and tool.stderr() == warning(283)
+    expect count_files_containing("P4\n") == 0 and tool.stderr() == seal_warnings
   })
 }
 
 fn page_for(arguments: Str) -> List<u8> {
-  expect run_command("{arguments} -o page") == CommandResult { stderr: warning(283) }
+  expect run_command("{arguments} -o page") == CommandResult { stderr: seal_warnings }
   read_file_bytes("page") else panic("the page was saved")
 }
 
@@ -116,6 +116,14 @@ fn warning(dpi: Int) -> Text {
     + "{dpi} dpi\n"
 }
 
+fn size_warning(millimeters: Str) -> Text {
+  "guilloche: warning: the linework is too small, so two numbers may look alike unless the "
+    + "border's width or a rosette's radius is at least {millimeters} mm\n"
+}
+
+const seal_warnings = warning(283) + size_warning("18")
+const blot_warnings = warning(1270) + size_warning("4")
+
 const blot = """
   \{"printer": \{"dpi": 72, "min_line": 0.02}, "page": \{"width": 4, "height": 4},
    "lines": \{"pitch": 0.2, "hairline": 0.02, "gap": 0.02},
@@ -127,15 +135,16 @@ test "a page that's too fine for its printer is drawn with a warning" with scena
   with_tool(() => {
     write_file("blot.json", blot.replace(`{"printer"`, "\{\"edition\": {each(1, 2)}, \"printer\""))
     page = "P4\n11 11\n" + "\0".repeat(2 * 11)
-    expect run_command("A -d blot.json") == CommandResult { stdout: page, stderr: warning(1270) }
-    expect run_command("A -d blot.json -o page") == CommandResult { stderr: warning(1270) }
+    expect run_command("A -d blot.json") == CommandResult { stdout: page, stderr: blot_warnings }
+    expect run_command("A -d blot.json -o page") == CommandResult { stderr: blot_warnings }
     expect read_file_bytes("page") == copy page.bytes
   })
 }
 
 type Ornament = nothing | border | rosette
 
-// Returns what's written to standard error for the smallest ornament that has this pitch.
+// Returns what's written to standard error for the smallest ornament that has this pitch, before
+// the warning that it's too small.
 fn stderr_for(pitch: design.Pitch, dpi: design.Dpi, ornament: Ornament) -> Text {
   (size, side) = (pitch * 7, pitch * 30)
   write_file("fine.json", json.encode(Design {
@@ -156,7 +165,10 @@ fn stderr_for(pitch: design.Pitch, dpi: design.Dpi, ornament: Ornament) -> Text 
 
   result = run_command("A -d fine.json -o page")
   expect result.exit_code == 0 and read_file_bytes("page") is not none
-  result.stderr
+  if ornament is :nothing { return result.stderr }
+
+  too_small = size_warning("{F64(pitch.units) / 50.0}")
+  result.stderr.strip_suffix(too_small) else panic("an ornament of seven pitches is too small")
 }
 
 test "the warning stops at exactly ten pixels to the pitch" with scenarios {
@@ -197,17 +209,17 @@ test "a register gives a page for each of its numbers" with scenarios {
   })
 }
 
-test "a register that's too fine for its printer is drawn with one warning" with scenarios {
+test "a register that's too fine for its printer is drawn with each warning once" with scenarios {
   with_tool(() => {
     write_file("d.json", blot.replace(`{"printer"`, `{"edition": 2, "printer"`))
     write_file("r.txt", "A\nB\n")
     page = "P4\n11 11\n" + "\0".repeat(2 * 11)
     expect run_command("--register r.txt -d d.json --format pbm")
-      == CommandResult { stdout: page + page, stderr: warning(1270) }
+      == CommandResult { stdout: page + page, stderr: blot_warnings }
   })
 }
 
-test "a register's pages are those of separate runs, with one warning" with scenarios {
+test "a register's pages are those of separate runs, with each warning once" with scenarios {
   with_tool(() => {
     numbers = ["AB-1", "ab-1", "É", "AB-01"]
     write_file("r.txt", numbers.join("\n"))
@@ -373,11 +385,6 @@ test "every page of a register has the frames, across strips and in both formats
     found = pdf.read_pages(read_file_bytes("job.pdf") else panic("the job was saved"))
     expect found.map(page => page.rows) == [copy rows.bytes, copy rows.bytes]
   })
-}
-
-fn size_warning(millimeters: Str) -> Text {
-  "guilloche: warning: the linework is too small, so two numbers may look alike unless the "
-    + "border's width or a rosette's radius is at least {millimeters} mm\n"
 }
 
 test "a seal that two licenses share is drawn as before, with a warning" with scenarios {
