@@ -443,3 +443,40 @@ test "any design with lines warns once unless its border or a rosette reaches tw
     expect read_file_bytes("page") is not none
   })
 }
+
+test "a register that was badly saved is refused, by its first invisible character" with scenarios {
+  with_tool(() => {
+    (source, line, char) = each(
+      ("A\rB\rC", 1, "U+000D"),
+      ("A\0\n\0B\0\n\0", 1, "U+0000"),
+      ("A\r\nB\r\n\u{1a}", 3, "U+001A"),
+      ("A-1\r\n\t\r\nA-1\u{200e}\r\nB-2 \r\n", 3, "U+200E"),
+      ("A-1\tAnn\u{200e}\n", 1, "U+0009"),
+    )
+
+    write_file("d.json", small)
+    write_file("r.txt", source)
+    expect run_command("--register r.txt -d d.json")
+      == refusal("r.txt: line {line} has the invisible character {char} in its number")
+  })
+}
+
+test "quotes, commas and both spellings of an accent count as typed" with scenarios {
+  with_tool(() => {
+    write_file("d.json", small)
+    write_file("r.txt", "\u{feff}A 1\r\n\t\u{200b}\r\n\u{c9}-1\nE\u{301}-1\n\"A-2\",Ann\n")
+    expect run_command("--register r.txt -d d.json")
+      == CommandResult { stdout: ("P4\n12 10\n" + "\0".repeat(2 * 10)).repeat(4) }
+  })
+}
+
+test "NUMBER may have invisible characters, so that an issued page can be reprinted"
+    with scenarios {
+  with_tool(() => {
+    write_file("d.json", small)
+    expect run_command("'A-1\tAnn\u{200e}' -d d.json")
+      == CommandResult { stdout: "P4\n12 10\n" + "\0".repeat(2 * 10) }
+    expect page_for("A-1\u{200e} -d seal.json -e black.pgm")
+      != page_for("A-1 -d seal.json -e black.pgm")
+  })
+}
