@@ -43,6 +43,11 @@ pub fn parse(source: [u8]) -> List<Text> fails Flaw {
     every number in result { is_trimmed(number) }
   }
 
+  // Nor does a pattern come from a character that nobody can see, wherever it is in the number.
+  claim if succeeds {
+    every number in result { is_visible(number) }
+  }
+
   var lines_by_number = Map<Text, Int>(), line = 0
   var rest = source.strip_prefix("\u{feff}") else source
   spec listed = filled_lines(rest)
@@ -84,6 +89,16 @@ spec fn are_listed(numbers: [Text], lines: [[u8]]) -> Bool {
 spec fn is_trimmed(number: Str) -> Bool {
   chars = utf8_chars(number.bytes)
   chars.size > 0 and not is_blank_char(chars[0]) and not is_blank_char(chars[chars.size - 1])
+}
+
+spec fn is_visible(number: Str) -> Bool {
+  every char in utf8_chars(number.bytes) {
+    0x20 <= char < 0x7f
+      or (0xa0 <= char < 0x200b and char != 0xad)
+      or 0x2010 <= char < 0x2028
+      or 0x202f <= char < 0x2060
+      or (0x2070 <= char and char != 0xfeff)
+  }
 }
 
 // Returns the first line without its ending, and what follows that.
