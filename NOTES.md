@@ -9,7 +9,8 @@
   such a design, since its bits then have to stay (rule 1).
 
 ## The owner's answers
-- A number counts exactly as it's typed. `AB-1` and `AB-01` may be two licenses.
+- A number counts exactly as it's typed. `AB-1` and `AB-01` may be two licenses. Headings, quotes,
+  commas and both spellings of `É` count as typed, and so do invisible characters in NUMBER.
 - For now, there's no key, so anyone with this program and the design can print any number's linework.
 - Refusing a design that the page's edge could cut is right.
 - The largest pages may take minutes, if README.md says so.
@@ -36,6 +37,7 @@
 14. A frame only adds ink. It never moves, breaks or removes any of the linework. Rules 5, 6 and 8 are
     about that linework: a frame isn't woven, doesn't swell, and covers any break that it lies on.
 15. A frame is the same for every number, and at every strip height.
+16. No register prints a number that has one of the invisible characters that README.md lists.
 
 ## Other rules
 - The curves depend on the number, the page, the ornaments and the pitch. Another printer, emblem,
@@ -70,7 +72,8 @@
 - `"edition"` has to be written as a whole number, so `2.0` and `"2"` are refused.
 - A blank number, an unknown name in the design, and an output that's also an input are refused.
 - A register's line that has only white space is blank. A CR that no LF follows doesn't end a line, so
-  it's white space.
+  it's white space at a number's end, and an invisible character inside it.
+- A number with both white space at an end and an invisible character is refused for the white space.
 - A line that isn't UTF-8, and the line of the 100,001st number, are bad lines like any other. So an
   earlier bad line is reported in their place.
 - A PDF page's size is rounded down to a millionth of a point.

@@ -29,6 +29,13 @@ is UTF-8 text with a number on each line, and up to 100,000 of them. Blank lines
 otherwise a number counts exactly as it's typed. One that comes twice, or has white space at either
 end, is refused before anything is written, and the message names the line.
 
+So is a number with an invisible character, as a tab, old Mac line endings or UTF-16 would give it.
+Those are U+0000–001F, U+007F–009F, U+00AD, U+200B–200F, U+2028–202E, U+2060–206F and U+FEFF, and the
+message names the line's first. To reprint a page that was issued with one, give it as NUMBER.
+
+**From a spreadsheet, export one bare column.** A heading, quotes and commas count as typed, and the
+two ways to spell `É` in Unicode are different numbers.
+
 `--format` is `pbm` or `pdf`. Without it, an `-o` name that ends in `.pdf` means PDF, and all else
 means PBM. Both work with a number or a register, and go to a file or down a pipe.
 - In PBM, the pages follow one another, each with its header.
@@ -136,10 +143,10 @@ These hold in either edition, for runs that don't stop on a failed check. Most a
   under 10 pixels, and too small exactly when it has one but none that reaches 20 pitches. The dpi and
   the length that are worked out are the lowest that would do. Writing the warnings is only tested.
 - **Registers.** If a register is accepted, its numbers are just its lines that aren't blank, unchanged
-  and in order. There are from 1 to 100,000, and none has white space at an end. No two have the same
-  bytes, though two may look the same. No output is begun until the register, the design and the
-  emblem have been accepted. That a good register is accepted, and which line a refusal names, are
-  only tested.
+  and in order. There are from 1 to 100,000, and none has white space at an end, or one of the
+  invisible characters above. No two have the same bytes, though two may look the same. No output is
+  begun until the register, the design and the emblem have been accepted. That a good register is
+  accepted, and which line and character a refusal names, are only tested.
 - **PDF.** The page's size in points is worked out to within 0.0001, and the file's index can hold any
   offset, however large. Writing them in the right places is only tested.
 - **Bad files.** No emblem or register can crash the code that reads it.

@@ -8,6 +8,7 @@ pub type Flaw =
   | no_numbers
   | not_utf8(line: Int)
   | space(line: Int)
+  | invisible(line: Int, char: Char)
   | twice(first: Int, again: Int)
   | too_many(line: Int)
 
@@ -17,6 +18,8 @@ Flaw is Shown {
       :no_numbers => "it has no numbers"
       :not_utf8(line) => "line {line} isn't UTF-8"
       :space(line) => "line {line} has white space at the start or end of its number"
+      :invisible(line, char) =>
+        "line {line} has the invisible character U+{Int(char).hex(4).upper_ascii()} in its number"
       :twice(first, again) => "a number comes twice, on line {first} and line {again}"
       :too_many(line) => "line {line} takes it past {max_numbers.with_commas()} numbers"
     }
@@ -64,6 +67,7 @@ pub fn parse(source: [u8]) -> List<Text> fails Flaw {
     number = bytes.utf8() else fail :not_utf8(line)
     if number.is_blank() { continue }
     if is_padded(number) { fail :space(line) }
+    if first_invisible(number) is some(char) { fail :invisible(line, char) }
     if lines_by_number.get(number) is some(first) { fail :twice(first, line) }
     if lines_by_number.size == max_numbers { fail :too_many(line) }
     lines_by_number[number] = line
@@ -113,4 +117,14 @@ fn is_padded(number: Str) -> Bool {
 
   chars = number.char_list()
   [chars.first(), chars.last()].any(end => end is some(char) and "{char}".is_blank())
+}
+
+// These are the control characters, the soft hyphen, and the marks that join, part or direct text.
+fn first_invisible(number: Str) -> Char? {
+  claim (result is none) == is_visible(number)
+
+  number.char_list().first_where(char => {
+    Int(char) is 0..=0x1f | 0x7f..=0x9f | 0xad | 0x200b..=0x200f | 0x2028..=0x202e | 0x2060..=0x206f
+      | 0xfeff
+  })
 }

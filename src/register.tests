@@ -1,14 +1,26 @@
 test "a number counts exactly as it's typed, whatever ends its line" {
   expect parse("\u{feff}AB-1\r\n\r\nAB-01\n  \nab-1") == ["AB-1", "AB-01", "ab-1"]
   expect parse("É (7)\\2\nE\u{301} (7)\\2\n") == ["É (7)\\2", "E\u{301} (7)\\2"]
-  expect parse("A\rB\u{2028}C\n") == ["A\rB\u{2028}C"]
 }
 
 test "white space is refused at either end of a number, and skipped by itself" {
   space = each(" ", "\t", "\r", "\u{a0}", "\u{3000}", "\u{200b}", "\u{feff}")
   expect parse("A\n\n{space}B") fails :space(3)
   expect parse("A\n\nB{space}{each("", "\r\n")}") fails :space(3)
-  expect parse("A\n{space}\nB{space}C") == ["A", "B{space}C"]
+  expect parse("A\n{space}\nB") == ["A", "B"]
+}
+
+test "inside a number, a space is kept, and white space that can't be seen is refused" {
+  space = each(" ", "\u{a0}", "\u{202f}", "\u{3000}")
+  expect parse("A\nB{space}C") == ["A", "B{space}C"]
+  unseen: Char = each('\t', '\r', '\u{200b}', '\u{2028}', '\u{feff}')
+  expect flaw_of("A\nB{unseen}C") == :invisible(2, unseen)
+}
+
+test "a refusal names a line's first invisible character, unless it has white space at an end" {
+  expect parse("A\rB\u{2028}C\n") fails :invisible(1, '\r')
+  expect parse("É\u{2028}B\rC\n") fails :invisible(1, '\u{2028}')
+  expect parse(each("A\0B ", "\u{200b}A\0", "\u{1a}\r")) fails :space(1)
 }
 
 test "the first bad line is the one that's reported" {
@@ -42,6 +54,7 @@ table Line | bytes: [u8] {
   empty    | ""
   spaces   | " \t"
   padded   | "A 1 "
+  marked   | "A 1\u{200e}"
   latin    | [0xc9]
 }
 
@@ -57,6 +70,7 @@ test "any register is read as the rules say" (lines: List<(Line, Bool)>, has_mar
     first = lines.find_where(((other, _)) => other == line) else panic("it's in the list")
     flaw: Flaw? = match line {
       :latin => :not_utf8(i + 1)
+      :marked => :invisible(i + 1, '\u{200e}')
       :padded => :space(i + 1)
       else => if first < i { :twice(first + 1, i + 1) } else { none }
     }

@@ -23,16 +23,23 @@ echo LIC-2027-0042 | certificate --register /dev/stdin --format pdf | cmp - one.
 for cores in 1 3 8; do STET_CORES=$cores job --format pdf | cmp - job.pdf; done
 for rows in 7 37 4096; do job --format pdf --strip-rows "$rows" | cmp - job.pdf; done
 
-# A label may have any character. The third number's is one that an argument has escaped.
+# A label keeps any character. The third number's is one that an argument has escaped.
 cat > seal.json <<'END'
 {"edition": 2, "printer": {"dpi": 1200, "min_line": 0.05}, "page": {"width": 60, "height": 60},
  "rosettes": [{"x": 30, "y": 30, "radius": 28}]}
 END
-printf 'LIC-2027-0001\n\303\211 (7)\\2\nA\364\217\273\277\n\360\237\230\200\t>\n' > odd.txt
+printf 'LIC-2027-0001\n\303\211 (7)\\2\nA\364\217\273\277\n\360\237\230\200 >\n' > odd.txt
 "$PROGRAM" --register odd.txt -d seal.json -o odd.pdf
 python3 "$tests/read_pdf.py" odd.pdf 1200 > found.pbm
 while read -r number; do "$PROGRAM" "$number" -d seal.json; done < odd.txt | cmp - found.pbm
 cmp labels.txt odd.txt
+
+# Only NUMBER may have an invisible one.
+printf '\360\237\230\200\t>\n' > tabbed.txt
+"$PROGRAM" "$(cat tabbed.txt)" -d seal.json -o tabbed.pdf
+python3 "$tests/read_pdf.py" tabbed.pdf 1200 > found.pbm
+"$PROGRAM" "$(cat tabbed.txt)" -d seal.json | cmp - found.pbm
+cmp labels.txt tabbed.txt
 
 code=0
 job --format pdf > /dev/full 2> err || code=$?
