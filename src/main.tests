@@ -480,3 +480,24 @@ test "NUMBER may have invisible characters, so that an issued page can be reprin
       != page_for("A-1 -d seal.json -e black.pgm")
   })
 }
+
+test "an option that's given twice is refused, under either name and whatever its value"
+    with scenarios {
+  with_tool(() => {
+    (arguments, option) = each(
+      ("--register a.txt --register b.txt -d blank.json", "--register"),
+      ("--register a.txt -d blank.json --register=a.txt", "--register"),
+      ("A -d blank.json --design blank.json", "--design"),
+      ("A -d blank.json -dblank.json", "--design"),
+      ("A -d seal.json --emblem black.pgm -e white.pgm", "--emblem"),
+      ("A -d blank.json -o page --out other", "--out"),
+      ("A -d blank.json -o page --format pdf --format pdf", "--format"),
+      ("A -d blank.json -o page --strip-rows 96 --strip-rows 96", "--strip-rows"),
+    )
+
+    write_file("a.txt", "A-1\n")
+    write_file("b.txt", "B-2\n")
+    expect run_command(arguments) == refusal("{option} was given twice (see --help)")
+    expect read_file_bytes("page") is none and read_file_bytes("other") is none
+  })
+}
