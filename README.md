@@ -8,7 +8,9 @@ reserved for text. The page comes out as a one-bit picture at the printer's reso
     tmp/guilloche LIC-2027-0042 -d examples/certificate.json -e examples/shield.pgm -o tmp/page.pbm
 
 Without `-o`, the page streams to standard output. PBM doesn't record a resolution, so print it at
-the design's `dpi`, unscaled. The exit code is 2 for bad input, and 3 if the output wasn't written.
+the design's `dpi`, unscaled. The exit code is 2 for bad input, such as an option that's given twice,
+and 3 if the output wasn't written.
+
 After `kill -9` or a power cut, a hidden `.NAME.….saving~` file may be left beside the output. The
 next save to that name removes it.
 
