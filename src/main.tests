@@ -501,3 +501,34 @@ test "an option that's given twice is refused, under either name and whatever it
     expect read_file_bytes("page") is none and read_file_bytes("other") is none
   })
 }
+
+const emblem_warning =
+  "guilloche: warning: there are no lines in the emblem's area, so it won't show\n"
+
+test "an emblem that's beside the linework gets a warning" with scenarios {
+  with_tool(() => {
+    write_file(
+      "d.json",
+      """
+        \{"edition": 2, "printer": \{"dpi": 600, "min_line": 0.05},
+         "page": \{"width": 60, "height": 60}, "rosettes": [\{"x": 22, "y": 22, "radius": 20}],
+         "emblem": \{"x": 34, "y": 38, "width": 20, "height": 20}}
+        """,
+    )
+    warned = CommandResult { stderr: emblem_warning }
+    expect run_command("A-1 -d d.json -e black.pgm -o page.pbm") == warned
+    expect run_command("A-1 -d d.json -e white.pgm -o white.pbm") == warned
+    expect read_file_bytes("page.pbm") is some(page) and read_file_bytes("white.pbm") == page
+  })
+}
+
+test "a job gets each of the three warnings once, in order" with scenarios {
+  with_tool(() => {
+    corner = `"x": 0, "y": 0, "width": 3, "height": 3`
+    write_file("d.json", seal.replace(`"x": 5, "y": 5, "width": 10, "height": 10`, corner))
+    write_file("r.txt", "A\nB\n")
+    expect run_command("--register r.txt -d d.json -e black.pgm -o job.pdf")
+      == CommandResult { stderr: seal_warnings + emblem_warning }
+    expect read_file_bytes("job.pdf").map(file => pdf.read_pages(file).size) == 2
+  })
+}
