@@ -532,3 +532,58 @@ test "a job gets each of the three warnings once, in order" with scenarios {
     expect read_file_bytes("job.pdf").map(file => pdf.read_pages(file).size) == 2
   })
 }
+
+type Screen { shown: Text = "" }
+
+Screen is Stderr {
+  fn write(edit self, bytes: [u8]) -> Stderr.write {
+    @shown.add(bytes.utf8_lossy())
+    :done
+  }
+}
+
+// Its corners' arcs have radii of 35 and 15, so they pass through whole millimeters, as the
+// rosettes' circles do.
+const ornate = Design {
+  printer: design.Printer { dpi: 2400, min_line: 0.05 },
+  page: design.Page { width: 90, height: 80 },
+  border: design.Border { margin: 3, width: 20 },
+  rosettes: [
+    design.Rosette { x: 10, y: 10, radius: 10 },
+    design.Rosette { x: 50, y: 40, radius: 10 },
+  ],
+}
+
+// Whether a point is inside one of that design's ornaments, and not just on its edge.
+fn is_ornate_at(x: Int, y: Int) -> Bool {
+  (right, down) = ((x - 45).abs(), (y - 40).abs())
+  is_on_border = if right <= 7 {
+    17 < down < 37
+  } else if down <= 2 {
+    22 < right < 42
+  } else {
+    15 * 15 < (right - 7).pow(2) + (down - 2).pow(2) < 35 * 35
+  }
+
+  is_on_border or (x - 10).pow(2) + (y - 10).pow(2) < 100 or (x - 50).pow(2) + (y - 40).pow(2) < 100
+}
+
+fn mm(whole: Int) -> design.Millimeters { design.Millimeters.units(1000 * whole) }
+
+test "wherever the emblem's area is, there's a warning just if none of it is in an ornament"
+    with Stderr = Screen {} {
+  (width, height) = each((1, 1), (3, 8), (12, 20), (90, 2), (1, 80), (90, 80))
+  for left in 0..=90 - width {
+    for top in 0..=80 - height {
+      var has_lines = false
+      for x in left..=left + width {
+        for y in top..=top + height { has_lines = has_lines or is_ornate_at(x, y) }
+      }
+
+      area = design.Area { x: mm(left), y: mm(top), width: mm(width), height: mm(height) }
+      Stderr.shown = ""
+      warn_about(Design { ..ornate, emblem: area })
+      expect Stderr.shown == if has_lines { "" } else { emblem_warning }
+    }
+  }
+}
