@@ -21,6 +21,9 @@ Each is one line on standard error, once for a job and in this order. The pages 
 - `too small`: there's a border or a rosette, but neither the border's width nor any rosette's radius
   reaches 20 pitches, so two numbers may get pages that look alike, or the very same page. It gives
   that length, which is 18 mm for the default pitch. Above it, look-alikes are rare but possible.
+- `no lines`: the emblem won't show, since its area has no part inside a rosette's circle or on the
+  border's round-cornered band. Just touching one doesn't count. Only the area is checked, so there's
+  no warning if the picture's dark parts miss the lines, or a text area covers them.
 
 ## Printing a register
     tmp/guilloche --register examples/register.txt -d examples/certificate.json -e examples/shield.pgm -o tmp/job.pdf
@@ -143,7 +146,9 @@ These hold in either edition, for runs that don't stop on a failed check. Most a
   floats to hold. That the rest is then exact is only tested.
 - **Warnings.** A design is found too fine exactly when it has a border or a rosette and its pitch is
   under 10 pixels, and too small exactly when it has one but none that reaches 20 pitches. The dpi and
-  the length that are worked out are the lowest that would do. Writing the warnings is only tested.
+  the length that are worked out are the lowest that would do. An emblem's area is found to have no
+  lines exactly when none of its points, in whole microns, is inside a rosette's circle or the border's
+  band. That the curves keep to those shapes is only tested, and so is writing the warnings.
 - **Registers.** If a register is accepted, its numbers are just its lines that aren't blank, unchanged
   and in order. There are from 1 to 100,000, and none has white space at an end, or one of the
   invisible characters above. No two have the same bytes, though two may look the same. No output is

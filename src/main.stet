@@ -10,6 +10,7 @@ import ./cutter { StripRows }
 import ./design { Design }
 import ./emblem { Emblem }
 import ./pgm
+import ./placement
 import ./plate { Plate }
 import ./register
 import ./spool { Format, Spool }
@@ -152,6 +153,10 @@ fn warn_about(design: Design) {
       "the linework is too small, so two numbers may look alike unless the border's width or a "
         + "rosette's radius is at least {size.text().without_trailing_zeros()} mm"
     )
+  }
+
+  if design.emblem is some(area) and not placement.is_over_lines(area, design) {
+    warn("there are no lines in the emblem's area, so it won't show")
   }
 }
 
