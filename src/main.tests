@@ -84,6 +84,26 @@ test "a run that's stopped while it saves leaves no file behind, even a hidden o
   })
 }
 
+test "however slow the disk, a signal during a save leaves the old file or the whole job"
+    with scenarios {
+  with_tool(() => {
+    job = "--register r.txt -d seal.json -e black.pgm"
+    write_file("r.txt", "A\nB\n")
+    whole = page_for(job)
+    earlier = copy "P4\n1 1\n\0".bytes
+    write_file("page", earlier)
+
+    set_disk_fault(:slow(1m))
+    tool = start_command("{job} -o page")
+    _ = tasks.sleep(each(1s, 59s, 61s))
+    signal: unix.SignalKind = each(:int, :term, :hup)
+    tool.signal(signal)
+    expect tool.wait_for_exit(5m) == 128 + signal.number
+    expect read_file_bytes("page") is some(left) and (left == earlier or left == whole)
+    expect count_files_containing("P4\n") == 1 and tool.stderr() == seal_warnings
+  })
+}
+
 fn page_for(arguments: Str) -> List<u8> {
   expect run_command("{arguments} -o page") == CommandResult { stderr: seal_warnings }
   read_file_bytes("page") else panic("the page was saved")

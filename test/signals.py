@@ -13,6 +13,11 @@ SPECKLED = {
     "emblem": {"x": 0, "y": 0, "width": 1000, "height": 1000},
 }
 
+# That one's time goes on inking strokes. These spend theirs on keeping strokes out of text, and on
+# filling frames.
+CROWDED = {**SPECKLED, "text": [{"x": 990, "y": 990, "width": 1, "height": 1}] * 20_000}
+FRAMED = {**SPECKLED, "text": [{"x": 11, "y": 11, "width": 978, "height": 1, "frame": 10}] * 1000}
+
 
 def check_stop(design, name, stop, cores):
     """The run has to end soon and silently, and leave just the earlier file."""
@@ -51,3 +56,5 @@ def check_stop(design, name, stop, cores):
 check_stop(SPECKLED, "job.pdf", signal.SIGTERM, cores=4)
 check_stop(SPECKLED, "job.pbm", signal.SIGINT, cores=1)
 check_stop(SPECKLED, "job.pdf", signal.SIGHUP, cores=2)
+check_stop(CROWDED, "job.pbm", signal.SIGTERM, cores=1)
+check_stop(FRAMED, "job.pdf", signal.SIGINT, cores=1)
