@@ -1,12 +1,7 @@
 # Notes
 
 ## Open questions
-- What should a frame do where it meets another text area? A solid band would break rule 4, so for
-  now it stops there, as other lines do, and any part that's left thinner than the printer's minimum
-  is left out too (rule 3). Such a design could be refused instead.
-- Should a `frame` that's under the printer's `min_line` be refused? Its own width could break rule 3,
-  so for now it's widened, as other lines are. Please settle both before certificates are issued from
-  such a design, since its bits then have to stay (rule 1).
+None.
 
 ## The owner's answers
 - A number counts exactly as it's typed. `AB-1` and `AB-01` may be two licenses. Headings, quotes,
@@ -16,6 +11,9 @@
 - The largest pages may take minutes, if README.md says so.
 - In a register, zero-width characters (U+200B to U+200D, and U+2060) and a stray byte order mark are
   white space.
+- A frame that's under the printer's minimum is widened. A frame stops at other text, with no sliver.
+- A hidden rosette or a lost frame gets no warning.
+- Very wide lines over a speckled emblem may be slow, if README.md says so.
 
 ## Rules that must always hold
 1. The same number and design always give the same bits, however the page is cut into strips. Issued
@@ -31,6 +29,7 @@
 10. Every page of a job, in either format, has exactly the pixels that its number alone gives, in the
     register's order and under its own label.
 11. The file that `-o` names is the whole job or is left as it was, whatever fails or stops the run.
+    One Ctrl-C, SIGTERM or SIGHUP leaves no other file.
 12. Memory doesn't grow with the job, beyond the register and a small entry for each page.
 13. The same numbers, design and emblem give the same PDF, byte for byte, whatever the date, the files'
     names, the cores or `--strip-rows`.
@@ -76,6 +75,7 @@
 - A number with both white space at an end and an invisible character is refused for the white space.
 - A line that isn't UTF-8, and the line of the 100,001st number, are bad lines like any other. So an
   earlier bad line is reported in their place.
+- After a signal, a save waits for a stalled disk for as long as it takes to remove its hidden file.
 - A PDF page's size is rounded down to a millionth of a point.
 - If NUMBER has bytes that aren't UTF-8, its label has U+FFFD for them. A label keeps control
   characters, though a viewer may not show them, and takes U+001B to start a language code.

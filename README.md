@@ -11,8 +11,9 @@ Without `-o`, the page streams to standard output. PBM doesn't record a resoluti
 the design's `dpi`, unscaled. The exit code is 2 for bad input, such as an option that's given twice,
 and 3 if the output wasn't written.
 
-After `kill -9` or a power cut, a hidden `.NAME.….saving~` file may be left beside the output. The
-next save to that name removes it.
+One Ctrl-C, SIGTERM or SIGHUP ends a job silently, and leaves the old file or the whole job, and nothing
+else. After SIGQUIT, a second Ctrl-C, `kill -9` or a power cut, a hidden `.NAME.….saving~` file may be
+left beside the output. The next save to that name removes it.
 
 ## Warnings
 Each is one line on standard error, once for a job and in this order. The pages are still drawn.
@@ -121,6 +122,9 @@ finest pitch took two at 1,600 dpi, and five at 6,400. Edition 2 takes up to eig
 the table's designs. On that machine, the 2 m rosette took 17 s in edition 1, and 131 s and 490 MB in
 edition 2.
 
+Very wide lines over a speckled emblem are slow. With a swell of 10 mm over random black and white
+pixels, a 400 mm rosette took 6 s at 2,400 dpi, 47 s at 4,800, and many minutes at 12,800.
+
 ## What's proved
 These hold in either edition, for runs that don't stop on a failed check. Most are claims of
 `Plate.new`, `Plate.draw`, `Strip.draw` and `Strip.print`. A line is drawn as short, straight *strokes*.
@@ -201,4 +205,6 @@ The tests of the linework try both editions.
   references and unpack its pages, one of them with Python's zlib. That's tried on 100,000 pages, and
   slow/past_10_gb.sh tries it past 10 GB. No PDF viewer or printer has been tried.
 - However the cores take turns, the strips are written in order. Whatever fails, the file that `-o`
-  names is never part of a job, and Ctrl-C, SIGTERM and SIGHUP leave no other file behind.
+  names is never part of a job.
+- One Ctrl-C, SIGTERM or SIGHUP leaves no other file behind, even in the middle of a strip that takes
+  minutes, or on a slow disk.

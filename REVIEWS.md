@@ -1,5 +1,8 @@
 # Reviews
 
+Both bugs below have been dealt with, and the owner has answered each question. README.md and NOTES.md
+say what holds today.
+
 ## 2027-01-07, at c0c70e2
 
 ### Bug: two license numbers can get the very same page

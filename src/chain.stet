@@ -50,7 +50,7 @@ pub inline fn even_radius(from: Radius, to: Radius) -> Radius {
 }
 
 // Fills the chain with these strokes as often as it takes, and passes it on each time.
-pub inline fn Chain.draw_all(edit self, strokes: [Stroke], draw: fn(Chain)) {
+pub inline fn Chain.draw_all<E>(edit self, strokes: [Stroke], draw: fn(Chain) fails E) {
   var done: Size = 0
   while done < strokes.size {
     done = @load(strokes, done)

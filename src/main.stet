@@ -53,7 +53,7 @@ fn Options.chosen_format(self) -> Format {
   @format else if is_pdf_name { :pdf } else { :pbm }
 }
 
-// Each case holds the message for the user.
+// Each case holds the reason, in words for the user.
 type Failure = bad_input(Text) | write_failed(Text)
 
 fn read_input(path: Path, out: Path?) -> List<u8> {
@@ -110,14 +110,15 @@ fn run(options: Options) {
   var spool = Spool.new(numbers, design, max(options.strip_rows, min_strip_rows), emblem)
   format = options.chosen_format()
   if not is_save(out) {
-    return write_pages(edit spool, format, out, () => {})
+    return write_pages(edit spool, format, out, _ => {})
   }
 
   // A save starts as a hidden file, which may be gigabytes. So a signal first cancels the save,
-  // which removes that file, and then ends the program with no message.
-  (failure, received) = sockets.until_signal(stop_signals, 5s, () => {
+  // which removes that file, and then ends the program with no message. A time limit could only
+  // leave the file there.
+  (failure, received) = sockets.until_signal(stop_signals, forever, () => {
     sockets.receive_signals(stop_signals, queue => {
-      write_pages(edit spool, format, out, () => quit_if_stopped(queue))
+      write_pages(edit spool, format, out, reason => quit_early(queue, reason))
     }) catch e {
       return some(e)
     }
@@ -129,11 +130,12 @@ fn run(options: Options) {
   if failure is some(e) { fail e }
 }
 
-// Ends the program without waiting for the plate that's being made, which may take minutes. The
-// queue also has any signals that were ignored, so it's the last one that canceled the save.
-fn quit_if_stopped(queue: sockets.SignalQueue) {
-  if not tasks.is_canceled() { return }
+// Once a save has failed or been stopped, this ends the program without waiting for the other
+// cores, which may take minutes.
+fn quit_early(queue: sockets.SignalQueue, reason: Str) {
+  if not tasks.is_canceled() { tasks.quit(Failure.write_failed(reason).report()) }
 
+  // The queue also has any signals that were ignored, so it's the last one that canceled the save.
   var last: unix.SignalKind? = none
   while tasks.uncanceled(1s, () => queue.next(wait: 0s)) is some(signal) { last = signal }
   if last is some(signal) {
@@ -170,24 +172,21 @@ fn is_save(out: Path?) -> Bool {
   existing is none or existing?.kind == :file
 }
 
-fn write_pages(edit spool: Spool, format: Format, out: Path?, gave_up: concurrent fn()) {
-  spool.write(format, out, cores.count(), gave_up) catch e {
-    fail Failure.write_failed("the page wasn't written: {e}")
-  }
+fn write_pages(edit spool: Spool, format: Format, out: Path?, gave_up: concurrent fn(Str)) {
+  spool.write(format, out, cores.count(), gave_up) catch e { fail Failure.write_failed("{e}") }
 }
 
-fn report_error(exit_code: u8, message: Str) -> u8 {
-  io.report(exit_code, "guilloche: {system.unquoted_line(message)}")
+// Returns the exit code.
+fn Failure.report(self) -> u8 {
+  match self {
+    :bad_input(reason) => io.report(2, "guilloche: {system.unquoted_line(reason)}")
+    :write_failed(reason) =>
+      io.report(3, "guilloche: the page wasn't written: {system.unquoted_line(reason)}")
+  }
 }
 
 fn main() -> u8 {
   options = cli.read<Options>("guilloche", reject_repeats: true) catch e { return cli.report(e) }
-  run(options) catch failure {
-    return match failure {
-      :bad_input(message) => report_error(2, message)
-      :write_failed(message) => report_error(3, message)
-    }
-  }
-
+  run(options) catch failure { return failure.report() }
   0
 }

@@ -70,8 +70,15 @@ pub fn Plate.strip_count(self) -> Size {
   @height.ceil_div(@strip_rows)
 }
 
-// Strips are numbered from the top.
-pub fn Plate.draw(self, index: Size, edit strip: Strip, edit tracer: Tracer) {
+// Strips are numbered from the top. One can take minutes, so this calls `pause` after each small
+// part of the work, and stops if that fails.
+pub fn Plate.draw<E>(
+  self,
+  index: Size,
+  edit strip: Strip,
+  edit tracer: Tracer,
+  pause: fn() fails E,
+) {
   require index < @strip_count()
 
   // Each row of the page is in just one strip.
@@ -87,9 +94,11 @@ pub fn Plate.draw(self, index: Size, edit strip: Strip, edit tracer: Tracer) {
   claim before Strip.draw(_, chain, _) { chain.is_safe_for(@pen) }
 
   // It has all of the frames' pixels that are in its rows, and fills nothing else.
-  claim every x: Int, y: Int {
-    if framing.covers(@bars, x, y) and strip.top <= y < strip.top + strip.height {
-      strip.is_inked(x, y)
+  claim if succeeds {
+    every x: Int, y: Int {
+      if framing.covers(@bars, x, y) and strip.top <= y < strip.top + strip.height {
+        strip.is_inked(x, y)
+      }
     }
   }
 
@@ -101,17 +110,22 @@ pub fn Plate.draw(self, index: Size, edit strip: Strip, edit tracer: Tracer) {
   }
 
   // Wherever the strips' edges fall, no ink is lost from a stroke that's in the open.
-  claim every (course, _) in @bands { @has_printed(course, strip) }
+  claim if succeeds {
+    every (course, _) in @bands { @has_printed(course, strip) }
+  }
 
   top = index * @strip_rows
   strip.move_to(top, min(top + @strip_rows, @height))
   for bar in @bars {
-    if bar.top < top + strip.height and top < bar.bottom { strip.fill(bar) }
+    if bar.top < top + strip.height and top < bar.bottom {
+      strip.fill(bar)
+      pause()
+    }
   }
 
   for (course, filing) in @bands {
     pieces = filing.pieces_in(index)
-    if not pieces.is_empty() { tracer.draw(@pen, course, pieces, edit strip) }
+    if not pieces.is_empty() { tracer.draw(@pen, course, pieces, edit strip, pause) }
     proof pieces_print_the_band(self, course, pieces, index, strip)
   }
 }

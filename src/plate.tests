@@ -51,7 +51,7 @@ fn Plate.printed(self) -> Bitmap {
   var strip = Strip.new(@width, 0, 0), tracer = Tracer.new()
   var bytes = List<u8>(), scratch = List<u8>()
   for index in 0..@strip_count() {
-    @draw(index, edit strip, edit tracer)
+    @draw(index, edit strip, edit tracer, () => {})
     strip.print(edit scratch, rows => bytes.extend(rows))
   }
 
@@ -381,7 +381,7 @@ test "a tracer keeps out of the text even if its pieces were never judged" (
       }
     }
 
-    tracer.draw(plate.pen, course, pieces, edit strip)
+    tracer.draw(plate.pen, course, pieces, edit strip, () => {})
   }
 
   var bytes = List<u8>(), scratch = List<u8>()
@@ -704,7 +704,7 @@ fn check_first_lobe(pen: Pen, weave: Weave, band: Band, width: Size) {
   for stroke in strokes.first_items(1) + strokes.last_items(1) {
     top = stroke.bounds().top / 2 * 2
     var strip = Strip.new(width, top, top + 2)
-    tracer.draw(pen, course, filing.pieces_in(top / 2), edit strip)
+    tracer.draw(pen, course, filing.pieces_in(top / 2), edit strip, () => {})
     strip.print(edit scratch, bytes => {
       expect bytes == plain.drawn(strokes, width, top, top + 2)
     })
@@ -804,7 +804,7 @@ fn row_of_first_lobe(design: Design, band: Band, row: Size) -> Bitmap {
   weave = Weave.new(band, design.printer.clearance(design.lines.gap), design.edition)
   course = Course.new(band, weave.stretches(pen, band, 0, 1))
   var strip = Strip.new(width, row, row + 1), tracer = Tracer.new()
-  tracer.draw(pen, course, cutter.file(pen, course, 1).pieces_in(row), edit strip)
+  tracer.draw(pen, course, cutter.file(pen, course, 1).pieces_in(row), edit strip, () => {})
   var bytes = List<u8>(), scratch = List<u8>(), strokes = List<Stroke>()
   strip.print(edit scratch, rows => bytes.extend(rows))
   for span in plain.lobes(weave, pen, band, 0, 1)[0] {

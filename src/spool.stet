@@ -113,18 +113,25 @@ pub fn Spool.new(
 
 // The writer works until it has passed on a page's rows, and the others until all of its strips
 // have been started. Returns false if it was canceled before then.
-fn Spool.work<E>(self, is_writer: Bool, add: fn([u8]) fails E) -> Bool {
+fn Spool.work<E>(self, is_writer: Bool, add: fn([u8]) fails E, pause: fn() fails E) -> Bool {
+  // A strip that was stopped partway is never handed in to be written.
+  claim before Jobs.hand_in(_) { last Plate.draw returned _ }
+
   var tracer = Tracer.new(), bytes = List<u8>()
   change = if is_writer { work_for_writer } else { strip_freed }
   while change.wait_for_item(() => Jobs.next_turn(is_writer)) is :ok(turn) {
     match take turn {
       :draw(given, plate) => {
         var job = given
-        plate.draw(job.index % @strips_per_page, edit job.strip, edit tracer)
+        plate.draw(job.index % @strips_per_page, edit job.strip, edit tracer, pause)
         Jobs.hand_in(job)
       }
       :write(job) => {
-        job.strip.print(edit bytes, add)
+        job.strip.print(edit bytes, rows => {
+          add(rows)
+          pause()
+        })
+
         Jobs.free(take job.strip)
         if (job.index + 1) % @strips_per_page == 0 { return true }
       }
@@ -155,7 +162,12 @@ fn Spool.write_pages(self, format: Format, add: fn([u8]) fails io.Error) {
 }
 
 fn Spool.write_rows<E>(self, add: fn([u8]) fails E) {
-  if not @work(is_writer: true, add) { fail Canceled {} }
+  if not @work(is_writer: true, add, fail_if_canceled) { fail Canceled {} }
+}
+
+// Only the writer can remove the unfinished file, and a signal only reaches it when it yields.
+fn fail_if_canceled() {
+  if not tasks.yield_now() { fail Canceled {} }
 }
 
 // Numbers are kept as arguments are, with some characters escaped, and a label has them as typed.
@@ -175,7 +187,7 @@ fn Spool.draw_pages(self, crew: Int) {
     }
 
     cores.each(crew, core => if core > 0 {
-      _ = @work(is_writer: false, _ => {})
+      _ = @work(is_writer: false, _ => {}, () => {})
     })
 
     if not plate_used_up.wait_until(() => Jobs.needs_plate()) or tasks.is_canceled() { return }
@@ -183,14 +195,14 @@ fn Spool.draw_pages(self, crew: Int) {
 }
 
 // Saves the pages as one file, or prints them if there's no path. If that fails, `gave_up` is
-// called as soon as the unfinished file is gone, since this can't return while a plate is being
-// made.
+// told why as soon as the unfinished file is gone, since this can't return while another core is
+// making a plate or a strip.
 pub fn Spool.write(
   edit self,
   format: Format,
   out: Path?,
   core_count: Int,
-  gave_up: concurrent fn(),
+  gave_up: concurrent fn(Str),
 ) {
   crew = min(min(core_count, max_cores), @strips_per_page)
   spare = List.filled_by(crew * strips_per_core, _ => Strip.new(@width, 0, 0))
@@ -200,7 +212,7 @@ pub fn Spool.write(
       () => {
         _ = tasks.sleep(0s)  // This lets the other cores be started first.
         io.save_or_print(out, add => @write_pages(format, add)) catch e {
-          gave_up()
+          gave_up("{e}")
           fail e
         }
       },

@@ -40,7 +40,7 @@ test "however the cores take turns, the pages are whole and in order, or aren't 
   var spool = Spool.new(copy numbers[..count], seal, 4)
   core_count = each(1, 2, 5)
   is_saved = simulate(() => {
-    spool.write(format, "page", core_count, () => {}) catch _ { return false }
+    spool.write(format, "page", core_count, _ => {}) catch _ { return false }
     true
   })
 
@@ -50,6 +50,6 @@ test "however the cores take turns, the pages are whole and in order, or aren't 
 test "with no faults it's always saved, even if there are more cores than strips" {
   (format, count) = (each(Format.all), each(1, 3))
   var spool = Spool.new(copy numbers[..count], seal, each(1, 30, 64))
-  spool.write(format, "page", each(1, 3, 20), () => {})
+  spool.write(format, "page", each(1, 3, 20), _ => {})
   expect_pages(format, count)
 }

@@ -52,11 +52,20 @@ pub spec fn is_done(strip: Strip, pen: Pen, course: Course, step: Step) -> Bool 
 
 // Takes pieces from a Filing. The first claim holds for any pieces, so no slip there can reach the
 // text.
-pub fn Tracer.draw(edit self, pen: Pen, course: Course, pieces: [Piece], edit strip: Strip) {
+pub fn Tracer.draw<E>(
+  edit self,
+  pen: Pen,
+  course: Course,
+  pieces: [Piece],
+  edit strip: Strip,
+  pause: fn() fails E,
+) {
   claim is_drawn_on(old strip, strip, pen)
-  claim every piece in pieces {
-    every step: Step {
-      if course.has_piece(piece) and piece.has(step) { is_done(strip, pen, course, step) }
+  claim if succeeds {
+    every piece in pieces {
+      every step: Step {
+        if course.has_piece(piece) and piece.has(step) { is_done(strip, pen, course, step) }
+      }
     }
   }
 
@@ -74,30 +83,39 @@ pub fn Tracer.draw(edit self, pen: Pen, course: Course, pieces: [Piece], edit st
     if piece.steps == 0 {
       phases = course.phases(Piece { ..piece, steps: 1 })
       pen.trace(course.band, piece.slot, phases.start, phases.end, edit @odd)
+      pause()
       continue
     }
 
-    if not @batch.has_room_for(piece) { @draw_batch(pen, course, edit strip) }
+    if not @batch.has_room_for(piece) { @draw_batch(pen, course, edit strip, pause) }
     @batch.add(course, piece)
   }
 
-  @draw_batch(pen, course, edit strip)
+  @draw_batch(pen, course, edit strip, pause)
 }
 
-fn Tracer.draw_batch(edit self, pen: Pen, course: Course, edit strip: Strip) {
+fn Tracer.draw_batch<E>(
+  edit self,
+  pen: Pen,
+  course: Course,
+  edit strip: Strip,
+  pause: fn() fails E,
+) {
   proved require every stroke in @odd { pen.is_safe(stroke) }
   claim is_drawn_on(old strip, strip, pen)
-  claim @odd.is_empty()
-  claim every step: Step {
-    if (old self).batch.has(course, step) or is_done(old strip, pen, course, step) {
-      is_done(strip, pen, course, step)
+  claim if succeeds { @odd.is_empty() }
+  claim if succeeds {
+    every step: Step {
+      if (old self).batch.has(course, step) or is_done(old strip, pen, course, step) {
+        is_done(strip, pen, course, step)
+      }
     }
   }
 
   pen.follow(course.band, @batch.places, edit @points, edit @chain.dots)
   pen.judge_by_text(@chain.dots, edit @verdicts)
   @chain.join_even(@batch.is_joined, @verdicts)
-  draw_chain(pen, @chain, edit strip, edit @tray)
+  draw_chain(pen, @chain, edit strip, edit @tray, pause)
   prove every i in 0..max_points {
     every step: Step {
       if @batch.is_step(i, course, step) { is_done(strip, pen, course, step) }
@@ -108,20 +126,21 @@ fn Tracer.draw_batch(edit self, pen: Pen, course: Course, edit strip: Strip) {
     }
   }
 
-  add_left_out(pen, course.band.layer, @chain, @batch.is_joined, edit @odd)
-  @chain.draw_all(@odd, chain => draw_chain(pen, chain, edit strip, edit @tray))
+  add_left_out(pen, course.band.layer, @chain, @batch.is_joined, edit @odd, pause)
+  @chain.draw_all(@odd, chain => draw_chain(pen, chain, edit strip, edit @tray, pause))
 
   @batch.clear()
   @odd.clear()
 }
 
 // Adds the strokes of the lines that the chain has left out.
-simd fn add_left_out(
+simd fn add_left_out<E>(
   pen: Pen,
   layer: Size,
   chain: Chain,
   is_joined: [Bool; room],
   edit odd: List<Stroke>,
+  pause: fn() fails E,
 ) {
   proved require every i in 0..chain.dots.size { chain.dots.radius[i] >= pen.thin }
   proved require every stroke in odd { pen.is_safe(stroke) }
@@ -138,11 +157,13 @@ simd fn add_left_out(
       (from, to) = (dots.point(i), dots.point(i + 1))
       pen.add_line(from, to, dots.radius[i], dots.radius[i + 1], layer, edit odd)
     }
+
+    pause()
   }
 }
 
 // Every stroke is drawn here.
-fn draw_chain(pen: Pen, chain: Chain, edit strip: Strip, edit tray: Tray) {
+fn draw_chain<E>(pen: Pen, chain: Chain, edit strip: Strip, edit tray: Tray, pause: fn() fails E) {
   proved require chain.is_safe_for(pen)
   claim is_drawn_on(old strip, strip, pen)
   claim every i in 0..max_points {
@@ -156,4 +177,5 @@ fn draw_chain(pen: Pen, chain: Chain, edit strip: Strip, edit tray: Tray) {
   }
 
   strip.draw(chain, edit tray)
+  pause()
 }
