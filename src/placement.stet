@@ -85,6 +85,7 @@ fn Shape.meets(self, patch: Patch) -> Bool {
     if patch.has(x, y) { nearest <= @core.squared_distance_to(x, y) <= furthest }
   } by {
     if patch.has(x, y) {
+      // Each direction is bounded by itself.
       squares_keep_order(near_x, @core.across.distance_to(x), far_x)
       squares_keep_order(near_y, @core.down.distance_to(y), far_y)
     }
@@ -95,8 +96,6 @@ fn Shape.meets(self, patch: Patch) -> Bool {
 
   spec from = (patch.across.nearest_to(@core.across), patch.down.nearest_to(@core.down))
   spec to = (patch.across.furthest_from(@core.across), patch.down.furthest_from(@core.down))
-  prove @core.across.distance_to(from.0) == near_x and @core.down.distance_to(from.1) == near_y
-  prove @core.across.distance_to(to.0) == far_x and @core.down.distance_to(to.1) == far_y
   proof walk_meets_shape(self, patch, from.0, from.1, to.0, to.1)
   true
 }
