@@ -1,7 +1,9 @@
 # Notes
 
 ## Open questions
-None.
+- Does a page that was issued from a UTF-16 register have to be reprinted? Its number has U+0000, which
+  a register now can't have (rule 16) and a command line can't hold, so for now it can't be (rule 1).
+  Its pattern was never its license's own.
 
 ## The owner's answers
 - A number counts exactly as it's typed. `AB-1` and `AB-01` may be two licenses. Headings, quotes,

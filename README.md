@@ -37,7 +37,8 @@ end, is refused before anything is written, and the message names the line.
 
 So is a number with an invisible character, as a tab, old Mac line endings or UTF-16 would give it.
 Those are U+0000–001F, U+007F–009F, U+00AD, U+200B–200F, U+2028–202E, U+2060–206F and U+FEFF, and the
-message names the line's first. To reprint a page that was issued with one, give it as NUMBER.
+message names the line's first. To reprint a page that was issued with one, give it as NUMBER. That
+works for all but U+0000, which a command line can't hold.
 
 **From a spreadsheet, export one bare column.** A heading, quotes and commas count as typed, and the
 two ways to spell `É` in Unicode are different numbers.
@@ -152,7 +153,8 @@ These hold in either edition, for runs that don't stop on a failed check. Most a
   under 10 pixels, and too small exactly when it has one but none that reaches 20 pitches. The dpi and
   the length that are worked out are the lowest that would do. An emblem's area is found to have no
   lines exactly when none of its points, in whole microns, is inside a rosette's circle or the border's
-  band. That the curves keep to those shapes is only tested, and so is writing the warnings.
+  band. Placing those shapes from the design's measurements is only tested. So are that the curves keep
+  to them, and writing the warnings.
 - **Registers.** If a register is accepted, its numbers are just its lines that aren't blank, unchanged
   and in order. There are from 1 to 100,000, and none has white space at an end, or one of the
   invisible characters above. No two have the same bytes, though two may look the same. No output is
