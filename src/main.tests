@@ -607,3 +607,101 @@ test "wherever the emblem's area is, there's a warning just if none of it is in 
     }
   }
 }
+
+test "a widened frame stops at the next text area, and leaves no sliver beside it" with scenarios {
+  with_tool(() => {
+    write_file(
+      "d.json",
+      """
+        \{"printer": \{"dpi": 72, "min_line": 0.36}, "page": \{"width": 4, "height": 4},
+         "text": [\{"x": 1.06, "y": 1.2, "width": 1, "height": 1, "frame": 0.001},
+                  \{"x": 1.06, "y": 2.85, "width": 1, "height": 1}]}
+        """,
+    )
+    rows = "\0\0" + "\u{7f}\0".repeat(2) + "c\0".repeat(6) + "\0\0".repeat(2)
+    expect run_command("A-1 -d d.json") == CommandResult { stdout: "P4\n11 11\n{rows}" }
+  })
+}
+
+test "framed areas that overlap are printed with one outline" with scenarios {
+  with_tool(() => {
+    write_file(
+      "d.json",
+      """
+        \{"printer": \{"dpi": 127, "min_line": 0.1}, "page": \{"width": 2, "height": 2.4},
+         "text": [\{"x": 0.4, "y": 0.4, "width": 1, "height": 1, "frame": 0.2},
+                  \{"x": 0.4, "y": 1, "width": 1, "height": 1, "frame": 0.2}]}
+        """,
+    )
+    rows = "\0\0\u{7f}\0" + "A\0".repeat(8) + "\u{7f}\0\0\0"
+    expect run_command("A-1 -d d.json") == CommandResult { stdout: "P4\n10 12\n{rows}" }
+  })
+}
+
+test "a border that's a micron short of twenty pitches is too small" with scenarios {
+  with_tool(() => {
+    write_file(
+      "d.json",
+      """
+        \{"printer": \{"dpi": 300, "min_line": 0.05}, "page": \{"width": 90, "height": 80},
+         "lines": \{"pitch": 1.001}, "border": \{"margin": 3, "width": 20.019}}
+        """,
+    )
+    expect run_command("A-1 -d d.json -o page.pbm")
+      == CommandResult { stderr: size_warning("20.02") }
+  })
+}
+
+test "a border that the page's edge could cut is refused" with scenarios {
+  with_tool(() => {
+    write_file(
+      "d.json",
+      """
+        \{"printer": \{"dpi": 72, "min_line": 0.35}, "page": \{"width": 210, "height": 297},
+         "border": \{"margin": 0, "width": 20}}
+        """,
+    )
+    expect run_command("A-1 -d d.json")
+      == refusal("d.json: the page's edge could cut the border's lines, so move it a pixel in")
+  })
+}
+
+test "a design with a misspelled name is refused" with scenarios {
+  with_tool(() => {
+    write_file(
+      "d.json",
+      """
+        \{"printer": \{"dpi": 127, "min_line": 0.1}, "page": \{"width": 2, "height": 2},
+         "texts": [\{"x": 0.4, "y": 0.4, "width": 1, "height": 1}]}
+        """,
+    )
+    expect run_command("A-1 -d d.json")
+      == refusal("d.json: line 2: texts isn't allowed here. Did you mean text?")
+  })
+}
+
+test "an emblem's area needs a whole picture, even on a page with no lines" with scenarios {
+  with_tool(() => {
+    write_file(
+      "d.json",
+      """
+        \{"printer": \{"dpi": 127, "min_line": 0.1}, "page": \{"width": 2, "height": 2},
+         "emblem": \{"x": 0.4, "y": 0.4, "width": 1, "height": 1}}
+        """,
+    )
+    expect run_command("A-1 -d d.json")
+      == refusal("the design has an emblem, so --emblem has to name its picture")
+    write_file("e.pgm", "P2 2 2 1 0 1 0\n")
+    expect run_command("A-1 -d d.json -e e.pgm") == refusal("e.pgm: it ends before its last pixel")
+  })
+}
+
+test "a register's PDF that can't be saved is reported once, with the reason" with scenarios {
+  with_tool(() => {
+    write_file("d.json", small)
+    write_file("r.txt", "A-1\nB-2\n")
+    reason = `"missing/job.pdf": no such file or folder`
+    expect run_command("--register r.txt -d d.json -o missing/job.pdf")
+      == CommandResult { exit_code: 3, stderr: "guilloche: the page wasn't written: {reason}\n" }
+  })
+}
