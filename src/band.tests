@@ -35,7 +35,7 @@ test "following lobes leads back to the first point" (slots: Few, strands: Few, 
   expect slot == 0
 }
 
-test "a batch has exactly the points that are found one at a time" (seed: u32, is_frame: Bool) {
+test "a batch has exactly the points that are found one at a time" (seed: u32, is_border: Bool) {
   var rng = random.new(seed)
   center = Point { x: 1 << 27, y: 1 << 27 }
   [half_top, half_side, radius] =
@@ -49,8 +49,8 @@ test "a batch has exactly the points that are found one at a time" (seed: u32, i
   curl = rng.between(-16 * turn, 16 * turn)
   band = Band {
     ..sample(rng.between(1, 1 << rng.between(0, 16)), rng.between(1, 64), curl),
-    track: if is_frame {
-      tracks.frame(center, half_top, half_side, radius + 9)
+    track: if is_border {
+      tracks.rounded_rectangle(center, half_top, half_side, radius + 9)
     } else {
       tracks.circle(center)
     },

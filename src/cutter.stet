@@ -14,7 +14,7 @@ import ./runs { Marks, is_marked }
 pub type StripRows = Int where 1 <= it <= 4096
 
 pub spec fn reaches(link: Link, strip: Int, strip_rows: Int) -> Bool {
-  link.frame().top < (strip + 1) * strip_rows and strip * strip_rows < link.frame().bottom
+  link.bounds().top < (strip + 1) * strip_rows and strip * strip_rows < link.bounds().bottom
 }
 
 // Whether these are just the pieces that reach a strip. That leaves out the strokes that are next
@@ -188,10 +188,10 @@ inline fn reach_of(batch: Batch, dots: Dots, verdicts: Verdicts) -> Reach {
 
   var reach = Reach {}
   for i in 0..batch.places.size {
-    frame = dots.widest_link(i).frame()
+    bounds = dots.widest_link(i).bounds()
     is_allowed = batch.is_joined[i] & verdicts.is_allowed(i)
-    reach.tops[i] = if is_allowed { frame.top } else { i32.max_value() }
-    reach.bottoms[i] = if is_allowed { frame.bottom } else { 0 }
+    reach.tops[i] = if is_allowed { bounds.top } else { i32.max_value() }
+    reach.bottoms[i] = if is_allowed { bounds.bottom } else { 0 }
   }
 
   reach

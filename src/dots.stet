@@ -67,20 +67,20 @@ pub inline fn Dots.link(self, i: Lane, radius: Radius) -> Link {
 // This holds every part of the line from dot i to the next, however it swells on the way.
 pub inline fn Dots.widest_link(self, i: Lane) -> Link { @link(i, max(@radius[i], @radius[i + 1])) }
 
-// A `Rect` that fits in a vector's lanes.
-pub data Frame { left: Side, top: Side, right: Side, bottom: Side }
+// The pixels that a shape may ink. It's a `Rect` that fits in a vector's lanes.
+pub data Bounds { left: Side, top: Side, right: Side, bottom: Side }
 
 pub type Side = i32 where -(1 << 22) <= it <= 1 << 22
 
-pub spec fn Frame.has(self, x: Int, y: Int) -> Bool { @left <= x < @right and @top <= y < @bottom }
+pub spec fn Bounds.has(self, x: Int, y: Int) -> Bool { @left <= x < @right and @top <= y < @bottom }
 
 const pixel_bits = 8
 
 // The same as `Stroke.bounds`.
-pub inline fn Link.frame(self) -> Frame {
+pub inline fn Link.bounds(self) -> Bounds {
   claim every x: Int, y: Int { result.has(x, y) == @stroke().bounds_have(x, y) }
 
-  Frame {
+  Bounds {
     left: (min(@x, @next_x) - @radius) >> pixel_bits,
     top: (min(@y, @next_y) - @radius) >> pixel_bits,
     right: (max(@x, @next_x) + @radius + (pixel - 1)) >> pixel_bits,

@@ -5,16 +5,16 @@
 part of strip
 
 // The rows of a stroke that are in the strip. They start `top` rows into it, and `skipped` rows
-// into the stroke's frame.
+// into the stroke's bounds.
 type Rows { top: NarrowPixels, skipped: Skipped, height: NarrowPixels }
 
 type NarrowPixels = i32 where 0 <= it <= max_pixels
 type Skipped = i32 where 0 <= it <= 5 << 20
 
-inline fn Strip.rows_of(self, frame: Frame) -> Rows {
+inline fn Strip.rows_of(self, bounds: Bounds) -> Rows {
   (top, height) = (i32(@top), i32(@height))
-  (first, last) = (min(max(frame.top - top, 0), height), min(frame.bottom - top, height))
-  Rows { top: first, skipped: max(top - frame.top, 0), height: max(last - first, 0) }
+  (first, last) = (min(max(bounds.top - top, 0), height), min(bounds.bottom - top, height))
+  Rows { top: first, skipped: max(top - bounds.top, 0), height: max(last - first, 0) }
 }
 
 // Sixteen strokes, one in each lane. Any that isn't drawn with the others has no height.
@@ -23,7 +23,7 @@ type Group {
   top: [NarrowPixels; lanes] = [0; lanes],
   skipped: [Skipped; lanes] = [0; lanes],
   height: [NarrowPixels; lanes] = [0; lanes],
-  inside: [u32; lanes] = [0; lanes],  // a bit for each of the frame's columns
+  inside: [u32; lanes] = [0; lanes],  // a bit for each column in the stroke's bounds
   outlines: Outline<Row> = outline.blank,
 }
 
@@ -81,7 +81,7 @@ pub fn Strip.draw(edit self, chain: Chain, edit tray: Tray) {
   count = chain.dots.size.ceil_div(lanes)
   for index in 0..count {
     invariant @has_shape_of(old self)
-    invariant every i in 0..index * lanes { @is_framed(chain, i, tray.groups[i / lanes]) }
+    invariant every i in 0..index * lanes { @has_bounds_in(chain, i, tray.groups[i / lanes]) }
     invariant every x: Int, y: Int {
       @is_inked(x, y)
         == ((old self).is_inked(x, y)
@@ -91,7 +91,7 @@ pub fn Strip.draw(edit self, chain: Chain, edit tray: Tray) {
     }
 
     // Strokes that are wider than a word are drawn at once, and left out of their groups.
-    wide = @find_frames(chain, index, edit tray.groups[index])
+    wide = @find_bounds(chain, index, edit tray.groups[index])
     if wide != 0 { @draw_each_wide(chain, index, wide) }
   }
 
@@ -101,7 +101,7 @@ pub fn Strip.draw(edit self, chain: Chain, edit tray: Tray) {
       tray.groups[i / lanes].inks(i % lanes, x, y - @top)
         == (@has_row(y)
           and chain.draws(i)
-          and not is_wide(chain.link(i).frame())
+          and not is_wide(chain.link(i).bounds())
           and inks(chain.link(i), x, y))
     }
   } by {
@@ -128,27 +128,27 @@ pub fn Strip.draw(edit self, chain: Chain, edit tray: Tray) {
 }
 
 spec fn is_drawn_wide(chain: Chain, i: Lane) -> Bool {
-  chain.draws(i) and is_wide(chain.link(i).frame())
+  chain.draws(i) and is_wide(chain.link(i).bounds())
 }
 
-// Whether the group has the frame of the chain's stroke i, or no height if that's not for a group.
-spec fn Strip.is_framed(self, chain: Chain, i: Lane, group: Group) -> Bool {
-  (frame, k) = (chain.link(i).frame(), i % lanes)
-  rows = @rows_of(frame)
+// Whether the group has the bounds of the chain's stroke i, or no height if that's not for a group.
+spec fn Strip.has_bounds_in(self, chain: Chain, i: Lane, group: Group) -> Bool {
+  (bounds, k) = (chain.link(i).bounds(), i % lanes)
+  rows = @rows_of(bounds)
   group.top[k] == rows.top
-    and if chain.draws(i) and not is_wide(frame) and rows.height > 0 {
-      group.left[k] == frame.left
+    and if chain.draws(i) and not is_wide(bounds) and rows.height > 0 {
+      group.left[k] == bounds.left
         and group.skipped[k] == rows.skipped
         and group.height[k] == rows.height
-        and group.inside[k] == ~pixels_from(frame.right - frame.left)
+        and group.inside[k] == ~pixels_from(bounds.right - bounds.left)
     } else {
       group.height[k] == 0
     }
 }
 
 // Returns a bit for each stroke that's too wide for the group.
-simd fn Strip.find_frames(self, chain: Chain, index: GroupIndex, edit group: Group) -> u16 {
-  claim every k in 0..lanes { @is_framed(chain, index * lanes + k, group) }
+simd fn Strip.find_bounds(self, chain: Chain, index: GroupIndex, edit group: Group) -> u16 {
+  claim every k in 0..lanes { @has_bounds_in(chain, index * lanes + k, group) }
   claim every k in 0..lanes {
     has_bit(result, k) == is_drawn_wide(chain, index * lanes + k)
   }
@@ -156,30 +156,31 @@ simd fn Strip.find_frames(self, chain: Chain, index: GroupIndex, edit group: Gro
   simd512.enable()
   var off_page = u32(0), too_long = u32(0)
   for k in 0..lanes {
-    // A stroke that's off the page isn't framed, but then the program stops.
-    invariant off_page != 0 or every done in 0..k { @is_framed(chain, index * lanes + done, group) }
+    // A stroke that's off the page gets the wrong bounds, but then the program stops.
+    invariant off_page != 0
+      or every done in 0..k { @has_bounds_in(chain, index * lanes + done, group) }
 
     link = chain.link(index * lanes + k)
-    frame = link.frame()
-    rows = @rows_of(frame)
+    bounds = link.bounds()
+    rows = @rows_of(bounds)
     is_drawn = chain.draws(index * lanes + k) & (rows.height > 0)
-    is_on_page = (frame.left >= 0) & (frame.right <= i32(@width))
+    is_on_page = (bounds.left >= 0) & (bounds.right <= i32(@width))
     off_page |= u32(is_drawn & (not is_on_page))
     too_long |= u32(
       is_drawn
         & (max((link.next_x - link.x).abs(), (link.next_y - link.y).abs()) > outline.max_stroke)
     )
-    group.left[k] = min(max(frame.left, 0), i32(@width))
+    group.left[k] = min(max(bounds.left, 0), i32(@width))
     group.top[k] = rows.top
     group.skipped[k] = rows.skipped
-    group.height[k] = if is_drawn & (not is_wide(frame)) { rows.height } else { 0 }
-    group.inside[k] = ~pixels_from(frame.right - frame.left)
+    group.height[k] = if is_drawn & (not is_wide(bounds)) { rows.height } else { 0 }
+    group.inside[k] = ~pixels_from(bounds.right - bounds.left)
   }
 
   if off_page != 0 { panic("strokes stay on the page") }
   if too_long != 0 { panic("strokes are short enough for floats") }
   masks.bitmask_x16(
-    k => chain.draws(index * lanes + k) & is_wide(chain.link(index * lanes + k).frame())
+    k => chain.draws(index * lanes + k) & is_wide(chain.link(index * lanes + k).bounds())
   )
 }
 

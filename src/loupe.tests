@@ -122,11 +122,11 @@ fn ink_of(stroke: Stroke) -> List<(Int, Int)> {
 }
 
 pub fn come_within(distance: Int, line: [Stroke], other_line: [Stroke]) -> Bool {
-  frames = other_line.map(other => other.bounds())
+  other_bounds = other_line.map(other => other.bounds())
   line.any(one => {
     around = Stroke { ..one, radius: one.radius + distance }.bounds()
     for i, other in other_line {
-      if not around.overlaps(frames[i]) { continue }
+      if not around.overlaps(other_bounds[i]) { continue }
       if straddles(one, other) and straddles(other, one) { return true }
       if ends_within(distance, one, other) or ends_within(distance, other, one) { return true }
     }

@@ -43,7 +43,7 @@ fn border_ground(border: Border, design: Design, edit rng: Rng) -> Ground {
   middle = outer - width / 2
   petal_length = width * rng.between(75, 140) / 100
   Ground {
-    track: track.frame(
+    track: track.rounded_rectangle(
       printer.point(page.width.units / 2, page.height.units / 2),
       printer.subpixels(half_top),
       printer.subpixels(half_side),

@@ -7,7 +7,7 @@ import ./band { Band }
 import ./geometry { between, pixel }
 import ./pen { Pen }
 import ./taper { Disc, Taper }
-import ./weave { Bounds, Span, Weave }
+import ./weave { NarrowSpan, Span, Weave }
 
 // What a stretch has in common with the same one of every other lobe.
 type Arch {
@@ -50,7 +50,13 @@ const shortening_rounds = 8
 
 // Returns the stretches that begin in some consecutive lobes, a lobe at a time. If that's not the
 // whole band, a break under a line from another lobe only goes by that line's middle.
-pub fn settle(weave: Weave, pen: Pen, band: Band, first_slot: Int, lobes: Size) -> List<Bounds> {
+pub fn settle(
+  weave: Weave,
+  pen: Pen,
+  band: Band,
+  first_slot: Int,
+  lobes: Size,
+) -> List<NarrowSpan> {
   per_lobe = weave.crossings.size / 2
   arches = List.filled_by(per_lobe, i => Arch(weave, band, i))
   var gauge = Gauge { pen, band, gap: weave.gap }
@@ -66,7 +72,7 @@ pub fn settle(weave: Weave, pen: Pen, band: Band, first_slot: Int, lobes: Size) 
       span = gauge.cleared(slot, span, arch, side, may_shorten: false)
     }
 
-    Bounds(span)
+    NarrowSpan(span)
   })
 
   // Each round goes by the one before, so that lobes that are alike get the same breaks.
@@ -84,7 +90,7 @@ pub fn settle(weave: Weave, pen: Pen, band: Band, first_slot: Int, lobes: Size) 
         span = gauge.cleared(first_slot + lobe, span, arch, side, round < shortening_rounds)
       }
 
-      Bounds(span)
+      NarrowSpan(span)
     })
 
     has_moved = List.filled_by(found.size, at => next[at] != found[at])

@@ -4,7 +4,7 @@ part ink, groups, stamps, wide, printing, proofs/strip
 import masks
 import cpu/simd512
 import ./chain { Chain }
-import ./dots { Frame, Link }
+import ./dots { Bounds, Link }
 import ./geometry { Rect }
 import ./outline { Outline, Row }
 import ./points { Column, Count, Lane, each_lane, lanes, max_points, room }

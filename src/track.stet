@@ -26,7 +26,7 @@ pub fn circle(center: Point) -> Track {
 
 // `half_top` and `half_side` are half of each straight part. At `radius`, equal angles are equally
 // far apart all the way around.
-pub fn frame(center: Point, half_top: Int, half_side: Int, radius: Int) -> Track {
+pub fn rounded_rectangle(center: Point, half_top: Int, half_side: Int, radius: Int) -> Track {
   require half_top >= 0, half_side >= 0, radius > 0
 
   length = perimeter(half_top, half_side, radius)

@@ -1,7 +1,7 @@
 const center = Point { x: 500_000, y: 400_000 }
 
 test "a track passes the middle of each side, clockwise from the top" {
-  track = frame(center, 30_000, 20_000, 5000)
+  track = rounded_rectangle(center, 30_000, 20_000, 5000)
   expect [0, 1, 2, 3].map(n => track.point(n * quarter_turn, 1000)) == [
     Point { x: 500_000, y: 379_000 },
     Point { x: 531_000, y: 400_000 },
@@ -18,7 +18,7 @@ test "a circle keeps its radius" (angle: u32) {
 
 test "equal angles are equally far apart, with no jump at a corner or at the start" {
   (half_top, half_side, radius) = (each(0, 300_000), each(0, 1, 200_000), 50_000)
-  track = frame(center, half_top, half_side, radius)
+  track = rounded_rectangle(center, half_top, half_side, radius)
   steps = 1024
   for i in 0..steps {
     a = track.point(i * turn / steps, radius)

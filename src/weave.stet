@@ -73,7 +73,7 @@ pub type Stretches {
 } where phases.size == 2 * per_lobe + 1, ends.size() == lobes * per_lobe
 
 // These go a lobe at a time. The second edition's can be at any phase, and take more memory.
-type AllEnds = in_parts(List<Ends>) | in_phases(List<Bounds>)
+type AllEnds = in_parts(List<Ends>) | in_phases(List<NarrowSpan>)
 
 fn AllEnds.size(self) -> Size {
   match self {
@@ -89,10 +89,13 @@ pub type Phase = Int where 0 <= it <= 2 * turn
 type Ends { start: u8, end: u8 }
 
 // A stretch's span, kept narrow.
-pub data Bounds { start: u32 where it <= 2 * turn, end: u32 where it <= 2 * turn }
+pub data NarrowSpan { start: u32 where it <= 2 * turn, end: u32 where it <= 2 * turn }
 
-pub fn Bounds.new(span: Span) -> Bounds { Bounds { start: u32(span.start), end: u32(span.end) } }
-pub fn Bounds.span(self) -> Span { Span { start: @start, end: @end } }
+pub fn NarrowSpan.new(span: Span) -> NarrowSpan {
+  NarrowSpan { start: u32(span.start), end: u32(span.end) }
+}
+
+pub fn NarrowSpan.span(self) -> Span { Span { start: @start, end: @end } }
 
 pub fn Stretches.get(self, lobe: Int, index: Int) -> Span {
   require 0 <= lobe < @lobes, 0 <= index < @per_lobe

@@ -29,16 +29,16 @@ simd fn Strip.draw_each_wide(edit self, chain: Chain, index: GroupIndex, wide: u
 
 // Inks one stroke of any width, with one row in each lane.
 simd fn Strip.draw_wide(edit self, link: Link) {
-  proved require is_wide(link.frame())
+  proved require is_wide(link.bounds())
   claim @has_shape_of(old self)
   claim every x: Int, y: Int {
     @is_inked(x, y) == ((old self).is_inked(x, y) or (@has_row(y) and inks(link, x, y)))
   }
 
   simd512.enable()
-  frame = link.frame()
+  bounds = link.bounds()
   (length, rise) = length_and_rise(link)
-  (shape, rows) = (outline_of(link, length, rise), @rows_of(frame))
+  (shape, rows) = (outline_of(link, length, rise), @rows_of(bounds))
   height = @height
   edit words = @words[..]
   edit is_used = @is_used[..]
@@ -55,11 +55,11 @@ simd fn Strip.draw_wide(edit self, link: Link) {
     top = part * lanes
     var starts = [i32(0); lanes], ends = [i32(0); lanes]
     for k in 0..lanes {
-      (start, end) = wide_row(frame, shape, rows.skipped + i32(top + k))
-      (starts[k], ends[k]) = (start, if top + k < rows.height { end } else { frame.left })
+      (start, end) = wide_row(bounds, shape, rows.skipped + i32(top + k))
+      (starts[k], ends[k]) = (start, if top + k < rows.height { end } else { bounds.left })
     }
 
-    add_runs(edit words, edit is_used, height, frame, rows.top + top, starts, ends)
+    add_runs(edit words, edit is_used, height, bounds, rows.top + top, starts, ends)
   }
 }
 
@@ -74,14 +74,14 @@ pub fn Strip.fill(edit self, rect: Rect) {
       == ((old self).is_inked(x, y) or (@top <= y < @top + @height and rect.has(x, y)))
   }
 
-  frame = Frame {
+  bounds = Bounds {
     left: i32(rect.left),
     top: i32(rect.top),
     right: i32(rect.right),
     bottom: i32(rect.bottom),
   }
 
-  (rows, height) = (@rows_of(frame), @height)
+  (rows, height) = (@rows_of(bounds), @height)
   edit words = @words[..]
   edit is_used = @is_used[..]
   spec before = words
@@ -95,27 +95,27 @@ pub fn Strip.fill(edit self, rect: Rect) {
     top = part * lanes
     var ends = [i32(0); lanes]
     for k in 0..lanes {
-      ends[k] = if top + k < rows.height { frame.right } else { frame.left }
+      ends[k] = if top + k < rows.height { bounds.right } else { bounds.left }
     }
 
-    add_runs(edit words, edit is_used, height, frame, rows.top + top, [frame.left; lanes], ends)
+    add_runs(edit words, edit is_used, height, bounds, rows.top + top, [bounds.left; lanes], ends)
   }
 }
 
-// Inks a run of pixels in each of sixteen rows, all inside the frame.
+// Inks a run of pixels in each of sixteen rows, all inside the bounds.
 inline fn add_runs(
   edit words: [u32],
   edit is_used: [Bool],
   height: Pixels,
-  frame: Frame,
+  bounds: Bounds,
   top: Pixels,
   starts: [i32; lanes],
   ends: [i32; lanes],
 ) {
   proved require is_tidy(words, is_used, height)
   proved require every k in 0..lanes {
-    frame.left <= starts[k]
-      and ends[k] <= frame.right
+    bounds.left <= starts[k]
+      and ends[k] <= bounds.right
       and (top + k < height or ends[k] <= starts[k])
   }
 
@@ -126,7 +126,7 @@ inline fn add_runs(
         or (top <= row < top + lanes and starts[row - top] <= x < ends[row - top]))
   }
 
-  for column in Pixels(frame.left) / word_pixels..Int(frame.right).ceil_div(word_pixels) {
+  for column in Pixels(bounds.left) / word_pixels..Int(bounds.right).ceil_div(word_pixels) {
     invariant every x: Int, row: Int {
       is_set(words, height, x, row)
         == (is_set(old words, height, x, row)

@@ -53,7 +53,7 @@ spec fn Reach.has(self, i: Count, strip: Int, strip_rows: Int) -> Bool {
 
 spec fn Reach.is_right(self, i: Count, is_allowed: Bool, link: Link) -> Bool {
   if is_allowed {
-    @tops[i] == link.frame().top and @bottoms[i] == link.frame().bottom
+    @tops[i] == link.bounds().top and @bottoms[i] == link.bounds().bottom
   } else {
     @bottoms[i] == 0
   }

@@ -43,22 +43,22 @@ proof fn ink_stays_in_column(
 }
 
 proof fn group_inks_its_strokes(strip: Strip, chain: Chain, i: Lane, group: Group) {
-  require strip.is_framed(chain, i, group)
+  require strip.has_bounds_in(chain, i, group)
   require if chain.draws(i) { is_outlined(chain, i, group.outlines) }
   claim every x: Int, y: Int {
     group.inks(i % lanes, x, y - strip.top)
       == (strip.has_row(y)
         and chain.draws(i)
-        and not is_wide(chain.link(i).frame())
+        and not is_wide(chain.link(i).bounds())
         and inks(chain.link(i), x, y))
   } by {
-    spec frame = chain.link(i).frame()
+    spec bounds = chain.link(i).bounds()
     spec down = y - strip.top - group.top[i % lanes]
     if 0 <= down < group.height[i % lanes] {
       pixels_of_both(
         group.inside[i % lanes],
-        row_ink(outline.get(group.outlines, i % lanes), i32(y - frame.top)),
-        x - frame.left,
+        row_ink(outline.get(group.outlines, i % lanes), i32(y - bounds.top)),
+        x - bounds.left,
       )
     }
   }
