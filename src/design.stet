@@ -299,8 +299,8 @@ pub fn Printer.pixels_of(self, area: TextArea) -> Rect {
   }
 }
 
-// Returns the dots across a ruled line of this width, or of the printer's minimum if that's more.
-pub fn Printer.dots(self, width: LineWidth) -> Int {
+// Returns the pixels across a ruled line of this width, or of the printer's minimum if that's more.
+pub fn Printer.ruling_pixels(self, width: LineWidth) -> Int {
   claim (result - 1) * 25_400 < max(width, @min_line).units * @dpi <= result * 25_400
 
   (max(width, @min_line).units * @dpi).ceil_div(microns_per_inch)
@@ -310,12 +310,12 @@ pub fn Printer.dots(self, width: LineWidth) -> Int {
 pub fn Printer.framed(self, area: TextArea) -> Rect? {
   claim (result is none) == (area.frame is none)
   claim if result is some(outer) and area.frame is some(frame) {
-    (inner, dots) = (@pixels_of(area), @dots(frame.width))
-    inner.left - outer.left == dots
-      and inner.top - outer.top == dots
-      and outer.right - inner.right == dots
-      and outer.bottom - inner.bottom == dots
+    (inner, width) = (@pixels_of(area), @ruling_pixels(frame.width))
+    inner.left - outer.left == width
+      and inner.top - outer.top == width
+      and outer.right - inner.right == width
+      and outer.bottom - inner.bottom == width
   }
 
-  @pixels_of(area).grown(@dots(try area.frame?.width))
+  @pixels_of(area).grown(@ruling_pixels(try area.frame?.width))
 }

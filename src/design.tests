@@ -107,13 +107,14 @@ test "the emblem's area can't have a frame" {
     == `"emblem": line 1: the name at column 139 isn't allowed here`
 }
 
-test "a frame's width is rounded up to whole dots, and is at least the printer's minimum" {
-  expect Printer { dpi: 2400, min_line: 0.05 }.dots(0.25) == 24
+test "a frame's width is rounded up to whole pixels, and is at least the printer's minimum" {
+  expect Printer { dpi: 2400, min_line: 0.05 }.ruling_pixels(0.25) == 24
   printer = Printer { dpi: 254, min_line: 0.25 }
-  expect (printer.dots(0.4), printer.dots(0.401), printer.dots(0.001)) == (4, 5, 3)
+  expect (printer.ruling_pixels(0.4), printer.ruling_pixels(0.401), printer.ruling_pixels(0.001))
+    == (4, 5, 3)
 }
 
-// At 600 dpi, 0.254 mm is six dots, and the page's pixels end at 99.991 and 49.995 mm.
+// At 600 dpi, 0.254 mm is six pixels, and the page's pixels end at 99.991 and 49.995 mm.
 test "a frame may reach the page's first and last pixels, and no further" {
   off_page = "the frame of text area 2 runs off the page"
   expect frame_complaint("0.254", "0.254", "0.254") == "accepted"
@@ -121,7 +122,7 @@ test "a frame may reach the page's first and last pixels, and no further" {
   expect frame_complaint("0.254", x: each("0.253", "89.738", "95")) == off_page
   expect frame_complaint("0.254", y: each("0.253", "39.742")) == off_page
 
-  // The printer's minimum widens this one from one dot to two.
+  // The printer's minimum widens this one from one pixel to two.
   expect frame_complaint("0.001", x: "0.085") == "accepted"
   expect frame_complaint("0.001", x: "0.084") == off_page
 }

@@ -17,7 +17,7 @@ pub fn bars(design: Design) -> List<Rect> {
   }
 
   printer = design.printer
-  nib = printer.dots(printer.min_line)
+  nib = printer.ruling_pixels(printer.min_line)
   holes = design.text.map(area => printer.pixels_of(area))
   var all = List<Rect>()
   for at, area in design.text {

@@ -339,7 +339,8 @@ const framed = """
    "text": [\{"x": 0.4, "y": 0.4, "width": 1, "height": 1, "frame": 0.2}]}
   """
 
-test "a frame lies just outside its area's pixels, and is rounded up to whole dots" with scenarios {
+test "a frame lies just outside its area's pixels, and is rounded up to whole pixels"
+    with scenarios {
   with_tool(() => {
     write_file("d.json", framed)
     expect run_command("A-1 -d d.json") == CommandResult {

@@ -196,11 +196,11 @@ inline fn Verdicts.raise(edit self, i: Int, is_doubtful: Bool, is_forbidden: Boo
   @ranks[i] = max(@ranks[i], rank)
 }
 
-// A rectangle in subpixels.
-type Extent { left: i32, top: i32, right: i32, bottom: i32 }
+// Like a `Rect`, but in subpixels.
+type FineRect { left: i32, top: i32, right: i32, bottom: i32 }
 
-inline fn extent_of(rect: Rect) -> Extent {
-  Extent {
+inline fn in_subpixels(rect: Rect) -> FineRect {
+  FineRect {
     left: i32(rect.left * pixel),
     top: i32(rect.top * pixel),
     right: i32(rect.right * pixel),
@@ -208,20 +208,20 @@ inline fn extent_of(rect: Rect) -> Extent {
   }
 }
 
-inline fn Extent.grown(self, by: i32) -> Extent {
-  Extent { left: @left - by, top: @top - by, right: @right + by, bottom: @bottom + by }
+inline fn FineRect.grown(self, by: i32) -> FineRect {
+  FineRect { left: @left - by, top: @top - by, right: @right + by, bottom: @bottom + by }
 }
 
-inline fn Extent.overlaps(self, other: Extent) -> Bool {
+inline fn FineRect.overlaps(self, other: FineRect) -> Bool {
   (@left < other.right) & (other.left < @right) & (@top < other.bottom) & (other.top < @bottom)
 }
 
-inline fn Extent.holds(self, other: Extent) -> Bool {
+inline fn FineRect.holds(self, other: FineRect) -> Bool {
   (@left <= other.left) & (other.right <= @right) & (@top <= other.top) & (other.bottom <= @bottom)
 }
 
-inline fn ends_of(link: Link) -> Extent {
-  Extent {
+inline fn ends_of(link: Link) -> FineRect {
+  FineRect {
     left: min(link.x, link.next_x),
     top: min(link.y, link.next_y),
     right: max(link.x, link.next_x),
@@ -229,11 +229,11 @@ inline fn ends_of(link: Link) -> Extent {
   }
 }
 
-inline fn extent_of_link(link: Link) -> Extent { ends_of(link).grown(link.radius) }
+inline fn rect_around(link: Link) -> FineRect { ends_of(link).grown(link.radius) }
 
 // Returns a rectangle that holds every stroke between two of these dots.
-inline fn extent_of_all(dots: Dots) -> Extent {
-  claim every i in 0..dots.size - 1 { result.holds(extent_of_link(dots.widest_link(i))) }
+inline fn rect_around_all(dots: Dots) -> FineRect {
+  claim every i in 0..dots.size - 1 { result.holds(rect_around(dots.widest_link(i))) }
 
   var left = dots.x[0], top = dots.y[0], right = dots.x[0], bottom = dots.y[0]
   var radius = dots.radius[0]
@@ -249,7 +249,7 @@ inline fn extent_of_all(dots: Dots) -> Extent {
     radius = max(radius, dots.radius[i])
   }
 
-  Extent { left, top, right, bottom }.grown(radius)
+  FineRect { left, top, right, bottom }.grown(radius)
 }
 
 // Whether no stroke that's allowed touches a text area, even at the larger of its two radii.
@@ -269,25 +269,23 @@ pub simd fn Pen.judge_by_text(self, dots: Dots, edit verdicts: Verdicts) {
 
   simd512.enable()
   verdicts.ranks.fill(allowed)
-  all = extent_of_all(dots)
+  all = rect_around_all(dots)
   for rect in @reserved {
-    area = extent_of(rect)
+    area = in_subpixels(rect)
     if area.overlaps(all) { verdicts.keep_out(dots, area, i32(@thin)) }
   }
 }
 
-inline fn Verdicts.keep_out(edit self, dots: Dots, area: Extent, thin: i32) {
+inline fn Verdicts.keep_out(edit self, dots: Dots, area: FineRect, thin: i32) {
   claim every i in 0..dots.size {
     if @is_allowed(i) {
-      (old self).is_allowed(i) and not area.overlaps(extent_of_link(dots.widest_link(i)))
+      (old self).is_allowed(i) and not area.overlaps(rect_around(dots.widest_link(i)))
     }
   }
 
   claim every i in 0..dots.size {
     link = dots.widest_link(i)
-    if (old self).is_allowed(i)
-        and link.radius >= thin
-        and not area.overlaps(extent_of_link(link)) {
+    if (old self).is_allowed(i) and link.radius >= thin and not area.overlaps(rect_around(link)) {
       @is_allowed(i)
     }
   }
@@ -296,7 +294,7 @@ inline fn Verdicts.keep_out(edit self, dots: Dots, area: Extent, thin: i32) {
   too_near = area.grown(thin - 1)
   each_lane(dots.size, i => {
     link = dots.widest_link(i)
-    @raise(i, area.overlaps(extent_of_link(link)), too_near.holds(ends_of(link)))
+    @raise(i, area.overlaps(rect_around(link)), too_near.holds(ends_of(link)))
   })
 }
 
@@ -326,7 +324,7 @@ inline fn Cover.nearness(self, link: Link, thin: F64) -> (Bool, Bool) {
   (outside - slack < F64(link.radius), outside + slack < thin)
 }
 
-inline fn Cover.misses(self, all: Extent) -> Bool {
+inline fn Cover.misses(self, all: FineRect) -> Bool {
   (x, y) = (F64(@center.x), F64(@center.y))
   away_x = greater(greater(F64(all.left) - x, x - F64(all.right)), 0.0)
   away_y = greater(greater(F64(all.top) - y, y - F64(all.bottom)), 0.0)
@@ -340,7 +338,7 @@ pub simd fn Pen.judge(self, dots: Dots, layer: Size, edit verdicts: Verdicts) {
 
   simd512.enable()
   @judge_by_text(dots, edit verdicts)
-  (all, page) = (extent_of_all(dots), extent_of(@page))
+  (all, page) = (rect_around_all(dots), in_subpixels(@page))
   if not page.holds(all) { verdicts.keep_in(dots, page) }
   for at in layer..@covers.size {
     if not @covers[at].misses(all) { verdicts.keep_away(dots, @covers[at], @thin) }
@@ -354,12 +352,12 @@ pub spec fn Pen.is_open_allowed(self, dots: Dots, layer: Size, verdicts: Verdict
   }
 }
 
-inline fn Verdicts.keep_in(edit self, dots: Dots, page: Extent) {
+inline fn Verdicts.keep_in(edit self, dots: Dots, page: FineRect) {
   claim every i in 0..dots.size {
-    @is_allowed(i) == ((old self).is_allowed(i) and page.holds(extent_of_link(dots.widest_link(i))))
+    @is_allowed(i) == ((old self).is_allowed(i) and page.holds(rect_around(dots.widest_link(i))))
   }
 
-  each_lane(dots.size, i => @raise(i, not page.holds(extent_of_link(dots.widest_link(i))), false))
+  each_lane(dots.size, i => @raise(i, not page.holds(rect_around(dots.widest_link(i))), false))
 }
 
 inline fn Verdicts.keep_away(edit self, dots: Dots, cover: Cover, thin: Int) {

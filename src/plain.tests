@@ -56,9 +56,9 @@ pub fn add_frames(design: Design, width: Size, edit bytes: [u8]) {
   holes = design.text.map(area => pixels_of(area, dpi))
   for i, area in design.text {
     frame = area.frame else continue
-    (hole, dots) = (holes[i], max((frame.width.units * dpi).ceil_div(25_400), side))
-    for top in hole.top - dots..=hole.bottom + dots - side {
-      for left in hole.left - dots..=hole.right + dots - side {
+    (hole, thickness) = (holes[i], max((frame.width.units * dpi).ceil_div(25_400), side))
+    for top in hole.top - thickness..=hole.bottom + thickness - side {
+      for left in hole.left - thickness..=hole.right + thickness - side {
         square = Rect { left, top, right: left + side, bottom: top + side }
         if holes.any(other => other.overlaps(square)) { continue }
         for y in top..top + side {

@@ -20,9 +20,9 @@ const max_cores = 8
 const strips_per_core = 3
 
 // Strips are numbered from the top of the first page, and on through the other pages.
-data Job { index: Size, strip: Strip }
+data NumberedStrip { index: Size, strip: Strip }
 
-type Turn = draw(Job, Frozen<Plate>) | write(Job) | stop
+type Turn = draw(NumberedStrip, Frozen<Plate>) | write(NumberedStrip) | stop
 
 type Desk {
   strips_per_page: Size,
@@ -30,7 +30,7 @@ type Desk {
   started: Size = 0,
   written: Size = 0,
   spare: List<Strip>,
-  finished: List<Job> = [],
+  finished: List<NumberedStrip> = [],
 }
 
 const strip_freed = tasks.Notify.new()
@@ -39,7 +39,7 @@ const work_for_writer = tasks.Notify.new()
 
 // Returns none if there's nothing to do yet.
 fn Desk.next_turn(edit self, is_writer: Bool) -> Turn? {
-  if is_writer and @finished.find_where(job => job.index == @written) is some(i) {
+  if is_writer and @finished.find_where(numbered => numbered.index == @written) is some(i) {
     return :write(@finished.swap_remove(i))
   }
 
@@ -52,7 +52,7 @@ fn Desk.next_turn(edit self, is_writer: Bool) -> Turn? {
     plate_used_up.wake_all()
   }
 
-  :draw(Job { index: @started - 1, strip }, plate)
+  :draw(NumberedStrip { index: @started - 1, strip }, plate)
 }
 
 fn Desk.needs_plate(self) -> Bool { @plate is none }
@@ -62,9 +62,9 @@ fn Desk.mount(edit self, take plate: Frozen<Plate>) {
   work_for_writer.wake_all()
 }
 
-fn Desk.hand_in(edit self, take job: Job) {
-  if job.index == @written { work_for_writer.wake_all() }
-  @finished.push(job)
+fn Desk.hand_in(edit self, take numbered: NumberedStrip) {
+  if numbered.index == @written { work_for_writer.wake_all() }
+  @finished.push(numbered)
 }
 
 fn Desk.free(edit self, take strip: Strip) {
@@ -73,7 +73,7 @@ fn Desk.free(edit self, take strip: Strip) {
   strip_freed.wake_one()
 }
 
-locked port Jobs = Desk { next_turn, needs_plate, mount, hand_in, free }
+locked port Strips = Desk { next_turn, needs_plate, mount, hand_in, free }
 
 pub type Format = pbm | pdf
 
@@ -115,25 +115,25 @@ pub fn Spool.new(
 // have been started. Returns false if it was canceled before then.
 fn Spool.work<E>(self, is_writer: Bool, add: fn([u8]) fails E, pause: fn() fails E) -> Bool {
   // A strip that was stopped partway is never handed in to be written.
-  claim before Jobs.hand_in(_) { last Plate.draw returned _ }
+  claim before Strips.hand_in(_) { last Plate.draw returned _ }
 
   var tracer = Tracer.new(), bytes = List<u8>()
   change = if is_writer { work_for_writer } else { strip_freed }
-  while change.wait_for_item(() => Jobs.next_turn(is_writer)) is :ok(turn) {
+  while change.wait_for_item(() => Strips.next_turn(is_writer)) is :ok(turn) {
     match take turn {
       :draw(given, plate) => {
-        var job = given
-        plate.draw(job.index % @strips_per_page, edit job.strip, edit tracer, pause)
-        Jobs.hand_in(job)
+        var numbered = given
+        plate.draw(numbered.index % @strips_per_page, edit numbered.strip, edit tracer, pause)
+        Strips.hand_in(numbered)
       }
-      :write(job) => {
-        job.strip.print(edit bytes, rows => {
+      :write(numbered) => {
+        numbered.strip.print(edit bytes, rows => {
           add(rows)
           pause()
         })
 
-        Jobs.free(take job.strip)
-        if (job.index + 1) % @strips_per_page == 0 { return true }
+        Strips.free(take numbered.strip)
+        if (numbered.index + 1) % @strips_per_page == 0 { return true }
       }
       :stop => return true
     }
@@ -181,7 +181,7 @@ fn Spool.draw_pages(self, crew: Int) {
     if page > 0 {
       cores.each(2, core => {
         if core == 1 {
-          Jobs.mount(Frozen.of(Plate.new(number, @design, @strip_rows, @emblem)))
+          Strips.mount(Frozen.of(Plate.new(number, @design, @strip_rows, @emblem)))
         }
       })
     }
@@ -190,7 +190,7 @@ fn Spool.draw_pages(self, crew: Int) {
       _ = @work(is_writer: false, _ => {}, () => {})
     })
 
-    if not plate_used_up.wait_until(() => Jobs.needs_plate()) or tasks.is_canceled() { return }
+    if not plate_used_up.wait_until(() => Strips.needs_plate()) or tasks.is_canceled() { return }
   }
 }
 
@@ -206,7 +206,7 @@ pub fn Spool.write(
 ) {
   crew = min(min(core_count, max_cores), @strips_per_page)
   spare = List.filled_by(crew * strips_per_core, _ => Strip.new(@width, 0, 0))
-  with Jobs = Desk { strips_per_page: @strips_per_page, plate: @first_plate.take(), spare } {
+  with Strips = Desk { strips_per_page: @strips_per_page, plate: @first_plate.take(), spare } {
     _ = tasks.all(
       () => @draw_pages(crew),
       () => {

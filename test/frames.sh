@@ -4,7 +4,7 @@ set -eu
 tests=$(dirname "$0")
 examples=$tests/../examples
 
-# This is README.md's example. It's the example certificate with a band of 24 dots added, around the
+# This is README.md's example. It's the example certificate with a band of 24 pixels added, around the
 # pixels from (11669, 17763) to just before (16394, 18520).
 sed 's/"height": 8}/"height": 8, "frame": 0.25}/' "$examples/certificate.json" > framed.json
 certificate() { "$PROGRAM" LIC-2027-0042 -e "$examples/shield.pgm" "$@"; }
@@ -38,7 +38,7 @@ END
 python3 "$tests/read_pdf.py" seal.pdf 1200 > found.pbm
 "$PROGRAM" A-1 -d seal.json | cmp - found.pbm
 
-# The widest frame at the highest resolution is 5,040 dots. Here it fills the widest page's first
+# The widest frame at the highest resolution is 5,040 pixels. Here it fills the widest page's first
 # row, which has 1,007,874 pixels.
 cat > wide.json <<'END'
 {"printer": {"dpi": 12800, "min_line": 0.001}, "page": {"width": 2000, "height": 22},
