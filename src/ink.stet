@@ -30,7 +30,7 @@ spec fn shape_of(link: Link) -> Outline<F64> {
   outline_of(link, length, rise)
 }
 
-spec fn row_ink(shape: Outline<F32>, row: StrokeRow) -> u32 {
+spec fn row_ink(shape: Outline<F32>, row: ShapeRow) -> u32 {
   opaque
 
   (upper, lower) = shape.half_widths(top_of(row), top_of(row + 1))
@@ -39,8 +39,8 @@ spec fn row_ink(shape: Outline<F32>, row: StrokeRow) -> u32 {
 
 inline fn is_wide(bounds: Bounds) -> Bool { bounds.right - bounds.left > word_pixels }
 
-// A row, counted from the top of a stroke's bounds.
-type StrokeRow = i32 where 0 <= it <= 7 << 20
+// A row, counted from the top of a shape's bounds.
+type ShapeRow = i32 where 0 <= it <= 7 << 20
 
 inline fn top_of(row: i32) -> F32 { F32(row * geometry.pixel) }
 
@@ -55,7 +55,7 @@ inline fn narrow_row(shape: Outline<F32>, y: F32, upper: F32, lower: F32) -> u32
 }
 
 // Returns where the ink starts and ends in one row of a stroke of any width.
-inline fn wide_row(bounds: Bounds, shape: Outline<F64>, row: StrokeRow) -> (i32, i32) {
+inline fn wide_row(bounds: Bounds, shape: Outline<F64>, row: ShapeRow) -> (i32, i32) {
   y = F64(row) * pixel
   (upper, lower) = shape.half_widths(y, y + pixel)
   (left, right) = shape.reach(y, upper.floor(), lower.floor())

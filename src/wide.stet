@@ -27,7 +27,6 @@ simd fn Strip.draw_each_wide(edit self, chain: Chain, index: GroupIndex, wide: u
   }
 }
 
-// Inks one stroke of any width, with one row in each lane.
 simd fn Strip.draw_wide(edit self, link: Link) {
   proved require is_wide(link.bounds())
   claim @has_shape_of(old self)
@@ -38,29 +37,9 @@ simd fn Strip.draw_wide(edit self, link: Link) {
   simd512.enable()
   bounds = link.bounds()
   (length, rise) = length_and_rise(link)
-  (shape, rows) = (outline_of(link, length, rise), @rows_of(bounds))
-  height = @height
-  edit words = @words[..]
-  edit is_used = @is_used[..]
-  spec before = words
-  spec strip_top = old @top
+  shape = outline_of(link, length, rise)
   prove identical(shape, shape_of(link))
-  for part in 0..Int(rows.height).ceil_div(lanes) {
-    invariant every x: Int, row: Int {
-      is_set(words, height, x, row)
-        == (is_set(before, height, x, row)
-          or (0 <= row < min(height, rows.top + part * lanes) and inks(link, x, strip_top + row)))
-    }
-
-    top = part * lanes
-    var starts = [i32(0); lanes], ends = [i32(0); lanes]
-    for k in 0..lanes {
-      (start, end) = wide_row(bounds, shape, rows.skipped + i32(top + k))
-      (starts[k], ends[k]) = (start, if top + k < rows.height { end } else { bounds.left })
-    }
-
-    add_runs(edit words, edit is_used, height, bounds, rows.top + top, starts, ends)
-  }
+  @ink_rows(bounds, :stroke(shape))
 }
 
 // Inks the part of a rectangle that lies in this strip's rows.
@@ -81,6 +60,32 @@ pub fn Strip.fill(edit self, rect: Rect) {
     bottom: i32(rect.bottom),
   }
 
+  @ink_rows(bounds, :solid)
+}
+
+// What's inked inside some bounds, which is one run of pixels in each row.
+type Shape = stroke(Outline<F64>) | solid
+
+// Returns where a row's ink starts and ends.
+inline fn Shape.run(self, bounds: Bounds, row: ShapeRow) -> (i32, i32) {
+  match self {
+    :stroke(outline) => wide_row(bounds, outline, row)
+    :solid => (bounds.left, bounds.right)
+  }
+}
+
+// Inks the part of a shape that lies in this strip, with one row in each lane.
+inline fn Strip.ink_rows(edit self, bounds: Bounds, shape: Shape) {
+  proved require bounds.left <= bounds.right
+  claim @has_shape_of(old self)
+  claim every x: Int, y: Int {
+    @is_inked(x, y)
+      == ((old self).is_inked(x, y)
+        or (@has_row(y)
+          and bounds.has(x, y)
+          and is_in_run(x, shape.run(bounds, i32(y - bounds.top)))))
+  }
+
   (rows, height) = (@rows_of(bounds), @height)
   edit words = @words[..]
   edit is_used = @is_used[..]
@@ -89,18 +94,22 @@ pub fn Strip.fill(edit self, rect: Rect) {
     invariant every x: Int, row: Int {
       is_set(words, height, x, row)
         == (is_set(before, height, x, row)
-          or (rect.left <= x < rect.right and 0 <= row - rows.top < min(rows.height, part * lanes)))
+          or (0 <= row - rows.top < min(rows.height, part * lanes)
+            and is_in_run(x, shape.run(bounds, i32(rows.skipped + row - rows.top)))))
     }
 
     top = part * lanes
-    var ends = [i32(0); lanes]
+    var starts = [i32(0); lanes], ends = [i32(0); lanes]
     for k in 0..lanes {
-      ends[k] = if top + k < rows.height { bounds.right } else { bounds.left }
+      (start, end) = shape.run(bounds, rows.skipped + i32(top + k))
+      (starts[k], ends[k]) = (start, if top + k < rows.height { end } else { bounds.left })
     }
 
-    add_runs(edit words, edit is_used, height, bounds, rows.top + top, [bounds.left; lanes], ends)
+    add_runs(edit words, edit is_used, height, bounds, rows.top + top, starts, ends)
   }
 }
+
+spec fn is_in_run(x: Int, run: (i32, i32)) -> Bool { run.0 <= x < run.1 }
 
 // Inks a run of pixels in each of sixteen rows, all inside the bounds.
 inline fn add_runs(
