@@ -1,20 +1,12 @@
 // The design file, which is JSON with every length in millimeters.
 import json { Json }
-import ./geometry { Point, Rect, pixel }
-
-// The limits on size and resolution keep a page under 2^20 pixels a side, which the fixed-point
-// arithmetic relies on.
-pub type Millimeters = Decimal(3)
-pub type Position = Millimeters where 0 <= it <= 2000
-pub type Extent = Millimeters where 1 <= it <= 2000
-pub type LineWidth = Millimeters where 0.001 <= it <= 10
-pub type Pitch = Millimeters where 0.2 <= it <= 20
-pub type Dpi = Int where 72 <= it <= 12_800
+import ./geometry { Rect, pixel }
+import ./lengths { Extent, LineWidth, Millimeters, Pitch, Position, microns_per_inch }
+import ./printer { Printer }
 
 // An issued certificate has to reprint exactly, so a design only gets new bits by asking for them.
 pub type Edition = Int where 1 <= it <= 2
 
-pub data Printer is Json { dpi: Dpi, min_line: LineWidth }
 pub data Page is Json { width: Extent, height: Extent }
 
 // `x` and `y` are the top left corner.
@@ -107,7 +99,7 @@ pub fn Design.flaw(self) -> Flaw? {
   // The page's edge cuts no frame of a design that's accepted.
   claim if result is none {
     every area in @text {
-      if @printer.framed(area) is some(outer) { @page_pixels().holds(outer) }
+      if area.framed_pixels(@printer) is some(outer) { @page_pixels().holds(outer) }
     }
   }
 
@@ -133,7 +125,7 @@ pub fn Design.flaw(self) -> Flaw? {
   }
 
   for i, area in @text {
-    if @printer.framed(area) is some(outer) and not @page_pixels().holds(outer) {
+    if area.framed_pixels(@printer) is some(outer) and not @page_pixels().holds(outer) {
       return :frame_off_page(i + 1)
     }
 
@@ -241,81 +233,36 @@ pub fn Design.page_pixels(self) -> Rect {
   }
 }
 
-pub const microns_per_inch = 25_400
-
-// Rounds down.
-pub fn Printer.subpixels(self, microns: Int) -> Int {
-  (microns * @dpi * pixel).floor_div(microns_per_inch)
-}
-
-// Takes microns from the page's left and top edges.
-pub fn Printer.point(self, x: Int, y: Int) -> Point { Point { x: @subpixels(x), y: @subpixels(y) } }
-
-// Rounds to the nearest pixel.
-pub fn Printer.pixels(self, length: Extent) -> Size {
-  (@subpixels(length.units) + pixel / 2) / pixel
-}
-
-// Whether a pen of this radius is at least as wide as the minimum line, with no rounding.
-pub spec fn Printer.can_print(self, radius: Int) -> Bool {
-  2 * radius * 25_400 >= @min_line.units * @dpi * pixel
-}
-
 // Whether any part of the pixel in column x and row y is inside the area, with no rounding.
-pub spec fn Printer.is_in_area(self, area: TextArea, x: Int, y: Int) -> Bool {
-  area.x.units * @dpi < (x + 1) * 25_400
-    and x * 25_400 < (area.x.units + area.width.units) * @dpi
-    and area.y.units * @dpi < (y + 1) * 25_400
-    and y * 25_400 < (area.y.units + area.height.units) * @dpi
-}
-
-// Whether a solid rectangle is at least as wide and as high as the minimum line, with no rounding.
-pub spec fn Printer.can_fill(self, rect: Rect) -> Bool {
-  min(rect.right - rect.left, rect.bottom - rect.top) * 25_400 >= @min_line.units * @dpi
-}
-
-// Returns the radius of a pen for lines of this width, or of the printer's minimum if that's more.
-pub fn Printer.pen_radius(self, width: LineWidth) -> Int {
-  claim @can_print(result)
-
-  (max(width, @min_line).units * @dpi * pixel).ceil_div(2 * microns_per_inch)
-}
-
-// Returns the space to leave between two strokes, for a gap of this width. Rounding widens each by
-// half a pixel on average, and strokes that are three pixels apart can't touch.
-pub fn Printer.clearance(self, gap: Millimeters) -> Int {
-  if gap == 0 { 0 } else { max(@subpixels(gap.units) + pixel, 3 * pixel) }
+pub spec fn TextArea.has_pixel(self, printer: Printer, x: Int, y: Int) -> Bool {
+  @x.units * printer.dpi < (x + 1) * 25_400
+    and x * 25_400 < (@x.units + @width.units) * printer.dpi
+    and @y.units * printer.dpi < (y + 1) * 25_400
+    and y * 25_400 < (@y.units + @height.units) * printer.dpi
 }
 
 // Returns every pixel that has any part inside the area.
-pub fn Printer.pixels_of(self, area: TextArea) -> Rect {
-  claim every x: Int, y: Int { result.has(x, y) == @is_in_area(area, x, y) }
+pub fn TextArea.pixels(self, printer: Printer) -> Rect {
+  claim every x: Int, y: Int { result.has(x, y) == @has_pixel(printer, x, y) }
 
   Rect {
-    left: area.x.units * @dpi / microns_per_inch,
-    top: area.y.units * @dpi / microns_per_inch,
-    right: ((area.x.units + area.width.units) * @dpi).ceil_div(microns_per_inch),
-    bottom: ((area.y.units + area.height.units) * @dpi).ceil_div(microns_per_inch),
+    left: @x.units * printer.dpi / microns_per_inch,
+    top: @y.units * printer.dpi / microns_per_inch,
+    right: ((@x.units + @width.units) * printer.dpi).ceil_div(microns_per_inch),
+    bottom: ((@y.units + @height.units) * printer.dpi).ceil_div(microns_per_inch),
   }
 }
 
-// Returns the pixels across a ruled line of this width, or of the printer's minimum if that's more.
-pub fn Printer.ruling_pixels(self, width: LineWidth) -> Int {
-  claim (result - 1) * 25_400 < max(width, @min_line).units * @dpi <= result * 25_400
-
-  (max(width, @min_line).units * @dpi).ceil_div(microns_per_inch)
-}
-
 // Returns the area's pixels together with its frame's, if it has one.
-pub fn Printer.framed(self, area: TextArea) -> Rect? {
-  claim (result is none) == (area.frame is none)
-  claim if result is some(outer) and area.frame is some(frame) {
-    (inner, width) = (@pixels_of(area), @ruling_pixels(frame.width))
+pub fn TextArea.framed_pixels(self, printer: Printer) -> Rect? {
+  claim (result is none) == (@frame is none)
+  claim if result is some(outer) and @frame is some(frame) {
+    (inner, width) = (@pixels(printer), printer.ruling_pixels(frame.width))
     inner.left - outer.left == width
       and inner.top - outer.top == width
       and outer.right - inner.right == width
       and outer.bottom - inner.bottom == width
   }
 
-  @pixels_of(area).grown(@ruling_pixels(try area.frame?.width))
+  @pixels(printer).grown(printer.ruling_pixels(try @frame?.width))
 }

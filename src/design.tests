@@ -23,12 +23,6 @@ test "the printer has to state its minimum line" {
   expect parse(`{"printer": {"dpi": 600}, "page": {"width": 100, "height": 50}}`) fails _
 }
 
-test "a page's size is rounded to the nearest pixel" {
-  printer = Printer { dpi: 300, min_line: 0.1 }
-  expect (printer.pixels(297), printer.pixels(210), printer.pixels(25.4)) == (3508, 2480, 300)
-  expect Printer { dpi: 12_800, min_line: 0.1 }.pixels(2000) < 1 << 20
-}
-
 test "a text area has to be on the page" {
   expect complaint(`, "text": [{"x": 90, "y": 40, "width": 10, "height": 10}]`) == "accepted"
   expect complaint(`, "text": [{"x": 90, "y": 40, "width": 10, "height": 10.001}]`)
@@ -37,13 +31,8 @@ test "a text area has to be on the page" {
 
 test "a text area grows to whole pixels" {
   printer = Printer { dpi: 254, min_line: 0.1 }
-  expect printer.pixels_of(TextArea { x: 1.099, y: 2, width: 3, height: 4.001 })
+  expect TextArea { x: 1.099, y: 2, width: 3, height: 4.001 }.pixels(printer)
     == Rect { left: 10, top: 20, right: 41, bottom: 61 }
-}
-
-test "a line that's too thin for the printer is widened" {
-  printer = Printer { dpi: 254, min_line: 0.2 }
-  expect (printer.pen_radius(0.05), printer.pen_radius(0.4)) == (pixel, 2 * pixel)
 }
 
 test "a rosette has to be on the page, with room for a band" {
@@ -105,13 +94,6 @@ test "the emblem's area can't have a frame" {
   emblem = `, "emblem": {"x": 20, "y": 20, "width": 10, "height": 10, "frame": `
   expect complaint(emblem + each("0.2}", "null}"))
     == `"emblem": line 1: the name at column 139 isn't allowed here`
-}
-
-test "a frame's width is rounded up to whole pixels, and is at least the printer's minimum" {
-  expect Printer { dpi: 2400, min_line: 0.05 }.ruling_pixels(0.25) == 24
-  printer = Printer { dpi: 254, min_line: 0.25 }
-  expect (printer.ruling_pixels(0.4), printer.ruling_pixels(0.401), printer.ruling_pixels(0.001))
-    == (4, 5, 3)
 }
 
 // At 600 dpi, 0.254 mm is six pixels, and the page's pixels end at 99.991 and 49.995 mm.

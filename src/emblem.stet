@@ -1,12 +1,13 @@
 // A picture that's laid over part of the page, to say how much the lines there should swell.
 import masks
 import cpu/simd512
-import ./design { Area, Printer }
+import ./design { Area }
 import ./dots { max_radius }
 import ./exact { greater, lesser }
 import ./geometry { Point, max_length }
 import ./pgm { Picture }
 import ./points { Points, each_lane, lanes, room }
+import ./printer { Printer }
 
 // A darkness of `black` gives the widest line.
 pub const black = 255 * 256 * 256

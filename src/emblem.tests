@@ -1,23 +1,25 @@
 import random
 import ./geometry { pixel }
+import ./lengths { Millimeters }
 
 // At 254 dpi, a millimeter is ten pixels.
-const printer = Printer { dpi: 254, min_line: 0.1 }
+const coarse_printer = Printer { dpi: 254, min_line: 0.1 }
 const area = Area { x: 10, y: 10, width: 8, height: 8 }
 
 fn at(x: Int, y: Int) -> Point { Point { x: x * pixel, y: y * pixel } }
 
 test "a picture keeps its shape, in the middle of its area" {
-  wide = Emblem.new(Picture { width: 2, height: 1, darkness: [255, 255] }, area, printer)
+  wide = Emblem.new(Picture { width: 2, height: 1, darkness: [255, 255] }, area, coarse_printer)
   expect [119, 120, 159, 160].map(y => wide.darkness(at(140, y))) == [0, black, black, 0]
   expect [99, 100, 179, 180].map(x => wide.darkness(at(x, 140))) == [0, black, black, 0]
 
-  tall = Emblem.new(Picture { width: 1, height: 2, darkness: [255, 255] }, area, printer)
+  tall = Emblem.new(Picture { width: 1, height: 2, darkness: [255, 255] }, area, coarse_printer)
   expect [119, 120, 159, 160].map(x => tall.darkness(at(x, 140))) == [0, black, black, 0]
 }
 
 test "darkness fades evenly between samples, and the picture is the right way up" {
-  emblem = Emblem.new(Picture { width: 2, height: 2, darkness: [0, 255, 0, 0] }, area, printer)
+  emblem =
+    Emblem.new(Picture { width: 2, height: 2, darkness: [0, 255, 0, 0] }, area, coarse_printer)
   percents = [at(170, 110), at(140, 110), at(140, 140), at(110, 110), at(170, 170)].map(
     point => emblem.darkness(point) * 100 / black
   )
@@ -34,7 +36,7 @@ test "a batch swells exactly as its points do one at a time" (seed: u32) {
   var rng = random.new(seed)
   [width, height] = [9, 17].map(bits => rng.between(1, 1 << rng.below(bits))) else never
   darkness = List.filled_by(width * min(height, 100_000 / width), _ => u8(rng.below(256)))
-  size = design.Millimeters.units(rng.between(1000, 1000 << rng.below(11)))
+  size = Millimeters.units(rng.between(1000, 1000 << rng.below(11)))
   emblem = Emblem.new(
     Picture { width, height: darkness.size / width, darkness },
     Area { x: 3, y: 4, width: size, height: size },

@@ -18,7 +18,7 @@ pub fn bars(design: Design) -> List<Rect> {
 
   printer = design.printer
   nib = printer.ruling_pixels(printer.min_line)
-  holes = design.text.map(area => printer.pixels_of(area))
+  holes = design.text.map(area => area.pixels(printer))
   var all = List<Rect>()
   for at, area in design.text {
     invariant every done in 0..at {
@@ -27,13 +27,13 @@ pub fn bars(design: Design) -> List<Rect> {
       }
     }
 
-    outer = printer.framed(area) else continue
+    outer = area.framed_pixels(printer) else continue
     frame = swept(outer, holes, nib)
     prove every x: Int, y: Int {
       if is_in_lone_frame(design, area, x, y) { covers(frame, x, y) }
     } by {
       // The nib can reach the pixel from here.
-      spec inner = printer.pixels_of(area)
+      spec inner = area.pixels(printer)
       spec left = min(x, (if x < inner.left { inner.left } else { outer.right }) - nib)
       spec top = min(y, (if y < inner.top { inner.top } else { outer.bottom }) - nib)
       prove if is_in_lone_frame(design, area, x, y) { fits(outer, holes, nib, left, top) }
@@ -49,16 +49,18 @@ pub fn bars(design: Design) -> List<Rect> {
 pub spec fn is_allowed(design: Design, bar: Rect) -> Bool {
   printer = design.printer
   printer.can_fill(bar)
-    and (every area in design.text { not bar.overlaps(printer.pixels_of(area)) })
-    and any area in design.text { printer.framed(area) is some(outer) and outer.holds(bar) }
+    and (every area in design.text { not bar.overlaps(area.pixels(printer)) })
+    and any area in design.text {
+      area.framed_pixels(printer) is some(outer) and outer.holds(bar)
+    }
 }
 
 // Whether a pixel is in the area's frame, and no other text area has a pixel there.
 pub spec fn is_in_lone_frame(design: Design, area: TextArea, x: Int, y: Int) -> Bool {
-  outer = design.printer.framed(area) else return false
-  inner = design.printer.pixels_of(area)
+  outer = area.framed_pixels(design.printer) else return false
+  inner = area.pixels(design.printer)
   outer.has(x, y) and not inner.has(x, y) and every other in design.text {
-    hole = design.printer.pixels_of(other)
+    hole = other.pixels(design.printer)
     inner.holds(hole) or not hole.overlaps(outer)
   }
 }

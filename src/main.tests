@@ -6,7 +6,9 @@ import server/scenarios {
 }
 import tasks
 import unix
+import ./lengths { Extent, Millimeters, Pitch }
 import ./pdf
+import ./printer { Dpi, Printer }
 
 const blank = `{"printer": {"dpi": 254, "min_line": 0.1}, "page": {"width": 1.2, "height": 2}}`
 
@@ -165,10 +167,10 @@ type Ornament = nothing | border | rosette
 
 // Returns what's written to standard error for the smallest ornament that has this pitch, before
 // the warning that it's too small.
-fn stderr_for(pitch: design.Pitch, dpi: design.Dpi, ornament: Ornament) -> Text {
+fn stderr_for(pitch: Pitch, dpi: Dpi, ornament: Ornament) -> Text {
   (size, side) = (pitch * 7, pitch * 30)
   write_file("fine.json", json.encode(Design {
-    printer: design.Printer { dpi, min_line: 0.001 },
+    printer: Printer { dpi, min_line: 0.001 },
     page: design.Page { width: side, height: side },
     lines: design.Lines { pitch, hairline: 0.001, gap: 0.001 },
     border: if ornament is :border {
@@ -210,7 +212,7 @@ test "any ornament warns under ten pixels to the pitch, and names the lowest dpi
 ) with scenarios {
   var enough = 72
   while microns * enough < 10 * 25_400 { enough += 1 }
-  (pitch, dpi) = (design.Millimeters.units(microns), max(enough - 1 - below, 72))
+  (pitch, dpi) = (Millimeters.units(microns), max(enough - 1 - below, 72))
   with_tool(() => {
     expect stderr_for(pitch, enough, ornament) == ""
     expect stderr_for(pitch, dpi, ornament)
@@ -432,18 +434,16 @@ table Girth | pitches: Int | microns: Int | is_enough: Bool {
   more      | 21           | 0            | true
 }
 
-fn Girth.at(self, pitch: design.Pitch) -> design.Extent {
-  pitch * @pitches + design.Millimeters.units(@microns)
-}
+fn Girth.at(self, pitch: Pitch) -> Extent { pitch * @pitches + Millimeters.units(@microns) }
 
 test "any design with lines warns once unless its border or a rosette reaches twenty pitches"
     with scenarios {
   (microns, length) = each((200, "4"), (1001, "20.02"))
-  pitch = design.Millimeters.units(microns)
+  pitch = Millimeters.units(microns)
   border: Girth? = each(none, :nearly, :just, :more)
   rosettes: List<Girth> = each([], [:nearly, :least], [:least, :just], [:more, :least])
   layout = Design {
-    printer: design.Printer { dpi: 72, min_line: 0.001 },
+    printer: Printer { dpi: 72, min_line: 0.001 },
     page: design.Page { width: pitch * 80, height: pitch * 80 },
     lines: design.Lines { pitch, hairline: 0.001, gap: 0 },
     border: border.map(girth => design.Border { margin: pitch * 3, width: girth.at(pitch) }),
@@ -566,7 +566,7 @@ Screen is Stderr {
 // Its corners' arcs have radii of 35 and 15, so they pass through whole millimeters, as the
 // rosettes' circles do.
 const ornate = Design {
-  printer: design.Printer { dpi: 2400, min_line: 0.05 },
+  printer: Printer { dpi: 2400, min_line: 0.05 },
   page: design.Page { width: 90, height: 80 },
   border: design.Border { margin: 3, width: 20 },
   rosettes: [
@@ -589,7 +589,7 @@ fn is_ornate_at(x: Int, y: Int) -> Bool {
   is_on_border or (x - 10).pow(2) + (y - 10).pow(2) < 100 or (x - 50).pow(2) + (y - 40).pow(2) < 100
 }
 
-fn mm(whole: Int) -> design.Millimeters { design.Millimeters.units(1000 * whole) }
+fn mm(whole: Int) -> Millimeters { Millimeters.units(1000 * whole) }
 
 test "wherever the emblem's area is, there's a warning just if none of it is in an ornament"
     with Stderr = Screen {} {

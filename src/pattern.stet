@@ -5,8 +5,9 @@
 import random { Rng }
 import sha256
 import ./band { Band, Edge }
-import ./design { Border, Design, Printer, Rosette }
+import ./design { Border, Design, Rosette }
 import ./geometry { between, pixel }
+import ./printer { Printer }
 import ./track { Track }
 import ./trig { half_turn, turn }
 

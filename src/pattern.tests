@@ -1,4 +1,5 @@
-import ./design { Lines, Page, Pitch }
+import ./design { Lines, Page }
+import ./lengths { Pitch }
 
 fn certificate(dpi: Int) -> Design {
   Design {

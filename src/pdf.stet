@@ -3,7 +3,7 @@
 // It has no date or file name in it, so the same pages always give the same bytes.
 import codec
 import gzip
-import ./design { Dpi }
+import ./printer { Dpi }
 import ./strip { Pixels, row_bytes }
 
 // The size of every page, in the printer's dots.

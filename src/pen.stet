@@ -41,7 +41,7 @@ pub fn Pen.new(design: Design, take emblem: Emblem? = none) -> Pen {
   claim design.printer.can_print(result.thin)
   claim every area in design.text {
     every x: Int, y: Int {
-      if design.printer.is_in_area(area, x, y) { result.reserves(x, y) }
+      if area.has_pixel(design.printer, x, y) { result.reserves(x, y) }
     }
   }
 
@@ -52,7 +52,7 @@ pub fn Pen.new(design: Design, take emblem: Emblem? = none) -> Pen {
     swelling: printer.pen_radius(max(design.lines.swell, design.lines.hairline)) - thin,
     emblem,
     page: design.page_pixels(),
-    reserved: design.text.map(area => printer.pixels_of(area)),
+    reserved: design.text.map(area => area.pixels(printer)),
     covers: design.rosettes.map(rosette => Cover {
       center: printer.point(rosette.x.units, rosette.y.units),
       radius: printer.subpixels(rosette.radius.units + design.lines.gap.units),

@@ -1,6 +1,7 @@
 import ./band { Edge }
-import ./design { Page, Printer, TextArea }
+import ./design { Page, TextArea }
 import ./geometry { Point }
+import ./printer { Printer }
 import ./track
 import ./trig { turn }
 

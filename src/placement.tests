@@ -1,6 +1,7 @@
-import ./design { Millimeters, Position, Printer, microns_per_inch }
 import ./geometry { pixel }
+import ./lengths { Millimeters, Position, microns_per_inch }
 import ./pattern
+import ./printer { Printer }
 import ./trig { quarter_turn, turn }
 
 const certificate = Design {

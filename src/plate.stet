@@ -39,7 +39,7 @@ pub fn Plate.new(
   claim design.printer.can_print(result.pen.thin)
   claim every area in design.text {
     every x: Int, y: Int {
-      if design.printer.is_in_area(area, x, y) { result.pen.reserves(x, y) }
+      if area.has_pixel(design.printer, x, y) { result.pen.reserves(x, y) }
     }
   }
 

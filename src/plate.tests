@@ -2,8 +2,10 @@ import random
 import ./band { Band }
 import ./chain { Chain }
 import ./geometry { Point, Stroke }
+import ./lengths { Millimeters, Pitch, microns_per_inch }
+import ./printer { Dpi, Printer }
 import ./trig
-import ./design { Area, Border, Edition, Lines, Page, Printer, Rosette, Ruling, TextArea }
+import ./design { Area, Border, Edition, Lines, Page, Rosette, Ruling, TextArea }
 import ./loupe
 import ./outline
 import ./plain
@@ -36,10 +38,10 @@ data Label { x: Tenths, y: Tenths, width: u8, height: u8 }
 // Text areas needn't begin or end on a pixel's edge.
 fn with_labels(edition: Edition, labels: [Label]) -> Design {
   text = labels.first_items(4).map(label => TextArea {
-    x: design.Millimeters.units(label.x * 97),
-    y: design.Millimeters.units(label.y * 97),
-    width: design.Millimeters.units(1000 + Int(label.width) * 31),
-    height: design.Millimeters.units(1000 + Int(label.height) * 31),
+    x: Millimeters.units(label.x * 97),
+    y: Millimeters.units(label.y * 97),
+    width: Millimeters.units(1000 + Int(label.width) * 31),
+    height: Millimeters.units(1000 + Int(label.height) * 31),
   })
 
   Design { ..small_design(edition), text }
@@ -115,7 +117,7 @@ test "strips of any height give the page that drawing everything at once does" (
 fn any_design(edition: Edition, edit rng: random.Rng) -> Design {
   pitch = rng.between(200, 200 << rng.below(7))
   [width, height] = [0, 0].map(_ => pitch * rng.between(25, 40)) else never
-  dpi = (rng.between(2, 30) * design.microns_per_inch / pitch).clamp(72, 12_800)
+  dpi = (rng.between(2, 30) * microns_per_inch / pitch).clamp(72, 12_800)
   swell = rng.between(2, pitch / 2)
   text = List.filled_by(rng.below(4), _ => {
     area = any_area(width, height, edit rng)
@@ -155,7 +157,7 @@ fn is_drawable(design: Design) -> Bool {
   design.flaw() is none | some(:border_at_edge) | some(:rosette_at_edge(_))
 }
 
-fn mm(microns: Int) -> design.Millimeters { design.Millimeters.units(microns) }
+fn mm(microns: Int) -> Millimeters { Millimeters.units(microns) }
 
 fn any_area(page_width: Int, page_height: Int, edit rng: random.Rng) -> Area {
   (width, height) = (rng.between(1000, page_width), rng.between(1000, page_height / 2))
@@ -186,7 +188,7 @@ test "any design gets the plain version's bits, and none in its text" (
   page = plate.printed()
   expect page.bytes
     == plain.drawn(plain.strokes(number, design, plate.pen), plate.width, 0, plate.height)
-  for area in design.text.map(area => design.printer.pixels_of(area)) {
+  for area in design.text.map(area => area.pixels(design.printer)) {
     for y in area.top..area.bottom {
       for x in area.left..area.right { expect not page.has_ink(x, y) }
     }
@@ -222,9 +224,7 @@ test "frames add the plain version's ink to the page without them, and none in i
 
   page = Plate.new(number, design, rows, checkered(squares, design)).printed()
   expect page.bytes == expected.bytes
-  for area in design.text {
-    expect page.ink_in(design.printer.pixels_of(area)).is_empty()
-  }
+  for area in design.text { expect page.ink_in(area.pixels(design.printer)).is_empty() }
 }
 
 // Draws text areas on a blank page of 16 by 10 pixels, where the printer's minimum is two.
@@ -321,7 +321,7 @@ test "so it does next to text and over an emblem, where strokes are filed in oth
   design = any_design(edition, edit rng)
   plate = Plate.new(number, design, rows, any_emblem(design, edit rng))
   all = plain.strokes(number, design, plate.pen)
-  edges = design.text.map(area => design.printer.pixels_of(area).top) + [rng.below(plate.height)]
+  edges = design.text.map(area => area.pixels(design.printer).top) + [rng.below(plate.height)]
   for index in edges.map(row => row / rows) {
     strip = Rect { left: 0, top: index * rows, right: plate.width, bottom: (index + 1) * rows }
     pieces = plate.traced(index)
@@ -448,7 +448,7 @@ fn windows(design: Design, strokes: [Stroke], edit rng: random.Rng) -> List<Rect
   ends = strokes.filter(stroke => not starts.has((stroke.to.x, stroke.to.y)))
   var chosen =
     [strokes, strokes, ends[..], ends[..]].filter_map(some_strokes => rng.choice(some_strokes))
-  for area in design.text.map(area => design.printer.pixels_of(area)) {
+  for area in design.text.map(area => area.pixels(design.printer)) {
     if rng.choice(ends.filter(end => end.bounds().grown(2).overlaps(area))) is some(end) {
       chosen.push(end)
     }
@@ -529,7 +529,7 @@ test "a border at the page's edge is refused, and a pixel further in its outline
 
 // Returns a design whose one ornament is this many microns from an edge of the page, or from all
 // four, and whose lines are about as wide as its pitch allows.
-fn design_at_edge(dpi: design.Dpi, inset: Int, edit rng: random.Rng) -> Design {
+fn design_at_edge(dpi: Dpi, inset: Int, edit rng: random.Rng) -> Design {
   pitch = rng.between(200, 200 << rng.below(7))
   [width, height] = [0, 0].map(_ => pitch * rng.between(30, 40)) else never
   radius = rng.between(7 * pitch, 10 * pitch)
@@ -560,7 +560,7 @@ test "in any design that's accepted, the widest pen is on the page all along eve
 ) {
   var rng = random.new(seed)
   dpi = min(rng.between(72, 72 << rng.below(9)), 12_800)
-  design = design_at_edge(dpi, rng.below(2) * rng.below(design.microns_per_inch / dpi), edit rng)
+  design = design_at_edge(dpi, rng.below(2) * rng.below(microns_per_inch / dpi), edit rng)
   if design.flaw() is not none { return }
 
   (printer, page) = (design.printer, design.page)
@@ -582,9 +582,9 @@ test "in any design that's accepted, the widest pen is on the page all along eve
   }
 }
 
-test "an ornament that's a pixel from the edge is always accepted" (dpi: design.Dpi, seed: u32) {
+test "an ornament that's a pixel from the edge is always accepted" (dpi: Dpi, seed: u32) {
   var rng = random.new(seed)
-  expect design_at_edge(dpi, design.microns_per_inch.ceil_div(dpi), edit rng).flaw() is none
+  expect design_at_edge(dpi, microns_per_inch.ceil_div(dpi), edit rng).flaw() is none
 }
 
 // Checks that a lobe has ink at the end of every stroke, except around the crossings at which it
@@ -714,7 +714,7 @@ fn check_first_lobe(pen: Pen, weave: Weave, band: Band, width: Size) {
 // Chooses each design that's at the limits of size, pitch, line width and resolution. Whole pages
 // this large are too slow to test, but each band's lobes are much alike.
 fn each_limit(edition: Edition) -> Design {
-  pitch: design.Pitch = each(0.2, 20)
+  pitch: Pitch = each(0.2, 20)
   (is_large, is_thick) = (each(false, true), each(false, true))
   swell = if is_thick { pitch.div(2, :down) - 0.001 } else { 0.002 }
   limits = Design {
@@ -825,11 +825,11 @@ test "at those limits, a text area that's put on a line gets none of its ink" {
     crossing = Weave.new(band, 1).crossings.get(1)
     point = band.point(0, crossing?.phase else trig.half_turn)
     [x, y] = [point.x, point.y].map(at => {
-      mm(max(at * design.microns_per_inch / (printer.dpi * geometry.pixel) - 500, 0))
+      mm(max(at * microns_per_inch / (printer.dpi * geometry.pixel) - 500, 0))
     }) else never
 
     labeled = Design { ..limits, text: [TextArea { x, y, width: 1, height: 1 }] }
-    area = printer.pixels_of(labeled.text[0])
+    area = labeled.text[0].pixels(printer)
     columns = Rect { ..area, top: 0, bottom: 1 }
     expect not row_of_first_lobe(limits, band, point.y / geometry.pixel).ink_in(columns).is_empty()
     for row in [area.top, point.y / geometry.pixel, area.bottom - 1] {

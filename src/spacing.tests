@@ -1,10 +1,11 @@
 import random
 import ./course { Course }
-import ./design { Area, Design, Lines, Page, Printer, Rosette }
+import ./design { Area, Design, Lines, Page, Rosette }
 import ./emblem { Emblem }
 import ./loupe
 import ./pattern
 import ./pgm { Picture }
+import ./printer { Printer }
 
 // Its lines swell almost as far as they may, so many of its crossings are crowded.
 const crowded = Design {

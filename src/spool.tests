@@ -1,7 +1,8 @@
 import system { FakeDisk }
-import ./design { Page, Printer, Rosette }
+import ./design { Page, Rosette }
 import ./plain
 import ./pen { Pen }
+import ./printer { Printer }
 
 const seal = Design {
   printer: Printer { dpi: 100, min_line: 0.1 },

@@ -1,8 +1,9 @@
 import random
-import ./design { Design, Page, Printer }
+import ./design { Design, Page }
 import ./geometry { Stroke, pixel }
 import ./loupe
 import ./pen { Pen }
+import ./printer { Printer }
 
 const blank = Design {
   printer: Printer { dpi: 254, min_line: 0.001 },

@@ -1,10 +1,11 @@
 import random
-import ./design { Area, Border, Design, Edition, Lines, Page, Printer, Rosette }
+import ./design { Area, Border, Design, Edition, Lines, Page, Rosette }
 import ./emblem { Emblem }
 import ./geometry { Point }
 import ./pattern
 import ./pgm { Picture }
 import ./plain
+import ./printer { Printer }
 
 fn sample_design(is_border: Bool) -> Design {
   Design {
