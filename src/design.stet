@@ -171,46 +171,6 @@ fn Design.fits(
     and @printer.subpixels(end.units - inset) + reach <= @printer.pixels(side) * pixel
 }
 
-// With fewer pixels than this to the pitch, lines run together.
-const min_pitch_pixels = 10
-
-// Returns the lowest resolution that would do, if the linework is too fine for the printer's.
-pub fn Design.dpi_needed(self) -> Int? {
-  claim (result is none)
-    == ((@border is none and @rosettes.is_empty()) or @lines.is_resolved_at(@printer.dpi))
-  claim if result is some(needed) {
-    every dpi: Int { @lines.is_resolved_at(dpi) == (dpi >= needed) }
-  }
-
-  // A printer can be given it.
-  claim if result is some(needed) { 72 <= needed <= 12_800 }
-
-  needed = (min_pitch_pixels * microns_per_inch).ceil_div(@lines.pitch.units)
-  if @has_lines() and @printer.dpi < needed { needed } else { none }
-}
-
-// Whether the pitch is at least ten pixels, with no rounding.
-spec fn Lines.is_resolved_at(self, dpi: Int) -> Bool { @pitch.units * dpi >= 10 * 25_400 }
-
-fn Design.has_lines(self) -> Bool { @border is not none or not @rosettes.is_empty() }
-
-// An ornament of fewer pitches than this has too few patterns to give each number its own.
-const distinct_pitches = 20
-
-// Returns the border's width or rosette's radius that would do, if every ornament is too small.
-pub fn Design.size_needed(self) -> Millimeters? {
-  claim (result is none)
-    == ((@border is none and @rosettes.is_empty())
-      or (@border is some(border) and border.width.units >= 20 * @lines.pitch.units)
-      or any rosette in @rosettes { rosette.radius.units >= 20 * @lines.pitch.units })
-  claim if result is some(needed) { needed.units == 20 * @lines.pitch.units }
-
-  needed = @lines.pitch * distinct_pitches
-  is_reached = (@border is some(border) and border.width >= needed)
-    or @rosettes.any(rosette => rosette.radius >= needed)
-  if @has_lines() and not is_reached { needed } else { none }
-}
-
 // Returns the microns that are left between two bands, for a line's width and a gap. It depends on
 // nothing but the pitch, so that another printer or other line widths give the same curves.
 pub fn Lines.room(self) -> Int { @pitch.units / 2 }

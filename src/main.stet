@@ -10,11 +10,11 @@ import ./cutter { StripRows }
 import ./design { Design }
 import ./emblem { Emblem }
 import ./pgm
-import ./placement
 import ./plate { Plate }
 import ./register
 import ./spool { Format, Spool }
 import ./strip
+import ./warnings
 
 // All ink is drawn by `Plate.draw`, so its claims cover every stroke and every frame.
 claim never uses strip.Strip.draw except [Plate.draw]
@@ -144,26 +144,10 @@ fn quit_early(queue: sockets.SignalQueue, reason: Str) {
   }
 }
 
-// These designs aren't refused, since a coarse proof is useful and issued pages have to reprint.
+// The pages are drawn even if these can't be written.
 fn warn_about(design: Design) {
-  if design.dpi_needed() is some(dpi) {
-    warn("the pitch is too fine for this printer, so lines may run together below {dpi} dpi")
-  }
-
-  if design.size_needed() is some(size) {
-    warn(
-      "the linework is too small, so two numbers may look alike unless the border's width or a "
-        + "rosette's radius is at least {size.text().without_trailing_zeros()} mm"
-    )
-  }
-
-  if design.emblem is some(area) and not placement.is_over_lines(area, design) {
-    warn("there are no lines in the emblem's area, so it won't show")
-  }
+  for warning in warnings.about(design) { io.print_error("guilloche: warning: {warning}") }
 }
-
-// The pages are drawn even if this can't be written.
-fn warn(message: Str) { io.print_error("guilloche: warning: {message}") }
 
 // A pipe or a device has nothing to clean up, and a write that's stuck on one can't be canceled.
 fn is_save(out: Path?) -> Bool {

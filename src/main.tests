@@ -438,7 +438,7 @@ fn Girth.at(self, pitch: Pitch) -> Extent { pitch * @pitches + Millimeters.units
 
 test "any design with lines warns once unless its border or a rosette reaches twenty pitches"
     with scenarios {
-  (microns, length) = each((200, "4"), (1001, "20.02"))
+  (microns, dpi, length) = each((200, 1270, "4"), (1001, 254, "20.02"))
   pitch = Millimeters.units(microns)
   border: Girth? = each(none, :nearly, :just, :more)
   rosettes: List<Girth> = each([], [:nearly, :least], [:least, :just], [:more, :least])
@@ -460,7 +460,7 @@ test "any design with lines warns once unless its border or a rosette reaches tw
     write_file("d.json", json.encode(layout))
     write_file("r.txt", "A\nB\n")
     expect run_command("--register r.txt -d d.json -o page")
-      == CommandResult { stderr: (layout.dpi_needed().map(warning) else "") + expected }
+      == CommandResult { stderr: (if girths.is_empty() { "" } else { warning(dpi) }) + expected }
     expect read_file_bytes("page") is not none
   })
 }
