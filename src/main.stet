@@ -9,6 +9,7 @@ import unix
 import ./cutter { StripRows }
 import ./design { Design }
 import ./emblem { Emblem }
+import ./flaws
 import ./pgm
 import ./plate { Plate }
 import ./register
@@ -80,7 +81,7 @@ fn read_numbers(options: Options, out: Path?) -> List<Text> {
 
 fn read_design(path: Path, out: Path?) -> Design {
   source = read_input(path, out)
-  design.parse(source) catch e { fail Failure.bad_input("{path}: {e}") }
+  flaws.parse_design(source) catch e { fail Failure.bad_input("{path}: {e}") }
 }
 
 // An emblem that was left out by mistake would be easy to miss, so both halves have to be there.

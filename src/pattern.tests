@@ -1,4 +1,5 @@
 import ./design { Lines, Page }
+import ./flaws
 import ./lengths { Pitch }
 
 fn certificate(dpi: Int) -> Design {
@@ -62,7 +63,7 @@ fn check_ornament(number: Str, pitch: Pitch, pitches: Pitches, is_border: Bool) 
     rosettes: if is_border { [] } else { [Rosette { x: 1000, y: 1000, radius: size }] },
   }
 
-  expect design.flaw() is none
+  expect flaws.find(design) is none
   (low, high) = if is_border { (size.units * 3 / 4, size.units * 7 / 4) } else { (0, size.units) }
   check_rings(bands(number, design), design.printer.subpixels(low), design.printer.subpixels(high))
 }

@@ -1,6 +1,7 @@
 import random
 import ./band { Band }
 import ./chain { Chain }
+import ./flaws
 import ./geometry { Point, Stroke }
 import ./lengths { Millimeters, Pitch, microns_per_inch }
 import ./printer { Dpi, Printer }
@@ -154,7 +155,7 @@ fn any_design(edition: Edition, edit rng: random.Rng) -> Design {
 // The command refuses an ornament that the page's edge could cut, which is the last flaw that it
 // looks for. These tests draw such designs too, since they try the pen at that edge.
 fn is_drawable(design: Design) -> Bool {
-  design.flaw() is none | some(:border_at_edge) | some(:rosette_at_edge(_))
+  flaws.find(design) is none | some(:border_at_edge) | some(:rosette_at_edge(_))
 }
 
 fn mm(microns: Int) -> Millimeters { Millimeters.units(microns) }
@@ -235,7 +236,7 @@ fn picture_of(text: List<TextArea>) -> Text {
     text,
   }
 
-  expect design.flaw() is none
+  expect flaws.find(design) is none
   page = Plate.new("A-1", design, 3).printed()
   List
     .filled_by(page.height, y => {
@@ -513,10 +514,10 @@ test "a border at the page's edge is refused, and a pixel further in its outline
     border: Border { margin: 0, width: 20 },
   }
 
-  expect design.flaw() is some(:border_at_edge)
+  expect flaws.find(design) is some(:border_at_edge)
 
   design.border = Border { margin: 0.353, width: 20 }
-  expect design.flaw() is none
+  expect flaws.find(design) is none
   outermost = pattern.bands("{each(0..3)}", design).last() else never
   var strokes = List<Stroke>()
   for slot in 0..outermost.slots {
@@ -561,7 +562,7 @@ test "in any design that's accepted, the widest pen is on the page all along eve
   var rng = random.new(seed)
   dpi = min(rng.between(72, 72 << rng.below(9)), 12_800)
   design = design_at_edge(dpi, rng.below(2) * rng.below(microns_per_inch / dpi), edit rng)
-  if design.flaw() is not none { return }
+  if flaws.find(design) is not none { return }
 
   (printer, page) = (design.printer, design.page)
   sheet = Rect {
@@ -584,7 +585,7 @@ test "in any design that's accepted, the widest pen is on the page all along eve
 
 test "an ornament that's a pixel from the edge is always accepted" (dpi: Dpi, seed: u32) {
   var rng = random.new(seed)
-  expect design_at_edge(dpi, microns_per_inch.ceil_div(dpi), edit rng).flaw() is none
+  expect flaws.find(design_at_edge(dpi, microns_per_inch.ceil_div(dpi), edit rng)) is none
 }
 
 // Checks that a lobe has ink at the end of every stroke, except around the crossings at which it
@@ -633,7 +634,7 @@ test "with a gap and an emblem, the pen goes all the way around, and only lifts 
   middle = Rosette { x: page.width.div(2, :down), y: page.height.div(2, :down), radius: pitch * 11 }
   design.rosettes = if is_border { [] } else { [middle] }
   design.page = Page { width: page.width + pitch * 2, height: page.height + pitch * 2 }
-  expect design.flaw() is none
+  expect flaws.find(design) is none
 
   plate = Plate.new(number, design, rows, any_emblem(design, edit rng))
   printed = plate.printed()
@@ -915,7 +916,7 @@ test "in edition 2, the lines at a crossing that has room for its gap never touc
 ) {
   var rng = random.new(seed)
   design = woven_design(edit rng)
-  expect design.flaw() is none
+  expect flaws.find(design) is none
   plate =
     Plate.new(number, design, 4096, if has_emblem { speckled(design, edit rng) } else { none })
   gap = design.printer.clearance(design.lines.gap)
