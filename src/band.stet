@@ -46,6 +46,9 @@ pub data Band {
   step: Int where 0 < it <= turn,  // the longest phase that may be traced as one straight stroke
 }
 
+// A range of phases.
+pub data Span { start: Int, end: Int }
+
 // Returns how far around the track a lobe has come at this phase, where `turn` is one slot.
 pub fn Band.advance(self, phase: Int) -> Int {
   @strands * phase - trig.scale(@curl, trig.sin(phase))

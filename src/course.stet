@@ -3,13 +3,13 @@
 // Strokes end at fixed phases, a step apart, so that moving one end of a stretch doesn't shift all
 // the rest. What depends on those phases alone is worked out once, for all the lobes.
 import cpu/simd512
-import ./band { Band }
+import ./band { Band, Span }
 import ./dots { Dot, Link }
 import ./exact { Dividend }
 import ./pen { Pen }
 import ./points { Count, Places, lanes, max_points, room }
 import ./trig
-import ./weave { Span, Stretches }
+import ./weave { Stretches }
 
 pub type Course {
   pub readonly band: Band,

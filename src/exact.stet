@@ -2,7 +2,8 @@
 //
 // An F64 holds every integer under 2^53. These functions take such integers, and give exactly what
 // integer arithmetic would, within the bounds that each states. Those bounds are kept by the types
-// of Band, Track, Pen and Emblem, and by checks in `Strip.find_bounds` and `Weave.add_breaks`.
+// of Band, Track, Pen and Emblem, and by checks in `Strip.find_bounds` and
+// `first_edition.add_breaks`.
 part proofs/exact
 
 pub const max_dividend = 1 << 47

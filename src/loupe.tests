@@ -1,11 +1,11 @@
 // Looks closely at the ink around a break. It goes by the strokes that the pen draws, and knows
 // nothing of how the break was found.
-import ./band { Band }
+import ./band { Band, Span }
 import ./course { Course }
+import ./crossings { Crossings }
 import ./geometry { Point, Rect, Stroke, between, pixel }
 import ./pen { Pen }
 import ./plain
-import ./weave { Span, Weave }
 
 // One side of a crossing.
 pub type View {
@@ -23,9 +23,9 @@ pub type View {
 // Looks at the start or the end of a stretch. It's none if the course lacks the upper line's lobe.
 pub fn look(pen: Pen, course: Course, slot: Int, stretch: Int, is_start: Bool) -> View? {
   band = course.band
-  weave = Weave.new(band, 1)
-  under = weave.crossing(band, 2 * stretch + if is_start { 0 } else { 2 }).phase
-  over = weave.crossings[2 * stretch + 1].phase
+  crossings = Crossings.new(band)
+  under = crossings.at(2 * stretch + if is_start { 0 } else { 2 }).phase
+  over = crossings.at(2 * stretch + 1).phase
   span = course.stretches.get(slot, stretch)
   lower = traced(pen, band, slot, span)
   choices = List.filled_by(24, i => {
@@ -33,8 +33,8 @@ pub fn look(pen: Pen, course: Course, slot: Int, stretch: Int, is_start: Bool) -
     if is_start { Span { ..span, start: phase } } else { Span { ..span, end: phase } }
   })
 
-  (upper_slot, upper) = try stretch_over(course, weave, band.point(slot, under))
-  [start, end] = [0, 2].map(n => weave.crossing(band, 2 * upper + n).phase) else never
+  (upper_slot, upper) = try stretch_over(course, crossings, band.point(slot, under))
+  [start, end] = [0, 2].map(n => crossings.at(2 * upper + n).phase) else never
   View {
     pen,
     band,
@@ -55,10 +55,10 @@ fn traced(pen: Pen, band: Band, slot: Int, span: Span) -> List<Stroke> {
 }
 
 // Searches for the stretch that goes over at this point, and returns its slot and its index.
-fn stretch_over(course: Course, weave: Weave, point: Point) -> (Int, Int)? {
+fn stretch_over(course: Course, crossings: Crossings, point: Point) -> (Int, Int)? {
   for slot in 0..course.stretches.lobes {
     for i in 0..course.stretches.per_lobe {
-      over = course.band.point(slot, weave.crossings[2 * i + 1].phase)
+      over = course.band.point(slot, crossings.at(2 * i + 1).phase)
       if (over.x - point.x).abs() + (over.y - point.y).abs() < 32 { return (slot, i) }
     }
   }

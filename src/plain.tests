@@ -1,20 +1,20 @@
 // The plain version, which works on one point and one stroke at a time, in integers. The program
 // has to give exactly its bits. The editions differ only in where their breaks are, so it takes the
 // second's from the program, and loupe.tests judges those.
-import ./band { Band }
+import ./band { Band, Span }
+import ./crossings { Crossing, Crossings }
 import ./design { Design, TextArea }
 import ./geometry { Point, Rect, Stroke, between, pixel }
 import ./pattern
 import ./pen { Pen }
 import ./trig { turn }
-import ./weave { Crossing, Span, Stretches, Weave }
+import ./weave { Stretches, Weave }
 
 // Returns every stroke of a certificate.
 pub fn strokes(number: Str, design: Design, pen: Pen) -> List<Stroke> {
   var all = List<Stroke>()
   for band in pattern.bands(number, design) {
-    weave = Weave.new(band, design.printer.clearance(design.lines.gap), design.edition)
-    for slot, spans in lobes(weave, pen, band, 0, band.slots) {
+    for slot, spans in lobes(Weave.new(design), pen, band, 0, band.slots) {
       for span in spans { pen.trace(band, slot, span.start, span.end, edit all) }
     }
   }
@@ -139,8 +139,13 @@ pub fn spelled_out(packed: Stretches) -> List<Span> {
 
 // Returns the stretches of each of some consecutive lobes.
 pub fn lobes(weave: Weave, pen: Pen, band: Band, first_slot: Int, count: Size) -> List<List<Span>> {
-  if weave.edition == 1 or weave.crossings.is_empty() {
-    return List.filled_by(count, i => stretches(weave, pen, band, first_slot + i))
+  crossings = Crossings.new(band)
+  if weave.gap == 0 or crossings.per_lobe() == 0 {
+    return List.filled_by(count, _ => [Span { start: 0, end: turn }])
+  }
+
+  if weave.edition == 1 {
+    return List.filled_by(count, i => stretches(crossings, weave.gap, pen, band, first_slot + i))
   }
 
   found = weave.stretches(pen, band, first_slot, count)
@@ -149,12 +154,10 @@ pub fn lobes(weave: Weave, pen: Pen, band: Band, first_slot: Int, count: Size) -
 
 // Returns the first edition's unbroken stretches that begin in this lobe. The last runs on into the
 // next lobe.
-pub fn stretches(weave: Weave, pen: Pen, band: Band, slot: Int) -> List<Span> {
-  if weave.crossings.is_empty() { return [Span { start: 0, end: turn }] }
-
-  var found = List<Span>(), previous = break_at(weave, pen, band, slot, 0)
-  for index in 2..=weave.crossings.size by 2 {
-    next = break_at(weave, pen, band, slot, index)
+fn stretches(crossings: Crossings, gap: Int, pen: Pen, band: Band, slot: Int) -> List<Span> {
+  var found = List<Span>(), previous = break_at(crossings, gap, pen, band, slot, 0)
+  for index in 2..=crossings.per_lobe() by 2 {
+    next = break_at(crossings, gap, pen, band, slot, index)
     found.push(Span { start: previous.end, end: next.start })
     previous = next
   }
@@ -167,9 +170,9 @@ pub fn stretches(weave: Weave, pen: Pen, band: Band, slot: Int) -> List<Span> {
 const upper_ends = [-8, -3, -1, 1, 3, 8, 16]
 
 // Returns the phases for which the pen is lifted, to pass under the other strand.
-fn break_at(weave: Weave, pen: Pen, band: Band, slot: Int, index: Int) -> Span {
-  Crossing { phase, ahead } = weave.crossing(band, index)
-  (before, after) = (weave.crossing(band, index - 1).phase, weave.crossing(band, index + 1).phase)
+fn break_at(crossings: Crossings, gap: Int, pen: Pen, band: Band, slot: Int, index: Int) -> Span {
+  Crossing { phase, ahead } = crossings.at(index)
+  (before, after) = (crossings.at(index - 1).phase, crossings.at(index + 1).phase)
   upper_slot = (slot + ahead).floor_mod(band.slots)
 
   // These strokes cover the upper strand and the gap on each side of it.
@@ -178,7 +181,7 @@ fn break_at(weave: Weave, pen: Pen, band: Band, slot: Int, index: Int) -> Span {
   for i, edit stroke in upper {
     neighbor = if upper_ends[i] < 0 { before } else { after }
     to = band.point(upper_slot, -between(phase, neighbor, upper_ends[i].abs(), 16))
-    stroke = Stroke { from, to, radius: max(pen.radius_at(from), pen.radius_at(to)) + weave.gap }
+    stroke = Stroke { from, to, radius: max(pen.radius_at(from), pen.radius_at(to)) + gap }
     from = to
   }
 

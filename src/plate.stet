@@ -47,8 +47,8 @@ pub fn Plate.new(
   claim result.bars == framing.bars(design)
 
   pen = Pen.new(design, emblem)
+  weave = Weave.new(design)
   bands = parallel.map(pattern.bands(number, design), band => {
-    weave = Weave.new(band, design.printer.clearance(design.lines.gap), design.edition)
     course = Course.new(band, weave.stretches(pen, band, 0, band.slots))
     filing = cutter.file(pen, course, strip_rows)
     (course, filing)

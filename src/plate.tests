@@ -1,5 +1,7 @@
 import random
-import ./band { Band }
+import ./band { Band, Span }
+import ./crossings { Crossings }
+import ./first_edition
 import ./chain { Chain }
 import ./flaws
 import ./geometry { Point, Stroke }
@@ -12,7 +14,6 @@ import ./outline
 import ./plain
 import ./pgm { Picture }
 import ./strip { Tray, row_bytes }
-import ./weave { Span }
 
 // At 254 dpi, a millimeter is ten pixels, and so the printer's minimum is three.
 fn small_design(edition: Edition) -> Design {
@@ -590,7 +591,13 @@ test "an ornament that's a pixel from the edge is always accepted" (dpi: Dpi, se
 
 // Checks that a lobe has ink at the end of every stroke, except around the crossings at which it
 // goes under. A break reaches three quarters of the way to the next crossing at the most.
-fn check_lobe_is_printed(page: Bitmap, course: Course, weave: Weave, slot: Int) {
+fn check_lobe_is_printed(
+  page: Bitmap,
+  course: Course,
+  weave: Weave,
+  crossings: Crossings,
+  slot: Int,
+) {
   band = course.band
   spans = List.filled_by(course.stretches.per_lobe, i => course.stretches.get(slot, i))
   for span in spans {
@@ -602,14 +609,14 @@ fn check_lobe_is_printed(page: Bitmap, course: Course, weave: Weave, slot: Int) 
     expect page.has_ink_at(band.point(slot, span.end))
   }
 
-  if weave.crossings.is_empty() {
+  if weave.gap == 0 or crossings.per_lobe() == 0 {
     expect spans == [Span { start: 0, end: trig.turn }]
     return
   }
 
-  expect 2 * spans.size == weave.crossings.size
+  expect 2 * spans.size == crossings.per_lobe()
   for i, span in spans {
-    [under, over, next] = [0, 1, 2].map(n => weave.crossing(band, 2 * i + n).phase) else never
+    [under, over, next] = [0, 1, 2].map(n => crossings.at(2 * i + n).phase) else never
     expect under < span.start <= geometry.between(under, over, 3, 4)
     expect geometry.between(next, over, 3, 4) <= span.end < next
   }
@@ -640,8 +647,10 @@ test "with a gap and an emblem, the pen goes all the way around, and only lifts 
   printed = plate.printed()
   expect plate.bands.size >= 3
   for (course, _) in plate.bands {
-    weave = Weave.new(course.band, design.printer.clearance(design.lines.gap), design.edition)
-    for slot in 0..course.band.slots { check_lobe_is_printed(printed, course, weave, slot) }
+    (weave, crossings) = (Weave.new(design), Crossings.new(course.band))
+    for slot in 0..course.band.slots {
+      check_lobe_is_printed(printed, course, weave, crossings, slot)
+    }
   }
 }
 
@@ -744,7 +753,7 @@ test "the arithmetic fits at the limits of size, pitch and resolution" {
   bands = pattern.bands("A-1", limits)
   var strokes = List<Stroke>()
   for band in bands.first_items(3) + bands.last_items(3) {
-    weave = Weave.new(band, limits.printer.clearance(limits.lines.gap), limits.edition)
+    weave = Weave.new(limits)
     for slot in [band.slots / 8, band.slots - 1] {
       stretches = plain.lobes(weave, pen, band, slot, 1)[0]
       expect plain.spelled_out(weave.stretches(pen, band, slot, 1)) == stretches
@@ -780,16 +789,16 @@ test "no stroke comes near the limits that are checked as it runs" (number: Text
   }
 
   for band in pattern.bands(number, design) {
-    (slot, crossings) = (rng.below(band.slots), Weave.new(band, 1))
+    (slot, crossings) = (rng.below(band.slots), Crossings.new(band))
     for phase in 0..trig.turn by band.step {
       expect apart(band, slot, phase, phase + band.step) < outline.max_stroke / 4
     }
 
-    for i in 0..crossings.crossings.size {
-      (phase, next) = (crossings.crossing(band, i).phase, crossings.crossing(band, i + 1).phase)
+    for i in 0..crossings.per_lobe() {
+      (phase, next) = (crossings.at(i).phase, crossings.at(i + 1).phase)
       middle = (phase + next) / 2
       expect max(apart(band, slot, phase, middle), apart(band, slot, middle, next))
-        < weave.max_upper_stroke / 2
+        < first_edition.max_upper_stroke / 2
     }
   }
 }
@@ -802,7 +811,7 @@ fn apart(band: Band, slot: Int, phase: Int, other: Int) -> Int {
 // Draws one row of a band's first lobe, and checks it against the plain version's.
 fn row_of_first_lobe(design: Design, band: Band, row: Size) -> Bitmap {
   (pen, width) = (gray_pen(design), design.printer.pixels(design.page.width))
-  weave = Weave.new(band, design.printer.clearance(design.lines.gap), design.edition)
+  weave = Weave.new(design)
   course = Course.new(band, weave.stretches(pen, band, 0, 1))
   var strip = Strip.new(width, row, row + 1), tracer = Tracer.new()
   tracer.draw(pen, course, cutter.file(pen, course, 1).pieces_in(row), edit strip, () => {})
@@ -823,8 +832,9 @@ test "at those limits, a text area that's put on a line gets none of its ink" {
   bands = pattern.bands("A-1", limits)
   for band in bands.last_items(4).first_items(3) {
     // The line goes over at its second crossing, so it has ink there until the text comes.
-    crossing = Weave.new(band, 1).crossings.get(1)
-    point = band.point(0, crossing?.phase else trig.half_turn)
+    crossings = Crossings.new(band)
+    phase = if crossings.per_lobe() > 0 { crossings.at(1).phase } else { trig.half_turn }
+    point = band.point(0, phase)
     [x, y] = [point.x, point.y].map(at => {
       mm(max(at * microns_per_inch / (printer.dpi * geometry.pixel) - 500, 0))
     }) else never
@@ -946,7 +956,7 @@ test "edition 2 leaves the gap at the limits of size, pitch and resolution too" 
   for band in [bands[1], bands[bands.size - 2]] {
     // These are enough lobes to hold the lines that go over the middle one.
     lobes = min(4 * band.strands + 9, band.slots)
-    course = Course.new(band, Weave.new(band, gap, 2).stretches(pen, band, 0, lobes))
+    course = Course.new(band, Weave.new(limits).stretches(pen, band, 0, lobes))
     for i in 0..2 * course.stretches.per_lobe {
       view = loupe.look(pen, course, lobes / 2, i / 2, i % 2 == 0) else panic("there are enough")
       view.check_gap(gap)

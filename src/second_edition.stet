@@ -3,11 +3,21 @@
 // A stroke's width is read from the emblem at its ends, so moving a break also reshapes the stroke
 // that ends there, and that may be near a line that goes under. So the breaks are found roughly at
 // first, and then moved in rounds until none has to move.
-import ./band { Band }
+import ./band { Band, Span }
+import ./crossings { Crossings }
 import ./geometry { between, pixel }
 import ./pen { Pen }
 import ./taper { Disc, Taper }
-import ./weave { NarrowSpan, Span, Weave }
+import ./trig { turn }
+
+// A stretch's span, in half the memory.
+pub data NarrowSpan { start: u32 where it <= 2 * turn, end: u32 where it <= 2 * turn }
+
+fn NarrowSpan.new(span: Span) -> NarrowSpan {
+  NarrowSpan { start: u32(span.start), end: u32(span.end) }
+}
+
+pub fn NarrowSpan.span(self) -> Span { Span { start: @start, end: @end } }
 
 // What a stretch has in common with the same one of every other lobe.
 type Arch {
@@ -21,8 +31,8 @@ type Arch {
 // The stretch that goes over a break. Its lobe starts `ahead` slots after the lower one's.
 type Upper { ahead: Int, index: Int }
 
-fn Arch.new(weave: Weave, band: Band, index: Int) -> Arch {
-  [before, over, after] = [0, 1, 2].map(n => weave.crossing(band, 2 * index + n).phase) else never
+fn Arch.new(crossings: Crossings, band: Band, index: Int) -> Arch {
+  [before, over, after] = [0, 1, 2].map(n => crossings.at(2 * index + n).phase) else never
   Arch {
     whole: Span { start: before, end: after },
     least: Span { start: between(before, over, 3, 4), end: between(after, over, 3, 4) },
@@ -30,16 +40,16 @@ fn Arch.new(weave: Weave, band: Band, index: Int) -> Arch {
       start: max((before + over) / 2 / band.step * band.step, before),
       end: min(((over + after) / 2).round_up(band.step), after),
     },
-    over_start: Upper(weave, band, 2 * index),
-    over_end: Upper(weave, band, 2 * index + 2),
+    over_start: Upper(crossings, band, 2 * index),
+    over_end: Upper(crossings, band, 2 * index + 2),
   }
 }
 
 // The other strand is at the opposite phase, which is in an earlier lobe.
-fn Upper.new(weave: Weave, band: Band, crossing: Int) -> Upper {
-  (mirrored, size) = (-1 - crossing, weave.crossings.size)
+fn Upper.new(crossings: Crossings, band: Band, crossing: Int) -> Upper {
+  (mirrored, size) = (-1 - crossing, crossings.per_lobe())
   Upper {
-    ahead: weave.crossing(band, crossing).ahead + mirrored.floor_div(size) * band.strands,
+    ahead: crossings.at(crossing).ahead + mirrored.floor_div(size) * band.strands,
     index: mirrored.floor_mod(size) / 2,
   }
 }
@@ -50,16 +60,17 @@ const shortening_rounds = 8
 
 // Returns the stretches that begin in some consecutive lobes, a lobe at a time. If that's not the
 // whole band, a break under a line from another lobe only goes by that line's middle.
-pub fn settle(
-  weave: Weave,
+pub fn stretches(
+  crossings: Crossings,
+  gap: Int,
   pen: Pen,
   band: Band,
   first_slot: Int,
   lobes: Size,
 ) -> List<NarrowSpan> {
-  per_lobe = weave.crossings.size / 2
-  arches = List.filled_by(per_lobe, i => Arch(weave, band, i))
-  var gauge = Gauge { pen, band, gap: weave.gap }
+  per_lobe = crossings.per_lobe() / 2
+  arches = List.filled_by(per_lobe, i => Arch(crossings, band, i))
+  var gauge = Gauge { pen, band, gap }
 
   // Only the upper line's middle counts at first. Where two strands cross twice running, the rest
   // of it leads to a crossing that its own break will clear.

@@ -6,6 +6,7 @@ import ./loupe
 import ./pattern
 import ./pgm { Picture }
 import ./printer { Printer }
+import ./weave { Weave }
 
 // Its lines swell almost as far as they may, so many of its crossings are crowded.
 const crowded = Design {
@@ -28,9 +29,8 @@ fn speckled_pen() -> Pen {
 
 fn each_break(number: Str, pen: Pen, visit: fn(loupe.View)) {
   for band in pattern.bands(number, crowded) {
-    weave = Weave.new(band, crowded_gap, 2)
-    if weave.crossings.is_empty() { continue }
-    course = Course.new(band, weave.stretches(pen, band, 0, band.slots))
+    if Crossings.new(band).per_lobe() == 0 { continue }
+    course = Course.new(band, Weave.new(crowded).stretches(pen, band, 0, band.slots))
     for slot in 0..band.slots {
       for i in 0..2 * course.stretches.per_lobe {
         visit(loupe.look(pen, course, slot, i / 2, i % 2 == 0) else never)
@@ -61,17 +61,17 @@ test "over an emblem's sharp edges too, the space is nearly always about the gap
 
 // Returns how many breaks are blocked where they are, though they'd be clear if they were shorter.
 fn needlessly_blocked(pen: Pen, band: Band) -> Int {
-  weave = Weave.new(band, crowded_gap, 2)
-  if weave.crossings.is_empty() { return 0 }
-  stretches = weave.stretches(pen, band, 0, band.slots)
+  crossings = Crossings.new(band)
+  if crossings.per_lobe() == 0 { return 0 }
+  found = Weave.new(crowded).stretches(pen, band, 0, band.slots)
   var gauge = Gauge { pen, band, gap: crowded_gap }, count = 0
-  for at in 0..band.slots * stretches.per_lobe {
-    (slot, index) = (at / stretches.per_lobe, at % stretches.per_lobe)
-    (arch, span) = (Arch(weave, band, index), stretches.get(slot, index))
+  for at in 0..band.slots * found.per_lobe {
+    (slot, index) = (at / found.per_lobe, at % found.per_lobe)
+    (arch, span) = (Arch(crossings, band, index), found.get(slot, index))
     for side in Side.all {
       upper = arch.over(side)
       upper_slot = (slot + upper.ahead).floor_mod(band.slots)
-      gauge.cover(upper_slot, stretches.get(upper_slot, upper.index))
+      gauge.cover(upper_slot, found.get(upper_slot, upper.index))
       count += Int(gauge.cleared(slot, span, arch, side, may_shorten: true) != span)
     }
   }
