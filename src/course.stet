@@ -100,14 +100,14 @@ pub spec fn Course.place(self, slot: Int, phase: Int) -> Place {
 
 // Some consecutive strokes of one stretch of a lobe. A plate has very many of these, so they're
 // kept narrow. The longest lobe, in the widest border at the finest pitch, has under 20,000 steps.
-pub data Piece { slot: u16, first_step: u16, steps: u8, stretch: u8 }
+pub data Piece { slot: u16, first_step: u16, steps: u8 where it > 0, stretch: u8 }
 
 pub spec fn Piece.step(self, n: Int) -> Step {
   Step { slot: @slot, stretch: @stretch, number: @first_step + n }
 }
 
 pub spec fn Course.has_piece(self, piece: Piece) -> Bool {
-  piece.steps > 0 and @has(piece.step(0)) and @has(piece.step(piece.steps - 1))
+  @has(piece.step(0)) and @has(piece.step(piece.steps - 1))
 }
 
 pub spec fn Piece.has(self, step: Step) -> Bool {

@@ -17,8 +17,8 @@ pub spec fn reaches(link: Link, strip: Int, strip_rows: Int) -> Bool {
   link.bounds().top < (strip + 1) * strip_rows and strip * strip_rows < link.bounds().bottom
 }
 
-// Whether these are just the pieces that reach a strip. That leaves out the strokes that are next
-// to a boundary, which `cuts_for_parts` files.
+// Whether these are just the pieces that reach a strip. That leaves out the doubtful strokes, which
+// `cuts_for_parts` files.
 pub spec fn are_pieces_of(
   pen: Pen,
   course: Course,
@@ -47,13 +47,15 @@ pub spec fn is_needed(pen: Pen, course: Course, step: Step, strip: Int, strip_ro
     and reaches(link, strip, strip_rows)
 }
 
-// A stroke that reaches two strips is filed under both.
-//
-// A piece's strokes are all allowed. But a piece of no steps stands for one stroke that's so near a
-// boundary that it has to be checked a pixel at a time.
-pub fn file(pen: Pen, course: Course, strip_rows: StripRows) -> Filing {
+// A band's pieces. A stroke that reaches two strips is filed under both.
+pub data Pieces {
+  allowed: Filing,   // runs of strokes that may be drawn whole
+  doubtful: Filing,  // strokes that are so near a boundary that they're checked a pixel at a time
+}
+
+pub fn file(pen: Pen, course: Course, strip_rows: StripRows) -> Pieces {
   claim every strip: Size {
-    are_pieces_of(pen, course, result.pieces_in(strip), strip, strip_rows)
+    are_pieces_of(pen, course, result.allowed.pieces_in(strip), strip, strip_rows)
   }
 
   var cutter = Cutter { strip_rows, lot: Lot { batch: Batch.new() } }
@@ -75,7 +77,7 @@ pub fn file(pen: Pen, course: Course, strip_rows: StripRows) -> Filing {
 
   cutter.cut(pen, course)
 
-  Filing.new(cutter.found)
+  Pieces { allowed: Filing.new(cutter.allowed), doubtful: Filing.new(cutter.doubtful) }
 }
 
 // A batch that knows which piece each of its points came from.
@@ -119,7 +121,8 @@ type Cutter {
   points: Points = Points {},
   dots: Dots = Dots {},
   verdicts: Verdicts = Verdicts {},
-  found: List<Cut> = [],
+  allowed: List<Cut> = [],
+  doubtful: List<Cut> = [],
 }
 
 fn Cutter.add_stretch(edit self, pen: Pen, course: Course, slot: Size, stretch: Size) {
@@ -162,7 +165,9 @@ simd fn Cutter.cut(edit self, pen: Pen, course: Course) {
   proved require @is_sound(pen, course)
   claim @strip_rows == old @strip_rows and @is_sound(pen, course)
   claim every step: Step {
-    if (old self).has_taken(pen, course, step) { is_found(pen, course, @found, @strip_rows, step) }
+    if (old self).has_taken(pen, course, step) {
+      is_found(pen, course, @allowed, @strip_rows, step)
+    }
   }
 
   simd512.enable()
@@ -172,8 +177,8 @@ simd fn Cutter.cut(edit self, pen: Pen, course: Course) {
     if @lot.batch.joins(i) { @dots.widest_link(i) == course.stroke(pen, @lot.step(i)) }
   }
 
-  cut_doubtful(pen, course, @lot, @verdicts, @strip_rows, edit @found)
-  cut_allowed(pen, course, @lot, reach_of(@lot.batch, @dots, @verdicts), @strip_rows, edit @found)
+  cut_doubtful(pen, course, @lot, @verdicts, @strip_rows, edit @doubtful)
+  cut_allowed(pen, course, @lot, reach_of(@lot.batch, @dots, @verdicts), @strip_rows, edit @allowed)
   @lot.batch.clear()
   @lot.sources.clear()
 }
@@ -313,9 +318,6 @@ inline fn cut_doubtful(
   strip_rows: StripRows,
   edit found: List<Cut>,
 ) {
-  claim (old found).is_prefix_of(found)
-  claim every i in old found.size..found.size { found[i].piece.steps == 0 }
-
   for at in 0..max_points by 64 {
     doubtful = masks.bitmask_x64(k => lot.batch.is_joined[at + k] & verdicts.is_doubtful(at + k))
     each_bit(doubtful, k => {
@@ -324,9 +326,7 @@ inline fn cut_doubtful(
         phases = course.phases(piece)
         var parts = List<Stroke>()
         pen.trace(course.band, piece.slot, phases.start, phases.end, edit parts)
-        found.append(
-          cuts_for_parts(Piece { ..piece, steps: 0 }, parts.map(part => part.bounds()), strip_rows)
-        )
+        found.append(cuts_for_parts(piece, parts.map(part => part.bounds()), strip_rows))
       }
     })
   }

@@ -1,4 +1,4 @@
-// A band's pieces, in order of their strips.
+// Pieces, in order of their strips.
 import ./course { Piece }
 
 // A piece, and the strip that it's for.

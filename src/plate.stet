@@ -1,10 +1,9 @@
 // A page that's ready to print, of which any strip can be made without the others.
 import parallel
 import ./course { Course, Piece, Step }
-import ./cutter { StripRows }
+import ./cutter { Pieces, StripRows }
 import ./design { Design }
 import ./emblem { Emblem }
-import ./filing { Filing }
 import ./framing
 import ./geometry { Rect }
 import ./pattern
@@ -18,12 +17,12 @@ pub type Plate {
   pub readonly height: Size,
   strip_rows: StripRows,
   pen: Pen,
-  bands: List<(Course, Filing)>,
+  bands: List<(Course, Pieces)>,
   bars: List<Rect>,  // the frames around text
 }
-  claim every (course, filing) in @bands {
+  claim every (course, pieces) in @bands {
     every strip: Size {
-      cutter.are_pieces_of(@pen, course, filing.pieces_in(strip), strip, @strip_rows)
+      cutter.are_pieces_of(@pen, course, pieces.allowed.pieces_in(strip), strip, @strip_rows)
     }
   }
   claim every bar in @bars {
@@ -50,8 +49,8 @@ pub fn Plate.new(
   weave = Weave.new(design)
   bands = parallel.map(pattern.bands(number, design), band => {
     course = Course.new(band, weave.stretches(pen, band, 0, band.slots))
-    filing = cutter.file(pen, course, strip_rows)
-    (course, filing)
+    pieces = cutter.file(pen, course, strip_rows)
+    (course, pieces)
   })
 
   Plate {
@@ -123,10 +122,11 @@ pub fn Plate.draw<E>(
     }
   }
 
-  for (course, filing) in @bands {
-    pieces = filing.pieces_in(index)
-    if not pieces.is_empty() { tracer.draw(@pen, course, pieces, edit strip, pause) }
-    proof pieces_print_the_band(self, course, pieces, index, strip)
+  for (course, pieces) in @bands {
+    (allowed, doubtful) = (pieces.allowed.pieces_in(index), pieces.doubtful.pieces_in(index))
+    tracer.draw_doubtful(@pen, course, doubtful, edit strip, pause)
+    if not allowed.is_empty() { tracer.draw(@pen, course, allowed, edit strip, pause) }
+    proof pieces_print_the_band(self, course, allowed, index, strip)
   }
 }
 
@@ -155,5 +155,5 @@ proof fn pieces_print_the_band(
 
   claim plate.has_printed(course, strip)
 
-  prove every piece in pieces { piece.steps == 0 or course.has_piece(piece) }
+  prove every piece in pieces { course.has_piece(piece) }
 }

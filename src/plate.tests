@@ -82,10 +82,10 @@ fn Bitmap.ink_in(self, window: Rect) -> Set<(Int, Int)> {
 // Traces each of a strip's pieces in the plain way.
 fn Plate.traced(self, strip: Int) -> List<List<Stroke>> {
   var all = List<List<Stroke>>()
-  for (course, filing) in @bands {
-    for piece in filing.pieces_in(strip) {
+  for (course, pieces) in @bands {
+    for piece in pieces.allowed.pieces_in(strip) + pieces.doubtful.pieces_in(strip) {
       var strokes = List<Stroke>()
-      phases = course.phases(Piece { ..piece, steps: max(piece.steps, 1) })
+      phases = course.phases(piece)
       @pen.trace(course.band, piece.slot, phases.start, phases.end, edit strokes)
       all.push(strokes)
     }
@@ -705,7 +705,7 @@ test "lines swell where the emblem is dark, and nowhere else" (edition: Edition,
 fn check_first_lobe(pen: Pen, weave: Weave, band: Band, width: Size) {
   course = Course.new(band, weave.stretches(pen, band, 0, 1))
   expect course.stretches.last_phase() / band.step < 20_000
-  filing = cutter.file(pen, course, 2)
+  pieces = cutter.file(pen, course, 2)
   var strokes = List<Stroke>(), tracer = Tracer.new(), scratch = List<u8>()
   for span in plain.lobes(weave, pen, band, 0, 1)[0] {
     pen.trace(band, 0, span.start, span.end, edit strokes)
@@ -714,7 +714,8 @@ fn check_first_lobe(pen: Pen, weave: Weave, band: Band, width: Size) {
   for stroke in strokes.first_items(1) + strokes.last_items(1) {
     top = stroke.bounds().top / 2 * 2
     var strip = Strip.new(width, top, top + 2)
-    tracer.draw(pen, course, filing.pieces_in(top / 2), edit strip, () => {})
+    tracer.draw(pen, course, pieces.allowed.pieces_in(top / 2), edit strip, () => {})
+    tracer.draw_doubtful(pen, course, pieces.doubtful.pieces_in(top / 2), edit strip, () => {})
     strip.print(edit scratch, bytes => {
       expect bytes == plain.drawn(strokes, width, top, top + 2)
     })
@@ -814,7 +815,9 @@ fn row_of_first_lobe(design: Design, band: Band, row: Size) -> Bitmap {
   weave = Weave.new(design)
   course = Course.new(band, weave.stretches(pen, band, 0, 1))
   var strip = Strip.new(width, row, row + 1), tracer = Tracer.new()
-  tracer.draw(pen, course, cutter.file(pen, course, 1).pieces_in(row), edit strip, () => {})
+  pieces = cutter.file(pen, course, 1)
+  tracer.draw(pen, course, pieces.allowed.pieces_in(row), edit strip, () => {})
+  tracer.draw_doubtful(pen, course, pieces.doubtful.pieces_in(row), edit strip, () => {})
   var bytes = List<u8>(), scratch = List<u8>(), strokes = List<Stroke>()
   strip.print(edit scratch, rows => bytes.extend(rows))
   for span in plain.lobes(weave, pen, band, 0, 1)[0] {

@@ -50,8 +50,8 @@ pub spec fn is_done(strip: Strip, pen: Pen, course: Course, step: Step) -> Bool 
   not pen.is_safe(course.stroke(pen, step).stroke()) or is_printed(strip, pen, course, step)
 }
 
-// Takes pieces from a Filing. The first claim holds for any pieces, so no slip there can reach the
-// text.
+// Draws pieces that the cutter found to be allowed. The first claim holds for any pieces, so no
+// slip there can reach the text.
 pub fn Tracer.draw<E>(
   edit self,
   pen: Pen,
@@ -80,18 +80,37 @@ pub fn Tracer.draw<E>(
       }
     }
 
-    if piece.steps == 0 {
-      phases = course.phases(Piece { ..piece, steps: 1 })
-      pen.trace(course.band, piece.slot, phases.start, phases.end, edit @odd)
-      pause()
-      continue
-    }
-
     if not @batch.has_room_for(piece) { @draw_batch(pen, course, edit strip, pause) }
     @batch.add(course, piece)
   }
 
   @draw_batch(pen, course, edit strip, pause)
+}
+
+// Draws the parts of these pieces that the pen allows, which it finds a pixel at a time.
+pub fn Tracer.draw_doubtful<E>(
+  edit self,
+  pen: Pen,
+  course: Course,
+  pieces: [Piece],
+  edit strip: Strip,
+  pause: fn() fails E,
+) {
+  claim is_drawn_on(old strip, strip, pen)
+
+  // One piece has too few parts to fill the vectors.
+  for few in pieces.chunks(32) {
+    @odd.clear()
+    for piece in few {
+      invariant every stroke in @odd { pen.is_safe(stroke) }
+
+      phases = course.phases(piece)
+      pen.trace(course.band, piece.slot, phases.start, phases.end, edit @odd)
+      pause()
+    }
+
+    @chain.draw_all(@odd, chain => draw_chain(pen, chain, edit strip, edit @tray, pause))
+  }
 }
 
 fn Tracer.draw_batch<E>(

@@ -24,12 +24,12 @@ spec fn Lot.is_sound(self, course: Course) -> Bool {
 }
 
 spec fn Cutter.is_sound(self, pen: Pen, course: Course) -> Bool {
-  @lot.is_sound(course) and are_needed(pen, course, @found, @strip_rows)
+  @lot.is_sound(course) and are_needed(pen, course, @allowed, @strip_rows)
 }
 
 // Whether the step has been filed, or is waiting in the lot.
 spec fn Cutter.has_taken(self, pen: Pen, course: Course, step: Step) -> Bool {
-  @lot.has(step) or is_found(pen, course, @found, @strip_rows, step)
+  @lot.has(step) or is_found(pen, course, @allowed, @strip_rows, step)
 }
 
 spec fn are_needed(pen: Pen, course: Course, cuts: [Cut], strip_rows: Int) -> Bool {
