@@ -1,4 +1,4 @@
-// Makes each page's strips on several cores, and writes them out in order as they're finished.
+// Makes each page's strips on several cores, and passes on the job's bytes in order.
 //
 // Every core draws. The first also writes, whenever the next strip is ready, so no core has to wait
 // for its turn. A few strips are used over and over, and they're all of the page that's in memory.
@@ -24,7 +24,8 @@ data NumberedStrip { index: Size, strip: Strip }
 
 type Turn = draw(NumberedStrip, Frozen<Plate>) | write(NumberedStrip) | stop
 
-type Desk {
+// What the cores share.
+pub type Desk {
   strips_per_page: Size,
   plate: Frozen<Plate>?,  // the one for the next strip to be started, once it has been made
   started: Size = 0,
@@ -73,11 +74,12 @@ fn Desk.free(edit self, take strip: Strip) {
   strip_freed.wake_one()
 }
 
-locked port Strips = Desk { next_turn, needs_plate, mount, hand_in, free }
+pub locked port Strips = Desk { next_turn, needs_plate, mount, hand_in, free }
 
 pub type Format = pbm | pdf
 
-// The pages that are to be printed, one for each number.
+// A job, which has a page for each number. To print it, provide `Strips` with its `desk`, and run
+// `draw_pages` and `write_job` at the same time.
 pub type Spool {
   numbers: List<Text>,
   design: Design,
@@ -86,14 +88,17 @@ pub type Spool {
   width: Size,
   height: Size,
   strips_per_page: Size,
-  first_plate: Frozen<Plate>?,  // `write` takes this, so that it's freed after its page
+  crew: Int,                    // how many cores draw
+  first_plate: Frozen<Plate>?,  // `desk` takes this, so that it's freed after its page
 }
 
-// This makes the first page's plate, while there's no unfinished file for a signal to leave.
+// This makes the first page's plate, which can take minutes, so that it's ready before any output
+// is begun.
 pub fn Spool.new(
   take numbers: List<Text>,
   design: Design,
   strip_rows: StripRows,
+  core_count: Int,
   take emblem: Emblem? = none,
 ) -> Spool {
   require not numbers.is_empty()
@@ -107,7 +112,16 @@ pub fn Spool.new(
     width: plate.width,
     height: plate.height,
     strips_per_page: plate.strip_count(),
+    crew: min(min(core_count, max_cores), plate.strip_count()),
     first_plate: Frozen.of(plate),
+  }
+}
+
+pub fn Spool.desk(edit self) -> Desk {
+  Desk {
+    strips_per_page: @strips_per_page,
+    plate: @first_plate.take(),
+    spare: List.filled_by(@crew * strips_per_core, _ => Strip.new(@width, 0, 0)),
   }
 }
 
@@ -148,7 +162,8 @@ Canceled is Shown {
   fn text(self) -> Text { "it was canceled" }
 }
 
-fn Spool.write_pages(self, format: Format, add: fn([u8]) fails io.Error) {
+// Passes on all of the job's bytes. It soon fails if it's canceled, even in the middle of a strip.
+pub fn Spool.write_job(self, format: Format, add: fn([u8]) fails io.Error) {
   match format {
     :pbm => for _ in @numbers {
       add("P4\n{@width} {@height}\n")
@@ -165,7 +180,7 @@ fn Spool.write_rows<E>(self, add: fn([u8]) fails E) {
   if not @work(is_writer: true, add, fail_if_canceled) { fail Canceled {} }
 }
 
-// Only the writer can remove the unfinished file, and a signal only reaches it when it yields.
+// A strip can take minutes, and the writer only learns that it's canceled when it yields.
 fn fail_if_canceled() {
   if not tasks.yield_now() { fail Canceled {} }
 }
@@ -173,11 +188,11 @@ fn fail_if_canceled() {
 // Numbers are kept as arguments are, with some characters escaped, and a label has them as typed.
 fn label(number: Str) -> Text { system.raw_name_bytes(number).utf8_lossy() }
 
-// Makes each page's plate, and has the other cores help the writer to draw it. This is only
-// canceled along with the writer, or once that has failed.
-fn Spool.draw_pages(self, crew: Int) {
+// Makes each page's plate, and has the other cores help the writer to draw it. If it's canceled,
+// it still finishes the plate or the strips that it has begun, which may take minutes.
+pub fn Spool.draw_pages(self) {
   for page, number in @numbers {
-    // A plate can take minutes, so the writer's core is left free to notice a signal.
+    // A plate can take minutes, so the writer's core is left free to notice a cancel.
     if page > 0 {
       cores.each(2, core => {
         if core == 1 {
@@ -186,36 +201,10 @@ fn Spool.draw_pages(self, crew: Int) {
       })
     }
 
-    cores.each(crew, core => if core > 0 {
+    cores.each(@crew, core => if core > 0 {
       _ = @work(is_writer: false, _ => {}, () => {})
     })
 
     if not plate_used_up.wait_until(() => Strips.needs_plate()) or tasks.is_canceled() { return }
-  }
-}
-
-// Saves the pages as one file, or prints them if there's no path. If that fails, `gave_up` is
-// told why as soon as the unfinished file is gone, since this can't return while another core is
-// making a plate or a strip.
-pub fn Spool.write(
-  edit self,
-  format: Format,
-  out: Path?,
-  core_count: Int,
-  gave_up: concurrent fn(Str),
-) {
-  crew = min(min(core_count, max_cores), @strips_per_page)
-  spare = List.filled_by(crew * strips_per_core, _ => Strip.new(@width, 0, 0))
-  with Strips = Desk { strips_per_page: @strips_per_page, plate: @first_plate.take(), spare } {
-    _ = tasks.all(
-      () => @draw_pages(crew),
-      () => {
-        _ = tasks.sleep(0s)  // This lets the other cores be started first.
-        io.save_or_print(out, add => @write_pages(format, add)) catch e {
-          gave_up("{e}")
-          fail e
-        }
-      },
-    )
   }
 }

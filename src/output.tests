@@ -1,5 +1,6 @@
 import system { FakeDisk }
-import ./design { Page, Rosette }
+import ./design { Design, Page, Rosette }
+import ./pdf
 import ./plain
 import ./pen { Pen }
 import ./printer { Printer }
@@ -24,6 +25,12 @@ test "each of these numbers has its own page, so their order shows" {
   expect Set.of(plain_pages).size == numbers.size
 }
 
+type Unsaved { reason: Text }
+
+fn save(edit spool: Spool, format: Format) {
+  draw_and_write(edit spool, format, "page", reason => { fail Unsaved { reason } })
+}
+
 fn expect_pages(format: Format, count: Size) {
   file = io.read("page")
   match format {
@@ -38,10 +45,9 @@ fn expect_pages(format: Format, count: Size) {
 
 test "however the cores take turns, the pages are whole and in order, or aren't saved" {
   (format, count) = (each(Format.all), each(1, 3))
-  var spool = Spool.new(copy numbers[..count], seal, 4)
-  core_count = each(1, 2, 5)
+  var spool = Spool.new(copy numbers[..count], seal, 4, core_count: each(1, 2, 5))
   is_saved = simulate(() => {
-    spool.write(format, "page", core_count, _ => {}) catch _ { return false }
+    save(edit spool, format) catch _ { return false }
     true
   })
 
@@ -50,7 +56,7 @@ test "however the cores take turns, the pages are whole and in order, or aren't 
 
 test "with no faults it's always saved, even if there are more cores than strips" {
   (format, count) = (each(Format.all), each(1, 3))
-  var spool = Spool.new(copy numbers[..count], seal, each(1, 30, 64))
-  spool.write(format, "page", each(1, 3, 20), _ => {})
+  var spool = Spool.new(copy numbers[..count], seal, each(1, 30, 64), core_count: each(1, 3, 20))
+  save(edit spool, format)
   expect_pages(format, count)
 }
