@@ -133,18 +133,18 @@ test "an emblem needs both a picture and an area" with scenarios {
   })
 }
 
-fn warning(dpi: Int) -> Text {
+fn too_fine(dpi: Int) -> Text {
   "guilloche: warning: the pitch is too fine for this printer, so lines may run together below "
     + "{dpi} dpi\n"
 }
 
-fn size_warning(millimeters: Str) -> Text {
+fn too_small(millimeters: Str) -> Text {
   "guilloche: warning: the linework is too small, so two numbers may look alike unless the "
     + "border's width or a rosette's radius is at least {millimeters} mm\n"
 }
 
-const seal_warnings = warning(283) + size_warning("18")
-const blot_warnings = warning(1270) + size_warning("4")
+const seal_warnings = too_fine(283) + too_small("18")
+const blot_warnings = too_fine(1270) + too_small("4")
 
 const blot = """
   \{"printer": \{"dpi": 72, "min_line": 0.02}, "page": \{"width": 4, "height": 4},
@@ -189,15 +189,15 @@ fn stderr_for(pitch: Pitch, dpi: Dpi, ornament: Ornament) -> Text {
   expect result.exit_code == 0 and read_file_bytes("page") is not none
   if ornament is :nothing { return result.stderr }
 
-  too_small = size_warning("{F64(pitch.units) / 50.0}")
-  result.stderr.strip_suffix(too_small) else panic("an ornament of seven pitches is too small")
+  last = too_small("{F64(pitch.units) / 50.0}")
+  result.stderr.strip_suffix(last) else panic("an ornament of seven pitches is too small")
 }
 
 test "the warning stops at exactly ten pixels to the pitch" with scenarios {
   with_tool(() => {
-    expect stderr_for(0.9, 282, :rosette) == warning(283)
+    expect stderr_for(0.9, 282, :rosette) == too_fine(283)
     expect stderr_for(0.9, 283, :rosette) == ""
-    expect stderr_for(0.254, 999, :border) == warning(1000)
+    expect stderr_for(0.254, 999, :border) == too_fine(1000)
     expect stderr_for(0.254, 1000, :border) == ""
   })
 }
@@ -216,7 +216,7 @@ test "any ornament warns under ten pixels to the pitch, and names the lowest dpi
   with_tool(() => {
     expect stderr_for(pitch, enough, ornament) == ""
     expect stderr_for(pitch, dpi, ornament)
-      == if dpi < enough and ornament is not :nothing { warning(enough) } else { "" }
+      == if dpi < enough and ornament is not :nothing { too_fine(enough) } else { "" }
   })
 }
 
@@ -419,7 +419,7 @@ test "a seal that two licenses share is drawn as before, with a warning" with sc
          "page": \{"width": 18, "height": 18}, "rosettes": [\{"x": 9, "y": 9, "radius": 8}]}
         """,
     )
-    warned = CommandResult { stderr: size_warning("18") }
+    warned = CommandResult { stderr: too_small("18") }
     expect run_command("LIC-2027-16404 -d d.json -o seal.pbm") == warned
     expect run_command("LIC-2027-42784 -d d.json -o twin.pbm") == warned
     expect read_file_bytes("seal.pbm") is some(page) and read_file_bytes("twin.pbm") == page
@@ -455,12 +455,12 @@ test "any design with lines warns once unless its border or a rosette reaches tw
   var girths = copy rosettes
   if border is some(girth) { girths.push(girth) }
   is_too_small = not girths.is_empty() and not girths.any(girth => girth.is_enough)
-  expected = if is_too_small { size_warning(length) } else { "" }
+  expected = if is_too_small { too_small(length) } else { "" }
   with_tool(() => {
     write_file("d.json", json.encode(layout))
     write_file("r.txt", "A\nB\n")
     expect run_command("--register r.txt -d d.json -o page")
-      == CommandResult { stderr: (if girths.is_empty() { "" } else { warning(dpi) }) + expected }
+      == CommandResult { stderr: (if girths.is_empty() { "" } else { too_fine(dpi) }) + expected }
     expect read_file_bytes("page") is not none
   })
 }
@@ -523,8 +523,7 @@ test "an option that's given twice is refused, under either name and whatever it
   })
 }
 
-const emblem_warning =
-  "guilloche: warning: there are no lines in the emblem's area, so it won't show\n"
+const no_lines = "guilloche: warning: there are no lines in the emblem's area, so it won't show\n"
 
 test "an emblem that's beside the linework gets a warning" with scenarios {
   with_tool(() => {
@@ -536,7 +535,7 @@ test "an emblem that's beside the linework gets a warning" with scenarios {
          "emblem": \{"x": 34, "y": 38, "width": 20, "height": 20}}
         """,
     )
-    warned = CommandResult { stderr: emblem_warning }
+    warned = CommandResult { stderr: no_lines }
     expect run_command("A-1 -d d.json -e black.pgm -o page.pbm") == warned
     expect run_command("A-1 -d d.json -e white.pgm -o white.pbm") == warned
     expect read_file_bytes("page.pbm") is some(page) and read_file_bytes("white.pbm") == page
@@ -549,7 +548,7 @@ test "a job gets each of the three warnings once, in order" with scenarios {
     write_file("d.json", seal.replace(`"x": 5, "y": 5, "width": 10, "height": 10`, corner))
     write_file("r.txt", "A\nB\n")
     expect run_command("--register r.txt -d d.json -e black.pgm -o job.pdf")
-      == CommandResult { stderr: seal_warnings + emblem_warning }
+      == CommandResult { stderr: seal_warnings + no_lines }
     expect read_file_bytes("job.pdf").map(file => pdf.read_pages(file).size) == 2
   })
 }
@@ -589,8 +588,6 @@ fn is_ornate_at(x: Int, y: Int) -> Bool {
   is_on_border or (x - 10).pow(2) + (y - 10).pow(2) < 100 or (x - 50).pow(2) + (y - 40).pow(2) < 100
 }
 
-fn mm(whole: Int) -> Millimeters { Millimeters.units(1000 * whole) }
-
 test "wherever the emblem's area is, there's a warning just if none of it is in an ornament"
     with Stderr = Screen {} {
   (width, height) = each((1, 1), (3, 8), (12, 20), (90, 2), (1, 80), (90, 80))
@@ -601,10 +598,16 @@ test "wherever the emblem's area is, there's a warning just if none of it is in 
         for y in top..=top + height { has_lines = has_lines or is_ornate_at(x, y) }
       }
 
-      area = design.Area { x: mm(left), y: mm(top), width: mm(width), height: mm(height) }
+      area = design.Area {
+        x: Millimeters(left),
+        y: Millimeters(top),
+        width: Millimeters(width),
+        height: Millimeters(height),
+      }
+
       Stderr.shown = ""
       warn_about(Design { ..ornate, emblem: area })
-      expect Stderr.shown == if has_lines { "" } else { emblem_warning }
+      expect Stderr.shown == if has_lines { "" } else { no_lines }
     }
   }
 }
@@ -648,8 +651,7 @@ test "a border that's a micron short of twenty pitches is too small" with scenar
          "lines": \{"pitch": 1.001}, "border": \{"margin": 3, "width": 20.019}}
         """,
     )
-    expect run_command("A-1 -d d.json -o page.pbm")
-      == CommandResult { stderr: size_warning("20.02") }
+    expect run_command("A-1 -d d.json -o page.pbm") == CommandResult { stderr: too_small("20.02") }
   })
 }
 

@@ -13,6 +13,7 @@ import ./loupe
 import ./outline
 import ./plain
 import ./pgm { Picture }
+import ./samples { speckled }
 import ./strip { Tray, row_bytes }
 
 // At 254 dpi, a millimeter is ten pixels, and so the printer's minimum is three.
@@ -130,23 +131,23 @@ fn any_design(edition: Edition, edit rng: random.Rng) -> Design {
     radius = rng.between(7 * pitch, 12 * pitch)
     [x, y] =
       [width, height].map(side => rng.between(0, side).clamp(radius, side - radius)) else never
-    Rosette { x: mm(x), y: mm(y), radius: mm(radius) }
+    Rosette { x: microns(x), y: microns(y), radius: microns(radius) }
   })
 
   Design {
     edition,
     printer: Printer {
       dpi,
-      min_line: mm(if rng.below(4) == 0 { 1 } else { rng.between(1, swell - 1) }),
+      min_line: microns(if rng.below(4) == 0 { 1 } else { rng.between(1, swell - 1) }),
     },
-    page: Page { width: mm(width), height: mm(height) },
+    page: Page { width: microns(width), height: microns(height) },
     lines: Lines {
-      hairline: mm(rng.between(1, swell - 1)),
-      swell: mm(swell),
-      gap: mm(rng.between(0, pitch / 2 - swell) * min(rng.below(5), 1)),
-      pitch: mm(pitch),
+      hairline: microns(rng.between(1, swell - 1)),
+      swell: microns(swell),
+      gap: microns(rng.between(0, pitch / 2 - swell) * min(rng.below(5), 1)),
+      pitch: microns(pitch),
     },
-    border: Border { margin: mm(rng.below(2) * pitch / 8), width: mm(7 * pitch) },
+    border: Border { margin: microns(rng.below(2) * pitch / 8), width: microns(7 * pitch) },
     rosettes,
     emblem: any_area(width, height, edit rng),
     text,
@@ -159,22 +160,17 @@ fn is_drawable(design: Design) -> Bool {
   flaws.find(design) is none | some(:border_at_edge) | some(:rosette_at_edge(_))
 }
 
-fn mm(microns: Int) -> Millimeters { Millimeters.units(microns) }
+fn microns(count: Int) -> Millimeters { Millimeters.units(count) }
 
 fn any_area(page_width: Int, page_height: Int, edit rng: random.Rng) -> Area {
   (width, height) = (rng.between(1000, page_width), rng.between(1000, page_height / 2))
   (x, y) = (rng.between(0, page_width - width), rng.between(0, page_height - height))
-  Area { x: mm(x), y: mm(y), width: mm(width), height: mm(height) }
+  Area { x: microns(x), y: microns(y), width: microns(width), height: microns(height) }
 }
 
 fn any_emblem(design: Design, edit rng: random.Rng) -> Emblem {
   side = rng.between(1, 60)
-  darkness = List.filled_by(side * side, _ => u8(rng.below(256)))
-  Emblem.new(
-    Picture { width: side, height: side, darkness },
-    design.emblem else never,
-    design.printer,
-  )
+  speckled(design, side, shades: 256, edit rng)
 }
 
 test "any design gets the plain version's bits, and none in its text" (
@@ -201,11 +197,11 @@ test "any design gets the plain version's bits, and none in its text" (
 fn crowded_text(edit rng: random.Rng) -> List<TextArea> {
   (left, top) = (rng.between(2000, 25_000), rng.between(2000, 25_000))
   List.filled_by(rng.between(1, 8), _ => TextArea {
-    x: mm(left + rng.below(8000)),
-    y: mm(top + rng.below(8000)),
-    width: mm(rng.between(1000, 5000)),
-    height: mm(rng.between(1000, 5000)),
-    frame: if rng.below(4) == 0 { none } else { Ruling { width: mm(rng.between(1, 2000)) } },
+    x: microns(left + rng.below(8000)),
+    y: microns(top + rng.below(8000)),
+    width: microns(rng.between(1000, 5000)),
+    height: microns(rng.between(1000, 5000)),
+    frame: if rng.below(4) == 0 { none } else { Ruling { width: microns(rng.between(1, 2000)) } },
   })
 }
 
@@ -217,7 +213,7 @@ test "frames add the plain version's ink to the page without them, and none in i
   rows: FewRows,
 ) {
   var rng = random.new(seed), design = small_design(edition)
-  design.printer = Printer { dpi: rng.between(100, 300), min_line: mm(rng.between(1, 500)) }
+  design.printer = Printer { dpi: rng.between(100, 300), min_line: microns(rng.between(1, 500)) }
   design.text = crowded_text(edit rng)
   expect is_drawable(design)
   unframed = Design { ..design, text: design.text.map(area => TextArea { ..area, frame: none }) }
@@ -468,7 +464,7 @@ test "nor in any design, at any resolution, when it's the printer that widens th
   var rng = random.new(seed), design = any_design(edition, edit rng)
   design.lines.hairline = 0.001
   design.printer.min_line =
-    mm(rng.between(design.lines.swell.units / 2, design.lines.swell.units - 1))
+    microns(rng.between(design.lines.swell.units / 2, design.lines.swell.units - 1))
   expect is_drawable(design)
   plate = Plate.new(number, design, rows, any_emblem(design, edit rng))
   page = plate.printed()
@@ -539,19 +535,27 @@ fn design_at_edge(dpi: Dpi, inset: Int, edit rng: random.Rng) -> Design {
     if rng.below(2) == 0 { radius + inset } else { side - radius - inset }
   }) else never
 
-  widest = mm(max(pitch / 2 - rng.below(1 << rng.below(8)), 2))
+  widest = microns(max(pitch / 2 - rng.below(1 << rng.below(8)), 2))
   (is_border, widener) = (rng.below(2) == 0, rng.below(3))
   Design {
     printer: Printer { dpi, min_line: if widener == 0 { widest } else { 0.001 } },
-    page: Page { width: mm(width), height: mm(height) },
+    page: Page { width: microns(width), height: microns(height) },
     lines: Lines {
       hairline: if widener == 1 { widest } else { 0.001 },
       swell: widest,
       gap: 0,
-      pitch: mm(pitch),
+      pitch: microns(pitch),
     },
-    border: if is_border { Border { margin: mm(inset), width: mm(7 * pitch) } } else { none },
-    rosettes: if is_border { [] } else { [Rosette { x: mm(x), y: mm(y), radius: mm(radius) }] },
+    border: if is_border {
+      Border { margin: microns(inset), width: microns(7 * pitch) }
+    } else {
+      none
+    },
+    rosettes: if is_border {
+      []
+    } else {
+      [Rosette { x: microns(x), y: microns(y), radius: microns(radius) }]
+    },
     emblem: if widener == 2 { Area { x: 0, y: 0, width: 1, height: 1 } } else { none },
   }
 }
@@ -701,25 +705,41 @@ test "lines swell where the emblem is dark, and nowhere else" (edition: Edition,
   expect swollen_ink > even_ink * 5 / 4
 }
 
-// Cuts a lobe into pieces, and compares a few of its strips with the plain version's.
-fn check_first_lobe(pen: Pen, weave: Weave, band: Band, width: Size) {
+// A band's first lobe, cut into pieces, and the plain version's strokes for it.
+type FirstLobe {
+  pen: Pen,
+  page_width: Size,
+  strip_rows: StripRows,
+  course: Course,
+  pieces: Pieces,
+  plain_strokes: List<Stroke>,
+}
+
+fn FirstLobe.new(design: Design, band: Band, strip_rows: StripRows) -> FirstLobe {
+  (pen, weave) = (gray_pen(design), Weave.new(design))
   course = Course.new(band, weave.stretches(pen, band, 0, 1))
-  expect course.stretches.last_phase() / band.step < 20_000
-  pieces = cutter.file(pen, course, 2)
-  var strokes = List<Stroke>(), tracer = Tracer.new(), scratch = List<u8>()
+  pieces = cutter.file(pen, course, strip_rows)
+  var plain_strokes = List<Stroke>()
   for span in plain.lobes(weave, pen, band, 0, 1)[0] {
-    pen.trace(band, 0, span.start, span.end, edit strokes)
+    pen.trace(band, 0, span.start, span.end, edit plain_strokes)
   }
 
-  for stroke in strokes.first_items(1) + strokes.last_items(1) {
-    top = stroke.bounds().top / 2 * 2
-    var strip = Strip.new(width, top, top + 2)
-    tracer.draw(pen, course, pieces.allowed.pieces_in(top / 2), edit strip, () => {})
-    tracer.draw_doubtful(pen, course, pieces.doubtful.pieces_in(top / 2), edit strip, () => {})
-    strip.print(edit scratch, bytes => {
-      expect bytes == plain.drawn(strokes, width, top, top + 2)
-    })
-  }
+  page_width = design.printer.pixels(design.page.width)
+  FirstLobe { pen, page_width, strip_rows, course, pieces, plain_strokes }
+}
+
+// Draws the strip that has this row, and checks it against the plain version's.
+fn FirstLobe.checked_strip(self, row: Size) -> Bitmap {
+  index = row / @strip_rows
+  (top, bottom) = (index * @strip_rows, (index + 1) * @strip_rows)
+  var strip = Strip.new(@page_width, top, bottom), tracer = Tracer.new()
+  tracer.draw(@pen, @course, @pieces.allowed.pieces_in(index), edit strip, () => {})
+  tracer.draw_doubtful(@pen, @course, @pieces.doubtful.pieces_in(index), edit strip, () => {})
+
+  var bytes = List<u8>(), scratch = List<u8>()
+  strip.print(edit scratch, rows => bytes.extend(rows))
+  expect bytes == plain.drawn(@plain_strokes, @page_width, top, bottom)
+  Bitmap { width: @page_width, height: @strip_rows, bytes }
 }
 
 // Chooses each design that's at the limits of size, pitch, line width and resolution. Whole pages
@@ -761,7 +781,11 @@ test "the arithmetic fits at the limits of size, pitch and resolution" {
       for span in stretches { pen.trace(band, slot, span.start, span.end, edit strokes) }
     }
 
-    check_first_lobe(pen, weave, band, limits.printer.pixels(limits.page.width))
+    lobe = FirstLobe.new(limits, band, strip_rows: 2)
+    expect lobe.course.stretches.last_phase() / band.step < 20_000
+    for stroke in lobe.plain_strokes.first_items(1) + lobe.plain_strokes.last_items(1) {
+      _ = lobe.checked_strip(stroke.bounds().top)
+    }
   }
 
   expect not strokes.is_empty()
@@ -785,8 +809,8 @@ test "no stroke comes near the limits that are checked as it runs" (number: Text
     printer: Printer { dpi: 12_800, min_line: 0.01 },
     page: Page { width: 2000, height: 2000 },
     lines: Lines { pitch: 20 },
-    border: Border { margin: 0, width: mm(rng.between(140_000, 571_000)) },
-    rosettes: [Rosette { x: 1000, y: 1000, radius: mm(rng.between(140_000, 1_000_000)) }],
+    border: Border { margin: 0, width: microns(rng.between(140_000, 571_000)) },
+    rosettes: [Rosette { x: 1000, y: 1000, radius: microns(rng.between(140_000, 1_000_000)) }],
   }
 
   for band in pattern.bands(number, design) {
@@ -809,25 +833,6 @@ fn apart(band: Band, slot: Int, phase: Int, other: Int) -> Int {
   max((a.x - b.x).abs(), (a.y - b.y).abs())
 }
 
-// Draws one row of a band's first lobe, and checks it against the plain version's.
-fn row_of_first_lobe(design: Design, band: Band, row: Size) -> Bitmap {
-  (pen, width) = (gray_pen(design), design.printer.pixels(design.page.width))
-  weave = Weave.new(design)
-  course = Course.new(band, weave.stretches(pen, band, 0, 1))
-  var strip = Strip.new(width, row, row + 1), tracer = Tracer.new()
-  pieces = cutter.file(pen, course, 1)
-  tracer.draw(pen, course, pieces.allowed.pieces_in(row), edit strip, () => {})
-  tracer.draw_doubtful(pen, course, pieces.doubtful.pieces_in(row), edit strip, () => {})
-  var bytes = List<u8>(), scratch = List<u8>(), strokes = List<Stroke>()
-  strip.print(edit scratch, rows => bytes.extend(rows))
-  for span in plain.lobes(weave, pen, band, 0, 1)[0] {
-    pen.trace(band, 0, span.start, span.end, edit strokes)
-  }
-
-  expect bytes == plain.drawn(strokes, width, row, row + 1)
-  Bitmap { width, height: 1, bytes }
-}
-
 test "at those limits, a text area that's put on a line gets none of its ink" {
   set_time_limit(120s)
   limits = each_limit(each(1, 2))
@@ -839,15 +844,17 @@ test "at those limits, a text area that's put on a line gets none of its ink" {
     phase = if crossings.per_lobe() > 0 { crossings.at(1).phase } else { trig.half_turn }
     point = band.point(0, phase)
     [x, y] = [point.x, point.y].map(at => {
-      mm(max(at * microns_per_inch / (printer.dpi * geometry.pixel) - 500, 0))
+      microns(max(at * microns_per_inch / (printer.dpi * geometry.pixel) - 500, 0))
     }) else never
 
     labeled = Design { ..limits, text: [TextArea { x, y, width: 1, height: 1 }] }
     area = labeled.text[0].pixels(printer)
     columns = Rect { ..area, top: 0, bottom: 1 }
-    expect not row_of_first_lobe(limits, band, point.y / geometry.pixel).ink_in(columns).is_empty()
+    [bare, covered] =
+      [limits, labeled].map(design => FirstLobe.new(design, band, strip_rows: 1)) else never
+    expect not bare.checked_strip(point.y / geometry.pixel).ink_in(columns).is_empty()
     for row in [area.top, point.y / geometry.pixel, area.bottom - 1] {
-      expect row_of_first_lobe(labeled, band, row).ink_in(columns).is_empty()
+      expect covered.checked_strip(row).ink_in(columns).is_empty()
     }
   }
 }
@@ -895,7 +902,7 @@ fn woven_design(edit rng: random.Rng) -> Design {
   Lines { pitch, swell, .. } = design.lines
   pixels = rng.between(2, 4 << rng.below(7))
   design.printer.dpi = (pixels * 25_400 / pitch.units).clamp(72, 12_800)
-  design.lines.gap = mm(max((pitch.units / 2 - swell.units) >> rng.below(8), 1))
+  design.lines.gap = microns(max((pitch.units / 2 - swell.units) >> rng.below(8), 1))
   design.page = Page { width: pitch * 44, height: pitch * 44 }
   design.emblem = Area { x: 0, y: 0, width: pitch * 44, height: pitch * 44 }
   design.text = []
@@ -904,14 +911,6 @@ fn woven_design(edit rng: random.Rng) -> Design {
   rosette = Rosette { x: pitch * 22, y: pitch * 22, radius: pitch * rng.between(7, 20) }
   design.rosettes = if is_border { [] } else { [rosette] }
   design
-}
-
-// Returns black and white squares, which may be smaller than a stroke is long.
-fn speckled(design: Design, edit rng: random.Rng) -> Emblem {
-  side = rng.between(1, 400)
-  darkness = List.filled_by(side * side, _ => u8(255 * rng.below(2)))
-  picture = Picture { width: side, height: side, darkness }
-  Emblem.new(picture, design.emblem else never, design.printer)
 }
 
 fn Plate.any_break(self, edit rng: random.Rng) -> loupe.View {
@@ -930,8 +929,15 @@ test "in edition 2, the lines at a crossing that has room for its gap never touc
   var rng = random.new(seed)
   design = woven_design(edit rng)
   expect flaws.find(design) is none
-  plate =
-    Plate.new(number, design, 4096, if has_emblem { speckled(design, edit rng) } else { none })
+
+  // These black and white squares may be smaller than a stroke is long.
+  emblem: Emblem? = if has_emblem {
+    speckled(design, rng.between(1, 400), shades: 2, edit rng)
+  } else {
+    none
+  }
+
+  plate = Plate.new(number, design, 4096, emblem)
   gap = design.printer.clearance(design.lines.gap)
   for _ in 0..60 {
     view = plate.any_break(edit rng)

@@ -1,11 +1,10 @@
 import random
 import ./course { Course }
 import ./design { Area, Design, Lines, Page, Rosette }
-import ./emblem { Emblem }
 import ./loupe
 import ./pattern
-import ./pgm { Picture }
 import ./printer { Printer }
+import ./samples { speckled }
 import ./weave { Weave }
 
 // Its lines swell almost as far as they may, so many of its crossings are crowded.
@@ -22,9 +21,7 @@ const crowded_gap = crowded.printer.clearance(crowded.lines.gap)
 
 fn speckled_pen() -> Pen {
   var rng = random.new(1)
-  darkness = List.filled_by(400 * 400, _ => u8(255 * rng.below(2)))
-  picture = Picture { width: 400, height: 400, darkness }
-  Pen.new(crowded, Emblem.new(picture, crowded.emblem else never, crowded.printer))
+  Pen.new(crowded, speckled(crowded, side: 400, shades: 2, edit rng))
 }
 
 fn each_break(number: Str, pen: Pen, visit: fn(loupe.View)) {
