@@ -193,7 +193,7 @@ fn stderr_for(pitch: Pitch, dpi: Dpi, ornament: Ornament) -> Text {
   result.stderr.strip_suffix(last) else panic("an ornament of seven pitches is too small")
 }
 
-test "the warning stops at exactly ten pixels to the pitch" with scenarios {
+test "the too fine warning stops at exactly ten pixels to the pitch" with scenarios {
   with_tool(() => {
     expect stderr_for(0.9, 282, :rosette) == too_fine(283)
     expect stderr_for(0.9, 283, :rosette) == ""
@@ -250,7 +250,7 @@ test "a register's pages are those of separate runs, with each warning once" wit
   })
 }
 
-test "a bad register is refused before anything is written, even the warning" with scenarios {
+test "a bad register is refused before anything is written, even a warning" with scenarios {
   with_tool(() => {
     (source, message) = each(
       ("\u{feff}AB-1\r\nAB-2\n\nAB-1\n", "a number comes twice, on line 1 and line 4"),
@@ -304,7 +304,7 @@ test "the format is the one that's asked for, or else goes by the output's name"
   })
 }
 
-test "any other format is refused" with scenarios {
+test "a format that isn't pbm or pdf is refused" with scenarios {
   with_tool(() => {
     expect run_command("A -d blank.json --format={each("png", "PDF", "")}")
       == refusal("--format has to be one of pbm, pdf (see --help)")
@@ -410,7 +410,7 @@ test "every page of a register has the frames, across strips and in both formats
   })
 }
 
-test "a seal that two licenses share is drawn as before, with a warning" with scenarios {
+test "a seal that two licenses share is drawn, with a warning that it's too small" with scenarios {
   with_tool(() => {
     write_file(
       "d.json",

@@ -21,7 +21,7 @@ fn plain_page(number: Str) -> List<u8> {
 
 const plain_pages = numbers.map(plain_page)
 
-test "each of these numbers has its own page, so their order shows" {
+test "each sample number has its own page, so a job's order shows" {
   expect Set.of(plain_pages).size == numbers.size
 }
 
@@ -54,7 +54,7 @@ test "however the cores take turns, the pages are whole and in order, or aren't 
   if is_saved or Fs.files.has("page") { expect_pages(format, count) }
 }
 
-test "with no faults it's always saved, even if there are more cores than strips" {
+test "with no faults a job is always saved, even if there are more cores than strips" {
   (format, count) = (each(Format.all), each(1, 3))
   var spool = Spool.new(copy numbers[..count], seal, each(1, 30, 64), core_count: each(1, 3, 20))
   save(edit spool, format)

@@ -78,7 +78,7 @@ test "bands never meet or leave their ornament, even with the widest lines" (
 }
 
 // With the number "bc", the waves once took more than the narrowest border's whole height.
-test "nor in the smallest ornaments" {
+test "bands never meet or leave their ornament, even in the smallest ornaments" {
   check_ornament("bc", 0.2, 7, true)
   for n in 0..300 { check_ornament("{n}", 0.2, 7 + n % 12, n % 5 < 2) }
 }

@@ -309,7 +309,7 @@ test "a strip traces just the pieces that reach it" (
   expect given == needed
 }
 
-test "so it does next to text and over an emblem, where strokes are filed in other ways" (
+test "a strip traces just the pieces that reach it, even next to text and over an emblem" (
   edition: Edition,
   number: Text,
   seed: u32,
@@ -455,7 +455,7 @@ fn windows(design: Design, strokes: [Stroke], edit rng: random.Rng) -> List<Rect
   chosen.map(stroke => Stroke { ..stroke, from: stroke.to }.bounds().grown(12))
 }
 
-test "nor in any design, at any resolution, when it's the printer that widens the lines" (
+test "no ink is thinner than the minimum in any design whose lines the printer widens" (
   edition: Edition,
   number: Text,
   seed: u32,
@@ -475,7 +475,7 @@ test "nor in any design, at any resolution, when it's the printer that widens th
   }
 }
 
-test "that check does notice thinner lines" {
+test "the search for slivers finds lines that are too thin" {
   design = Design { ..small_design(1), printer: Printer { dpi: 254, min_line: 0.15 } }
   expect Plate.new("A-1", design, 64).printed().slivers() > 1000
 
@@ -833,7 +833,7 @@ fn apart(band: Band, slot: Int, phase: Int, other: Int) -> Int {
   max((a.x - b.x).abs(), (a.y - b.y).abs())
 }
 
-test "at those limits, a text area that's put on a line gets none of its ink" {
+test "at the limits of size, pitch and resolution, a text area that's on a line gets no ink" {
   set_time_limit(120s)
   limits = each_limit(each(1, 2))
   printer = limits.printer
@@ -954,7 +954,7 @@ test "with a gap of 0, the editions give the same bits" (number: Text, seed: u32
     == Plate.new(number, design, 64, emblem).printed().bytes
 }
 
-test "edition 2 leaves the gap at the limits of size, pitch and resolution too" {
+test "edition 2 leaves the gap at the limits of size, pitch and resolution" {
   set_time_limit(120s)
 
   // A rosette would hide some of the border's lines.

@@ -51,7 +51,7 @@ fn check_against_plain_version(stroke: Stroke) {
   }
 }
 
-test "a stroke, worked by hand" {
+test "a short level stroke gives the bytes that were worked out by hand" {
   stroke = Stroke {
     from: Point { x: 7 * geometry.pixel, y: 3 * geometry.pixel },
     to: Point { x: 9 * geometry.pixel, y: 3 * geometry.pixel },
@@ -80,7 +80,7 @@ test "a stroke inks every pixel that it overlaps, and none that's 1/64 of a pixe
   check_against_plain_version(stroke_near_center(x, y, dx, dy, radius))
 }
 
-test "so does one that's level, upright, nearly so, or just a dot" {
+test "a stroke that's level, upright, nearly so or just a dot inks the pixels that it overlaps" {
   var rng = random.new(1)
   for dx in [-1500, -2, -1, 0, 1, 2, 1500] {
     for dy in [-1500, -2, -1, 0, 1, 2, 1500] {
@@ -93,7 +93,7 @@ test "so does one that's level, upright, nearly so, or just a dot" {
   }
 }
 
-test "so does one that's wider than a word" {
+test "a stroke that's wider than a word inks the pixels that it overlaps" {
   check_against_plain_version(stroke_near_center(3, 200, 900, -300, 40 * geometry.pixel))
 }
 
@@ -134,7 +134,7 @@ test "strokes of any size get exactly the plain version's bits" (seed: u32) {
   expect drawn(strokes, side, top, bottom) == plain.drawn(strokes, side, top, bottom)
 }
 
-test "so do a great many at once, right up to the page's edges" (seed: u32) {
+test "many strokes at once get the plain version's bits, up to the page's edges" (seed: u32) {
   var rng = random.new(seed)
   width = 500 + rng.below(600)
   strokes = List.filled_by(600, _ => {
@@ -179,7 +179,7 @@ test "a strip that's used again has no ink from before, whatever its height was"
   }
 }
 
-test "so do the longest and widest strokes that floats are trusted with" (seed: u32) {
+test "the largest strokes that floats are trusted with get the plain version's bits" (seed: u32) {
   var rng = random.new(seed)
   [dx, dy] = [0, 0].map(_ => {
     (outline.max_stroke - rng.below(3)) >> (rng.below(2) * rng.below(21))
@@ -208,7 +208,7 @@ test "an F32's root rounds down to the integer's, for any stroke that fits in a 
   }
 }
 
-test "a stroke that's any longer, or off the page, stops the program" {
+test "a stroke that's too long for floats, or off the page, stops the program" {
   sim.allow_panics(2)
   from = Point { x: 5000, y: 5000 }
   long = Stroke { from, to: Point { x: 5000, y: 5001 + outline.max_stroke }, radius: 300 }
