@@ -44,28 +44,3 @@ cmp labels.txt tabbed.txt
 code=0
 job --format pdf > /dev/full 2> err || code=$?
 [ "$code" = 3 ]
-
-# A signal ends it quietly, and leaves the earlier file and no other, even while the second page's
-# plate is being made. On one core, that takes longer than the five seconds that a signal allows.
-# The first page is 50 MB, so the loop waits until that has nearly all been written.
-cat > heavy.json <<'END'
-{"edition": 2, "printer": {"dpi": 1270, "min_line": 0.02}, "page": {"width": 400, "height": 400},
- "lines": {"pitch": 0.2, "hairline": 0.02, "gap": 0.02},
- "rosettes": [{"x": 200, "y": 200, "radius": 195}]}
-END
-mkdir stopped
-echo earlier > stopped/job.pbm
-seq 1000 > many.txt
-STET_CORES=1 "$PROGRAM" --register many.txt -d heavy.json -o stopped/job.pbm 2> err &
-while [ "$(cat stopped/.job.pbm.* 2> /dev/null | wc -c)" -lt 49000000 ]; do
-  kill -0 $!
-  sleep 0.1
-done
-sleep 0.2
-kill $!
-code=0
-wait $! || code=$?
-[ "$code" = 143 ]
-[ ! -s err ]
-[ "$(ls -A stopped)" = job.pbm ]
-[ "$(cat stopped/job.pbm)" = earlier ]

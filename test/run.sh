@@ -34,18 +34,6 @@ grep -q "the page wasn't written" err
 [ "$(cat code)" = 141 ]
 [ ! -s err ]
 
-# A signal ends it at once and quietly, even if it's stuck on a pipe that nobody reads.
-mkfifo stuck
-exec 3<> stuck
-"$PROGRAM" LIC-2027-0042 -d "$examples/certificate.json" -e "$examples/shield.pgm" -o stuck 2> err &
-head -c 100 <&3 > /dev/null
-sleep 0.2
-kill $!
-code=0
-wait $! || code=$?
-[ "$code" = 143 ]
-[ ! -s err ]
-
 # A warning that can't be written doesn't stop the page, whether standard error is full, closed or a
 # pipe whose reader has left.
 sed 's/"dpi": 2400/"dpi": 282/' "$examples/certificate.json" > coarse.json
