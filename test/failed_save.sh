@@ -1,6 +1,7 @@
 #!/bin/sh
 # A save that fails ends the run at once. If it waited for the next page's plate, so would a signal.
 set -eu
+. "$(dirname "$0")/common.sh"
 
 cat > heavy.json <<'END'
 {"edition": 2, "printer": {"dpi": 1270, "min_line": 0.02}, "page": {"width": 300, "height": 300},
@@ -28,8 +29,6 @@ done
 sleep 3
 grep -q "the page wasn't written" err
 
-code=0
-wait $! || code=$?
-[ "$code" = 3 ]
+exits_with 3 wait $!
 [ "$(ls -A out)" = job.pbm ]
 [ "$(cat out/job.pbm)" = earlier ]

@@ -1,14 +1,12 @@
 #!/bin/sh
 # Frames text areas with the built program, at real sizes.
 set -eu
-tests=$(dirname "$0")
-examples=$tests/../examples
+. "$(dirname "$0")/common.sh"
 
 # This is README.md's example. It's the example certificate with a band of 24 pixels added, around the
 # pixels from (11669, 17763) to just before (16394, 18520).
 sed 's/"height": 8}/"height": 8, "frame": 0.25}/' "$examples/certificate.json" > framed.json
-certificate() { "$PROGRAM" LIC-2027-0042 -e "$examples/shield.pgm" "$@"; }
-certificate -d "$examples/certificate.json" > plain.pbm
+certificate LIC-2027-0042 > plain.pbm
 python3 - > expected.pbm <<'END'
 import sys
 
@@ -26,7 +24,9 @@ for y in range(17763 - 24, 18520 + 24):
 sys.stdout.buffer.write(page)
 END
 
-for rows in 37 96 4096; do certificate -d framed.json --strip-rows "$rows" | cmp - expected.pbm; done
+for rows in 37 96 4096; do
+  with_shield LIC-2027-0042 -d framed.json --strip-rows "$rows" | cmp - expected.pbm
+done
 
 # A framed seal has the same pixels in a PDF.
 cat > seal.json <<'END'
@@ -35,7 +35,7 @@ cat > seal.json <<'END'
  "rosettes": [{"x": 30, "y": 30, "radius": 28}]}
 END
 "$PROGRAM" A-1 -o seal.pdf -d seal.json
-python3 "$tests/read_pdf.py" seal.pdf 1200 > found.pbm
+read_pdf seal.pdf 1200 > found.pbm
 "$PROGRAM" A-1 -d seal.json | cmp - found.pbm
 
 # The widest frame at the highest resolution is 5,040 pixels. Here it fills the widest page's first

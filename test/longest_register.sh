@@ -1,19 +1,18 @@
 #!/bin/sh
 # Prints the most numbers that a register may have, on small pages, and is refused one more.
 set -eu
+. "$(dirname "$0")/common.sh"
 
 cat > design.json <<'END'
 {"printer": {"dpi": 72, "min_line": 0.1}, "page": {"width": 10, "height": 5}}
 END
 seq -f 'LIC-%06g' 100000 > register.txt
 "$PROGRAM" --register register.txt -d design.json -o job.pdf
-python3 "$(dirname "$0")/read_pdf.py" job.pdf 72 > found.pbm
+read_pdf job.pdf 72 > found.pbm
 cmp labels.txt register.txt
 "$PROGRAM" --register register.txt -d design.json | cmp - found.pbm
 
 echo LIC-100001 >> register.txt
-code=0
-"$PROGRAM" --register register.txt -d design.json > out 2> err || code=$?
-[ "$code" = 2 ]
+exits_with 2 "$PROGRAM" --register register.txt -d design.json > out 2> err
 [ ! -s out ]
 grep -q 'line 100001 ' err

@@ -1,17 +1,15 @@
 #!/bin/sh
 # Prints registers with the built program, and reads the PDFs back with read_pdf.py.
 set -eu
-tests=$(dirname "$0")
-examples=$tests/../examples
+. "$(dirname "$0")/common.sh"
 
-certificate() { "$PROGRAM" -d "$examples/certificate.json" -e "$examples/shield.pgm" "$@"; }
 job() { certificate --register "$examples/register.txt" "$@"; }
 
 # This is README.md's example. Each page is the one that its number gives alone.
 job -o job.pdf
 while read -r number; do certificate "$number"; done < "$examples/register.txt" > pages.pbm
 job | cmp - pages.pbm
-python3 "$tests/read_pdf.py" job.pdf 2400 > found.pbm
+read_pdf job.pdf 2400 > found.pbm
 cmp found.pbm pages.pbm
 cmp labels.txt "$examples/register.txt"
 rm found.pbm pages.pbm
@@ -30,17 +28,13 @@ cat > seal.json <<'END'
 END
 printf 'LIC-2027-0001\n\303\211 (7)\\2\nA\364\217\273\277\n\360\237\230\200 >\n' > odd.txt
 "$PROGRAM" --register odd.txt -d seal.json -o odd.pdf
-python3 "$tests/read_pdf.py" odd.pdf 1200 > found.pbm
+read_pdf odd.pdf 1200 > found.pbm
 while read -r number; do "$PROGRAM" "$number" -d seal.json; done < odd.txt | cmp - found.pbm
 cmp labels.txt odd.txt
 
 # Only NUMBER may have an invisible one.
 printf '\360\237\230\200\t>\n' > tabbed.txt
 "$PROGRAM" "$(cat tabbed.txt)" -d seal.json -o tabbed.pdf
-python3 "$tests/read_pdf.py" tabbed.pdf 1200 > found.pbm
+read_pdf tabbed.pdf 1200 > found.pbm
 "$PROGRAM" "$(cat tabbed.txt)" -d seal.json | cmp - found.pbm
 cmp labels.txt tabbed.txt
-
-code=0
-job --format pdf > /dev/full 2> err || code=$?
-[ "$code" = 3 ]

@@ -1,8 +1,8 @@
 #!/bin/sh
-# Streams A3 certificates with fine linework, which is the load that the program is tuned on. The
-# sums are those of the first release, which drew a point and a stroke at a time.
+# Pins the bits of the A3 example, whose fine linework is also the load that the program is tuned on.
+# The sums are those of the first release, which drew a point and a stroke at a time.
 set -eu
-examples=$(dirname "$0")/../examples
+. "$(dirname "$0")/common.sh"
 
 # The emblem is 2,000 pixels square: a sharp black ring around soft gray waves, on white.
 python3 - > emblem.pgm <<'END'
