@@ -6,12 +6,12 @@ import gzip
 import ./printer { Dpi }
 import ./strip { Pixels, row_bytes }
 
-// The size of every page, in the printer's dots.
+// The size of every page, in the printer's pixels.
 pub data Sheet { width: Pixels, height: Pixels, dpi: Dpi }
 
 type Points = Decimal(6)
 
-// Rounds down, so that a printer which rounds a page up to whole dots doesn't add one.
+// Rounds down, so that a printer which rounds a page up to whole pixels doesn't add one.
 fn points(pixels: Pixels, dpi: Dpi) -> Points {
   // It's within 0.0001 of pixels * 72 / dpi. A unit is a millionth.
   claim 0 <= pixels * 72 * 1_000_000 - result.units * dpi <= 100 * dpi

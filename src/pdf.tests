@@ -94,7 +94,7 @@ fn written(labels: [Text], sheet: Sheet, pages: [List<u8>], rows_at_once: Size) 
   file
 }
 
-test "a page is a stencil that's painted black, with a pixel to each of the printer's dots" {
+test "a page is a stencil that's painted black, at the printer's resolution" {
   file = written(["É (7)\\2"], Sheet { width: 12, height: 2, dpi: 254 }, [[0x80, 0, 0, 0x10]], 1)
   expect file.starts_with("%PDF-1.7\n") and file.contains("/PrintScaling /None")
   expect read_pages(file) == [

@@ -46,7 +46,7 @@ test "in a crowded design, a break that can't leave the gap stops three quarters
   expect short_of_gap > 0
 }
 
-test "over an emblem's sharp edges, the space beside the upper line is nearly always about the gap" {
+test "over an emblem's sharp edges, the space at a break is nearly always about the gap" {
   var all = 0, too_wide = 0
   each_break("A-{each(0..4)}", speckled_pen(), view => {
     all += 1

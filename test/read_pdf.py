@@ -1,6 +1,6 @@
 # Reads a PDF by following its references, with none of the program's code or libraries.
 #
-# `python3 read_pdf.py FILE DPI` checks that each page is one stencil with a pixel to each dot. It
+# `python3 read_pdf.py FILE DPI` checks that each page is one stencil at that resolution. It
 # writes the pages to standard output as PBM, and their labels to labels.txt. With a third argument,
 # it only unpacks one page in that many, counting back from the last.
 import mmap, re, sys, zlib
